@@ -1,0 +1,19 @@
+// Days, weekdays and runs of days. A day is its number, counted from 1 January 1970.
+
+import json { Json }
+import time { Date }
+
+pub type Weekday = mon | tue | wed | thu | fri | sat | sun
+pub Weekday is Json
+
+pub fn weekday_of(day: Int) -> Weekday {
+  Weekday.all[(day + 3).floor_mod(7)]  // Day 0 was a Thursday.
+}
+
+// Returns none outside the years 0 to 9999.
+pub fn date_of(day: Int) -> Date? { Date.from_day_number(try time.DayNumber.of(day)) }
+
+// A run of delivery days, which includes both of its ends.
+pub data Days { first: Int, last: Int }
+
+pub fn Days.has(self, day: Int) -> Bool { @first <= day <= @last }

@@ -1,0 +1,95 @@
+// Numbers the real hours of a market, and knows what the local clock shows in each.
+//
+// An hour is its position in the timeline. Positions count elapsed time, so a repeated hour has two
+// and a skipped hour has none, and other modules never have to think about clock changes.
+
+import zone { Zone }
+import ./days { Days }
+import ./problem { invalid_calendar }
+
+pub type ClockHour = Int where 0 <= it <= 23
+
+// The clock hour at which a delivery day begins. -1 is 23:00 on the evening before.
+pub type DayStart = Int where -23 <= it <= 23
+
+pub type Timeline {
+  pub readonly days: Days,
+  pub readonly day_start: DayStart,
+  start: Moment,
+
+  // What the clock shows as each hour begins, in hours since it showed the start of 1970.
+  readings: List<i32>,
+}
+
+// Fails if the zone's clocks ever leave the whole hour, or go back by more than one hour, since
+// some hours would then have no name.
+pub fn Timeline.new(time_zone: Zone, days: Days, day_start: DayStart) -> Timeline {
+  first_reading = days.first * 24 + day_start
+  end_reading = (days.last + 1) * 24 + day_start
+  start = first_hour_showing(time_zone, first_reading)
+
+  var readings = List<i32>()
+  loop {
+    moment = start + 1h * readings.size
+    seconds = clock_seconds(time_zone, moment)
+    reading = seconds.floor_div(3600)
+    if reading >= end_reading { break }
+    if seconds % 3600 != 0 or not can_follow(readings, reading) {
+      fail invalid_calendar("the clock change near {moment} doesn't leave whole hours in order")
+    }
+
+    readings.push(i32(reading))
+  }
+
+  Timeline { days, day_start, start, readings }
+}
+
+fn clock_seconds(time_zone: Zone, moment: Moment) -> Int {
+  moment.seconds() + time_zone.offset_at(moment).seconds
+}
+
+// Steps up from two days before, since the clocks may skip the reading itself, or show it twice.
+fn first_hour_showing(time_zone: Zone, reading: Int) -> Moment {
+  // In a zone such as Asia/Kolkata, hours begin at half past in UTC.
+  in_utc = Moment.from_seconds(reading * 3600)
+  var moment = in_utc - 1s * time_zone.offset_at(in_utc).seconds - 48h
+  while clock_seconds(time_zone, moment) < reading * 3600 { moment += 1h }
+  moment
+}
+
+// A reading may come twice in a row, but never three times, and never after a later one.
+fn can_follow(readings: [i32], reading: Int) -> Bool {
+  size = readings.size
+  (size < 1 or readings[size - 1] <= reading) and (size < 2 or readings[size - 2] < reading)
+}
+
+pub fn Timeline.size(self) -> Size { @readings.size }
+
+pub fn Timeline.start_of(self, hour: Int) -> Moment { @start + 1h * hour }
+
+// Returns the hour that `moment` is in, or none if it's outside the timeline.
+pub fn Timeline.hour_at(self, moment: Moment) -> Int? {
+  hour = (moment.micros() - @start.micros()).floor_div(3_600_000_000)
+  if 0 <= hour < @size() { hour } else { none }
+}
+
+// Returns the delivery day that an hour belongs to.
+pub fn Timeline.day(self, hour: Int) -> Int { (Int(@readings[hour]) - @day_start).floor_div(24) }
+
+pub fn Timeline.clock(self, hour: Int) -> ClockHour { Int(@readings[hour]).floor_mod(24) }
+
+// Returns true for the second of two hours in which the clock shows the same time.
+pub fn Timeline.is_repeat(self, hour: Int) -> Bool {
+  hour > 0 and @readings[hour - 1] == @readings[hour]
+}
+
+// Returns the first hour of these days, and the one after their last. Days outside the timeline
+// have no hours.
+pub fn Timeline.hours_in(self, days: Days) -> (Int, Int) {
+  (@hours_before(days.first), @hours_before(days.last + 1))
+}
+
+fn Timeline.hours_before(self, day: Int) -> Int {
+  first_reading = day * 24 + @day_start
+  @readings.partition_point(reading => reading < first_reading)
+}
