@@ -1,0 +1,75 @@
+// A market's calendar, as the caller supplies it, and what it says about each hour.
+
+import json { Json }
+import time { Date }
+import tzdata
+import ./days { Days, Weekday, weekday_of }
+import ./problem { invalid_calendar }
+import ./timeline { ClockHour, DayStart, Timeline }
+
+pub type ClockEnd = Int where 0 <= it <= 24
+
+// The clock hours from `from` until `to`. It wraps past midnight if `to` is the smaller.
+pub data Window { from: ClockHour, to: ClockEnd }
+  where from != to, "can't end when it begins. The whole day is 0 to 24"
+
+pub fn Window.has(self, clock: ClockHour) -> Bool {
+  if @from < @to { @from <= clock < @to } else { clock >= @from or clock < @to }
+}
+
+// `on_holidays` has no default, because markets differ: German peak goes on, and American stops.
+pub data PeakRule { weekdays: List<Weekday>, hours: Window, on_holidays: Bool }
+
+// A named part of each day, such as "night".
+pub data Block { name: Text, hours: Window }
+
+pub data Calendar {
+  time_zone: Text,
+
+  // The delivery days for which the rest is right. Holidays aren't known beyond them.
+  first_day: Date,
+  last_day: Date,
+  day_start: DayStart = 0,
+  peak: List<PeakRule> = [],
+  holidays: List<Date> = [],
+  blocks: List<Block> = [],
+}
+
+pub Calendar is Json
+
+pub type Market {
+  pub readonly calendar: Calendar,
+  pub readonly timeline: Timeline,
+  holidays: Set<Int>,
+}
+
+// A misspelled field is refused, since skipping "holiday" would silently lose every holiday.
+pub fn Market.from_json(text: Str) -> Market {
+  calendar = json.decode_strict<Calendar>(text) catch e { fail invalid_calendar("{e}") }
+  Market.new(calendar)
+}
+
+pub fn Market.new(take calendar: Calendar) -> Market {
+  time_zone = tzdata.load(calendar.time_zone)
+    else fail invalid_calendar("no time zone is named '{calendar.time_zone}'")
+  if calendar.last_day < calendar.first_day {
+    fail invalid_calendar("last_day is before first_day")
+  }
+
+  days = Days { first: calendar.first_day.day_number(), last: calendar.last_day.day_number() }
+  timeline = Timeline.new(time_zone, days, calendar.day_start)
+  holidays = Set.of(calendar.holidays.map(date => Int(date.day_number())))
+  Market { calendar, timeline, holidays }
+}
+
+pub fn Market.is_holiday(self, day: Int) -> Bool { @holidays.has(day) }
+
+// Weekdays and holidays go by the delivery day, and not by the date on the wall.
+pub fn Market.is_peak(self, hour: Int) -> Bool {
+  day = @timeline.day(hour)
+  @calendar.peak.any(rule => {
+    rule.hours.has(@timeline.clock(hour))
+      and rule.weekdays.has(weekday_of(day))
+      and (rule.on_holidays or not @is_holiday(day))
+  })
+}
