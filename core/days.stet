@@ -17,3 +17,15 @@ pub fn date_of(day: Int) -> Date? { Date.from_day_number(try time.DayNumber.of(d
 pub data Days { first: Int, last: Int }
 
 pub fn Days.has(self, day: Int) -> Bool { @first <= day <= @last }
+
+// The weekdays from `first` to `last`. It may wrap, as Friday to Monday does.
+pub data WeekdayRun { first: Weekday, last: Weekday }
+
+pub const monday_to_friday = WeekdayRun { first: :mon, last: :fri }
+pub const weekend = WeekdayRun { first: :sat, last: :sun }
+
+pub fn WeekdayRun.has(self, weekday: Weekday) -> Bool {
+  days_until(@first, weekday) <= days_until(@first, @last)
+}
+
+pub fn days_until(from: Weekday, to: Weekday) -> Int { (Int(to) - Int(from)).floor_mod(7) }

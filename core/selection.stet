@@ -1,0 +1,84 @@
+// What a request or a product means, once its words have been read: which hours it stands for.
+
+import ./days { Days, WeekdayRun, monday_to_friday, weekday_of }
+import ./market { Market, Window }
+import ./timeline { ClockHour, Timeline }
+
+// Workdays are Monday to Friday, apart from holidays.
+pub type DayKind = weekdays(WeekdayRun) | workdays | holidays
+
+pub type Load = base | peak | offpeak
+
+// A window has both hours of a repeated pair. `one_hour` tells them apart, as 02:00A and 02:00B.
+pub type Times = window(Window) | one_hour(clock: ClockHour, is_repeat: Bool)
+
+// Which hours of a period are meant. An hour has to match one item of each list that isn't empty.
+pub data Shape { days: List<DayKind> = [], loads: List<Load> = [], times: List<Times> = [] }
+
+// The hours of one shape in some periods, such as "Jan and Mar peak".
+pub data Selection { periods: List<Days>, shape: Shape }
+
+// Such as "Q1 peak ex Feb". A request is one or more of these.
+pub data Clause { included: List<Selection>, excluded: List<Selection> }
+
+pub fn DayKind.has(self, market: Market, day: Int) -> Bool {
+  match self {
+    :weekdays(run) => run.has(weekday_of(day))
+    :workdays => monday_to_friday.has(weekday_of(day)) and not market.is_holiday(day)
+    :holidays => market.is_holiday(day)
+  }
+}
+
+fn Load.has(self, market: Market, hour: Int) -> Bool {
+  match self {
+    :base => true
+    :peak => market.is_peak(hour)
+    :offpeak => not market.is_peak(hour)
+  }
+}
+
+fn Times.has(self, timeline: Timeline, hour: Int) -> Bool {
+  match self {
+    :window(window) => window.has(timeline.clock(hour))
+    :one_hour(clock, is_repeat) => {
+      timeline.clock(hour) == clock and timeline.is_repeat(hour) == is_repeat
+    }
+  }
+}
+
+pub fn Shape.has(self, market: Market, hour: Int) -> Bool {
+  (@days.is_empty() or @days.any(kind => kind.has(market, market.timeline.day(hour))))
+    and (@loads.is_empty() or @loads.any(load => load.has(market, hour)))
+    and (@times.is_empty() or @times.any(times => times.has(market.timeline, hour)))
+}
+
+// Returns the hours of these days that have the shape, in order.
+pub fn Shape.hours_in(self, market: Market, days: Days) -> List<Int> {
+  (first, end) = market.timeline.hours_in(days)
+  var hours = List<Int>()
+  for hour in first..end {
+    if @has(market, hour) { hours.push(hour) }
+  }
+
+  hours
+}
+
+fn selected_hours(market: Market, selections: [Selection]) -> Set<Int> {
+  var hours = Set<Int>()
+  for selection in selections {
+    for days in selection.periods { hours.extend(selection.shape.hours_in(market, days)) }
+  }
+
+  hours
+}
+
+// Returns the hours that any clause includes and doesn't itself exclude, in order.
+pub fn requested_hours(market: Market, clauses: [Clause]) -> List<Int> {
+  var hours = Set<Int>()
+  for clause in clauses {
+    included = selected_hours(market, clause.included)
+    hours.add_all(included.difference(selected_hours(market, clause.excluded)))
+  }
+
+  hours.keys().sorted()
+}
