@@ -94,6 +94,7 @@ pub fn Cycle.before(self, day: Int) -> Days? { @at_or_before((@around(day)?.firs
 // Returns the period that begins in `year`, or none if there isn't one, as with 29 February 2027.
 // Numbered weeks go by ISO 8601's years, so week 1 may begin in December.
 pub fn Cycle.in_year(self, year: Int) -> Days? {
+  if self is :date(month, day) { return @around((try Date.of(year, month, day)).day_number()) }
   if self is :iso_week(number, part) {
     // Week 1 is the one that has 4 January.
     monday = try (try Date.of(year, 1, 4)).monday().plus_days(7 * (number - 1))

@@ -54,8 +54,10 @@ pub fn Tokens.peek(self, ahead: Int = 0) -> Str {
   if @tokens.get(@position + ahead) is some(token) { token.text } else { "" }
 }
 
-// Returns that token's value, if it's a number with this many digits.
+// Returns that token's value, if it's a number with this many digits. A number before a colon
+// doesn't count, since the 08 of "Feb 08:00" is no year.
 pub fn Tokens.number(self, ahead: Int, fewest_digits: Int, most_digits: Int) -> Int? {
+  if @peek(ahead + 1) == ":" { return none }
   text = @peek(ahead)
   if fewest_digits <= text.size <= most_digits { text.to_int() } else { none }
 }

@@ -1,0 +1,229 @@
+// Reads the name of one period, such as "Q1-27", "Feb", "next weekend" or "M+2".
+//
+// A function here returns none, and reads nothing, if what comes next isn't its kind of name. It
+// fails if a name begins but then goes wrong.
+
+import time { Month }
+import ./tokens { Tokens }
+import /core/cycle { Cycle, once_a_year, whole_week }
+import /core/days { Days, Weekday, WeekdayRun }
+import /core/problem { invalid_request }
+
+pub type PeriodName =
+  | dated(Days)      // It has a year, as "Feb-28" does.
+  | relative(Days)   // It was counted from the reference date, as "next month" is.
+  | floating(Cycle)  // "Feb" could be any February, until it's placed.
+
+pub fn read_period_name(edit tokens: Tokens, today: Int) -> PeriodName? {
+  if read_relative(edit tokens, today) is some(days) { return :relative(days) }
+  if read_numeric(edit tokens) is some(days) { return :dated(days) }
+
+  from = tokens.position
+  (cycle, year) = try read_cycle_and_year(edit tokens)
+  if year is some(number) {
+    :dated(existing(cycle.in_year(number), tokens, from))
+  } else {
+    :floating(cycle)
+  }
+}
+
+fn existing(days: Days?, tokens: Tokens, from: Int) -> Days {
+  days else fail invalid_request("there's no such period as '{tokens.text_since(from)}'")
+}
+
+// "Sep", "Sept" and "September" are all the ninth month.
+pub fn month_named(word: Str) -> Month? {
+  if word.size < 3 { return none }
+  Month.of(1 + try time.month_names.find_where(name => name.lower_ascii().starts_with(word)))
+}
+
+pub fn weekday_named(word: Str) -> Weekday? {
+  names = ["monday", "tuesday", "wednesday", "thursday", "friday", "saturday", "sunday"]
+  if word.size < 3 { return none }
+  Weekday.all[try names.find_where(name => name.starts_with(word))]
+}
+
+table unit_named(word: Str) -> Cycle? {
+  "day" or "d"                => :daily
+  "weekend" or "wknd" or "we" => cycle.weekends
+  "week" or "wk" or "w"       => cycle.weekly
+  "month" or "m"              => cycle.monthly
+  "quarter" or "q"            => cycle.quarterly
+  "season" or "s"             => cycle.seasonal
+  "year" or "cal" or "y"      => cycle.yearly
+  else                        => none
+}
+
+// Each of these is short for a longer name.
+table abbreviation(word: Str) -> Text? {
+  "today"            => "this day"
+  "tomorrow" or "da" => "next day"
+  "yesterday"        => "last day"
+  "bow"              => "balance of week"
+  "bom"              => "balance of month"
+  "boq"              => "balance of quarter"
+  "boy"              => "balance of year"
+  else               => none
+}
+
+fn read_relative(edit tokens: Tokens, today: Int) -> Days? {
+  if abbreviation(tokens.peek()) is some(long_form) {
+    tokens.skip()
+    var long_tokens = Tokens(long_form)
+    return read_in_words(edit long_tokens, today)
+  }
+
+  read_in_words(edit tokens, today) else read_ahead(edit tokens, today)
+}
+
+// Reads "this week", "next Friday", "last Q4" or "balance of the month".
+fn read_in_words(edit tokens: Tokens, today: Int) -> Days? {
+  from = tokens.position
+  days = if tokens.accept(["this"]) {
+    read_any_cycle(edit tokens).at_or_after(today)
+  } else if tokens.accept(["next", "front"]) {
+    read_any_cycle(edit tokens).after(today)
+  } else if tokens.accept(["last"]) {
+    read_any_cycle(edit tokens).before(today)
+  } else if tokens.accept(["balance", "bal", "rest"]) {
+    tokens.accept(["of"])
+    tokens.accept(["the", "this"])
+
+    // Today has already been traded, so a balance begins tomorrow. It may have no days.
+    period = read_any_cycle(edit tokens).at_or_after(today)
+    period.map(whole => Days { first: max(whole.first, today + 1), last: whole.last })
+  } else {
+    return none
+  }
+
+  existing(days, tokens, from)
+}
+
+fn read_any_cycle(edit tokens: Tokens) -> Cycle {
+  if read_named_cycle(edit tokens) is some(named) { return named }
+  unit = unit_named(tokens.peek()) else fail tokens.expected("a word such as 'week' or 'Friday'")
+  tokens.skip()
+  unit
+}
+
+// Reads "month ahead", "day-ahead" or "M+2". With a space, a + adds another period instead.
+fn read_ahead(edit tokens: Tokens, today: Int) -> Days? {
+  from = tokens.position
+  unit = try unit_named(tokens.peek())
+  var steps = 1
+  if tokens.peek(1) == "ahead" {
+    tokens.skip(2)
+  } else if tokens.peek(1) == "-" and tokens.peek(2) == "ahead" {
+    tokens.skip(3)
+  } else if tokens.peek(1) == "+" and tokens.is_attached(1) and tokens.is_attached(2) {
+    steps = try tokens.number(2, 1, 18)
+    tokens.skip(3)
+  } else {
+    return none
+  }
+
+  var days =
+    existing(if steps == 0 { unit.at_or_after(today) } else { unit.after(today) }, tokens, from)
+  for _ in 1..steps { days = existing(unit.after(days.last), tokens, from) }
+  days
+}
+
+// Reads "2027-02-03", "2027" or "Cal-27".
+fn read_numeric(edit tokens: Tokens) -> Days? {
+  from = tokens.position
+  if tokens.accept(["cal", "year", "y"]) {
+    year = read_year(edit tokens) else fail tokens.expected("a year")
+    return existing(cycle.yearly.in_year(year), tokens, from)
+  }
+
+  year = try tokens.number(0, 4, 4)
+  if tokens.peek(1) == "-"
+      and tokens.number(2, 2, 2) is some(month)
+      and tokens.peek(3) == "-"
+      and tokens.number(4, 2, 2) is some(day) {
+    tokens.skip(5)
+    return existing(Cycle.date(month, day).in_year(year), tokens, from)
+  }
+
+  tokens.skip()
+  existing(cycle.yearly.in_year(year), tokens, from)
+}
+
+fn read_cycle_and_year(edit tokens: Tokens) -> (Cycle, Int?)? {
+  // "Q127" is Q1-27.
+  if tokens.peek() == "q" and tokens.number(1, 3, 3) is some(digits) and 100 <= digits < 500 {
+    tokens.skip(2)
+    return (quarters(digits / 100), 2000 + digits % 100)
+  }
+
+  named = try read_named_cycle(edit tokens)
+
+  // "Friday 12" has no year, and in "1 Feb-27 Mar" the 27 is a day.
+  if named is :weekdays(_) { return (named, none) }
+  if named is :date(_, _) and tokens.peek() == "-" and date_at(tokens, 1) is not none {
+    return (named, none)
+  }
+
+  year = read_year(edit tokens)
+
+  // "Win 27/28" is Win-27.
+  if named == cycle.winters and year is some(first) and tokens.accept(["/"]) {
+    if read_year(edit tokens) != first + 1 {
+      fail invalid_request("a winter ends in the year after it begins, as in 'Win 27/28'")
+    }
+  }
+
+  (named, year)
+}
+
+// Two digits are a year of this century.
+fn read_year(edit tokens: Tokens) -> Int? {
+  at = if tokens.peek() is "-" | "'" | "/" { 1 } else { 0 }
+  year = try (tokens.number(at, 4, 4) else tokens.number(at, 2, 2).map(short => 2000 + short))
+  tokens.skip(at + 1)
+  year
+}
+
+fn quarters(number: Int) -> Cycle { once_a_year(3 * number - 2, 3) }
+
+// Reads a name that needs a year or a date to place it, such as "Feb", "W05" or "Friday".
+fn read_named_cycle(edit tokens: Tokens) -> Cycle? {
+  from = tokens.position
+  (named, size) = try named_cycle_at(tokens)
+  tokens.skip(size)
+
+  // 2004 was a leap year with 53 weeks, so it had every period that there is.
+  _ = existing(named.in_year(2004), tokens, from)
+  named
+}
+
+// Returns the cycle that's named next, and how many tokens its name has.
+fn named_cycle_at(tokens: Tokens) -> (Cycle, Int)? {
+  word = tokens.peek()
+  if date_at(tokens, 0) is some((month, day, size)) { return (:date(month, day), size) }
+  if month_named(word) is some(month) { return (once_a_year(month, 1), 1) }
+  if weekday_named(word) is some(day) {
+    return (:weekdays(WeekdayRun { first: day, last: day }), 1)
+  }
+
+  if tokens.number(0, 1, 1) is some(n) and 1 <= n <= 4 and tokens.peek(1) == "q" {
+    return (quarters(n), 2)
+  }
+
+  match (word, tokens.number(1, 1, 2)) {
+    ("q", some(n)) if 1 <= n <= 4 => (quarters(n), 2)
+    ("week" | "wk" | "w", some(n)) => (:iso_week(n, whole_week), 2)
+    ("weekend" | "wknd" | "we", some(n)) => (:iso_week(n, days.weekend), 2)
+    ("weekend" | "wknd" | "we", none) => (cycle.weekends, 1)
+    ("summer" | "sum", _) => (cycle.summers, 1)
+    ("winter" | "win", _) => (cycle.winters, 1)
+    else => none
+  }
+}
+
+// Returns the month, the day and the number of tokens in "3 Feb", "03-Feb" or "3rd Feb".
+pub fn date_at(tokens: Tokens, ahead: Int) -> (Month, Int, Int)? {
+  day = try tokens.number(ahead, 1, 2)
+  gap = if tokens.peek(ahead + 1) is "-" | "st" | "nd" | "rd" | "th" { 1 } else { 0 }
+  (try month_named(tokens.peek(ahead + 1 + gap)), day, 2 + gap)
+}
