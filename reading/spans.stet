@@ -1,0 +1,101 @@
+// Reads ranges of periods, such as "Nov-Feb", and decides which year is meant where none is given.
+
+import ./period_names { PeriodName, date_at, read_period_name }
+import ./tokens { Tokens }
+import /core/days { Days, WeekdayRun }
+import /core/problem { invalid_request }
+
+// From the start of one period to the end of another. A single period is both of its ends.
+pub data Span { text: Text, from: PeriodName, to: PeriodName }
+
+// Returns none, and reads nothing, if no period comes next.
+pub fn read_span(edit tokens: Tokens, today: Int) -> Span? {
+  start = tokens.position
+  from = try (read_day_without_month(edit tokens) else read_period_name(edit tokens, today))
+  var to = from
+  if tokens.accept(["-", "to", "through", "thru"]) {
+    to = read_period_name(edit tokens, today) else fail tokens.expected("a period")
+  }
+
+  Span { text: tokens.text_since(start), from, to }
+}
+
+// Reads the 1 of "1-15 Feb". "28-3 Feb" isn't read, since it doesn't begin in February.
+fn read_day_without_month(edit tokens: Tokens) -> PeriodName? {
+  first = try tokens.number(0, 1, 2)
+  (month, last, _) = try date_at(tokens, 2)
+  if tokens.peek(1) is not "-" | "to" or not (1 <= first <= last) { return none }
+  tokens.skip()
+  :floating(:date(month, first))
+}
+
+// Returns the weekdays of a span that's only weekdays, such as "Sat", "Mon-Fri" or "weekend".
+pub fn Span.weekdays(self) -> WeekdayRun? {
+  (:floating(:weekdays(from)), :floating(:weekdays(to))) = (@from, @to) else return none
+  WeekdayRun { first: from.first, last: to.last }
+}
+
+pub fn Span.is_floating(self) -> Bool { @from is :floating(_) and @to is :floating(_) }
+
+fn Span.has_year(self) -> Bool { @from is :dated(_) or @to is :dated(_) }
+
+fn at_or_after(name: PeriodName, day: Int) -> Days? {
+  match name {
+    :dated(days) | :relative(days) => days
+    :floating(cycle) => cycle.at_or_after(day)
+  }
+}
+
+fn at_or_before(name: PeriodName, day: Int) -> Days? {
+  match name {
+    :dated(days) | :relative(days) => days
+    :floating(cycle) => cycle.at_or_before(day)
+  }
+}
+
+// Returns the span's first occurrence that hasn't ended before `day`.
+fn Span.first_from(self, day: Int) -> Days? {
+  if @from is :floating(_) { @placed_by_end(day) } else { @placed_by_start(day) }
+}
+
+// Returns the span's last occurrence that has begun by `day`.
+fn Span.last_until(self, day: Int) -> Days? {
+  if @to is :floating(_) { @placed_by_start(day) } else { @placed_by_end(day) }
+}
+
+fn Span.placed_by_start(self, day: Int) -> Days? {
+  start = try at_or_before(@from, day)
+  Days { first: start.first, last: (try at_or_after(@to, start.first)).last }
+}
+
+fn Span.placed_by_end(self, day: Int) -> Days? {
+  end = try at_or_after(@to, day)
+  Days { first: (try at_or_before(@from, end.first)).first, last: end.last }
+}
+
+fn Span.checked(self, found: Days?) -> Days {
+  days = found else fail invalid_request("there's no such period as '{@text}'")
+
+  // A single period may have no days, as the balance of a month does on its last day.
+  if days.last < days.first and @from != @to {
+    fail invalid_request("'{@text}' ends before it begins")
+  }
+
+  days
+}
+
+// Returns the days of each span in a list, which is taken to be in order of time. So a year that's
+// given once places them all, as in "Jan and Mar 28". With no year, the list begins from `today`.
+pub fn place(spans: [Span], today: Int) -> List<Days> {
+  anchor = spans.find_where(span => span.has_year()) else 0
+  var placed = List<Days>()
+  for span in spans[anchor..] {
+    placed.push(span.checked(span.first_from(placed.last()?.first else today)))
+  }
+
+  for span in reverse spans[..anchor] {
+    placed.insert(0, span.checked(span.last_until(placed[0].first)))
+  }
+
+  placed
+}

@@ -1,0 +1,56 @@
+import /core/days { date_of }
+import /core/helpers { day }
+
+fn show(day_number: Int) -> Text { "{date_of(day_number) else panic("it's a date")}" }
+
+// Places a list of spans on Wednesday 10 February 2027.
+fn placed(list: Str) -> Text {
+  today = day("2027-02-10")
+  spans = list.split(',').map(text => {
+    var tokens = Tokens(text)
+    span = read_span(edit tokens, today) else fail tokens.expected("a period")
+    if not tokens.is_done() { fail tokens.expected("the end") }
+    span
+  })
+
+  place(spans, today).map(days => "{show(days.first)}..{show(days.last)}").join(" ")
+}
+
+test "without a year, it's the first that hasn't ended" {
+  expect placed("Q1") == "2027-01-01..2027-03-31"
+  expect placed("Jan") == "2028-01-01..2028-01-31"
+  expect placed("Wed") == "2027-02-10..2027-02-10"
+  expect placed("Jan-Mar") == placed("Q1")
+  expect placed("Oct to Mar") == placed("Winter")
+  expect placed("Fri-Mon") == "2027-02-12..2027-02-15"
+}
+
+test "one end of a range places the other" {
+  expect placed("Nov-Feb 29") == "2028-11-01..2029-02-28"
+  expect placed("Nov28-Feb") == "2028-11-01..2029-02-28"
+  expect placed("tomorrow to Mon") == "2027-02-11..2027-02-15"
+  expect placed("Jan to today") == "2027-01-01..2027-02-10"
+}
+
+test "a dash may come before a year, a day or a range's end" {
+  expect placed("Jan-27-Mar-27") == placed("Q1-27")
+  expect placed("1 Feb-27 Mar") == "2027-02-01..2027-03-27"
+  expect placed("01-Feb-28 - 27-Mar-28") == "2028-02-01..2028-03-27"
+  expect placed("1-15 Mar 28") == "2028-03-01..2028-03-15"
+  expect placed("2027-2028") == "2027-01-01..2028-12-31"
+  expect placed("2027-02-03-2027-02-05") == "2027-02-03..2027-02-05"
+}
+
+test "a list is in order of time" {
+  expect placed("Q4,Q1") == placed("Q4-27,Q1-28")
+  expect placed("Jan,Feb") == placed("Jan-28,Feb-28")
+  expect placed("Dec,Jan,Mar 29,Jun") == placed("Dec-28,Jan-29,Mar-29,Jun-29")
+  expect placed("Mar,next month") == placed("Mar-27,Mar-27")
+  expect placed("next Wed,Thu") == placed("17 Feb,18 Feb")
+}
+
+test "a range that runs backward is refused" {
+  text = each("Mar-27 to Jan-27", "tomorrow to today")
+  expect placed(text) fails invalid_request("'{text}' ends before it begins")
+  expect placed("28-3 Feb") fails invalid_request("expected a period, but found '28'")
+}
