@@ -1,1 +1,30 @@
 // Turns traders' shorthand for delivery periods into exact hours, and hours into named products.
+//
+// An hour is given by the moment at which it begins.
+
+import time { Date }
+import ./core/days { date_of }
+import ./core/market { Market }
+import ./core/problem { Problem, outside_calendar }
+import ./core/selection { requested_hours }
+import ./reading/request { read_request }
+
+// Reads a market's calendar, which is JSON.
+export fn open_market(calendar: Str) -> Market fails Problem { Market.from_json(calendar) }
+
+// Returns the hours that `request` names, in order. `reference` is the delivery day that's "today".
+export fn resolve(market: Market, reference: Date, request: Str) -> List<Moment> fails Problem {
+  clauses = read_request(market, reference.day_number(), request)
+  requested_hours(market, clauses).map(hour => market.timeline.start_of(hour))
+}
+
+// Returns the delivery day that `moment` is in. Where days begin at 06:00, 05:00 is still
+// yesterday.
+export fn delivery_day(market: Market, moment: Moment) -> Date fails Problem {
+  date_of(market.timeline.day(hour_at(market, moment))) else panic("a calendar's days are dates")
+}
+
+fn hour_at(market: Market, moment: Moment) -> Int {
+  market.timeline.hour_at(moment)
+    else fail outside_calendar("{moment} is outside the calendar, {market.timeline.days}")
+}

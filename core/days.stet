@@ -16,7 +16,17 @@ pub fn date_of(day: Int) -> Date? { Date.from_day_number(try time.DayNumber.of(d
 // A run of delivery days, which includes both of its ends.
 pub data Days { first: Int, last: Int }
 
+pub Days is Shown {
+  fn text(self) -> Text { "{day_text(@first)} to {day_text(@last)}" }
+}
+
+fn day_text(day: Int) -> Text {
+  if date_of(day) is some(date) { "{date}" } else { "a day outside the years 0 to 9999" }
+}
+
 pub fn Days.has(self, day: Int) -> Bool { @first <= day <= @last }
+
+pub fn Days.covers(self, other: Days) -> Bool { @first <= other.first and other.last <= @last }
 
 // The weekdays from `first` to `last`. It may wrap, as Friday to Monday does.
 pub data WeekdayRun { first: Weekday, last: Weekday }

@@ -1,0 +1,92 @@
+import ./core/helpers { date, german_calendar, moment, morning_calendar, open, pacific_calendar }
+import ./core/problem { invalid_request }
+
+// 8 January 2027 is a Friday.
+fn hours(market: Market, request: Str) -> List<Moment> {
+  resolve(market, date("2027-01-08"), request)
+}
+
+// Returns `count` hours in a row.
+fn run(start: Str, count: Size) -> List<Moment> {
+  List.filled_by(count, i => moment(start) + 1h * i)
+}
+
+test "quarters and seasons allow for clock changes" {
+  german = open(german_calendar)
+  expect hours(german, "Q1") == run("2027-01-01T00:00:00+01:00", 90 * 24 - 1)
+  expect hours(german, "Q4") == run("2027-10-01T00:00:00+02:00", 92 * 24 + 1)
+  expect hours(german, "Win-27") == run("2027-10-01T00:00:00+02:00", 183 * 24)
+  expect hours(open(morning_calendar), "Mar") == run("2027-03-01T06:00:00+01:00", 31 * 24 - 1)
+}
+
+test "next weekend's nights stay inside its delivery days" {
+  expect hours(open(german_calendar), "next weekend nights")
+    == run("2027-01-09T00:00:00+01:00", 6)
+      + run("2027-01-09T22:00:00+01:00", 8)
+      + run("2027-01-10T22:00:00+01:00", 2)
+
+  expect hours(open(morning_calendar), "next weekend nights")
+    == run("2027-01-09T22:00:00+01:00", 8) + run("2027-01-10T22:00:00+01:00", 8)
+}
+
+test "a repeated hour is two hours, and a skipped one is none" {
+  german = open(german_calendar)
+  expect hours(german, "31 Oct 02:00") == run("2027-10-31T00:00:00Z", 2)
+  expect hours(german, "31 Oct 02:00A") == run("2027-10-31T00:00:00Z", 1)
+  expect hours(german, "31 Oct 02:00B") == run("2027-10-31T01:00:00Z", 1)
+  expect hours(german, "28 Mar 02:00") == []
+}
+
+test "peak is what each calendar says" {
+  expect hours(open(german_calendar), "Jan peak").size == 21 * 12
+  expect hours(open(pacific_calendar), "Jan peak").size == 25 * 16
+  expect hours(open(pacific_calendar), "1 Jan 27 offpeak").size == 24
+}
+
+test "requests that mean the same" {
+  german = open(german_calendar)
+  (one, other) = each(
+    ("Q1", "Jan, Feb and Mar"),
+    ("Q1", "Q1 peak + Q1 off-peak"),
+    ("Q1", "Feb + Q1 + Jan peak"),
+    ("Q2 peak", "Q2 Mon-Fri 08:00-20:00"),
+    ("Q2 weekend", "Q2 Saturdays and Sundays"),
+    ("Fri peak and Sat nights", "today peak + tomorrow 22:00-06:00"),
+    ("weekend mornings", "9-10 Jan 06:00-10:00"),
+    ("Mar holidays", "26 Mar and 29 Mar"),
+  )
+
+  expect hours(german, one) == hours(german, other)
+}
+
+test "a balance has no hours on the period's last day" {
+  expect resolve(open(german_calendar), date("2027-01-31"), "BOM") == []
+}
+
+test "a request that can't be read says why" {
+  (request, reason) = each(
+    ("", "expected a period or a kind of hour at the end"),
+    ("Q1 peek", "expected a word that the market knows, but found 'peek'"),
+    ("Q5", "expected a period or a kind of hour, but found 'Q'"),
+    ("peak", "'peak' needs a period, such as 'Q1' or 'next week'"),
+    ("Fri, 12 Feb", "'Fri' needs a period, such as 'Q1' or 'next week'"),
+  )
+
+  expect hours(open(german_calendar), request) fails invalid_request(reason)
+}
+
+test "a period that the calendar doesn't wholly cover is refused" {
+  expect hours(open(german_calendar), "Win-29 peak") fails outside_calendar(
+    "'Win-29' is 2029-10-01 to 2030-03-31, but the calendar covers 2026-01-01 to 2029-12-31"
+  )
+}
+
+test "the early morning belongs to the day before" {
+  market = open(morning_calendar)
+  expect delivery_day(market, moment("2027-01-08T05:59:59+01:00")) == date("2027-01-07")
+  expect delivery_day(market, moment("2027-01-08T06:00:00+01:00")) == date("2027-01-08")
+  expect delivery_day(market, moment("2026-01-01T05:00:00+01:00")) fails Problem {
+    kind: :outside_calendar,
+    ..,
+  }
+}
