@@ -59,6 +59,44 @@ test "requests that mean the same" {
   expect hours(german, one) == hours(german, other)
 }
 
+test "Q1 peak ex Feb" {
+  found = hours(open(german_calendar), "Q1 peak ex Feb")
+  expect found.size == (21 + 23) * 12
+  expect found[..12] == run("2027-01-01T08:00:00+01:00", 12)
+  expect found[21 * 12] == moment("2027-03-01T08:00:00+01:00")
+  expect found.last_items(12) == run("2027-03-31T08:00:00+02:00", 12)
+}
+
+test "an exclusion is found inside the period that it's taken from" {
+  german = open(german_calendar)
+  (one, other) = each(
+    ("Q1-28 ex Feb", "Jan-28, Mar-28"),
+    ("Win-27 excl. Dec and Jan", "Oct-Nov 27 + Feb-Mar 28"),
+    ("2027-2028 ex Apr-Sep", "Q1-27, Win-27, Q4-28"),
+    ("2027-2028 ex Q1 and Q2 28", "Cal-27, Jul-Dec 28"),
+    ("Cal-28 ex Dec-Jan", "Feb-Nov 28"),
+    ("Q1 ex next month", "Jan, Mar"),
+    ("next week ex Sat", "next week Sun-Fri"),
+    ("Q1 ex Feb, weekends and holidays", "Jan and Mar workdays"),
+    ("Q1 ex peak ex Jan", "Feb-Mar offpeak"),
+    ("Q1 base ex Feb peak", "Jan + Feb offpeak + Mar"),
+    ("Jan base, Feb peak ex Mondays", "Jan Tue-Sun + Feb Tue-Fri peak"),
+    ("Q1 ex Feb + Feb peak", "Jan + Feb peak + Mar"),
+  )
+
+  expect hours(german, one) == hours(german, other)
+}
+
+test "an exclusion that could be a mistake is refused" {
+  german = open(german_calendar)
+  expect hours(german, "Q1 peak ex Feb, Q2 base") fails invalid_request(
+    "'Q2' isn't in the period that it's excluded from"
+  )
+
+  request = each("Q1 ex Feb peak", "Q1 ex weekend nights", "Q1 ex Feb-28", "Q1 ex", "ex Feb")
+  expect hours(german, request) fails Problem { kind: :invalid_request, .. }
+}
+
 test "a balance has no hours on the period's last day" {
   expect resolve(open(german_calendar), date("2027-01-31"), "BOM") == []
 }

@@ -26,6 +26,10 @@ fn day_text(day: Int) -> Text {
 
 pub fn Days.has(self, day: Int) -> Bool { @first <= day <= @last }
 
+pub fn Days.overlaps(self, other: Days) -> Bool {
+  max(@first, other.first) <= min(@last, other.last)
+}
+
 pub fn Days.covers(self, other: Days) -> Bool { @first <= other.first and other.last <= @last }
 
 // The weekdays from `first` to `last`. It may wrap, as Friday to Monday does.

@@ -1,21 +1,22 @@
 // Reads a whole request, and fixes each of its periods on the market's calendar.
 
 import ./phrases { Phrase, read_phrases }
-import ./spans { Span, place }
+import ./spans { Span, place, place_exclusions }
 import ./tokens { Tokens }
 import /core/days { Days }
 import /core/market { Market }
 import /core/problem { invalid_request, outside_calendar }
 import /core/selection { Clause, Selection }
 
+const adding_words: [Str; 3] = ["+", "plus", ";"]
+const excluding_words: [Str; 5] = ["ex", "excl", "excluding", "except", "without"]
+
 pub fn read_request(market: Market, today: Int, text: Str) -> List<Clause> {
   var tokens = Tokens(text), clauses = List<Clause>()
   loop {
     clauses.push(read_clause(edit tokens, market, today))
     if tokens.is_done() { return clauses }
-    if not tokens.accept(["+", "plus", ";"]) {
-      fail tokens.expected("a word that the market knows")
-    }
+    if not tokens.accept(adding_words) { fail tokens.expected("a word that the market knows") }
   }
 }
 
@@ -23,7 +24,16 @@ fn read_clause(edit tokens: Tokens, market: Market, today: Int) -> Clause {
   phrases = read_phrases(edit tokens, market, today)
   has_period = phrases.any(phrase => not phrase.spans.is_empty())
   included = phrases.map(phrase => inclusion(market, today, phrase, has_period))
-  Clause { included, excluded: [] }
+
+  var excluded = List<Selection>()
+  while tokens.accept(excluding_words) {
+    tokens.accept(["."])
+    for phrase in read_phrases(edit tokens, market, today) {
+      excluded.push(exclusion(today, phrase, included))
+    }
+  }
+
+  Clause { included, excluded }
 }
 
 fn inclusion(market: Market, today: Int, phrase: Phrase, clause_has_period: Bool) -> Selection {
@@ -41,4 +51,25 @@ fn inclusion(market: Market, today: Int, phrase: Phrase, clause_has_period: Bool
 fn check_covered(market: Market, span: Span, days: Days) {
   if market.timeline.days.covers(days) { return }
   fail outside_calendar("'{span.text}' is {days}, but the calendar covers {market.timeline.days}")
+}
+
+fn exclusion(today: Int, phrase: Phrase, included: [Selection]) -> Selection {
+  // "Q1 ex Feb peak" may be the peak of January and March, or all of Q1 but February's peak.
+  group_count = phrase.narrowings() + Int(not phrase.spans.is_empty())
+  names_hours = included.any(each => each.shape.loads.size + each.shape.times.size > 0)
+  if group_count > 1 and not names_hours {
+    fail invalid_request(
+      "it's unclear whether all of '{phrase.text}' is excluded. If so, write 'base' before 'ex', "
+        + "and if not, move the rest there"
+    )
+  }
+
+  whole = included.flat_map(selection => selection.periods)
+  periods = if phrase.spans.is_empty() {
+    whole
+  } else {
+    place_exclusions(phrase.spans, today, whole)
+  }
+
+  Selection { periods, shape: phrase.shape }
 }

@@ -35,7 +35,7 @@ pub fn Span.weekdays(self) -> WeekdayRun? {
   WeekdayRun { first: from.first, last: to.last }
 }
 
-pub fn Span.is_floating(self) -> Bool { @from is :floating(_) and @to is :floating(_) }
+fn Span.is_floating(self) -> Bool { @from is :floating(_) and @to is :floating(_) }
 
 fn Span.has_year(self) -> Bool { @from is :dated(_) or @to is :dated(_) }
 
@@ -98,4 +98,41 @@ pub fn place(spans: [Span], today: Int) -> List<Days> {
   }
 
   placed
+}
+
+// Returns the days that each span in a list of exclusions takes out of `periods`. If the list has
+// no year, a span is taken out each time that it comes round, so "Cal-27 to Cal-28 ex Aug" has no
+// August.
+pub fn place_exclusions(spans: [Span], today: Int, periods: [Days]) -> List<Days> {
+  has_year = spans.any(span => span.has_year())
+  dated = if has_year { place(spans, today) } else { [] }
+  var excluded = List<Days>()
+  for at, span in spans {
+    found: List<Days> = if has_year {
+      [dated[at]]
+    } else if span.is_floating() {
+      periods.flat_map(period => span.occurrences_in(period))
+    } else {
+      place([span], today)
+    }
+
+    // The writer meant something else, as in "Q1 peak ex Feb, Q2 base".
+    if not found.any(days => periods.any(period => period.overlaps(days))) {
+      fail invalid_request("'{span.text}' isn't in the period that it's excluded from")
+    }
+
+    excluded.append(found)
+  }
+
+  excluded
+}
+
+fn Span.occurrences_in(self, period: Days) -> List<Days> {
+  var found = List<Days>(), day = period.first
+  while @first_from(day) is some(days) and days.overlaps(period) {
+    found.push(days)
+    day = days.last + 1
+  }
+
+  found
 }
