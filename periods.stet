@@ -7,10 +7,15 @@ import ./core/days { date_of }
 import ./core/market { Market }
 import ./core/problem { Problem, outside_calendar }
 import ./core/selection { requested_hours }
+import ./reading/block_names { check_block_names }
 import ./reading/request { read_request }
 
 // Reads a market's calendar, which is JSON.
-export fn open_market(calendar: Str) -> Market fails Problem { Market.from_json(calendar) }
+export fn open_market(calendar: Str) -> Market fails Problem {
+  market = Market.from_json(calendar)
+  check_block_names(market)
+  market
+}
 
 // Returns the hours that `request` names, in order. `reference` is the delivery day that's "today".
 export fn resolve(market: Market, reference: Date, request: Str) -> List<Moment> fails Problem {

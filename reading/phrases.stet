@@ -51,8 +51,8 @@ table joined(group: Kind, term: Kind) -> Kind? {
   _                 | _                   => none
 }
 
-const fillers: [Str; 5] = ["in", "on", "for", "during", "hours"]
-const joiners: [Str; 3] = [",", "and", "&"]
+pub const fillers: [Str; 5] = ["in", "on", "for", "during", "hours"]
+pub const joiners: [Str; 3] = [",", "and", "&"]
 
 // Reads one phrase or more, and stops at the first token that can't continue them.
 pub fn read_phrases(edit tokens: Tokens, market: Market, today: Int) -> List<Phrase> {
@@ -93,6 +93,14 @@ fn read_term(edit tokens: Tokens, market: Market, blocks: [Block], today: Int) -
   if read_load(edit tokens, market) is some(load) { return :load(load) }
   if read_clock_times(edit tokens) is some(times) { return :times(times) }
   :times(:window(try read_block(edit tokens, blocks)))
+}
+
+// Returns true if `text` begins as a period or a kind of hour does in any market.
+pub fn begins_with_term(text: Str, market: Market) -> Bool {
+  var tokens = Tokens(text)
+
+  // A failure means that a term began and then went wrong, as in "next best".
+  (read_term(edit tokens, market, [], market.timeline.days.first) is not none) catch _ { true }
 }
 
 fn phrase_of(text: Str, groups: [Group], previous: Phrase?) -> Phrase {

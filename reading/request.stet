@@ -8,8 +8,8 @@ import /core/market { Market }
 import /core/problem { invalid_request, outside_calendar }
 import /core/selection { Clause, Selection }
 
-const adding_words: [Str; 3] = ["+", "plus", ";"]
-const excluding_words: [Str; 5] = ["ex", "excl", "excluding", "except", "without"]
+pub const adding_words: [Str; 3] = ["+", "plus", ";"]
+pub const excluding_words: [Str; 5] = ["ex", "excl", "excluding", "except", "without"]
 
 pub fn read_request(market: Market, today: Int, text: Str) -> List<Clause> {
   var tokens = Tokens(text), clauses = List<Clause>()

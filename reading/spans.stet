@@ -8,12 +8,14 @@ import /core/problem { invalid_request }
 // From the start of one period to the end of another. A single period is both of its ends.
 pub data Span { text: Text, from: PeriodName, to: PeriodName }
 
+pub const range_words: [Str; 4] = ["-", "to", "through", "thru"]
+
 // Returns none, and reads nothing, if no period comes next.
 pub fn read_span(edit tokens: Tokens, today: Int) -> Span? {
   start = tokens.position
   from = try (read_day_without_month(edit tokens) else read_period_name(edit tokens, today))
   var to = from
-  if tokens.accept(["-", "to", "through", "thru"]) {
+  if tokens.accept(range_words) {
     to = read_period_name(edit tokens, today) else fail tokens.expected("a period")
   }
 
