@@ -1,0 +1,3 @@
+module power/periods
+
+go 1.24

@@ -1,0 +1,2 @@
+#include "lib/periods_rt.c"
+#include "lib/periods_try.c"
