@@ -56,6 +56,9 @@ pub fn Market.new(take calendar: Calendar) -> Market {
     fail invalid_calendar("last_day is before first_day")
   }
 
+  // The first weekend of the year 0 is in a week of the year before, and so would have no name.
+  if calendar.first_day.year == 0 { fail invalid_calendar("first_day is before the year 1") }
+
   days = Days { first: calendar.first_day.day_number(), last: calendar.last_day.day_number() }
   timeline = Timeline.new(time_zone, days, calendar.day_start)
   holidays = Set.of(calendar.holidays.map(date => Int(date.day_number())))

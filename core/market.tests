@@ -33,6 +33,7 @@ test "a faulty calendar is refused, with the reason" {
   (right, wrong, reason) = each(
     ("Europe/Berlin", "Europe/Essen", "no time zone is named 'Europe/Essen'"),
     ("2029-12-31", "2025-12-31", "last_day is before first_day"),
+    ("2026-01-01", "0000-01-01", "first_day is before the year 1"),
     ("2027-03-26", "2027-02-30", "holidays[1]"),
     (`"holidays"`, `"holiday"`, "holiday"),
     (`"on_holidays": true`, `"on_holidays": null`, "on_holidays"),

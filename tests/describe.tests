@@ -1,0 +1,76 @@
+import /core/helpers { date, german_calendar, moment, morning_calendar, open, pacific_calendar }
+import /core/market { Market }
+import /core/problem { Problem }
+import /periods { describe, resolve }
+
+// Returns the names that describe these hours, having checked that they stand for exactly those.
+fn names_of(market: Market, hours: [Moment]) -> Text {
+  products = describe(market, hours)
+  expect products.flat_map(product => product.hours).sorted() == Set.of(hours).keys().sorted()
+  for product in products {
+    expect not product.hours.is_empty()
+    expect resolve(market, date("2031-06-15"), product.name) == product.hours
+  }
+
+  products.map(product => product.name).join(" + ")
+}
+
+fn rewritten(calendar: Str, request: Str) -> Text {
+  market = open(calendar)
+  hours = resolve(market, date("2027-01-08"), request)
+  names = names_of(market, hours)
+  expect resolve(market, date("2027-01-08"), names) == hours
+  names
+}
+
+test "long periods are written first" {
+  (request, names) = each(
+    ("Jan, Feb and Mar", "Q1-27 base"),
+    ("Oct-27 to Mar-29", "Cal-28 base + Q4-27 base + Q1-29 base"),
+    ("Mar-27 to Dec-27", "Sum-27 base + Q4-27 base + Mar-27 base"),
+    (
+      "29 Jan to 8 Mar",
+      "Feb-27 base + W09-27 base + WE04-27 base + 29-Jan-27 base + 08-Mar-27 base",
+    ),
+  )
+
+  expect rewritten(each(german_calendar, morning_calendar), request) == names
+}
+
+test "a period isn't named if the calendar has only part of it" {
+  expect rewritten(german_calendar, "Q1-26") == "Q1-26 base"
+}
+
+test "part of a day is written by the clock" {
+  expect rewritten(german_calendar, "today 01:00-03:00 and 23:00")
+    == "08-Jan-27 01:00-03:00 + 08-Jan-27 23:00-24:00"
+
+  expect rewritten(morning_calendar, "today 23:00-02:00") == "08-Jan-27 23:00-02:00"
+}
+
+test "hours at a clock change" {
+  (request, names) = each(
+    ("31 Oct 02:00", "31-Oct-27 02:00-03:00"),
+    ("31 Oct 02:00B", "31-Oct-27 02:00B"),
+    ("31 Oct 00:00-02:00 and 02:00A", "31-Oct-27 00:00-02:00 + 31-Oct-27 02:00A"),
+    ("28 Mar 01:00-04:00", "28-Mar-27 01:00-04:00"),
+    ("28 Mar 02:00-04:00", "28-Mar-27 03:00-04:00"),
+  )
+
+  expect rewritten(german_calendar, request) == names
+  expect rewritten(morning_calendar, "30 Oct 02:00B") == "30-Oct-27 02:00B"
+}
+
+test "hours may be missing, repeated or out of order" {
+  german = open(german_calendar)
+  noon = moment("2027-01-09T12:00:00+01:00")
+  expect names_of(german, []) == ""
+  expect names_of(german, [noon + 1h, noon, noon + 1h]) == "09-Jan-27 12:00-14:00"
+}
+
+test "a moment that isn't one of the market's hours is refused" {
+  market = open(pacific_calendar)
+  first = moment("2026-01-01T00:00:00-08:00")
+  expect describe(market, [first + each(1us, 30m)]) fails Problem { kind: :invalid_hour, .. }
+  expect describe(market, [first, first - 1h]) fails Problem { kind: :outside_calendar, .. }
+}
