@@ -37,6 +37,46 @@ test "long periods are written first" {
   expect rewritten(each(german_calendar, morning_calendar), request) == names
 }
 
+test "a product comes back under its own name" {
+  (calendar, name) = each(
+    (german_calendar, "Cal-27 peak"),
+    (german_calendar, "Win-27 offpeak"),
+    (german_calendar, "Q1-27 night"),
+    (german_calendar, "Q1-27 workdays peak"),
+    (german_calendar, "Q2-27 weekdays base"),
+    (german_calendar, "Mar-27 weekends,holidays 06:00-22:00"),
+    (german_calendar, "Oct-27 Mon,Wed-Fri rush hour"),
+    (german_calendar, "W06-27 weekdays morning"),
+    (german_calendar, "WE02-27 night"),
+    (german_calendar, "08-Jan-27 offpeak"),
+    (german_calendar, "27-Mar-27 02:00-03:00"),
+    (pacific_calendar, "Q3-27 peak"),
+    (pacific_calendar, "09-Jan-27 peak"),
+    (morning_calendar, "Cal-28 18:00-02:00"),
+  )
+
+  expect rewritten(calendar, name) == name
+}
+
+test "shapes are written over long periods too" {
+  (request, names) = each(
+    ("Q1 peak ex Feb", "Jan-27 peak + Mar-27 peak"),
+    ("Cal-27 peak + Feb", "Cal-27 peak + Feb-27 offpeak"),
+    ("Q1 peak + 13 Feb 12:00", "Q1-27 peak + 13-Feb-27 12:00-13:00"),
+    ("Q3 07:00, 12:00 and 18:00", "Q3-27 07:00-08:00 + Q3-27 12:00-13:00 + Q3-27 18:00-19:00"),
+    ("Q1 nights + Q3", "Q1-27 night + Q3-27 base"),
+  )
+
+  expect rewritten(german_calendar, request) == names
+}
+
+test "a shape isn't taken where it would break up whole periods" {
+  expect rewritten(german_calendar, "Cal-27 base ex 28 Feb 12:00")
+    == "Sum-27 base + Q4-27 base + Jan-27 base + Mar-27 base + W05-27 base + W06-27 base"
+      + " + W07-27 base + 22-Feb-27 base + 23-Feb-27 base + 24-Feb-27 base + 25-Feb-27 base"
+      + " + 26-Feb-27 base + 27-Feb-27 base + 28-Feb-27 00:00-12:00 + 28-Feb-27 13:00-24:00"
+}
+
 test "a period isn't named if the calendar has only part of it" {
   expect rewritten(german_calendar, "Q1-26") == "Q1-26 base"
 }

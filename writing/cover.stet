@@ -37,12 +37,55 @@ fn periods_around(market: Market, tenor: Tenor, days: [Int]) -> List<Days> {
   periods
 }
 
-// Returns the largest product in this period whose hours are all left.
+// Returns the product that most simplifies what's left in this period, or none if shorter periods
+// would do better. A year that lacks one Sunday hour has all of its peak, for example, but taking
+// that out would leave hundreds of pieces.
 fn best_product(market: Market, tenor: Tenor, period: Days, left: Set<Int>) -> Product? {
-  shapes_to_try(market, tenor, period, left)
-    .map(shape => Product { tenor, days: period, shape })
-    .filter(product => fits(market, product, left))
-    .max_by(product => product.hours(market).size)
+  (first, end) = market.timeline.hours_in(period)
+  if not has_any(left, first, end) { return none }
+
+  var best: Product? = none, best_score = (0, 0)
+  for shape in shapes_to_try(market, tenor, period, left) {
+    product = Product { tenor, days: period, shape }
+    if not fits(market, product, left) { continue }
+
+    // A weekend's name would be misleading for hours that are all on its Saturday.
+    hours = product.hours(market)
+    is_one_day = market.timeline.day(hours[0]) == market.timeline.day(hours[hours.size - 1])
+    if is_one_day and tenor != :day { continue }
+
+    // Nothing is shorter than a day, so there it's enough that no run is split.
+    score = (runs_removed(market, product, left), hours.size)
+    if score > best_score and (score.0 > 0 or tenor == :day) {
+      best = product
+      best_score = score
+    }
+  }
+
+  best
+}
+
+fn has_any(left: Set<Int>, first: Int, end: Int) -> Bool {
+  for hour in first..end {
+    if left.has(hour) { return true }
+  }
+
+  false
+}
+
+// Returns how many fewer unbroken runs of hours the product's period would have without it.
+fn runs_removed(market: Market, product: Product, left: Set<Int>) -> Int {
+  (first, end) = market.timeline.hours_in(product.days)
+  var removed = 0, was_left = false, would_be_left = false
+  for hour in first..end {
+    is_left = left.has(hour)
+    stays = is_left and not product.shape.has(market, hour)
+    removed += Int(is_left and not was_left) - Int(stays and not would_be_left)
+    was_left = is_left
+    would_be_left = stays
+  }
+
+  removed
 }
 
 // Returns true if the product has hours, and all of them are left.

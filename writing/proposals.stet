@@ -2,19 +2,63 @@
 // description longer, but never wrong.
 
 import ./product { Tenor }
-import /core/days { Days }
+import /core/days { Days, Weekday, WeekdayRun, monday_to_friday, weekday_of, weekend }
 import /core/market { Market, Window }
-import /core/selection { Shape }
+import /core/selection { DayKind, Shape }
 
 // Returns the shapes to try, with those that are better known first.
 pub fn shapes_to_try(market: Market, tenor: Tenor, period: Days, left: Set<Int>) -> List<Shape> {
-  var shapes: List<Shape> = [Shape {}]
-  if tenor != :day { return shapes }
-  for window in full_windows(market, Shape {}.hours_in(market, period), left) {
-    shapes.push(Shape { times: [:window(window)] })
+  var shapes = List<Shape>()
+  for days in day_kinds_to_try(market, tenor, period, left) {
+    shapes.push(Shape { days })
+
+    // The peak of "weekends,holidays" may be only a few scattered days, which the name would hide.
+    if not market.calendar.peak.is_empty() and not days.has(:holidays) {
+      shapes.extend([Shape { days, loads: [:peak] }, Shape { days, loads: [:offpeak] }])
+    }
+
+    windows = market.calendar.blocks.map(block => block.hours)
+      + full_windows(market, Shape { days }.hours_in(market, period), left)
+    for window in windows { shapes.push(Shape { days, times: [:window(window)] }) }
   }
 
   shapes
+}
+
+// A week isn't narrowed to its weekend or to one day, since those have names of their own.
+fn day_kinds_to_try(
+  market: Market,
+  tenor: Tenor,
+  period: Days,
+  left: Set<Int>,
+) -> List<List<DayKind>> {
+  weekdays: DayKind = :weekdays(monday_to_friday)
+  weekends: DayKind = :weekdays(weekend)
+  match tenor {
+    :day | :weekend => [[]]
+    :week => [[], [weekdays], [:workdays]]
+    :month | :quarter | :season | :year => [
+      [],
+      [weekdays],
+      [:workdays],
+      [weekends],
+      [weekends, :holidays],
+      weekdays_in_use(market, period, left),
+    ]
+  }
+}
+
+// Returns the weekdays on which any hour is left, as runs such as "Mon" and "Wed-Fri".
+fn weekdays_in_use(market: Market, period: Days, left: Set<Int>) -> List<DayKind> {
+  var is_used = [false; 7]
+  (first, end) = market.timeline.hours_in(period)
+  for hour in first..end {
+    if left.has(hour) { is_used[Int(weekday_of(market.timeline.day(hour)))] = true }
+  }
+
+  Weekday.all.split_where(weekday => not is_used[Int(weekday)]).filter_map(run => {
+    DayKind.weekdays(WeekdayRun { first: try run.first(), last: try run.last() })
+  })
 }
 
 type Presence = never_shown | always_left | sometimes_missing
