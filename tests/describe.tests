@@ -73,8 +73,8 @@ test "shapes are written over long periods too" {
 test "a shape isn't taken where it would break up whole periods" {
   expect rewritten(german_calendar, "Cal-27 base ex 28 Feb 12:00")
     == "Sum-27 base + Q4-27 base + Jan-27 base + Mar-27 base + W05-27 base + W06-27 base"
-      + " + W07-27 base + 22-Feb-27 base + 23-Feb-27 base + 24-Feb-27 base + 25-Feb-27 base"
-      + " + 26-Feb-27 base + 27-Feb-27 base + 28-Feb-27 00:00-12:00 + 28-Feb-27 13:00-24:00"
+      + " + W07-27 base + 22-Feb-27 to 27-Feb-27 base"
+      + " + 28-Feb-27 00:00-12:00 + 28-Feb-27 13:00-24:00"
 }
 
 test "a period isn't named if the calendar has only part of it" {
@@ -86,6 +86,16 @@ test "part of a day is written by the clock" {
     == "08-Jan-27 01:00-03:00 + 08-Jan-27 23:00-24:00"
 
   expect rewritten(morning_calendar, "today 23:00-02:00") == "08-Jan-27 23:00-02:00"
+}
+
+test "days in a row with one shape are one product" {
+  (request, names) = each(
+    ("12-14 Jan peak", "12-Jan-27 to 14-Jan-27 peak"),
+    ("12 Jan 14:00-24:00 + 13-15 Jan", "12-Jan-27 14:00-24:00 + 13-Jan-27 to 15-Jan-27 base"),
+    ("27-31 Dec 29", "WE52-29 base + 27-Dec-29 to 28-Dec-29 base + 31-Dec-29 base"),
+  )
+
+  expect rewritten(german_calendar, request) == names
 }
 
 test "hours at a clock change" {

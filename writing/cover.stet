@@ -11,7 +11,8 @@ pub fn cover(market: Market, hours: Set<Int>) -> List<Product> {
   var left = copy hours, products = List<Product>()
   for tenor in Tenor.all {
     for period in periods_around(market, tenor, days) {
-      while best_product(market, tenor, period, left) is some(product) {
+      while best_product(market, tenor, period, left) is some(best) {
+        product = if tenor == :day { lengthened(market, best, left) } else { best }
         for hour in product.hours(market) { left.swap_remove(hour) }
         products.push(product)
       }
@@ -63,6 +64,18 @@ fn best_product(market: Market, tenor: Tenor, period: Days, left: Set<Int>) -> P
   }
 
   best
+}
+
+// Carries a day's product on through the following days, for as long as it suits them too.
+fn lengthened(market: Market, product: Product, left: Set<Int>) -> Product {
+  var last = product.days.last
+  loop {
+    next = Product { ..product, days: Days { first: last + 1, last: last + 1 } }
+    if not fits(market, next, left) or runs_removed(market, next, left) <= 0 { break }
+    last += 1
+  }
+
+  Product { ..product, days: Days { first: product.days.first, last } }
 }
 
 fn has_any(left: Set<Int>, first: Int, end: Int) -> Bool {
