@@ -28,12 +28,14 @@ var _ string
 var (
 	ErrInvalidCalendar = errors.New("invalid calendar")
 	ErrInvalidRequest  = errors.New("invalid request")
+	ErrInvalidHour     = errors.New("invalid hour")
 	ErrOutsideCalendar = errors.New("outside the calendar")
 )
 
 var problemKinds = map[C.periods_ProblemKind]error{
 	C.periods_ProblemKind_invalid_calendar: ErrInvalidCalendar,
 	C.periods_ProblemKind_invalid_request:  ErrInvalidRequest,
+	C.periods_ProblemKind_invalid_hour:     ErrInvalidHour,
 	C.periods_ProblemKind_outside_calendar: ErrOutsideCalendar,
 }
 
@@ -45,6 +47,12 @@ type Date struct {
 }
 
 func (d Date) String() string { return fmt.Sprintf("%04d-%02d-%02d", d.Year, d.Month, d.Day) }
+
+// A Product is a name such as "Q1-27 peak", and the hours that Resolve gives for it on any date.
+type Product struct {
+	Name  string
+	Hours []time.Time
+}
 
 // A Market is a market's calendar, made by NewMarket. It never changes, so any number of goroutines
 // may use it at once, and it's freed when it's no longer reachable.
@@ -110,6 +118,41 @@ func (m *Market) Resolve(reference Date, request string) ([]time.Time, error) {
 		return nil, problem(unsafe.Pointer(&result.anon0))
 	}
 	return times(*(*C.periods_MomentList)(unsafe.Pointer(&result.anon0))), nil
+}
+
+// Describe returns products that cover exactly these hours, without overlap, longest period first.
+// The hours may be in any order and any location, and one that's given twice counts once.
+func (m *Market) Describe(hours []time.Time) ([]Product, error) {
+	moments := make([]C.periods_Moment, len(hours))
+	for i, hour := range hours {
+		var err error
+		if moments[i], err = moment(hour); err != nil {
+			return nil, err
+		}
+		if hour.Nanosecond() != 0 { // The library would see only whole microseconds.
+			return nil, fmt.Errorf("%w: %v isn't the start of an hour", ErrInvalidHour, hour)
+		}
+	}
+
+	heap := newHeap()
+	defer freeHeap(heap)
+	var result C.periods_NamedProductListOrProblem
+	if err := m.call(func() C.periods_TryStatus {
+		lent := C.periods_MomentSlice{data: unsafe.SliceData(moments), size: C.size_t(len(moments))}
+		return C.periods_try_describe(heap, m.handle, lent, &result)
+	}); err != nil {
+		return nil, err
+	}
+	if result.kind != C.periods_NamedProductListOrProblem_ok {
+		return nil, problem(unsafe.Pointer(&result.anon0))
+	}
+
+	list := (*C.periods_NamedProductList)(unsafe.Pointer(&result.anon0))
+	products := make([]Product, list.size)
+	for i, product := range unsafe.Slice(list.data, list.size) {
+		products[i] = Product{text(product.name), times(product.hours)}
+	}
+	return products, nil
 }
 
 // DeliveryDay returns the delivery day that t is in. Use it to get a reference date from the time.

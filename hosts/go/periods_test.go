@@ -1,11 +1,14 @@
 package periods
 
 import (
+	"bytes"
 	"errors"
 	"fmt"
+	"math/rand/v2"
 	"os"
 	"runtime"
 	"slices"
+	"strings"
 	"sync"
 	"testing"
 	"time"
@@ -82,6 +85,35 @@ func TestEveryDayAgreesWithGoAcrossClockChanges(t *testing.T) {
 	}
 }
 
+func TestNoHours(t *testing.T) {
+	market := sample("german-power")
+	expectHours(t, "skipped", must(market.Resolve(friday, "28 Mar 02:00")), nil)
+	if products := must(market.Describe(nil)); len(products) != 0 {
+		t.Errorf("got %v", products)
+	}
+}
+
+// Scattered hours are the most work to describe, and give the longest request to read back.
+func TestThirtyYearsOfScatteredHours(t *testing.T) {
+	calendar := bytes.Replace(must(os.ReadFile("../../calendars/german-power.json")),
+		[]byte("2028-12-31"), []byte("2055-12-31"), 1)
+	market := must(NewMarket(calendar))
+	random := rand.New(rand.NewPCG(1, 2))
+	given := slices.DeleteFunc(must(market.Resolve(friday, "2026-2055")), func(time.Time) bool {
+		return random.IntN(2) == 0
+	})
+
+	var names []string
+	var covered []time.Time
+	for _, product := range must(market.Describe(given)) {
+		names = append(names, product.Name)
+		covered = append(covered, product.Hours...)
+	}
+	slices.SortFunc(covered, time.Time.Compare)
+	expectHours(t, "covered", covered, given)
+	expectHours(t, "read back", must(market.Resolve(friday, strings.Join(names, " + "))), given)
+}
+
 func TestErrors(t *testing.T) {
 	market := sample("german-power")
 	second := func(_ any, err error) error { return err }
@@ -92,6 +124,9 @@ func TestErrors(t *testing.T) {
 		{second(market.Resolve(friday, "Q1 \xff")), ErrInvalidRequest},
 		{second(market.Resolve(Date{2027, 2, 30}, "Q1")), ErrInvalidRequest},
 		{second(market.Resolve(friday, "Cal-40")), ErrOutsideCalendar},
+		{second(market.Describe([]time.Time{time.Date(2027, 1, 1, 0, 30, 0, 0, time.UTC)})), ErrInvalidHour},
+		{second(market.Describe([]time.Time{time.Date(2027, 1, 1, 0, 0, 0, 1, time.UTC)})), ErrInvalidHour},
+		{second(market.Describe([]time.Time{{}})), ErrOutsideCalendar},
 		{second(market.DeliveryDay(time.Time{})), ErrOutsideCalendar},
 		{second(market.DeliveryDay(time.Unix(1<<60, 0))), ErrOutsideCalendar},
 	} {
@@ -115,6 +150,9 @@ func TestGoroutinesShareAMarket(t *testing.T) {
 			for range 20 {
 				expectHours(t, "shared", must(market.Resolve(friday, "Oct nights")), want)
 				expectHours(t, "own", must(sample("german-power").Resolve(friday, "Oct nights")), want)
+				if products := must(market.Describe(want)); products[0].Name != "Oct-27 night" {
+					t.Errorf("got %v", products[0].Name)
+				}
 				runtime.GC()
 			}
 		}()
