@@ -70,6 +70,16 @@ test "shapes are written over long periods too" {
   expect rewritten(german_calendar, request) == names
 }
 
+test "a weekly pattern is written once" {
+  (request, names) = each(
+    ("Q1 Mon peak and Tue nights", "Q1-27 Tue night + Q1-27 Mon peak"),
+    ("Q1 base ex Mon peak", "Q1-27 Tue-Sun base + Q1-27 Mon offpeak"),
+    ("Q1 peak and weekends", "Q1-27 peak + Q1-27 weekends base"),
+  )
+
+  expect rewritten(german_calendar, request) == names
+}
+
 test "a shape isn't taken where it would break up whole periods" {
   expect rewritten(german_calendar, "Cal-27 base ex 28 Feb 12:00")
     == "Sum-27 base + Q4-27 base + Jan-27 base + Mar-27 base + W05-27 base + W06-27 base"

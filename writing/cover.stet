@@ -1,7 +1,7 @@
 // Covers a set of hours with products, exactly and without overlap, taking long periods first.
 
 import ./product { Product, Tenor }
-import ./proposals { shapes_to_try }
+import ./proposals { shapes_to_try, weekly_groups }
 import /core/days { Days }
 import /core/market { Market }
 import /core/selection { Shape }
@@ -45,8 +45,12 @@ fn best_product(market: Market, tenor: Tenor, period: Days, left: Set<Int>) -> P
   (first, end) = market.timeline.hours_in(period)
   if not has_any(left, first, end) { return none }
 
+  // Nothing is shorter than a day, and a weekly pattern would be written again for every week.
+  groups = weekly_groups(market, period, left)
+  takes_any = tenor == :day or not groups.is_empty()
+
   var best: Product? = none, best_score = (0, 0)
-  for shape in shapes_to_try(market, tenor, period, left) {
+  for shape in shapes_to_try(market, tenor, period, groups, left) {
     product = Product { tenor, days: period, shape }
     if not fits(market, product, left) { continue }
 
@@ -55,9 +59,8 @@ fn best_product(market: Market, tenor: Tenor, period: Days, left: Set<Int>) -> P
     is_one_day = market.timeline.day(hours[0]) == market.timeline.day(hours[hours.size - 1])
     if is_one_day and tenor != :day { continue }
 
-    // Nothing is shorter than a day, so there it's enough that no run is split.
-    score = (runs_removed(market, product, left), hours.size)
-    if score > best_score and (score.0 > 0 or tenor == :day) {
+    score = (max(runs_removed(market, product, left), 0), hours.size)
+    if score > best_score and (score.0 > 0 or takes_any) {
       best = product
       best_score = score
     }

@@ -7,9 +7,15 @@ import /core/market { Market, Window }
 import /core/selection { DayKind, Shape }
 
 // Returns the shapes to try, with those that are better known first.
-pub fn shapes_to_try(market: Market, tenor: Tenor, period: Days, left: Set<Int>) -> List<Shape> {
+pub fn shapes_to_try(
+  market: Market,
+  tenor: Tenor,
+  period: Days,
+  groups: [List<DayKind>],
+  left: Set<Int>,
+) -> List<Shape> {
   var shapes = List<Shape>()
-  for days in day_kinds_to_try(market, tenor, period, left) {
+  for days in usual_day_kinds(tenor) + groups {
     shapes.push(Shape { days })
 
     // The peak of "weekends,holidays" may be only a few scattered days, which the name would hide.
@@ -25,39 +31,38 @@ pub fn shapes_to_try(market: Market, tenor: Tenor, period: Days, left: Set<Int>)
   shapes
 }
 
-// A week isn't narrowed to its weekend or to one day, since those have names of their own.
-fn day_kinds_to_try(
-  market: Market,
-  tenor: Tenor,
-  period: Days,
-  left: Set<Int>,
-) -> List<List<DayKind>> {
+// A week isn't narrowed to its weekend, since that has a name of its own.
+fn usual_day_kinds(tenor: Tenor) -> List<List<DayKind>> {
   weekdays: DayKind = :weekdays(monday_to_friday)
   weekends: DayKind = :weekdays(weekend)
   match tenor {
     :day | :weekend => [[]]
     :week => [[], [weekdays], [:workdays]]
-    :month | :quarter | :season | :year => [
-      [],
-      [weekdays],
-      [:workdays],
-      [weekends],
-      [weekends, :holidays],
-      weekdays_in_use(market, period, left),
-    ]
+    :month | :quarter | :season | :year => {
+      [[], [weekdays], [:workdays], [weekends], [weekends, :holidays]]
+    }
   }
 }
 
-// Returns the weekdays on which any hour is left, as runs such as "Mon" and "Wed-Fri".
-fn weekdays_in_use(market: Market, period: Days, left: Set<Int>) -> List<DayKind> {
-  var is_used = [false; 7]
+// If the period has several weeks, and the same hours are left in all of them, returns its weekdays
+// in groups that have the same hours, such as "Mon,Wed-Fri". Otherwise returns no groups.
+pub fn weekly_groups(market: Market, period: Days, left: Set<Int>) -> List<List<DayKind>> {
+  if period.last - period.first < 7 { return [] }
+
+  // Each weekday has a bit for each clock hour.
+  var present = [u32(0); 7], missing = [u32(0); 7]
   (first, end) = market.timeline.hours_in(period)
   for hour in first..end {
-    if left.has(hour) { is_used[Int(weekday_of(market.timeline.day(hour)))] = true }
+    weekday = Int(weekday_of(market.timeline.day(hour)))
+    bit = u32(1) << market.timeline.clock(hour)
+    if left.has(hour) { present[weekday] |= bit } else { missing[weekday] |= bit }
+    if (present[weekday] & missing[weekday]) != 0 { return [] }
   }
 
-  Weekday.all.split_where(weekday => not is_used[Int(weekday)]).filter_map(run => {
-    DayKind.weekdays(WeekdayRun { first: try run.first(), last: try run.last() })
+  Set.of(present).keys().filter(clocks => clocks != 0).map(clocks => {
+    Weekday.all.split_where(weekday => present[Int(weekday)] != clocks).filter_map(run => {
+      DayKind.weekdays(WeekdayRun { first: try run.first(), last: try run.last() })
+    })
   })
 }
 
