@@ -29,8 +29,8 @@ table Kind | noun: Str {
   times    | "time of day"
 }
 
-// Alternatives of one kind, such as "Jan and Feb". `start` is the position of their first token.
-type Group { kind: Kind, terms: List<Term>, text: Text, start: Int }
+// Alternatives of one kind, such as "Jan and Feb". `start` and `end` are positions of tokens.
+type Group { kind: Kind, terms: List<Term>, start: Int, end: Int }
 
 fn Term.kind(self) -> Kind {
   match self {
@@ -51,12 +51,12 @@ table joined(group: Kind, term: Kind) -> Kind? {
   _                 | _                   => none
 }
 
-pub const fillers: [Str; 5] = ["in", "on", "for", "during", "hours"]
+pub const fillers: [Str; 6] = ["the", "in", "on", "for", "during", "hours"]
 pub const joiners: [Str; 3] = [",", "and", "&"]
 
 // Reads one phrase or more, and stops at the first token that can't continue them.
 pub fn read_phrases(edit tokens: Tokens, market: Market, today: Int) -> List<Phrase> {
-  var phrases = List<Phrase>(), groups = List<Group>(), text = ""
+  var phrases = List<Phrase>(), groups = List<Group>()
   loop {
     var is_joined = false
     while not groups.is_empty() and tokens.accept(joiners) { is_joined = true }
@@ -68,22 +68,21 @@ pub fn read_phrases(edit tokens: Tokens, market: Market, today: Int) -> List<Phr
       break
     }
 
-    var group = Group { kind: term.kind(), terms: [], text: "", start }
+    var group = Group { kind: term.kind(), terms: [], start, end: start }
     if is_joined {
       if joined(groups[groups.size - 1].kind, term.kind()) is some(kind) {
         group = Group { ..groups.remove(groups.size - 1), kind }
       } else {
-        phrases.push(phrase_of(text, replace(edit groups, []), phrases.last()))
+        phrases.push(phrase_of(tokens, replace(edit groups, []), phrases.last()))
       }
     }
 
     group.terms.push(term)
-    group.text = tokens.text_since(group.start)
+    group.end = tokens.position
     groups.push(group)
-    text = tokens.text_since(groups[0].start)
   }
 
-  phrases.push(phrase_of(text, groups, phrases.last()))
+  phrases.push(phrase_of(tokens, groups, phrases.last()))
   phrases
 }
 
@@ -103,12 +102,14 @@ pub fn begins_with_term(text: Str, market: Market) -> Bool {
   (read_term(edit tokens, market, [], market.timeline.days.first) is not none) catch _ { true }
 }
 
-fn phrase_of(text: Str, groups: [Group], previous: Phrase?) -> Phrase {
-  var phrase = Phrase { text }
+fn phrase_of(tokens: Tokens, groups: [Group], previous: Phrase?) -> Phrase {
+  var phrase = Phrase { text: tokens.text_between(groups[0].start, groups[groups.size - 1].end) }
   for at, group in groups {
     if groups[..at].first_where(other => other.kind.noun == group.kind.noun) is some(other) {
+      first = tokens.text_between(other.start, other.end)
+      second = tokens.text_between(group.start, group.end)
       fail invalid_request(
-        "'{group.text}' is a second {group.kind.noun} after '{other.text}'. Join them with 'and'"
+        "'{second}' is a second {group.kind.noun} after '{first}'. Join them with 'and'"
       )
     }
 

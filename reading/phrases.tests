@@ -16,7 +16,7 @@ fn outline(text: Str) -> Text {
 
 test "words of one kind are alternatives" {
   expect outline("Jan, Feb, and Mar peak") == "Jan|Feb|Mar:010"
-  expect outline("mornings & nights on Sat and holidays in Q1") == "Q1:202"
+  expect outline("mornings & nights on the weekend and holidays in Q1") == "Q1:202"
   expect outline("next Sat and Sun peak hours") == "next Sat|Sun:010"
 }
 

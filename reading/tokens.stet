@@ -77,10 +77,12 @@ pub fn Tokens.accept(edit self, choices: [Str]) -> ignorable Bool {
   true
 }
 
-// Returns what has been read since position `from`, as its author wrote it.
-pub fn Tokens.text_since(self, from: Int) -> Text {
-  @source[@tokens[from].start..@tokens[@position - 1].end]
+// Returns the tokens from position `from` until `end`, as their author wrote them.
+pub fn Tokens.text_between(self, from: Int, end: Int) -> Text {
+  @source[@tokens[from].start..@tokens[end - 1].end]
 }
+
+pub fn Tokens.text_since(self, from: Int) -> Text { @text_between(from, @position) }
 
 // Returns the problem that `wanted` doesn't come next.
 pub fn Tokens.expected(self, wanted: Str) -> Problem {
