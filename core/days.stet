@@ -7,6 +7,10 @@ pub type Weekday = mon | tue | wed | thu | fri | sat | sun
 pub Weekday is Json
 
 pub fn weekday_of(day: Int) -> Weekday {
+  claim every date: Date {
+    if date.day_number() == day { Int(result) + 1 == date.weekday() }
+  }
+
   Weekday.all[(day + 3).floor_mod(7)]  // Day 0 was a Thursday.
 }
 

@@ -14,6 +14,9 @@ pub data Window { from: ClockHour, to: ClockEnd }
   where from != to, "can't end when it begins. The whole day is 0 to 24"
 
 pub fn Window.has(self, clock: ClockHour) -> Bool {
+  // Counting round the clock from `from`, the hour comes before `to` does.
+  claim result == ((clock - @from).floor_mod(24) <= (@to - 1 - @from).floor_mod(24))
+
   if @from < @to { @from <= clock < @to } else { clock >= @from or clock < @to }
 }
 
@@ -42,6 +45,11 @@ pub type Market {
   pub readonly timeline: Timeline,
   holidays: Set<Int>,
 }
+  claim every day: Int { @holidays.has(day) == lists_holiday(@calendar, day) }
+
+pub spec fn lists_holiday(calendar: Calendar, day: Int) -> Bool {
+  any date in calendar.holidays { date.day_number() == day }
+}
 
 // A misspelled field is refused, since skipping "holiday" would silently lose every holiday.
 pub fn Market.from_json(text: Str) -> Market {
@@ -50,6 +58,8 @@ pub fn Market.from_json(text: Str) -> Market {
 }
 
 pub fn Market.new(take calendar: Calendar) -> Market {
+  claim if succeeds { identical(result.calendar, old calendar) }
+
   time_zone = tzdata.load(calendar.time_zone)
     else fail invalid_calendar("no time zone is named '{calendar.time_zone}'")
   if calendar.last_day < calendar.first_day {
@@ -65,10 +75,28 @@ pub fn Market.new(take calendar: Calendar) -> Market {
   Market { calendar, timeline, holidays }
 }
 
-pub fn Market.is_holiday(self, day: Int) -> Bool { @holidays.has(day) }
+pub fn Market.is_holiday(self, day: Int) -> Bool {
+  claim result == lists_holiday(@calendar, day)
+
+  @holidays.has(day)
+}
 
 // Weekdays and holidays go by the delivery day, and not by the date on the wall.
 pub fn Market.is_peak(self, hour: Int) -> Bool {
+  spec its_day = @timeline.day(hour)
+  spec is_listed = lists_holiday(@calendar, its_day)
+
+  claim result == any rule in @calendar.peak {
+    rule.hours.has(@timeline.clock(hour))
+      and rule.weekdays.has(weekday_of(its_day))
+      and (rule.on_holidays or not is_listed)
+  }
+
+  // Nobody gets a peak hour on a holiday, unless their calendar asks for that.
+  claim if result and is_listed {
+    any rule in @calendar.peak { rule.on_holidays }
+  }
+
   day = @timeline.day(hour)
   @calendar.peak.any(rule => {
     rule.hours.has(@timeline.clock(hour))

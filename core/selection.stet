@@ -52,8 +52,35 @@ pub fn Shape.has(self, market: Market, hour: Int) -> Bool {
     and (@times.is_empty() or @times.any(times => times.has(market.timeline, hour)))
 }
 
+pub spec fn is_in(market: Market, days: Days, shape: Shape, hour: Int) -> Bool {
+  0 <= hour < market.timeline.size()
+    and days.has(market.timeline.day(hour))
+    and shape.has(market, hour)
+}
+
+spec fn Selection.has(self, market: Market, hour: Int) -> Bool {
+  any days in @periods { is_in(market, days, @shape, hour) }
+}
+
+pub spec fn is_selected(market: Market, selections: [Selection], hour: Int) -> Bool {
+  any selection in selections { selection.has(market, hour) }
+}
+
+pub spec fn is_requested(market: Market, clauses: [Clause], hour: Int) -> Bool {
+  any clause in clauses {
+    is_selected(market, clause.included, hour) and not is_selected(market, clause.excluded, hour)
+  }
+}
+
+pub spec fn is_rising(hours: [Int]) -> Bool {
+  every at in 1..hours.size { hours[at - 1] < hours[at] }
+}
+
 // Returns the hours of these days that have the shape, in order.
 pub fn Shape.hours_in(self, market: Market, days: Days) -> List<Int> {
+  claim every hour: Int { result.has(hour) == is_in(market, days, self, hour) }
+  claim is_rising(result)
+
   (first, end) = market.timeline.hours_in(days)
   var hours = List<Int>()
   for hour in first..end {
@@ -63,10 +90,32 @@ pub fn Shape.hours_in(self, market: Market, days: Days) -> List<Int> {
   hours
 }
 
+fn Selection.add_hours(self, market: Market, edit hours: Set<Int>) {
+  claim every hour: Int {
+    hours.has(hour) == ((old hours).has(hour) or @has(market, hour))
+  }
+
+  for at, days in @periods {
+    invariant every hour: Int {
+      hours.has(hour)
+        == ((old hours).has(hour)
+          or any done in @periods[..at] { is_in(market, done, @shape, hour) })
+    }
+
+    hours.extend(@shape.hours_in(market, days))
+  }
+}
+
 fn selected_hours(market: Market, selections: [Selection]) -> Set<Int> {
+  claim every hour: Int { result.has(hour) == is_selected(market, selections, hour) }
+
   var hours = Set<Int>()
-  for selection in selections {
-    for days in selection.periods { hours.extend(selection.shape.hours_in(market, days)) }
+  for at, selection in selections {
+    invariant every hour: Int {
+      hours.has(hour) == is_selected(market, selections[..at], hour)
+    }
+
+    selection.add_hours(market, edit hours)
   }
 
   hours
@@ -74,8 +123,13 @@ fn selected_hours(market: Market, selections: [Selection]) -> Set<Int> {
 
 // Returns the hours that any clause includes and doesn't itself exclude, in order.
 pub fn requested_hours(market: Market, clauses: [Clause]) -> List<Int> {
+  claim every hour: Int { result.has(hour) == is_requested(market, clauses, hour) }
+  claim is_rising(result)
+
   var hours = Set<Int>()
-  for clause in clauses {
+  for at, clause in clauses {
+    invariant every hour: Int { hours.has(hour) == is_requested(market, clauses[..at], hour) }
+
     included = selected_hours(market, clause.included)
     hours.add_all(included.difference(selected_hours(market, clause.excluded)))
   }

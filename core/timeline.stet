@@ -15,22 +15,45 @@ pub type DayStart = Int where -23 <= it <= 23
 pub type Timeline {
   pub readonly days: Days,
   pub readonly day_start: DayStart,
-  start: Moment,
+  start_seconds: Int,
 
   // What the clock shows as each hour begins, in hours since it showed the start of 1970.
   readings: List<i32>,
+}
+  claim are_in_order(@readings)
+  claim is_a_moment(@start_seconds) and is_a_moment(@start_seconds + 3600 * @readings.size)
+
+spec fn is_a_moment(seconds: Int) -> Bool { -576_460_752_304 <= seconds <= 576_460_752_303 }
+
+// Readings never go back, and none comes more than twice.
+spec fn are_in_order(readings: [i32]) -> Bool {
+  every later in 0..readings.size {
+    every earlier in 0..later {
+      readings[earlier] < readings[later]
+        or (readings[earlier] == readings[later] and later == earlier + 1)
+    }
+  }
 }
 
 // Fails if the zone's clocks ever leave the whole hour, or go back by more than one hour, since
 // some hours would then have no name.
 pub fn Timeline.new(time_zone: Zone, days: Days, day_start: DayStart) -> Timeline {
+  // Each hour has the time that the zone's clocks really show as it begins, so none has a time that
+  // they skip.
+  claim if succeeds {
+    every hour in 0..result.size() {
+      (result.readings[hour] * 3600
+        == result.start_of(hour).seconds() + time_zone.offset_at(result.start_of(hour)).seconds)
+    }
+  }
+
   first_reading = days.first * 24 + day_start
   end_reading = (days.last + 1) * 24 + day_start
-  start = first_hour_showing(time_zone, first_reading)
+  start_seconds = first_hour_showing(time_zone, first_reading).seconds()
 
   var readings = List<i32>()
   loop {
-    moment = start + 1h * readings.size
+    moment = Moment.from_seconds(start_seconds + 3600 * readings.size)
     seconds = clock_seconds(time_zone, moment)
     reading = seconds.floor_div(3600)
     if reading >= end_reading { break }
@@ -41,7 +64,7 @@ pub fn Timeline.new(time_zone: Zone, days: Days, day_start: DayStart) -> Timelin
     readings.push(i32(reading))
   }
 
-  Timeline { days, day_start, start, readings }
+  Timeline { days, day_start, start_seconds, readings }
 }
 
 fn clock_seconds(time_zone: Zone, moment: Moment) -> Int {
@@ -65,11 +88,13 @@ fn can_follow(readings: [i32], reading: Int) -> Bool {
 
 pub fn Timeline.size(self) -> Size { @readings.size }
 
-pub fn Timeline.start_of(self, hour: Int) -> Moment { @start + 1h * hour }
+pub fn Timeline.start_of(self, hour: Int) -> Moment {
+  Moment.from_seconds(@start_seconds + 3600 * hour)
+}
 
 // Returns the hour that `moment` is in, or none if it's outside the timeline.
 pub fn Timeline.hour_at(self, moment: Moment) -> Int? {
-  hour = (moment.micros() - @start.micros()).floor_div(3_600_000_000)
+  hour = (moment.seconds() - @start_seconds).floor_div(3600)
   if 0 <= hour < @size() { hour } else { none }
 }
 
@@ -83,9 +108,22 @@ pub fn Timeline.is_repeat(self, hour: Int) -> Bool {
   hour > 0 and @readings[hour - 1] == @readings[hour]
 }
 
+// No two hours can be mistaken for each other, not even a repeated pair.
+pub proof fn hours_are_distinct(timeline: Timeline, one: Int, other: Int) {
+  require 0 <= one < timeline.size(), 0 <= other < timeline.size(), one != other
+
+  claim timeline.start_of(one) != timeline.start_of(other)
+  claim timeline.day(one) != timeline.day(other)
+    or timeline.clock(one) != timeline.clock(other)
+    or timeline.is_repeat(one) != timeline.is_repeat(other)
+}
+
 // Returns the first hour of these days, and the one after their last. Days outside the timeline
 // have no hours.
 pub fn Timeline.hours_in(self, days: Days) -> (Int, Int) {
+  claim 0 <= result.0 <= @size() and 0 <= result.1 <= @size()
+  claim every hour in 0..@size() { (result.0 <= hour < result.1) == days.has(@day(hour)) }
+
   (@hours_before(days.first), @hours_before(days.last + 1))
 }
 
