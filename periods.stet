@@ -5,11 +5,13 @@
 import time { Date }
 import ./core/days { date_of }
 import ./core/market { Market }
-import ./core/problem { Problem, invalid_hour, outside_calendar }
-import ./core/selection { requested_hours }
+import ./core/problem { Problem }
+import ./core/selection { Clause, is_requested, requested_hours }
+import ./core/starts { hour_at, hours_starting_at, is_in_time_order, starts_of }
 import ./reading/block_names { check_block_names }
 import ./reading/request { read_request }
-import ./writing/cover { cover }
+import ./writing/cover { cover, times_covered }
+import ./writing/product { Product }
 
 // `name` is shorthand that `resolve` turns back into `hours`, which are in order.
 pub data NamedProduct { name: Text, hours: List<Moment> }
@@ -23,36 +25,87 @@ export fn open_market(calendar: Str) -> Market fails Problem {
 
 // Returns the hours that `request` names, in order. `reference` is the delivery day that's "today".
 export fn resolve(market: Market, reference: Date, request: Str) -> List<Moment> fails Problem {
-  clauses = read_request(market, reference.day_number(), request)
-  requested_hours(market, clauses).map(hour => market.timeline.start_of(hour))
+  starts_requested(market, read_request(market, reference.day_number(), request))
+}
+
+fn starts_requested(market: Market, clauses: [Clause]) -> List<Moment> {
+  claim every start: Moment {
+    result.has(start)
+      == (market.timeline.is_start(start)
+        and is_requested(market, clauses, market.timeline.position(start)))
+  }
+
+  claim is_in_time_order(result)
+
+  starts_of(market, requested_hours(market, clauses))
 }
 
 // Returns products that cover exactly these hours, without overlap, and longest period first. The
 // hours may be in any order, and one that's given twice counts once.
 export fn describe(market: Market, hours: [Moment]) -> List<NamedProduct> fails Problem {
-  var given = Set<Int>()
-  for start in hours {
-    hour = hour_at(market, start)
-    if market.timeline.start_of(hour) != start {
-      fail invalid_hour("{start} isn't the start of one of the market's hours")
-    }
+  claim succeeds == every start in hours { market.timeline.is_start(start) }
 
-    given.add(hour)
+  // Each given hour is in one product, once, and no other hour is in any.
+  claim if succeeds {
+    every start: Moment { times_listed(result, start) == Int(hours.has(start)) }
   }
 
-  cover(market, given).map(product => {
-    starts = product.hours(market).map(hour => market.timeline.start_of(hour))
-    NamedProduct { name: product.name(market), hours: starts }
-  })
+  claim if succeeds {
+    every product in result { is_in_time_order(product.hours) }
+  }
+
+  given = hours_starting_at(market, hours)
+  prove every start: Moment {
+    hours.has(start)
+      == (market.timeline.is_start(start) and given.has(market.timeline.position(start)))
+  }
+
+  all_named(market, cover(market, given))
+}
+
+fn all_named(market: Market, products: [Product]) -> List<NamedProduct> {
+  claim every start: Moment {
+    times_listed(result, start) == times_covered_at(market, products, start)
+  }
+
+  claim every product in result { is_in_time_order(product.hours) }
+
+  var listed = List<NamedProduct>()
+  for at, product in products {
+    invariant every start: Moment {
+      times_listed(listed, start) == times_covered_at(market, products[..at], start)
+    }
+
+    invariant every done in listed { is_in_time_order(done.hours) }
+
+    listed.push(named(market, product))
+  }
+
+  listed
+}
+
+spec fn times_listed(products: [NamedProduct], start: Moment) -> Int {
+  products.count(product => product.hours.has(start))
+}
+
+spec fn times_covered_at(market: Market, products: [Product], start: Moment) -> Int {
+  if not market.timeline.is_start(start) { return 0 }
+  times_covered(market, products, market.timeline.position(start))
+}
+
+fn named(market: Market, product: Product) -> NamedProduct {
+  claim every start: Moment {
+    result.hours.has(start)
+      == (market.timeline.is_start(start) and product.has(market, market.timeline.position(start)))
+  }
+
+  claim is_in_time_order(result.hours)
+
+  NamedProduct { name: product.name(market), hours: starts_of(market, product.hours(market)) }
 }
 
 // Returns the delivery day that `moment` is in. Where days begin at 06:00, 05:00 is still
 // yesterday.
 export fn delivery_day(market: Market, moment: Moment) -> Date fails Problem {
   date_of(market.timeline.day(hour_at(market, moment))) else panic("a calendar's days are dates")
-}
-
-fn hour_at(market: Market, moment: Moment) -> Int {
-  market.timeline.hour_at(moment)
-    else fail outside_calendar("{moment} is outside the calendar, {market.timeline.days}")
 }

@@ -1,5 +1,5 @@
 import ./core/helpers { date, german_calendar, moment, morning_calendar, open, pacific_calendar }
-import ./core/problem { invalid_request }
+import ./core/problem { invalid_request, outside_calendar }
 
 // 8 January 2027 is a Friday.
 fn hours(market: Market, request: Str) -> List<Moment> {

@@ -1,7 +1,7 @@
 // What a request or a product means, once its words have been read: which hours it stands for.
 
 import ./days { Days, WeekdayRun, monday_to_friday, weekday_of }
-import ./market { Market, Window }
+import ./market { Market, Window, lists_holiday }
 import ./timeline { ClockHour, Timeline }
 
 // Workdays are Monday to Friday, apart from holidays.
@@ -47,9 +47,26 @@ fn Times.has(self, timeline: Timeline, hour: Int) -> Bool {
 }
 
 pub fn Shape.has(self, market: Market, hour: Int) -> Bool {
+  require 0 <= hour < market.timeline.size()
+  claim never panics
+  claim terminates
+
   (@days.is_empty() or @days.any(kind => kind.has(market, market.timeline.day(hour))))
     and (@loads.is_empty() or @loads.any(load => load.has(market, hour)))
     and (@times.is_empty() or @times.any(times => times.has(market.timeline, hour)))
+}
+
+// Peak is what the calendar says and off-peak is all the rest, and a holiday is never a workday.
+pub proof fn shapes_follow_the_calendar(market: Market, hour: Int) {
+  require 0 <= hour < market.timeline.size()
+
+  spec is_listed = lists_holiday(market.calendar, market.timeline.day(hour))
+
+  claim Shape { loads: [:base] }.has(market, hour)
+  claim Shape { loads: [:peak] }.has(market, hour) == market.is_peak(hour)
+  claim Shape { loads: [:offpeak] }.has(market, hour) != market.is_peak(hour)
+  claim Shape { days: [:holidays] }.has(market, hour) == is_listed
+  claim not (is_listed and Shape { days: [:workdays] }.has(market, hour))
 }
 
 pub spec fn is_in(market: Market, days: Days, shape: Shape, hour: Int) -> Bool {

@@ -12,18 +12,19 @@ pub type ClockHour = Int where 0 <= it <= 23
 // The clock hour at which a delivery day begins. -1 is 23:00 on the evening before.
 pub type DayStart = Int where -23 <= it <= 23
 
+// Unix time in the years 0 to 9999, with room to spare.
+type StartSeconds = Int where -100_000_000_000 <= it <= 300_000_000_000
+
 pub type Timeline {
   pub readonly days: Days,
   pub readonly day_start: DayStart,
-  start_seconds: Int,
+  start_seconds: StartSeconds,
 
   // What the clock shows as each hour begins, in hours since it showed the start of 1970.
   readings: List<i32>,
 }
   claim are_in_order(@readings)
-  claim is_a_moment(@start_seconds) and is_a_moment(@start_seconds + 3600 * @readings.size)
-
-spec fn is_a_moment(seconds: Int) -> Bool { -576_460_752_304 <= seconds <= 576_460_752_303 }
+  claim @start_seconds + 3600 * @readings.size <= 576_460_752_303  // Its end is a Moment too.
 
 // Readings never go back, and none comes more than twice.
 spec fn are_in_order(readings: [i32]) -> Bool {
@@ -49,7 +50,7 @@ pub fn Timeline.new(time_zone: Zone, days: Days, day_start: DayStart) -> Timelin
 
   first_reading = days.first * 24 + day_start
   end_reading = (days.last + 1) * 24 + day_start
-  start_seconds = first_hour_showing(time_zone, first_reading).seconds()
+  start_seconds: StartSeconds = first_hour_showing(time_zone, first_reading).seconds()
 
   var readings = List<i32>()
   loop {
@@ -90,6 +91,17 @@ pub fn Timeline.size(self) -> Size { @readings.size }
 
 pub fn Timeline.start_of(self, hour: Int) -> Moment {
   Moment.from_seconds(@start_seconds + 3600 * hour)
+}
+
+// Returns true if one of the timeline's hours begins at exactly this moment.
+pub spec fn Timeline.is_start(self, moment: Moment) -> Bool {
+  0 <= @position(moment) < @readings.size
+    and moment.micros() == 1_000_000 * (@start_seconds + 3600 * @position(moment))
+}
+
+// Returns the number of whole hours from the timeline's start to `moment`.
+pub spec fn Timeline.position(self, moment: Moment) -> Int {
+  (moment.seconds() - @start_seconds).floor_div(3600)
 }
 
 // Returns the hour that `moment` is in, or none if it's outside the timeline.

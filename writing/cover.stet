@@ -7,21 +7,101 @@ import /core/market { Market }
 import /core/selection { Shape }
 
 pub fn cover(market: Market, hours: Set<Int>) -> List<Product> {
+  proved require every hour in hours { 0 <= hour < market.timeline.size() }
+  claim every hour: Int { times_covered(market, result, hour) == Int(hours.has(hour)) }
+
   days = Set.of(hours.map(hour => market.timeline.day(hour))).keys().sorted()
   var left = copy hours, products = List<Product>()
   for tenor in Tenor.all {
+    invariant is_shared_out(market, hours, products, left)
+
     for period in periods_around(market, tenor, days) {
-      while best_product(market, tenor, period, left) is some(best) {
-        product = if tenor == :day { lengthened(market, best, left) } else { best }
-        for hour in product.hours(market) { left.swap_remove(hour) }
-        products.push(product)
-      }
+      invariant is_shared_out(market, hours, products, left)
+
+      write_period(market, tenor, period, edit products, edit left)
     }
   }
 
   // A window has both hours of a repeated pair, so one that came alone is still left.
-  for hour in left.keys().sorted() { products.push(single_hour(market, hour)) }
+  singles = single_hours(market, left)
+  prove every hour: Int {
+    times_covered(market, products + singles, hour)
+      == times_covered(market, products, hour) + times_covered(market, singles, hour)
+  }
+
+  products + singles
+}
+
+fn single_hours(market: Market, hours: Set<Int>) -> List<Product> {
+  proved require every hour in hours { 0 <= hour < market.timeline.size() }
+  claim every hour: Int { times_covered(market, result, hour) == Int(hours.has(hour)) }
+
+  in_order = hours.keys().sorted()
+  prove every hour: Int { in_order.has(hour) == hours.has(hour) }
+  prove every later in 0..in_order.size {
+    every earlier in 0..later { in_order[earlier] < in_order[later] }
+  }
+
+  var products = List<Product>()
+  for at, lone in in_order {
+    invariant every hour: Int {
+      times_covered(market, products, hour) == Int(in_order[..at].has(hour))
+    }
+
+    products.push(single_hour(market, lone))
+  }
+
   products
+}
+
+pub spec fn times_covered(market: Market, products: [Product], hour: Int) -> Int {
+  products.count(product => product.has(market, hour))
+}
+
+// Each given hour is either in one product or left, and no other hour is in either.
+spec fn is_shared_out(
+  market: Market,
+  given: Set<Int>,
+  products: [Product],
+  left: Set<Int>,
+) -> Bool {
+  every hour: Int {
+    times_covered(market, products, hour) + Int(left.has(hour)) == Int(given.has(hour))
+  }
+}
+
+spec fn is_all_left(market: Market, product: Product, left: Set<Int>) -> Bool {
+  every hour: Int {
+    if product.has(market, hour) { left.has(hour) }
+  }
+}
+
+// Moves hours from `left` into new products, for as long as this period has one that's worthwhile.
+fn write_period(
+  market: Market,
+  tenor: Tenor,
+  period: Days,
+  edit products: List<Product>,
+  edit left: Set<Int>,
+) {
+  claim every hour: Int {
+    times_covered(market, products, hour) + Int(left.has(hour))
+      == times_covered(market, old products, hour) + Int((old left).has(hour))
+  }
+
+  while best_product(market, tenor, period, left) is some(best) {
+    product = if tenor == :day { lengthened(market, best, left) } else { best }
+    remove_hours(market, product, edit left)
+    products.push(product)
+  }
+}
+
+fn remove_hours(market: Market, product: Product, edit left: Set<Int>) {
+  claim every hour: Int {
+    left.has(hour) == ((old left).has(hour) and not product.has(market, hour))
+  }
+
+  for hour in product.hours(market) { left.swap_remove(hour) }
 }
 
 // Returns the tenor's periods that have any of `days`, which are in order. One that runs outside
@@ -42,6 +122,8 @@ fn periods_around(market: Market, tenor: Tenor, days: [Int]) -> List<Days> {
 // would do better. A year that lacks one Sunday hour has all of its peak, for example, but taking
 // that out would leave hundreds of pieces.
 fn best_product(market: Market, tenor: Tenor, period: Days, left: Set<Int>) -> Product? {
+  claim if result is some(product) { is_all_left(market, product, left) }
+
   (first, end) = market.timeline.hours_in(period)
   if not has_any(left, first, end) { return none }
 
@@ -71,6 +153,8 @@ fn best_product(market: Market, tenor: Tenor, period: Days, left: Set<Int>) -> P
 
 // Carries a day's product on through the following days, for as long as it suits them too.
 fn lengthened(market: Market, product: Product, left: Set<Int>) -> Product {
+  claim if is_all_left(market, product, left) { is_all_left(market, result, left) }
+
   var last = product.days.last
   loop {
     next = Product { ..product, days: Days { first: last + 1, last: last + 1 } }
@@ -106,6 +190,8 @@ fn runs_removed(market: Market, product: Product, left: Set<Int>) -> Int {
 
 // Returns true if the product has hours, and all of them are left.
 fn fits(market: Market, product: Product, left: Set<Int>) -> Bool {
+  claim if result { is_all_left(market, product, left) }
+
   (first, end) = market.timeline.hours_in(product.days)
   var has_hours = false
   for hour in first..end {
@@ -118,6 +204,9 @@ fn fits(market: Market, product: Product, left: Set<Int>) -> Bool {
 }
 
 fn single_hour(market: Market, hour: Int) -> Product {
+  proved require 0 <= hour < market.timeline.size()
+  claim every other: Int { result.has(market, other) == (other == hour) }
+
   timeline = market.timeline
   day = timeline.day(hour)
   shape = Shape {

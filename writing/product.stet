@@ -6,7 +6,7 @@ import time { Date }
 import /core/cycle { Cycle }
 import /core/days { Days, Weekday, date_of }
 import /core/market { Market }
-import /core/selection { DayKind, Shape, Times }
+import /core/selection { DayKind, Shape, Times, is_in }
 
 // The lengths of period that have names, longest first.
 pub table Tenor | cycle: Cycle {
@@ -21,6 +21,10 @@ pub table Tenor | cycle: Cycle {
 
 // `days` is one period of the tenor, except that single days may come several in a row.
 pub data Product { tenor: Tenor, days: Days, shape: Shape }
+
+pub spec fn Product.has(self, market: Market, hour: Int) -> Bool {
+  is_in(market, @days, @shape, hour)
+}
 
 pub fn Product.hours(self, market: Market) -> List<Int> { @shape.hours_in(market, @days) }
 
