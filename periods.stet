@@ -55,11 +55,6 @@ export fn describe(market: Market, hours: [Moment]) -> List<NamedProduct> fails 
   }
 
   given = hours_starting_at(market, hours)
-  prove every start: Moment {
-    hours.has(start)
-      == (market.timeline.is_start(start) and given.has(market.timeline.position(start)))
-  }
-
   all_named(market, cover(market, given))
 }
 
@@ -71,15 +66,7 @@ fn all_named(market: Market, products: [Product]) -> List<NamedProduct> {
   claim every product in result { is_in_time_order(product.hours) }
 
   var listed = List<NamedProduct>()
-  for at, product in products {
-    invariant every start: Moment {
-      times_listed(listed, start) == times_covered_at(market, products[..at], start)
-    }
-
-    invariant every done in listed { is_in_time_order(done.hours) }
-
-    listed.push(named(market, product))
-  }
+  for product in products { listed.push(named(market, product)) }
 
   listed
 }

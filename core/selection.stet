@@ -112,28 +112,14 @@ fn Selection.add_hours(self, market: Market, edit hours: Set<Int>) {
     hours.has(hour) == ((old hours).has(hour) or @has(market, hour))
   }
 
-  for at, days in @periods {
-    invariant every hour: Int {
-      hours.has(hour)
-        == ((old hours).has(hour)
-          or any done in @periods[..at] { is_in(market, done, @shape, hour) })
-    }
-
-    hours.extend(@shape.hours_in(market, days))
-  }
+  for days in @periods { hours.extend(@shape.hours_in(market, days)) }
 }
 
 fn selected_hours(market: Market, selections: [Selection]) -> Set<Int> {
   claim every hour: Int { result.has(hour) == is_selected(market, selections, hour) }
 
   var hours = Set<Int>()
-  for at, selection in selections {
-    invariant every hour: Int {
-      hours.has(hour) == is_selected(market, selections[..at], hour)
-    }
-
-    selection.add_hours(market, edit hours)
-  }
+  for selection in selections { selection.add_hours(market, edit hours) }
 
   hours
 }

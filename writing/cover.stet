@@ -16,20 +16,12 @@ pub fn cover(market: Market, hours: Set<Int>) -> List<Product> {
     invariant is_shared_out(market, hours, products, left)
 
     for period in periods_around(market, tenor, days) {
-      invariant is_shared_out(market, hours, products, left)
-
       write_period(market, tenor, period, edit products, edit left)
     }
   }
 
   // A window has both hours of a repeated pair, so one that came alone is still left.
-  singles = single_hours(market, left)
-  prove every hour: Int {
-    times_covered(market, products + singles, hour)
-      == times_covered(market, products, hour) + times_covered(market, singles, hour)
-  }
-
-  products + singles
+  products + single_hours(market, left)
 }
 
 fn single_hours(market: Market, hours: Set<Int>) -> List<Product> {
@@ -38,9 +30,6 @@ fn single_hours(market: Market, hours: Set<Int>) -> List<Product> {
 
   in_order = hours.keys().sorted()
   prove every hour: Int { in_order.has(hour) == hours.has(hour) }
-  prove every later in 0..in_order.size {
-    every earlier in 0..later { in_order[earlier] < in_order[later] }
-  }
 
   var products = List<Product>()
   for at, lone in in_order {
