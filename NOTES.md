@@ -22,3 +22,33 @@ SPEC.md doesn't settle these. Each has the answer that the library gives today.
    get an error and not a guess.
 5. A request gives every hour that it names, once and in order, and none that it excludes.
 6. Large named periods are written first, so a whole quarter isn't written as three months.
+
+## Other rules that a user would notice
+- A two-digit year is in 2000 to 2099. Other years are written with four digits.
+- A winter has the year that it begins in. A numbered week or weekend has its ISO 8601 year.
+- An hour's weekday, and whether it's on a holiday, go by its delivery day.
+- A clock range that passes the end of the delivery day wraps within that day, as a block does. One
+  that ends when it begins is refused.
+- `02:00` and any range or block around it have both of a repeated pair. On other days, `02:00A` is
+  the ordinary hour and `02:00B` is no hour.
+- A balance, such as `BOM`, begins tomorrow. `this month` is the whole month, with its past days.
+- A request that's valid but has no hours, such as `Sun peak` or `Thu 12 Feb 27` (a Friday), gives an
+  empty list and no error.
+- `peak` and `offpeak` are refused if the calendar has no peak rules.
+- A list is read in order of time, so `Q4 and Q1` has the following Q1. A year that's given once
+  places the whole list or range, as in `Jan and Mar 28`. Parts that are joined by `+`, or that each
+  have their own shape, as in `Q4 base, Q1 peak`, are placed separately.
+- A range with no year is the first that hasn't ended, so `Jan-Mar` always equals `Q1`.
+- `Friday` or `weekend` narrows a period if there is one, and otherwise is the first that hasn't ended.
+- After `and`, words with no period share the one before, as in `Q1 nights and weekends`. If it's
+  unclear how much they share, as in `Q1 weekday peak and nights`, the request is refused.
+- An exclusion with no year is taken out each time that it occurs in the period. An excluded period
+  that doesn't touch the included one is refused, as a likely mistake.
+- An exclusion with two parts, such as `ex Feb peak`, needs a load or a time of day before `ex`.
+- Only whole hours are known. `Describe` refuses any other time, and counts a duplicate once.
+- `Describe` passes over a long product that would leave more pieces than it removes, such as a
+  year's peak when the whole year but one hour was given. Days in a row are written as one range.
+- A calendar is refused if it has an unknown field, begins before the year 1, or has a clock change
+  that leaves the whole hour or goes back by more than one (Lord Howe Island, Troll).
+- A block's name is refused if it begins with a word of the shorthand, or reads as another block's.
+- A market takes 35 KB, and about a millisecond to open, for each year of its calendar.

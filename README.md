@@ -1,4 +1,108 @@
 # Power delivery periods
 
 A library for Go that turns traders' shorthand, such as `Q1 peak ex Feb`, into exact hours, and
-writes any set of hours back as a short list of named products.
+writes any set of hours back as a short list of named products. It allows for clock changes, and
+for delivery days that don't begin at midnight. It's written in Stet, and called through cgo.
+
+## Try it
+
+    stet release periods.stet --lib c -o hosts/go/lib
+    go build -C hosts/go -o ../../tmp/periods ./cmd/periods
+
+```console
+$ tmp/periods -on 2027-01-08 calendars/german-power.json products Q1 peak ex Feb
+Jan-27 peak (252 h)
+Mar-27 peak (276 h)
+$ tmp/periods -on 2027-01-08 calendars/german-power.json hours 31 Oct 02:00
+2027-10-31T00:00:00Z
+2027-10-31T01:00:00Z
+$ echo 2027-10-31T02:00:00+01:00 | tmp/periods calendars/german-power.json describe
+31-Oct-27 02:00B (1 h)
+```
+
+## Call it from Go
+
+Build the library as above. Then put `require power/periods v0.0.0` and
+`replace power/periods => PATH/hosts/go` in your go.mod.
+
+```go
+market, err := periods.NewMarket(calendarJSON)
+if err != nil {
+	return err
+}
+today := periods.Date{Year: 2027, Month: time.January, Day: 8} // Or market.DeliveryDay(time.Now()).
+hours, err := market.Resolve(today, "next weekend nights")      // The start of each hour, in UTC.
+if err != nil {
+	return err // Its text says what to put right.
+}
+products, err := market.Describe(hours)
+if err != nil {
+	return err
+}
+fmt.Println(products[0].Name, len(products[0].Hours)) // WE01-27 night 16
+```
+
+Make a `Market` once, and share it between goroutines. Resolving a year takes a few milliseconds,
+and describing one takes 20 to 70.
+
+## The calendar
+
+A calendar is JSON. Those in calendars/ are samples, and not any exchange's own.
+
+| Field | Meaning |
+|-|-|
+| `time_zone` | An IANA name. The zones' rules are built in, so rebuild if a country changes its clocks. |
+| `first_day`, `last_day` | The delivery days that it's right for. Anything outside them is refused. |
+| `day_start` | The clock hour at which a day begins: 0 by default, 6 for the morning, or -1 for 23:00 the evening before. |
+| `peak` | Optional rules, each like `{"weekdays": ["mon", "tue"], "hours": {"from": 8, "to": 20}, "on_holidays": false}`. |
+| `holidays` | Optional dates, such as `"2027-12-25"`. |
+| `blocks` | Optional parts of the day, each like `{"name": "night", "hours": {"from": 22, "to": 6}}`. |
+
+## The shorthand
+
+A request is a period, and any words that narrow it, in any order and any case.
+
+| | Examples |
+|-|-|
+| Periods | `Cal-27`, `2027`, `Sum-27`, `Win 27/28`, `Q1`, `Q127`, `Feb-28`, `W05` (ISO week), `WE05` (its weekend), `3 Feb`, `2027-02-03`, `Friday`, `weekend` |
+| From the reference date | `today`, `tomorrow`, `DA`, `this week`, `next weekend`, `last Q4`, `month ahead`, `M+2`, `BOM`, `rest of the week` |
+| Ranges | `Nov-Feb`, `1-15 Feb`, `tomorrow to Friday` |
+| Kinds of day | `weekdays`, `weekends`, `workdays` (weekdays but not holidays), `holidays`, `Mondays`, `Mon-Thu` |
+| Loads | `base` (the default), `peak`, `offpeak` |
+| Times of day | a block such as `nights`, `08:00-12:00`, the one hour `18:00`, and `02:00A` or `02:00B` for one of a repeated pair |
+| Lists | `Jan and Mar peak`, `Jan base, Feb peak`, `Q1 nights and weekends` |
+| Exclusions | `Q1 peak ex Feb and holidays`. They apply as far back as the last `+`. |
+| Sums | `Q1 peak ex Feb + Q3 base` |
+
+A period with no year is the first that hasn't ended. `next` is the first that begins after the
+reference date. A request with two likely meanings, such as `Q1 ex Feb peak`, is refused with advice.
+NOTES.md has the finer rules, and the open questions.
+
+`Describe` takes years first, and then seasons, quarters, months, weeks, weekends and days. Its list
+is short, but not always the shortest. Join the names with ` + ` to get a request for the same hours.
+
+## What's proved, and what's tested
+
+Proved, for every call that returns:
+- The hours of the products that `Describe` returns are exactly the given hours, each in one product,
+  once. It refuses only when a time isn't the start of one of the market's hours.
+- Each hour has the clock time that the time zone really shows as it begins, so none has a skipped
+  time. No two hours have the same start, or the same day, clock time and A or B.
+- An hour is peak just when one of the calendar's rules says so, and off-peak otherwise. A day is a
+  holiday just when the calendar lists it.
+- Once a request has been read into periods and shapes, `Resolve` gives exactly the hours that they
+  include and don't exclude, once each and in order.
+
+Only tested, by examples and against a slow model or Go's own clock:
+- Reading the shorthand and the calendar's JSON, and which dates a name stands for.
+- That a market has all the hours of its days, which delivery day each is in, and which hours a kind
+  of day or a block picks.
+- That a product's name reads back as its hours, that long periods come first, and that lists are short.
+- The Go package, whose tests are run by test/hosts.sh.
+
+Indexes and arithmetic are checked at run time. A fault there comes back to Go as an error.
+
+## Where things are
+
+periods.stet has the exports, core/ has the calendar and its hours, reading/ parses shorthand, and
+writing/ chooses and names products. hosts/go has the Go package and the small caller.
