@@ -43,8 +43,9 @@ pub fn Timeline.new(time_zone: Zone, days: Days, day_start: DayStart) -> Timelin
   // they skip.
   claim if succeeds {
     every hour in 0..result.size() {
-      (result.readings[hour] * 3600
-        == result.start_of(hour).seconds() + time_zone.offset_at(result.start_of(hour)).seconds)
+      result.readings[hour] * 3600 == shown_seconds(time_zone, result.start_of(hour))
+        and result.clock(hour) * 3600
+          == shown_seconds(time_zone, result.start_of(hour)).floor_mod(86_400)
     }
   }
 
@@ -66,6 +67,10 @@ pub fn Timeline.new(time_zone: Zone, days: Days, day_start: DayStart) -> Timelin
   }
 
   Timeline { days, day_start, start_seconds, readings }
+}
+
+spec fn shown_seconds(time_zone: Zone, moment: Moment) -> Int {
+  moment.seconds() + time_zone.offset_at(moment).seconds
 }
 
 fn clock_seconds(time_zone: Zone, moment: Moment) -> Int {
