@@ -20,6 +20,10 @@
   Saturday and Sunday.
 - A two-digit year is in 2000 to 2099. Other years are written with four digits.
 - A winter has the year that it begins in. A numbered week or weekend has its ISO 8601 year.
+- A hyphen after a winter's year makes a range if a date follows, so `Win 26-27 Apr` ends on 27 April.
+- A year straight after a period is that period's, so `Q1 2027-Q3` is a range. After a comma or a
+  spaced dash, `2027-Q3` is a period of its own, so `Q1, 2027-Q3` is two quarters. But where the
+  quarter has another year, as in `Q4, 2027-Q2, 2028`, it's the end of a range.
 - An hour's weekday, and whether it's on a holiday, go by its delivery day.
 - A clock range that passes the end of the delivery day wraps within that day, as a block does. One
   that ends when it begins is refused.

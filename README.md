@@ -65,6 +65,7 @@ A request is a period, and any words that narrow it, in any order and any case.
 | | Examples |
 |-|-|
 | Periods | `Cal-27`, `2027`, `Sum-27`, `Win 27/28`, `Q1`, `Q127`, `Feb-28`, `W05` (ISO week), `WE05` (its weekend), `3 Feb`, `2027-02-03`, `Friday`, `weekend` |
+| A period's year | `Q1 2028`, `Q1, 2028`, `12 February, 2027`, `Feb 12 2027`, `March 28, 2027` (but `Feb 28` alone is February 2028), `2027-Q2` and `2027-W05` with no spaces, and a winter's two years in a row, as in `Winter 2026-2027` or `Win 26-27` |
 | From the reference date | `today`, `tomorrow`, `DA`, `this week`, `next weekend`, `last Q4`, `month ahead`, `M+2`, `BOM`, `rest of the week` |
 | Ranges | `Nov-Feb`, `1-15 Feb`, `tomorrow to Friday` |
 | Kinds of day | `weekdays`, `weekends`, `workdays` (weekdays but not holidays), `holidays`, `Mondays`, `Mon-Thu` |

@@ -54,6 +54,10 @@ test "requests that mean the same" {
     ("Fri peak and Sat nights", "today peak + tomorrow 22:00-06:00"),
     ("weekend mornings", "9-10 Jan 06:00-10:00"),
     ("Mar holidays", "26 Mar and 29 Mar"),
+    ("Jan, 2027-03-05", "Jan-27 + 5 Mar 27"),
+    ("Feb 28, 2027-03-05", "Feb-28 + 5 Mar 27"),
+    ("Q1, 2027-Q3", "Q1-27 + Q3-27"),
+    ("2027-Q1, 2028-Q1, 12-15 Jul", "Q1-27 + Q1-28 + 12-15 Jul 28"),
   )
 
   expect hours(german, one) == hours(german, other)

@@ -128,7 +128,7 @@ fn read_ahead(edit tokens: Tokens, today: Int) -> Days? {
   days
 }
 
-// Reads "2027-02-03", "2027" or "Cal-27".
+// Reads "2027-02-03", "2027-Q2", "2027" or "Cal-27".
 fn read_numeric(edit tokens: Tokens) -> Days? {
   from = tokens.position
   if tokens.accept(["cal", "year", "y"]) {
@@ -137,16 +137,36 @@ fn read_numeric(edit tokens: Tokens) -> Days? {
   }
 
   year = try tokens.number(0, 4, 4)
-  if tokens.peek(1) == "-"
-      and tokens.number(2, 2, 2) is some(month)
-      and tokens.peek(3) == "-"
-      and tokens.number(4, 2, 2) is some(day) {
-    tokens.skip(5)
-    return existing(Cycle.date(month, day).in_year(year), tokens, from)
+  if year_first_at(tokens, 0) is some((named, size)) {
+    tokens.skip(size)
+    return existing(named.in_year(year), tokens, from)
   }
 
   tokens.skip()
   existing(cycle.yearly.in_year(year), tokens, from)
+}
+
+// Returns the cycle and the number of tokens in "2027-02-03", "2027-Q2" or "2027-W05".
+fn year_first_at(tokens: Tokens, ahead: Int) -> (Cycle, Int)? {
+  if tokens.number(ahead, 4, 4) is none or tokens.peek(ahead + 1) != "-" { return none }
+  if tokens.number(ahead + 2, 2, 2) is some(month)
+      and tokens.peek(ahead + 3) == "-"
+      and tokens.number(ahead + 4, 2, 2) is some(day) {
+    return (:date(month, day), 5)
+  }
+
+  named = try quarter_or_week_at(tokens, ahead + 2)
+  if not [1, 2, 3].all(at => tokens.is_attached(ahead + at)) { return none }
+
+  // In "Q4, 2027-Q1, 2028", Q1 has a year of its own. In "2027-Q1, 2028-Q1" it hasn't.
+  has_comma = tokens.peek(ahead + 4) == "," and tokens.number(ahead + 5, 4, 4) is not none
+  if year_at(tokens, ahead + 4 + Int(has_comma)) is some((_, at))
+      and tokens.peek(at + 1) != "-"
+      and date_at(tokens, at) is none {
+    return none
+  }
+
+  (named, 4)
 }
 
 fn read_cycle_and_year(edit tokens: Tokens) -> (Cycle, Int?)? {
@@ -154,6 +174,16 @@ fn read_cycle_and_year(edit tokens: Tokens) -> (Cycle, Int?)? {
   if tokens.peek() == "q" and tokens.number(1, 3, 3) is some(digits) and 100 <= digits < 500 {
     tokens.skip(2)
     return (quarters(digits / 100), 2000 + digits % 100)
+  }
+
+  // Only a year after it makes "Feb 28" a day.
+  if month_named(tokens.peek()) is some(month)
+      and tokens.number(1, 1, 2) is some(day)
+      and not tokens.is_attached(1)
+      and (tokens.number(2, 4, 4) is not none or is_comma_before_year(tokens, 2)) {
+    tokens.skip(2)
+    tokens.accept([","])
+    return (:date(month, day), read_year(edit tokens))
   }
 
   named = try read_named_cycle(edit tokens)
@@ -164,10 +194,18 @@ fn read_cycle_and_year(edit tokens: Tokens) -> (Cycle, Int?)? {
     return (named, none)
   }
 
+  // The year in "Nov - 2027-Q2" is the quarter's.
+  has_spaced_dash = tokens.peek() == "-" and not tokens.is_attached(1)
+  if has_spaced_dash and year_first_at(tokens, 1) is some((:months(_) | :iso_week(_, _), _)) {
+    return (named, none)
+  }
+
+  if is_comma_before_year(tokens, 0) { tokens.skip() }
   year = read_year(edit tokens)
 
-  // "Win 27/28" is Win-27.
-  if named == cycle.winters and year is some(first) and tokens.accept(["/"]) {
+  // "Win 27/28" and "Win 27-28" are Win-27.
+  if named == cycle.winters and year is some(first) and joins_second_year(tokens) {
+    tokens.skip()
     if read_year(edit tokens) != first + 1 {
       fail invalid_request("a winter ends in the year after it begins, as in 'Win 27/28'")
     }
@@ -176,12 +214,36 @@ fn read_cycle_and_year(edit tokens: Tokens) -> (Cycle, Int?)? {
   (named, year)
 }
 
-// Two digits are a year of this century.
+// The comma of "Jan, 2027-03-05" comes before another period, and not before January's year.
+fn is_comma_before_year(tokens: Tokens, ahead: Int) -> Bool {
+  tokens.peek(ahead) == ","
+    and tokens.number(ahead + 1, 4, 4) is not none
+    and year_first_at(tokens, ahead + 1) is none
+}
+
+// A hyphen may make a range instead, as it does in "Win 26-27 Apr" or "Win 26-2027-04-27".
+fn joins_second_year(tokens: Tokens) -> Bool {
+  if tokens.peek() != "-" { return tokens.peek() == "/" }
+
+  // In "Win 26-27 - Apr 27", the spaces show which hyphen makes the range.
+  if tokens.peek(2) == "-" and tokens.is_attached(1) and not tokens.is_attached(2) {
+    return year_at(tokens, 1) is not none
+  }
+
+  year_at(tokens, 1) is not none and date_at(tokens, 1) is none and year_first_at(tokens, 1) is none
+}
+
 fn read_year(edit tokens: Tokens) -> Int? {
-  at = if tokens.peek() is "-" | "'" | "/" { 1 } else { 0 }
-  year = try (tokens.number(at, 4, 4) else tokens.number(at, 2, 2).map(short => 2000 + short))
+  (year, at) = try year_at(tokens, 0)
   tokens.skip(at + 1)
   year
+}
+
+// Returns a year, which may follow a sign, and how far ahead its digits are. Two digits are a year
+// of this century.
+fn year_at(tokens: Tokens, ahead: Int) -> (Int, Int)? {
+  at = if tokens.peek(ahead) is "-" | "'" | "/" { ahead + 1 } else { ahead }
+  (try (tokens.number(at, 4, 4) else tokens.number(at, 2, 2).map(short => 2000 + short)), at)
 }
 
 fn quarters(number: Int) -> Cycle { once_a_year(3 * number - 2, 3) }
@@ -206,17 +268,25 @@ fn named_cycle_at(tokens: Tokens) -> (Cycle, Int)? {
     return (:weekdays(WeekdayRun { first: day, last: day }), 1)
   }
 
-  if tokens.number(0, 1, 1) is some(n) and 1 <= n <= 4 and tokens.peek(1) == "q" {
-    return (quarters(n), 2)
-  }
-
+  if quarter_or_week_at(tokens, 0) is some(named) { return (named, 2) }
   match (word, tokens.number(1, 1, 2)) {
-    ("q", some(n)) if 1 <= n <= 4 => (quarters(n), 2)
-    ("week" | "wk" | "w", some(n)) => (:iso_week(n, whole_week), 2)
     ("weekend" | "wknd" | "we", some(n)) => (:iso_week(n, days.weekend), 2)
     ("weekend" | "wknd" | "we", none) => (cycle.weekends, 1)
     ("summer" | "sum", _) => (cycle.summers, 1)
     ("winter" | "win", _) => (cycle.winters, 1)
+    else => none
+  }
+}
+
+// Returns the cycle of "Q2", "2Q" or "W05", each of which is two tokens.
+fn quarter_or_week_at(tokens: Tokens, ahead: Int) -> Cycle? {
+  if tokens.number(ahead, 1, 1) is some(n) and 1 <= n <= 4 and tokens.peek(ahead + 1) == "q" {
+    return quarters(n)
+  }
+
+  match (tokens.peek(ahead), tokens.number(ahead + 1, 1, 2)) {
+    ("q", some(n)) if 1 <= n <= 4 => quarters(n)
+    ("week" | "wk" | "w", some(n)) => :iso_week(n, whole_week)
     else => none
   }
 }

@@ -3,10 +3,12 @@ import /core/helpers { day }
 
 fn show(day_number: Int) -> Text { "{date_of(day_number) else panic("it's a date")}" }
 
+fn placed(list: Str) -> Text { placed_each(list.split(',').list()) }
+
 // Places a list of spans on Wednesday 10 February 2027.
-fn placed(list: Str) -> Text {
+fn placed_each(texts: [Str]) -> Text {
   today = day("2027-02-10")
-  spans = list.split(',').map(text => {
+  spans = texts.map(text => {
     var tokens = Tokens(text)
     span = read_span(edit tokens, today) else fail tokens.expected("a period")
     if not tokens.is_done() { fail tokens.expected("the end") }
@@ -53,4 +55,28 @@ test "a range that runs backward is refused" {
   text = each("Mar-27 to Jan-27", "tomorrow to today")
   expect placed(text) fails invalid_request("'{text}' ends before it begins")
   expect placed("28-3 Feb") fails invalid_request("expected a period, but found '28'")
+}
+
+test "a comma, a day or a second year is told from the next period" {
+  (one, other) = each(
+    ("1-15 Mar, 2028", "1-15 Mar 28"),
+    ("Nov, 2027-Feb, 2028", "Nov-27 to Feb-28"),
+    ("Q4, 2027-Q2, 2028", "Q4-27 to Q2-28"),
+    ("Q1, 2027-Q3-27", "Q1-27 to Q3-27"),
+    ("Q1 2027-Q3 2027", "Q1-27 to Q3-27"),
+    ("Q4 2027-Q2", "Q4-27 to Q2-28"),
+    ("2027-Q4-2028-Q2", "Q4-27 to Q2-28"),
+    ("Nov - 2027-Q2", "Nov-26 to Q2-27"),
+    ("2027-W05 - 12 Feb", "1-12 Feb 27"),
+    ("Feb 5, 2027-Mar 28, 2027", "2027-02-05 to 2027-03-28"),
+    ("Win '26-'27", "Win-26"),
+    ("Win 26-27 - Apr 27", "Win-26 to Apr-27"),
+    ("Win 26-27 Apr", "Win-26 to 2027-04-27"),
+    ("Win-26-27-Apr-27", "Win-26 to 2027-04-27"),
+    ("Win 26-2027-04-27", "Win-26 to 2027-04-27"),
+    ("Win-26 - 2028-Q2", "Win-26 to Q2-28"),
+    ("Win-26-Sum-27", "Win-26 to Sum-27"),
+  )
+
+  expect placed_each([one]) == placed(other)
 }
