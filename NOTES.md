@@ -8,6 +8,7 @@
    get an error and not a guess.
 5. A request gives every hour that it names, once and in order, and none that it excludes.
 6. Large named periods are written first, so a whole quarter isn't written as three months.
+7. A year that I write to place a period never brings in the rest of that year.
 
 ## Other rules that a user would notice
 - A block picks hours from each delivery day, and never reaches outside the period. With midnight
@@ -36,6 +37,9 @@
 - A list is read in order of time, so `Q4 and Q1` has the following Q1. A year that's given once
   places the whole list or range, as in `Jan and Mar 28`. Parts that are joined by `+`, or that each
   have their own shape, as in `Q4 base, Q1 peak`, are placed separately.
+- The whole years that a bare year may share a list with are those like `2027`, `Cal-27` and
+  `next year`, and ranges of them. `Jan-Dec 27` isn't one, and nor is the `holidays` of
+  `ex holidays, 2027`.
 - A range with no year is the first that hasn't ended, so `Jan-Mar` always equals `Q1`.
 - `Friday` or `weekend` narrows a period if there is one, and otherwise is the first that hasn't ended.
 - After `and`, words with no period share the one before, as in `Q1 nights and weekends`. If it's

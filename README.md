@@ -77,7 +77,11 @@ A request is a period, and any words that narrow it, in any order and any case.
 
 A period with no year is the first that hasn't ended. `next` is the first that begins after the
 reference date. A request with two likely meanings, such as `Q1 ex Feb peak`, is refused with advice.
-NOTES.md has the finer rules, and the open questions.
+That includes:
+- A bare year in a list or a range with anything but whole years, as in `Q1 2027 and 2028`. Write
+  `Cal-28`, or give each period its own year. A `+` or an `ex` begins a new list.
+
+NOTES.md has the finer rules.
 
 `Describe` takes years first, and then seasons, quarters, months, weeks, weekends and days. Its list
 is short, but not always the shortest. Join the names with ` + ` to get a request for the same hours.

@@ -11,12 +11,20 @@ import /core/problem { invalid_request }
 
 pub type PeriodName =
   | dated(Days)      // It has a year, as "Feb-28" does.
+  | bare_year(Days)  // "2028" with no "Cal" may have been meant to place another period.
   | relative(Days)   // It was counted from the reference date, as "next month" is.
   | floating(Cycle)  // "Feb" could be any February, until it's placed.
 
+pub fn PeriodName.is_whole_year(self) -> Bool {
+  match self {
+    :dated(days) | :bare_year(days) | :relative(days) => cycle.yearly.around(days.first) == days
+    :floating(_) => false
+  }
+}
+
 pub fn read_period_name(edit tokens: Tokens, today: Int) -> PeriodName? {
   if read_relative(edit tokens, today) is some(days) { return :relative(days) }
-  if read_numeric(edit tokens) is some(days) { return :dated(days) }
+  if read_numeric(edit tokens) is some(name) { return name }
 
   from = tokens.position
   (cycle, year) = try read_cycle_and_year(edit tokens)
@@ -129,21 +137,21 @@ fn read_ahead(edit tokens: Tokens, today: Int) -> Days? {
 }
 
 // Reads "2027-02-03", "2027-Q2", "2027" or "Cal-27".
-fn read_numeric(edit tokens: Tokens) -> Days? {
+fn read_numeric(edit tokens: Tokens) -> PeriodName? {
   from = tokens.position
   if tokens.accept(["cal", "year", "y"]) {
     year = read_year(edit tokens) else fail tokens.expected("a year")
-    return existing(cycle.yearly.in_year(year), tokens, from)
+    return :dated(existing(cycle.yearly.in_year(year), tokens, from))
   }
 
   year = try tokens.number(0, 4, 4)
   if year_first_at(tokens, 0) is some((named, size)) {
     tokens.skip(size)
-    return existing(named.in_year(year), tokens, from)
+    return :dated(existing(named.in_year(year), tokens, from))
   }
 
   tokens.skip()
-  existing(cycle.yearly.in_year(year), tokens, from)
+  :bare_year(existing(cycle.yearly.in_year(year), tokens, from))
 }
 
 // Returns the cycle and the number of tokens in "2027-02-03", "2027-Q2" or "2027-W05".

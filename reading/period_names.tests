@@ -12,7 +12,7 @@ test "a name with a year" {
   (names, first, last) = each(
     ("Q2-27,q2 27,Q2'27,Q2/2027,Q227,2Q27", "2027-04-01", "2027-06-30"),
     ("Feb-28,Feb28,Feb 28,February 2028", "2028-02-01", "2028-02-29"),
-    ("Cal-27,Cal27,2027,year 2027", "2027-01-01", "2027-12-31"),
+    ("Cal-27,Cal27,year 2027", "2027-01-01", "2027-12-31"),
     ("Sum-27,Summer 2027", "2027-04-01", "2027-09-30"),
     ("Win-27,Winter 27/28,Win 2027/28", "2027-10-01", "2028-03-31"),
     ("W01-26,wk1 26,week 1 2026", "2025-12-29", "2026-01-04"),
@@ -50,6 +50,7 @@ test "during a weekend, the next one is a week away" {
   expect read_whole("next weekend", today) == :relative(helpers.days("2027-01-16", "2027-01-17"))
 }
 
+expect read_whole("2027") == :bare_year(helpers.days("2027-01-01", "2027-12-31"))
 expect read_whole("Feb") == :floating(once_a_year(2, 1))
 expect read_whole("29 Feb") == :floating(:date(2, 29))
 expect read_whole("peak") is none

@@ -22,18 +22,35 @@ pub fn read_request(market: Market, today: Int, text: Str) -> List<Clause> {
 
 fn read_clause(edit tokens: Tokens, market: Market, today: Int) -> Clause {
   phrases = read_phrases(edit tokens, market, today)
+  check_bare_years(phrases)
   has_period = phrases.any(phrase => not phrase.spans.is_empty())
   included = phrases.map(phrase => inclusion(market, today, phrase, has_period))
 
   var excluded = List<Selection>()
   while tokens.accept(excluding_words) {
     tokens.accept(["."])
-    for phrase in read_phrases(edit tokens, market, today) {
-      excluded.push(exclusion(today, phrase, included))
-    }
+    exclusions = read_phrases(edit tokens, market, today)
+    check_bare_years(exclusions)
+    for phrase in exclusions { excluded.push(exclusion(today, phrase, included)) }
   }
 
   Clause { included, excluded }
+}
+
+// The 2028 of "Q1 2027 and 2028" or "Q1 peak, 2028" may only be there to place Q1.
+fn check_bare_years(list: [Phrase]) {
+  if list.all(has_only_whole_years) { return }
+  for phrase in list {
+    span = phrase.spans.first_where(each => each.has_bare_year()) else continue
+    fail invalid_request(
+      "it's unclear whether '{span.text}' names a whole year. If so, write that year like 'Cal-28', "
+        + "and if not, give each period its own year"
+    )
+  }
+}
+
+fn has_only_whole_years(phrase: Phrase) -> Bool {
+  not phrase.spans.is_empty() and phrase.spans.all(span => span.is_whole_years())
 }
 
 fn inclusion(market: Market, today: Int, phrase: Phrase, clause_has_period: Bool) -> Selection {

@@ -39,18 +39,22 @@ pub fn Span.weekdays(self) -> WeekdayRun? {
 
 fn Span.is_floating(self) -> Bool { @from is :floating(_) and @to is :floating(_) }
 
-fn Span.has_year(self) -> Bool { @from is :dated(_) or @to is :dated(_) }
+fn Span.has_year(self) -> Bool { @from is :dated(_) or @to is :dated(_) or @has_bare_year() }
+
+pub fn Span.has_bare_year(self) -> Bool { @from is :bare_year(_) or @to is :bare_year(_) }
+
+pub fn Span.is_whole_years(self) -> Bool { @from.is_whole_year() and @to.is_whole_year() }
 
 fn at_or_after(name: PeriodName, day: Int) -> Days? {
   match name {
-    :dated(days) | :relative(days) => days
+    :dated(days) | :bare_year(days) | :relative(days) => days
     :floating(cycle) => cycle.at_or_after(day)
   }
 }
 
 fn at_or_before(name: PeriodName, day: Int) -> Days? {
   match name {
-    :dated(days) | :relative(days) => days
+    :dated(days) | :bare_year(days) | :relative(days) => days
     :floating(cycle) => cycle.at_or_before(day)
   }
 }

@@ -95,13 +95,17 @@ test "a year that places a period never brings in the rest of that year" (
 ) {
   set_time_limit(120s)
   market = open(german_calendar)
+  nearby = date("2027-01-08")
   before = if is_excluded { "Cal-{year} to Cal-{year + 1} 12:00 ex " } else { "" }
   expected = resolve(market, today, before + period.dates(year))
   for (spelling, is_allowed) in period.spellings(year) {
+    request = before + spelling
     if is_allowed {
-      expect resolve(market, today, before + spelling) == expected
+      expect resolve(market, today, request) == expected
     } else {
-      expect resolve(market, today, before + spelling) fails Problem { kind: :invalid_request, .. }
+      // On a far-off date, "January 1-2027" is refused for a January that's outside the calendar.
+      expect resolve(market, today, request) fails Problem { .. }
+      expect resolve(market, nearby, request) fails Problem { kind: :invalid_request, .. }
     }
   }
 }
