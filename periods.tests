@@ -201,3 +201,38 @@ test "a bare year is whole beside other whole years, or in a list of its own" {
 
   expect hours(open(german_calendar), request).size == count
 }
+
+test "a comma that could narrow or add is refused, with both ways out" {
+  german = open(german_calendar)
+  (earlier, later, narrowed, both) = each(
+    ("next week Mon-Fri", "08:00-20:00", 60, 144),
+    ("Q1 weekdays", "peak", 768, 1536),
+    ("Q1 nights", "weekends", 207, 1135),
+    ("next week", "Mon-Fri", 120, 168),
+    ("next weekend", "Sat", 24, 48),
+  )
+
+  expect hours(german, "{earlier}, {later}") fails invalid_request(
+    "it's unclear whether '{later}' narrows '{earlier}'. Drop the comma to narrow, or write 'and' "
+      + "to have both"
+  )
+
+  expect hours(german, "{earlier} {later}").size == narrowed
+  expect hours(german, "{earlier}{each(" and", ", and", ", &")} {later}").size == both
+}
+
+test "any other comma makes a list" {
+  (request, count) = each(
+    ("Q1 Mon peak, Tue nights", 260),
+    ("Q1 Mon,Wed-Fri peak", 612),
+    ("Q1 peak ex Feb, holidays", 492),
+    ("next week ex weekends, nights", 80),
+    ("Jan-Feb ex Feb, Mon-Fri", 240),
+    ("next week weekends, peak Feb", 48 + 240),
+    ("next Wed, Thu", 48),
+    ("next weekend, Monday", 72),
+    ("12 Feb, Friday", 24),
+  )
+
+  expect hours(open(german_calendar), request).size == count
+}
