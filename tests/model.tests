@@ -97,7 +97,9 @@ fn Piece.has(self, place: Place, hour: Hour) -> Bool {
   in_period and on_day and in_part
 }
 
-fn Piece.words(self, place: Place) -> Text {
+fn Piece.words(self, place: Place) -> Text { @terms(place).join(" ") }
+
+fn Piece.terms(self, place: Place) -> List<Text> {
   period = match @period {
     :year => "this year"
     :summer => "summer"
@@ -120,7 +122,8 @@ fn Piece.words(self, place: Place) -> Text {
     :window(from, length) => "{from}:00-{(from + length) % 24}:00"
   }
 
-  "{period} {filter} {part}"
+  terms: List<Text> = [period, filter, part]
+  terms.filter(term => not term.is_empty())
 }
 
 fn Piece.needs_peak(self) -> Bool { @part is :peak | :offpeak }
@@ -153,6 +156,41 @@ test "a request gives the hours that the model does" (
   })
 
   expect resolve(market, today, request) == expected.map(hour => hour.start)
+}
+
+type Gap = Int where 0 <= it <= 3
+const gaps: [Str; 4] = [" ", ", ", ",", ", in the "]
+
+test "a comma between words that narrow each other never adds an hour" (
+  piece: Piece,
+  layout: [(u8, Gap); 3],
+) {
+  set_time_limit(120s)
+  place = Place.germany
+
+  // Each term has a place in the order, and a gap before it.
+  terms = piece.terms(place)
+  var request = ""
+  for at in List.filled_by(terms.size, i => i).sorted_by(i => layout[i].0) {
+    if not request.is_empty() { request += gaps[layout[at].1] }
+    request += terms[at]
+  }
+
+  // Week 52 ends in 2028, where the model has no hours.
+  if piece.period == :week(52) { request += " ex Cal-28" }
+  market = open(german_calendar)
+  found = resolve(market, date("2027-01-01"), request) catch e {
+    expect request.contains(",") and e.kind == :invalid_request
+
+    // In "peak, Q1" the words after the comma have a period, and it's those before that lack one.
+    could_narrow = request.split(',').list()[1..].any(words => not words.contains(terms[0]))
+    expect e.message.contains(if could_narrow { "Drop the comma" } else { "needs a period" })
+    return
+  }
+
+  expected = place.hours_of_2027().filter(hour => piece.has(place, hour))
+  expect found == expected.map(hour => hour.start)
+  expect not request.contains(",")
 }
 
 // Each step adds or removes the hours of a piece, or flips one hour near a clock change.
