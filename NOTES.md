@@ -2,13 +2,15 @@
 
 ## Rules that must always hold
 1. Written products cover exactly the hours that I gave: none is missing, added or in two products.
-2. A product's name, read back on any date, gives that product's hours.
+2. A product's name, read back on any date, gives that product's hours. A description's names,
+   joined by ` + `, give exactly its hours.
 3. A repeated hour at a clock change is two distinct hours, and a skipped hour is never counted.
 4. Peak hours and holidays come only from the calendar that I supplied. Where it doesn't reach, I
    get an error and not a guess.
 5. A request gives every hour that it names, once and in order, and none that it excludes.
 6. Large named periods are written first, so a whole quarter isn't written as three months.
 7. A year that I write to place a period never brings in the rest of that year.
+8. A request that could either narrow or widen its hours at a comma is refused, with advice.
 
 ## Other rules that a user would notice
 - A block picks hours from each delivery day, and never reaches outside the period. With midnight
@@ -44,6 +46,9 @@
 - `Friday` or `weekend` narrows a period if there is one, and otherwise is the first that hasn't ended.
 - After `and`, words with no period share the one before, as in `Q1 nights and weekends`. If it's
   unclear how much they share, as in `Q1 weekday peak and nights`, the request is refused.
+- A comma between periods and a weekday is refused if those periods have such a day, as in
+  `next week, Mon-Fri`. Otherwise the weekday is the list's next period, as in `next Wed, Thu`. One
+  that only repeats its period, as in `12 Feb, Friday`, adds nothing and is allowed.
 - An exclusion with no year is taken out each time that it occurs in the period. An excluded period
   that doesn't touch the included one is refused, as a likely mistake.
 - An exclusion with two parts, such as `ex Feb peak`, needs a load or a time of day before `ex`.

@@ -80,6 +80,9 @@ reference date. A request with two likely meanings, such as `Q1 ex Feb peak`, is
 That includes:
 - A bare year in a list or a range with anything but whole years, as in `Q1 2027 and 2028`. Write
   `Cal-28`, or give each period its own year. A `+` or an `ex` begins a new list.
+- A comma before words that have no period, and repeat no kind (kind of day, load or time of day) of
+  the words before it, as in `Q1 weekdays, peak` or `next week, Mon-Fri`. Drop the comma to narrow,
+  or write `and` to have both. A comma between words of one kind, or after `ex`, makes a list.
 
 NOTES.md has the finer rules.
 

@@ -1,13 +1,15 @@
 // Reads a run of words such as "Jan and Feb peak, Mar weekday nights" into phrases.
 //
 // Words side by side narrow one another. A comma or "and" between words of one kind offers
-// alternatives, and between words of different kinds it begins another phrase.
+// alternatives, and between words of different kinds it begins another phrase. A comma that might
+// have been meant to narrow is refused.
 
 import ./shape_names { read_block, read_clock_times, read_day_kind, read_load }
-import ./spans { Span, read_span }
+import ./spans { Span, place, read_span }
 import ./tokens { Tokens }
+import /core/days { Weekday, weekday_of }
 import /core/market { Block, Market }
-import /core/problem { invalid_request }
+import /core/problem { Problem, invalid_request }
 import /core/selection { DayKind, Load, Shape, Times }
 
 pub data Phrase {
@@ -30,7 +32,10 @@ table Kind | noun: Str {
 }
 
 // Alternatives of one kind, such as "Jan and Feb". `start` and `end` are positions of tokens.
-type Group { kind: Kind, terms: List<Term>, start: Int, end: Int }
+type Group { kind: Kind, items: List<Item>, start: Int, end: Int }
+
+// A lone comma has no "and" or "&" beside it, and isn't among exclusions.
+type Item { term: Term, follows_lone_comma: Bool }
 
 fn Term.kind(self) -> Kind {
   match self {
@@ -55,11 +60,21 @@ pub const fillers: [Str; 6] = ["the", "in", "on", "for", "during", "hours"]
 pub const joiners: [Str; 3] = [",", "and", "&"]
 
 // Reads one phrase or more, and stops at the first token that can't continue them.
-pub fn read_phrases(edit tokens: Tokens, market: Market, today: Int) -> List<Phrase> {
+pub fn read_phrases(
+  edit tokens: Tokens,
+  market: Market,
+  today: Int,
+  are_excluded: Bool = false,
+) -> List<Phrase> {
   var phrases = List<Phrase>(), groups = List<Group>()
   loop {
-    var is_joined = false
-    while not groups.is_empty() and tokens.accept(joiners) { is_joined = true }
+    var is_joined = false, has_and = false
+    while not groups.is_empty() and joiners.has(tokens.peek()) {
+      is_joined = true
+      if tokens.peek() != "," { has_and = true }
+      tokens.skip()
+    }
+
     while tokens.accept(fillers) {}
 
     start = tokens.position
@@ -68,21 +83,25 @@ pub fn read_phrases(edit tokens: Tokens, market: Market, today: Int) -> List<Phr
       break
     }
 
-    var group = Group { kind: term.kind(), terms: [], start, end: start }
+    var group = Group { kind: term.kind(), items: [], start, end: start }
     if is_joined {
       if joined(groups[groups.size - 1].kind, term.kind()) is some(kind) {
         group = Group { ..groups.remove(groups.size - 1), kind }
       } else {
-        phrases.push(phrase_of(tokens, replace(edit groups, []), phrases.last()))
+        phrases.push(phrase_of(tokens, replace(edit groups, []), phrases.last(), today))
       }
     }
 
-    group.terms.push(term)
+    group.items.push(Item {
+      term,
+      follows_lone_comma: is_joined and not has_and and not are_excluded,
+    })
+
     group.end = tokens.position
     groups.push(group)
   }
 
-  phrases.push(phrase_of(tokens, groups, phrases.last()))
+  phrases.push(phrase_of(tokens, groups, phrases.last(), today))
   phrases
 }
 
@@ -102,7 +121,7 @@ pub fn begins_with_term(text: Str, market: Market) -> Bool {
   (read_term(edit tokens, market, [], market.timeline.days.first) is not none) catch _ { true }
 }
 
-fn phrase_of(tokens: Tokens, groups: [Group], previous: Phrase?) -> Phrase {
+fn phrase_of(tokens: Tokens, groups: [Group], previous: Phrase?, today: Int) -> Phrase {
   var phrase = Phrase { text: tokens.text_between(groups[0].start, groups[groups.size - 1].end) }
   for at, group in groups {
     if groups[..at].first_where(other => other.kind.noun == group.kind.noun) is some(other) {
@@ -113,11 +132,60 @@ fn phrase_of(tokens: Tokens, groups: [Group], previous: Phrase?) -> Phrase {
       )
     }
 
-    for term in group.terms { phrase.add(term, group.kind) }
+    for item in group.items { phrase.add(item.term, group.kind) }
   }
 
-  if previous is some(earlier) and phrase.shares_period_of(earlier) { phrase.spans = earlier.spans }
+  if phrase.shape.days.is_empty()
+      and groups.first_where(group => group.kind == :period) is some(periods) {
+    check_listed_weekdays(periods.items, phrase.spans, today)
+  }
+
+  if previous is some(earlier) {
+    if groups[0].items[0].follows_lone_comma and phrase.could_narrow(earlier) {
+      fail unclear_comma(earlier.text, phrase.text)
+    }
+
+    if phrase.shares_period_of(earlier) { phrase.spans = earlier.spans }
+  }
+
   phrase
+}
+
+fn Phrase.could_narrow(self, earlier: Phrase) -> Bool {
+  @spans.is_empty()
+    and (@shape.days.is_empty() or earlier.shape.days.is_empty())
+    and (@shape.loads.is_empty() or earlier.shape.loads.is_empty())
+    and (@shape.times.is_empty() or earlier.shape.times.is_empty())
+}
+
+// A weekday can continue a list of periods, as in "next Wed, Thu". Fails if the periods before its
+// comma have such a day, as in "next week, Mon-Fri", since it could narrow them instead.
+fn check_listed_weekdays(items: [Item], spans: [Span], today: Int) {
+  require items.size == spans.size
+
+  if spans.all(span => span.weekdays() is none) { return }
+  periods = place(spans, today)
+  var period_with = Map<Weekday, Int>(), is_after_comma = false
+  for at, days in periods {
+    run = spans[at].weekdays() else {
+      for day in days.first..=min(days.last, days.first + 6) { period_with[weekday_of(day)] = at }
+      is_after_comma = items.get(at + 1)?.follows_lone_comma == true
+      continue
+    }
+
+    // Both readings of "12 Feb, Friday" give the same day.
+    if not is_after_comma or days == periods[at - 1] { continue }
+    for weekday, earlier in period_with {
+      if run.has(weekday) { fail unclear_comma(spans[earlier].text, spans[at].text) }
+    }
+  }
+}
+
+fn unclear_comma(earlier: Str, later: Str) -> Problem {
+  invalid_request(
+    "it's unclear whether '{later}' narrows '{earlier}'. Drop the comma to narrow, or write 'and' "
+      + "to have both"
+  )
 }
 
 fn Phrase.add(edit self, term: Term, kind: Kind) {

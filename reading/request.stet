@@ -29,7 +29,7 @@ fn read_clause(edit tokens: Tokens, market: Market, today: Int) -> Clause {
   var excluded = List<Selection>()
   while tokens.accept(excluding_words) {
     tokens.accept(["."])
-    exclusions = read_phrases(edit tokens, market, today)
+    exclusions = read_phrases(edit tokens, market, today, are_excluded: true)
     check_bare_years(exclusions)
     for phrase in exclusions { excluded.push(exclusion(today, phrase, included)) }
   }
