@@ -1,5 +1,10 @@
 # Notes
 
+## Open questions
+1. **Should "March 27 and March 28, 2027" be refused?** Only a year straight after it makes a month
+   and a number a day. So today this is all of March 2027, and "Feb 26 - Mar 3, 2027" begins in
+   February 2026, though both writers probably meant days.
+
 ## Rules that must always hold
 1. Written products cover exactly the hours that I gave: none is missing, added or in two products.
 2. A product's name, read back on any date, gives that product's hours. A description's names,

@@ -84,7 +84,7 @@ That includes:
   the words before it, as in `Q1 weekdays, peak` or `next week, Mon-Fri`. Drop the comma to narrow,
   or write `and` to have both. A comma between words of one kind, or after `ex`, makes a list.
 
-NOTES.md has the finer rules.
+NOTES.md has the finer rules, and an open question.
 
 `Describe` takes years first, and then seasons, quarters, months, weeks, weekends and days. Its list
 is short, but not always the shortest. Join the names with ` + ` to get a request for the same hours.
@@ -103,6 +103,7 @@ Proved, for every call that returns:
 
 Only tested, by examples and against a slow model or Go's own clock:
 - Reading the shorthand and the calendar's JSON, and which dates a name stands for.
+- That a year which places a period adds no other hours, and that an unclear comma is refused.
 - That a market has all the hours of its days, which delivery day each is in, and which hours a kind
   of day or a block picks.
 - That a product's name reads back as its hours, that long periods come first, and that lists are short.
