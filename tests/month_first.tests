@@ -1,0 +1,101 @@
+// "Feb 26" can be a day or a whole month. No request may have it as both.
+
+import time { Date, Month }
+import /core/helpers { date, german_calendar, open }
+import /core/market { Market }
+import /core/problem { Problem }
+import /periods { resolve }
+
+fn hours(market: Market, request: Str) -> List<Moment> {
+  resolve(market, date("2027-01-08"), request)
+}
+
+fn month_first(day: Date) -> Text { "{time.month_names[day.month - 1]} {day.day}" }
+
+test "a range of days that's written month first gives just those days, or is refused" {
+  set_time_limit(120s)
+  market = open(german_calendar.replace("2026-01-01", "2015-01-01").replace("2029", "2031"))
+  for first in date("2027-01-01").through(date("2027-12-31")) {
+    last = first.plus_days(5) else panic("it's a date")
+    (from, to) = (month_first(first), month_first(last))
+    expect hours(market, "{from}, {first.year} - {to}, {last.year}")
+      == hours(market, "{first} to {last}")
+
+    for request in ["{from} - {to}, {last.year}", "{from}, {first.year} - {to}"] {
+      expect hours(market, request) fails Problem { kind: :invalid_request, .. }
+    }
+  }
+}
+
+// These can be days, and the calendar has them as years.
+type Number = Int where 26 <= it <= 29
+type Style = Int where 0 <= it <= 3
+
+type Period =
+  | spaced(Month, Number)
+  | low_day(Month, Style)
+  | month_first(Month, Number, has_comma: Bool)
+  | clear_month(Month, Number, Style)
+  | day_first(Number, Month, Style)
+  | ends_in_number(Style)
+
+const other_names: [Str; 4] = ["Q1 28", "W05", "M+2", "Cal 27"]
+
+fn Period.words(self) -> Text {
+  match self {
+    :spaced(month, number) => "{name(month)} {number}"
+    :low_day(month, style) => "{name(month)} {["1", "9", "03", "12"][style]}"
+    :month_first(month, day, has_comma) =>
+      "{name(month)} {day}{if has_comma { "," } else { "" }} 2027"
+    :clear_month(month, year, style) => "{name(month)}{["-", "", " '", " 20"][style]}{year}"
+    :day_first(day, month, style) => "{day}{[" ", "-", "th ", ""][style]}{name(month)} 27"
+    :ends_in_number(style) => other_names[style]
+  }
+}
+
+// Returns the same period with no month before a space, so that it has only one reading.
+fn Period.plain_words(self) -> Text {
+  match self {
+    :spaced(_, _) | :low_day(_, _) => @words().replace(" ", "'")
+    :month_first(month, day, _) | :day_first(day, month, _) => "2027-{month.zero_pad(2)}-{day}"
+    :clear_month(month, year, _) => "{name(month)}'{year}"
+    :ends_in_number(_) => @words()
+  }
+}
+
+fn name(month: Month) -> Text { time.month_names[month - 1] }
+
+type Link = Int where 0 <= it < 8
+const links: [Str; 8] = [" - ", " to ", " and ", ", ", " + ", " ex ", " peak, ", " + 18:00 "]
+
+test "no request has a month and a number as both a day and a whole month" (
+  first: Period,
+  rest: [(Link, Period); 2],
+  has_three: Bool,
+) {
+  set_time_limit(120s)
+  market = open(german_calendar)
+  var periods: List<Period> = [first], request = first.words(), plain = first.plain_words()
+  for (link, period) in rest[..1 + Int(has_three)] {
+    periods.push(period)
+    request += links[link] + period.words()
+    plain += links[link] + period.plain_words()
+  }
+
+  if periods.any(period => period is :month_first(_, _, _))
+      and periods.first_where(period => period is :spaced(_, _) | :low_day(_, _)) is some(unclear) {
+    found = hours(market, request) catch e {
+      expect e.kind == :invalid_request and e.message.contains("'{unclear.words()}'")
+      expect e.message.contains("its own year") and e.message.contains("like 'Feb-26'")
+      return
+    }
+
+    panic("'{request}' gave {found.size} hours")
+  }
+
+  expect hours_unless_refused(market, request) == hours_unless_refused(market, plain)
+}
+
+fn hours_unless_refused(market: Market, request: Str) -> List<Moment>? {
+  some(hours(market, request)) catch _ { none }
+}
