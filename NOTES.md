@@ -1,9 +1,7 @@
 # Notes
 
 ## Open questions
-1. **Should "March 27 and March 28, 2027" be refused?** Only a year straight after it makes a month
-   and a number a day. So today this is all of March 2027, and "Feb 26 - Mar 3, 2027" begins in
-   February 2026, though both writers probably meant days.
+None.
 
 ## Rules that must always hold
 1. Written products cover exactly the hours that I gave: none is missing, added or in two products.
@@ -16,6 +14,8 @@
 6. Large named periods are written first, so a whole quarter isn't written as three months.
 7. A year that I write to place a period never brings in the rest of that year.
 8. A request that could either narrow or widen its hours at a comma is refused, with advice.
+9. One request never reads "month, space, number" as a day in one place and as a whole month in
+   another. A number that can't be a day, as in `Feb 32`, is always a year.
 
 ## Other rules that a user would notice
 - A block picks hours from each delivery day, and never reaches outside the period. With midnight
@@ -23,7 +23,11 @@
   Saturday and Sunday. Where days begin at 06:00, it's two unbroken nights.
 - During Q1, `Q1` is the one that's under way, whole. `next Q1` is next year's.
 - On a Wednesday, `next weekend` is the one three days later, the same as `this weekend`.
-- `Feb 28` alone is February 2028, as traders write it. The day is `28 Feb`.
+- `Feb 28` is February 2028, as traders write it, in a request with no month-first day. The day is
+  `28 Feb`.
+- A request with "month, space, number" in both senses is refused for that before any other mistake,
+  and the message names the first unclear month. A month in a block's name doesn't count. Nor does
+  that of `next Feb 26`, which is refused for its number in any request.
 - In every market, summer is April to September, winter is October to March, and a weekend is
   Saturday and Sunday.
 - A two-digit year is in 2000 to 2099. Other years are written with four digits.

@@ -67,7 +67,8 @@ A request is a period, and any words that narrow it, in any order and any case.
 | Periods | `Cal-27`, `2027`, `Sum-27`, `Win 27/28`, `Q1`, `Q127`, `Feb-28`, `W05` (ISO week), `WE05` (its weekend), `3 Feb`, `2027-02-03`, `Friday`, `weekend` |
 | A period's year | `Q1 2028`, `Q1, 2028`, `12 February, 2027`, `Feb 12 2027`, `March 28, 2027` (but `Feb 28` alone is February 2028), `2027-Q2` and `2027-W05` with no spaces, and a winter's two years in a row, as in `Winter 2026-2027` or `Win 26-27` |
 | From the reference date | `today`, `tomorrow`, `DA`, `this week`, `next weekend`, `last Q4`, `month ahead`, `M+2`, `BOM`, `rest of the week` |
-| Ranges | `Nov-Feb`, `1-15 Feb`, `tomorrow to Friday` |
+| Ranges | `Nov-Feb`, `tomorrow to Friday` |
+| Ranges of days | `1-15 Feb`, `26 Feb - 3 Mar, 2027`, or month first with a year for each day, as in `Feb 26, 2027 - Mar 3, 2027` |
 | Kinds of day | `weekdays`, `weekends`, `workdays` (weekdays but not holidays), `holidays`, `Mondays`, `Mon-Thu` |
 | Loads | `base` (the default), `peak`, `offpeak` |
 | Times of day | a block such as `nights`, `08:00-12:00`, the one hour `18:00`, and `02:00A` or `02:00B` for one of a repeated pair |
@@ -83,8 +84,12 @@ That includes:
 - A comma before words that have no period, and repeat no kind (kind of day, load or time of day) of
   the words before it, as in `Q1 weekdays, peak` or `next week, Mon-Fri`. Drop the comma to narrow,
   or write `and` to have both. A comma between words of one kind, or after `ex`, makes a list.
+- A month, a space and a number from 1 to 31 with no four-digit year of its own, anywhere in a
+  request that has a month-first day, as in `Feb 26 - Mar 3, 2027`. Give the day its own year, or
+  write the month like `Feb-26`. `Feb26`, `Feb '26`, `Feb 2026` and a day-first date such as
+  `12 Feb 27` are clear too. In a request with no month-first day, `Feb 26` is February 2026.
 
-NOTES.md has the finer rules, and an open question.
+NOTES.md has the finer rules.
 
 `Describe` takes years first, and then seasons, quarters, months, weeks, weekends and days. Its list
 is short, but not always the shortest. Join the names with ` + ` to get a request for the same hours.
@@ -104,6 +109,7 @@ Proved, for every call that returns:
 Only tested, by examples and against a slow model or Go's own clock:
 - Reading the shorthand and the calendar's JSON, and which dates a name stands for.
 - That a year which places a period adds no other hours, and that an unclear comma is refused.
+- That a request never has words like `Feb 26` as both a day and a whole month.
 - That a market has all the hours of its days, which delivery day each is in, and which hours a kind
   of day or a block picks.
 - That a product's name reads back as its hours, that long periods come first, and that lists are short.

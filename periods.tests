@@ -249,6 +249,7 @@ test "a month and a number beside a month-first day are refused, with both ways 
     ("Feb 12 to Feb 14, 2027", "Feb 12"),
     ("Feb 3 - Feb 9, 2027", "Feb 3"),
     ("Feb 3rd and Feb 9 2027", "Feb 3"),
+    ("Jan 1 2027 - Jan 31", "Jan 31"),
     ("Cal-40 + 30 Feb + Feb 26 - Mar 3, 2027", "Feb 26"),
     // The number before the month isn't its day, and the one after the comma isn't its year.
     ("Jan-27 - Feb 27 + Mar 3, 2027", "Feb 27"),
@@ -283,6 +284,11 @@ test "with no month-first day, a month and a number are a whole month" {
   german = open(german_calendar)
   expect hours(german, "Jan 27 - Mar 27") == run("2027-01-01T00:00:00+01:00", 2159)
   expect hours(german, "Q1 ex Feb 27").size == 1487
+}
+
+test "a number that can't be a day is a year, even beside a month-first day" {
+  market = open(german_calendar.replace("2029", "2032"))
+  expect hours(market, "Mar 3, 2027 + Feb 32") == hours(market, "2027-03-03 + Feb-32")
 }
 
 test "a month in a block's name is neither a day nor a month" {

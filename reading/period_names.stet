@@ -184,11 +184,7 @@ fn read_cycle_and_year(edit tokens: Tokens) -> (Cycle, Int?)? {
     return (quarters(digits / 100), 2000 + digits % 100)
   }
 
-  // Only a year after it makes "Feb 28" a day.
-  if month_named(tokens.peek()) is some(month)
-      and tokens.number(1, 1, 2) is some(day)
-      and not tokens.is_attached(1)
-      and (tokens.number(2, 4, 4) is not none or is_comma_before_year(tokens, 2)) {
+  if month_and_number_at(tokens, 0) is some((month, day)) and is_month_first_day(tokens, 0) {
     tokens.skip(2)
     tokens.accept([","])
     return (:date(month, day), read_year(edit tokens))
@@ -220,6 +216,19 @@ fn read_cycle_and_year(edit tokens: Tokens) -> (Cycle, Int?)? {
   }
 
   (named, year)
+}
+
+// Returns the month and the number in "Feb 28", which has a space between them.
+pub fn month_and_number_at(tokens: Tokens, ahead: Int) -> (Month, Int)? {
+  number = try tokens.number(ahead + 1, 1, 2)
+  if tokens.is_attached(ahead + 1) { return none }
+  (try month_named(tokens.peek(ahead)), number)
+}
+
+// Only a year after it makes "Feb 28" a day.
+pub fn is_month_first_day(tokens: Tokens, ahead: Int) -> Bool {
+  month_and_number_at(tokens, ahead) is not none
+    and (tokens.number(ahead + 2, 4, 4) is not none or is_comma_before_year(tokens, ahead + 2))
 }
 
 // The comma of "Jan, 2027-03-05" comes before another period, and not before January's year.

@@ -1,5 +1,6 @@
 // Reads a whole request, and fixes each of its periods on the market's calendar.
 
+import ./month_first { check_month_first }
 import ./phrases { Phrase, read_phrases }
 import ./spans { Span, place, place_exclusions }
 import ./tokens { Tokens }
@@ -13,6 +14,7 @@ pub const excluding_words: [Str; 5] = ["ex", "excl", "excluding", "except", "wit
 
 pub fn read_request(market: Market, today: Int, text: Str) -> List<Clause> {
   var tokens = Tokens(text), clauses = List<Clause>()
+  check_month_first(tokens, market, today)
   loop {
     clauses.push(read_clause(edit tokens, market, today))
     if tokens.is_done() { return clauses }

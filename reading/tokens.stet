@@ -47,6 +47,15 @@ pub fn Tokens.new(source: Str) -> Tokens {
 
 pub fn Tokens.is_done(self) -> Bool { @position >= @tokens.size }
 
+// Returns true if any token that's left is a match. `is_match` is given how far ahead it is.
+pub fn Tokens.any_ahead(self, is_match: fn(Int) -> Bool) -> Bool {
+  for ahead in 0..@tokens.size - @position {
+    if is_match(ahead) { return true }
+  }
+
+  false
+}
+
 pub fn Tokens.texts(self) -> List<Text> { @tokens.map(token => token.text) }
 
 // Returns the next token, or one that's further ahead. It's empty past the end.
