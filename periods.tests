@@ -296,3 +296,29 @@ test "a month in a block's name is neither a day nor a month" {
   expect hours(market, "Mar 3, 2027 tariff May 1").size == 4
   expect hours(market, "Feb 28 + tariff May 1 2027").size == 696 + 365 * 4
 }
+
+test "'hours' may come before a comma, 'and' or '&'" {
+  (request, count) = each(
+    ("Q1 peak hours and Q2 base", 2952),
+    ("Q1 peak hours, Q2 base", 2952),
+    ("Q1 night hours & weekends", 1135),
+    ("Q1 ex peak hours and holidays", 1355),
+    ("Q1 ex Feb and weekend hours, holidays", (21 + 23 - 3) * 24),
+  )
+
+  expect hours(open(german_calendar), request).size == count
+}
+
+test "an unclear comma gets the same advice after 'hours'" {
+  expect hours(open(german_calendar), "Q1 peak hours, weekdays") fails invalid_request(
+    "it's unclear whether 'weekdays' narrows 'Q1 peak'. Drop the comma to narrow, or write 'and' "
+      + "to have both"
+  )
+}
+
+test "no other filler may come before 'and', and nor may 'hours' after a period" {
+  request = each("Q1 peak in and Q2", "Q1 hours and Q2")
+  expect hours(open(german_calendar), request) fails invalid_request(
+    "expected a word that the market knows, but found 'and'"
+  )
+}
