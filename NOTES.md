@@ -16,6 +16,7 @@ None.
 8. A request that could either narrow or widen its hours at a comma is refused, with advice.
 9. One request never reads "month, space, number" as a day in one place and as a whole month in
    another. A number that can't be a day, as in `Feb 32`, is always a year.
+10. Writing `hours` after narrowing words never changes a request's hours, or whether it's refused.
 
 ## Other rules that a user would notice
 - A block picks hours from each delivery day, and never reaches outside the period. With midnight
@@ -58,6 +59,10 @@ None.
 - A comma between periods and a weekday is refused if those periods have such a day, as in
   `next week, Mon-Fri`. Otherwise the weekday is the list's next period, as in `next Wed, Thu`. One
   that only repeats its period, as in `12 Feb, Friday`, adds nothing and is allowed.
+- `hours` may come before a comma, `and` or `&` if it follows a load, a time of day or a kind of day,
+  which includes any plain `Friday` or `weekend`. After a period, as in `Q1 hours and Q2`, it's refused.
+- `hours` that completes a block's name is part of that name. So if a calendar has both `rush` and
+  `rush hour`, then `rush hours` is the second.
 - An exclusion with no year is taken out each time that it occurs in the period. An excluded period
   that doesn't touch the included one is refused, as a likely mistake.
 - An exclusion with two parts, such as `ex Feb peak`, needs a load or a time of day before `ex`.

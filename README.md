@@ -60,7 +60,8 @@ A calendar is JSON. Those in calendars/ are samples, and not any exchange's own.
 
 ## The shorthand
 
-A request is a period, and any words that narrow it, in any order and any case.
+A request is a period, and any words that narrow it, in any order and any case. `hours` may
+follow narrowing words, as in `Q1 peak hours and Q2 base`, and changes nothing.
 
 | | Examples |
 |-|-|
@@ -109,7 +110,8 @@ Proved, for every call that returns:
 Only tested, by examples and against a slow model or Go's own clock:
 - Reading the shorthand and the calendar's JSON, and which dates a name stands for.
 - That a year which places a period adds no other hours, and that an unclear comma is refused.
-- That a request never has words like `Feb 26` as both a day and a whole month.
+- That a request never has words like `Feb 26` as both a day and a whole month, and that `hours`
+  after narrowing words changes nothing.
 - That a market has all the hours of its days, which delivery day each is in, and which hours a kind
   of day or a block picks.
 - That a product's name reads back as its hours, that long periods come first, and that lists are short.

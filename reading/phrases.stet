@@ -83,7 +83,14 @@ pub fn read_phrases(
       break
     }
 
-    var group = Group { kind: term.kind(), items: [], start, end: start }
+    end = tokens.position
+
+    // Other fillers lead up to a term, but "hours" trails one, and so a joiner may follow it.
+    if term.kind() != :period {
+      while tokens.accept(["hours"]) {}
+    }
+
+    var group = Group { kind: term.kind(), items: [], start, end }
     if is_joined {
       if joined(groups[groups.size - 1].kind, term.kind()) is some(kind) {
         group = Group { ..groups.remove(groups.size - 1), kind }
@@ -97,7 +104,7 @@ pub fn read_phrases(
       follows_lone_comma: is_joined and not has_and and not are_excluded,
     })
 
-    group.end = tokens.position
+    group.end = end
     groups.push(group)
   }
 
