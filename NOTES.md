@@ -60,9 +60,10 @@ None.
   `next week, Mon-Fri`. Otherwise the weekday is the list's next period, as in `next Wed, Thu`. One
   that only repeats its period, as in `12 Feb, Friday`, adds nothing and is allowed.
 - `hours` may come before a comma, `and` or `&` if it follows a load, a time of day or a kind of day,
-  which includes any plain `Friday` or `weekend`. After a period, as in `Q1 hours and Q2`, it's refused.
-- `hours` that completes a block's name is part of that name. So if a calendar has both `rush` and
-  `rush hour`, then `rush hours` is the second.
+  which includes any plain `Friday` or `weekend`. After a period, as in `Q1 hours and Q2`, it's
+  refused there. It can't come inside a range, as in `08:00 hours to 12:00`.
+- `hours` that completes a block's name is part of that name, since rule 2 outranks rule 10. So if a
+  calendar has blocks named `night` and `night hours`, each name gives its own block.
 - An exclusion with no year is taken out each time that it occurs in the period. An excluded period
   that doesn't touch the included one is refused, as a likely mistake.
 - An exclusion with two parts, such as `ex Feb peak`, needs a load or a time of day before `ex`.

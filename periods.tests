@@ -322,3 +322,10 @@ test "no other filler may come before 'and', and nor may 'hours' after a period"
     "expected a word that the market knows, but found 'and'"
   )
 }
+
+test "'hours' that completes a block's name is part of it, so that the name reads back" {
+  market = open(german_calendar.replace("morning", "night hours"))
+  given = hours(market, "Feb 06:00-10:00")
+  expect describe(market, given).map(product => product.name) == ["Feb-27 night hours"]
+  expect hours(market, "Feb-27 night hours") == given
+}
