@@ -36,7 +36,9 @@ None.
 - A hyphen after a winter's year makes a range if a date follows, so `Win 26-27 Apr` ends on 27 April.
 - A year straight after a period is that period's, so `Q1 2027-Q3` is a range. After a comma or a
   spaced dash, `2027-Q3` is a period of its own, so `Q1, 2027-Q3` is two quarters. But where the
-  quarter has another year, as in `Q4, 2027-Q2, 2028`, it's the end of a range.
+  quarter has another year, as in `Q4, 2027-Q2, 2028`, it's the end of a range. A date after
+  a spaced dash ends a range, so the 2027 of `26 Feb - 2027-03-05` and the 26 of `Feb - 26-Mar-27`
+  aren't February's year.
 - An hour's weekday, and whether it's on a holiday, go by its delivery day.
 - A clock range that passes the end of the delivery day wraps within that day, as a block does. One
   that ends when it begins is refused.

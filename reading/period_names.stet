@@ -198,12 +198,7 @@ fn read_cycle_and_year(edit tokens: Tokens) -> (Cycle, Int?)? {
     return (named, none)
   }
 
-  // The year in "Nov - 2027-Q2" is the quarter's.
-  has_spaced_dash = tokens.peek() == "-" and not tokens.is_attached(1)
-  if has_spaced_dash and year_first_at(tokens, 1) is some((:months(_) | :iso_week(_, _), _)) {
-    return (named, none)
-  }
-
+  if is_dash_before_period(tokens) { return (named, none) }
   if is_comma_before_year(tokens, 0) { tokens.skip() }
   year = read_year(edit tokens)
 
@@ -216,6 +211,22 @@ fn read_cycle_and_year(edit tokens: Tokens) -> (Cycle, Int?)? {
   }
 
   (named, year)
+}
+
+// After a spaced dash, the number that begins "2027-Q2", "2027-04-27" or "27 Apr" is that period's,
+// and not the year of the one before. There's no such date in "Win - 2026-27 - 29 Apr" or
+// "Jan - 27 - Mar - 27", as their spaces show.
+fn is_dash_before_period(tokens: Tokens) -> Bool {
+  if not is_spaced_dash(tokens, 0) { return false }
+  if year_first_at(tokens, 1) is some((later, _)) {
+    return later is not :date(_, _) or not is_spaced_dash(tokens, 4)
+  }
+
+  date_at(tokens, 1) is not none and not is_spaced_dash(tokens, 2)
+}
+
+fn is_spaced_dash(tokens: Tokens, ahead: Int) -> Bool {
+  tokens.peek(ahead) == "-" and not tokens.is_attached(ahead + 1)
 }
 
 // Returns the month and the number in "Feb 28", which has a space between them.

@@ -67,6 +67,12 @@ test "a comma, a day or a second year is told from the next period" {
     ("Q4 2027-Q2", "Q4-27 to Q2-28"),
     ("2027-Q4-2028-Q2", "Q4-27 to Q2-28"),
     ("Nov - 2027-Q2", "Nov-26 to Q2-27"),
+    ("W05 - 2027-01-26", "W05-26 to 26 Jan 27"),
+    ("26 Feb - 2027-03-05", "26 Feb 27 to 5 Mar 27"),
+    ("W05 - 26 January 27", "W05-26 to 26 Jan 27"),
+    ("Feb - 26-Mar-27", "1 Feb 27 to 26 Mar 27"),
+    ("Jan - 27 - Mar - 27", "Q1-27"),
+    ("Win - 2026-27 - 29 Apr", "Win-26 to 2027-04-29"),
     ("2027-W05 - 12 Feb", "1-12 Feb 27"),
     ("Feb 5, 2027-Mar 28, 2027", "2027-02-05 to 2027-03-28"),
     ("Win '26-'27", "Win-26"),

@@ -74,9 +74,40 @@ test "no request has a month and a number as both a day and a whole month" (
   has_three: Bool,
 ) {
   set_time_limit(120s)
+  expect_one_reading(open(german_calendar), first, rest[..1 + Int(has_three)])
+}
+
+// Draws seldom put one spelling beside another, so this tries every pair.
+test "any two spellings have one reading, however they're joined" {
+  set_time_limit(120s)
   market = open(german_calendar)
+  link: Link = each(0..links.size)
+  for first in spellings(2, 26) {
+    for second in spellings(3, 27) { expect_one_reading(market, first, [(link, second)]) }
+  }
+}
+
+fn spellings(month: Month, number: Number) -> List<Period> {
+  var all: List<Period> = [
+    :spaced(month, number),
+    :month_first(month, number, true),
+    :month_first(month, number, false),
+  ]
+  for style in 0..=3 {
+    all.extend([
+      :low_day(month, style),
+      :clear_month(month, number, style),
+      :day_first(number, month, style),
+      :ends_in_number(style),
+    ])
+  }
+
+  all
+}
+
+fn expect_one_reading(market: Market, first: Period, rest: [(Link, Period)]) {
   var periods: List<Period> = [first], request = first.words(), plain = first.plain_words()
-  for (link, period) in rest[..1 + Int(has_three)] {
+  for (link, period) in rest {
     periods.push(period)
     request += links[link] + period.words()
     plain += links[link] + period.plain_words()
