@@ -5,7 +5,7 @@
 
 import zone { Zone }
 import ./days { Days }
-import ./problem { invalid_calendar }
+import ./problem { Problem, invalid_calendar }
 
 pub type ClockHour = Int where 0 <= it <= 23
 
@@ -14,6 +14,9 @@ pub type DayStart = Int where -23 <= it <= 23
 
 // Unix time in the years 0 to 9999, with room to spare.
 type StartSeconds = Int where -100_000_000_000 <= it <= 300_000_000_000
+
+// No zone's clocks are as far as this from UTC.
+const offset_limit_seconds = 170 * 3600
 
 pub type Timeline {
   pub readonly days: Days,
@@ -59,14 +62,27 @@ pub fn Timeline.new(time_zone: Zone, days: Days, day_start: DayStart) -> Timelin
     seconds = clock_seconds(time_zone, moment)
     reading = seconds.floor_div(3600)
     if reading >= end_reading { break }
-    if seconds % 3600 != 0 or not can_follow(readings, reading) {
-      fail invalid_calendar("the clock change near {moment} doesn't leave whole hours in order")
-    }
+    if seconds % 3600 != 0 or not can_follow(readings, reading) { fail odd_clock_change(moment) }
 
     readings.push(i32(reading))
   }
 
+  check_day_stays_over(time_zone, end_reading, start_seconds + 3600 * readings.size)
   Timeline { days, day_start, start_seconds, readings }
+}
+
+// Clocks that go back into the last day, after it has ended, would give it an hour that's left out.
+fn check_day_stays_over(time_zone: Zone, end_reading: Int, end_seconds: Int) {
+  var seconds = end_seconds
+  while seconds < end_reading * 3600 + offset_limit_seconds {
+    moment = Moment.from_seconds(seconds)
+    if clock_seconds(time_zone, moment) < end_reading * 3600 { fail odd_clock_change(moment) }
+    seconds += 3600
+  }
+}
+
+fn odd_clock_change(moment: Moment) -> Problem {
+  invalid_calendar("the clock change near {moment} doesn't leave whole hours in order")
 }
 
 spec fn shown_seconds(time_zone: Zone, moment: Moment) -> Int {

@@ -1,6 +1,5 @@
 import tzdata
 import ./helpers { day, moment }
-import ./problem { Problem }
 
 fn timeline(zone_name: Str, first: Str, last: Str, day_start: DayStart = 0) -> Timeline {
   time_zone = tzdata.load(zone_name) else panic("no zone is named {zone_name}")
@@ -58,4 +57,14 @@ test "a moment is in an hour from its start until just before its end" {
 test "clocks that move by half an hour, or back by two, are refused" {
   name = each("Australia/Lord_Howe", "Antarctica/Troll")
   expect timeline(name, "2027-01-01", "2027-12-31") fails Problem { kind: :invalid_calendar, .. }
+}
+
+// At 03:00 on 31 October, Troll's clocks go back to 01:00, which is in the day that had just ended.
+test "clocks that go back into the last day are refused, and don't leave it an hour short" {
+  expect timeline("Antarctica/Troll", "2027-10-30", "2027-10-30", 2) fails Problem {
+    kind: :invalid_calendar,
+    ..,
+  }
+
+  expect timeline("Antarctica/Troll", "2027-10-30", "2027-10-30", 1).size() == 24
 }
