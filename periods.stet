@@ -18,6 +18,8 @@ pub data NamedProduct { name: Text, hours: List<Moment> }
 
 // Reads a market's calendar, which is JSON.
 export fn open_market(calendar: Str) -> Market fails Problem {
+  claim if succeeds { result.has_its_real_hours() }
+
   market = Market.from_json(calendar)
   check_block_names(market)
   market
@@ -94,5 +96,10 @@ fn named(market: Market, product: Product) -> NamedProduct {
 // Returns the delivery day that `moment` is in. Where days begin at 06:00, 05:00 is still
 // yesterday.
 export fn delivery_day(market: Market, moment: Moment) -> Date fails Problem {
+  spec hour = market.timeline.position(moment)
+
+  claim succeeds == (0 <= hour < market.timeline.size())
+  claim if succeeds { result.day_number() == market.timeline.day(hour) }
+
   date_of(market.timeline.day(hour_at(market, moment))) else panic("a calendar's days are dates")
 }

@@ -43,6 +43,16 @@ pub const monday_to_friday = WeekdayRun { first: :mon, last: :fri }
 pub const weekend = WeekdayRun { first: :sat, last: :sun }
 
 pub fn WeekdayRun.has(self, weekday: Weekday) -> Bool {
+  spec is_from_first = Int(weekday) >= Int(@first)
+  spec is_until_last = Int(weekday) <= Int(@last)
+
+  claim result
+    == if Int(@first) <= Int(@last) {
+      is_from_first and is_until_last
+    } else {
+      is_from_first or is_until_last
+    }
+
   days_until(@first, weekday) <= days_until(@first, @last)
 }
 

@@ -5,7 +5,7 @@ import time { Date }
 import tzdata
 import ./days { Days, Weekday, weekday_of }
 import ./problem { invalid_calendar }
-import ./timeline { ClockHour, DayStart, Timeline }
+import ./timeline { ClockHour, DayStart, Timeline, has_ordinary_clocks }
 
 pub type ClockEnd = Int where 0 <= it <= 24
 
@@ -51,14 +51,38 @@ pub spec fn lists_holiday(calendar: Calendar, day: Int) -> Bool {
   any date in calendar.holidays { date.day_number() == day }
 }
 
+// The timeline has the hours of the calendar's days, as they are in the calendar's time zone.
+pub spec fn Market.has_its_real_hours(self) -> Bool {
+  @timeline.days == days_of(@calendar)
+    and @timeline.day_start == @calendar.day_start
+    and tzdata.load(@calendar.time_zone) is some(time_zone)
+    and @timeline.has_every_hour_in(time_zone)
+    and @timeline.shows_the_time_in(time_zone)
+}
+
+spec fn days_of(calendar: Calendar) -> Days {
+  Days { first: calendar.first_day.day_number(), last: calendar.last_day.day_number() }
+}
+
 // A misspelled field is refused, since skipping "holiday" would silently lose every holiday.
 pub fn Market.from_json(text: Str) -> Market {
+  claim if succeeds { result.has_its_real_hours() }
+
   calendar = json.decode_strict<Calendar>(text) catch e { fail invalid_calendar("{e}") }
   Market.new(calendar)
 }
 
 pub fn Market.new(take calendar: Calendar) -> Market {
   claim if succeeds { identical(result.calendar, old calendar) }
+  claim if succeeds { result.has_its_real_hours() }
+
+  spec its_days = days_of(old calendar)
+  claim if tzdata.load((old calendar).time_zone) is some(its_zone)
+      and (old calendar).first_day.year >= 1
+      and its_days.first <= its_days.last
+      and has_ordinary_clocks(its_zone, its_days) {
+    succeeds
+  }
 
   time_zone = tzdata.load(calendar.time_zone)
     else fail invalid_calendar("no time zone is named '{calendar.time_zone}'")

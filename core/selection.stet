@@ -50,10 +50,41 @@ pub fn Shape.has(self, market: Market, hour: Int) -> Bool {
   require 0 <= hour < market.timeline.size()
   claim never panics
   claim terminates
+  claim result == @picks(market, hour)
 
   (@days.is_empty() or @days.any(kind => kind.has(market, market.timeline.day(hour))))
     and (@loads.is_empty() or @loads.any(load => load.has(market, hour)))
     and (@times.is_empty() or @times.any(times => times.has(market.timeline, hour)))
+}
+
+// What each word means. The claims use this in place of the `has` methods above, so that a slip in
+// one of those can't change a claim too. Each function that it calls has a claim of its own.
+pub spec fn Shape.picks(self, market: Market, hour: Int) -> Bool {
+  timeline = market.timeline
+  weekday = weekday_of(timeline.day(hour))
+  is_holiday = lists_holiday(market.calendar, timeline.day(hour))
+
+  is_on_day = any kind in @days {
+    match kind {
+      :weekdays(run) => run.has(weekday)
+      :workdays => weekday is not :sat | :sun and not is_holiday
+      :holidays => is_holiday
+    }
+  }
+
+  is_in_load = @loads.has(:base) or @loads.has(if market.is_peak(hour) { :peak } else { :offpeak })
+
+  is_at_time = any times in @times {
+    match times {
+      :window(window) => window.has(timeline.clock(hour))
+      :one_hour(clock, is_repeat) =>
+        clock == timeline.clock(hour) and is_repeat == timeline.is_repeat(hour)
+    }
+  }
+
+  (is_on_day or @days.size == 0)
+    and (is_in_load or @loads.size == 0)
+    and (is_at_time or @times.size == 0)
 }
 
 // Peak is what the calendar says and off-peak is all the rest, and a holiday is never a workday.
@@ -71,8 +102,8 @@ pub proof fn shapes_follow_the_calendar(market: Market, hour: Int) {
 
 pub spec fn is_in(market: Market, days: Days, shape: Shape, hour: Int) -> Bool {
   0 <= hour < market.timeline.size()
-    and days.has(market.timeline.day(hour))
-    and shape.has(market, hour)
+    and days.first <= market.timeline.day(hour) <= days.last
+    and shape.picks(market, hour)
 }
 
 spec fn Selection.has(self, market: Market, hour: Int) -> Bool {

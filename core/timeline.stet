@@ -13,7 +13,7 @@ pub type ClockHour = Int where 0 <= it <= 23
 pub type DayStart = Int where -23 <= it <= 23
 
 // Unix time in the years 0 to 9999, with room to spare.
-type StartSeconds = Int where -100_000_000_000 <= it <= 300_000_000_000
+type UnixTime = Int where -100_000_000_000 <= it <= 300_000_000_000
 
 // No zone's clocks are as far as this from UTC.
 const offset_limit_seconds = 170 * 3600
@@ -21,7 +21,7 @@ const offset_limit_seconds = 170 * 3600
 pub type Timeline {
   pub readonly days: Days,
   pub readonly day_start: DayStart,
-  start_seconds: StartSeconds,
+  start_seconds: UnixTime,
 
   // What the clock shows as each hour begins, in hours since it showed the start of 1970.
   readings: List<i32>,
@@ -39,32 +39,106 @@ spec fn are_in_order(readings: [i32]) -> Bool {
   }
 }
 
+// Each hour has the delivery day and the time that the zone's clocks really show as it begins, so
+// none has a time that they skip.
+pub spec fn Timeline.shows_the_time_in(self, time_zone: Zone) -> Bool {
+  every hour in 0..@size() {
+    shown = shown_seconds(time_zone, @start_of(hour))
+    @day_begins(@day(hour)) <= shown < @day_begins(@day(hour) + 1)
+      and @clock(hour) * 3600 == shown.floor_mod(86_400)
+  }
+}
+
+// Counting whole hours from the timeline's start, however far in either direction, it has just
+// those that begin while the zone's clocks show one of its days.
+pub spec fn Timeline.has_every_hour_in(self, time_zone: Zone) -> Bool {
+  every moment: Moment {
+    if is_in_step(moment, @start_seconds) {
+      @is_start(moment)
+        == (@day_begins(@days.first)
+          <= shown_seconds(time_zone, moment)
+          < @day_begins(@days.last + 1))
+    }
+  }
+}
+
+// What the clock shows as a delivery day begins, in seconds since it showed the start of 1970.
+spec fn Timeline.day_begins(self, day: Int) -> Int { 86_400 * day + 3600 * @day_start }
+
+// From ten days before these days until ten days after, the zone has at most two offsets, which are
+// an hour apart.
+pub spec fn has_ordinary_clocks(time_zone: Zone, days: Days) -> Bool {
+  every one: Moment {
+    every other: Moment {
+      if is_near(days, one) and is_near(days, other) {
+        time_zone.offset_at(one).seconds - time_zone.offset_at(other).seconds is -3600 | 0 | 3600
+      }
+    }
+  }
+}
+
+// Returns true if `moment` is a whole number of hours from this Unix time.
+spec fn is_in_step(moment: Moment, seconds: Int) -> Bool {
+  moment.micros() == 1_000_000 * moment.seconds()
+    and (moment.seconds() - seconds).floor_mod(3600) == 0
+}
+
+spec fn is_near(days: Days, moment: Moment) -> Bool {
+  86_400 * (days.first - 10) <= moment.seconds() <= 86_400 * (days.last + 11)
+}
+
 // Fails if the zone's clocks ever leave the whole hour, or go back by more than one hour, since
 // some hours would then have no name.
 pub fn Timeline.new(time_zone: Zone, days: Days, day_start: DayStart) -> Timeline {
-  // Each hour has the time that the zone's clocks really show as it begins, so none has a time that
-  // they skip.
+  claim if succeeds { result.days == days and result.day_start == day_start }
+  claim if succeeds { result.shows_the_time_in(time_zone) }
+  claim if succeeds { result.has_every_hour_in(time_zone) }
+  claim if days.first <= days.last and has_ordinary_clocks(time_zone, days) { succeeds }
+
   claim if succeeds {
     every hour in 0..result.size() {
       result.readings[hour] * 3600 == shown_seconds(time_zone, result.start_of(hour))
-        and result.clock(hour) * 3600
-          == shown_seconds(time_zone, result.start_of(hour)).floor_mod(86_400)
     }
   }
 
   first_reading = days.first * 24 + day_start
   end_reading = (days.last + 1) * 24 + day_start
-  start_seconds: StartSeconds = first_hour_showing(time_zone, first_reading).seconds()
+  start_seconds: UnixTime = first_hour_showing(time_zone, first_reading)
 
   var readings = List<i32>()
   loop {
+    invariant every each in readings { first_reading <= each < end_reading }
+    invariant every hour, each in readings {
+      each * 3600 == shown_seconds(time_zone, Moment.from_seconds(start_seconds + 3600 * hour))
+    }
+
     moment = Moment.from_seconds(start_seconds + 3600 * readings.size)
     seconds = clock_seconds(time_zone, moment)
     reading = seconds.floor_div(3600)
+    spec is_ordinary = days.first <= days.last and has_ordinary_clocks(time_zone, days)
+    spec before = Moment.from_seconds(start_seconds + 3600 * (readings.size - 1))
+    spec before2 = Moment.from_seconds(start_seconds + 3600 * (readings.size - 2))
+    prove if is_ordinary {
+      is_near(days, moment)
+        and is_near(days, before)
+        and is_near(days, before2)
+        and is_near(days, Moment.from_seconds(first_reading * 3600))
+    }
+
+    prove if is_ordinary { seconds % 3600 == 0 }
+    prove if is_ordinary { can_follow(readings, reading) }
     if reading >= end_reading { break }
     if seconds % 3600 != 0 or not can_follow(readings, reading) { fail odd_clock_change(moment) }
 
     readings.push(i32(reading))
+  }
+
+  prove every moment: Moment {
+    hour = (moment.seconds() - start_seconds).floor_div(3600)
+    if is_in_step(moment, start_seconds) and 0 <= hour < readings.size {
+      moment == Moment.from_seconds(start_seconds + 3600 * hour)
+        and readings[hour] * 3600 == shown_seconds(time_zone, moment)
+    }
   }
 
   check_day_stays_over(time_zone, end_reading, start_seconds + 3600 * readings.size)
@@ -72,10 +146,24 @@ pub fn Timeline.new(time_zone: Zone, days: Days, day_start: DayStart) -> Timelin
 }
 
 // Clocks that go back into the last day, after it has ended, would give it an hour that's left out.
-fn check_day_stays_over(time_zone: Zone, end_reading: Int, end_seconds: Int) {
+fn check_day_stays_over(time_zone: Zone, end_reading: Int, end_seconds: UnixTime) {
+  claim succeeds == every moment: Moment {
+    if moment.seconds() >= end_seconds and is_in_step(moment, end_seconds) {
+      shown_seconds(time_zone, moment) >= end_reading * 3600
+    }
+  }
+
   var seconds = end_seconds
   while seconds < end_reading * 3600 + offset_limit_seconds {
+    invariant seconds >= end_seconds and (seconds - end_seconds) % 3600 == 0
+    invariant every earlier: Moment {
+      if end_seconds <= earlier.seconds() < seconds and is_in_step(earlier, end_seconds) {
+        shown_seconds(time_zone, earlier) >= end_reading * 3600
+      }
+    }
+
     moment = Moment.from_seconds(seconds)
+    prove is_in_step(moment, end_seconds)
     if clock_seconds(time_zone, moment) < end_reading * 3600 { fail odd_clock_change(moment) }
     seconds += 3600
   }
@@ -93,13 +181,39 @@ fn clock_seconds(time_zone: Zone, moment: Moment) -> Int {
   moment.seconds() + time_zone.offset_at(moment).seconds
 }
 
-// Steps up from two days before, since the clocks may skip the reading itself, or show it twice.
-fn first_hour_showing(time_zone: Zone, reading: Int) -> Moment {
+// Returns a Unix time. It steps up from too early for any zone, since the clocks may skip the
+// reading itself, or show it twice.
+fn first_hour_showing(time_zone: Zone, reading: Int) -> Int {
+  claim reading * 3600 - offset_limit_seconds - 3600
+    < result
+    <= reading * 3600 + offset_limit_seconds + 3600
+  claim (result + time_zone.offset_at(Moment.from_seconds(reading * 3600)).seconds).floor_mod(3600)
+    == 0
+  claim shown_seconds(time_zone, Moment.from_seconds(result)) >= reading * 3600
+  claim every moment: Moment {
+    if moment.seconds() < result and is_in_step(moment, result) {
+      shown_seconds(time_zone, moment) < reading * 3600
+    }
+  }
+
   // In a zone such as Asia/Kolkata, hours begin at half past in UTC.
-  in_utc = Moment.from_seconds(reading * 3600)
-  var moment = in_utc - 1s * time_zone.offset_at(in_utc).seconds - 48h
-  while clock_seconds(time_zone, moment) < reading * 3600 { moment += 1h }
-  moment
+  past_the_hour = time_zone.offset_at(Moment.from_seconds(reading * 3600)).seconds.floor_mod(3600)
+  var seconds = reading * 3600 - past_the_hour - offset_limit_seconds
+  while clock_seconds(time_zone, Moment.from_seconds(seconds)) < reading * 3600 {
+    invariant (seconds + past_the_hour).floor_mod(3600) == 0
+    invariant reading * 3600 - offset_limit_seconds - 3600
+      < seconds
+      <= reading * 3600 + offset_limit_seconds + 3600
+    invariant every moment: Moment {
+      if moment.seconds() < seconds and is_in_step(moment, seconds) {
+        shown_seconds(time_zone, moment) < reading * 3600
+      }
+    }
+
+    seconds += 3600
+  }
+
+  seconds
 }
 
 // A reading may come twice in a row, but never three times, and never after a later one.
@@ -138,6 +252,10 @@ pub fn Timeline.clock(self, hour: Int) -> ClockHour { Int(@readings[hour]).floor
 
 // Returns true for the second of two hours in which the clock shows the same time.
 pub fn Timeline.is_repeat(self, hour: Int) -> Bool {
+  claim result == any earlier in 0..hour {
+    @day(earlier) == @day(hour) and @clock(earlier) == @clock(hour)
+  }
+
   hour > 0 and @readings[hour - 1] == @readings[hour]
 }
 

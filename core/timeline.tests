@@ -68,3 +68,26 @@ test "clocks that go back into the last day are refused, and don't leave it an h
 
   expect timeline("Antarctica/Troll", "2027-10-30", "2027-10-30", 1).size() == 24
 }
+
+test "every zone has a whole year, but for the two whose clocks change oddly" {
+  set_time_limit(120s)
+  var refused = List<Text>()
+  for name in tzdata.names() {
+    year = timeline(name, "2027-01-01", "2027-12-31") catch _ {
+      refused.push(name)
+      continue
+    }
+
+    time_zone = tzdata.load(name) else panic("it's listed")
+    expect year.start_of(0) == time_zone.start_of_day(helpers.date("2027-01-01"))
+    expect year.start_of(year.size()) == time_zone.start_of_day(helpers.date("2028-01-01"))
+  }
+
+  expect refused == ["Antarctica/Troll", "Australia/LHI", "Australia/Lord_Howe"]
+}
+
+test "the first and last days that a calendar can have are whole" {
+  date = each("0001-01-01", "9999-12-31")
+  ends = timeline(each("Pacific/Kiritimati", "Pacific/Pago_Pago"), date, date, each(-23, 0, 23))
+  expect ends.size() == 24 and ends.day(0) == day(date) and ends.day(23) == day(date)
+}
