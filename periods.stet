@@ -6,7 +6,7 @@ import time { Date }
 import ./core/days { date_of }
 import ./core/market { Market }
 import ./core/problem { Problem }
-import ./core/selection { Clause, is_requested, requested_hours }
+import ./core/selection { Clause, is_requested, knows_clause, requested_hours }
 import ./core/starts { hour_at, hours_starting_at, is_in_time_order, starts_of }
 import ./reading/block_names { check_block_names }
 import ./reading/request { read_request }
@@ -27,19 +27,30 @@ export fn open_market(calendar: Str) -> Market fails Problem {
 
 // Returns the hours that `request` names, in order. `reference` is the delivery day that's "today".
 export fn resolve(market: Market, reference: Date, request: Str) -> List<Moment> fails Problem {
+  claim succeeds == (read_request(market, reference.day_number(), request) succeeds)
+
+  // Once a request has been read, it gets exactly the hours that it includes and doesn't exclude.
+  claim if read_request(market, reference.day_number(), request) returns clauses {
+    succeeds and lists_requested(market, clauses, result)
+  }
+
   starts_requested(market, read_request(market, reference.day_number(), request))
 }
 
 fn starts_requested(market: Market, clauses: [Clause]) -> List<Moment> {
-  claim every start: Moment {
-    result.has(start)
+  // No answer rests on a day or a peak rule that the calendar doesn't have.
+  proved require every clause in clauses { knows_clause(market, clause) }
+  claim lists_requested(market, clauses, result)
+
+  starts_of(market, requested_hours(market, clauses))
+}
+
+spec fn lists_requested(market: Market, clauses: [Clause], starts: [Moment]) -> Bool {
+  is_in_time_order(starts) and every start: Moment {
+    starts.has(start)
       == (market.timeline.is_start(start)
         and is_requested(market, clauses, market.timeline.position(start)))
   }
-
-  claim is_in_time_order(result)
-
-  starts_of(market, requested_hours(market, clauses))
 }
 
 // Returns products that cover exactly these hours, without overlap, and longest period first. The

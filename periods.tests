@@ -123,6 +123,29 @@ test "a period that the calendar doesn't wholly cover is refused" {
   )
 }
 
+test "a calendar reaches to its first and last days, and no further" {
+  market = open(each(german_calendar, morning_calendar))
+  expect hours(market, each("2026-01-01", "2029-12-31", "31 Dec 29 base ex Win-29 02:00B")).size
+    == 24
+
+  request = each(
+    "2025-12-31",
+    "2030-01-01",
+    "W01-26 holidays",
+    "Dec-29 and Jan",
+    "Q1 base, Jan-30 base",
+    "Q1 + Jan-30",
+    "Win-29 ex Q1-30",
+  )
+
+  expect hours(market, request) fails Problem { kind: :outside_calendar, .. }
+}
+
+test "a market with no peak rules refuses peak wherever it's written" {
+  request = each("Q1 peak", "Q1 base and offpeak", "Q1 ex peak", "Q1 + Q2 off-peak")
+  expect hours(open(morning_calendar), request) fails Problem { kind: :invalid_request, .. }
+}
+
 test "the early morning belongs to the day before" {
   market = open(morning_calendar)
   expect delivery_day(market, moment("2027-01-08T05:59:59+01:00")) == date("2027-01-07")

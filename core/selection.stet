@@ -120,6 +120,30 @@ pub spec fn is_requested(market: Market, clauses: [Clause], hour: Int) -> Bool {
   }
 }
 
+// The calendar says nothing of holidays beyond its days, or of peak if it has no peak rules.
+pub spec fn knows_days(market: Market, days: Days) -> Bool {
+  market.timeline.days.first <= days.first and days.last <= market.timeline.days.last
+}
+
+pub spec fn knows_load(market: Market, load: Load) -> Bool {
+  load == :base or market.calendar.peak.size > 0
+}
+
+pub spec fn knows_shape(market: Market, shape: Shape) -> Bool {
+  every load in shape.loads { knows_load(market, load) }
+}
+
+pub spec fn knows_selection(market: Market, selection: Selection) -> Bool {
+  knows_shape(market, selection.shape)
+    and every days in selection.periods { knows_days(market, days) }
+}
+
+// An exclusion may reach beyond the calendar, since only its hours inside the included days matter.
+pub spec fn knows_clause(market: Market, clause: Clause) -> Bool {
+  (every selection in clause.included { knows_selection(market, selection) })
+    and every selection in clause.excluded { knows_shape(market, selection.shape) }
+}
+
 pub spec fn is_rising(hours: [Int]) -> Bool {
   every at in 1..hours.size { hours[at - 1] < hours[at] }
 }

@@ -10,7 +10,7 @@ import ./tokens { Tokens }
 import /core/days { Weekday, weekday_of }
 import /core/market { Block, Market }
 import /core/problem { Problem, invalid_request }
-import /core/selection { DayKind, Load, Shape, Times }
+import /core/selection { DayKind, Load, Shape, Times, knows_load, knows_shape }
 
 pub data Phrase {
   text: Text = "",
@@ -46,6 +46,14 @@ fn Term.kind(self) -> Kind {
   }
 }
 
+spec fn knows_term(market: Market, term: Term) -> Bool {
+  if term is :load(load) { knows_load(market, load) } else { true }
+}
+
+spec fn knows_group(market: Market, group: Group) -> Bool {
+  every item in group.items { knows_term(market, item.term) }
+}
+
 // Returns a group's kind once a term has joined it, or none if the term can't.
 table joined(group: Kind, term: Kind) -> Kind? {
   :period           | :period or :weekday => :period
@@ -66,8 +74,15 @@ pub fn read_phrases(
   today: Int,
   are_excluded: Bool = false,
 ) -> List<Phrase> {
+  claim if succeeds {
+    every phrase in result { knows_shape(market, phrase.shape) }
+  }
+
   var phrases = List<Phrase>(), groups = List<Group>()
   loop {
+    invariant every phrase in phrases { knows_shape(market, phrase.shape) }
+    invariant every each in groups { knows_group(market, each) }
+
     var is_joined = false, has_and = false
     while not groups.is_empty() and joiners.has(tokens.peek()) {
       is_joined = true
@@ -113,6 +128,8 @@ pub fn read_phrases(
 }
 
 fn read_term(edit tokens: Tokens, market: Market, blocks: [Block], today: Int) -> Term? {
+  claim if succeeds and result is some(term) { knows_term(market, term) }
+
   if read_span(edit tokens, today) is some(span) { return :span(span) }
   if read_day_kind(edit tokens) is some(kind) { return :days(kind) }
   if read_load(edit tokens, market) is some(load) { return :load(load) }
@@ -129,8 +146,14 @@ pub fn begins_with_term(text: Str, market: Market) -> Bool {
 }
 
 fn phrase_of(tokens: Tokens, groups: [Group], previous: Phrase?, today: Int) -> Phrase {
+  claim if succeeds {
+    every load in result.shape.loads { has_load(groups, load) }
+  }
+
   var phrase = Phrase { text: tokens.text_between(groups[0].start, groups[groups.size - 1].end) }
   for at, group in groups {
+    invariant every load in phrase.shape.loads { has_load(groups, load) }
+
     if groups[..at].first_where(other => other.kind.noun == group.kind.noun) is some(other) {
       first = tokens.text_between(other.start, other.end)
       second = tokens.text_between(group.start, group.end)
@@ -139,7 +162,11 @@ fn phrase_of(tokens: Tokens, groups: [Group], previous: Phrase?, today: Int) -> 
       )
     }
 
-    for item in group.items { phrase.add(item.term, group.kind) }
+    for item in group.items {
+      invariant every load in phrase.shape.loads { has_load(groups, load) }
+
+      phrase.add(item.term, group.kind)
+    }
   }
 
   if phrase.shape.days.is_empty()
@@ -156,6 +183,12 @@ fn phrase_of(tokens: Tokens, groups: [Group], previous: Phrase?, today: Int) -> 
   }
 
   phrase
+}
+
+spec fn has_load(groups: [Group], load: Load) -> Bool {
+  any group in groups {
+    any item in group.items { item.term == :load(load) }
+  }
 }
 
 fn Phrase.could_narrow(self, earlier: Phrase) -> Bool {

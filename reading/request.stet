@@ -6,13 +6,17 @@ import ./spans { Span, place, place_exclusions }
 import ./tokens { Tokens }
 import /core/days { Days }
 import /core/market { Market }
-import /core/problem { invalid_request, outside_calendar }
-import /core/selection { Clause, Selection }
+import /core/problem { Problem, invalid_request, outside_calendar }
+import /core/selection { Clause, Selection, knows_clause, knows_days, knows_selection, knows_shape }
 
 pub const adding_words: [Str; 3] = ["+", "plus", ";"]
 pub const excluding_words: [Str; 5] = ["ex", "excl", "excluding", "except", "without"]
 
 pub fn read_request(market: Market, today: Int, text: Str) -> List<Clause> {
+  claim if succeeds {
+    every clause in result { knows_clause(market, clause) }
+  }
+
   var tokens = Tokens(text), clauses = List<Clause>()
   check_month_first(tokens, market, today)
   loop {
@@ -23,6 +27,8 @@ pub fn read_request(market: Market, today: Int, text: Str) -> List<Clause> {
 }
 
 fn read_clause(edit tokens: Tokens, market: Market, today: Int) -> Clause {
+  claim if succeeds { knows_clause(market, result) }
+
   phrases = read_phrases(edit tokens, market, today)
   check_bare_years(phrases)
   has_period = phrases.any(phrase => not phrase.spans.is_empty())
@@ -56,15 +62,40 @@ fn has_only_whole_years(phrase: Phrase) -> Bool {
 }
 
 fn inclusion(market: Market, today: Int, phrase: Phrase, clause_has_period: Bool) -> Selection {
+  spec named = if clause_has_period { phrase.spans } else { phrase.bare_weekdays }
+
+  claim if succeeds and place(named, today) returns placed { result.periods == placed }
+  claim if succeeds { result.shape == phrase.shape }
+  claim if succeeds {
+    every days in result.periods { knows_days(market, days) }
+  }
+
   // Beside another period, a weekday may only be a label, as it is in "Fri, 12 Feb".
   spans = if clause_has_period { phrase.spans } else { phrase.bare_weekdays }
   if spans.is_empty() {
     fail invalid_request("'{phrase.text}' needs a period, such as 'Q1' or 'next week'")
   }
 
+  Selection { periods: place_in_calendar(market, spans, today), shape: phrase.shape }
+}
+
+// A period that the calendar has only part of is refused, and never cut down to fit.
+fn place_in_calendar(market: Market, spans: [Span], today: Int) -> List<Days> {
+  claim if succeeds {
+    every days in result { knows_days(market, days) }
+  }
+
+  claim if place(spans, today) returns placed {
+    if every days in placed { knows_days(market, days) } {
+      succeeds and result == placed
+    } else {
+      fails Problem { kind: :outside_calendar, .. }
+    }
+  }
+
   periods = place(spans, today)
   for at, days in periods { check_covered(market, spans[at], days) }
-  Selection { periods, shape: phrase.shape }
+  periods
 }
 
 fn check_covered(market: Market, span: Span, days: Days) {
@@ -73,6 +104,8 @@ fn check_covered(market: Market, span: Span, days: Days) {
 }
 
 fn exclusion(today: Int, phrase: Phrase, included: [Selection]) -> Selection {
+  claim if succeeds { result.shape == phrase.shape }
+
   // "Q1 ex Feb peak" may be the peak of January and March, or all of Q1 but February's peak.
   group_count = phrase.narrowings() + Int(not phrase.spans.is_empty())
   names_hours = included.any(each => each.shape.loads.size + each.shape.times.size > 0)

@@ -7,7 +7,7 @@ import ./tokens { Tokens }
 import /core/days { WeekdayRun }
 import /core/market { Block, Market, Window }
 import /core/problem { invalid_request }
-import /core/selection { DayKind, Load, Times }
+import /core/selection { DayKind, Load, Times, knows_load }
 
 table day_kind_named(word: Str) -> DayKind? {
   "weekday" or "weekdays" => :weekdays(days.monday_to_friday)
@@ -38,6 +38,8 @@ table load_named(word: Str) -> Load? {
 }
 
 pub fn read_load(edit tokens: Tokens, market: Market) -> Load? {
+  claim if succeeds and result is some(found) { knows_load(market, found) }
+
   load = if tokens.accept(["off"]) {
     tokens.accept(["-"])
     if not tokens.accept(["peak", "peaks"]) { fail tokens.expected("'peak'") }
