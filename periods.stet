@@ -10,7 +10,7 @@ import ./core/selection { Clause, is_requested, knows_clause, requested_hours }
 import ./core/starts { hour_at, hours_starting_at, is_in_time_order, starts_of }
 import ./reading/block_names { check_block_names }
 import ./reading/request { read_request }
-import ./writing/cover { cover, times_covered }
+import ./writing/cover { are_deliverable, are_longest_first, cover, times_covered }
 import ./writing/product { Product }
 
 // `name` is shorthand that `resolve` turns back into `hours`, which are in order.
@@ -67,11 +67,23 @@ export fn describe(market: Market, hours: [Moment]) -> List<NamedProduct> fails 
     every product in result { is_in_time_order(product.hours) }
   }
 
+  // No product is there for nothing, so there are never more products than hours.
+  claim if succeeds {
+    result.size <= hours.size and every product in result { product.hours.size > 0 }
+  }
+
   given = hours_starting_at(market, hours)
   all_named(market, cover(market, given))
 }
 
 fn all_named(market: Market, products: [Product]) -> List<NamedProduct> {
+  // No name stands for a day or a peak rule that the calendar doesn't have.
+  proved require are_deliverable(market, products)
+  proved require are_longest_first(products)
+
+  claim result.size == products.size
+  claim every at, product in products { result[at] == named(market, product) }
+  claim every product in result { product.hours.size > 0 }
   claim every start: Moment {
     times_listed(result, start) == times_covered_at(market, products, start)
   }

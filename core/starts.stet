@@ -16,6 +16,7 @@ pub fn hour_at(market: Market, moment: Moment) -> Int {
 // Fails unless each moment is exactly the start of one of the market's hours.
 pub fn hours_starting_at(market: Market, starts: [Moment]) -> Set<Int> {
   claim succeeds == every start in starts { market.timeline.is_start(start) }
+  claim if succeeds { result.size <= starts.size }
   claim if succeeds {
     every hour: Int {
       result.has(hour) == any start in starts { market.timeline.position(start) == hour }

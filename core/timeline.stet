@@ -27,6 +27,9 @@ pub type Timeline {
   readings: List<i32>,
 }
   claim are_in_order(@readings)
+  claim every reading in @readings {
+    24 * @days.first <= reading - @day_start < 24 * (@days.last + 1)
+  }
   claim @start_seconds + 3600 * @readings.size <= 576_460_752_303  // Its end is a Moment too.
 
 // Readings never go back, and none comes more than twice.

@@ -4,18 +4,28 @@ import ./product { Product, Tenor }
 import ./proposals { shapes_to_try, weekly_groups }
 import /core/days { Days }
 import /core/market { Market }
-import /core/selection { Shape }
+import /core/selection { Shape, knows_days, knows_shape }
 
 pub fn cover(market: Market, hours: Set<Int>) -> List<Product> {
   proved require every hour in hours { 0 <= hour < market.timeline.size() }
   claim every hour: Int { times_covered(market, result, hour) == Int(hours.has(hour)) }
+  claim are_deliverable(market, result)
+  claim are_longest_first(result)
+  claim result.size <= hours.size
 
   days = Set.of(hours.map(hour => market.timeline.day(hour))).keys().sorted()
   var left = copy hours, products = List<Product>()
-  for tenor in Tenor.all {
+  for at, tenor in Tenor.all {
     invariant is_shared_out(market, hours, products, left)
+    invariant are_deliverable(market, products) and are_longest_first(products)
+    invariant every product in products { Int(product.tenor) < at }
+    invariant products.size + left.size <= hours.size
 
     for period in periods_around(market, tenor, days) {
+      invariant are_deliverable(market, products) and are_longest_first(products)
+      invariant every product in products { Int(product.tenor) <= at }
+      invariant products.size + left.size <= hours.size
+
       write_period(market, tenor, period, edit products, edit left)
     }
   }
@@ -27,6 +37,8 @@ pub fn cover(market: Market, hours: Set<Int>) -> List<Product> {
 fn single_hours(market: Market, hours: Set<Int>) -> List<Product> {
   proved require every hour in hours { 0 <= hour < market.timeline.size() }
   claim every hour: Int { times_covered(market, result, hour) == Int(hours.has(hour)) }
+  claim are_deliverable(market, result) and result.size == hours.size
+  claim every product in result { product.tenor == :day }
 
   in_order = hours.keys().sorted()
   prove every hour: Int { in_order.has(hour) == hours.has(hour) }
@@ -45,6 +57,14 @@ fn single_hours(market: Market, hours: Set<Int>) -> List<Product> {
 
 pub spec fn times_covered(market: Market, products: [Product], hour: Int) -> Int {
   products.count(product => product.has(market, hour))
+}
+
+pub spec fn are_deliverable(market: Market, products: [Product]) -> Bool {
+  every product in products { product.is_deliverable(market) }
+}
+
+pub spec fn are_longest_first(products: [Product]) -> Bool {
+  every at in 1..products.size { Int(products[at - 1].tenor) <= Int(products[at].tenor) }
 }
 
 // Each given hour is either in one product or left, and no other hour is in either.
@@ -78,7 +98,27 @@ fn write_period(
       == times_covered(market, old products, hour) + Int((old left).has(hour))
   }
 
+  claim products.size + left.size <= (old products).size + (old left).size
+  claim if are_deliverable(market, old products) and knows_days(market, period) {
+    are_deliverable(market, products)
+  }
+
+  claim if are_longest_first(old products)
+      and every product in old products { Int(product.tenor) <= Int(tenor) } {
+    are_longest_first(products) and every product in products { Int(product.tenor) <= Int(tenor) }
+  }
+
   while best_product(market, tenor, period, left) is some(best) {
+    invariant products.size + left.size <= (old products).size + (old left).size
+    invariant if are_deliverable(market, old products) and knows_days(market, period) {
+      are_deliverable(market, products)
+    }
+
+    invariant if are_longest_first(old products)
+        and every product in old products { Int(product.tenor) <= Int(tenor) } {
+      are_longest_first(products) and every product in products { Int(product.tenor) <= Int(tenor) }
+    }
+
     product = if tenor == :day { lengthened(market, best, left) } else { best }
     remove_hours(market, product, edit left)
     products.push(product)
@@ -90,12 +130,24 @@ fn remove_hours(market: Market, product: Product, edit left: Set<Int>) {
     left.has(hour) == ((old left).has(hour) and not product.has(market, hour))
   }
 
-  for hour in product.hours(market) { left.swap_remove(hour) }
+  claim if any hour: Int { product.has(market, hour) and (old left).has(hour) } {
+    left.size < (old left).size
+  }
+
+  for hour in product.hours(market) {
+    invariant left.size <= (old left).size
+    invariant left.size < (old left).size
+      or every each: Int { left.has(each) == (old left).has(each) }
+
+    left.swap_remove(hour)
+  }
 }
 
 // Returns the tenor's periods that have any of `days`, which are in order. One that runs outside
 // the calendar is left out, since its name would stand for hours that nobody gave.
 fn periods_around(market: Market, tenor: Tenor, days: [Int]) -> List<Days> {
+  claim every period in result { knows_days(market, period) }
+
   var periods = List<Days>()
   for day in days {
     if periods.last() is some(last) and last.has(day) { continue }
@@ -112,6 +164,12 @@ fn periods_around(market: Market, tenor: Tenor, days: [Int]) -> List<Days> {
 // that out would leave hundreds of pieces.
 fn best_product(market: Market, tenor: Tenor, period: Days, left: Set<Int>) -> Product? {
   claim if result is some(product) { is_all_left(market, product, left) }
+  claim if result is some(product) {
+    product.tenor == tenor
+      and product.days == period
+      and knows_shape(market, product.shape)
+      and any hour: Int { product.has(market, hour) }
+  }
 
   (first, end) = market.timeline.hours_in(period)
   if not has_any(left, first, end) { return none }
@@ -143,6 +201,12 @@ fn best_product(market: Market, tenor: Tenor, period: Days, left: Set<Int>) -> P
 // Carries a day's product on through the following days, for as long as it suits them too.
 fn lengthened(market: Market, product: Product, left: Set<Int>) -> Product {
   claim if is_all_left(market, product, left) { is_all_left(market, result, left) }
+  claim if product.is_deliverable(market) { result.is_deliverable(market) }
+  claim every hour: Int {
+    if product.has(market, hour) { result.has(market, hour) }
+  }
+
+  claim result.tenor == product.tenor
 
   var last = product.days.last
   loop {
@@ -180,6 +244,9 @@ fn runs_removed(market: Market, product: Product, left: Set<Int>) -> Int {
 // Returns true if the product has hours, and all of them are left.
 fn fits(market: Market, product: Product, left: Set<Int>) -> Bool {
   claim if result { is_all_left(market, product, left) }
+  claim if result {
+    any hour: Int { product.has(market, hour) }
+  }
 
   (first, end) = market.timeline.hours_in(product.days)
   var has_hours = false
@@ -195,6 +262,7 @@ fn fits(market: Market, product: Product, left: Set<Int>) -> Bool {
 fn single_hour(market: Market, hour: Int) -> Product {
   proved require 0 <= hour < market.timeline.size()
   claim every other: Int { result.has(market, other) == (other == hour) }
+  claim result.is_deliverable(market) and result.tenor == :day
 
   timeline = market.timeline
   day = timeline.day(hour)

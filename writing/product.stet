@@ -6,7 +6,7 @@ import time { Date }
 import /core/cycle { Cycle }
 import /core/days { Days, Weekday, date_of }
 import /core/market { Market }
-import /core/selection { DayKind, Shape, Times, is_in }
+import /core/selection { DayKind, Shape, Times, is_in, knows_days, knows_shape }
 
 // The lengths of period that have names, longest first.
 pub table Tenor | cycle: Cycle {
@@ -24,6 +24,11 @@ pub data Product { tenor: Tenor, days: Days, shape: Shape }
 
 pub spec fn Product.has(self, market: Market, hour: Int) -> Bool {
   is_in(market, @days, @shape, hour)
+}
+
+// The product has an hour, and the calendar has all of its days and any peak that it names.
+pub spec fn Product.is_deliverable(self, market: Market) -> Bool {
+  knows_days(market, @days) and knows_shape(market, @shape) and any hour: Int { @has(market, hour) }
 }
 
 pub fn Product.hours(self, market: Market) -> List<Int> { @shape.hours_in(market, @days) }

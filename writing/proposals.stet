@@ -4,7 +4,7 @@
 import ./product { Tenor }
 import /core/days { Days, Weekday, WeekdayRun, monday_to_friday, weekday_of, weekend }
 import /core/market { Market, Window }
-import /core/selection { DayKind, Shape }
+import /core/selection { DayKind, Shape, knows_shape }
 
 // Returns the shapes to try, with those that are better known first.
 pub fn shapes_to_try(
@@ -14,6 +14,8 @@ pub fn shapes_to_try(
   groups: [List<DayKind>],
   left: Set<Int>,
 ) -> List<Shape> {
+  claim every shape in result { knows_shape(market, shape) }
+
   var shapes = List<Shape>()
   for days in usual_day_kinds(tenor) + groups {
     shapes.push(Shape { days })
