@@ -1,0 +1,79 @@
+// Compares the days that a period stands for with the slow model's, on any reference date.
+
+import time { Date }
+import ./model_markets { Hour, Place, World, Year, shifted }
+import ./model_periods { Abbreviation, Dates, DayOfYear, Named, Period, Unit, day_in }
+import /core/helpers { date }
+import /core/market { Market }
+import /core/problem { Problem }
+import /periods { resolve }
+
+// A market, and the model's hours for it.
+data Pair { world: World, market: Market, hours: List<Hour> }
+
+// The calendar has a year on either side, so some periods fall outside it.
+fn around(place: Place, year: Year) -> Pair {
+  world = place.in_years(year - 1, year + 1)
+  Pair { world, market: world.market(), hours: world.hours() }
+}
+
+// Expects the hours of these periods, or a refusal if one doesn't exist or isn't in the calendar.
+fn Pair.expect_gives(self, today: Date, request: Str, periods: [Dates?]) {
+  for period in periods {
+    dates = period else {
+      expect resolve(@market, today, request) fails Problem { kind: :invalid_request, .. }
+      return
+    }
+
+    if dates.first < @world.first or dates.last > @world.last {
+      expect resolve(@market, today, request) fails Problem { kind: :outside_calendar, .. }
+      return
+    }
+  }
+
+  expected = @hours.filter(hour => periods.any(dates => dates?.has(hour.day) == true))
+  expect resolve(@market, today, request) == expected.map(hour => hour.start)
+}
+
+test "a period has the model's days on any reference date" (
+  place: Place,
+  year: Year,
+  asked: [(DayOfYear, Period); 6],
+) {
+  set_time_limit(120s)
+  pair = around(place, year)
+  for (day, period) in asked {
+    today = day_in(year, day)
+    pair.expect_gives(today, period.words(today), [period.dates(today)])
+  }
+}
+
+test "a list with no year is in order of time" (year: Year, asked: [(DayOfYear, Named, Named); 4]) {
+  set_time_limit(120s)
+  pair = around(:germany, year)
+  for (day, one, other) in asked {
+    today = day_in(year, day)
+    first = Period.floating(one).dates(today) else panic("it comes round")
+    second = Period.floating(other).dates(first.first)
+    pair.expect_gives(today, "{one.words()} and {other.words()}", [first, second])
+  }
+}
+
+// Draws seldom land on a period's first or last day.
+test "a period is counted rightly from the days where one ends and another begins" {
+  set_time_limit(120s)
+  pair = around(:evening, 2027)
+  var periods = Abbreviation.all.map(abbreviation => Period.short(abbreviation))
+  for unit in Unit.all {
+    periods.extend([:this(:unit(unit)), :next(:unit(unit)), :last(:unit(unit))])
+    periods.extend([:ahead(unit, 2), :balance(unit)])
+  }
+
+  // The first of these is a Friday, so its days take in a weekend and both of its edges.
+  edge = date(each("2027-01-01", "2027-04-01", "2027-10-01"))
+  for today in shifted(edge, -1).through(shifted(edge, 3)) {
+    for period in periods {
+      pair.expect_gives(today, period.words(today), [period.dates(today)])
+    }
+  }
+}
