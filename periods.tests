@@ -79,6 +79,9 @@ test "an exclusion is found inside the period that it's taken from" {
     ("2027-2028 ex Apr-Sep", "Q1-27, Win-27, Q4-28"),
     ("2027-2028 ex Q1 and Q2 28", "Cal-27, Jul-Dec 28"),
     ("Cal-28 ex Dec-Jan", "Feb-Nov 28"),
+    ("Cal-28 ex 29 Feb - 3 Mar", "1 Jan - 28 Feb 28, 4 Mar - 31 Dec 28"),
+    ("Cal-27 to Cal-28 ex W53-W01", "11 Jan 27 to Cal-28"),
+    ("Q1 ex 15 Feb to Fri", "Q1 ex 15-19 Feb"),
     ("Q1 ex next month", "Jan, Mar"),
     ("next week ex Sat", "next week Sun-Fri"),
     ("Q1 ex Feb, weekends and holidays", "Jan and Mar workdays"),

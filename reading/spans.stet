@@ -61,22 +61,53 @@ fn at_or_before(name: PeriodName, day: Int) -> Days? {
 
 // Returns the span's first occurrence that hasn't ended before `day`.
 fn Span.first_from(self, day: Int) -> Days? {
-  if @from is :floating(_) { @placed_by_end(day) } else { @placed_by_start(day) }
+  if @from is not :floating(_) { return @placed_by_start(day) }
+  if @to is not :floating(_) { return @placed_by_end(day) }
+
+  // The last start before the next end may have had an end already, since "15 Feb to Friday" has
+  // many more Fridays than starts, and "29 Feb to 3 Mar" has four times as many.
+  var start = try at_or_before(@from, (try at_or_after(@to, day)).first)
+  loop {
+    if @placed_by_start(start.first) is some(days) and days.last >= day { return days }
+    start = try at_or_after(@from, start.last + 1)
+  }
 }
 
 // Returns the span's last occurrence that has begun by `day`.
 fn Span.last_until(self, day: Int) -> Days? {
-  if @to is :floating(_) { @placed_by_start(day) } else { @placed_by_end(day) }
+  if @to is not :floating(_) { return @placed_by_end(day) }
+  days = try @placed_by_start(day)
+
+  // Not every Friday begins a "Friday to 15 Feb".
+  if @is_floating() and @first_from(days.first) is some(next) and next.first > day {
+    return @first_from((try at_or_before(@to, day)).first)
+  }
+
+  days
 }
 
 fn Span.placed_by_start(self, day: Int) -> Days? {
   start = try at_or_before(@from, day)
-  Days { first: start.first, last: (try at_or_after(@to, start.first)).last }
+  end = try at_or_after(@to, start.first)
+  if skips_a_year(@to, end.first - start.first) { return none }
+  Days { first: start.first, last: end.last }
 }
 
 fn Span.placed_by_end(self, day: Int) -> Days? {
   end = try at_or_after(@to, day)
-  Days { first: (try at_or_before(@from, end.first)).first, last: end.last }
+  start = try at_or_before(@from, end.first)
+  if skips_a_year(@from, end.first - start.first) { return none }
+  Days { first: start.first, last: end.last }
+}
+
+// Returns true if the search for one end of a range went this many days because a year had no
+// 29 February or week 53. Nobody means "29 Feb - 3 Mar 2029" to begin in 2028.
+fn skips_a_year(name: PeriodName, distance: Int) -> Bool {
+  match name {
+    :floating(:date(_, _)) => distance >= 366
+    :floating(:iso_week(_, _)) => distance >= 53 * 7
+    else => false
+  }
 }
 
 fn Span.checked(self, found: Days?) -> Days {

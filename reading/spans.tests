@@ -34,6 +34,20 @@ test "one end of a range places the other" {
   expect placed("Jan to today") == "2027-01-01..2027-02-10"
 }
 
+test "a range with no year ends as soon as it can" {
+  expect placed("15 Feb to Fri") == "2027-02-15..2027-02-19"
+  expect placed("Fri to 15 Feb") == "2027-02-12..2027-02-15"
+  expect placed("Mar to Q1") == placed("Mar-27")
+  expect placed("29 Feb - 3 Mar") == "2028-02-29..2028-03-03"
+  expect placed("15 Feb to Fri,1 Mar 27") == placed("15-19 Feb 27,1 Mar 27")
+  expect placed("Fri to 15 Feb,1 Mar 27") == placed("12-15 Feb 27,1 Mar 27")
+}
+
+test "a range doesn't reach into another year for a 29 February or a week 53" {
+  text = each("29 Feb - 3 Mar 29", "26 Feb 27 - 29 Feb", "W53 to W01-28", "today to 29 Feb")
+  expect placed(text) fails invalid_request("there's no such period as '{text}'")
+}
+
 test "a dash may come before a year, a day or a range's end" {
   expect placed("Jan-27-Mar-27") == placed("Q1-27")
   expect placed("1 Feb-27 Mar") == "2027-02-01..2027-03-27"

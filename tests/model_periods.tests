@@ -176,3 +176,37 @@ table spelled_out(abbreviation: Abbreviation) -> Period {
   :rest_of_quarter        => :balance(:quarter)
   :rest_of_year           => :balance(:year)
 }
+
+// From one period to the next of another name, which is in the same year or the one after.
+pub type Range =
+  | quarters(Quarter, Quarter)
+  | months(Month, Month)
+  | weeks(Week, Week)
+  | dates(DayOfYear, DayOfYear)
+
+pub fn Range.ends(self) -> (Named, Named) {
+  match self {
+    :quarters(from, to) => (:quarter(from), :quarter(to))
+    :months(from, to) => (:month(from), :month(to))
+    :weeks(from, to) => (:week(from), :week(to))
+    :dates(from, to) => (:date(from), :date(to))
+  }
+}
+
+pub fn Range.years_crossed(self) -> Int {
+  match self {
+    :quarters(from, to) => Int(to < from)
+    :months(from, to) => Int(to < from)
+    :weeks(from, to) => Int(to < from)
+    :dates(from, to) => Int(to < from)
+  }
+}
+
+// Returns the range that begins in this year, or none if either end doesn't exist then.
+pub fn Range.in_year(self, year: time.Year) -> Dates? {
+  (from, to) = @ends()
+  Dates {
+    first: (try from.in_year(year)).first,
+    last: (try to.in_year(year + @years_crossed())).last,
+  }
+}

@@ -2,7 +2,7 @@
 
 import time { Date }
 import ./model_markets { Hour, Place, World, Year, shifted }
-import ./model_periods { Abbreviation, Dates, DayOfYear, Named, Period, Unit, day_in }
+import ./model_periods { Abbreviation, Dates, DayOfYear, Named, Period, Range, Unit, day_in }
 import /core/helpers { date }
 import /core/market { Market }
 import /core/problem { Problem }
@@ -12,7 +12,7 @@ import /periods { resolve }
 data Pair { world: World, market: Market, hours: List<Hour> }
 
 // The calendar has a year on either side, so some periods fall outside it.
-fn around(place: Place, year: Year) -> Pair {
+fn around(place: Place, year: time.Year) -> Pair {
   world = place.in_years(year - 1, year + 1)
   Pair { world, market: world.market(), hours: world.hours() }
 }
@@ -56,6 +56,52 @@ test "a list with no year is in order of time" (year: Year, asked: [(DayOfYear, 
     first = Period.floating(one).dates(today) else panic("it comes round")
     second = Period.floating(other).dates(first.first)
     pair.expect_gives(today, "{one.words()} and {other.words()}", [first, second])
+  }
+}
+
+test "a range has the model's days, with a year at either end or with none" (
+  year: Year,
+  day: DayOfYear,
+  range: Range,
+) {
+  set_time_limit(120s)
+  expect_range_agrees(day_in(year, day), range)
+}
+
+test "a range may begin or end on a 29 February or in a week 53" {
+  set_time_limit(120s)
+  today = date(each("2026-06-01", "2027-01-08", "2028-01-08", "2028-06-01"))
+  ranges: [Range; 8] = [
+    :dates(0, 3),
+    :dates(-3, 0),
+    :dates(0, -1),
+    :dates(1, 0),
+    :weeks(53, 1),
+    :weeks(50, 53),
+    :weeks(53, 52),
+    :weeks(1, 53),
+  ]
+  for range in ranges { expect_range_agrees(today, range) }
+}
+
+fn expect_range_agrees(today: Date, range: Range) {
+  year = today.year
+  pair = around(:germany, year)
+  (from, to) = (range.ends().0.words(), range.ends().1.words())
+  pair.expect_gives(today, "{from} {year} to {to}", [range.in_year(year)])
+  pair.expect_gives(today, "{from} to {to} {year + range.years_crossed()}", [range.in_year(year)])
+
+  // No two leap years, or years with a week 53, are more than eight apart.
+  all = List.filled_by(12, i => year - 2 + i).filter_map(each => range.in_year(each))
+  pair.expect_gives(today, "{from} to {to}", [all.first_where(dates => dates.last >= today)])
+
+  request = "Cal-{year} ex {from} to {to}"
+  whole = pair.hours.filter(hour => hour.day.year == year)
+  kept = whole.filter(hour => not all.any(dates => dates.has(hour.day)))
+  if kept == whole {
+    expect resolve(pair.market, today, request) fails Problem { kind: :invalid_request, .. }
+  } else {
+    expect resolve(pair.market, today, request) == kept.map(hour => hour.start)
   }
 }
 
