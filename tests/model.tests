@@ -1,185 +1,156 @@
-// Compares the library with a slow model, which asks the time zone about every hour. The model has
-// its own copy of each calendar's facts, and calls none of the library's code.
+// Compares requests and descriptions with the slow model, which the model_ files hold.
 
 import time { Date }
-import tzdata
-import /core/helpers { date, german_calendar, moment, morning_calendar, open, pacific_calendar }
+import ./model_markets { Pair, Place, Year, change_days }
+import ./model_periods { Dates, DayOfYear, Period, Quarter, Week, day_in }
+import ./model_shapes { Shape }
+import /core/helpers { date }
 import /core/market { Market }
-import /core/problem { Problem }
+import /core/problem { Problem, ProblemKind }
 import /periods { describe, resolve }
 
-table Place | zone_name: Str        | day_start: Int {
-  germany   | "Europe/Berlin"       | 0
-  pacific   | "America/Los_Angeles" | 0
-  morning   | "Europe/Amsterdam"    | 6
+type When = period(Period) | clock_change(is_first: Bool)
+data Piece { when: When, shape: Shape }
+
+// The first or last day of today's year on which the clocks change. In a year with none, it's
+// today.
+fn change_day(pair: Pair, today: Date, is_first: Bool) -> Date {
+  days = change_days(pair.hours).filter(day => day.year == today.year)
+  (if is_first { days.first() } else { days.last() }) else today
 }
 
-fn Place.market(self) -> Market {
-  calendar = match self {
-    :germany => german_calendar
-    :pacific => pacific_calendar
-    :morning => morning_calendar
+fn When.dates(self, pair: Pair, today: Date) -> Dates? {
+  match self {
+    :period(period) => period.dates(today)
+    :clock_change(is_first) => {
+      day = change_day(pair, today, is_first)
+      Dates { first: day, last: day }
+    }
+  }
+}
+
+fn Piece.terms(self, pair: Pair, today: Date) -> List<Text> {
+  var terms = @shape.terms()
+  terms.insert(0, match @when {
+    :period(period) => period.words(today)
+    :clock_change(is_first) => "{change_day(pair, today, is_first)}"
+  })
+
+  terms
+}
+
+// Returns whether each of the market's hours is in the piece's period. An exclusion with no year is
+// taken out each time that it comes round.
+fn When.marks(self, pair: Pair, today: Date, is_excluded: Bool = false) -> List<Bool> {
+  if is_excluded and self is :period(:floating(named)) {
+    return pair.hours.map(hour => named.year_of(hour.day) is not none)
   }
 
-  open(calendar.replace("2026-01-01", "2027-01-01").replace("2029-12-31", "2027-12-31"))
+  dates = @dates(pair, today)
+  pair.hours.map(hour => dates?.has(hour.day) == true)
 }
 
-data Hour { start: Moment, day: Date, clock: Int }
+fn Piece.marks(self, pair: Pair, today: Date, is_excluded: Bool = false) -> List<Bool> {
+  var marks = @when.marks(pair, today, is_excluded)
+  for at, hour in pair.hours { marks[at] = marks[at] and @shape.has(pair.world.place, hour) }
+  marks
+}
 
-fn Place.hours_of_2027(self) -> List<Hour> {
-  time_zone = tzdata.load(@zone_name) else panic("it's a zone")
-  List.filled_by(369 * 24, i => moment("2026-12-30T00:00:00Z") + 1h * i).filter_map(start => {
-    wall = time_zone.to_local(start)
-    day = try wall.date.plus_days(if wall.time.hour < @day_start { -1 } else { 0 })
-    if day.year == 2027 { Hour { start, day, clock: wall.time.hour } } else { none }
+fn starts_where(pair: Pair, is_wanted: fn(Int) -> Bool) -> List<Moment> {
+  var starts = List<Moment>()
+  for at, hour in pair.hours {
+    if is_wanted(at) { starts.push(hour.start) }
+  }
+
+  starts
+}
+
+fn refusal(pair: Pair, today: Date, kept: Shape, cut: Piece, added: Piece) -> ProblemKind? {
+  if not [kept, cut.shape, added.shape].all(shape => shape.is_known_in(pair.world.place)) {
+    return :invalid_request
+  }
+
+  if not cut.when.marks(pair, today, is_excluded: true).has(true) { return :invalid_request }
+  dates = added.when.dates(pair, today) else return :invalid_request
+  if dates.first < pair.world.first or dates.last > pair.world.last {
+    :outside_calendar
+  } else {
+    none
+  }
+}
+
+fn expect_request_agrees(pair: Pair, today: Date, kept: Shape, cut: Piece, added: Piece) {
+  (cut_words, added_words) = (cut.terms(pair, today).join(" "), added.terms(pair, today).join(" "))
+  request = "last year to next year {kept.words()} ex {cut_words} + {added_words}"
+  if refusal(pair, today, kept, cut, added) is some(expected) {
+    found = resolve(pair.market, today, request) catch e {
+      expect e.kind == expected
+      return
+    }
+
+    panic("'{request}' gave {found.size} hours")
+  }
+
+  (is_cut, is_added) = (cut.marks(pair, today, is_excluded: true), added.marks(pair, today))
+  expect resolve(pair.market, today, request) == starts_where(pair, at => {
+    (kept.has(pair.world.place, pair.hours[at]) and not is_cut[at]) or is_added[at]
   })
 }
 
-fn Place.is_holiday(self, day: Date) -> Bool {
-  match self {
-    :germany => (day.month, day.day) is (1, 1) | (3, 26) | (3, 29) | (5, 1) | (12, 25)
-    :pacific => (day.month, day.day) is (1, 1) | (5, 31) | (7, 5) | (9, 6) | (11, 25)
-    :morning => (day.month, day.day) == (4, 27)
-  }
-}
-
-fn Place.is_peak(self, hour: Hour) -> Bool {
-  if self == :germany { return hour.day.weekday() <= 5 and 8 <= hour.clock < 20 }
-  hour.day.weekday() <= 6 and 6 <= hour.clock < 22 and not @is_holiday(hour.day)
-}
-
-type Quarter = Int where 1 <= it <= 4
-type Week = Int where 1 <= it <= 52
-type Clock24 = Int where 0 <= it <= 23
-type Length = Int where 1 <= it <= 23
-
-type Period = year | summer | quarter(Quarter) | month(time.Month) | week(Week) | clock_change(Bool)
-type Filter = every_day | weekends | workdays | holidays | friday_to_monday
-type Part = base | peak | offpeak | window(Clock24, Length)
-data Piece { period: Period, filter: Filter, part: Part }
-
-fn change_day(place: Place, is_spring: Bool) -> Date {
-  (spring, autumn) = match place {
-    :germany => ("2027-03-28", "2027-10-31")
-    :pacific => ("2027-03-14", "2027-11-07")
-    :morning => ("2027-03-27", "2027-10-30")
-  }
-
-  date(if is_spring { spring } else { autumn })
-}
-
-fn Piece.has(self, place: Place, hour: Hour) -> Bool {
-  day = hour.day
-  in_period = match @period {
-    :year => true
-    :summer => 4 <= day.month <= 9
-    :quarter(n) => 3 * n - 2 <= day.month <= 3 * n
-    :month(n) => day.month == n
-    :week(n) => day.iso_week() == (2027, n)
-    :clock_change(is_spring) => day == change_day(place, is_spring)
-  }
-
-  on_day = match @filter {
-    :every_day => true
-    :weekends => day.weekday() >= 6
-    :workdays => day.weekday() <= 5 and not place.is_holiday(day)
-    :holidays => place.is_holiday(day)
-    :friday_to_monday => day.weekday() is 5 | 6 | 7 | 1
-  }
-
-  in_part = match @part {
-    :base => true
-    :peak => place.is_peak(hour)
-    :offpeak => not place.is_peak(hour)
-    :window(from, length) => (hour.clock - from + 24) % 24 < length
-  }
-
-  in_period and on_day and in_part
-}
-
-fn Piece.words(self, place: Place) -> Text { @terms(place).join(" ") }
-
-fn Piece.terms(self, place: Place) -> List<Text> {
-  period = match @period {
-    :year => "this year"
-    :summer => "summer"
-    :quarter(n) => "Q{n}"
-    :month(n) => "{time.month_names[n - 1]}"
-    :week(n) => "week {n}"
-    :clock_change(is_spring) => "{change_day(place, is_spring)}"
-  }
-
-  filter = match @filter {
-    :every_day => ""
-    :friday_to_monday => "Fri-Mon"
-    :weekends | :workdays | :holidays => @filter.name
-  }
-
-  part = match @part {
-    :base => "base"
-    :peak => "peak"
-    :offpeak => "off-peak"
-    :window(from, length) => "{from}:00-{(from + length) % 24}:00"
-  }
-
-  terms: List<Text> = [period, filter, part]
-  terms.filter(term => not term.is_empty())
-}
-
-fn Piece.needs_peak(self) -> Bool { @part is :peak | :offpeak }
-
 test "a request gives the hours that the model does" (
   place: Place,
-  kept: Piece,
+  year: Year,
+  day: DayOfYear,
+  kept: Shape,
   cut: Piece,
   added: Piece,
 ) {
   set_time_limit(120s)
+  today = day_in(year, day)
+  expect_request_agrees(place.around(today.year), today, kept, cut, added)
+}
 
-  market = place.market()
-  today = date("2027-01-01")
-  whole = Piece { ..kept, period: :year }
-  request = "{whole.words(place)} ex {cut.words(place)} + {added.words(place)}"
-  if place == :morning and [kept, cut, added].any(piece => piece.needs_peak()) {
-    expect resolve(market, today, request) fails Problem { kind: :invalid_request, .. }
-    return
+// A weekday after a comma can't continue any of these as a list, since each has such a day.
+type Narrowed =
+  | year
+  | summer
+  | quarter(Quarter)
+  | month(time.Month)
+  | week(Week)
+  | clock_change(Bool)
+
+fn Narrowed.when(self) -> When {
+  match self {
+    :year => :period(:this(:unit(:year)))
+    :summer => :period(:floating(:summer))
+    :quarter(n) => :period(:floating(:quarter(n)))
+    :month(n) => :period(:floating(:month(n)))
+    :week(n) => :period(:floating(:week(n)))
+    :clock_change(is_first) => :clock_change(is_first)
   }
-
-  // Week 52 ends in 2028, which this calendar doesn't cover.
-  if added.period == :week(52) {
-    expect resolve(market, today, request) fails Problem { kind: :outside_calendar, .. }
-    return
-  }
-
-  expected = place.hours_of_2027().filter(hour => {
-    (whole.has(place, hour) and not cut.has(place, hour)) or added.has(place, hour)
-  })
-
-  expect resolve(market, today, request) == expected.map(hour => hour.start)
 }
 
 type Gap = Int where 0 <= it <= 3
 const gaps: [Str; 4] = [" ", ", ", ",", ", in the "]
 
 test "a comma between words that narrow each other never adds an hour" (
-  piece: Piece,
+  narrowed: Narrowed,
+  shape: Shape,
   layout: [(u8, Gap); 3],
 ) {
   set_time_limit(120s)
-  place = Place.germany
+  (pair, today) = (Place.germany.around(2027), date("2027-01-01"))
+  piece = Piece { when: narrowed.when(), shape }
 
   // Each term has a place in the order, and a gap before it.
-  terms = piece.terms(place)
+  terms = piece.terms(pair, today)
   var request = ""
   for at in List.filled_by(terms.size, i => i).sorted_by(i => layout[i].0) {
     if not request.is_empty() { request += gaps[layout[at].1] }
     request += terms[at]
   }
 
-  // Week 52 ends in 2028, where the model has no hours.
-  if piece.period == :week(52) { request += " ex Cal-28" }
-  market = open(german_calendar)
-  found = resolve(market, date("2027-01-01"), request) catch e {
+  found = resolve(pair.market, today, request) catch e {
     expect request.contains(",") and e.kind == :invalid_request
 
     // In "peak, Q1" the words after the comma have a period, and it's those before that lack one.
@@ -188,59 +159,74 @@ test "a comma between words that narrow each other never adds an hour" (
     return
   }
 
-  expected = place.hours_of_2027().filter(hour => piece.has(place, hour))
-  expect found == expected.map(hour => hour.start)
+  is_wanted = piece.marks(pair, today)
+  expect found == starts_where(pair, at => is_wanted[at])
   expect not request.contains(",")
 }
 
 // Each step adds or removes the hours of a piece, or flips one hour near a clock change.
 type Nearby = Int where 0 <= it <= 30
-type Step = add(Piece) | remove(Piece) | flip(is_spring: Bool, position: Nearby)
+type Step = add(Piece) | remove(Piece) | flip(is_first: Bool, position: Nearby)
 
-test "products cover exactly the given hours, and read back" (place: Place, steps: [Step; 5]) {
-  set_time_limit(120s)
-  hours = place.hours_of_2027()
-  var is_given = List.filled(hours.size, false)
+fn hours_after(pair: Pair, today: Date, steps: [Step]) -> List<Moment> {
+  var is_given = List.filled(pair.hours.size, false)
   for step in steps {
     match step {
-      :add(piece) | :remove(piece) => for at, hour in hours {
-        if piece.has(place, hour) { is_given[at] = step is :add(_) }
+      :add(piece) | :remove(piece) => for at, is_marked in piece.marks(pair, today) {
+        if is_marked { is_given[at] = step is :add(_) }
       }
-      :flip(is_spring, position) => {
-        day = change_day(place, is_spring)
-        at = position + (hours.find_where(hour => hour.day == day) else panic("it's in 2027"))
+      :flip(is_first, position) => {
+        day = change_day(pair, today, is_first)
+        at = position + pair.hours.partition_point(hour => hour.day < day)
         is_given[at] = not is_given[at]
       }
     }
   }
 
-  var given = List<Moment>()
-  for at, hour in hours {
-    if is_given[at] { given.push(hour.start) }
-  }
+  starts_where(pair, at => is_given[at])
+}
 
-  market = place.market()
-  products = describe(market, given)
+test "products cover exactly the given hours, and read back" (
+  place: Place,
+  year: Year,
+  day: DayOfYear,
+  steps: [Step; 5],
+  read_on: Date,
+) {
+  set_time_limit(120s)
+  today = day_in(year, day)
+  pair = place.around(today.year)
+  given = hours_after(pair, today, steps)
+  products = describe(pair.market, given)
   expect products.flat_map(product => product.hours).sorted() == given
   for product in products {
     expect not product.hours.is_empty()
-    expect resolve(market, date("2040-01-01"), product.name) == product.hours
+    expect resolve(pair.market, read_on, product.name) == product.hours
   }
+
+  if given.is_empty() { return }
+  expect resolve(pair.market, read_on, products.map(product => product.name).join(" + ")) == given
 }
 
-test "whole months are written as the longest periods that they make up" (has_month: [Bool; 12]) {
+test "whole months are written as the longest periods that they make up" (
+  place: Place,
+  year: Year,
+  has_month: [Bool; 12],
+) {
   set_time_limit(120s)
+  year_name = if year / 100 == 20 { (year % 100).zero_pad(2) } else { "{year}" }
   var left = has_month, expected = List<Text>()
   periods = [("Cal", 1, 12), ("Sum", 4, 6), ("Q1", 1, 3), ("Q2", 4, 3), ("Q3", 7, 3), ("Q4", 10, 3)]
   months = List.filled_by(12, i => (time.month_names[i][..3], i + 1, 1))
   for (name, first, count) in periods + months {
     if not left[first - 1..first - 1 + count].all(is_left => is_left) { continue }
     for edit is_left in left[first - 1..first - 1 + count] { is_left = false }
-    expected.push("{name}-27 base")
+    expected.push("{name}-{year_name} base")
   }
 
-  given = Place.pacific.hours_of_2027().filter(hour => has_month[hour.day.month - 1])
-  products = describe(Place.pacific.market(), given.map(hour => hour.start))
+  pair = place.in_years(year, year).pair()
+  given = pair.hours.filter(hour => has_month[hour.day.month - 1])
+  products = describe(pair.market, given.map(hour => hour.start))
   expect products.map(product => product.name) == expected
 }
 
@@ -264,13 +250,13 @@ fn expect_resolved_or_refused(market: Market, today: Date, request: Str) {
 
 test "any jumble of words is resolved or refused" (words: List<Word>, noise: Text, today: Date) {
   request = words.map(word => vocabulary[word]).join(" ") + noise
-  expect_resolved_or_refused(Place.germany.market(), today, request)
+  expect_resolved_or_refused(Place.germany.in_years(2027, 2027).market(), today, request)
 }
 
 // Few long jumbles get past their first words, so this tries all of the short ones.
 test "any three words are resolved or refused" {
   set_time_limit(120s)
-  market = Place.germany.market()
+  market = Place.germany.in_years(2027, 2027).market()
   today = date(each("2027-01-08", "0000-01-01", "9999-12-31"))
   gap = each("", " ")
   for first in vocabulary {

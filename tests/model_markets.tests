@@ -106,6 +106,14 @@ pub fn change_days(hours: [Hour]) -> List<Date> {
     .filter_map(day => if day.size == 24 { none } else { day[0].day })
 }
 
+// A market, and the model's hours for it.
+pub data Pair { world: World, market: Market, hours: List<Hour> }
+
+pub fn World.pair(self) -> Pair { Pair { world: self, market: @market(), hours: @hours() } }
+
+// The calendar has a year on either side, so some periods fall outside it.
+pub fn Place.around(self, year: time.Year) -> Pair { @in_years(year - 1, year + 1).pair() }
+
 // Each is a name, a first hour and a length.
 pub const blocks: [(Str, Int, Int); 3] = [("night", 22, 8), ("morning", 6, 4), ("rush hour", 16, 4)]
 

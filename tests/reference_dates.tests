@@ -1,21 +1,11 @@
 // Compares the days that a period stands for with the slow model's, on any reference date.
 
 import time { Date }
-import ./model_markets { Hour, Place, World, Year, shifted }
+import ./model_markets { Pair, Place, Year, shifted }
 import ./model_periods { Abbreviation, Dates, DayOfYear, Named, Period, Range, Unit, day_in }
 import /core/helpers { date }
-import /core/market { Market }
 import /core/problem { Problem }
 import /periods { resolve }
-
-// A market, and the model's hours for it.
-data Pair { world: World, market: Market, hours: List<Hour> }
-
-// The calendar has a year on either side, so some periods fall outside it.
-fn around(place: Place, year: time.Year) -> Pair {
-  world = place.in_years(year - 1, year + 1)
-  Pair { world, market: world.market(), hours: world.hours() }
-}
 
 // Expects the hours of these periods, or a refusal if one doesn't exist or isn't in the calendar.
 fn Pair.expect_gives(self, today: Date, request: Str, periods: [Dates?]) {
@@ -41,7 +31,7 @@ test "a period has the model's days on any reference date" (
   asked: [(DayOfYear, Period); 6],
 ) {
   set_time_limit(120s)
-  pair = around(place, year)
+  pair = place.around(year)
   for (day, period) in asked {
     today = day_in(year, day)
     pair.expect_gives(today, period.words(today), [period.dates(today)])
@@ -50,7 +40,7 @@ test "a period has the model's days on any reference date" (
 
 test "a list with no year is in order of time" (year: Year, asked: [(DayOfYear, Named, Named); 4]) {
   set_time_limit(120s)
-  pair = around(:germany, year)
+  pair = Place.germany.around(year)
   for (day, one, other) in asked {
     today = day_in(year, day)
     first = Period.floating(one).dates(today) else panic("it comes round")
@@ -86,7 +76,7 @@ test "a range may begin or end on a 29 February or in a week 53" {
 
 fn expect_range_agrees(today: Date, range: Range) {
   year = today.year
-  pair = around(:germany, year)
+  pair = Place.germany.around(year)
   (from, to) = (range.ends().0.words(), range.ends().1.words())
   pair.expect_gives(today, "{from} {year} to {to}", [range.in_year(year)])
   pair.expect_gives(today, "{from} to {to} {year + range.years_crossed()}", [range.in_year(year)])
@@ -108,7 +98,7 @@ fn expect_range_agrees(today: Date, range: Range) {
 // Draws seldom land on a period's first or last day.
 test "a period is counted rightly from the days where one ends and another begins" {
   set_time_limit(120s)
-  pair = around(:evening, 2027)
+  pair = Place.evening.around(2027)
   var periods = Abbreviation.all.map(abbreviation => Period.short(abbreviation))
   for unit in Unit.all {
     periods.extend([:this(:unit(unit)), :next(:unit(unit)), :last(:unit(unit))])

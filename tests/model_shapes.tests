@@ -1,0 +1,68 @@
+// The slow model's words that pick hours out of a period.
+
+import ./model_markets { Hour, Place, blocks }
+
+pub type Clock24 = Int where 0 <= it <= 23
+pub type Length = Int where 1 <= it <= 23
+type BlockIndex = Int where 0 <= it < blocks.size
+
+pub type Filter = every_day | weekdays | weekends | workdays | holidays | friday_to_monday
+
+pub type Part =
+  | base
+  | peak
+  | offpeak
+  | window(Clock24, Length)
+  | block(BlockIndex)
+  | one_hour(clock: Clock24, is_repeat: Bool)
+
+pub data Shape { filter: Filter, part: Part }
+
+pub fn Shape.has(self, place: Place, hour: Hour) -> Bool {
+  day = hour.day
+  on_day = match @filter {
+    :every_day => true
+    :weekdays => day.weekday() <= 5
+    :weekends => day.weekday() >= 6
+    :workdays => day.weekday() <= 5 and not place.is_holiday(day)
+    :holidays => place.is_holiday(day)
+    :friday_to_monday => day.weekday() is 5 | 6 | 7 | 1
+  }
+
+  in_part = match @part {
+    :base => true
+    :peak => place.is_peak(hour)
+    :offpeak => not place.is_peak(hour)
+    :window(from, length) => hour.is_within(from, length)
+    :block(at) => hour.is_within(blocks[at].1, blocks[at].2)
+    :one_hour(clock, is_repeat) => (hour.clock, hour.is_repeat) == (clock, is_repeat)
+  }
+
+  on_day and in_part
+}
+
+pub fn Shape.terms(self) -> List<Text> {
+  filter = match @filter {
+    :every_day => ""
+    :friday_to_monday => "Fri-Mon"
+    :weekdays | :weekends | :workdays | :holidays => @filter.name
+  }
+
+  part = match @part {
+    :base => "base"
+    :peak => "peak"
+    :offpeak => "off-peak"
+    :window(from, length) => "{from}:00-{(from + length) % 24}:00"
+    :block(at) => "{blocks[at].0}"
+    :one_hour(clock, is_repeat) => "{clock}:00{if is_repeat { "B" } else { "A" }}"
+  }
+
+  terms: List<Text> = [filter, part]
+  terms.filter(term => not term.is_empty())
+}
+
+pub fn Shape.words(self) -> Text { @terms().join(" ") }
+
+pub fn Shape.is_known_in(self, place: Place) -> Bool {
+  place.has_peak() or @part is not :peak | :offpeak
+}
