@@ -78,4 +78,5 @@ None.
 - A calendar is refused if it has an unknown field, begins before the year 1, or has a clock change
   that leaves the whole hour or goes back by more than one (Lord Howe Island, Troll).
 - A block's name is refused if it begins with a word of the shorthand, or reads as another block's.
+  The `st`, `nd`, `rd` or `th` of a date counts as such a word before a month, as in `ST Dec`.
 - A market takes 35 KB, and about a millisecond to open, for each year of its calendar.

@@ -1,6 +1,7 @@
 // Checks that each of a calendar's blocks can be asked for by its name, and can't be misread.
 
 import unicode
+import ./period_names { date_at }
 import ./phrases { begins_with_term, fillers, joiners }
 import ./request { adding_words, excluding_words }
 import ./shape_names { name_size }
@@ -19,7 +20,9 @@ pub fn check_block_names(market: Market) {
       )
     }
 
-    if is_connective(Tokens(name).peek()) or begins_with_term(name, market) {
+    if is_connective(Tokens(name).peek())
+        or begins_with_term(name, market)
+        or completes_a_date(name) {
       fail invalid_calendar("block '{name}' begins with a word that already has a meaning")
     }
 
@@ -45,6 +48,9 @@ fn is_connective(word: Str) -> Bool {
     or adding_words.has(word)
     or excluding_words.has(word)
 }
+
+// With a block named "ST Dec", "12-Jan-27 ST Dec" would be read as 12 January to 27 December.
+fn completes_a_date(name: Str) -> Bool { date_at(Tokens("1 {name}"), 0) is not none }
 
 fn reads_as(text: Str, name: Str) -> Bool {
   tokens = Tokens(text)
