@@ -75,6 +75,8 @@ None.
 - Only whole hours are known. `Describe` refuses any other time, and counts a duplicate once.
 - `Describe` passes over a long product that would leave more pieces than it removes, such as a
   year's peak when the whole year but one hour was given. Days in a row are written as one range.
+- Hours that are the same in every week of a month or a longer period are written for that whole
+  period, and never with a shape that treats one of its holidays differently.
 - A calendar is refused if it has an unknown field, begins before the year 1, or has a clock change
   that leaves the whole hour or goes back by more than one (Lord Howe Island, Troll).
 - A block's name is refused if it begins with a word of the shorthand, or reads as another block's.

@@ -80,6 +80,14 @@ test "a weekly pattern is written once" {
   expect rewritten(german_calendar, request) == names
 }
 
+// 26 and 29 March are holidays, so "Mar-27 weekends,holidays 16:00-24:00" would fit too.
+test "a holiday doesn't break up a weekly pattern" {
+  request = "Mar Fri-Mon 16:00-24:00 + Mar Fri 01:00 + Mar Sat 08:00-16:00 + Mar Mon 03:00"
+  expect rewritten(german_calendar, request)
+    == "Mar-27 Mon 16:00-24:00 + Mar-27 Mon 03:00-04:00 + Mar-27 weekends 16:00-24:00"
+      + " + Mar-27 Fri 16:00-24:00 + Mar-27 Sat 08:00-16:00 + Mar-27 Fri 01:00-02:00"
+}
+
 test "a shape isn't taken where it would break up whole periods" {
   expect rewritten(german_calendar, "Cal-27 base ex 28 Feb 12:00")
     == "Sum-27 base + Q4-27 base + Jan-27 base + Mar-27 base + W05-27 base + W06-27 base"

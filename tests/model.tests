@@ -9,8 +9,8 @@ import /core/market { Market }
 import /core/problem { Problem, ProblemKind }
 import /periods { describe, resolve }
 
-type When = period(Period) | clock_change(is_first: Bool)
-data Piece { when: When, shape: Shape }
+pub type When = period(Period) | clock_change(is_first: Bool)
+pub data Piece { when: When, shape: Shape }
 
 // The first or last day of today's year on which the clocks change. In a year with none, it's
 // today.
@@ -166,9 +166,9 @@ test "a comma between words that narrow each other never adds an hour" (
 
 // Each step adds or removes the hours of a piece, or flips one hour near a clock change.
 type Nearby = Int where 0 <= it <= 30
-type Step = add(Piece) | remove(Piece) | flip(is_first: Bool, position: Nearby)
+pub type Step = add(Piece) | remove(Piece) | flip(is_first: Bool, position: Nearby)
 
-fn hours_after(pair: Pair, today: Date, steps: [Step]) -> List<Moment> {
+pub fn hours_after(pair: Pair, today: Date, steps: [Step]) -> List<Moment> {
   var is_given = List.filled(pair.hours.size, false)
   for step in steps {
     match step {

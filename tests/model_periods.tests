@@ -67,7 +67,7 @@ fn Kind.words(self) -> Text {
 }
 
 // Returns a number that all the days of one period share, or none between periods.
-fn Kind.period_of(self, day: Date) -> Int? {
+pub fn Kind.period_of(self, day: Date) -> Int? {
   months = 12 * day.year + day.month - 1
   match self {
     :named(named) => named.year_of(day)
@@ -87,7 +87,7 @@ pub data Dates { first: Date, last: Date }
 pub fn Dates.has(self, day: Date) -> Bool { @first <= day <= @last }
 
 // Walks from `from`, by `step` days at a time, to the first period that isn't `unwanted`.
-fn Kind.find(self, from: Date, step: Int, unwanted: Int? = none) -> Dates {
+pub fn Kind.find(self, from: Date, step: Int, unwanted: Int? = none) -> Dates {
   var day = from
   while @period_of(day) is none or @period_of(day) == unwanted { day = shifted(day, step) }
 
