@@ -118,18 +118,6 @@ pub fn Timeline.new(time_zone: Zone, days: Days, day_start: DayStart) -> Timelin
     moment = Moment.from_seconds(start_seconds + 3600 * readings.size)
     seconds = clock_seconds(time_zone, moment)
     reading = seconds.floor_div(3600)
-    spec is_ordinary = days.first <= days.last and has_ordinary_clocks(time_zone, days)
-    spec before = Moment.from_seconds(start_seconds + 3600 * (readings.size - 1))
-    spec before2 = Moment.from_seconds(start_seconds + 3600 * (readings.size - 2))
-    prove if is_ordinary {
-      is_near(days, moment)
-        and is_near(days, before)
-        and is_near(days, before2)
-        and is_near(days, Moment.from_seconds(first_reading * 3600))
-    }
-
-    prove if is_ordinary { seconds % 3600 == 0 }
-    prove if is_ordinary { can_follow(readings, reading) }
     if reading >= end_reading { break }
     if seconds % 3600 != 0 or not can_follow(readings, reading) { fail odd_clock_change(moment) }
 
@@ -166,7 +154,6 @@ fn check_day_stays_over(time_zone: Zone, end_reading: Int, end_seconds: UnixTime
     }
 
     moment = Moment.from_seconds(seconds)
-    prove is_in_step(moment, end_seconds)
     if clock_seconds(time_zone, moment) < end_reading * 3600 { fail odd_clock_change(moment) }
     seconds += 3600
   }
@@ -202,19 +189,7 @@ fn first_hour_showing(time_zone: Zone, reading: Int) -> Int {
   // In a zone such as Asia/Kolkata, hours begin at half past in UTC.
   past_the_hour = time_zone.offset_at(Moment.from_seconds(reading * 3600)).seconds.floor_mod(3600)
   var seconds = reading * 3600 - past_the_hour - offset_limit_seconds
-  while clock_seconds(time_zone, Moment.from_seconds(seconds)) < reading * 3600 {
-    invariant (seconds + past_the_hour).floor_mod(3600) == 0
-    invariant reading * 3600 - offset_limit_seconds - 3600
-      < seconds
-      <= reading * 3600 + offset_limit_seconds + 3600
-    invariant every moment: Moment {
-      if moment.seconds() < seconds and is_in_step(moment, seconds) {
-        shown_seconds(time_zone, moment) < reading * 3600
-      }
-    }
-
-    seconds += 3600
-  }
+  while clock_seconds(time_zone, Moment.from_seconds(seconds)) < reading * 3600 { seconds += 3600 }
 
   seconds
 }

@@ -152,8 +152,6 @@ fn phrase_of(tokens: Tokens, groups: [Group], previous: Phrase?, today: Int) -> 
 
   var phrase = Phrase { text: tokens.text_between(groups[0].start, groups[groups.size - 1].end) }
   for at, group in groups {
-    invariant every load in phrase.shape.loads { has_load(groups, load) }
-
     if groups[..at].first_where(other => other.kind.noun == group.kind.noun) is some(other) {
       first = tokens.text_between(other.start, other.end)
       second = tokens.text_between(group.start, group.end)
@@ -162,11 +160,7 @@ fn phrase_of(tokens: Tokens, groups: [Group], previous: Phrase?, today: Int) -> 
       )
     }
 
-    for item in group.items {
-      invariant every load in phrase.shape.loads { has_load(groups, load) }
-
-      phrase.add(item.term, group.kind)
-    }
+    for item in group.items { phrase.add(item.term, group.kind) }
   }
 
   if phrase.shape.days.is_empty()

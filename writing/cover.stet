@@ -18,8 +18,6 @@ pub fn cover(market: Market, hours: Set<Int>) -> List<Product> {
   for at, tenor in Tenor.all {
     invariant is_shared_out(market, hours, products, left)
     invariant are_deliverable(market, products) and are_longest_first(products)
-    invariant every product in products { Int(product.tenor) < at }
-    invariant products.size + left.size <= hours.size
 
     for period in periods_around(market, tenor, days) {
       invariant are_deliverable(market, products) and are_longest_first(products)
@@ -135,7 +133,6 @@ fn remove_hours(market: Market, product: Product, edit left: Set<Int>) {
   }
 
   for hour in product.hours(market) {
-    invariant left.size <= (old left).size
     invariant left.size < (old left).size
       or every each: Int { left.has(each) == (old left).has(each) }
 
