@@ -91,7 +91,14 @@ fn all_named(market: Market, products: [Product]) -> List<NamedProduct> {
   claim every product in result { is_in_time_order(product.hours) }
 
   var listed = List<NamedProduct>()
-  for product in products { listed.push(named(market, product)) }
+  for done, product in products {
+    // The proof can find this by itself, but only with a long search.
+    invariant every start: Moment {
+      times_listed(listed, start) == times_covered_at(market, products[..done], start)
+    }
+
+    listed.push(named(market, product))
+  }
 
   listed
 }

@@ -174,11 +174,14 @@ fn clock_seconds(time_zone: Zone, moment: Moment) -> Int {
 // Returns a Unix time. It steps up from too early for any zone, since the clocks may skip the
 // reading itself, or show it twice.
 fn first_hour_showing(time_zone: Zone, reading: Int) -> Int {
+  // It's near the reading, and on the zone's whole hours there.
   claim reading * 3600 - offset_limit_seconds - 3600
     < result
     <= reading * 3600 + offset_limit_seconds + 3600
   claim (result + time_zone.offset_at(Moment.from_seconds(reading * 3600)).seconds).floor_mod(3600)
     == 0
+
+  // It shows the reading or a later one, and no earlier hour does.
   claim shown_seconds(time_zone, Moment.from_seconds(result)) >= reading * 3600
   claim every moment: Moment {
     if moment.seconds() < result and is_in_step(moment, result) {
@@ -224,9 +227,17 @@ pub fn Timeline.hour_at(self, moment: Moment) -> Int? {
 }
 
 // Returns the delivery day that an hour belongs to.
-pub fn Timeline.day(self, hour: Int) -> Int { (Int(@readings[hour]) - @day_start).floor_div(24) }
+pub fn Timeline.day(self, hour: Int) -> Int {
+  claim @day_begins(result) <= 3600 * @readings[hour] < @day_begins(result + 1)
 
-pub fn Timeline.clock(self, hour: Int) -> ClockHour { Int(@readings[hour]).floor_mod(24) }
+  (Int(@readings[hour]) - @day_start).floor_div(24)
+}
+
+pub fn Timeline.clock(self, hour: Int) -> ClockHour {
+  claim (@readings[hour] - result) % 24 == 0
+
+  Int(@readings[hour]).floor_mod(24)
+}
 
 // Returns true for the second of two hours in which the clock shows the same time.
 pub fn Timeline.is_repeat(self, hour: Int) -> Bool {
