@@ -55,9 +55,11 @@ None.
   `next year`, and ranges of them. `Jan-Dec 27` isn't one, and nor is the `holidays` of
   `ex holidays, 2027`.
 - A range with no year is the first that hasn't ended, so `Jan-Mar` always equals `Q1`.
-- A range with no year ends as soon as it can, so `15 Feb to Friday` is a week at most. No range
-  passes over a year to find a 29 February or a week 53: `29 Feb - 3 Mar` is only in leap years, and
-  `29 Feb - 3 Mar 2029` is refused.
+- A range with no year ends as soon as it can, so `15 Feb to Friday` is a week at most. But if the
+  coming end is inside the first period, that's the end, so during Q1, `Q1 to Friday` runs to the
+  coming Friday.
+- No range passes over a year to find a 29 February or a week 53. `29 Feb - 3 Mar` is only in leap
+  years, and `29 Feb - 3 Mar 2029` is refused.
 - `Friday` or `weekend` narrows a period if there is one, and otherwise is the first that hasn't ended.
 - After `and`, words with no period share the one before, as in `Q1 nights and weekends`. If it's
   unclear how much they share, as in `Q1 weekday peak and nights`, the request is refused.

@@ -64,9 +64,12 @@ fn Span.first_from(self, day: Int) -> Days? {
   if @from is not :floating(_) { return @placed_by_start(day) }
   if @to is not :floating(_) { return @placed_by_end(day) }
 
-  // The last start before the next end may have had an end already, since "15 Feb to Friday" has
-  // many more Fridays than starts, and "29 Feb to 3 Mar" has four times as many.
-  var start = try at_or_before(@from, (try at_or_after(@to, day)).first)
+  end = try at_or_after(@to, day)
+  var start = try at_or_before(@from, end.first)
+  if start.has(end.first) { return Days { first: start.first, last: end.last } }
+
+  // A start that's over may have had an end already, since "15 Feb to Friday" has many more Fridays
+  // than starts, and "29 Feb to 3 Mar" has four times as many.
   loop {
     if @placed_by_start(start.first) is some(days) and days.last >= day { return days }
     start = try at_or_after(@from, start.last + 1)

@@ -43,6 +43,11 @@ test "a range with no year ends as soon as it can" {
   expect placed("Fri to 15 Feb,1 Mar 27") == placed("12-15 Feb 27,1 Mar 27")
 }
 
+test "a period that's under way runs to the coming end" {
+  expect placed("Q1 to Fri") == "2027-01-01..2027-02-12"
+  expect placed("Winter to weekend") == "2026-10-01..2027-02-14"
+}
+
 test "a range doesn't reach into another year for a 29 February or a week 53" {
   text = each("29 Feb - 3 Mar 29", "26 Feb 27 - 29 Feb", "W53 to W01-28", "today to 29 Feb")
   expect placed(text) fails invalid_request("there's no such period as '{text}'")
