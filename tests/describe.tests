@@ -47,6 +47,7 @@ test "a product comes back under its own name" {
     (german_calendar, "Mar-27 weekends,holidays 06:00-22:00"),
     (german_calendar, "Oct-27 Mon,Wed-Fri rush hour"),
     (german_calendar, "W06-27 weekdays morning"),
+    (german_calendar, "W12-27 workdays peak"),
     (german_calendar, "WE02-27 night"),
     (german_calendar, "08-Jan-27 offpeak"),
     (german_calendar, "27-Mar-27 02:00-03:00"),
