@@ -172,7 +172,7 @@ fn best_product(market: Market, tenor: Tenor, period: Days, left: Set<Int>) -> P
   if not has_any(left, first, end) { return none }
 
   // Nothing is shorter than a day, and a weekly pattern would be written again for every week.
-  groups = weekly_groups(market, period, hour => left.has(hour))
+  groups = weekly_groups(market, period, left)
   takes_any = tenor == :day or not groups.is_empty()
 
   var best: Product? = none, best_score = (0, 0)
@@ -188,17 +188,16 @@ fn best_product(market: Market, tenor: Tenor, period: Days, left: Set<Int>) -> P
     score = (max(runs_removed(market, product, left), 0), hours.size)
     if score > best_score and (score.0 > 0 or takes_any) {
       // A shape that treats a holiday differently would leave the rest of the pattern uneven.
-      if not groups.is_empty() and not is_weekly(market, product) { continue }
+      if not groups.is_empty() and weekly_groups(market, period, Set.of(hours)).is_empty() {
+        continue
+      }
+
       best = product
       best_score = score
     }
   }
 
   best
-}
-
-fn is_weekly(market: Market, product: Product) -> Bool {
-  not weekly_groups(market, product.days, hour => product.shape.has(market, hour)).is_empty()
 }
 
 // Carries a day's product on through the following days, for as long as it suits them too.

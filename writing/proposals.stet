@@ -46,13 +46,9 @@ fn usual_day_kinds(tenor: Tenor) -> List<List<DayKind>> {
   }
 }
 
-// If the period has several weeks, and the same hours are wanted in all of them, returns its
-// weekdays in groups that have the same hours, such as "Mon,Wed-Fri". Otherwise returns no groups.
-pub fn weekly_groups(
-  market: Market,
-  period: Days,
-  is_wanted: fn(Int) -> Bool,
-) -> List<List<DayKind>> {
+// If the period has several weeks, and the same hours are left in all of them, returns its weekdays
+// in groups that have the same hours, such as "Mon,Wed-Fri". Otherwise returns no groups.
+pub fn weekly_groups(market: Market, period: Days, left: Set<Int>) -> List<List<DayKind>> {
   if period.last - period.first < 7 { return [] }
 
   // Each weekday has a bit for each clock hour.
@@ -61,7 +57,7 @@ pub fn weekly_groups(
   for hour in first..end {
     weekday = Int(weekday_of(market.timeline.day(hour)))
     bit = u32(1) << market.timeline.clock(hour)
-    if is_wanted(hour) { present[weekday] |= bit } else { missing[weekday] |= bit }
+    if left.has(hour) { present[weekday] |= bit } else { missing[weekday] |= bit }
     if (present[weekday] & missing[weekday]) != 0 { return [] }
   }
 
