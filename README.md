@@ -98,23 +98,46 @@ is short, but not always the shortest. Join the names with ` + ` to get a reques
 ## What's proved, and what's tested
 
 Proved, for every call that returns:
-- The hours of the products that `Describe` returns are exactly the given hours, each in one product,
-  once. It refuses only when a time isn't the start of one of the market's hours.
-- Each hour has the clock time that the time zone really shows as it begins, so none has a skipped
-  time. No two hours have the same start, or the same day, clock time and A or B.
-- An hour is peak just when one of the calendar's rules says so, and off-peak otherwise. A day is a
-  holiday just when the calendar lists it.
-- Once a request has been read into periods and shapes, `Resolve` gives exactly the hours that they
-  include and don't exclude, once each and in order.
+- **A market's hours.** Counting whole hours from its first, a market has every hour that begins in
+  one of its calendar's days, and no other. Each has the delivery day and the clock time that the
+  time zone really shows as it begins, so none has a skipped time. No two have the same start, or the
+  same day, clock time and A or B. `DeliveryDay` gives the day of the hour that a time is in, and
+  refuses just the times that are in none.
+- **Clock changes.** A calendar isn't refused for its clocks if they only move between two offsets
+  that are an hour apart, from ten days before it until ten days after.
+- **Peak and holidays.** An hour is peak just when one of the calendar's rules says so, and off-peak
+  otherwise. A day is a holiday just when the calendar lists it.
+- **No guesses.** A request is only answered if the calendar has every day of the periods that it
+  includes. One that runs outside is refused, and never cut down to fit. No answer uses peak or
+  off-peak unless the calendar has peak rules. The same goes for each product that `Describe` chooses.
+- **`Resolve`.** Once a request has been read into periods and shapes, it gives exactly the hours that
+  they include and don't exclude, once each and in order. That takes in which hours a kind of day, a
+  load, a clock range or an A or B picks.
+- **`Describe`.** The hours of its products are exactly the given hours, each in one product, once.
+  It refuses only when a time isn't the start of one of the market's hours. No product is empty, so
+  there are never more products than hours. They're listed from years down to days.
+
+The proofs begin once the calendar's JSON and the shorthand have been read, and end before a product
+is given its name. They take the built-in time zones as right.
 
 Only tested, by examples and against a slow model or Go's own clock:
-- Reading the shorthand and the calendar's JSON, and which dates a name stands for.
+- Reading the shorthand and the calendar's JSON, which dates a name stands for, and which clock range
+  a block's name stands for. The model draws the reference date, a year from 1998 to 2101, and one of
+  eight markets. Some begin their days the evening before, or just as the clocks change.
 - That a year which places a period adds no other hours, and that an unclear comma is refused.
 - That a request never has words like `Feb 26` as both a day and a whole month, and that `hours`
   after narrowing words changes nothing.
-- That a market has all the hours of its days, which delivery day each is in, and which hours a kind
-  of day or a block picks.
-- That a product's name reads back as its hours, that long periods come first, and that lists are short.
+- That a product's name reads back, alone or joined to others, in years from 1 to 9999 and with
+  drawn names for blocks.
+- That long periods are chosen, so a whole quarter isn't written as three months.
+- That lists are short:
+  - A list has at most one product for each unbroken stretch of a day, and one for each lone A or B
+    hour. It's at most twice as long as a list of only whole periods and such stretches.
+  - One unbroken run takes at most 26 products besides its whole years.
+  - A weekly pattern over a month or a longer named period takes at most two for each stretch of one
+    week.
+  - A load, a block or a clock range in a named period is one product, on all days or on weekdays,
+    workdays or weekends. The exception is a clock range that passes the end of the delivery day.
 - The Go package, whose tests are run by test/hosts.sh.
 
 Indexes and arithmetic are checked at run time. A fault there comes back to Go as an error.
@@ -122,4 +145,5 @@ Indexes and arithmetic are checked at run time. A fault there comes back to Go a
 ## Where things are
 
 periods.stet has the exports, core/ has the calendar and its hours, reading/ parses shorthand, and
-writing/ chooses and names products. hosts/go has the Go package and the small caller.
+writing/ chooses and names products. hosts/go has the Go package and the small caller. The slow
+model is in tests/model_*.tests, and proofs/ has proofs that `stet prove` saved.
