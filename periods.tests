@@ -355,3 +355,15 @@ test "'hours' that completes a block's name is part of it, so that the name read
   expect describe(market, given).map(product => product.name) == ["Feb-27 night hours"]
   expect hours(market, "Feb-27 night hours") == given
 }
+
+test "a date keeps its year before a spaced dash and a month" {
+  german = open(german_calendar)
+  (request, meaning) = each(
+    ("15-Feb-27 - Dec-28", "2027-02-15 to 2028-12-31"),
+    ("15-Feb-27 – Jun 2027", "2027-02-15 to 2027-06-30"),
+    ("Cal-27 ex 15-Feb-27 - Mar-27", "Cal-27 ex 2027-02-15 to 2027-03-31"),
+  )
+
+  expect hours(german, request).size == hours(german, meaning).size
+  expect hours(german, request) == hours(german, meaning)
+}
