@@ -1,0 +1,95 @@
+// Writes both ends of a range in many ways. A dash with a space beside it has to mean "to".
+
+import time { Date }
+import ./model_periods { DayOfYear, Named, day_in }
+import /core/helpers { date, german_calendar, open }
+import /core/market { Market }
+import /core/selection { Clause }
+import /reading/request { read_request }
+
+// Returns the ways to write a period's name with a year.
+fn spellings(named: Named, name: Str, year: Int) -> List<Text> {
+  (short, next) = (year % 100, year % 100 + 1)
+  var all: List<Text> = [
+    "{name}-{short}",
+    "{name} {short}",
+    "{name} '{short}",
+    "{name}-{year}",
+    "{name} {year}",
+    "{name}, {year}",
+  ]
+
+  match named {
+    :winter =>
+      all.extend(["{name} {short}-{next}", "{name} {year}-{next}", "{name} {short}/{next}"])
+    :quarter(_) | :week(_) => all.push("{year}-{name}")
+    else => {}
+  }
+
+  all
+}
+
+// `dates` is the period's first and last day, by the slow model. It's none if there's no year.
+data End { words: Text, dates: (Date, Date)? }
+
+fn ends(day: DayOfYear, year: time.Year) -> List<End> {
+  leap = day_in(2028, day)
+  month = time.month_names[leap.month - 1][..3]
+  (quarter, week) = ((leap.month + 2) / 3, min(leap.iso_week().1, 52))
+  names: [(Named, Text); 7] = [
+    (:date(day), "{leap.day.zero_pad(2)}-{month}"),
+    (:date(day), "{leap.day} {month}"),
+    (:month(leap.month), month),
+    (:quarter(quarter), "Q{quarter}"),
+    (:week(week), "W{week.zero_pad(2)}"),
+    (:weekend(week), "WE{week.zero_pad(2)}"),
+    (:winter, "Win"),
+  ]
+
+  var all = List<End>()
+  for (named, name) in names {
+    all.push(End { words: name, dates: none })
+    found = named.in_year(year) else continue
+    dates = (found.first, found.last)
+    all.extend(spellings(named, name, year).map(words => End { words, dates }))
+    if named is :date(_) { all.push(End { words: "{found.first}", dates }) }
+  }
+
+  all
+}
+
+fn meaning(market: Market, request: Str) -> List<Clause>? {
+  some(read_request(market, date("2027-01-08").day_number(), request)) catch _ { none }
+}
+
+fn expect_dash_makes_range(market: Market, from: End, to: End) {
+  expected = if (from.dates, to.dates) is (some((start, _)), some((_, end))) {
+    meaning(market, "{start} to {end}")
+  } else {
+    meaning(market, "{from.words} to {to.words}")
+  }
+
+  requests = [" - ", " -", "- "].map(dash => "{from.words}{dash}{to.words}")
+  expect requests.filter(request => meaning(market, request) != expected) == []
+}
+
+test "a spaced dash makes a range, whatever its ends are" (
+  first: DayOfYear,
+  last: DayOfYear,
+  spelling: u8,
+) {
+  set_time_limit(120s)
+  (market, starts) = (open(german_calendar), ends(first, 2026))
+  from = starts[Int(spelling) % starts.size]
+  for to in ends(last, 2028) { expect_dash_makes_range(market, from, to) }
+}
+
+// Draws may miss a spelling, so this tries every pair. It ends on 27 June, since a winter that
+// begins in 2026 could take that 27 for its second year.
+test "a spaced dash makes a range, however its ends are written" {
+  set_time_limit(120s)
+  (market, later) = (open(german_calendar), ends(119, 2028))
+  for from in ends(-14, 2026) {
+    for to in later { expect_dash_makes_range(market, from, to) }
+  }
+}
