@@ -39,6 +39,8 @@ None.
   quarter has another year, as in `Q4, 2027-Q2, 2028`, it's the end of a range. A date after
   a spaced dash ends a range, so the 2027 of `26 Feb - 2027-03-05` and the 26 of `Feb - 26-Mar-27`
   aren't February's year.
+- A dash is spaced if it has a space on either side. It makes the range where the hyphen before it has
+  none, so `15-Feb-27 - Jun-28` runs from 15 February 2027 to the end of June 2028.
 - An hour's weekday, and whether it's on a holiday, go by its delivery day.
 - A clock range that passes the end of the delivery day wraps within that day, as a block does. One
   that ends when it begins is refused.

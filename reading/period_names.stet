@@ -194,7 +194,10 @@ fn read_cycle_and_year(edit tokens: Tokens) -> (Cycle, Int?)? {
 
   // "Friday 12" has no year, and in "1 Feb-27 Mar" the 27 is a day.
   if named is :weekdays(_) { return (named, none) }
-  if named is :date(_, _) and tokens.peek() == "-" and date_at(tokens, 1) is not none {
+  if named is :date(_, _)
+      and tokens.peek() == "-"
+      and date_at(tokens, 1) is not none
+      and not is_year_before_range(tokens) {
     return (named, none)
   }
 
@@ -225,8 +228,13 @@ fn is_dash_before_period(tokens: Tokens) -> Bool {
   date_at(tokens, 1) is not none and not is_spaced_dash(tokens, 2)
 }
 
+// In "15-Feb-27 - Apr" and "Win 26-27 - Apr", the spaces show that the 27 isn't a day of April.
+fn is_year_before_range(tokens: Tokens) -> Bool {
+  year_at(tokens, 1) is not none and tokens.is_attached(1) and is_spaced_dash(tokens, 2)
+}
+
 fn is_spaced_dash(tokens: Tokens, ahead: Int) -> Bool {
-  tokens.peek(ahead) == "-" and not tokens.is_attached(ahead + 1)
+  tokens.peek(ahead) == "-" and not (tokens.is_attached(ahead) and tokens.is_attached(ahead + 1))
 }
 
 // Returns the month and the number in "Feb 28", which has a space between them.
@@ -252,11 +260,7 @@ fn is_comma_before_year(tokens: Tokens, ahead: Int) -> Bool {
 // A hyphen may make a range instead, as it does in "Win 26-27 Apr" or "Win 26-2027-04-27".
 fn joins_second_year(tokens: Tokens) -> Bool {
   if tokens.peek() != "-" { return tokens.peek() == "/" }
-
-  // In "Win 26-27 - Apr 27", the spaces show which hyphen makes the range.
-  if tokens.peek(2) == "-" and tokens.is_attached(1) and not tokens.is_attached(2) {
-    return year_at(tokens, 1) is not none
-  }
+  if is_year_before_range(tokens) { return true }
 
   year_at(tokens, 1) is not none and date_at(tokens, 1) is none and year_first_at(tokens, 1) is none
 }
