@@ -367,3 +367,16 @@ test "a date keeps its year before a spaced dash and a month" {
   expect hours(german, request).size == hours(german, meaning).size
   expect hours(german, request) == hours(german, meaning)
 }
+
+test "a weekend's or a week's first day isn't taken for its number" {
+  request = each(
+    "next weekend 16-17 Jan",
+    "this weekend 9-10 Jan",
+    "next week 11-17 Jan",
+    "the weekend 16 to 17 Jan",
+    "weekend 16 and 17 Jan",
+    "Cal-27 ex weekend 16 - 17 Jan",
+  )
+
+  expect hours(open(german_calendar), request) fails Problem { kind: :invalid_request, .. }
+}
