@@ -1,0 +1,48 @@
+// Writes a few days in a row as an email would, with a word before them that says what they are.
+// Such a request has to give just those days, or else be refused with advice.
+
+import time { Date }
+import ./model_markets { shifted }
+import ./model_periods { DayOfYear, day_in }
+import /core/helpers { date, german_calendar, open }
+import /core/market { Market }
+import /periods { resolve }
+
+fn expect_just(market: Market, request: Str, first: Date, last: Date) {
+  today = date("2027-01-01")
+  found = resolve(market, today, request) catch e {
+    expect e.kind == :invalid_request and e.message.contains("it's unclear")
+    return
+  }
+
+  if found != resolve(market, today, "{first} to {last}") {
+    panic("'{request}' gave {found.size} hours")
+  }
+}
+
+fn day_and_month(day: Date) -> Text { "{day.day} {time.month_names[day.month - 1]}" }
+
+const range_links: [Str; 5] = ["-", " - ", " – ", " to ", " through "]
+const list_links: [Str; 4] = [" and ", " & ", ", ", ", and "]
+
+test "the days of a weekend or a week are never taken for a week's number" (day: DayOfYear) {
+  set_time_limit(120s)
+  market = open(german_calendar)
+  monday = day_in(2028, day).monday()
+  (saturday, sunday) = (shifted(monday, 5), shifted(monday, 6))
+  for lead in ["", "the ", "this ", "next "] {
+    for end in [day_and_month(sunday), "{day_and_month(sunday)} {sunday.year}"] {
+      for link in range_links {
+        for word in ["week", "wk"] {
+          expect_just(market, "{lead}{word} {monday.day}{link}{end}", monday, sunday)
+        }
+      }
+
+      for link in range_links[..] + list_links {
+        for word in ["weekend", "wknd", "WE"] {
+          expect_just(market, "{lead}{word} {saturday.day}{link}{end}", saturday, sunday)
+        }
+      }
+    }
+  }
+}
