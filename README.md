@@ -89,6 +89,9 @@ That includes:
   request that has a month-first day, as in `Feb 26 - Mar 3, 2027`. Give the day its own year, or
   write the month like `Feb-26`. `Feb26`, `Feb '26`, `Feb 2026` and a day-first date such as
   `12 Feb 27` are clear too. In a request with no month-first day, `Feb 26` is February 2026.
+- `week` or `weekend`, a space and a number from 1 to 31, where that number could be the first of
+  some days, as in `next weekend 16-17 Jan` or `weekend 16 and 17 Jan`. Write just the dates, or write
+  the week's number with no space, like `W16` or `WE16`.
 
 NOTES.md has the finer rules.
 

@@ -380,3 +380,18 @@ test "a weekend's or a week's first day isn't taken for its number" {
 
   expect hours(open(german_calendar), request) fails Problem { kind: :invalid_request, .. }
 }
+
+test "a week's number is clear with no space, above 31, or with no date after it" {
+  german = open(german_calendar)
+  (request, meaning) = each(
+    ("W05 - 12 Feb", "1-12 Feb"),
+    ("WE05 and 12 Feb", "6-7 Feb + 12 Feb"),
+    ("week 32 to 20 Aug", "9-20 Aug"),
+    ("week 5 and 12 Feb", "1-7 Feb + 12 Feb"),
+    ("week 5 to week 6", "1-14 Feb"),
+    ("week 5-27 - Feb", "Feb"),
+    ("weekend 5 2027 to 12 Feb", "6-12 Feb"),
+  )
+
+  expect hours(german, request) == hours(german, meaning)
+}

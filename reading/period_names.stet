@@ -4,6 +4,8 @@
 // fails if a name begins but then goes wrong.
 
 import time { Month }
+import ./phrases { joiners }
+import ./spans { range_words }
 import ./tokens { Tokens }
 import /core/cycle { Cycle, once_a_year, whole_week }
 import /core/days { Days, Weekday, WeekdayRun }
@@ -288,7 +290,25 @@ fn read_named_cycle(edit tokens: Tokens) -> Cycle? {
 
   // 2004 was a leap year with 53 weeks, so it had every period that there is.
   _ = existing(named.in_year(2004), tokens, from)
+  if named is :iso_week(number, part) and could_be_first_day(tokens, number, part) {
+    fail invalid_request(
+      "it's unclear whether the {number} of '{tokens.text_since(from)}' is a day or a week's number. "
+        + "Write just the dates, or write the number with no space, like 'W05' or 'WE05'"
+    )
+  }
+
   named
+}
+
+// Returns true if the week's number that was just read could share the next date's month, as
+// in "week 11-17 Jan". Only a weekend is short enough to be listed, as in "weekend 16 and 17 Jan".
+fn could_be_first_day(tokens: Tokens, number: Int, part: WeekdayRun) -> Bool {
+  if number > 31 or tokens.is_attached(-1) or is_year_before_range(tokens) { return false }
+  if range_words.has(tokens.peek()) { return date_at(tokens, 1) is not none }
+
+  var ahead = 0
+  while joiners.has(tokens.peek(ahead)) { ahead += 1 }
+  part == days.weekend and ahead > 0 and date_at(tokens, ahead) is not none
 }
 
 // Returns the cycle that's named next, and how many tokens its name has.
