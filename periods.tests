@@ -395,3 +395,26 @@ test "a week's number is clear with no space, above 31, or with no date after it
 
   expect hours(german, request) == hours(german, meaning)
 }
+
+test "an excluded weekday comes out of every week, whatever year is listed before it" {
+  german = open(german_calendar)
+  (request, meaning) = each(
+    ("Q1 ex Feb-27 and weekend", "Jan and Mar weekdays"),
+    ("Q1 ex Feb 2027, Sat-Sun", "Jan and Mar weekdays"),
+    ("Q1 peak ex W05-27 and Fri", "Q1 Mon-Thu peak ex W05"),
+  )
+
+  expect hours(german, request).size == hours(german, meaning).size
+  expect hours(german, request) == hours(german, meaning)
+}
+
+test "an excluded weekday that could be one day or all of them is refused" {
+  request = each(
+    "Q1 ex next Wed and Thu",
+    "Q1 ex next weekend and Monday",
+    "Q1 ex 12 Feb, Friday",
+    "Q1 ex 12 Feb 27 and weekend",
+  )
+
+  expect hours(open(german_calendar), request) fails Problem { kind: :invalid_request, .. }
+}
