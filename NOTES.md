@@ -75,6 +75,8 @@ None.
   calendar has blocks named `night` and `night hours`, each name gives its own block.
 - An exclusion with no year is taken out each time that it occurs in the period. An excluded period
   that doesn't touch the included one is refused, as a likely mistake.
+- No year places an excluded weekday, so `Q1 ex Feb-27 and Sat` has no Saturdays. One that follows a
+  period of less than a week is refused, unless it only comes once, as in `next week ex 13 Jan and Thu`.
 - An exclusion with two parts, such as `ex Feb peak`, needs a load or a time of day before `ex`.
 - Only whole hours are known. `Describe` refuses any other time, and counts a duplicate once.
 - `Describe` passes over a long product that would leave more pieces than it removes, such as a

@@ -418,3 +418,15 @@ test "an excluded weekday that could be one day or all of them is refused" {
 
   expect hours(open(german_calendar), request) fails Problem { kind: :invalid_request, .. }
 }
+
+test "an excluded weekday is clear if it has its own 'ex', comes first or only comes once" {
+  german = open(german_calendar)
+  (request, meaning) = each(
+    ("Q1 ex next Wed ex Thu", "Q1 Fri-Wed ex 13 Jan"),
+    ("Q1 ex Thu and next Wed", "Q1 Fri-Wed ex 13 Jan"),
+    ("next week ex 13 Jan and Thu", "11-12 Jan, 15-17 Jan"),
+    ("next week peak and nights ex 13 Jan 27, Thu", "11-12 Jan, 15-17 Jan peak and nights"),
+  )
+
+  expect hours(german, request) == hours(german, meaning)
+}

@@ -142,13 +142,14 @@ pub fn place(spans: [Span], today: Int) -> List<Days> {
 
 // Returns the days that each span in a list of exclusions takes out of `periods`. If the list has
 // no year, a span is taken out each time that it comes round, so "Cal-27 to Cal-28 ex Aug" has no
-// August.
+// August. So is a weekday in any list, since no year says which one is meant.
 pub fn place_exclusions(spans: [Span], today: Int, periods: [Days]) -> List<Days> {
   has_year = spans.any(span => span.has_year())
   dated = if has_year { place(spans, today) } else { [] }
-  var excluded = List<Days>()
+  var excluded = List<Days>(), follows_short_period = false
   for at, span in spans {
-    found: List<Days> = if has_year {
+    is_weekday = span.weekdays() is not none
+    found: List<Days> = if has_year and not is_weekday {
       [dated[at]]
     } else if span.is_floating() {
       periods.flat_map(period => span.occurrences_in(period))
@@ -159,6 +160,16 @@ pub fn place_exclusions(spans: [Span], today: Int, periods: [Days]) -> List<Days
     // The writer meant something else, as in "Q1 peak ex Feb, Q2 base".
     if not found.any(days => periods.any(period => period.overlaps(days))) {
       fail invalid_request("'{span.text}' isn't in the period that it's excluded from")
+    }
+
+    // The Thursday of "Q1 ex next Wed and Thu" may be just the next day.
+    if not is_weekday {
+      follows_short_period = found.any(days => days.last - days.first < 6)
+    } else if follows_short_period and found.any(days => days != found[0]) {
+      fail invalid_request(
+        "it's unclear whether '{span.text}' is excluded once or in every week. Either write its date, "
+          + "or give it an 'ex' of its own"
+      )
     }
 
     excluded.append(found)
