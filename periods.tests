@@ -430,3 +430,17 @@ test "an excluded weekday is clear if it has its own 'ex', comes first or only c
 
   expect hours(german, request) == hours(german, meaning)
 }
+
+test "a weekday that only says what day a date is doesn't drop the other days" {
+  request = each(
+    "Mon 11 Jan - 15 Jan",
+    "Mon 11 Jan to Fri",
+    "Fri 12-14 Feb",
+    "Sat 9 Jan and 10 Jan",
+    "Monday to Friday 15 Jan",
+    "Sat and Sun 10 Jan",
+    "Q1-28 peak ex Mon 10 Jan - 14 Jan",
+  )
+
+  expect hours(open(german_calendar), request) fails Problem { kind: :invalid_request, .. }
+}
