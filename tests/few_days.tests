@@ -46,3 +46,31 @@ test "the days of a weekend or a week are never taken for a week's number" (day:
     }
   }
 }
+
+type MoreDays = Int where 1 <= it <= 6
+
+fn weekday(day: Date) -> Text {
+  ["Monday", "Tue", "Wed", "Thursday", "Fri", "Sat", "Sunday"][day.weekday() - 1]
+}
+
+test "a date's weekday never drops the days beside it" (day: DayOfYear, more: MoreDays) {
+  set_time_limit(120s)
+  market = open(german_calendar)
+
+  // No year is needed from 1 January 2027, if the days are all in that year.
+  first = min(day_in(2027, day), date("2027-12-25"))
+  last = shifted(first, more)
+  for link in if more == 1 { range_links[..] + list_links } else { copy range_links[..] } {
+    for gap in [" ", " the "] {
+      for start in [day_and_month(first), "{day_and_month(first)} 2027", "{first}"] {
+        for end in [day_and_month(last), weekday(last)] {
+          expect_just(market, "{weekday(first)}{gap}{start}{link}{end}", first, last)
+        }
+      }
+
+      for only in [day_and_month(first), day_and_month(last), "{last}"] {
+        expect_just(market, "{weekday(first)}{link}{weekday(last)}{gap}{only}", first, last)
+      }
+    }
+  }
+}
