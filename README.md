@@ -92,6 +92,8 @@ That includes:
 - `week` or `weekend`, a space and a number from 1 to 31, where that number could be the first of
   some days, as in `next weekend 16-17 Jan` or `weekend 16 and 17 Jan`. Write just the dates, or write
   the week's number with no space, like `W16` or `WE16`.
+- A weekday straight before a date that falls on it, where narrowing would drop other days, as in
+  `Mon 11 Jan - 15 Jan` or `Mon to Fri 15 Jan`. Write just the dates, or put the weekday after them.
 - An excluded weekday that's listed after a period of less than a week, as in
   `Q1 ex next Wed and Thu`. Write its date to take it out once, or give it its own `ex` for every week.
 

@@ -444,3 +444,19 @@ test "a weekday that only says what day a date is doesn't drop the other days" {
 
   expect hours(open(german_calendar), request) fails Problem { kind: :invalid_request, .. }
 }
+
+test "a weekday before a date is clear if it drops no days, or isn't that date's" {
+  german = open(german_calendar)
+  (request, meaning) = each(
+    ("Fri 12 Feb", "12 Feb"),
+    ("Sat 9 Jan and 16 Jan", "9 Jan and 16 Jan"),
+    ("Sat and Sun 9-10 Jan", "9-10 Jan"),
+    ("Mon-Fri 1-15 Jan 27", "1-15 Jan 27 weekdays"),
+    ("Sat 1-15 Feb", "6 Feb and 13 Feb"),
+    ("Mondays 1-15 Feb", "1 Feb, 8 Feb and 15 Feb"),
+    ("1-15 Feb Mon", "1 Feb, 8 Feb and 15 Feb"),
+    ("Mon-Fri today", "today"),
+  )
+
+  expect hours(german, request) == hours(german, meaning)
+}

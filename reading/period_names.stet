@@ -24,6 +24,14 @@ pub fn PeriodName.is_whole_year(self) -> Bool {
   }
 }
 
+pub fn PeriodName.is_date(self) -> Bool {
+  match self {
+    :dated(days) => days.first == days.last
+    :floating(cycle) => cycle is :date(_, _)
+    :bare_year(_) | :relative(_) => false
+  }
+}
+
 pub fn read_period_name(edit tokens: Tokens, today: Int) -> PeriodName? {
   if read_relative(edit tokens, today) is some(days) { return :relative(days) }
   if read_numeric(edit tokens) is some(name) { return name }

@@ -7,7 +7,7 @@
 import ./shape_names { read_block, read_clock_times, read_day_kind, read_load }
 import ./spans { Span, place, read_span }
 import ./tokens { Tokens }
-import /core/days { Weekday, weekday_of }
+import /core/days { Days, Weekday, weekday_of }
 import /core/market { Block, Market }
 import /core/problem { Problem, invalid_request }
 import /core/selection { DayKind, Load, Shape, Times, knows_load, knows_shape }
@@ -19,6 +19,9 @@ pub data Phrase {
 
   // "Friday" and "weekend" narrow a period if there is one, and otherwise are the period.
   bare_weekdays: List<Span> = [],
+
+  // They come straight before a date, as in "Fri 12 Feb", and so may only say what day it is.
+  may_be_label: Bool = false,
 }
 
 type Term = span(Span) | days(DayKind) | load(Load) | times(Times)
@@ -161,6 +164,9 @@ fn phrase_of(tokens: Tokens, groups: [Group], previous: Phrase?, today: Int) -> 
     }
 
     for item in group.items { phrase.add(item.term, group.kind) }
+    if group.kind == :period and at > 0 and groups[at - 1].kind == :weekday {
+      phrase.may_be_label = phrase.spans[0].from.is_date()
+    }
   }
 
   if phrase.shape.days.is_empty()
@@ -212,6 +218,27 @@ fn check_listed_weekdays(items: [Item], spans: [Span], today: Int) {
     for weekday, earlier in period_with {
       if run.has(weekday) { fail unclear_comma(spans[earlier].text, spans[at].text) }
     }
+  }
+}
+
+// Fails if the phrase's weekdays would drop days that a label leaves in, as they would in
+// "Mon 11 Jan - 15 Jan" or "Mon to Fri 15 Jan". `periods` has the days of its spans.
+pub fn Phrase.check_label(self, periods: [Days]) {
+  if not @may_be_label { return }
+  runs = @bare_weekdays.filter_map(span => span.weekdays())
+  ends = [runs[0].first, runs[runs.size - 1].last]
+  weekday = weekday_of(periods[0].first)
+  if not ends.has(weekday) { return }
+
+  is_one_weekday = ends[0] == ends[1]
+  is_one_date = @spans.size == 1 and @spans[0].from == @spans[0].to
+  has_other_days = periods.any(days => days.last > days.first or weekday_of(days.first) != weekday)
+  drops_days = if is_one_date { not is_one_weekday } else { is_one_weekday and has_other_days }
+  if drops_days {
+    fail invalid_request(
+      "it's unclear whether the weekday in '{@text}' narrows it or only says what day a date is. "
+        + "Either write just the dates, or put the weekday after them"
+    )
   }
 }
 

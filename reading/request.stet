@@ -76,7 +76,9 @@ fn inclusion(market: Market, today: Int, phrase: Phrase, clause_has_period: Bool
     fail invalid_request("'{phrase.text}' needs a period, such as 'Q1' or 'next week'")
   }
 
-  Selection { periods: place_in_calendar(market, spans, today), shape: phrase.shape }
+  periods = place_in_calendar(market, spans, today)
+  phrase.check_label(periods)
+  Selection { periods, shape: phrase.shape }
 }
 
 // A period that the calendar has only part of is refused, and never cut down to fit.
@@ -123,5 +125,6 @@ fn exclusion(today: Int, phrase: Phrase, included: [Selection]) -> Selection {
     place_exclusions(phrase.spans, today, whole)
   }
 
+  phrase.check_label(periods)
   Selection { periods, shape: phrase.shape }
 }
