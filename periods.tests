@@ -460,3 +460,14 @@ test "a weekday before a date is clear if it drops no days, or isn't that date's
 
   expect hours(german, request) == hours(german, meaning)
 }
+
+test "a weekday after 'and' isn't lost to the kind of day before its period" {
+  request = each(
+    "weekdays next week and Saturday",
+    "Mon next week and Fri",
+    "workdays in Feb, weekend",
+    "Q1 base ex Mondays in Feb and Fri",
+  )
+
+  expect hours(open(german_calendar), request) fails Problem { kind: :invalid_request, .. }
+}
