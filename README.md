@@ -94,6 +94,8 @@ That includes:
   the week's number with no space, like `W16` or `WE16`.
 - A weekday straight before a date that falls on it, where narrowing would drop other days, as in
   `Mon 11 Jan - 15 Jan` or `Mon to Fri 15 Jan`. Write just the dates, or put the weekday after them.
+- A period between a kind of day and a weekday, as in `weekdays next week and Saturday`. Put the
+  period first, or write the weekday's date.
 - An excluded weekday that's listed after a period of less than a week, as in
   `Q1 ex next Wed and Thu`. Write its date to take it out once, or give it its own `ex` for every week.
 

@@ -164,8 +164,9 @@ fn phrase_of(tokens: Tokens, groups: [Group], previous: Phrase?, today: Int) -> 
     }
 
     for item in group.items { phrase.add(item.term, group.kind) }
-    if group.kind == :period and at > 0 and groups[at - 1].kind == :weekday {
-      phrase.may_be_label = phrase.spans[0].from.is_date()
+    if group.kind == :period and not phrase.shape.days.is_empty() {
+      check_no_weekday_listed(phrase.spans)
+      phrase.may_be_label = groups[at - 1].kind == :weekday and phrase.spans[0].from.is_date()
     }
   }
 
@@ -196,6 +197,16 @@ fn Phrase.could_narrow(self, earlier: Phrase) -> Bool {
     and (@shape.days.is_empty() or earlier.shape.days.is_empty())
     and (@shape.loads.is_empty() or earlier.shape.loads.is_empty())
     and (@shape.times.is_empty() or earlier.shape.times.is_empty())
+}
+
+// These periods follow a kind of day. As one of them, the Saturday of "weekdays next week and
+// Saturday" would be narrowed to nothing.
+fn check_no_weekday_listed(spans: [Span]) {
+  span = spans.first_where(each => each.weekdays() is not none) else return
+  fail invalid_request(
+    "it's unclear whether '{span.text}' is another period or another kind of day. Write its date "
+      + "to add it, or put '{spans[0].text}' first to narrow that by both"
+  )
 }
 
 // A weekday can continue a list of periods, as in "next Wed, Thu". Fails if the periods before its
@@ -237,7 +248,7 @@ pub fn Phrase.check_label(self, periods: [Days]) {
   if drops_days {
     fail invalid_request(
       "it's unclear whether the weekday in '{@text}' narrows it or only says what day a date is. "
-        + "Either write just the dates, or put the weekday after them"
+        + "Write just the dates to have them all, or put the weekday after them to narrow"
     )
   }
 }
