@@ -1,7 +1,26 @@
 # Notes
 
 ## Open questions
-None.
+Each of these is answered today with no error. The dates are for a reference date in January 2027.
+1. Should these be refused, as having two likely meanings?
+   - `Q1 weekdays and weekend nights` is nights on every day, and not whole weekdays too.
+     `Q1 peak and offpeak weekends` has only weekends.
+   - `week 26-27` is week 26 of 2027, and not two weeks. `weekend 27-28` is likewise one in 2028.
+   - `15-Feb-27-Jun-28`, with no spaces, runs from 15 February 2028 to 27 June.
+   - `Q1 ex Feb+Mar` has March, since a `+` ends the exclusion.
+   - `Cal-27 to Cal-28 ex Aug and 25 Dec 27` keeps August 2028, since the one year places the list.
+2. Should a range be placed differently, or refused, in these cases?
+   - On Wednesday 6 January, `28 Dec to Friday` is next December's, and not the days under way.
+   - `this` and `last` go with a range's first end. So on a Wednesday, `this Mon-Fri` is next week's
+     and `last Mon-Fri` is this week's, although `Mon-Fri` is this week's.
+   - `Friday to next Friday` is one day, and `Q1 to next Q1` is one quarter.
+   - `15 Feb to Feb-27` begins in 2026, since it has to begin before its end does.
+3. If a calendar lists no holidays, should `workdays` and `holidays` be refused, as `peak` is without
+   peak rules? Now it's taken to have none. And should a holiday outside its days be refused as a
+   likely slip? Now it's ignored.
+4. Should a clock range that passes the day's end be written as one product? `Q1 20:00-08:00` comes
+   back as three, which are exact. One would be shorter, but could be read as running overnight.
+5. Should a calendar's length be limited? One that ends on `9999-12-31` takes 5 s and 280 MB to open.
 
 ## Rules that must always hold
 1. Written products cover exactly the hours that I gave: none is missing, added or in two products.
@@ -39,8 +58,8 @@ None.
   quarter has another year, as in `Q4, 2027-Q2, 2028`, it's the end of a range. A date after
   a spaced dash ends a range, so the 2027 of `26 Feb - 2027-03-05` and the 26 of `Feb - 26-Mar-27`
   aren't February's year.
-- A dash is spaced if it has a space on either side. It makes the range where the hyphen before it has
-  none, so `15-Feb-27 - Jun-28` runs from 15 February 2027 to the end of June 2028.
+- A dash is spaced if it has a space on either side. A year that's attached to its period stays with
+  it before such a dash, so `15-Feb-27 - Jun-28` runs from 15 February 2027 to the end of June 2028.
 - An hour's weekday, and whether it's on a holiday, go by its delivery day.
 - A clock range that passes the end of the delivery day wraps within that day, as a block does. One
   that ends when it begins is refused.
@@ -63,6 +82,9 @@ None.
 - No range passes over a year to find a 29 February or a week 53. `29 Feb - 3 Mar` is only in leap
   years, and `29 Feb - 3 Mar 2029` is refused.
 - `Friday` or `weekend` narrows a period if there is one, and otherwise is the first that hasn't ended.
+- A weekday before a date that isn't such a day narrows, as in `Sat 1-15 Feb`. So does a run of them
+  before several dates, as in `Mon-Fri 1-15 Jan`. A run before one date is refused if that date falls
+  on its first or last day, as in `Mon-Fri 15 Jan`.
 - After `and`, words with no period share the one before, as in `Q1 nights and weekends`. If it's
   unclear how much they share, as in `Q1 weekday peak and nights`, the request is refused.
 - A comma between periods and a weekday is refused if those periods have such a day, as in
@@ -76,7 +98,8 @@ None.
 - An exclusion with no year is taken out each time that it occurs in the period. An excluded period
   that doesn't touch the included one is refused, as a likely mistake.
 - No year places an excluded weekday, so `Q1 ex Feb-27 and Sat` has no Saturdays. One that follows a
-  period of less than a week is refused, unless it only comes once, as in `next week ex 13 Jan and Thu`.
+  period of less than a week is refused, unless it only comes once, as it does in
+  `next week ex 13 Jan and Thu`.
 - An exclusion with two parts, such as `ex Feb peak`, needs a load or a time of day before `ex`.
 - Only whole hours are known. `Describe` refuses any other time, and counts a duplicate once.
 - `Describe` passes over a long product that would leave more pieces than it removes, such as a

@@ -134,6 +134,9 @@ Only tested, by examples and against a slow model or Go's own clock:
   a block's name stands for. The model draws the reference date, a year from 1998 to 2101, and one of
   eight markets. Some begin their days the evening before, or just as the clocks change.
 - That a year which places a period adds no other hours, and that an unclear comma is refused.
+- That a dash with a space beside it makes a range, however its ends are written.
+- That the unclear weekdays and week numbers listed above are refused, and that a year doesn't change
+  which weekdays are excluded.
 - That a request never has words like `Feb 26` as both a day and a whole month, and that `hours`
   after narrowing words changes nothing.
 - That a product's name reads back, alone or joined to others, in years from 1 to 9999 and with
