@@ -6,6 +6,11 @@ fn hours(market: Market, request: Str) -> List<Moment> {
   resolve(market, date("2027-01-08"), request)
 }
 
+// 6 January 2027 is a Wednesday.
+fn midweek(request: Str, today: Str = "2027-01-06") -> List<Moment> {
+  resolve(open(german_calendar), date(today), request)
+}
+
 // Returns `count` hours in a row.
 fn run(start: Str, count: Size) -> List<Moment> {
   List.filled_by(count, i => moment(start) + 1h * i)
@@ -470,4 +475,39 @@ test "a weekday after 'and' isn't lost to the kind of day before its period" {
   )
 
   expect hours(open(german_calendar), request) fails Problem { kind: :invalid_request, .. }
+}
+
+test "'this', 'next' and 'last' go with a whole range of weekdays, months or quarters" {
+  (today, request, meaning, count) = each(
+    ("2027-01-06", "this Oct-Mar", "2026-10-01 to 2027-03-31", 4368),
+    ("2027-01-06", "next Oct-Mar", "2027-10-01 to 2028-03-31", 4392),
+    ("2027-01-06", "this Q4 to Q1", "2026-10-01 to 2027-03-31", 4368),
+    ("2027-01-06", "this Mon-Fri", "2027-01-04 to 2027-01-08", 120),
+    ("2027-01-06", "next Mon-Fri", "2027-01-11 to 2027-01-15", 120),
+    ("2027-01-06", "last Mon-Fri", "2026-12-28 to 2027-01-01", 120),
+    ("2027-01-09", "this Mon-Fri", "2027-01-11 to 2027-01-15", 120),
+    ("2027-01-09", "last Mon-Fri", "2027-01-04 to 2027-01-08", 120),
+    ("2027-01-06", "Jan ex this Mon-Fri", "1-3 Jan 27, 9-31 Jan", 624),
+  )
+
+  expect midweek(request, today).size == count
+  expect midweek(request, today) == midweek(meaning)
+}
+
+test "before any other range, the word goes with the first end" {
+  (request, meaning) = each(
+    ("this Oct to Q1", "Win-27"),
+    ("this Oct-Mar 28", "Win-27"),
+    ("last Mon to this Fri", "2027-01-04 to 2027-01-08"),
+    ("last Mon to weekend", "2027-01-04 to 2027-01-10"),
+    ("this month to Mar", "Q1-27"),
+    ("rest of Jan-Mar", "2027-01-07 to 2027-03-31"),
+  )
+
+  expect midweek(request) == midweek(meaning)
+}
+
+test "a range after 'next' is still no whole year, and no end of another range" {
+  request = each("next Jan-Dec and 2029", "next Mon-Wed-Fri")
+  expect midweek(request) fails Problem { kind: :invalid_request, .. }
 }
