@@ -58,7 +58,7 @@ pub fn Named.year_of(self, day: Date) -> Int? {
 pub type Unit = day | weekend | week | month | quarter | season | year
 pub type Kind = unit(Unit) | named(Named) | weekday(Weekday)
 
-fn Kind.words(self) -> Text {
+pub fn Kind.words(self) -> Text {
   match self {
     :unit(unit) => unit.name
     :named(named) => named.words()
