@@ -11,8 +11,6 @@ Each of these is answered today with no error. The dates are for a reference dat
    - `Cal-27 to Cal-28 ex Aug and 25 Dec 27` keeps August 2028, since the one year places the list.
 2. Should a range be placed differently, or refused, in these cases?
    - On Wednesday 6 January, `28 Dec to Friday` is next December's, and not the days under way.
-   - `this` and `last` go with a range's first end. So on a Wednesday, `this Mon-Fri` is next week's
-     and `last Mon-Fri` is this week's, although `Mon-Fri` is this week's.
    - `Friday to next Friday` is one day, and `Q1 to next Q1` is one quarter.
    - `15 Feb to Feb-27` begins in 2026, since it has to begin before its end does.
 3. If a calendar lists no holidays, should `workdays` and `holidays` be refused, as `peak` is without
@@ -36,6 +34,8 @@ Each of these is answered today with no error. The dates are for a reference dat
 9. One request never reads "month, space, number" as a day in one place and as a whole month in
    another. A number that can't be a day, as in `Feb 32`, is always a year.
 10. Writing `hours` after narrowing words never changes a request's hours, or whether it's refused.
+11. `this`, `next` or `last` before `Oct-Mar` gives the same answer as before `winter`, on every
+    reference date. So does `Jan-Mar` with `Q1`, and `Sat-Sun` with `weekend`.
 
 ## Other rules that a user would notice
 - A block picks hours from each delivery day, and never reaches outside the period. With midnight
@@ -73,8 +73,8 @@ Each of these is answered today with no error. The dates are for a reference dat
   places the whole list or range, as in `Jan and Mar 28`. Parts that are joined by `+`, or that each
   have their own shape, as in `Q4 base, Q1 peak`, are placed separately.
 - The whole years that a bare year may share a list with are those like `2027`, `Cal-27` and
-  `next year`, and ranges of them. `Jan-Dec 27` isn't one, and nor is the `holidays` of
-  `ex holidays, 2027`.
+  `next year`, and ranges of them. `Jan-Dec 27` and `next Jan-Dec` aren't, and nor is the `holidays`
+  of `ex holidays, 2027`.
 - A range with no year is the first that hasn't ended, so `Jan-Mar` always equals `Q1`.
 - A range with no year ends as soon as it can, so `15 Feb to Friday` is a week at most. But if the
   coming end is inside the first period, that's the end, so during Q1, `Q1 to Friday` runs to the

@@ -78,8 +78,12 @@ follow narrowing words, as in `Q1 peak hours and Q2 base`, and changes nothing.
 | Sums | `Q1 peak ex Feb + Q3 base` |
 
 A period with no year is the first that hasn't ended. `next` is the first that begins after the
-reference date. A request with two likely meanings, such as `Q1 ex Feb peak`, is refused with advice.
-That includes:
+reference date, `this` is the first that hasn't ended, and `last` is the latest that has. Before a
+range of two plain weekdays, months or quarters, the word goes with the whole range, so
+`this Oct-Mar` is `this winter`. Before any other, such as `this Oct to Q1` or `last Mon to today`,
+it goes with the first end.
+
+A request with two likely meanings, such as `Q1 ex Feb peak`, is refused with advice. That includes:
 - A bare year in a list or a range with anything but whole years, as in `Q1 2027 and 2028`. Write
   `Cal-28`, or give each period its own year. A `+` or an `ex` begins a new list.
 - A comma before words that have no period, and repeat no kind (kind of day, load or time of day) of
@@ -134,6 +138,8 @@ Only tested, by examples and against a slow model or Go's own clock:
   a block's name stands for. The model draws the reference date, a year from 1998 to 2101, and one of
   eight markets. Some begin their days the evening before, or just as the clocks change.
 - That a year which places a period adds no other hours, and that an unclear comma is refused.
+- That `this`, `next` and `last` count whole ranges, and so treat `Oct-Mar` as `winter`, `Jan-Mar` as
+  `Q1` and `Sat-Sun` as `weekend`.
 - That a dash with a space beside it makes a range, however its ends are written.
 - That the unclear weekdays and week numbers listed above are refused, and that a year doesn't change
   which weekdays are excluded.

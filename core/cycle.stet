@@ -30,6 +30,21 @@ pub fn once_a_year(first: Month, count: Month) -> Cycle {
   :months(Months { first, count, step: 12 })
 }
 
+// Returns the cycle of a range such as "Mon-Fri", "Oct-Mar" or "Q4-Q1", or none unless its ends are
+// two weekdays, two months or two quarters.
+pub fn Cycle.through(self, end: Cycle) -> Cycle? {
+  match (self, end) {
+    (:weekdays(from), :weekdays(to)) if from.first == from.last and to.first == to.last => {
+      :weekdays(WeekdayRun { first: from.first, last: to.last })
+    }
+    (:months(from), :months(to)) if from.count == to.count and from.count is 1 | 3 => {
+      if from.step != 12 or to.step != 12 { return none }
+      once_a_year(from.first, (to.first - from.first).floor_mod(12) + to.count)
+    }
+    else => none
+  }
+}
+
 // Returns the period that includes `day`, or none if the day falls between two.
 pub fn Cycle.around(self, day: Int) -> Days? {
   date = try date_of(day)

@@ -15,12 +15,13 @@ pub type PeriodName =
   | dated(Days)      // It has a year, as "Feb-28" does.
   | bare_year(Days)  // "2028" with no "Cal" may have been meant to place another period.
   | relative(Days)   // It was counted from the reference date, as "next month" is.
+  | counted(Days)    // A whole range was counted from there, as "this Oct-Mar" is.
   | floating(Cycle)  // "Feb" could be any February, until it's placed.
 
 pub fn PeriodName.is_whole_year(self) -> Bool {
   match self {
     :dated(days) | :bare_year(days) | :relative(days) => cycle.yearly.around(days.first) == days
-    :floating(_) => false
+    :counted(_) | :floating(_) => false
   }
 }
 
@@ -28,7 +29,7 @@ pub fn PeriodName.is_date(self) -> Bool {
   match self {
     :dated(days) => days.first == days.last
     :floating(cycle) => cycle is :date(_, _)
-    :bare_year(_) | :relative(_) => false
+    :bare_year(_) | :relative(_) | :counted(_) => false
   }
 }
 
@@ -94,15 +95,45 @@ fn read_relative(edit tokens: Tokens, today: Int) -> Days? {
   read_in_words(edit tokens, today) else read_ahead(edit tokens, today)
 }
 
+type Direction = this | next | last
+
+table direction_named(word: Str) -> Direction? {
+  "this"            => :this
+  "next" or "front" => :next
+  "last"            => :last
+  else              => none
+}
+
+fn Direction.pick(self, periods: Cycle, today: Int) -> Days? {
+  match self {
+    :this => periods.at_or_after(today)
+    :next => periods.after(today)
+    :last => periods.before(today)
+  }
+}
+
+// Reads "this Oct-Mar" or "last Mon-Fri", where the word goes with the whole range.
+pub fn read_counted_range(edit tokens: Tokens, today: Int) -> PeriodName? {
+  from = tokens.position
+  direction = try direction_named(tokens.peek())
+  tokens.skip()
+  if read_named_cycle(edit tokens) is some(first)
+      and tokens.accept(range_words)
+      and read_period_name(edit tokens, today) is some(:floating(last))
+      and first.through(last) is some(ranges) {
+    return :counted(existing(direction.pick(ranges, today), tokens, from))
+  }
+
+  tokens.position = from
+  none
+}
+
 // Reads "this week", "next Friday", "last Q4" or "balance of the month".
 fn read_in_words(edit tokens: Tokens, today: Int) -> Days? {
   from = tokens.position
-  days = if tokens.accept(["this"]) {
-    read_any_cycle(edit tokens).at_or_after(today)
-  } else if tokens.accept(["next", "front"]) {
-    read_any_cycle(edit tokens).after(today)
-  } else if tokens.accept(["last"]) {
-    read_any_cycle(edit tokens).before(today)
+  days = if direction_named(tokens.peek()) is some(direction) {
+    tokens.skip()
+    direction.pick(read_any_cycle(edit tokens), today)
   } else if tokens.accept(["balance", "bal", "rest"]) {
     tokens.accept(["of"])
     tokens.accept(["the", "this"])

@@ -1,6 +1,6 @@
 // Reads ranges of periods, such as "Nov-Feb", and decides which year is meant where none is given.
 
-import ./period_names { PeriodName, date_at, read_period_name }
+import ./period_names { PeriodName, date_at, read_counted_range, read_period_name }
 import ./tokens { Tokens }
 import /core/days { Days, WeekdayRun }
 import /core/problem { invalid_request }
@@ -13,6 +13,10 @@ pub const range_words: [Str; 4] = ["-", "to", "through", "thru"]
 // Returns none, and reads nothing, if no period comes next.
 pub fn read_span(edit tokens: Tokens, today: Int) -> Span? {
   start = tokens.position
+  if read_counted_range(edit tokens, today) is some(whole) {
+    return Span { text: tokens.text_since(start), from: whole, to: whole }
+  }
+
   from = try (read_day_without_month(edit tokens) else read_period_name(edit tokens, today))
   var to = from
   if tokens.accept(range_words) {
@@ -47,14 +51,14 @@ pub fn Span.is_whole_years(self) -> Bool { @from.is_whole_year() and @to.is_whol
 
 fn at_or_after(name: PeriodName, day: Int) -> Days? {
   match name {
-    :dated(days) | :bare_year(days) | :relative(days) => days
+    :dated(days) | :bare_year(days) | :relative(days) | :counted(days) => days
     :floating(cycle) => cycle.at_or_after(day)
   }
 }
 
 fn at_or_before(name: PeriodName, day: Int) -> Days? {
   match name {
-    :dated(days) | :bare_year(days) | :relative(days) => days
+    :dated(days) | :bare_year(days) | :relative(days) | :counted(days) => days
     :floating(cycle) => cycle.at_or_before(day)
   }
 }
