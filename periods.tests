@@ -511,3 +511,40 @@ test "a range after 'next' is still no whole year, and no end of another range" 
   request = each("next Jan-Dec and 2029", "next Mon-Wed-Fri")
   expect midweek(request) fails Problem { kind: :invalid_request, .. }
 }
+
+test "a list that may be narrowed only in its last part is refused" {
+  request = each(
+    "Q1 weekends and weekday nights",
+    "Q1 weekdays, weekend nights",
+    "Q1 weekends & Mon-Fri nights",
+    "Q1 weekends and Mon,Tue nights",
+    "Q1 holidays,Sat and Sun peak",
+    "weekends and weekday Q1 nights",
+    "Q1 base ex weekends and weekday nights",
+    "Q1 peak and offpeak weekends",
+    "Q1 peak,offpeak nights",
+    "Q1 base ex peak and offpeak weekends",
+  )
+
+  expect midweek(request) fails Problem { kind: :invalid_request, .. }
+}
+
+test "a list is clear if it's narrowed as a whole, or not at all" {
+  (request, count) = each(
+    ("Q1 weekends + Q1 weekday nights", 1135),
+    ("Q1 weekday and weekend nights", 719),
+    ("Q1 Sat and Sun nights", 207),
+    ("Q1 Tues and Thurs nights", 200),
+    ("Q1 weekends and holidays nights", 231),
+    ("Q1 Mon-Fri and weekends nights", 719),
+    ("Q1-27 weekdays,Sun night", 615),
+    ("Q1 nights on weekdays and Sun", 615),
+    ("Q1 weekends and Mon", 935),
+    ("Q1 peak and offpeak", 2159),
+    ("Q1 weekends peak and offpeak", 623),
+    ("Q1 offpeak and off-peak weekends", 623),
+    ("peak and offpeak in Q1", 2159),
+  )
+
+  expect midweek(request).size == count
+}
