@@ -3,8 +3,6 @@
 ## Open questions
 Each of these is answered today with no error. The dates are for a reference date in January 2027.
 1. Should these be refused, as having two likely meanings?
-   - `Q1 weekdays and weekend nights` is nights on every day, and not whole weekdays too.
-     `Q1 peak and offpeak weekends` has only weekends.
    - `week 26-27` is week 26 of 2027, and not two weeks. `weekend 27-28` is likewise one in 2028.
    - `15-Feb-27-Jun-28`, with no spaces, runs from 15 February 2028 to 27 June.
    - `Q1 ex Feb+Mar` has March, since a `+` ends the exclusion.
@@ -87,6 +85,9 @@ Each of these is answered today with no error. The dates are for a reference dat
   on its first or last day, as in `Mon-Fri 15 Jan`.
 - After `and`, words with no period share the one before, as in `Q1 nights and weekends`. If it's
   unclear how much they share, as in `Q1 weekday peak and nights`, the request is refused.
+- A list that's refused for the narrowing words after it is refused with a period between them too,
+  as in `weekends and weekday Q1 nights`. Commas with no space don't excuse a list of loads, since no
+  product's name has one.
 - A comma between periods and a weekday is refused if those periods have such a day, as in
   `next week, Mon-Fri`. Otherwise the weekday is the list's next period, as in `next Wed, Thu`. One
   that only repeats its period, as in `12 Feb, Friday`, adds nothing and is allowed.

@@ -102,6 +102,13 @@ A request with two likely meanings, such as `Q1 ex Feb peak`, is refused with ad
   period first, or write the weekday's date.
 - An excluded weekday that's listed after a period of less than a week, as in
   `Q1 ex next Wed and Thu`. Write its date to take it out once, or give it its own `ex` for every week.
+- A list of kinds of day that has a plural and ends in one that isn't, with a load or a time of day
+  after it, as in `Q1 weekends and weekday nights`. End the list with a plural to narrow it all, or
+  write `Q1 weekends + Q1 weekday nights`. A list that only has commas with no space, as in the
+  product `Q1-27 weekdays,Sun night`, is narrowed as a whole.
+- A list of different loads with a kind of day or a time of day after it, as in
+  `Q1 peak and offpeak weekends`. Put the loads last, or use `+`. This rule and the one before apply
+  after `ex` too, where each part can have its own `ex`.
 
 NOTES.md has the finer rules.
 
@@ -143,6 +150,7 @@ Only tested, by examples and against a slow model or Go's own clock:
 - That a dash with a space beside it makes a range, however its ends are written.
 - That the unclear weekdays and week numbers listed above are refused, and that a year doesn't change
   which weekdays are excluded.
+- That a list of kinds of day or of loads is narrowed as a whole, or refused as above.
 - That a request never has words like `Feb 26` as both a day and a whole month, and that `hours`
   after narrowing words changes nothing.
 - That a product's name reads back, alone or joined to others, in years from 1 to 9999 and with

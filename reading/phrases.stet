@@ -37,8 +37,16 @@ table Kind | noun: Str {
 // Alternatives of one kind, such as "Jan and Feb". `start` and `end` are positions of tokens.
 type Group { kind: Kind, items: List<Item>, start: Int, end: Int }
 
-// A lone comma has no "and" or "&" beside it, and isn't among exclusions.
-type Item { term: Term, follows_lone_comma: Bool }
+type Item {
+  term: Term,
+  is_plural: Bool,  // It's a kind of day such as "weekends" or "Mondays", but not "Thurs".
+
+  // A lone comma has no "and" or "&" beside it, and isn't among exclusions.
+  follows_lone_comma: Bool,
+
+  // A tight comma has no space beside it either, as in a product's name, and may be anywhere.
+  follows_tight_comma: Bool,
+}
 
 fn Term.kind(self) -> Kind {
   match self {
@@ -86,10 +94,11 @@ pub fn read_phrases(
     invariant every phrase in phrases { knows_shape(market, phrase.shape) }
     invariant every each in groups { knows_group(market, each) }
 
-    var is_joined = false, has_and = false
+    var is_joined = false, has_and = false, has_space = false
     while not groups.is_empty() and joiners.has(tokens.peek()) {
       is_joined = true
       if tokens.peek() != "," { has_and = true }
+      if not (tokens.is_attached(0) and tokens.is_attached(1)) { has_space = true }
       tokens.skip()
     }
 
@@ -102,6 +111,7 @@ pub fn read_phrases(
     }
 
     end = tokens.position
+    is_plural = term is :days(_) and tokens.peek(-1).ends_with("s")
 
     // Other fillers lead up to a term, but "hours" trails one, and so a joiner may follow it.
     if term.kind() != :period {
@@ -119,7 +129,9 @@ pub fn read_phrases(
 
     group.items.push(Item {
       term,
+      is_plural,
       follows_lone_comma: is_joined and not has_and and not are_excluded,
+      follows_tight_comma: is_joined and not has_and and not has_space,
     })
 
     group.end = end
@@ -183,6 +195,7 @@ fn phrase_of(tokens: Tokens, groups: [Group], previous: Phrase?, today: Int) -> 
     if phrase.shares_period_of(earlier) { phrase.spans = earlier.spans }
   }
 
+  check_narrowed_lists(tokens, groups)
   phrase
 }
 
@@ -197,6 +210,32 @@ fn Phrase.could_narrow(self, earlier: Phrase) -> Bool {
     and (@shape.days.is_empty() or earlier.shape.days.is_empty())
     and (@shape.loads.is_empty() or earlier.shape.loads.is_empty())
     and (@shape.times.is_empty() or earlier.shape.times.is_empty())
+}
+
+// The last words of "weekends and weekday nights" or "peak and offpeak weekends" may have been
+// meant to narrow only the list's last item.
+fn check_narrowed_lists(tokens: Tokens, groups: [Group]) {
+  for at, group in groups {
+    advice = group.advice_if_unclear() else continue
+    later = groups[at + 1..].first_where(each => each.kind != :period) else continue
+    fail invalid_request(
+      "it's unclear whether '{tokens.text_between(later.start, later.end)}' narrows all of "
+        + "'{tokens.text_between(group.start, group.end)}'. If so, {advice}, and if not, write each "
+        + "part by itself, after a '+' to add it or an 'ex' to take it out"
+    )
+  }
+}
+
+// Returns how to have the whole list narrowed, or none if words after it can only do that.
+fn Group.advice_if_unclear(self) -> Str? {
+  match @kind {
+    :days
+      if @items.any(item => item.is_plural)
+        and not @items[@items.size - 1].is_plural
+        and not @items[1..].all(item => item.follows_tight_comma) => "end the list with a plural"
+    :load if @items.any(item => item.term != @items[0].term) => "put the loads last"
+    else => none
+  }
 }
 
 // These periods follow a kind of day. As one of them, the Saturday of "weekdays next week and
