@@ -5,7 +5,6 @@ Each of these is answered today with no error. The dates are for a reference dat
 1. Should these be refused, as having two likely meanings?
    - `week 26-27` is week 26 of 2027, and not two weeks. `weekend 27-28` is likewise one in 2028.
    - `15-Feb-27-Jun-28`, with no spaces, runs from 15 February 2028 to 27 June.
-   - `Q1 ex Feb+Mar` has March, since a `+` ends the exclusion.
    - `Cal-27 to Cal-28 ex Aug and 25 Dec 27` keeps August 2028, since the one year places the list.
 2. Should a range be placed differently, or refused, in these cases?
    - On Wednesday 6 January, `28 Dec to Friday` is next December's, and not the days under way.
@@ -101,6 +100,8 @@ Each of these is answered today with no error. The dates are for a reference dat
 - No year places an excluded weekday, so `Q1 ex Feb-27 and Sat` has no Saturdays. One that follows a
   period of less than a week is refused, unless it only comes once, as it does in
   `next week ex 13 Jan and Thu`.
+- `plus` and `;` are read as `+` is, so `Cal-27 ex Jul plus Aug` is refused too. A plain `Sun` is a
+  period there, as in `Q1 ex Sat + Sun`. A part with an `ex` of its own isn't only periods.
 - An exclusion with two parts, such as `ex Feb peak`, needs a load or a time of day before `ex`.
 - Only whole hours are known. `Describe` refuses any other time, and counts a duplicate once.
 - `Describe` passes over a long product that would leave more pieces than it removes, such as a

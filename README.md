@@ -109,6 +109,9 @@ A request with two likely meanings, such as `Q1 ex Feb peak`, is refused with ad
 - A list of different loads with a kind of day or a time of day after it, as in
   `Q1 peak and offpeak weekends`. Put the loads last, or use `+`. This rule and the one before apply
   after `ex` too, where each part can have its own `ex`.
+- A `+` that ends an exclusion, before a part that's only periods which `and` could have excluded, as
+  in `Cal-27 ex Jul+Aug`. Write `and` to exclude them, or give them a load, as in `+ Aug base`, to add
+  them. Periods that `and` would be refused for are added, as in `Q1 ex Feb + Q3`.
 
 NOTES.md has the finer rules.
 
@@ -151,6 +154,7 @@ Only tested, by examples and against a slow model or Go's own clock:
 - That the unclear weekdays and week numbers listed above are refused, and that a year doesn't change
   which weekdays are excluded.
 - That a list of kinds of day or of loads is narrowed as a whole, or refused as above.
+- That periods which could be more exclusions are never added by a `+` without a load.
 - That a request never has words like `Feb 26` as both a day and a whole month, and that `hours`
   after narrowing words changes nothing.
 - That a product's name reads back, alone or joined to others, in years from 1 to 9999 and with

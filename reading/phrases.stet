@@ -318,6 +318,11 @@ pub fn Phrase.narrowings(self) -> Int {
   [@shape.days.size, @shape.loads.size, @shape.times.size].count(size => size > 0)
 }
 
+// Returns true if nothing narrows the phrase. Where it has no other period, "Friday" is one.
+pub fn Phrase.is_only_periods(self) -> Bool {
+  @narrowings() == Int(@spans.is_empty() and not @bare_weekdays.is_empty())
+}
+
 // The weekends of "Q1 nights and weekends" are in Q1. Fails where more or less might carry over, as
 // in "Q1 weekday peak and nights" or "tomorrow peak and Friday".
 fn Phrase.shares_period_of(self, earlier: Phrase) -> Bool {

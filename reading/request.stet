@@ -20,10 +20,39 @@ pub fn read_request(market: Market, today: Int, text: Str) -> List<Clause> {
   var tokens = Tokens(text), clauses = List<Clause>()
   check_month_first(tokens, market, today)
   loop {
-    clauses.push(read_clause(edit tokens, market, today))
+    start = tokens.position
+    clause = read_clause(edit tokens, market, today)
+    has_exclusion = not clause.excluded.is_empty()
+    clauses.push(clause)
     if tokens.is_done() { return clauses }
+
+    end = tokens.position
     if not tokens.accept(adding_words) { fail tokens.expected("a word that the market knows") }
+    if has_exclusion and peek_only_periods(edit tokens, market, today) is some(periods) {
+      check_not_excludable(tokens.text_between(start, end), periods, market, today)
+    }
   }
+}
+
+// Returns the next clause's words if it's only periods. It leaves the position where it was.
+fn peek_only_periods(edit tokens: Tokens, market: Market, today: Int) -> Text? {
+  start = tokens.position
+  phrases = read_phrases(edit tokens, market, today)
+  is_whole_clause = tokens.is_done() or adding_words.has(tokens.peek())
+  words = tokens.text_since(start)
+  tokens.position = start
+  if is_whole_clause and phrases.all(phrase => phrase.is_only_periods()) { words } else { none }
+}
+
+// The + of "Cal-27 ex Jul+Aug" may have been meant as "and", if the clause can be read that way.
+fn check_not_excludable(clause: Str, periods: Str, market: Market, today: Int) {
+  var tokens = Tokens("{clause} and {periods}")
+  _ = read_clause(edit tokens, market, today) catch _ { return }
+  if not tokens.is_done() { return }
+  fail invalid_request(
+    "it's unclear whether '{periods}' is excluded or added. Write 'and' before it to exclude it, "
+      + "or give it a load, as in '{periods} base', to add it"
+  )
 }
 
 fn read_clause(edit tokens: Tokens, market: Market, today: Int) -> Clause {
