@@ -578,3 +578,39 @@ test "any other part after an exclusion is added" {
 
   expect midweek(request).size == count
 }
+
+test "a period with 'next' that only repeats the one before it is refused" {
+  request = each(
+    "this weekend and next weekend",
+    "weekend to next weekend",
+    "Friday to next Friday",
+    "Q1 to next Q1",
+    "Feb, next month",
+    "this Sat-Sun and next Sat-Sun",
+    "today to Friday and next Friday",
+    "9-10 Jan and next weekend to Tue",
+    "this weekend nights and next weekend nights",
+    "Q1 ex this weekend and next weekend",
+    "Q1 ex Feb, holidays and next Feb",
+    "Q1 ex Friday to next Friday",
+  )
+
+  expect midweek(request) fails Problem { kind: :invalid_request, .. }
+}
+
+test "'next' is clear where it brings other days, or begins a list" {
+  (request, meaning) = each(
+    ("Thursday to next Friday", "7-8 Jan"),
+    ("this week and next week", "4-17 Jan"),
+    ("Q1 and next Q1", "Q1-27 and Q1-28"),
+    ("next weekend and this weekend", "9-10 Jan"),
+    ("this weekend + next weekend", "9-10 Jan"),
+    ("Thursday to tomorrow", "7 Jan"),
+    ("next week peak and nights", "11-17 Jan peak and nights"),
+    ("Q1 ex weekend and next weekend", "Q1 weekdays"),
+    ("2026-2027 ex Feb and next Feb", "2026-2027 ex Feb"),
+  )
+
+  expect midweek(request) == midweek(meaning)
+  expect midweek("this weekend and next weekend", "2027-01-09") == midweek("9-10 Jan, 16-17 Jan")
+}
