@@ -8,7 +8,6 @@ Each of these is answered today with no error. The dates are for a reference dat
    - `Cal-27 to Cal-28 ex Aug and 25 Dec 27` keeps August 2028, since the one year places the list.
 2. Should a range be placed differently, or refused, in these cases?
    - On Wednesday 6 January, `28 Dec to Friday` is next December's, and not the days under way.
-   - `Friday to next Friday` is one day, and `Q1 to next Q1` is one quarter.
    - `15 Feb to Feb-27` begins in 2026, since it has to begin before its end does.
 3. If a calendar lists no holidays, should `workdays` and `holidays` be refused, as `peak` is without
    peak rules? Now it's taken to have none. And should a holiday outside its days be refused as a
@@ -40,6 +39,10 @@ Each of these is answered today with no error. The dates are for a reference dat
   Saturday and Sunday. Where days begin at 06:00, it's two unbroken nights.
 - During Q1, `Q1` is the one that's under way, whole. `next Q1` is next year's.
 - On a Wednesday, `next weekend` is the one three days later, the same as `this weekend`.
+- `next` may not repeat the period before it even if each has its own shape, as in
+  `this weekend peak and next weekend nights`. Nor may it repeat a range's last end, as in
+  `today to Friday and next Friday`. An exclusion that comes round more than once isn't repeated by
+  one of its times, so `2026-2027 ex Feb and next Feb` is allowed.
 - `Feb 28` is February 2028, as traders write it, in a request with no month-first day. The day is
   `28 Feb`.
 - A request with "month, space, number" in both senses is refused for that before any other mistake,

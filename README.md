@@ -112,6 +112,9 @@ A request with two likely meanings, such as `Q1 ex Feb peak`, is refused with ad
 - A `+` that ends an exclusion, before a part that's only periods which `and` could have excluded, as
   in `Cal-27 ex Jul+Aug`. Write `and` to exclude them, or give them a load, as in `+ Aug base`, to add
   them. Periods that `and` would be refused for are added, as in `Q1 ex Feb + Q3`.
+- A period with `next` that has the same days as the one just before it in a list or a range, as in
+  `Friday to next Friday`, or `this weekend and next weekend` on a weekday. Write the dates. Periods
+  aren't compared across a `+` or an `ex`, and other repeats, such as `Feb and M+1`, count once.
 
 NOTES.md has the finer rules.
 
@@ -155,6 +158,7 @@ Only tested, by examples and against a slow model or Go's own clock:
   which weekdays are excluded.
 - That a list of kinds of day or of loads is narrowed as a whole, or refused as above.
 - That periods which could be more exclusions are never added by a `+` without a load.
+- That a period with `next` is refused just when it repeats the one before it.
 - That a request never has words like `Feb 26` as both a day and a whole month, and that `hours`
   after narrowing words changes nothing.
 - That a product's name reads back, alone or joined to others, in years from 1 to 9999 and with

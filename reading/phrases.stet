@@ -22,6 +22,9 @@ pub data Phrase {
 
   // They come straight before a date, as in "Fri 12 Feb", and so may only say what day it is.
   may_be_label: Bool = false,
+
+  // Its spans were written in an earlier phrase, as in "Q1 nights and weekends".
+  shares_spans: Bool = false,
 }
 
 type Term = span(Span) | days(DayKind) | load(Load) | times(Times)
@@ -192,7 +195,8 @@ fn phrase_of(tokens: Tokens, groups: [Group], previous: Phrase?, today: Int) -> 
       fail unclear_comma(earlier.text, phrase.text)
     }
 
-    if phrase.shares_period_of(earlier) { phrase.spans = earlier.spans }
+    phrase.shares_spans = phrase.shares_period_of(earlier)
+    if phrase.shares_spans { phrase.spans = earlier.spans }
   }
 
   check_narrowed_lists(tokens, groups)

@@ -62,6 +62,7 @@ fn read_clause(edit tokens: Tokens, market: Market, today: Int) -> Clause {
   check_bare_years(phrases)
   has_period = phrases.any(phrase => not phrase.spans.is_empty())
   included = phrases.map(phrase => inclusion(market, today, phrase, has_period))
+  check_repeats(phrases, spans => place(spans, today).map(days => [days]))
 
   var excluded = List<Selection>()
   while tokens.accept(excluding_words) {
@@ -69,6 +70,7 @@ fn read_clause(edit tokens: Tokens, market: Market, today: Int) -> Clause {
     exclusions = read_phrases(edit tokens, market, today, are_excluded: true)
     check_bare_years(exclusions)
     for phrase in exclusions { excluded.push(exclusion(today, phrase, included)) }
+    check_repeats(exclusions, spans => place_exclusions(spans, today, periods_of(included)))
   }
 
   Clause { included, excluded }
@@ -88,6 +90,22 @@ fn check_bare_years(list: [Phrase]) {
 
 fn has_only_whole_years(phrase: Phrase) -> Bool {
   not phrase.spans.is_empty() and phrase.spans.all(span => span.is_whole_years())
+}
+
+// On a Wednesday, "this weekend and next weekend" would be one weekend. `placed` gives the days of
+// each of a phrase's spans.
+fn check_repeats(list: [Phrase], placed: fn([Span]) -> List<List<Days>> fails Problem) {
+  // Most lists have no "next", and needn't be placed again.
+  if not list.any(phrase => phrase.spans.any(span => span.begins_with_next)) { return }
+
+  written = list.filter(phrase => not phrase.shares_spans and not phrase.spans.is_empty())
+  spans = written.flat_map(phrase => phrase.spans)
+  found = written.flat_map(phrase => placed(phrase.spans))
+  for at in 1..spans.size { spans[at].check_follows(spans[at - 1], found[at - 1]) }
+}
+
+fn periods_of(selections: [Selection]) -> List<Days> {
+  selections.flat_map(selection => selection.periods)
 }
 
 fn inclusion(market: Market, today: Int, phrase: Phrase, clause_has_period: Bool) -> Selection {
@@ -147,11 +165,11 @@ fn exclusion(today: Int, phrase: Phrase, included: [Selection]) -> Selection {
     )
   }
 
-  whole = included.flat_map(selection => selection.periods)
+  whole = periods_of(included)
   periods = if phrase.spans.is_empty() {
     whole
   } else {
-    place_exclusions(phrase.spans, today, whole)
+    place_exclusions(phrase.spans, today, whole).flat_map(found => found)
   }
 
   phrase.check_label(periods)

@@ -3,27 +3,49 @@
 import ./period_names { PeriodName, date_at, read_counted_range, read_period_name }
 import ./tokens { Tokens }
 import /core/days { Days, WeekdayRun }
-import /core/problem { invalid_request }
+import /core/problem { Problem, invalid_request }
 
 // From the start of one period to the end of another. A single period is both of its ends.
-pub data Span { text: Text, from: PeriodName, to: PeriodName }
+pub data Span { text: Text, from: PeriodName, to: PeriodName, begins_with_next: Bool }
 
 pub const range_words: [Str; 4] = ["-", "to", "through", "thru"]
 
 // Returns none, and reads nothing, if no period comes next.
 pub fn read_span(edit tokens: Tokens, today: Int) -> Span? {
   start = tokens.position
+  begins_with_next = tokens.peek() == "next"
   if read_counted_range(edit tokens, today) is some(whole) {
-    return Span { text: tokens.text_since(start), from: whole, to: whole }
+    return Span { text: tokens.text_since(start), from: whole, to: whole, begins_with_next }
   }
 
   from = try (read_day_without_month(edit tokens) else read_period_name(edit tokens, today))
   var to = from
   if tokens.accept(range_words) {
+    (end, ends_with_next) = (tokens.position, tokens.peek() == "next")
     to = read_period_name(edit tokens, today) else fail tokens.expected("a period")
+    if ends_with_next and to is :relative(days) and at_or_before(from, days.first) == days {
+      fail unclear_next(tokens.text_since(end), tokens.text_between(start, end - 1))
+    }
   }
 
-  Span { text: tokens.text_since(start), from, to }
+  Span { text: tokens.text_since(start), from, to, begins_with_next }
+}
+
+// Fails if the span's "next" only repeats `earlier`, or the end of that range. `found` has each
+// place where `earlier` was found, which is just one unless it's excluded.
+pub fn Span.check_follows(self, earlier: Span, found: [Days]) {
+  if not @begins_with_next { return }
+  :relative(next) | :counted(next) = @from else return
+  if found.all(days => days == next or at_or_before(earlier.to, days.last) == next) {
+    fail unclear_next(@text, earlier.text)
+  }
+}
+
+fn unclear_next(later: Str, earlier: Str) -> Problem {
+  invalid_request(
+    "it's unclear which days '{later}' means, since 'next' only repeats days of '{earlier}' here. "
+      + "Write the dates that you mean, or name the period only once"
+  )
 }
 
 // Reads the 1 of "1-15 Feb". "28-3 Feb" isn't read, since it doesn't begin in February.
@@ -147,10 +169,10 @@ pub fn place(spans: [Span], today: Int) -> List<Days> {
 // Returns the days that each span in a list of exclusions takes out of `periods`. If the list has
 // no year, a span is taken out each time that it comes round, so "Cal-27 to Cal-28 ex Aug" has no
 // August. So is a weekday in any list, since no year says which one is meant.
-pub fn place_exclusions(spans: [Span], today: Int, periods: [Days]) -> List<Days> {
+pub fn place_exclusions(spans: [Span], today: Int, periods: [Days]) -> List<List<Days>> {
   has_year = spans.any(span => span.has_year())
   dated = if has_year { place(spans, today) } else { [] }
-  var excluded = List<Days>(), follows_short_period = false
+  var excluded = List<List<Days>>(), follows_short_period = false
   for at, span in spans {
     is_weekday = span.weekdays() is not none
     found: List<Days> = if has_year and not is_weekday {
@@ -176,7 +198,7 @@ pub fn place_exclusions(spans: [Span], today: Int, periods: [Days]) -> List<Days
       )
     }
 
-    excluded.append(found)
+    excluded.push(found)
   }
 
   excluded
