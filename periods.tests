@@ -614,3 +614,27 @@ test "'next' is clear where it brings other days, or begins a list" {
   expect midweek(request) == midweek(meaning)
   expect midweek("this weekend and next weekend", "2027-01-09") == midweek("9-10 Jan, 16-17 Jan")
 }
+
+test "a range from a recent date to a weekday is the one under way" {
+  (today, request, meaning, count) = each(
+    ("2027-01-06", "28 Dec to Friday", "2026-12-28 to 2027-01-08", 288),
+    ("2027-01-06", "6 Dec to Friday", "2026-12-06 to 2027-01-08", 816),
+    ("2027-02-10", "1 Feb to Friday", "2027-02-01 to 2027-02-12", 288),
+    ("2027-01-06", "Jan ex 28 Dec - Fri", "2027-01-09 to 2027-01-31", 552),
+  )
+
+  expect midweek(request, today).size == count
+  expect midweek(request, today) == midweek(meaning)
+}
+
+test "a range from any other date, or to anything else, is the first that hasn't ended" {
+  (request, meaning) = each(
+    ("5 Dec to Friday", "2027-12-05 to 2027-12-10"),
+    ("15 Feb to Friday", "2027-02-15 to 2027-02-19"),
+    ("6 Jan to Friday", "2027-01-06 to 2027-01-08"),
+    ("28 Dec 26 to Friday", "2026-12-28 to 2027-01-01"),
+    ("28 Dec to weekend", "2027-12-28 to 2028-01-02"),
+  )
+
+  expect midweek(request) == midweek(meaning)
+}
