@@ -1,0 +1,42 @@
+// Writes a range from a date with no year to a weekday, for each date around the reference date.
+
+import time { Date }
+import ./model_markets { shifted }
+import ./model_periods { DayOfYear, Kind, Weekday, day_in }
+import /core/helpers { german_calendar, open }
+import /core/market { Market }
+import /core/selection { Clause }
+import /reading/request { read_request }
+
+fn meaning(market: Market, today: Date, request: Str) -> List<Clause>? {
+  some(read_request(market, today.day_number(), request)) catch _ { none }
+}
+
+test "a range from a date in the last 31 days runs to this weekday, and any other to its first" (
+  day: DayOfYear,
+  weekday: Weekday,
+) {
+  set_time_limit(120s)
+  (market, today, end) = (open(german_calendar), day_in(2028, day), Kind.weekday(weekday))
+  for days_ago in -10..=45 {
+    start = shifted(today, -days_ago)
+    from = "{start.day} {time.month_names[start.month - 1]}"
+    request = "{from} to {end.words()}"
+    if 1 <= days_ago <= 31 {
+      expected = read_request(market, 0, "{start} to {end.find(today, 1).last}")
+      expect (request, meaning(market, today, request)) == (request, expected)
+      for before in ["Jun and ", "Jun-29 and ", "2027-2029 ex ", "Cal-29 ex "] {
+        expect meaning(market, today, before + request)
+          == meaning(market, today, "{before}{from} to this {end.words()}")
+      }
+    } else {
+      // The calendar has no 29 February after this one.
+      year = start.year + Int(days_ago > 0)
+      expected = Date.of(year, start.month, start.day).map(first => {
+        read_request(market, 0, "{first} to {end.find(first, 1).last}")
+      })
+
+      expect (request, meaning(market, today, request)) == (request, expected)
+    }
+  }
+}
