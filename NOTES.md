@@ -7,7 +7,6 @@ Each of these is answered today with no error. The dates are for a reference dat
    - `15-Feb-27-Jun-28`, with no spaces, runs from 15 February 2028 to 27 June.
    - `Cal-27 to Cal-28 ex Aug and 25 Dec 27` keeps August 2028, since the one year places the list.
 2. Should a range be placed differently, or refused, in these cases?
-   - On Wednesday 6 January, `28 Dec to Friday` is next December's, and not the days under way.
    - `15 Feb to Feb-27` begins in 2026, since it has to begin before its end does.
 3. If a calendar lists no holidays, should `workdays` and `holidays` be refused, as `peak` is without
    peak rules? Now it's taken to have none. And should a holiday outside its days be refused as a
@@ -79,6 +78,8 @@ Each of these is answered today with no error. The dates are for a reference dat
 - A range with no year ends as soon as it can, so `15 Feb to Friday` is a week at most. But if the
   coming end is inside the first period, that's the end, so during Q1, `Q1 to Friday` runs to the
   coming Friday.
+- A range from a recent date to a weekday means what it does with `this` wherever it is. So a year
+  elsewhere in its list doesn't move it, and as an exclusion it's taken out only once.
 - No range passes over a year to find a 29 February or a week 53. `29 Feb - 3 Mar` is only in leap
   years, and `29 Feb - 3 Mar 2029` is refused.
 - `Friday` or `weekend` narrows a period if there is one, and otherwise is the first that hasn't ended.

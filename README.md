@@ -83,6 +83,10 @@ range of two plain weekdays, months or quarters, the word goes with the whole ra
 `this Oct-Mar` is `this winter`. Before any other, such as `this Oct to Q1` or `last Mon to today`,
 it goes with the first end.
 
+A range from a date with no year to a plain weekday ends on `this` weekday, if that date was 1 to 31
+days before the reference date. So on 6 January, `28 Dec to Friday` is the days under way, but
+`5 Dec to Friday` is next December's.
+
 A request with two likely meanings, such as `Q1 ex Feb peak`, is refused with advice. That includes:
 - A bare year in a list or a range with anything but whole years, as in `Q1 2027 and 2028`. Write
   `Cal-28`, or give each period its own year. A `+` or an `ex` begins a new list.
@@ -153,6 +157,7 @@ Only tested, by examples and against a slow model or Go's own clock:
 - That a year which places a period adds no other hours, and that an unclear comma is refused.
 - That `this`, `next` and `last` count whole ranges, and so treat `Oct-Mar` as `winter`, `Jan-Mar` as
   `Q1` and `Sat-Sun` as `weekend`.
+- That a range from a recent date to a weekday is the one under way.
 - That a dash with a space beside it makes a range, however its ends are written.
 - That the unclear weekdays and week numbers listed above are refused, and that a year doesn't change
   which weekdays are excluded.

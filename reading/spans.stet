@@ -26,9 +26,23 @@ pub fn read_span(edit tokens: Tokens, today: Int) -> Span? {
     if ends_with_next and to is :relative(days) and at_or_before(from, days.first) == days {
       fail unclear_next(tokens.text_since(end), tokens.text_between(start, end - 1))
     }
+
+    to = end_under_way(from, to, today) else to
   }
 
   Span { text: tokens.text_since(start), from, to, begins_with_next }
+}
+
+const recent_days = 31
+
+// Soon after 28 December, "28 Dec to Friday" ends on this Friday, and isn't next December's.
+// Returns none for any other kind of range.
+fn end_under_way(from: PeriodName, to: PeriodName, today: Int) -> PeriodName? {
+  (:floating(dates), :floating(weekdays)) = (from, to) else return none
+  is_one_weekday = weekdays is :weekdays(run) and run.first == run.last
+  if not from.is_date() or not is_one_weekday { return none }
+  if today - (try dates.before(today)).first > recent_days { return none }
+  :relative(try weekdays.at_or_after(today))
 }
 
 // Fails if the span's "next" only repeats `earlier`, or the end of that range. `found` has each

@@ -9,7 +9,8 @@ import /core/market { Market }
 import /periods { resolve }
 
 fn expect_just(market: Market, request: Str, first: Date, last: Date) {
-  today = date("2027-01-01")
+  // In January, a range from a December date to a weekday would be the one under way.
+  today = date(if first.month == 12 { "2027-02-01" } else { "2027-01-01" })
   found = resolve(market, today, request) catch e {
     expect e.kind == :invalid_request and e.message.contains("it's unclear")
     return
