@@ -638,3 +638,22 @@ test "a range from any other date, or to anything else, is the first that hasn't
 
   expect midweek(request) == midweek(meaning)
 }
+
+test "a week's number and a larger one, which could be two weeks, are refused" {
+  request = each("week 26-27", "wk 26-28", "week 26 - 27", "weekend 27-28", "Cal-27 ex week 26-27")
+  expect midweek(request) fails Problem { kind: :invalid_request, .. }
+}
+
+test "a week's year is clear with no space, with four digits or if it's no later week" {
+  (request, meaning) = each(
+    ("W26-27", "28 Jun - 4 Jul"),
+    ("week26-27", "28 Jun - 4 Jul"),
+    ("week 26 2027", "28 Jun - 4 Jul"),
+    ("week 26-2027", "28 Jun - 4 Jul"),
+    ("W26-W27", "28 Jun - 11 Jul"),
+    ("week 27-27", "5-11 Jul"),
+    ("week 30-27", "26 Jul - 1 Aug"),
+  )
+
+  expect midweek(request) == midweek(meaning)
+}
