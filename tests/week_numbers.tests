@@ -1,0 +1,48 @@
+// Writes a week's number, a dash and two digits. Those are only a year if they can't be a later
+// week.
+
+import time
+import ./model_periods { Named }
+import /core/helpers { day, open }
+import /core/market { Market }
+import /core/selection { Clause }
+import /reading/request { read_request }
+
+fn meaning(market: Market, request: Str) -> List<Clause>? {
+  some(read_request(market, day("2027-01-06"), request)) catch _ { none }
+}
+
+test "two digits after a week's number are its year, or are refused if they could end a range" {
+  set_time_limit(120s)
+  market = open(`{"time_zone": "UTC", "first_day": "2000-01-01", "last_day": "2057-01-31"}`)
+  (word, short) = each(("week", "W"), ("Wk", "W"), ("weekend", "WE"))
+  for week in 1..=53 {
+    named: Named = if short == "W" { :week(week) } else { :weekend(week) }
+    for number in 1..=56 {
+      (first, second) = ("{short}{week.zero_pad(2)}", number.zero_pad(2))
+      in_year = in_model(market, named, 2000 + number)
+      expect meaning(market, "{first}-{second}") == in_year
+      for dash in ["-", " - ", "– "] {
+        request = "{word} {week}{dash}{second}"
+        if not (week < number <= 53) {
+          expect (request, meaning(market, request)) == (request, in_year)
+          continue
+        }
+
+        _ = read_request(market, day("2027-01-06"), request) catch e {
+          expect e.kind == :invalid_request and e.message.contains("'{first}-{short}{second}")
+          expect e.message.contains("'{first}-{second}' for the year")
+          continue
+        }
+
+        panic("'{request}' wasn't refused")
+      }
+    }
+  }
+}
+
+// Returns the slow model's days for that year's week, or none if it has no such week.
+fn in_model(market: Market, named: Named, year: time.Year) -> List<Clause>? {
+  dates = try named.in_year(year)
+  meaning(market, "{dates.first} to {dates.last}")
+}
