@@ -3,7 +3,6 @@
 ## Open questions
 Each of these is answered today with no error. The dates are for a reference date in January 2027.
 1. Should these be refused, as having two likely meanings?
-   - `week 26-27` is week 26 of 2027, and not two weeks. `weekend 27-28` is likewise one in 2028.
    - `15-Feb-27-Jun-28`, with no spaces, runs from 15 February 2028 to 27 June.
    - `Cal-27 to Cal-28 ex Aug and 25 Dec 27` keeps August 2028, since the one year places the list.
 2. Should a range be placed differently, or refused, in these cases?

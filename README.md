@@ -100,6 +100,8 @@ A request with two likely meanings, such as `Q1 ex Feb peak`, is refused with ad
 - `week` or `weekend`, a space and a number from 1 to 31, where that number could be the first of
   some days, as in `next weekend 16-17 Jan` or `weekend 16 and 17 Jan`. Write just the dates, or write
   the week's number with no space, like `W16` or `WE16`.
+- `week`, `wk` or `weekend`, a space, a number, a dash and a larger two-digit number up to 53, as in
+  `week 26-27`. Write `W26-W27` for a range, or `W26-27` for the year. `week 30-27` is in 2027.
 - A weekday straight before a date that falls on it, where narrowing would drop other days, as in
   `Mon 11 Jan - 15 Jan` or `Mon to Fri 15 Jan`. Write just the dates, or put the weekday after them.
 - A period between a kind of day and a weekday, as in `weekdays next week and Saturday`. Put the

@@ -394,7 +394,7 @@ test "a week's number is clear with no space, above 31, or with no date after it
     ("week 32 to 20 Aug", "9-20 Aug"),
     ("week 5 and 12 Feb", "1-7 Feb + 12 Feb"),
     ("week 5 to week 6", "1-14 Feb"),
-    ("week 5-27 - Feb", "Feb"),
+    ("week 30-27 - Aug", "26 Jul - 31 Aug"),
     ("weekend 5 2027 to 12 Feb", "6-12 Feb"),
   )
 
@@ -640,7 +640,14 @@ test "a range from any other date, or to anything else, is the first that hasn't
 }
 
 test "a week's number and a larger one, which could be two weeks, are refused" {
-  request = each("week 26-27", "wk 26-28", "week 26 - 27", "weekend 27-28", "Cal-27 ex week 26-27")
+  request = each(
+    "week 26-27",
+    "wk 26-28",
+    "week 26 - 27",
+    "weekend 27-28",
+    "Cal-27 ex week 26-27",
+    "week 5-27 - Feb",
+  )
   expect midweek(request) fails Problem { kind: :invalid_request, .. }
 }
 

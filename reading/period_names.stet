@@ -336,7 +336,24 @@ fn read_named_cycle(edit tokens: Tokens) -> Cycle? {
     )
   }
 
+  if named is :iso_week(number, part) { check_not_two_weeks(tokens, number, part) }
   named
+}
+
+// Fails if the week's number that was just read could begin a range, as in "week 26-27".
+fn check_not_two_weeks(tokens: Tokens, number: Int, part: WeekdayRun) {
+  if tokens.peek(-2) is not "week" | "wk" | "weekend" or tokens.is_attached(-1) { return }
+  later = tokens.number(1, 2, 2) else return
+  if tokens.peek() != "-" or not (number < later <= 53) { return }
+
+  // A range of weekends also has the days between them, unless it's narrowed.
+  (short, only) = if part == days.weekend { ("WE", " weekends") } else { ("W", "") }
+  (first, second) = ("{short}{number.zero_pad(2)}", later.zero_pad(2))
+  words = tokens.text_between(tokens.position - 2, tokens.position + 2)
+  fail invalid_request(
+    "it's unclear whether '{words}' ends in a week's number or a year. Write "
+      + "'{first}-{short}{second}{only}' for a range, or '{first}-{second}' for the year"
+  )
 }
 
 // Returns true if the week's number that was just read could share the next date's month, as
