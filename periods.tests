@@ -664,3 +664,34 @@ test "a week's year is clear with no space, with four digits or if it's no later
 
   expect midweek(request) == midweek(meaning)
 }
+
+const morning_sample: Str = embed "calendars/morning-start.json"
+
+// Opens that sample, which lists no holidays, with more fields.
+fn sample_with(fields: Str) -> Market {
+  open_market(morning_sample.replace(`"day_start"`, fields + `"day_start"`))
+}
+
+test "a market that lists no holidays refuses workdays and holidays wherever they're written" {
+  market = sample_with(each("", `"holidays": [],`))
+  request = each(
+    "Q1 workdays",
+    "Q1 holidays",
+    "Q1 ex holidays",
+    "Q1 + Q2 Sat and workday",
+    "Q1-27 weekends,holidays night",
+  )
+
+  expect hours(market, request) fails Problem { kind: :invalid_request, .. }
+}
+
+test "one holiday is enough for workdays, and weekdays need none" {
+  expect hours(sample_with(""), "Q1 weekdays").size == 1536
+  expect hours(sample_with(`"holidays": ["2027-01-01"],`), "Q1 workdays").size == 1512
+  expect hours(sample_with(`"holidays": ["2031-01-01"],`), "Q1 workdays").size == 1536
+}
+
+test "peak rules need no holidays" {
+  rule = `{"weekdays": ["fri"], "hours": {"from": 8, "to": 20}, "on_holidays": false}`
+  expect hours(sample_with("\"peak\": [{rule}],"), "1 Jan 27 peak").size == 12
+}
