@@ -38,7 +38,7 @@ export fn resolve(market: Market, reference: Date, request: Str) -> List<Moment>
 }
 
 fn starts_requested(market: Market, clauses: [Clause]) -> List<Moment> {
-  // No answer rests on a day or a peak rule that the calendar doesn't have.
+  // No answer rests on a day, a peak rule or holidays that the calendar doesn't have.
   proved require every clause in clauses { knows_clause(market, clause) }
   claim lists_requested(market, clauses, result)
 
@@ -77,7 +77,7 @@ export fn describe(market: Market, hours: [Moment]) -> List<NamedProduct> fails 
 }
 
 fn all_named(market: Market, products: [Product]) -> List<NamedProduct> {
-  // No name stands for a day or a peak rule that the calendar doesn't have.
+  // No name stands for a day, a peak rule or holidays that the calendar doesn't have.
   proved require are_deliverable(market, products)
   proved require are_longest_first(products)
 

@@ -120,7 +120,8 @@ pub spec fn is_requested(market: Market, clauses: [Clause], hour: Int) -> Bool {
   }
 }
 
-// The calendar says nothing of holidays beyond its days, or of peak if it has no peak rules.
+// The calendar says nothing of holidays beyond its days or if it lists none, or of peak if it has
+// no peak rules.
 pub spec fn knows_days(market: Market, days: Days) -> Bool {
   market.timeline.days.first <= days.first and days.last <= market.timeline.days.last
 }
@@ -129,8 +130,13 @@ pub spec fn knows_load(market: Market, load: Load) -> Bool {
   load == :base or market.calendar.peak.size > 0
 }
 
+pub spec fn knows_day_kind(market: Market, kind: DayKind) -> Bool {
+  kind is not :workdays | :holidays or market.calendar.holidays.size > 0
+}
+
 pub spec fn knows_shape(market: Market, shape: Shape) -> Bool {
-  every load in shape.loads { knows_load(market, load) }
+  (every load in shape.loads { knows_load(market, load) })
+    and every kind in shape.days { knows_day_kind(market, kind) }
 }
 
 pub spec fn knows_selection(market: Market, selection: Selection) -> Bool {

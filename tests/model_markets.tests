@@ -11,6 +11,7 @@ pub table Place | zone_name: Str        | day_start: Int {
   pacific       | "America/Los_Angeles" | 0
   morning       | "Europe/Amsterdam"    | 6
   evening       | "Europe/London"       | -1
+  no_holidays   | "America/New_York"    | 0
   afternoon     | "Australia/Adelaide"  | -10  // Its hours begin at half past in UTC.
 
   // These clocks skip a day's first hour. Chile's repeat its last, and the others its first.
@@ -30,7 +31,7 @@ fn Place.peaks(self) -> List<Peak> {
   match self {
     :morning => []
     :germany | :chile | :afternoon => [office]
-    :pacific | :cuba => [long_days]
+    :pacific | :cuba | :no_holidays => [long_days]
     :evening | :small_hours => [office, nights]
   }
 }
@@ -45,6 +46,7 @@ pub fn Place.is_holiday(self, day: Date) -> Bool {
     :pacific | :chile | :cuba =>
       (day.month, day.day) is (1, 1) | (5, 31) | (7, 5) | (9, 6) | (11, 25)
     :morning | :afternoon => (day.month, day.day) == (4, 27)
+    :no_holidays => false
   }
 }
 

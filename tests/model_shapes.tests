@@ -64,5 +64,6 @@ pub fn Shape.terms(self) -> List<Text> {
 pub fn Shape.words(self) -> Text { @terms().join(" ") }
 
 pub fn Shape.is_known_in(self, place: Place) -> Bool {
-  place.has_peak() or @part is not :peak | :offpeak
+  (place.has_peak() or @part is not :peak | :offpeak)
+    and (place != :no_holidays or @filter is not :workdays | :holidays)
 }

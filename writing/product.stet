@@ -26,7 +26,7 @@ pub spec fn Product.has(self, market: Market, hour: Int) -> Bool {
   is_in(market, @days, @shape, hour)
 }
 
-// The product has an hour, and the calendar has all of its days and any peak that it names.
+// The product has an hour, and the calendar has its days and any peak or holidays that it names.
 pub spec fn Product.is_deliverable(self, market: Market) -> Bool {
   knows_days(market, @days) and knows_shape(market, @shape) and any hour: Int { @has(market, hour) }
 }
