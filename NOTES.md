@@ -7,9 +7,7 @@ Each of these is answered today with no error. The dates are for a reference dat
    - `Cal-27 to Cal-28 ex Aug and 25 Dec 27` keeps August 2028, since the one year places the list.
 2. Should a range be placed differently, or refused, in these cases?
    - `15 Feb to Feb-27` begins in 2026, since it has to begin before its end does.
-3. If a calendar lists no holidays, should `workdays` and `holidays` be refused, as `peak` is without
-   peak rules? Now it's taken to have none. And should a holiday outside its days be refused as a
-   likely slip? Now it's ignored.
+3. Should a holiday outside a calendar's days be refused as a likely slip? Now it's ignored.
 4. Should a clock range that passes the day's end be written as one product? `Q1 20:00-08:00` comes
    back as three, which are exact. One would be shorter, but could be read as running overnight.
 5. Should a calendar's length be limited? One that ends on `9999-12-31` takes 5 s and 280 MB to open.
@@ -20,7 +18,8 @@ Each of these is answered today with no error. The dates are for a reference dat
    joined by ` + `, give exactly its hours.
 3. A repeated hour at a clock change is two distinct hours, and a skipped hour is never counted.
 4. Peak hours and holidays come only from the calendar that I supplied. Where it doesn't reach, I
-   get an error and not a guess.
+   get an error and not a guess. No answer and no product uses holidays or workdays unless my
+   calendar lists holidays.
 5. A request gives every hour that it names, once and in order, and none that it excludes.
 6. Large named periods are written first, so a whole quarter isn't written as three months.
 7. A year that I write to place a period never brings in the rest of that year.

@@ -55,7 +55,7 @@ A calendar is JSON. Those in calendars/ are samples, and not any exchange's own.
 | `first_day`, `last_day` | The delivery days that it's right for. Anything outside them is refused. |
 | `day_start` | The clock hour at which a day begins: 0 by default, 6 for the morning, or -1 for 23:00 the evening before. |
 | `peak` | Optional rules, each like `{"weekdays": ["mon", "tue"], "hours": {"from": 8, "to": 20}, "on_holidays": false}`. |
-| `holidays` | Optional dates, such as `"2027-12-25"`. |
+| `holidays` | Optional dates, such as `"2027-12-25"`. If there are none, `workdays` and `holidays` are refused, but `weekdays` and the peak rules still work. |
 | `blocks` | Optional parts of the day, each like `{"name": "night", "hours": {"from": 22, "to": 6}}`. |
 
 ## The shorthand
@@ -141,7 +141,8 @@ Proved, for every call that returns:
   otherwise. A day is a holiday just when the calendar lists it.
 - **No guesses.** A request is only answered if the calendar has every day of the periods that it
   includes. One that runs outside is refused, and never cut down to fit. No answer uses peak or
-  off-peak unless the calendar has peak rules. The same goes for each product that `Describe` chooses.
+  off-peak unless the calendar has peak rules, or workdays or holidays unless it lists a holiday. The
+  same goes for each product that `Describe` chooses.
 - **`Resolve`.** Once a request has been read into periods and shapes, it gives exactly the hours that
   they include and don't exclude, once each and in order. That takes in which hours a kind of day, a
   load, a clock range or an A or B picks.
@@ -155,7 +156,8 @@ is given its name. They take the built-in time zones as right.
 Only tested, by examples and against a slow model or Go's own clock:
 - Reading the shorthand and the calendar's JSON, which dates a name stands for, and which clock range
   a block's name stands for. The model draws the reference date, a year from 1998 to 2101, and one of
-  eight markets. Some begin their days the evening before, or just as the clocks change.
+  nine markets. Some begin their days the evening before, or just as the clocks change, and one has
+  no holidays.
 - That a year which places a period adds no other hours, and that an unclear comma is refused.
 - That `this`, `next` and `last` count whole ranges, and so treat `Oct-Mar` as `winter`, `Jan-Mar` as
   `Q1` and `Sat-Sun` as `weekend`.

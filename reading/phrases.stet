@@ -10,7 +10,7 @@ import ./tokens { Tokens }
 import /core/days { Days, Weekday, weekday_of }
 import /core/market { Block, Market }
 import /core/problem { Problem, invalid_request }
-import /core/selection { DayKind, Load, Shape, Times, knows_load, knows_shape }
+import /core/selection { DayKind, Load, Shape, Times, knows_day_kind, knows_load, knows_shape }
 
 pub data Phrase {
   text: Text = "",
@@ -61,7 +61,11 @@ fn Term.kind(self) -> Kind {
 }
 
 spec fn knows_term(market: Market, term: Term) -> Bool {
-  if term is :load(load) { knows_load(market, load) } else { true }
+  match term {
+    :days(kind) => knows_day_kind(market, kind)
+    :load(load) => knows_load(market, load)
+    :span(_) | :times(_) => true
+  }
 }
 
 spec fn knows_group(market: Market, group: Group) -> Bool {
@@ -149,7 +153,7 @@ fn read_term(edit tokens: Tokens, market: Market, blocks: [Block], today: Int) -
   claim if succeeds and result is some(term) { knows_term(market, term) }
 
   if read_span(edit tokens, today) is some(span) { return :span(span) }
-  if read_day_kind(edit tokens) is some(kind) { return :days(kind) }
+  if read_day_kind(edit tokens, market) is some(kind) { return :days(kind) }
   if read_load(edit tokens, market) is some(load) { return :load(load) }
   if read_clock_times(edit tokens) is some(times) { return :times(times) }
   :times(:window(try read_block(edit tokens, blocks)))
@@ -165,7 +169,11 @@ pub fn begins_with_term(text: Str, market: Market) -> Bool {
 
 fn phrase_of(tokens: Tokens, groups: [Group], previous: Phrase?, today: Int) -> Phrase {
   claim if succeeds {
-    every load in result.shape.loads { has_load(groups, load) }
+    every load in result.shape.loads { has_term(groups, :load(load)) }
+  }
+
+  claim if succeeds {
+    every kind in result.shape.days { kind is :weekdays(_) or has_term(groups, :days(kind)) }
   }
 
   var phrase = Phrase { text: tokens.text_between(groups[0].start, groups[groups.size - 1].end) }
@@ -203,9 +211,9 @@ fn phrase_of(tokens: Tokens, groups: [Group], previous: Phrase?, today: Int) -> 
   phrase
 }
 
-spec fn has_load(groups: [Group], load: Load) -> Bool {
+spec fn has_term(groups: [Group], term: Term) -> Bool {
   any group in groups {
-    any item in group.items { item.term == :load(load) }
+    any item in group.items { item.term == term }
   }
 }
 

@@ -7,7 +7,7 @@ import ./tokens { Tokens }
 import /core/days { WeekdayRun }
 import /core/market { Block, Market, Window }
 import /core/problem { invalid_request }
-import /core/selection { DayKind, Load, Times, knows_load }
+import /core/selection { DayKind, Load, Times, knows_day_kind, knows_load }
 
 table day_kind_named(word: Str) -> DayKind? {
   "weekday" or "weekdays" => :weekdays(days.monday_to_friday)
@@ -18,9 +18,20 @@ table day_kind_named(word: Str) -> DayKind? {
 }
 
 // "Mondays" is read here. "Monday" and "weekend" can be periods too, so they're read as those.
-pub fn read_day_kind(edit tokens: Tokens) -> DayKind? {
+pub fn read_day_kind(edit tokens: Tokens, market: Market) -> DayKind? {
+  claim if succeeds and result is some(found) { knows_day_kind(market, found) }
+
   kind = try (day_kind_named(tokens.peek()) else plural_weekday(tokens.peek()))
   tokens.skip()
+
+  // Every weekday, or no day, would pass for an answer.
+  if kind is not :weekdays(_) and market.calendar.holidays.is_empty() {
+    fail invalid_request(
+      "the market's calendar lists no holidays, so '{tokens.peek(-1)}' isn't known. Write "
+        + "'weekdays' or the dates instead, or add the holidays to the calendar"
+    )
+  }
+
   kind
 }
 

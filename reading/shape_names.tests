@@ -8,9 +8,11 @@ fn whole<T: Owned, E>(text: Str, read: fn(edit Tokens) -> T? fails E) -> T? fail
 }
 
 test "kinds of day" {
-  expect whole("Tuesdays", read_day_kind) == :weekdays(WeekdayRun { first: :tue, last: :tue })
-  expect whole("workdays", read_day_kind) == :workdays
-  expect whole("Tues", read_day_kind) is none
+  german = open(german_calendar)
+  expect whole("Tuesdays", tokens => read_day_kind(edit tokens, german))
+    == :weekdays(WeekdayRun { first: :tue, last: :tue })
+  expect whole("workdays", tokens => read_day_kind(edit tokens, german)) == :workdays
+  expect whole("Tues", tokens => read_day_kind(edit tokens, german)) is none
 }
 
 test "off-peak has several spellings" {

@@ -18,6 +18,10 @@ pub fn shapes_to_try(
 
   var shapes = List<Shape>()
   for days in usual_day_kinds(tenor) + groups {
+    if market.calendar.holidays.is_empty() and days.any(kind => kind is not :weekdays(_)) {
+      continue
+    }
+
     shapes.push(Shape { days })
 
     // The peak of "weekends,holidays" may be only a few scattered days, which the name would hide.
