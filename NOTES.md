@@ -1,16 +1,16 @@
 # Notes
 
 ## Open questions
-Each of these is answered today with no error. The dates are for a reference date in January 2027.
-1. Should these be refused, as having two likely meanings?
-   - `15-Feb-27-Jun-28`, with no spaces, runs from 15 February 2028 to 27 June.
-   - `Cal-27 to Cal-28 ex Aug and 25 Dec 27` keeps August 2028, since the one year places the list.
-2. Should a range be placed differently, or refused, in these cases?
-   - `15 Feb to Feb-27` begins in 2026, since it has to begin before its end does.
-3. Should a holiday outside a calendar's days be refused as a likely slip? Now it's ignored.
-4. Should a clock range that passes the day's end be written as one product? `Q1 20:00-08:00` comes
-   back as three, which are exact. One would be shorter, but could be read as running overnight.
-5. Should a calendar's length be limited? One that ends on `9999-12-31` takes 5 s and 280 MB to open.
+The dates are for Wednesday 6 January 2027.
+1. Should these be refused too? Each is close to a request that's refused, but is answered.
+   - `wknd 27-28`, `WE 27-28` and `W 26-27` end in a year, and `this weekend and front weekend` is
+     one weekend.
+   - `Q1 ex next Wed + Thu` and `Q1 ex this weekend + next weekend` add their last part, since `and`
+     would be refused there.
+2. Should `28 Dec to weekend` be the days under way, as `28 Dec to Friday` is? It's next December's.
+3. Should these be allowed? Each is refused now.
+   - `next week peak and next week nights` is a list in which `next` repeats a period.
+   - `Q1 peak,offpeak weekends` has a comma with no space, but no product's name has a list of loads.
 
 ## Rules that must always hold
 1. Written products cover exactly the hours that I gave: none is missing, added or in two products.
@@ -57,6 +57,7 @@ Each of these is answered today with no error. The dates are for a reference dat
   aren't February's year.
 - A dash is spaced if it has a space on either side. A year that's attached to its period stays with
   it before such a dash, so `15-Feb-27 - Jun-28` runs from 15 February 2027 to the end of June 2028.
+  With no spaces, `15-Feb-27-Jun-28` runs from 15 February 2028 to 27 June.
 - An hour's weekday, and whether it's on a holiday, go by its delivery day.
 - A clock range that passes the end of the delivery day wraps within that day, as a block does. One
   that ends when it begins is refused.
@@ -78,6 +79,7 @@ Each of these is answered today with no error. The dates are for a reference dat
   coming Friday.
 - A range from a recent date to a weekday means what it does with `this` wherever it is. So a year
   elsewhere in its list doesn't move it, and as an exclusion it's taken out only once.
+- `15 Feb to Feb-27` begins in 2026, since it has to begin before its end does.
 - No range passes over a year to find a 29 February or a week 53. `29 Feb - 3 Mar` is only in leap
   years, and `29 Feb - 3 Mar 2029` is refused.
 - `Friday` or `weekend` narrows a period if there is one, and otherwise is the first that hasn't ended.
@@ -87,8 +89,7 @@ Each of these is answered today with no error. The dates are for a reference dat
 - After `and`, words with no period share the one before, as in `Q1 nights and weekends`. If it's
   unclear how much they share, as in `Q1 weekday peak and nights`, the request is refused.
 - A list that's refused for the narrowing words after it is refused with a period between them too,
-  as in `weekends and weekday Q1 nights`. Commas with no space don't excuse a list of loads, since no
-  product's name has one.
+  as in `weekends and weekday Q1 nights`. Commas with no space don't excuse a list of loads.
 - A comma between periods and a weekday is refused if those periods have such a day, as in
   `next week, Mon-Fri`. Otherwise the weekday is the list's next period, as in `next Wed, Thu`. One
   that only repeats its period, as in `12 Feb, Friday`, adds nothing and is allowed.
@@ -99,6 +100,8 @@ Each of these is answered today with no error. The dates are for a reference dat
   calendar has blocks named `night` and `night hours`, each name gives its own block.
 - An exclusion with no year is taken out each time that it occurs in the period. An excluded period
   that doesn't touch the included one is refused, as a likely mistake.
+- A year that's given once places a whole list of exclusions, so
+  `Cal-27 to Cal-28 ex Aug and 25 Dec 27` keeps August 2028.
 - No year places an excluded weekday, so `Q1 ex Feb-27 and Sat` has no Saturdays. One that follows a
   period of less than a week is refused, unless it only comes once, as it does in
   `next week ex 13 Jan and Thu`.
@@ -108,10 +111,15 @@ Each of these is answered today with no error. The dates are for a reference dat
 - Only whole hours are known. `Describe` refuses any other time, and counts a duplicate once.
 - `Describe` passes over a long product that would leave more pieces than it removes, such as a
   year's peak when the whole year but one hour was given. Days in a row are written as one range.
+- A clock range that passes the day's end may be written in parts, so `Q1 20:00-08:00` comes back as
+  three products.
 - Hours that are the same in every week of a month or a longer period are written for that whole
   period, and never with a shape that treats one of its holidays differently.
 - A calendar is refused if it has an unknown field, begins before the year 1, or has a clock change
   that leaves the whole hour or goes back by more than one (Lord Howe Island, Troll).
+- A holiday outside the calendar's days is ignored. The calendar still counts as listing holidays, so
+  `workdays` and `holidays` are answered.
 - A block's name is refused if it begins with a word of the shorthand, or reads as another block's.
   The `st`, `nd`, `rd` or `th` of a date counts as such a word before a month, as in `ST Dec`.
-- A market takes 35 KB, and about a millisecond to open, for each year of its calendar.
+- A market takes 35 KB, and about a millisecond to open, for each year of its calendar. Its length
+  has no limit, and one that ends on `9999-12-31` takes 5 s and 280 MB.
