@@ -141,8 +141,8 @@ Proved, for every call that returns:
   otherwise. A day is a holiday just when the calendar lists it.
 - **No guesses.** A request is only answered if the calendar has every day of the periods that it
   includes. One that runs outside is refused, and never cut down to fit. No answer uses peak or
-  off-peak unless the calendar has peak rules, or workdays or holidays unless it lists a holiday. The
-  same goes for each product that `Describe` chooses.
+  off-peak unless the calendar has peak rules, and none uses workdays or holidays unless it lists a
+  holiday. The same goes for each product that `Describe` chooses.
 - **`Resolve`.** Once a request has been read into periods and shapes, it gives exactly the hours that
   they include and don't exclude, once each and in order. That takes in which hours a kind of day, a
   load, a clock range or an A or B picks.
@@ -166,7 +166,8 @@ Only tested, by examples and against a slow model or Go's own clock:
 - That the unclear weekdays and week numbers listed above are refused, and that a year doesn't change
   which weekdays are excluded.
 - That a list of kinds of day or of loads is narrowed as a whole, or refused as above.
-- That periods which could be more exclusions are never added by a `+` without a load.
+- That a part that's only periods is refused after an exclusion's `+` just when `and` could
+  exclude it.
 - That a period with `next` is refused just when it repeats the one before it.
 - That a request never has words like `Feb 26` as both a day and a whole month, and that `hours`
   after narrowing words changes nothing.
