@@ -2,15 +2,12 @@
 
 ## Open questions
 The dates are for Wednesday 6 January 2027.
-1. Should these be refused too? Each is close to a request that's refused, but is answered.
-   - `wknd 27-28`, `WE 27-28` and `W 26-27` end in a year, and `this weekend and front weekend` is
-     one weekend.
-   - `Q1 ex next Wed + Thu` and `Q1 ex this weekend + next weekend` add their last part, since `and`
-     would be refused there.
-2. Should `28 Dec to weekend` be the days under way, as `28 Dec to Friday` is? It's next December's.
-3. Should these be allowed? Each is refused now.
-   - `next week peak and next week nights` is a list in which `next` repeats a period.
-   - `Q1 peak,offpeak weekends` has a comma with no space, but no product's name has a list of loads.
+1. Which nights does `Fri 18:00 to Mon 06:00 overnight` mean? Monday is one of its dates, but
+   Monday's night begins after it ends. So `overnight` is refused with any spell, with advice.
+2. Should `Feb ex overnight` keep 00:00 to 06:00 on 1 February, which is 31 January's night? An
+   exclusion with no period takes out every night, so it doesn't. `Feb base ex Feb overnight` does.
+3. Should an excluded spell be refused if it runs outside the calendar, as in
+   `Dec-28 ex 31 Dec 18:00 to 1 Jan 06:00`? It's answered, as any other excluded period is.
 
 ## Rules that must always hold
 1. Written products cover exactly the hours that I gave: none is missing, added or in two products.
@@ -29,6 +26,10 @@ The dates are for Wednesday 6 January 2027.
 10. Writing `hours` after narrowing words never changes a request's hours, or whether it's refused.
 11. `this`, `next` or `last` before `Oct-Mar` gives the same answer as before `winter`, on every
     reference date. So does `Jan-Mar` with `Q1`, and `Sat-Sun` with `weekend`.
+12. Written spells have exactly the hours that I gave, in order of time, and no two touch or overlap.
+    Their names read back as those hours on any date, alone or joined by ` + `.
+13. Unless I narrow it or exclude from it, a spell or a whole night has every real hour between its
+    ends, once, whatever the clocks do.
 
 ## Other rules that a user would notice
 - A block picks hours from each delivery day, and never reaches outside the period. With midnight
@@ -40,6 +41,9 @@ The dates are for Wednesday 6 January 2027.
   `this weekend peak and next weekend nights`. Nor may it repeat a range's last end, as in
   `today to Friday and next Friday`. An exclusion that comes round more than once isn't repeated by
   one of its times, so `2026-2027 ex Feb and next Feb` is allowed.
+- `next week peak and next week nights` is refused for its repeat, but
+  `this weekend and front weekend` is one weekend.
+- `wknd 27-28`, `WE 27-28` and `W 26-27` end in a year.
 - `Feb 28` is February 2028, as traders write it, in a request with no month-first day. The day is
   `28 Feb`.
 - A request with "month, space, number" in both senses is refused for that before any other mistake,
@@ -78,7 +82,8 @@ The dates are for Wednesday 6 January 2027.
   coming end is inside the first period, that's the end, so during Q1, `Q1 to Friday` runs to the
   coming Friday.
 - A range from a recent date to a weekday means what it does with `this` wherever it is. So a year
-  elsewhere in its list doesn't move it, and as an exclusion it's taken out only once.
+  elsewhere in its list doesn't move it, and as an exclusion it's taken out only once. The rule is
+  only for one weekday, so on 6 January, `28 Dec to weekend` is next December's.
 - `15 Feb to Feb-27` begins in 2026, since it has to begin before its end does.
 - No range passes over a year to find a 29 February or a week 53. `29 Feb - 3 Mar` is only in leap
   years, and `29 Feb - 3 Mar 2029` is refused.
@@ -89,7 +94,8 @@ The dates are for Wednesday 6 January 2027.
 - After `and`, words with no period share the one before, as in `Q1 nights and weekends`. If it's
   unclear how much they share, as in `Q1 weekday peak and nights`, the request is refused.
 - A list that's refused for the narrowing words after it is refused with a period between them too,
-  as in `weekends and weekday Q1 nights`. Commas with no space don't excuse a list of loads.
+  as in `weekends and weekday Q1 nights`. Commas with no space don't excuse a list of loads, as
+  in `Q1 peak,offpeak weekends`.
 - A comma between periods and a weekday is refused if those periods have such a day, as in
   `next week, Mon-Fri`. Otherwise the weekday is the list's next period, as in `next Wed, Thu`. One
   that only repeats its period, as in `12 Feb, Friday`, adds nothing and is allowed.
@@ -107,7 +113,33 @@ The dates are for Wednesday 6 January 2027.
   `next week ex 13 Jan and Thu`.
 - `plus` and `;` are read as `+` is, so `Cal-27 ex Jul plus Aug` is refused too. A plain `Sun` is a
   period there, as in `Q1 ex Sat + Sun`. A part with an `ex` of its own isn't only periods.
+- `Q1 ex next Wed + Thu` and `Q1 ex this weekend + next weekend` add their last part, since `and`
+  would be refused there.
 - An exclusion with two parts, such as `ex Feb peak`, needs a load or a time of day before `ex`.
+- A spell's days are placed as their range is, so `this Mon 08:00 to Fri 18:00` is in `this Mon-Fri`,
+  and `Fri 18:00 to next Fri 06:00` is refused when `Fri to next Fri` is.
+- A weekday straight before one of a spell's dates only says what day that is, as in
+  `Fri 8 Jan 18:00 to Mon 11 Jan 06:00`. The spell is refused if it's the wrong one.
+- A spell can't begin at `24:00`. An `A` on a time that isn't repeated changes nothing. After a space,
+  an `A` or a `B` that begins a block's name is that block.
+- A weekly spell is refused if it has a `B` that isn't repeated in every week that it's used for. If
+  the clocks skip all of it, it has no hours in that week.
+- A spell between plain weekdays is listed as a weekday is. `Feb Fri 18:00 to Mon 06:00 and Wed` has
+  both in every week, and `Q1 ex 12 Feb and Fri 18:00 to Mon 06:00` is refused. So is a comma between
+  it and a period or a weekday that it shares a weekday with, in either order.
+- `tonight` and `last night` are spells, so a kind of day goes by each hour's delivery day there.
+- A load still goes by each hour with `overnight`, and other times of day in its list still go by the
+  delivery day. Its period's days have to be in the calendar, as well as its nights.
+- An exclusion with no period applies to all that's included. `next week overnight ex Monday base`
+  loses the early hours of the Monday after, and `weekend base ex Friday overnight` those of Saturday.
+- An excluded period has to touch the included one by the clock, and with `overnight` that goes by
+  the nights. So `Jan overnight ex 1 Feb base` is answered, and `Jan overnight ex 1 Feb overnight`
+  is refused. An excluded weekly spell needn't touch it.
+- Excluding the nights of `holidays` or `workdays` is refused if the night of a date outside the
+  calendar runs into the period, since that date may be a holiday.
+- A block whose name is or begins with `overnight` or `tonight` is that block wherever its whole name
+  is written.
+- A spell that runs to the end of the year 9999 ends on `01-Jan-10000`, which reads back.
 - Only whole hours are known. `Describe` refuses any other time, and counts a duplicate once.
 - `Describe` passes over a long product that would leave more pieces than it removes, such as a
   year's peak when the whole year but one hour was given. Days in a row are written as one range.
