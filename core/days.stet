@@ -24,7 +24,7 @@ pub Days is Shown {
   fn text(self) -> Text { "{day_text(@first)} to {day_text(@last)}" }
 }
 
-fn day_text(day: Int) -> Text {
+pub fn day_text(day: Int) -> Text {
   if date_of(day) is some(date) { "{date}" } else { "a day outside the years 0 to 9999" }
 }
 

@@ -58,6 +58,7 @@ pub spec fn Market.has_its_real_hours(self) -> Bool {
     and tzdata.load(@calendar.time_zone) is some(time_zone)
     and @timeline.has_every_hour_in(time_zone)
     and @timeline.shows_the_time_in(time_zone)
+    and @timeline.knows_its_edges_in(time_zone)
 }
 
 spec fn days_of(calendar: Calendar) -> Days {

@@ -6,6 +6,7 @@
 import zone { Zone }
 import ./days { Days }
 import ./problem { Problem, invalid_calendar }
+import ./spell { ClockTime, Spell }
 
 pub type ClockHour = Int where 0 <= it <= 23
 
@@ -25,11 +26,18 @@ pub type Timeline {
 
   // What the clock shows as each hour begins, in hours since it showed the start of 1970.
   readings: List<i32>,
+
+  // The same for the hours on either side, since the clocks may change just as it begins or ends.
+  reading_before: Int,
+  reading_after: Int,
+  is_end_repeated: Bool,
 }
   claim are_in_order(@readings)
   claim every reading in @readings {
     24 * @days.first <= reading - @day_start < 24 * (@days.last + 1)
   }
+  claim @reading_before - @day_start < 24 * @days.first
+  claim @reading_after - @day_start >= 24 * (@days.last + 1)
   claim @start_seconds + 3600 * @readings.size <= 576_460_752_303  // Its end is a Moment too.
 
 // Readings never go back, and none comes more than twice.
@@ -65,6 +73,14 @@ pub spec fn Timeline.has_every_hour_in(self, time_zone: Zone) -> Bool {
   }
 }
 
+// The readings on either side are the zone's too.
+pub spec fn Timeline.knows_its_edges_in(self, time_zone: Zone) -> Bool {
+  @reading_before == shown_seconds(time_zone, @start_of(-1)).floor_div(3600)
+    and @reading_after == shown_seconds(time_zone, @start_of(@size())).floor_div(3600)
+    and @is_end_repeated
+      == (@reading_after == shown_seconds(time_zone, @start_of(@size() + 1)).floor_div(3600))
+}
+
 // What the clock shows as a delivery day begins, in seconds since it showed the start of 1970.
 spec fn Timeline.day_begins(self, day: Int) -> Int { 86_400 * day + 3600 * @day_start }
 
@@ -96,6 +112,7 @@ pub fn Timeline.new(time_zone: Zone, days: Days, day_start: DayStart) -> Timelin
   claim if succeeds { result.days == days and result.day_start == day_start }
   claim if succeeds { result.shows_the_time_in(time_zone) }
   claim if succeeds { result.has_every_hour_in(time_zone) }
+  claim if succeeds { result.knows_its_edges_in(time_zone) }
   claim if days.first <= days.last and has_ordinary_clocks(time_zone, days) { succeeds }
 
   claim if succeeds {
@@ -132,8 +149,25 @@ pub fn Timeline.new(time_zone: Zone, days: Days, day_start: DayStart) -> Timelin
     }
   }
 
-  check_day_stays_over(time_zone, end_reading, start_seconds + 3600 * readings.size)
-  Timeline { days, day_start, start_seconds, readings }
+  end_seconds = start_seconds + 3600 * readings.size
+  check_day_stays_over(time_zone, end_reading, end_seconds)
+
+  reading_before = reading_at(time_zone, start_seconds - 3600)
+  reading_after = reading_at(time_zone, end_seconds)
+  is_end_repeated = reading_at(time_zone, end_seconds + 3600) == reading_after
+  Timeline {
+    days,
+    day_start,
+    start_seconds,
+    readings,
+    reading_before,
+    reading_after,
+    is_end_repeated,
+  }
+}
+
+fn reading_at(time_zone: Zone, seconds: Int) -> Int {
+  clock_seconds(time_zone, Moment.from_seconds(seconds)).floor_div(3600)
 }
 
 // Clocks that go back into the last day, after it has ended, would give it an hour that's left out.
@@ -270,4 +304,58 @@ pub fn Timeline.hours_in(self, days: Days) -> (Int, Int) {
 fn Timeline.hours_before(self, day: Int) -> Int {
   first_reading = day * 24 + @day_start
   @readings.partition_point(reading => reading < first_reading)
+}
+
+// Returns what the clock shows as an hour begins. The hour after the last is the timeline's end.
+pub fn Timeline.time_at(self, hour: Int) -> ClockTime {
+  if hour == @size() { return ClockTime { reading: @reading_after } }
+  ClockTime { reading: @readings[hour], is_repeat: @is_repeat(hour) }
+}
+
+// Returns true if the clock shows this reading twice, within the timeline or at its end.
+pub fn Timeline.repeats(self, reading: Int) -> Bool {
+  claim result
+    == ((reading == @reading_after and @is_end_repeated)
+      or any hour in 0..@size() { @readings[hour] == reading and @is_repeat(hour) })
+
+  if reading == @reading_after { return @is_end_repeated }
+  second = @hours_until(ClockTime { reading, is_repeat: true })
+  second < @size() and @readings[second] == reading
+}
+
+// The hour begins while the clock shows a time in the spell.
+pub spec fn Timeline.is_during(self, spell: Spell, hour: Int) -> Bool {
+  0 <= hour < @size() and spell.includes(@readings[hour], @is_repeat(hour))
+}
+
+// Returns a spell's first hour, and the one after its last. Times outside the timeline have no
+// hours.
+pub fn Timeline.hours_during(self, spell: Spell) -> (Int, Int) {
+  claim 0 <= result.0 <= @size() and 0 <= result.1 <= @size()
+  claim every hour: Int { (result.0 <= hour < result.1) == @is_during(spell, hour) }
+
+  (@hours_until(spell.from), @hours_until(spell.to))
+}
+
+fn Timeline.hours_until(self, time: ClockTime) -> Int {
+  first = @readings.partition_point(reading => reading < time.reading)
+  first + Int(time.is_repeat and first < @size() and @readings[first] == time.reading)
+}
+
+// Returns true if the spell begins after the hour before the timeline, and ends by its end.
+pub fn Timeline.covers(self, spell: Spell) -> Bool {
+  claim if result {
+    not spell.includes(@reading_before, false)
+      and not spell.includes(@reading_before, true)
+      and not spell.includes(@reading_after, false)
+  }
+
+  spell.from.reading > @reading_before and not @time_at(@size()).is_before(spell.to)
+}
+
+// Whatever the clocks do, a spell that has two hours has every real hour between them.
+pub proof fn spells_are_unbroken(timeline: Timeline, spell: Spell, first: Int, last: Int) {
+  require timeline.is_during(spell, first), timeline.is_during(spell, last)
+
+  claim every hour in first..last { timeline.is_during(spell, hour) }
 }

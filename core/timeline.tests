@@ -91,3 +91,39 @@ test "the first and last days that a calendar can have are whole" {
   ends = timeline(each("Pacific/Kiritimati", "Pacific/Pago_Pago"), date, date, each(-23, 0, 23))
   expect ends.size() == 24 and ends.day(0) == day(date) and ends.day(23) == day(date)
 }
+
+fn at(date: Str, clock: Int, is_repeat: Bool = false) -> ClockTime {
+  ClockTime { reading: 24 * day(date) + clock, is_repeat }
+}
+
+fn Timeline.count(self, from: ClockTime, to: ClockTime) -> Int {
+  (first, end) = @hours_during(Spell { from, to })
+  end - first
+}
+
+test "a repeated time is the first of its pair, and a skipped one is the jump" {
+  berlin = timeline("Europe/Berlin", "2027-01-01", "2027-12-31")
+  expect berlin.count(at("2027-10-30", 22), at("2027-10-31", 2)) == 4
+  expect berlin.count(at("2027-10-30", 22), at("2027-10-31", 2, is_repeat: true)) == 5
+  expect berlin.count(at("2027-03-27", 22), at("2027-03-28", each(2, 3))) == 4
+  expect berlin.repeats(at("2027-10-31", 2).reading)
+  expect not berlin.repeats(at(each("2027-03-28", "2027-10-30", "2028-10-29"), 2).reading)
+}
+
+test "the clocks may change just as the timeline ends" {
+  spring = timeline("Europe/Berlin", "2027-03-27", "2027-03-27", 2)
+  expect spring.time_at(spring.size()) == at("2027-03-28", 3)
+  expect spring.covers(Spell { from: at("2027-03-27", 2), to: at("2027-03-28", 3) })
+  expect not spring.covers(Spell { from: at("2027-03-27", 2), to: at("2027-03-28", 4) })
+
+  autumn = timeline("Europe/Berlin", "2027-10-30", "2027-10-30", 2)
+  expect autumn.repeats(at("2027-10-31", 2).reading)
+  expect autumn.covers(Spell { from: at("2027-10-30", 2), to: at("2027-10-31", 2) })
+  expect not autumn.covers(Spell { from: at("2027-10-30", 2), to: at("2027-10-31", 2, true) })
+}
+
+test "the clocks may jump just as the timeline begins" {
+  spring = timeline("Europe/Berlin", "2027-03-28", "2027-03-28", 3)
+  expect spring.covers(Spell { from: at("2027-03-28", 2), to: at("2027-03-28", 6) })
+  expect not spring.covers(Spell { from: at("2027-03-28", 1), to: at("2027-03-28", 6) })
+}

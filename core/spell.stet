@@ -1,0 +1,35 @@
+// Times as the clock on the wall shows them, and the unbroken spells between them.
+
+import ./days { day_text }
+
+// `reading` counts hours since the clock showed the start of 1970. `is_repeat` is true for the
+// second of a repeated pair. A time that the clocks skip falls between two hours, as the jump does.
+pub data ClockTime { reading: Int, is_repeat: Bool = false }
+
+pub ClockTime is Shown {
+  fn text(self) -> Text {
+    "{day_text(@date())} {@clock().zero_pad(2)}:00{if @is_repeat { "B" } else { "" }}"
+  }
+}
+
+pub fn ClockTime.date(self) -> Int { @reading.floor_div(24) }
+
+pub fn ClockTime.clock(self) -> Int { @reading.floor_mod(24) }
+
+pub fn ClockTime.is_before(self, other: ClockTime) -> Bool {
+  @reading < other.reading or (@reading == other.reading and other.is_repeat and not @is_repeat)
+}
+
+// Every hour from one time until just before another.
+pub data Spell { from: ClockTime, to: ClockTime }
+
+pub Spell is Shown {
+  fn text(self) -> Text { "{@from} to {@to}" }
+}
+
+// The claims use this in place of `is_before`, so that a slip there can't change a claim too.
+pub spec fn Spell.includes(self, reading: Int, is_repeat: Bool) -> Bool {
+  2 * @from.reading + Int(@from.is_repeat)
+    <= 2 * reading + Int(is_repeat)
+    < 2 * @to.reading + Int(@to.is_repeat)
+}
