@@ -2,6 +2,7 @@
 
 import ./days { Days, WeekdayRun, monday_to_friday, weekday_of }
 import ./market { Market, Window, lists_holiday }
+import ./period { Period }
 import ./timeline { ClockHour, Timeline }
 
 // Workdays are Monday to Friday, apart from holidays.
@@ -16,7 +17,7 @@ pub type Times = window(Window) | one_hour(clock: ClockHour, is_repeat: Bool)
 pub data Shape { days: List<DayKind> = [], loads: List<Load> = [], times: List<Times> = [] }
 
 // The hours of one shape in some periods, such as "Jan and Mar peak".
-pub data Selection { periods: List<Days>, shape: Shape }
+pub data Selection { periods: List<Period>, shape: Shape }
 
 // Such as "Q1 peak ex Feb". A request is one or more of these.
 pub data Clause { included: List<Selection>, excluded: List<Selection> }
@@ -106,8 +107,15 @@ pub spec fn is_in(market: Market, days: Days, shape: Shape, hour: Int) -> Bool {
     and shape.picks(market, hour)
 }
 
+spec fn is_in_period(market: Market, period: Period, shape: Shape, hour: Int) -> Bool {
+  match period {
+    :days(days) => is_in(market, days, shape, hour)
+    :spell(spell) => market.timeline.is_during(spell, hour) and shape.picks(market, hour)
+  }
+}
+
 spec fn Selection.has(self, market: Market, hour: Int) -> Bool {
-  any days in @periods { is_in(market, days, @shape, hour) }
+  any period in @periods { is_in_period(market, period, @shape, hour) }
 }
 
 pub spec fn is_selected(market: Market, selections: [Selection], hour: Int) -> Bool {
@@ -126,6 +134,13 @@ pub spec fn knows_days(market: Market, days: Days) -> Bool {
   market.timeline.days.first <= days.first and days.last <= market.timeline.days.last
 }
 
+pub spec fn knows_period(market: Market, period: Period) -> Bool {
+  match period {
+    :days(days) => knows_days(market, days)
+    :spell(spell) => market.timeline.has_all_of(spell)
+  }
+}
+
 pub spec fn knows_load(market: Market, load: Load) -> Bool {
   load == :base or market.calendar.peak.size > 0
 }
@@ -141,7 +156,7 @@ pub spec fn knows_shape(market: Market, shape: Shape) -> Bool {
 
 pub spec fn knows_selection(market: Market, selection: Selection) -> Bool {
   knows_shape(market, selection.shape)
-    and every days in selection.periods { knows_days(market, days) }
+    and every period in selection.periods { knows_period(market, period) }
 }
 
 // An exclusion may reach beyond the calendar, since only its hours inside the included days matter.
@@ -160,6 +175,29 @@ pub fn Shape.hours_in(self, market: Market, days: Days) -> List<Int> {
   claim is_rising(result)
 
   (first, end) = market.timeline.hours_in(days)
+  @hours_between(market, first, end)
+}
+
+fn Shape.hours_in_period(self, market: Market, period: Period) -> List<Int> {
+  claim every hour: Int { result.has(hour) == is_in_period(market, period, self, hour) }
+
+  match period {
+    :days(days) => @hours_in(market, days)
+    :spell(spell) => {
+      (first, end) = market.timeline.hours_during(spell)
+      @hours_between(market, first, end)
+    }
+  }
+}
+
+fn Shape.hours_between(self, market: Market, first: Int, end: Int) -> List<Int> {
+  proved require 0 <= first and end <= market.timeline.size()
+  claim every hour: Int {
+    result.has(hour) == (first <= hour < end and @picks(market, hour))
+  }
+
+  claim is_rising(result)
+
   var hours = List<Int>()
   for hour in first..end {
     if @has(market, hour) { hours.push(hour) }
@@ -173,7 +211,7 @@ fn Selection.add_hours(self, market: Market, edit hours: Set<Int>) {
     hours.has(hour) == ((old hours).has(hour) or @has(market, hour))
   }
 
-  for days in @periods { hours.extend(@shape.hours_in(market, days)) }
+  for period in @periods { hours.extend(@shape.hours_in_period(market, period)) }
 }
 
 fn selected_hours(market: Market, selections: [Selection]) -> Set<Int> {

@@ -1,8 +1,9 @@
 import ./days { weekend }
-import ./helpers { german_calendar, open }
+import ./helpers { german_calendar, morning_calendar, open }
+import ./spell { ClockTime, Spell }
 
 fn select(first: Str, last: Str, take shape: Shape = Shape {}) -> Selection {
-  Selection { periods: [helpers.days(first, last)], shape }
+  Selection { periods: [:days(helpers.days(first, last))], shape }
 }
 
 fn count(take included: List<Selection>, take excluded: List<Selection> = []) -> Int {
@@ -50,4 +51,15 @@ test "overlapping selections count once, and an exclusion belongs to its clause"
 
   hours = requested_hours(open(german_calendar), clauses)
   expect hours.size == 744 and hours.is_sorted()
+}
+
+test "a spell goes by the clock, and its kinds of day by the delivery day" {
+  friday = 24 * helpers.day("2027-01-08")
+  spell = Spell { from: ClockTime { reading: friday + 18 }, to: ClockTime { reading: friday + 78 } }
+  expect count([Selection { periods: [:spell(spell)], shape: Shape {} }]) == 60
+
+  market = open(morning_calendar)
+  selection = Selection { periods: [:spell(spell)], shape: Shape { days: [:weekdays(weekend)] } }
+  hours = requested_hours(market, [Clause { included: [selection], excluded: [] }])
+  expect hours.size == 48 and market.timeline.clock(hours[0]) == 6
 }

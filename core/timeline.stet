@@ -342,13 +342,14 @@ fn Timeline.hours_until(self, time: ClockTime) -> Int {
   first + Int(time.is_repeat and first < @size() and @readings[first] == time.reading)
 }
 
-// Returns true if the spell begins after the hour before the timeline, and ends by its end.
+// The spell begins after the hour before the timeline, and stops short of the hour after it.
+pub spec fn Timeline.has_all_of(self, spell: Spell) -> Bool {
+  spell.from.reading > @reading_before
+    and spell.to.reading + Int(spell.to.is_repeat) <= @reading_after
+}
+
 pub fn Timeline.covers(self, spell: Spell) -> Bool {
-  claim if result {
-    not spell.includes(@reading_before, false)
-      and not spell.includes(@reading_before, true)
-      and not spell.includes(@reading_after, false)
-  }
+  claim result == @has_all_of(spell)
 
   spell.from.reading > @reading_before and not @time_at(@size()).is_before(spell.to)
 }

@@ -5,7 +5,7 @@
 // Feb 9, 2027" would stop at the 3, and "Feb 12 + Feb 14, 2027" at a month outside the calendar.
 
 import ./period_names { is_month_first_day, month_and_number_at, read_period_name }
-import ./shape_names { read_block, read_clock_times }
+import ./shape_names { read_block, read_clock, read_clock_times }
 import ./tokens { Tokens }
 import /core/market { Market }
 import /core/problem { invalid_request }
@@ -42,6 +42,7 @@ fn skip_name(edit tokens: Tokens, market: Market, today: Int) {
 
   // A name that goes wrong is reported when the request is read.
   _ = (read_period_name(edit tokens, today) is not none
+    or (tokens.peek() == "24" and read_clock(edit tokens, 24) is not none)
     or read_clock_times(edit tokens) is not none
     or read_block(edit tokens, market.calendar.blocks) is not none) catch _ {}
 

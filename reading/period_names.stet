@@ -33,6 +33,14 @@ pub fn PeriodName.is_date(self) -> Bool {
   }
 }
 
+pub fn PeriodName.is_one_day(self) -> Bool {
+  match self {
+    :dated(days) | :bare_year(days) | :relative(days) | :counted(days) => days.first == days.last
+    :floating(:weekdays(run)) => run.first == run.last
+    :floating(cycle) => cycle is :date(_, _)
+  }
+}
+
 pub fn read_period_name(edit tokens: Tokens, today: Int) -> PeriodName? {
   if read_relative(edit tokens, today) is some(days) { return :relative(days) }
   if read_numeric(edit tokens) is some(name) { return name }

@@ -5,7 +5,8 @@
 // have been meant to narrow is refused.
 
 import ./shape_names { read_block, read_clock_times, read_day_kind, read_load }
-import ./spans { Span, place, read_span }
+import ./spans { Span, place }
+import ./spells { read_span_or_spell }
 import ./tokens { Tokens }
 import /core/days { Days, Weekday, weekday_of }
 import /core/market { Block, Market }
@@ -152,7 +153,7 @@ pub fn read_phrases(
 fn read_term(edit tokens: Tokens, market: Market, blocks: [Block], today: Int) -> Term? {
   claim if succeeds and result is some(term) { knows_term(market, term) }
 
-  if read_span(edit tokens, today) is some(span) { return :span(span) }
+  if read_span_or_spell(edit tokens, blocks, today) is some(span) { return :span(span) }
   if read_day_kind(edit tokens, market) is some(kind) { return :days(kind) }
   if read_load(edit tokens, market) is some(load) { return :load(load) }
   if read_clock_times(edit tokens) is some(times) { return :times(times) }

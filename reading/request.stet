@@ -3,11 +3,15 @@
 import ./month_first { check_month_first }
 import ./phrases { Phrase, read_phrases }
 import ./spans { Span, place, place_exclusions }
+import ./spells { check_times }
 import ./tokens { Tokens }
 import /core/days { Days }
 import /core/market { Market }
+import /core/period { Period }
 import /core/problem { Problem, invalid_request, outside_calendar }
-import /core/selection { Clause, Selection, knows_clause, knows_days, knows_selection, knows_shape }
+import /core/selection {
+  Clause, Selection, knows_clause, knows_period, knows_selection, knows_shape,
+}
 
 pub const adding_words: [Str; 3] = ["+", "plus", ";"]
 pub const excluding_words: [Str; 5] = ["ex", "excl", "excluding", "except", "without"]
@@ -69,8 +73,11 @@ fn read_clause(edit tokens: Tokens, market: Market, today: Int) -> Clause {
     tokens.accept(["."])
     exclusions = read_phrases(edit tokens, market, today, are_excluded: true)
     check_bare_years(exclusions)
-    for phrase in exclusions { excluded.push(exclusion(today, phrase, included)) }
-    check_repeats(exclusions, spans => place_exclusions(spans, today, periods_of(included)))
+    for phrase in exclusions { excluded.push(exclusion(market, today, phrase, included)) }
+    check_repeats(
+      exclusions,
+      spans => place_exclusions(spans, today, periods_of(included), market.timeline.day_start),
+    )
   }
 
   Clause { included, excluded }
@@ -104,17 +111,20 @@ fn check_repeats(list: [Phrase], placed: fn([Span]) -> List<List<Days>> fails Pr
   for at in 1..spans.size { spans[at].check_follows(spans[at - 1], found[at - 1]) }
 }
 
-fn periods_of(selections: [Selection]) -> List<Days> {
+fn periods_of(selections: [Selection]) -> List<Period> {
   selections.flat_map(selection => selection.periods)
 }
 
 fn inclusion(market: Market, today: Int, phrase: Phrase, clause_has_period: Bool) -> Selection {
   spec named = if clause_has_period { phrase.spans } else { phrase.bare_weekdays }
 
-  claim if succeeds and place(named, today) returns placed { result.periods == placed }
+  claim if succeeds and place(named, today) returns placed {
+    are_placed(named, placed, result.periods)
+  }
+
   claim if succeeds { result.shape == phrase.shape }
   claim if succeeds {
-    every days in result.periods { knows_days(market, days) }
+    every period in result.periods { knows_period(market, period) }
   }
 
   // Beside another period, a weekday may only be a label, as it is in "Fri, 12 Feb".
@@ -123,36 +133,64 @@ fn inclusion(market: Market, today: Int, phrase: Phrase, clause_has_period: Bool
     fail invalid_request("'{phrase.text}' needs a period, such as 'Q1' or 'next week'")
   }
 
-  periods = place_in_calendar(market, spans, today)
-  phrase.check_label(periods)
+  placed = place(spans, today)
+  periods = periods_in_calendar(market, spans, placed)
+  for at, span in spans { check_times(market, span, placed[at]) }
+  phrase.check_label(placed)
   Selection { periods, shape: phrase.shape }
 }
 
+spec fn are_placed(spans: [Span], placed: [Days], periods: [Period]) -> Bool {
+  periods.size == placed.size
+    and every at, period in periods { spans[at].stands_for(placed[at], period) }
+}
+
 // A period that the calendar has only part of is refused, and never cut down to fit.
-fn place_in_calendar(market: Market, spans: [Span], today: Int) -> List<Days> {
+fn periods_in_calendar(market: Market, spans: [Span], placed: [Days]) -> List<Period> {
+  require spans.size == placed.size
   claim if succeeds {
-    every days in result { knows_days(market, days) }
+    are_placed(spans, placed, result) and every period in result { knows_period(market, period) }
   }
 
-  claim if place(spans, today) returns placed {
-    if every days in placed { knows_days(market, days) } {
-      succeeds and result == placed
+  // Nothing else is refused, apart from a spell that doesn't end after it begins.
+  claim if every span in spans { span.extent == :whole_days } {
+    if every days in placed { knows_period(market, :days(days)) } {
+      succeeds
     } else {
       fails Problem { kind: :outside_calendar, .. }
     }
   }
 
-  periods = place(spans, today)
-  for at, days in periods { check_covered(market, spans[at], days) }
+  var periods = List<Period>()
+  for at, span in spans {
+    period = span.period(placed[at])
+    check_covered(market, span.text, period)
+    periods.push(period)
+  }
+
   periods
 }
 
-fn check_covered(market: Market, span: Span, days: Days) {
-  if market.timeline.days.covers(days) { return }
-  fail outside_calendar("'{span.text}' is {days}, but the calendar covers {market.timeline.days}")
+fn check_covered(market: Market, words: Str, period: Period) {
+  claim if knows_period(market, period) {
+    succeeds
+  } else {
+    fails Problem { kind: :outside_calendar, .. }
+  }
+
+  timeline = market.timeline
+  match period {
+    :days(days) => if not timeline.days.covers(days) {
+      fail outside_calendar("'{words}' is {days}, but the calendar covers {timeline.days}")
+    }
+    :spell(spell) => if not timeline.covers(spell) {
+      whole = Period.days(timeline.days).on_clock(timeline.day_start)
+      fail outside_calendar("'{words}' is {spell}, but the calendar covers {whole}")
+    }
+  }
 }
 
-fn exclusion(today: Int, phrase: Phrase, included: [Selection]) -> Selection {
+fn exclusion(market: Market, today: Int, phrase: Phrase, included: [Selection]) -> Selection {
   claim if succeeds { result.shape == phrase.shape }
 
   // "Q1 ex Feb peak" may be the peak of January and March, or all of Q1 but February's peak.
@@ -166,12 +204,17 @@ fn exclusion(today: Int, phrase: Phrase, included: [Selection]) -> Selection {
   }
 
   whole = periods_of(included)
-  periods = if phrase.spans.is_empty() {
-    whole
-  } else {
-    place_exclusions(phrase.spans, today, whole).flat_map(found => found)
+  if phrase.spans.is_empty() { return Selection { periods: whole, shape: phrase.shape } }
+
+  found = place_exclusions(phrase.spans, today, whole, market.timeline.day_start)
+  var periods = List<Period>()
+  for at, span in phrase.spans {
+    for days in found[at] {
+      check_times(market, span, days)
+      periods.push(span.period(days))
+    }
   }
 
-  phrase.check_label(periods)
+  phrase.check_label(found.flat_map(each => each))
   Selection { periods, shape: phrase.shape }
 }

@@ -85,7 +85,7 @@ pub fn read_clock_times(edit tokens: Tokens) -> Times? {
   :window(Window { from, to })
 }
 
-fn read_clock(edit tokens: Tokens, latest: Int) -> Int? {
+pub fn read_clock(edit tokens: Tokens, latest: Int) -> Int? {
   if tokens.peek(1) != ":" { return none }
   clock = try tokens.peek().to_int()
   if clock > latest { fail tokens.expected("an hour from 00 to {latest}") }

@@ -2,11 +2,26 @@
 
 import ./period_names { PeriodName, date_at, read_counted_range, read_period_name }
 import ./tokens { Tokens }
-import /core/days { Days, WeekdayRun }
+import /core/days { Days, Weekday, WeekdayRun }
+import /core/period { Period }
 import /core/problem { Problem, invalid_request }
+import /core/spell { ClockTime, Spell }
+import /core/timeline { DayStart }
 
 // From the start of one period to the end of another. A single period is both of its ends.
-pub data Span { text: Text, from: PeriodName, to: PeriodName, begins_with_next: Bool }
+pub data Span {
+  text: Text,
+  from: PeriodName,
+  to: PeriodName,
+  begins_with_next: Bool,
+  extent: Extent = :whole_days,
+}
+
+// A spell runs from a time on its span's first date until a time on its last.
+pub type Extent = whole_days | between(Time, Time)
+
+// `label` is a weekday that was written before the time's date, as in "Fri 8 Jan 18:00".
+pub data Time { clock: Int, is_repeat: Bool, label: Weekday? }
 
 pub const range_words: [Str; 4] = ["-", "to", "through", "thru"]
 
@@ -73,6 +88,7 @@ fn read_day_without_month(edit tokens: Tokens) -> PeriodName? {
 
 // Returns the weekdays of a span that's only weekdays, such as "Sat", "Mon-Fri" or "weekend".
 pub fn Span.weekdays(self) -> WeekdayRun? {
+  if @extent != :whole_days { return none }
   (:floating(:weekdays(from)), :floating(:weekdays(to))) = (@from, @to) else return none
   WeekdayRun { first: from.first, last: to.last }
 }
@@ -164,6 +180,36 @@ fn Span.checked(self, found: Days?) -> Days {
   days
 }
 
+pub spec fn Span.stands_for(self, days: Days, period: Period) -> Bool {
+  match @extent {
+    :whole_days => period == :days(days)
+    :between(from, to) => period is :spell(spell)
+      and spell.from.reading == 24 * days.first + from.clock
+      and spell.to.reading == 24 * days.last + to.clock
+      and (spell.from.is_repeat, spell.to.is_repeat) == (from.is_repeat, to.is_repeat)
+  }
+}
+
+// Returns what the span stands for, once it has been placed on these days.
+pub fn Span.period(self, days: Days) -> Period {
+  claim if succeeds { @stands_for(days, result) }
+
+  :between(from, to) = @extent else return :days(days)
+  spell = Spell { from: from.on(days.first), to: to.on(days.last) }
+  if not spell.from.is_before(spell.to) { fail @ends_too_soon(spell) }
+  :spell(spell)
+}
+
+fn Time.on(self, date: Int) -> ClockTime {
+  ClockTime { reading: 24 * date + @clock, is_repeat: @is_repeat }
+}
+
+pub fn Span.ends_too_soon(self, spell: Spell) -> Problem {
+  invalid_request(
+    "'{@text}' is {spell}, so it doesn't end after it begins. Give it a later date or time to end on"
+  )
+}
+
 // Returns the days of each span in a list, which is taken to be in order of time. So a year that's
 // given once places them all, as in "Jan and Mar 28". With no year, the list begins from `today`.
 pub fn place(spans: [Span], today: Int) -> List<Days> {
@@ -183,7 +229,12 @@ pub fn place(spans: [Span], today: Int) -> List<Days> {
 // Returns the days that each span in a list of exclusions takes out of `periods`. If the list has
 // no year, a span is taken out each time that it comes round, so "Cal-27 to Cal-28 ex Aug" has no
 // August. So is a weekday in any list, since no year says which one is meant.
-pub fn place_exclusions(spans: [Span], today: Int, periods: [Days]) -> List<List<Days>> {
+pub fn place_exclusions(
+  spans: [Span],
+  today: Int,
+  periods: [Period],
+  day_start: DayStart,
+) -> List<List<Days>> {
   has_year = spans.any(span => span.has_year())
   dated = if has_year { place(spans, today) } else { [] }
   var excluded = List<List<Days>>(), follows_short_period = false
@@ -192,13 +243,13 @@ pub fn place_exclusions(spans: [Span], today: Int, periods: [Days]) -> List<List
     found: List<Days> = if has_year and not is_weekday {
       [dated[at]]
     } else if span.is_floating() {
-      periods.flat_map(period => span.occurrences_in(period))
+      periods.flat_map(period => span.occurrences_in(period, day_start))
     } else {
       place([span], today)
     }
 
     // The writer meant something else, as in "Q1 peak ex Feb, Q2 base".
-    if not found.any(days => periods.any(period => period.overlaps(days))) {
+    if not found.any(days => periods.any(period => span.period(days).overlaps(period, day_start))) {
       fail invalid_request("'{span.text}' isn't in the period that it's excluded from")
     }
 
@@ -218,10 +269,17 @@ pub fn place_exclusions(spans: [Span], today: Int, periods: [Days]) -> List<List
   excluded
 }
 
-fn Span.occurrences_in(self, period: Days) -> List<Days> {
-  var found = List<Days>(), day = period.first
-  while @first_from(day) is some(days) and days.overlaps(period) {
-    found.push(days)
+// A time on the clock is never further than this from its date's delivery day.
+const margin_days = 3
+
+fn Span.occurrences_in(self, period: Period, day_start: DayStart) -> List<Days> {
+  own = period.delivery_days(day_start)
+  margin = if @extent == :whole_days { 0 } else { margin_days }
+  near = Days { first: own.first - margin, last: own.last + margin }
+
+  var found = List<Days>(), day = near.first
+  while @first_from(day) is some(days) and days.overlaps(near) {
+    if @period(days).overlaps(period, day_start) { found.push(days) }
     day = days.last + 1
   }
 

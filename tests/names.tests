@@ -18,7 +18,7 @@ fn expect_read_back(market: Market, today: Date, products: [Product]) {
     // A name says "base" where a shape has no load and no time of day.
     is_base = product.shape.loads.is_empty() and product.shape.times.is_empty()
     shape = if is_base { Shape { ..product.shape, loads: [:base] } } else { product.shape }
-    Clause { included: [Selection { periods: [product.days], shape }], excluded: [] }
+    Clause { included: [Selection { periods: [:days(product.days)], shape }], excluded: [] }
   })
 
   for at, name in names {

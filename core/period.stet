@@ -1,0 +1,33 @@
+// A period of a request, once it has been placed.
+
+import ./days { Days }
+import ./spell { ClockTime, Spell }
+import ./timeline { DayStart }
+
+pub type Period = days(Days) | spell(Spell)
+
+// Returns the spell from the period's start to its end.
+pub fn Period.on_clock(self, day_start: DayStart) -> Spell {
+  match self {
+    :days(days) => Spell {
+      from: ClockTime { reading: 24 * days.first + day_start },
+      to: ClockTime { reading: 24 * (days.last + 1) + day_start },
+    }
+    :spell(spell) => spell
+  }
+}
+
+// Returns the delivery days that the period begins and ends in.
+pub fn Period.delivery_days(self, day_start: DayStart) -> Days {
+  Spell { from, to } = @on_clock(day_start)
+  last_reading = if to.is_repeat { to.reading } else { to.reading - 1 }
+  Days {
+    first: (from.reading - day_start).floor_div(24),
+    last: (last_reading - day_start).floor_div(24),
+  }
+}
+
+pub fn Period.overlaps(self, other: Period, day_start: DayStart) -> Bool {
+  (one, another) = (@on_clock(day_start), other.on_clock(day_start))
+  [one.from, another.from].all(from => from.is_before(one.to) and from.is_before(another.to))
+}

@@ -1,0 +1,111 @@
+// Reads a spell, such as "Fri 18:00 to Mon 06:00", and checks its times once its days are placed.
+
+import ./period_names { read_period_name }
+import ./shape_names { name_size, read_clock }
+import ./spans { Span, Time, read_span }
+import ./tokens { Tokens }
+import /core/days { Days, Weekday, day_text, weekday_of }
+import /core/market { Block, Market }
+import /core/problem { invalid_request }
+
+// `label` is the Friday of "Fri 8 Jan", which `text` leaves out.
+data Day { text: Text, is_one_day: Bool, label: Weekday? }
+
+// Reads a range of periods, or a spell. Returns none, and reads nothing, if neither comes next.
+pub fn read_span_or_spell(edit tokens: Tokens, blocks: [Block], today: Int) -> Span? {
+  start = tokens.position
+  span = try read_span(edit tokens, today)
+
+  // Most periods can't be a spell's first day, and needn't be read twice.
+  if span.weekdays() is none and not is_time_before_day(tokens) { return span }
+
+  end = tokens.position
+  tokens.position = start
+  if read_spell(edit tokens, blocks, today) is some(spell) { return spell }
+  tokens.position = end
+  span
+}
+
+// Returns true if "18:00 to" comes next, and doesn't begin a clock range.
+fn is_time_before_day(tokens: Tokens) -> Bool {
+  at = if tokens.peek(3) is "a" | "b" { 4 } else { 3 }
+  tokens.peek(1) == ":" and tokens.peek(at) is "-" | "to" and tokens.peek(at + 2) != ":"
+}
+
+fn read_spell(edit tokens: Tokens, blocks: [Block], today: Int) -> Span? {
+  start = tokens.position
+
+  // A name that goes wrong here isn't a spell's, and is reported when it's read by itself.
+  first = try (read_day(edit tokens, today) catch _ { none })
+  if not is_time_before_day(tokens) { return none }
+  from = try read_time(edit tokens, [], first.label, 23)
+  tokens.skip()
+
+  last = try read_day(edit tokens, today)
+  if [first, last].first_where(day => not day.is_one_day) is some(day) {
+    fail invalid_request(
+      "'{day.text}' isn't one day, so it can't begin or end a spell. Write a date, such as '8 Jan'"
+    )
+  }
+
+  to = read_time(edit tokens, blocks, last.label, 24)
+    else fail tokens.expected("a time such as 06:00 to end the spell")
+
+  var range = Tokens("{first.text} to {last.text}")
+  days = read_span(edit range, today) else panic("each end has been read as a period")
+  Span { ..days, text: tokens.text_since(start), extent: :between(from, to) }
+}
+
+fn read_day(edit tokens: Tokens, today: Int) -> Day? {
+  start = tokens.position
+  name = try read_period_name(edit tokens, today)
+  if name is :floating(:weekdays(run)) and name.is_one_day() {
+    end = tokens.position
+    tokens.accept(["the"])
+    date_start = tokens.position
+    if read_period_name(edit tokens, today) is some(date) and date.is_date() {
+      return Day { text: tokens.text_since(date_start), is_one_day: true, label: run.first }
+    }
+
+    tokens.position = end
+  }
+
+  Day { text: tokens.text_since(start), is_one_day: name.is_one_day(), label: none }
+}
+
+fn read_time(edit tokens: Tokens, blocks: [Block], label: Weekday?, latest: Int) -> Time? {
+  clock = try read_clock(edit tokens, latest)
+
+  // The B of "06:00 B shift" is a block's.
+  is_block =
+    not tokens.is_attached(0) and blocks.any(block => name_size(tokens, block.name) is not none)
+  is_repeat = not is_block and tokens.peek() == "b"
+  if not is_block { tokens.accept(["a", "b"]) }
+  Time { clock, is_repeat, label }
+}
+
+// Fails if the span is a spell that the market's clocks don't have on these dates.
+pub fn check_times(market: Market, span: Span, dates: Days) {
+  (:between(from, to), :spell(spell)) = (span.extent, span.period(dates)) else return
+  for (time, date) in [(from, dates.first), (to, dates.last)] {
+    if time.label is some(label) and label != weekday_of(date) {
+      fail invalid_request(
+        "the weekday in '{span.text}' isn't that of {day_text(date)}. Correct it, or put it after the "
+          + "spell to narrow that"
+      )
+    }
+  }
+
+  timeline = market.timeline
+  for time in [spell.from, spell.to] {
+    if time.is_repeat and not timeline.repeats(time.reading) {
+      fail invalid_request(
+        "the calendar has no repeated hour at {time}. Drop the B from '{span.text}'"
+      )
+    }
+  }
+
+  // The clocks may skip all of it.
+  (first, end) = timeline.hours_during(spell)
+  if first == end and timeline.covers(spell) { fail span.ends_too_soon(spell) }
+}
