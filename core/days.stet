@@ -57,3 +57,9 @@ pub fn WeekdayRun.has(self, weekday: Weekday) -> Bool {
 }
 
 pub fn days_until(from: Weekday, to: Weekday) -> Int { (Int(to) - Int(from)).floor_mod(7) }
+
+// Returns the run's days in the first week in which it hasn't ended before `day`.
+pub fn WeekdayRun.first_from(self, day: Int) -> Days {
+  last = day + days_until(weekday_of(day), @last)
+  Days { first: last - days_until(@first, @last), last }
+}

@@ -3,6 +3,7 @@
 import ./days { Days, WeekdayRun, monday_to_friday, weekday_of }
 import ./market { Market, Window, lists_holiday }
 import ./period { Period }
+import ./spell { Spell }
 import ./timeline { ClockHour, Timeline }
 
 // Workdays are Monday to Friday, apart from holidays.
@@ -16,8 +17,9 @@ pub type Times = window(Window) | one_hour(clock: ClockHour, is_repeat: Bool)
 // Which hours of a period are meant. An hour has to match one item of each list that isn't empty.
 pub data Shape { days: List<DayKind> = [], loads: List<Load> = [], times: List<Times> = [] }
 
-// The hours of one shape in some periods, such as "Jan and Mar peak".
-pub data Selection { periods: List<Period>, shape: Shape }
+// The hours of one shape in some periods, such as "Jan and Mar peak". If there are any `weekly`
+// spells, they come round every week, and an hour has to be in one of those too.
+pub data Selection { periods: List<Period>, shape: Shape, weekly: List<Spell> = [] }
 
 // Such as "Q1 peak ex Feb". A request is one or more of these.
 pub data Clause { included: List<Selection>, excluded: List<Selection> }
@@ -115,7 +117,12 @@ spec fn is_in_period(market: Market, period: Period, shape: Shape, hour: Int) ->
 }
 
 spec fn Selection.has(self, market: Market, hour: Int) -> Bool {
-  any period in @periods { is_in_period(market, period, @shape, hour) }
+  (any period in @periods { is_in_period(market, period, @shape, hour) })
+    and is_in_week(market, @weekly, hour)
+}
+
+spec fn is_in_week(market: Market, weekly: [Spell], hour: Int) -> Bool {
+  weekly.size == 0 or any spell in weekly { market.timeline.is_during_weekly(spell, hour) }
 }
 
 pub spec fn is_selected(market: Market, selections: [Selection], hour: Int) -> Bool {
@@ -211,7 +218,19 @@ fn Selection.add_hours(self, market: Market, edit hours: Set<Int>) {
     hours.has(hour) == ((old hours).has(hour) or @has(market, hour))
   }
 
-  for period in @periods { hours.extend(@shape.hours_in_period(market, period)) }
+  for period in @periods {
+    hours.extend(cut_to_weekly(market, @weekly, @shape.hours_in_period(market, period)))
+  }
+}
+
+fn cut_to_weekly(market: Market, weekly: [Spell], take hours: List<Int>) -> List<Int> {
+  proved require every hour in hours { 0 <= hour < market.timeline.size() }
+  claim every hour: Int {
+    result.has(hour) == ((old hours).has(hour) and is_in_week(market, weekly, hour))
+  }
+
+  if weekly.is_empty() { return hours }
+  hours.filter(hour => weekly.any(spell => spell.has_weekly(market.timeline.time_at(hour))))
 }
 
 fn selected_hours(market: Market, selections: [Selection]) -> Set<Int> {

@@ -33,3 +33,17 @@ pub spec fn Spell.includes(self, reading: Int, is_repeat: Bool) -> Bool {
     <= 2 * reading + Int(is_repeat)
     < 2 * @to.reading + Int(@to.is_repeat)
 }
+
+// Returns true if the spell has this time once it's moved by some number of whole weeks.
+pub fn Spell.has_weekly(self, time: ClockTime) -> Bool {
+  claim result == @includes_weekly(time.reading, time.is_repeat)
+
+  // Only the latest week in which the spell has begun by then needs to be tried.
+  begins_after_its_reading = @from.is_repeat and not time.is_repeat
+  weeks = (time.reading - @from.reading - Int(begins_after_its_reading)).floor_div(168)
+  ClockTime { ..time, reading: time.reading - 168 * weeks }.is_before(@to)
+}
+
+pub spec fn Spell.includes_weekly(self, reading: Int, is_repeat: Bool) -> Bool {
+  any weeks: Int { @includes(reading - 168 * weeks, is_repeat) }
+}

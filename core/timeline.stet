@@ -328,6 +328,10 @@ pub spec fn Timeline.is_during(self, spell: Spell, hour: Int) -> Bool {
   0 <= hour < @size() and spell.includes(@readings[hour], @is_repeat(hour))
 }
 
+pub spec fn Timeline.is_during_weekly(self, spell: Spell, hour: Int) -> Bool {
+  0 <= hour < @size() and spell.includes_weekly(@readings[hour], @is_repeat(hour))
+}
+
 // Returns a spell's first hour, and the one after its last. Times outside the timeline have no
 // hours.
 pub fn Timeline.hours_during(self, spell: Spell) -> (Int, Int) {

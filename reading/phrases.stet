@@ -12,6 +12,7 @@ import /core/days { Days, Weekday, weekday_of }
 import /core/market { Block, Market }
 import /core/problem { Problem, invalid_request }
 import /core/selection { DayKind, Load, Shape, Times, knows_day_kind, knows_load, knows_shape }
+import /core/timeline { DayStart }
 
 pub data Phrase {
   text: Text = "",
@@ -21,7 +22,11 @@ pub data Phrase {
   // "Friday" and "weekend" narrow a period if there is one, and otherwise are the period.
   bare_weekdays: List<Span> = [],
 
-  // They come straight before a date, as in "Fri 12 Feb", and so may only say what day it is.
+  // Spells such as "Fri 18:00 to Mon 06:00" that narrow its spans, and weekdays listed with them.
+  weekly: List<Span> = [],
+
+  // Its bare weekdays come straight before a date, as in "Fri 12 Feb", and so may only say what day
+  // it is.
   may_be_label: Bool = false,
 
   // Its spans were written in an earlier phrase, as in "Q1 nights and weekends".
@@ -34,6 +39,7 @@ table Kind | noun: Str {
   period   | "period"
   weekday  | "kind of day"
   days     | "kind of day"
+  weekly   | "spell"
   load     | "load"
   times    | "time of day"
 }
@@ -54,6 +60,7 @@ type Item {
 
 fn Term.kind(self) -> Kind {
   match self {
+    :span(span) if span.is_weekly_spell() => :weekly
     :span(span) => if span.weekdays() is none { :period } else { :weekday }
     :days(_) => :days
     :load(_) => :load
@@ -75,12 +82,14 @@ spec fn knows_group(market: Market, group: Group) -> Bool {
 
 // Returns a group's kind once a term has joined it, or none if the term can't.
 table joined(group: Kind, term: Kind) -> Kind? {
-  :period           | :period or :weekday => :period
-  :weekday          | :weekday            => :weekday
-  :weekday or :days | :weekday or :days   => :days
-  :load             | :load               => :load
-  :times            | :times              => :times
-  _                 | _                   => none
+  :period             | :period or :weekday or :weekly => :period
+  :weekly             | :period                        => :period
+  :weekday            | :weekday                       => :weekday
+  :weekday or :weekly | :weekday or :weekly            => :weekly
+  :weekday or :days   | :weekday or :days              => :days
+  :load               | :load                          => :load
+  :times              | :times                         => :times
+  _                   | _                              => none
 }
 
 pub const fillers: [Str; 6] = ["the", "in", "on", "for", "during", "hours"]
@@ -97,6 +106,7 @@ pub fn read_phrases(
     every phrase in result { knows_shape(market, phrase.shape) }
   }
 
+  day_start = market.timeline.day_start
   var phrases = List<Phrase>(), groups = List<Group>()
   loop {
     invariant every phrase in phrases { knows_shape(market, phrase.shape) }
@@ -128,10 +138,15 @@ pub fn read_phrases(
 
     var group = Group { kind: term.kind(), items: [], start, end }
     if is_joined {
-      if joined(groups[groups.size - 1].kind, term.kind()) is some(kind) {
+      // A weekly spell only begins a list of periods if it has none to narrow.
+      last = groups[groups.size - 1].kind
+      narrows_period = last == :weekly
+        and term.kind() == :period
+        and (groups.any(each => each.kind == :period) or phrases.last()?.has_period() == true)
+      if not narrows_period and joined(last, term.kind()) is some(kind) {
         group = Group { ..groups.remove(groups.size - 1), kind }
       } else {
-        phrases.push(phrase_of(tokens, replace(edit groups, []), phrases.last(), today))
+        phrases.push(phrase_of(tokens, replace(edit groups, []), phrases.last(), today, day_start))
       }
     }
 
@@ -146,7 +161,7 @@ pub fn read_phrases(
     groups.push(group)
   }
 
-  phrases.push(phrase_of(tokens, groups, phrases.last(), today))
+  phrases.push(phrase_of(tokens, groups, phrases.last(), today, day_start))
   phrases
 }
 
@@ -168,7 +183,13 @@ pub fn begins_with_term(text: Str, market: Market) -> Bool {
   (read_term(edit tokens, market, [], market.timeline.days.first) is not none) catch _ { true }
 }
 
-fn phrase_of(tokens: Tokens, groups: [Group], previous: Phrase?, today: Int) -> Phrase {
+fn phrase_of(
+  tokens: Tokens,
+  groups: [Group],
+  previous: Phrase?,
+  today: Int,
+  day_start: DayStart,
+) -> Phrase {
   claim if succeeds {
     every load in result.shape.loads { has_term(groups, :load(load)) }
   }
@@ -188,15 +209,29 @@ fn phrase_of(tokens: Tokens, groups: [Group], previous: Phrase?, today: Int) -> 
     }
 
     for item in group.items { phrase.add(item.term, group.kind) }
-    if group.kind == :period and not phrase.shape.days.is_empty() {
+    if group.kind == :period and not (phrase.shape.days.is_empty() and phrase.weekly.is_empty()) {
       check_no_weekday_listed(phrase.spans)
       phrase.may_be_label = groups[at - 1].kind == :weekday and phrase.spans[0].from.is_date()
+    }
+
+    if group.kind == :weekly
+        and not phrase.shape.days.is_empty()
+        and not phrase.weekly.all(span => span.is_weekly_spell()) {
+      check_no_weekday_listed(phrase.weekly)
+    }
+
+    if group.kind == :period {
+      check_listed_spells(group.items, phrase.spans, today, day_start)
+    }
+
+    if group.kind == :weekly {
+      check_listed_spells(group.items, phrase.weekly, today, day_start)
     }
   }
 
   if phrase.shape.days.is_empty()
       and groups.first_where(group => group.kind == :period) is some(periods) {
-    check_listed_weekdays(periods.items, phrase.spans, today)
+    check_listed_weekdays(periods.items, phrase.spans, today, day_start)
   }
 
   if previous is some(earlier) {
@@ -208,6 +243,8 @@ fn phrase_of(tokens: Tokens, groups: [Group], previous: Phrase?, today: Int) -> 
     if phrase.shares_spans { phrase.spans = earlier.spans }
   }
 
+  // With no period to narrow, weekly spells are the periods.
+  if phrase.spans.is_empty() { swap(edit phrase.spans, edit phrase.weekly) }
   check_narrowed_lists(tokens, groups)
   phrase
 }
@@ -221,6 +258,8 @@ spec fn has_term(groups: [Group], term: Term) -> Bool {
 fn Phrase.could_narrow(self, earlier: Phrase) -> Bool {
   @spans.is_empty()
     and (@shape.days.is_empty() or earlier.shape.days.is_empty())
+    and (@weekly.is_empty()
+      or not (earlier.weekly + earlier.spans).any(span => span.is_weekly_spell()))
     and (@shape.loads.is_empty() or earlier.shape.loads.is_empty())
     and (@shape.times.is_empty() or earlier.shape.times.is_empty())
 }
@@ -251,10 +290,10 @@ fn Group.advice_if_unclear(self) -> Str? {
   }
 }
 
-// These periods follow a kind of day. As one of them, the Saturday of "weekdays next week and
-// Saturday" would be narrowed to nothing.
+// These periods follow a kind of day or a weekly spell. As one of them, the Saturday of "weekdays
+// next week and Saturday" would be narrowed to nothing.
 fn check_no_weekday_listed(spans: [Span]) {
-  span = spans.first_where(each => each.weekdays() is not none) else return
+  span = spans[1..].first_where(each => each.weekly_days() is not none) else return
   fail invalid_request(
     "it's unclear whether '{span.text}' is another period or another kind of day. Write its date "
       + "to add it, or put '{spans[0].text}' first to narrow that by both"
@@ -263,23 +302,51 @@ fn check_no_weekday_listed(spans: [Span]) {
 
 // A weekday can continue a list of periods, as in "next Wed, Thu". Fails if the periods before its
 // comma have such a day, as in "next week, Mon-Fri", since it could narrow them instead.
-fn check_listed_weekdays(items: [Item], spans: [Span], today: Int) {
+fn check_listed_weekdays(items: [Item], spans: [Span], today: Int, day_start: DayStart) {
   require items.size == spans.size
 
   if spans.all(span => span.weekdays() is none) { return }
-  periods = place(spans, today)
+  placed = place(spans, today)
+  periods = List.filled_by(spans.size, at => spans[at].period(placed[at]))
   var period_with = Map<Weekday, Int>(), is_after_comma = false
-  for at, days in periods {
+  for at, period in periods {
     run = spans[at].weekdays() else {
+      days = period.delivery_days(day_start)
       for day in days.first..=min(days.last, days.first + 6) { period_with[weekday_of(day)] = at }
       is_after_comma = items.get(at + 1)?.follows_lone_comma == true
       continue
     }
 
     // Both readings of "12 Feb, Friday" give the same day.
-    if not is_after_comma or days == periods[at - 1] { continue }
+    if not is_after_comma or period == periods[at - 1] { continue }
     for weekday, earlier in period_with {
       if run.has(weekday) { fail unclear_comma(spans[earlier].text, spans[at].text) }
+    }
+  }
+}
+
+// Fails if a comma is between a weekly spell and something else that has one of its weekdays, as in
+// "Feb, Fri 18:00 to Mon 06:00" or "Fri 18:00 to Mon 06:00, Sat", since one could narrow the other.
+fn check_listed_spells(items: [Item], spans: [Span], today: Int, day_start: DayStart) {
+  require items.size == spans.size
+
+  if not spans.any(span => span.is_weekly_spell()) { return }
+
+  // It has the latest weekly spell on each weekday, and the latest of the other spans.
+  var latest = Map<(Bool, Weekday), Int>(), is_after_comma = false
+  for at, placed in place(spans, today) {
+    is_spell = spans[at].is_weekly_spell()
+    if at > 0 and is_spell != spans[at - 1].is_weekly_spell() {
+      is_after_comma = items[at].follows_lone_comma
+    }
+
+    days = spans[at].period(placed).delivery_days(day_start)
+    for day in days.first..=min(days.last, days.first + 6) {
+      if is_after_comma and latest.get((not is_spell, weekday_of(day))) is some(earlier) {
+        fail unclear_comma(spans[earlier].text, spans[at].text)
+      }
+
+      latest[(is_spell, weekday_of(day))] = at
     }
   }
 }
@@ -314,6 +381,7 @@ fn unclear_comma(earlier: Str, later: Str) -> Problem {
 
 fn Phrase.add(edit self, term: Term, kind: Kind) {
   match term {
+    :span(span) if kind == :weekly => @weekly.push(span)
     :span(span) => if kind != :period and span.weekdays() is some(run) {
       @shape.days.push(:weekdays(run))
       if kind == :weekday { @bare_weekdays.push(span) }
@@ -326,9 +394,12 @@ fn Phrase.add(edit self, term: Term, kind: Kind) {
   }
 }
 
-// Returns how many of a kind of day, a load and a time of day the phrase gives.
+// Returns true if the phrase has a period that isn't only weekdays or a spell between them.
+pub fn Phrase.has_period(self) -> Bool { @spans.any(span => span.weekly_days() is none) }
+
+// Returns how many of a kind of day, a weekly spell, a load and a time of day the phrase gives.
 pub fn Phrase.narrowings(self) -> Int {
-  [@shape.days.size, @shape.loads.size, @shape.times.size].count(size => size > 0)
+  [@shape.days.size, @weekly.size, @shape.loads.size, @shape.times.size].count(size => size > 0)
 }
 
 // Returns true if nothing narrows the phrase. Where it has no other period, "Friday" is one.
@@ -340,7 +411,11 @@ pub fn Phrase.is_only_periods(self) -> Bool {
 // in "Q1 weekday peak and nights" or "tomorrow peak and Friday".
 fn Phrase.shares_period_of(self, earlier: Phrase) -> Bool {
   if not @spans.is_empty() or earlier.spans.is_empty() or earlier.narrowings() == 0 { return false }
-  may_be_a_period = not @bare_weekdays.is_empty() and earlier.shape.days.is_empty()
+  if not @weekly.is_empty() and not earlier.has_period() { return false }
+
+  may_be_a_period = not (@bare_weekdays.is_empty() and @weekly.is_empty())
+    and earlier.shape.days.is_empty()
+    and earlier.weekly.is_empty()
   if may_be_a_period or @narrowings() < earlier.narrowings() {
     fail invalid_request(
       "it's unclear how much of '{earlier.text}' applies to '{@text}'. Give it its own period"

@@ -3,7 +3,7 @@
 import ./month_first { check_month_first }
 import ./phrases { Phrase, read_phrases }
 import ./spans { Span, place, place_exclusions }
-import ./spells { check_times }
+import ./spells { check_times, weekly_spells }
 import ./tokens { Tokens }
 import /core/days { Days }
 import /core/market { Market }
@@ -64,7 +64,7 @@ fn read_clause(edit tokens: Tokens, market: Market, today: Int) -> Clause {
 
   phrases = read_phrases(edit tokens, market, today)
   check_bare_years(phrases)
-  has_period = phrases.any(phrase => not phrase.spans.is_empty())
+  has_period = phrases.any(phrase => phrase.has_period())
   included = phrases.map(phrase => inclusion(market, today, phrase, has_period))
   check_repeats(phrases, spans => place(spans, today).map(days => [days]))
 
@@ -116,7 +116,11 @@ fn periods_of(selections: [Selection]) -> List<Period> {
 }
 
 fn inclusion(market: Market, today: Int, phrase: Phrase, clause_has_period: Bool) -> Selection {
-  spec named = if clause_has_period { phrase.spans } else { phrase.bare_weekdays }
+  spec named = if clause_has_period or phrase.spans.size > 0 {
+    phrase.spans
+  } else {
+    phrase.bare_weekdays
+  }
 
   claim if succeeds and place(named, today) returns placed {
     are_placed(named, placed, result.periods)
@@ -128,7 +132,8 @@ fn inclusion(market: Market, today: Int, phrase: Phrase, clause_has_period: Bool
   }
 
   // Beside another period, a weekday may only be a label, as it is in "Fri, 12 Feb".
-  spans = if clause_has_period { phrase.spans } else { phrase.bare_weekdays }
+  is_bare = phrase.spans.is_empty() and not clause_has_period
+  spans = if is_bare { phrase.bare_weekdays } else { phrase.spans }
   if spans.is_empty() {
     fail invalid_request("'{phrase.text}' needs a period, such as 'Q1' or 'next week'")
   }
@@ -137,7 +142,8 @@ fn inclusion(market: Market, today: Int, phrase: Phrase, clause_has_period: Bool
   periods = periods_in_calendar(market, spans, placed)
   for at, span in spans { check_times(market, span, placed[at]) }
   phrase.check_label(placed)
-  Selection { periods, shape: phrase.shape }
+  weekly = weekly_spells(market, phrase.weekly, periods)
+  Selection { periods, shape: phrase.shape, weekly }
 }
 
 spec fn are_placed(spans: [Span], placed: [Days], periods: [Period]) -> Bool {
@@ -210,11 +216,12 @@ fn exclusion(market: Market, today: Int, phrase: Phrase, included: [Selection]) 
   var periods = List<Period>()
   for at, span in phrase.spans {
     for days in found[at] {
-      check_times(market, span, days)
+      check_times(market, span, days, span.is_weekly_spell())
       periods.push(span.period(days))
     }
   }
 
   phrase.check_label(found.flat_map(each => each))
-  Selection { periods, shape: phrase.shape }
+  weekly = weekly_spells(market, phrase.weekly, periods)
+  Selection { periods, shape: phrase.shape, weekly }
 }

@@ -63,7 +63,7 @@ fn end_under_way(from: PeriodName, to: PeriodName, today: Int) -> PeriodName? {
 // Fails if the span's "next" only repeats `earlier`, or the end of that range. `found` has each
 // place where `earlier` was found, which is just one unless it's excluded.
 pub fn Span.check_follows(self, earlier: Span, found: [Days]) {
-  if not @begins_with_next { return }
+  if not @begins_with_next or found.is_empty() { return }
   :relative(next) | :counted(next) = @from else return
   if found.all(days => days == next or at_or_before(earlier.to, days.last) == next) {
     fail unclear_next(@text, earlier.text)
@@ -88,7 +88,13 @@ fn read_day_without_month(edit tokens: Tokens) -> PeriodName? {
 
 // Returns the weekdays of a span that's only weekdays, such as "Sat", "Mon-Fri" or "weekend".
 pub fn Span.weekdays(self) -> WeekdayRun? {
-  if @extent != :whole_days { return none }
+  if @extent == :whole_days { @weekly_days() } else { none }
+}
+
+pub fn Span.is_weekly_spell(self) -> Bool { @extent != :whole_days and @weekly_days() is not none }
+
+// The same, for a span that may also be a spell between two weekdays.
+pub fn Span.weekly_days(self) -> WeekdayRun? {
   (:floating(:weekdays(from)), :floating(:weekdays(to))) = (@from, @to) else return none
   WeekdayRun { first: from.first, last: to.last }
 }
@@ -239,7 +245,7 @@ pub fn place_exclusions(
   dated = if has_year { place(spans, today) } else { [] }
   var excluded = List<List<Days>>(), follows_short_period = false
   for at, span in spans {
-    is_weekday = span.weekdays() is not none
+    is_weekday = span.weekly_days() is not none
     found: List<Days> = if has_year and not is_weekday {
       [dated[at]]
     } else if span.is_floating() {
@@ -249,7 +255,10 @@ pub fn place_exclusions(
     }
 
     // The writer meant something else, as in "Q1 peak ex Feb, Q2 base".
-    if not found.any(days => periods.any(period => span.period(days).overlaps(period, day_start))) {
+    if not span.is_weekly_spell()
+        and not found.any(
+          days => periods.any(period => span.period(days).overlaps(period, day_start))
+        ) {
       fail invalid_request("'{span.text}' isn't in the period that it's excluded from")
     }
 
@@ -272,16 +281,21 @@ pub fn place_exclusions(
 // A time on the clock is never further than this from its date's delivery day.
 const margin_days = 3
 
-fn Span.occurrences_in(self, period: Period, day_start: DayStart) -> List<Days> {
+pub fn Span.occurrences_in(self, period: Period, day_start: DayStart) -> List<Days> {
   own = period.delivery_days(day_start)
   margin = if @extent == :whole_days { 0 } else { margin_days }
   near = Days { first: own.first - margin, last: own.last + margin }
 
   var found = List<Days>(), day = near.first
-  while @first_from(day) is some(days) and days.overlaps(near) {
+  while @occurrence_from(day) is some(days) and days.overlaps(near) {
     if @period(days).overlaps(period, day_start) { found.push(days) }
     day = days.last + 1
   }
 
   found
+}
+
+// A weekly spell needs no dates, so it's found even where it runs past the year 9999.
+fn Span.occurrence_from(self, day: Int) -> Days? {
+  if @is_weekly_spell() { @weekly_days()?.first_from(day) } else { @first_from(day) }
 }

@@ -6,7 +6,9 @@ import ./spans { Span, Time, read_span }
 import ./tokens { Tokens }
 import /core/days { Days, Weekday, day_text, weekday_of }
 import /core/market { Block, Market }
+import /core/period { Period }
 import /core/problem { invalid_request }
+import /core/spell { Spell }
 
 // `label` is the Friday of "Fri 8 Jan", which `text` leaves out.
 data Day { text: Text, is_one_day: Bool, label: Weekday? }
@@ -84,8 +86,9 @@ fn read_time(edit tokens: Tokens, blocks: [Block], label: Weekday?, latest: Int)
   Time { clock, is_repeat, label }
 }
 
-// Fails if the span is a spell that the market's clocks don't have on these dates.
-pub fn check_times(market: Market, span: Span, dates: Days) {
+// Fails if the span is a spell that the market's clocks don't have on these dates. One that
+// comes round every week may have a week in which the clocks skip all of it.
+pub fn check_times(market: Market, span: Span, dates: Days, is_weekly: Bool = false) {
   (:between(from, to), :spell(spell)) = (span.extent, span.period(dates)) else return
   for (time, date) in [(from, dates.first), (to, dates.last)] {
     if time.label is some(label) and label != weekday_of(date) {
@@ -105,7 +108,22 @@ pub fn check_times(market: Market, span: Span, dates: Days) {
     }
   }
 
-  // The clocks may skip all of it.
   (first, end) = timeline.hours_during(spell)
-  if first == end and timeline.covers(spell) { fail span.ends_too_soon(spell) }
+  if first == end and not is_weekly and timeline.covers(spell) { fail span.ends_too_soon(spell) }
+}
+
+// Returns one week's spell for each of the spans, which narrow `periods` in every week.
+pub fn weekly_spells(market: Market, spans: [Span], periods: [Period]) -> List<Spell> {
+  day_start = market.timeline.day_start
+  spans.map(span => {
+    // Only a B can be right in one week and wrong in another.
+    if span.extent is :between(from, to) and (from.is_repeat or to.is_repeat) {
+      for dates in periods.flat_map(period => span.occurrences_in(period, day_start)) {
+        check_times(market, span, dates, is_weekly: true)
+      }
+    }
+
+    run = span.weekly_days() else panic("only weekdays narrow a period")
+    span.period(run.first_from(market.timeline.days.first)).on_clock(day_start)
+  })
 }
