@@ -1,6 +1,7 @@
 // A period of a request, once it has been placed.
 
 import ./days { Days }
+import ./market { Window }
 import ./spell { ClockTime, Spell }
 import ./timeline { DayStart }
 
@@ -30,4 +31,18 @@ pub fn Period.delivery_days(self, day_start: DayStart) -> Days {
 pub fn Period.overlaps(self, other: Period, day_start: DayStart) -> Bool {
   (one, another) = (@on_clock(day_start), other.on_clock(day_start))
   [one.from, another.from].all(from => from.is_before(one.to) and from.is_before(another.to))
+}
+
+// Returns a date's night, which is the whole block from when it first begins at or after noon.
+pub fn night_of(date: Int, night: Window) -> Spell {
+  spec noon = 24 * date + 12
+
+  claim noon <= result.from.reading < noon + 24 and (result.from.reading - night.from) % 24 == 0
+  claim 1 <= result.to.reading - result.from.reading <= 24
+    and (result.to.reading - night.to) % 24 == 0
+  claim not result.from.is_repeat and not result.to.is_repeat
+
+  from = 24 * date + night.from + (if night.from < 12 { 24 } else { 0 })
+  length = if night.from < night.to { night.to - night.from } else { 24 + night.to - night.from }
+  Spell { from: ClockTime { reading: from }, to: ClockTime { reading: from + length } }
 }

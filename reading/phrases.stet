@@ -4,12 +4,13 @@
 // alternatives, and between words of different kinds it begins another phrase. A comma that might
 // have been meant to narrow is refused.
 
+import ./nights { read_night }
 import ./shape_names { read_block, read_clock_times, read_day_kind, read_load }
 import ./spans { Span, place }
 import ./spells { read_span_or_spell }
 import ./tokens { Tokens }
 import /core/days { Days, Weekday, weekday_of }
-import /core/market { Block, Market }
+import /core/market { Market }
 import /core/problem { Problem, invalid_request }
 import /core/selection { DayKind, Load, Shape, Times, knows_day_kind, knows_load, knows_shape }
 import /core/timeline { DayStart }
@@ -123,7 +124,7 @@ pub fn read_phrases(
     while tokens.accept(fillers) {}
 
     start = tokens.position
-    term = read_term(edit tokens, market, market.calendar.blocks, today) else {
+    term = read_term(edit tokens, market, today) else {
       if is_joined or groups.is_empty() { fail tokens.expected("a period or a kind of hour") }
       break
     }
@@ -165,14 +166,33 @@ pub fn read_phrases(
   phrases
 }
 
-fn read_term(edit tokens: Tokens, market: Market, blocks: [Block], today: Int) -> Term? {
+fn read_term(edit tokens: Tokens, market: Market, today: Int) -> Term? {
   claim if succeeds and result is some(term) { knows_term(market, term) }
 
-  if read_span_or_spell(edit tokens, blocks, today) is some(span) { return :span(span) }
+  if read_night(edit tokens, market, ["last", "night"], today - 1) is some(span) {
+    return :span(span)
+  }
+
+  if read_reserved_term(edit tokens, market, today) is some(term) { return term }
+  if read_block(edit tokens, market.calendar.blocks) is some(window) {
+    return :times(:window(window))
+  }
+
+  // A calendar may have a block of this name, which comes first.
+  :span(try read_night(edit tokens, market, ["tonight"], today))
+}
+
+// Reads a term that no block's name may begin with.
+fn read_reserved_term(edit tokens: Tokens, market: Market, today: Int) -> Term? {
+  claim if succeeds and result is some(term) { knows_term(market, term) }
+
+  if read_span_or_spell(edit tokens, market.calendar.blocks, today) is some(span) {
+    return :span(span)
+  }
+
   if read_day_kind(edit tokens, market) is some(kind) { return :days(kind) }
   if read_load(edit tokens, market) is some(load) { return :load(load) }
-  if read_clock_times(edit tokens) is some(times) { return :times(times) }
-  :times(:window(try read_block(edit tokens, blocks)))
+  :times(try read_clock_times(edit tokens))
 }
 
 // Returns true if `text` begins as a period or a kind of hour does in any market.
@@ -180,7 +200,7 @@ pub fn begins_with_term(text: Str, market: Market) -> Bool {
   var tokens = Tokens(text)
 
   // A failure means that a term began and then went wrong, as in "next best".
-  (read_term(edit tokens, market, [], market.timeline.days.first) is not none) catch _ { true }
+  (read_reserved_term(edit tokens, market, market.timeline.days.first) is not none) catch _ { true }
 }
 
 fn phrase_of(

@@ -3,7 +3,8 @@
 import ./period_names { PeriodName, date_at, read_counted_range, read_period_name }
 import ./tokens { Tokens }
 import /core/days { Days, Weekday, WeekdayRun }
-import /core/period { Period }
+import /core/market { Window }
+import /core/period { Period, night_of }
 import /core/problem { Problem, invalid_request }
 import /core/spell { ClockTime, Spell }
 import /core/timeline { DayStart }
@@ -17,8 +18,9 @@ pub data Span {
   extent: Extent = :whole_days,
 }
 
-// A spell runs from a time on its span's first date until a time on its last.
-pub type Extent = whole_days | between(Time, Time)
+// A spell runs from a time on its span's first date until a time on its last. A night is that of
+// its span's one date.
+pub type Extent = whole_days | between(Time, Time) | night(Window)
 
 // `label` is a weekday that was written before the time's date, as in "Fri 8 Jan 18:00".
 pub data Time { clock: Int, is_repeat: Bool, label: Weekday? }
@@ -189,6 +191,7 @@ fn Span.checked(self, found: Days?) -> Days {
 pub spec fn Span.stands_for(self, days: Days, period: Period) -> Bool {
   match @extent {
     :whole_days => period == :days(days)
+    :night(night) => period == :spell(night_of(days.first, night))
     :between(from, to) => period is :spell(spell)
       and spell.from.reading == 24 * days.first + from.clock
       and spell.to.reading == 24 * days.last + to.clock
@@ -200,10 +203,15 @@ pub spec fn Span.stands_for(self, days: Days, period: Period) -> Bool {
 pub fn Span.period(self, days: Days) -> Period {
   claim if succeeds { @stands_for(days, result) }
 
-  :between(from, to) = @extent else return :days(days)
-  spell = Spell { from: from.on(days.first), to: to.on(days.last) }
-  if not spell.from.is_before(spell.to) { fail @ends_too_soon(spell) }
-  :spell(spell)
+  match @extent {
+    :whole_days => :days(days)
+    :night(night) => :spell(night_of(days.first, night))
+    :between(from, to) => {
+      spell = Spell { from: from.on(days.first), to: to.on(days.last) }
+      if not spell.from.is_before(spell.to) { fail @ends_too_soon(spell) }
+      :spell(spell)
+    }
+  }
 }
 
 fn Time.on(self, date: Int) -> ClockTime {
