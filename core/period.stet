@@ -5,7 +5,15 @@ import ./market { Window }
 import ./spell { ClockTime, Spell }
 import ./timeline { DayStart }
 
-pub type Period = days(Days) | spell(Spell)
+// `nights` has the night of each of its dates, even where that runs past the last of them.
+pub type Period = days(Days) | spell(Spell) | nights(Days, Window)
+
+// No hour of a spell's date, or of a date's night, is in a delivery day that's further from it.
+const margin_days = 3
+
+pub fn with_margin(days: Days) -> Days {
+  Days { first: days.first - margin_days, last: days.last + margin_days }
+}
 
 // Returns the spell from the period's start to its end.
 pub fn Period.on_clock(self, day_start: DayStart) -> Spell {
@@ -15,6 +23,10 @@ pub fn Period.on_clock(self, day_start: DayStart) -> Spell {
       to: ClockTime { reading: 24 * (days.last + 1) + day_start },
     }
     :spell(spell) => spell
+    :nights(dates, night) => Spell {
+      from: night_of(dates.first, night).from,
+      to: night_of(dates.last, night).to,
+    }
   }
 }
 

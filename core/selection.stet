@@ -2,7 +2,7 @@
 
 import ./days { Days, WeekdayRun, monday_to_friday, weekday_of }
 import ./market { Market, Window, lists_holiday }
-import ./period { Period }
+import ./period { Period, night_of, with_margin }
 import ./spell { Spell }
 import ./timeline { ClockHour, Timeline }
 
@@ -55,26 +55,21 @@ pub fn Shape.has(self, market: Market, hour: Int) -> Bool {
   claim terminates
   claim result == @picks(market, hour)
 
-  (@days.is_empty() or @days.any(kind => kind.has(market, market.timeline.day(hour))))
+  @has_day(market, market.timeline.day(hour))
     and (@loads.is_empty() or @loads.any(load => load.has(market, hour)))
     and (@times.is_empty() or @times.any(times => times.has(market.timeline, hour)))
+}
+
+pub fn Shape.has_day(self, market: Market, day: Int) -> Bool {
+  claim result == @picks_day(market, day)
+
+  @days.is_empty() or @days.any(kind => kind.has(market, day))
 }
 
 // What each word means. The claims use this in place of the `has` methods above, so that a slip in
 // one of those can't change a claim too. Each function that it calls has a claim of its own.
 pub spec fn Shape.picks(self, market: Market, hour: Int) -> Bool {
   timeline = market.timeline
-  weekday = weekday_of(timeline.day(hour))
-  is_holiday = lists_holiday(market.calendar, timeline.day(hour))
-
-  is_on_day = any kind in @days {
-    match kind {
-      :weekdays(run) => run.has(weekday)
-      :workdays => weekday is not :sat | :sun and not is_holiday
-      :holidays => is_holiday
-    }
-  }
-
   is_in_load = @loads.has(:base) or @loads.has(if market.is_peak(hour) { :peak } else { :offpeak })
 
   is_at_time = any times in @times {
@@ -85,9 +80,24 @@ pub spec fn Shape.picks(self, market: Market, hour: Int) -> Bool {
     }
   }
 
-  (is_on_day or @days.size == 0)
+  @picks_day(market, timeline.day(hour))
     and (is_in_load or @loads.size == 0)
     and (is_at_time or @times.size == 0)
+}
+
+pub spec fn Shape.picks_day(self, market: Market, day: Int) -> Bool {
+  weekday = weekday_of(day)
+  is_holiday = lists_holiday(market.calendar, day)
+
+  is_on_day = any kind in @days {
+    match kind {
+      :weekdays(run) => run.has(weekday)
+      :workdays => weekday is not :sat | :sun and not is_holiday
+      :holidays => is_holiday
+    }
+  }
+
+  is_on_day or @days.size == 0
 }
 
 // Peak is what the calendar says and off-peak is all the rest, and a holiday is never a workday.
@@ -113,6 +123,16 @@ spec fn is_in_period(market: Market, period: Period, shape: Shape, hour: Int) ->
   match period {
     :days(days) => is_in(market, days, shape, hour)
     :spell(spell) => market.timeline.is_during(spell, hour) and shape.picks(market, hour)
+    :nights(dates, night) => is_in_nights(market, dates, night, shape, hour)
+  }
+}
+
+// A kind of day picks the night's date, and not the hour's delivery day.
+spec fn is_in_nights(market: Market, dates: Days, night: Window, shape: Shape, hour: Int) -> Bool {
+  any date in dates.first..dates.last + 1 {
+    shape.picks_day(market, date)
+      and market.timeline.is_during(night_of(date, night), hour)
+      and Shape { ..shape, days: [] }.picks(market, hour)
   }
 }
 
@@ -141,10 +161,14 @@ pub spec fn knows_days(market: Market, days: Days) -> Bool {
   market.timeline.days.first <= days.first and days.last <= market.timeline.days.last
 }
 
-pub spec fn knows_period(market: Market, period: Period) -> Bool {
+pub spec fn knows_period(market: Market, period: Period, shape: Shape) -> Bool {
   match period {
     :days(days) => knows_days(market, days)
     :spell(spell) => market.timeline.has_all_of(spell)
+    :nights(dates, night) => knows_days(market, dates)
+      and every date in dates.first..dates.last + 1 {
+        if shape.picks_day(market, date) { market.timeline.has_all_of(night_of(date, night)) }
+      }
   }
 }
 
@@ -163,7 +187,7 @@ pub spec fn knows_shape(market: Market, shape: Shape) -> Bool {
 
 pub spec fn knows_selection(market: Market, selection: Selection) -> Bool {
   knows_shape(market, selection.shape)
-    and every period in selection.periods { knows_period(market, period) }
+    and every period in selection.periods { knows_period(market, period, selection.shape) }
 }
 
 // An exclusion may reach beyond the calendar, since only its hours inside the included days matter.
@@ -194,7 +218,26 @@ fn Shape.hours_in_period(self, market: Market, period: Period) -> List<Int> {
       (first, end) = market.timeline.hours_during(spell)
       @hours_between(market, first, end)
     }
+    :nights(dates, night) => @hours_in_nights(market, dates, night)
   }
+}
+
+fn Shape.hours_in_nights(self, market: Market, dates: Days, night: Window) -> List<Int> {
+  claim every hour: Int {
+    result.has(hour) == is_in_nights(market, dates, night, self, hour)
+  }
+
+  // An exclusion's dates may reach far beyond the calendar.
+  near = with_margin(market.timeline.days)
+  on_any_day = Shape { ..self, days: [] }
+  var hours = List<Int>()
+  for date in max(dates.first, near.first)..min(dates.last, near.last) + 1 {
+    if not @has_day(market, date) { continue }
+    (first, end) = market.timeline.hours_during(night_of(date, night))
+    hours.extend(on_any_day.hours_between(market, first, end))
+  }
+
+  hours
 }
 
 fn Shape.hours_between(self, market: Market, first: Int, end: Int) -> List<Int> {

@@ -1,10 +1,13 @@
-// Reads the words for whole nights.
+// Reads the words for whole nights, and applies "overnight" to the periods beside it.
 
+import ./phrases { Phrase }
 import ./spans { Extent, Span }
 import ./tokens { Tokens }
-import /core/days { Days }
+import /core/days { Days, day_text }
 import /core/market { Market, Window }
-import /core/problem { invalid_request }
+import /core/period { Period, night_of, with_margin }
+import /core/problem { invalid_request, outside_calendar }
+import /core/selection { Selection, Shape }
 
 // Reads a night's name, such as "last night", if those words come next.
 pub fn read_night(edit tokens: Tokens, market: Market, words: [Str], date: Int) -> Span? {
@@ -20,6 +23,10 @@ pub fn read_night(edit tokens: Tokens, market: Market, words: [Str], date: Int) 
   Span { text, from: :relative(day), to: :relative(day), begins_with_next: false, extent }
 }
 
+pub fn read_overnight(edit tokens: Tokens, market: Market) -> Window? {
+  if tokens.accept(["overnight"]) { night_block(market, "overnight") } else { none }
+}
+
 fn night_block(market: Market, words: Str) -> Window {
   block = market.calendar.blocks.first_where(each => Tokens(each.name).texts() == ["night"])
     else fail invalid_request(
@@ -27,4 +34,86 @@ fn night_block(market: Market, words: Str) -> Window {
         + "or write a spell such as 'today 22:00 to tomorrow 06:00'"
     )
   block.hours
+}
+
+// Makes each span stand for its nights, in a phrase with "overnight". Any other times of day there,
+// as in "Q1 overnight and mornings", become a phrase of their own.
+pub fn with_whole_nights(take phrases: List<Phrase>) -> List<Phrase> {
+  claim if succeeds {
+    every part in result {
+      any phrase in old phrases {
+        part.shape.days == phrase.shape.days and part.shape.loads == phrase.shape.loads
+      }
+    }
+  }
+
+  var parts = List<Phrase>()
+  for phrase in take phrases {
+    night = phrase.overnight else {
+      parts.push(phrase)
+      continue
+    }
+
+    // Monday is a date of "Fri 18:00 to Mon 06:00", but its night is far outside it.
+    if not phrase.weekly.is_empty() or phrase.spans.any(span => span.extent != :whole_days) {
+      fail invalid_request(
+        "it's unclear which nights '{phrase.text}' means. Write 'overnight' with whole days, as in "
+          + "'Fri-Sun overnight', or write 'nights' to narrow the spell"
+      )
+    }
+
+    parts.push(Phrase {
+      ..phrase,
+      spans: nights_of(phrase.spans, night),
+      bare_weekdays: nights_of(phrase.bare_weekdays, night),
+      shape: Shape { ..phrase.shape, times: [] },
+    })
+
+    if not phrase.shape.times.is_empty() {
+      parts.push(Phrase { ..phrase, overnight: none, shares_spans: true })
+    }
+  }
+
+  parts
+}
+
+fn nights_of(spans: [Span], night: Window) -> List<Span> {
+  spans.map(span => Span { ..span, extent: :overnight(night) })
+}
+
+// Beside whole nights, an excluded "Friday" could be that night or that day.
+pub fn check_not_only_days(exclusion: Phrase) {
+  if exclusion.has_load_or_times() or not exclusion.weekly.is_empty() { return }
+  days = if exclusion.spans.all(span => span.extent == :whole_days) {
+    exclusion.text
+  } else {
+    exclusion.spans.first_where(span => span.extent == :whole_days)?.text else return
+  }
+
+  fail invalid_request(
+    "it's unclear whether 'ex {days}' means nights or days. Write 'ex {days} overnight' to take out "
+      + "the night, or 'ex {days} base' for the day"
+  )
+}
+
+// Fails if holidays decide whether a night is taken out of `included`, and the calendar doesn't
+// have that night's date.
+pub fn check_dates_known(market: Market, exclusion: Selection, included: [Period]) {
+  if exclusion.shape.days.all(kind => kind is :weekdays(_)) { return }
+
+  (known, day_start) = (market.timeline.days, market.timeline.day_start)
+  near = with_margin(known)
+  for period in exclusion.periods {
+    :nights(dates, night) = period else continue
+    for (first, end) in [(near.first, known.first), (known.last + 1, near.last + 1)] {
+      for date in max(first, dates.first)..min(end, dates.last + 1) {
+        if included.any(each => each.overlaps(:spell(night_of(date, night)), day_start)) {
+          fail outside_calendar(
+            "the night of {day_text(date)} runs into the period, but the calendar doesn't say whether "
+              + "that date is a holiday. Give the exclusion a period within {known}"
+          )
+        }
+      }
+    }
+  }
 }

@@ -4,13 +4,13 @@
 // alternatives, and between words of different kinds it begins another phrase. A comma that might
 // have been meant to narrow is refused.
 
-import ./nights { read_night }
+import ./nights { read_night, read_overnight }
 import ./shape_names { read_block, read_clock_times, read_day_kind, read_load }
 import ./spans { Span, place }
 import ./spells { read_span_or_spell }
 import ./tokens { Tokens }
 import /core/days { Days, Weekday, weekday_of }
-import /core/market { Market }
+import /core/market { Market, Window }
 import /core/problem { Problem, invalid_request }
 import /core/selection { DayKind, Load, Shape, Times, knows_day_kind, knows_load, knows_shape }
 import /core/timeline { DayStart }
@@ -19,6 +19,9 @@ pub data Phrase {
   text: Text = "",
   spans: List<Span> = [],
   shape: Shape = Shape {},
+
+  // The calendar's night, if one of its times of day is "overnight".
+  overnight: Window? = none,
 
   // "Friday" and "weekend" narrow a period if there is one, and otherwise are the period.
   bare_weekdays: List<Span> = [],
@@ -34,7 +37,7 @@ pub data Phrase {
   shares_spans: Bool = false,
 }
 
-type Term = span(Span) | days(DayKind) | load(Load) | times(Times)
+type Term = span(Span) | days(DayKind) | load(Load) | times(Times) | overnight(Window)
 
 table Kind | noun: Str {
   period   | "period"
@@ -65,7 +68,7 @@ fn Term.kind(self) -> Kind {
     :span(span) => if span.weekdays() is none { :period } else { :weekday }
     :days(_) => :days
     :load(_) => :load
-    :times(_) => :times
+    :times(_) | :overnight(_) => :times
   }
 }
 
@@ -73,7 +76,7 @@ spec fn knows_term(market: Market, term: Term) -> Bool {
   match term {
     :days(kind) => knows_day_kind(market, kind)
     :load(load) => knows_load(market, load)
-    :span(_) | :times(_) => true
+    :span(_) | :times(_) | :overnight(_) => true
   }
 }
 
@@ -178,7 +181,8 @@ fn read_term(edit tokens: Tokens, market: Market, today: Int) -> Term? {
     return :times(:window(window))
   }
 
-  // A calendar may have a block of this name, which comes first.
+  // A calendar may have blocks with these names, which come first.
+  if read_overnight(edit tokens, market) is some(night) { return :overnight(night) }
   :span(try read_night(edit tokens, market, ["tonight"], today))
 }
 
@@ -281,7 +285,7 @@ fn Phrase.could_narrow(self, earlier: Phrase) -> Bool {
     and (@weekly.is_empty()
       or not (earlier.weekly + earlier.spans).any(span => span.is_weekly_spell()))
     and (@shape.loads.is_empty() or earlier.shape.loads.is_empty())
-    and (@shape.times.is_empty() or earlier.shape.times.is_empty())
+    and not (@has_times() and earlier.has_times())
 }
 
 // The last words of "weekends and weekday nights" or "peak and offpeak weekends" may have been
@@ -375,7 +379,7 @@ fn check_listed_spells(items: [Item], spans: [Span], today: Int, day_start: DayS
 // "Mon 11 Jan - 15 Jan" or "Mon to Fri 15 Jan". `periods` has the days of its spans.
 pub fn Phrase.check_label(self, periods: [Days]) {
   if not @may_be_label { return }
-  runs = @bare_weekdays.filter_map(span => span.weekdays())
+  runs = @bare_weekdays.filter_map(span => span.weekly_days())
   ends = [runs[0].first, runs[runs.size - 1].last]
   weekday = weekday_of(periods[0].first)
   if not ends.has(weekday) { return }
@@ -411,6 +415,7 @@ fn Phrase.add(edit self, term: Term, kind: Kind) {
     :days(days) => @shape.days.push(days)
     :load(load) => @shape.loads.push(load)
     :times(times) => @shape.times.push(times)
+    :overnight(night) => @overnight = night
   }
 }
 
@@ -419,8 +424,12 @@ pub fn Phrase.has_period(self) -> Bool { @spans.any(span => span.weekly_days() i
 
 // Returns how many of a kind of day, a weekly spell, a load and a time of day the phrase gives.
 pub fn Phrase.narrowings(self) -> Int {
-  [@shape.days.size, @weekly.size, @shape.loads.size, @shape.times.size].count(size => size > 0)
+  [@shape.days.size, @weekly.size, @shape.loads.size].count(size => size > 0) + Int(@has_times())
 }
+
+fn Phrase.has_times(self) -> Bool { not @shape.times.is_empty() or @overnight is not none }
+
+pub fn Phrase.has_load_or_times(self) -> Bool { not @shape.loads.is_empty() or @has_times() }
 
 // Returns true if nothing narrows the phrase. Where it has no other period, "Friday" is one.
 pub fn Phrase.is_only_periods(self) -> Bool {

@@ -1,17 +1,20 @@
 // Reads a whole request, and fixes each of its periods on the market's calendar.
 
 import ./month_first { check_month_first }
+import ./nights { check_dates_known, check_not_only_days, with_whole_nights }
 import ./phrases { Phrase, read_phrases }
 import ./spans { Span, place, place_exclusions }
 import ./spells { check_times, weekly_spells }
 import ./tokens { Tokens }
 import /core/days { Days }
-import /core/market { Market }
-import /core/period { Period }
+import /core/market { Market, Window }
+import /core/period { Period, night_of, with_margin }
 import /core/problem { Problem, invalid_request, outside_calendar }
 import /core/selection {
-  Clause, Selection, knows_clause, knows_period, knows_selection, knows_shape,
+  Clause, Selection, Shape, knows_clause, knows_period, knows_selection, knows_shape,
 }
+import /core/spell { Spell }
+import /core/timeline { DayStart }
 
 pub const adding_words: [Str; 3] = ["+", "plus", ";"]
 pub const excluding_words: [Str; 5] = ["ex", "excl", "excluding", "except", "without"]
@@ -62,7 +65,7 @@ fn check_not_excludable(clause: Str, periods: Str, market: Market, today: Int) {
 fn read_clause(edit tokens: Tokens, market: Market, today: Int) -> Clause {
   claim if succeeds { knows_clause(market, result) }
 
-  phrases = read_phrases(edit tokens, market, today)
+  phrases = with_whole_nights(read_phrases(edit tokens, market, today))
   check_bare_years(phrases)
   has_period = phrases.any(phrase => phrase.has_period())
   included = phrases.map(phrase => inclusion(market, today, phrase, has_period))
@@ -71,7 +74,7 @@ fn read_clause(edit tokens: Tokens, market: Market, today: Int) -> Clause {
   var excluded = List<Selection>()
   while tokens.accept(excluding_words) {
     tokens.accept(["."])
-    exclusions = read_phrases(edit tokens, market, today, are_excluded: true)
+    exclusions = with_whole_nights(read_phrases(edit tokens, market, today, are_excluded: true))
     check_bare_years(exclusions)
     for phrase in exclusions { excluded.push(exclusion(market, today, phrase, included)) }
     check_repeats(
@@ -128,7 +131,7 @@ fn inclusion(market: Market, today: Int, phrase: Phrase, clause_has_period: Bool
 
   claim if succeeds { result.shape == phrase.shape }
   claim if succeeds {
-    every period in result.periods { knows_period(market, period) }
+    every period in result.periods { knows_period(market, period, phrase.shape) }
   }
 
   // Beside another period, a weekday may only be a label, as it is in "Fri, 12 Feb".
@@ -139,7 +142,7 @@ fn inclusion(market: Market, today: Int, phrase: Phrase, clause_has_period: Bool
   }
 
   placed = place(spans, today)
-  periods = periods_in_calendar(market, spans, placed)
+  periods = periods_in_calendar(market, spans, placed, phrase.shape)
   for at, span in spans { check_times(market, span, placed[at]) }
   phrase.check_label(placed)
   weekly = weekly_spells(market, phrase.weekly, periods)
@@ -152,15 +155,21 @@ spec fn are_placed(spans: [Span], placed: [Days], periods: [Period]) -> Bool {
 }
 
 // A period that the calendar has only part of is refused, and never cut down to fit.
-fn periods_in_calendar(market: Market, spans: [Span], placed: [Days]) -> List<Period> {
+fn periods_in_calendar(
+  market: Market,
+  spans: [Span],
+  placed: [Days],
+  shape: Shape,
+) -> List<Period> {
   require spans.size == placed.size
   claim if succeeds {
-    are_placed(spans, placed, result) and every period in result { knows_period(market, period) }
+    are_placed(spans, placed, result)
+      and every period in result { knows_period(market, period, shape) }
   }
 
   // Nothing else is refused, apart from a spell that doesn't end after it begins.
   claim if every span in spans { span.extent == :whole_days } {
-    if every days in placed { knows_period(market, :days(days)) } {
+    if every days in placed { knows_period(market, :days(days), shape) } {
       succeeds
     } else {
       fails Problem { kind: :outside_calendar, .. }
@@ -170,38 +179,55 @@ fn periods_in_calendar(market: Market, spans: [Span], placed: [Days]) -> List<Pe
   var periods = List<Period>()
   for at, span in spans {
     period = span.period(placed[at])
-    check_covered(market, span.text, period)
+    check_covered(market, span.text, period, shape)
     periods.push(period)
   }
 
   periods
 }
 
-fn check_covered(market: Market, words: Str, period: Period) {
-  claim if knows_period(market, period) {
+fn check_covered(market: Market, words: Str, period: Period, shape: Shape) {
+  claim if knows_period(market, period, shape) {
     succeeds
   } else {
     fails Problem { kind: :outside_calendar, .. }
   }
 
-  timeline = market.timeline
   match period {
-    :days(days) => if not timeline.days.covers(days) {
-      fail outside_calendar("'{words}' is {days}, but the calendar covers {timeline.days}")
-    }
-    :spell(spell) => if not timeline.covers(spell) {
-      whole = Period.days(timeline.days).on_clock(timeline.day_start)
-      fail outside_calendar("'{words}' is {spell}, but the calendar covers {whole}")
+    :days(days) => check_days_covered(market, words, days)
+    :spell(spell) => check_spell_covered(market, words, spell)
+    :nights(dates, night) => {
+      check_days_covered(market, words, dates)
+      for date in dates.first..dates.last + 1 {
+        if shape.has_day(market, date) { check_spell_covered(market, words, night_of(date, night)) }
+      }
     }
   }
+}
+
+fn check_days_covered(market: Market, words: Str, days: Days) {
+  if market.timeline.days.covers(days) { return }
+  fail outside_calendar("'{words}' is {days}, but the calendar covers {market.timeline.days}")
+}
+
+fn check_spell_covered(market: Market, words: Str, spell: Spell) {
+  timeline = market.timeline
+  if timeline.covers(spell) { return }
+  whole = Period.days(timeline.days).on_clock(timeline.day_start)
+  fail outside_calendar("'{words}' takes in {spell}, but the calendar covers {whole}")
 }
 
 fn exclusion(market: Market, today: Int, phrase: Phrase, included: [Selection]) -> Selection {
   claim if succeeds { result.shape == phrase.shape }
 
+  whole = periods_of(included)
+  has_nights = whole.any(period => period is :nights(_, _))
+  if has_nights { check_not_only_days(phrase) }
+
   // "Q1 ex Feb peak" may be the peak of January and March, or all of Q1 but February's peak.
   group_count = phrase.narrowings() + Int(not phrase.spans.is_empty())
-  names_hours = included.any(each => each.shape.loads.size + each.shape.times.size > 0)
+  names_hours =
+    has_nights or included.any(each => each.shape.loads.size + each.shape.times.size > 0)
   if group_count > 1 and not names_hours {
     fail invalid_request(
       "it's unclear whether all of '{phrase.text}' is excluded. If so, write 'base' before 'ex', "
@@ -209,9 +235,29 @@ fn exclusion(market: Market, today: Int, phrase: Phrase, included: [Selection]) 
     )
   }
 
-  whole = periods_of(included)
-  if phrase.spans.is_empty() { return Selection { periods: whole, shape: phrase.shape } }
+  periods = if phrase.spans.is_empty() {
+    whole.map(period => everywhere_in(period, phrase.overnight, market.timeline.day_start))
+  } else {
+    excluded_periods(market, today, phrase, whole)
+  }
 
+  weekly = weekly_spells(market, phrase.weekly, periods)
+  selection = Selection { periods, shape: phrase.shape, weekly }
+  check_dates_known(market, selection, whole)
+  selection
+}
+
+// An exclusion with no period applies to every hour that's included, even in a night that runs past
+// its period's end, and to every night that has such an hour.
+fn everywhere_in(period: Period, overnight: Window?, day_start: DayStart) -> Period {
+  if overnight is some(night) {
+    return :nights(with_margin(period.delivery_days(day_start)), night)
+  }
+
+  if period is :nights(_, _) { :spell(period.on_clock(day_start)) } else { period }
+}
+
+fn excluded_periods(market: Market, today: Int, phrase: Phrase, whole: [Period]) -> List<Period> {
   found = place_exclusions(phrase.spans, today, whole, market.timeline.day_start)
   var periods = List<Period>()
   for at, span in phrase.spans {
@@ -222,6 +268,5 @@ fn exclusion(market: Market, today: Int, phrase: Phrase, included: [Selection]) 
   }
 
   phrase.check_label(found.flat_map(each => each))
-  weekly = weekly_spells(market, phrase.weekly, periods)
-  Selection { periods, shape: phrase.shape, weekly }
+  periods
 }

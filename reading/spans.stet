@@ -4,7 +4,7 @@ import ./period_names { PeriodName, date_at, read_counted_range, read_period_nam
 import ./tokens { Tokens }
 import /core/days { Days, Weekday, WeekdayRun }
 import /core/market { Window }
-import /core/period { Period, night_of }
+import /core/period { Period, night_of, with_margin }
 import /core/problem { Problem, invalid_request }
 import /core/spell { ClockTime, Spell }
 import /core/timeline { DayStart }
@@ -19,8 +19,8 @@ pub data Span {
 }
 
 // A spell runs from a time on its span's first date until a time on its last. A night is that of
-// its span's one date.
-pub type Extent = whole_days | between(Time, Time) | night(Window)
+// its span's one date, and "overnight" gives those of all its dates.
+pub type Extent = whole_days | between(Time, Time) | night(Window) | overnight(Window)
 
 // `label` is a weekday that was written before the time's date, as in "Fri 8 Jan 18:00".
 pub data Time { clock: Int, is_repeat: Bool, label: Weekday? }
@@ -93,7 +93,9 @@ pub fn Span.weekdays(self) -> WeekdayRun? {
   if @extent == :whole_days { @weekly_days() } else { none }
 }
 
-pub fn Span.is_weekly_spell(self) -> Bool { @extent != :whole_days and @weekly_days() is not none }
+pub fn Span.is_weekly_spell(self) -> Bool {
+  @extent is :between(_, _) and @weekly_days() is not none
+}
 
 // The same, for a span that may also be a spell between two weekdays.
 pub fn Span.weekly_days(self) -> WeekdayRun? {
@@ -191,6 +193,7 @@ fn Span.checked(self, found: Days?) -> Days {
 pub spec fn Span.stands_for(self, days: Days, period: Period) -> Bool {
   match @extent {
     :whole_days => period == :days(days)
+    :overnight(night) => period == :nights(days, night)
     :night(night) => period == :spell(night_of(days.first, night))
     :between(from, to) => period is :spell(spell)
       and spell.from.reading == 24 * days.first + from.clock
@@ -205,6 +208,7 @@ pub fn Span.period(self, days: Days) -> Period {
 
   match @extent {
     :whole_days => :days(days)
+    :overnight(night) => :nights(days, night)
     :night(night) => :spell(night_of(days.first, night))
     :between(from, to) => {
       spell = Spell { from: from.on(days.first), to: to.on(days.last) }
@@ -286,13 +290,9 @@ pub fn place_exclusions(
   excluded
 }
 
-// A time on the clock is never further than this from its date's delivery day.
-const margin_days = 3
-
 pub fn Span.occurrences_in(self, period: Period, day_start: DayStart) -> List<Days> {
   own = period.delivery_days(day_start)
-  margin = if @extent == :whole_days { 0 } else { margin_days }
-  near = Days { first: own.first - margin, last: own.last + margin }
+  near = if @extent == :whole_days { own } else { with_margin(own) }
 
   var found = List<Days>(), day = near.first
   while @occurrence_from(day) is some(days) and days.overlaps(near) {

@@ -107,7 +107,7 @@ test "a spell's dates are the clock's, and all of its hours have to be in the ca
   expect hours(new_year, morning) == run("2028-12-31T18:00:00+01:00", 12)
   expect hours(new_year.replace("06:00", "00:00")) == run("2028-12-31T18:00:00+01:00", 6)
   expect hours(new_year) fails outside_calendar(
-    "'{new_year}' is 2028-12-31 18:00 to 2029-01-01 06:00, but the calendar covers "
+    "'{new_year}' takes in 2028-12-31 18:00 to 2029-01-01 06:00, but the calendar covers "
       + "2026-01-01 00:00 to 2029-01-01 00:00"
   )
 
