@@ -1,4 +1,5 @@
-// Turns traders' shorthand for delivery periods into exact hours, and hours into named products.
+// Turns traders' shorthand for delivery periods into exact hours, and hours into named products or
+// unbroken spells.
 //
 // An hour is given by the moment at which it begins.
 
@@ -12,9 +13,11 @@ import ./reading/block_names { check_block_names }
 import ./reading/request { read_request }
 import ./writing/cover { are_deliverable, are_longest_first, cover, times_covered }
 import ./writing/product { Product }
+import ./writing/runs { Run, runs_of }
 
 // `name` is shorthand that `resolve` turns back into `hours`, which are in order.
 pub data NamedProduct { name: Text, hours: List<Moment> }
+pub data NamedSpell { name: Text, hours: List<Moment> }
 
 // Reads a market's calendar, which is JSON.
 export fn open_market(calendar: Str) -> Market fails Problem {
@@ -121,6 +124,44 @@ fn named(market: Market, product: Product) -> NamedProduct {
   claim is_in_time_order(result.hours)
 
   NamedProduct { name: product.name(market), hours: starts_of(market, product.hours(market)) }
+}
+
+// Returns the longest unbroken runs of these hours, in order of time. It takes hours as `describe`
+// does.
+export fn describe_spells(market: Market, hours: [Moment]) -> List<NamedSpell> fails Problem {
+  claim succeeds == every start in hours { market.timeline.is_start(start) }
+
+  // Each given hour is in a spell, and no other hour is.
+  claim if succeeds {
+    every start: Moment {
+      hours.has(start) == any spell in result { spell.hours.has(start) }
+    }
+  }
+
+  claim if succeeds {
+    every spell in result { is_unbroken(spell.hours) }
+  }
+
+  // A spell begins over an hour after the last hour of the one before began, so they never touch.
+  claim if succeeds {
+    every at in 1..result.size {
+      earlier = result[at - 1].hours
+      result[at].hours[0].micros() - earlier[earlier.size - 1].micros() > 3_600_000_000
+    }
+  }
+
+  runs_of(hours_starting_at(market, hours)).map(run => named_spell(market, run))
+}
+
+spec fn is_unbroken(starts: [Moment]) -> Bool {
+  starts.size > 0 and every at in 1..starts.size {
+    starts[at].micros() - starts[at - 1].micros() == 3_600_000_000
+  }
+}
+
+fn named_spell(market: Market, run: Run) -> NamedSpell {
+  hours = List.filled_by(run.end - run.first, at => market.timeline.start_of(run.first + at))
+  NamedSpell { name: run.name(market.timeline), hours }
 }
 
 // Returns the delivery day that `moment` is in. Where days begin at 06:00, 05:00 is still

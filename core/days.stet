@@ -17,6 +17,9 @@ pub fn weekday_of(day: Int) -> Weekday {
 // Returns none outside the years 0 to 9999.
 pub fn date_of(day: Int) -> Date? { Date.from_day_number(try time.DayNumber.of(day)) }
 
+// It's no Date, but the last hour of a calendar may end on it.
+pub const day_after_9999 = Date { year: 9999, month: 12, day: 31 }.day_number() + 1
+
 // A run of delivery days, which includes both of its ends.
 pub data Days { first: Int, last: Int }
 

@@ -8,7 +8,7 @@ import ./phrases { joiners }
 import ./spans { range_words }
 import ./tokens { Tokens }
 import /core/cycle { Cycle, once_a_year, whole_week }
-import /core/days { Days, Weekday, WeekdayRun }
+import /core/days { Days, Weekday, WeekdayRun, day_after_9999 }
 import /core/problem { invalid_request }
 
 pub type PeriodName =
@@ -44,6 +44,7 @@ pub fn PeriodName.is_one_day(self) -> Bool {
 pub fn read_period_name(edit tokens: Tokens, today: Int) -> PeriodName? {
   if read_relative(edit tokens, today) is some(days) { return :relative(days) }
   if read_numeric(edit tokens) is some(name) { return name }
+  if read_day_after_9999(edit tokens) is some(days) { return :dated(days) }
 
   from = tokens.position
   (cycle, year) = try read_cycle_and_year(edit tokens)
@@ -201,6 +202,16 @@ fn read_numeric(edit tokens: Tokens) -> PeriodName? {
 
   tokens.skip()
   :bare_year(existing(cycle.yearly.in_year(year), tokens, from))
+}
+
+// Reads "01-Jan-10000", where a spell to the end of the year 9999 ends.
+fn read_day_after_9999(edit tokens: Tokens) -> Days? {
+  if tokens.peek(4) != "10000" or tokens.peek(3) != "-" or date_at(tokens, 0) != (1, 1, 3) {
+    return none
+  }
+
+  tokens.skip(5)
+  Days { first: day_after_9999, last: day_after_9999 }
 }
 
 // Returns the cycle and the number of tokens in "2027-02-03", "2027-Q2" or "2027-W05".

@@ -74,6 +74,10 @@ fn month_name(date: Date) -> Text {
 
 fn date_name(date: Date) -> Text { "{date.day.zero_pad(2)}-{month_name(date)}" }
 
+pub fn day_name(day: Int) -> Text {
+  if day == days.day_after_9999 { "01-Jan-10000" } else { date_name(calendar_date(day)) }
+}
+
 fn day_kind_name(kind: DayKind) -> Text {
   match kind {
     :weekdays(run) if run == days.monday_to_friday => "weekdays"

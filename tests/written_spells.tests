@@ -1,0 +1,76 @@
+// Examples of hours that are written as spells.
+
+import ./spells { german, hours, morning }
+import /core/helpers { date, moment }
+import /core/problem { Problem }
+import /periods { describe_spells, open_market, resolve }
+
+// Each name also has to read back.
+fn names(request: Str, calendar: Str = german) -> List<Text> {
+  market = open_market(calendar)
+  spells = describe_spells(market, hours(request, calendar))
+  for spell in spells {
+    expect resolve(market, date("1999-07-01"), spell.name) == spell.hours
+  }
+
+  spells.map(spell => spell.name)
+}
+
+test "each longest run is a spell, in order of time" {
+  expect names("next weekend nights") == [
+    "09-Jan-27 00:00 to 09-Jan-27 06:00",
+    "09-Jan-27 22:00 to 10-Jan-27 06:00",
+    "10-Jan-27 22:00 to 11-Jan-27 00:00",
+  ]
+
+  expect names("Cal-27") == ["01-Jan-27 00:00 to 01-Jan-28 00:00"]
+  expect names("Jan", morning) == ["01-Jan-27 06:00 to 01-Feb-27 06:00"]
+  expect names("Sun peak") == []
+}
+
+test "each end is what the clock shows, with A or B just when that's repeated" {
+  (request, name) = each(
+    ("31 Oct 01:00", "31-Oct-27 01:00 to 31-Oct-27 02:00A"),
+    ("31 Oct 02:00A", "31-Oct-27 02:00A to 31-Oct-27 02:00B"),
+    ("31 Oct 02:00B", "31-Oct-27 02:00B to 31-Oct-27 03:00"),
+    ("28 Mar 01:00", "28-Mar-27 01:00 to 28-Mar-27 03:00"),
+  )
+
+  expect names(request) == [name]
+}
+
+test "a spell may end with the calendar, even as the clocks change" {
+  (last_day, name) = each(
+    ("2027-03-27", "27-Mar-27 02:00 to 28-Mar-27 03:00"),
+    ("2027-10-30", "30-Oct-27 02:00 to 31-Oct-27 02:00A"),
+  )
+
+  calendar = morning.replace("2028-12-31", last_day).replace(`"day_start": 6`, `"day_start": 2`)
+  expect names(last_day, calendar) == [name]
+}
+
+test "a spell may begin or end with the first or last day that a calendar can have" {
+  (day, day_start, name) = each(
+    ("0001-01-01", -1, "31-Dec-0000 23:00 to 01-Jan-0001 23:00"),
+    ("9999-12-31", 0, "31-Dec-9999 00:00 to 01-Jan-10000 00:00"),
+    ("9999-12-31", 6, "31-Dec-9999 06:00 to 01-Jan-10000 06:00"),
+  )
+
+  calendar = `{"time_zone": "UTC", "first_day": "DAY", "last_day": "DAY", "day_start": START}`
+    .replace("DAY", day)
+    .replace("START", "{day_start}")
+  expect names(day, calendar) == [name]
+  expect names("{day} 02:00", calendar).size == 1
+}
+
+test "hours are taken as they are for products" {
+  market = open_market(german)
+  (first, second) = (moment("2027-01-08T17:00:00Z"), moment("2027-01-08T18:00:00Z"))
+  [spell] = describe_spells(market, [second, first, second]) else panic("they make one spell")
+  expect spell.name == "08-Jan-27 18:00 to 08-Jan-27 20:00" and spell.hours == [first, second]
+  expect describe_spells(market, [first + 30m]) fails Problem { kind: :invalid_hour, .. }
+  expect describe_spells(market, [moment("2030-01-01T00:00:00Z")]) fails Problem {
+    kind: :outside_calendar,
+    ..,
+  }
+}
