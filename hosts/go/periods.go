@@ -1,5 +1,6 @@
 // Package periods turns traders' shorthand for delivery periods into exact hours, and writes sets
-// of hours back as named products. An hour is given by the time at which it begins.
+// of hours back as named products or unbroken spells. An hour is given by the time at which it
+// begins.
 //
 // This file only carries values to and from the library, which has all of the rules.
 package periods
@@ -50,6 +51,13 @@ func (d Date) String() string { return fmt.Sprintf("%04d-%02d-%02d", d.Year, d.M
 
 // A Product is a name such as "Q1-27 peak", and the hours that Resolve gives for it on any date.
 type Product struct {
+	Name  string
+	Hours []time.Time
+}
+
+// A Spell is a name such as "08-Jan-27 18:00 to 11-Jan-27 06:00", and the unbroken run of hours that
+// Resolve gives for it on any date.
+type Spell struct {
 	Name  string
 	Hours []time.Time
 }
@@ -123,15 +131,9 @@ func (m *Market) Resolve(reference Date, request string) ([]time.Time, error) {
 // Describe returns products that cover exactly these hours, without overlap, longest period first.
 // The hours may be in any order and any location, and one that's given twice counts once.
 func (m *Market) Describe(hours []time.Time) ([]Product, error) {
-	moments := make([]C.periods_Moment, len(hours))
-	for i, hour := range hours {
-		var err error
-		if moments[i], err = moment(hour); err != nil {
-			return nil, err
-		}
-		if hour.Nanosecond() != 0 { // The library would see only whole microseconds.
-			return nil, fmt.Errorf("%w: %v isn't the start of an hour", ErrInvalidHour, hour)
-		}
+	moments, err := starts(hours)
+	if err != nil {
+		return nil, err
 	}
 
 	heap := newHeap()
@@ -153,6 +155,35 @@ func (m *Market) Describe(hours []time.Time) ([]Product, error) {
 		products[i] = Product{text(product.name), times(product.hours)}
 	}
 	return products, nil
+}
+
+// Spells returns the longest unbroken runs of these hours, in order of time. It takes hours as
+// Describe does, and refuses the same ones.
+func (m *Market) Spells(hours []time.Time) ([]Spell, error) {
+	moments, err := starts(hours)
+	if err != nil {
+		return nil, err
+	}
+
+	heap := newHeap()
+	defer freeHeap(heap)
+	var result C.periods_NamedSpellListOrProblem
+	if err := m.call(func() C.periods_TryStatus {
+		lent := C.periods_MomentSlice{data: unsafe.SliceData(moments), size: C.size_t(len(moments))}
+		return C.periods_try_describe_spells(heap, m.handle, lent, &result)
+	}); err != nil {
+		return nil, err
+	}
+	if result.kind != C.periods_NamedSpellListOrProblem_ok {
+		return nil, problem(unsafe.Pointer(&result.anon0))
+	}
+
+	list := (*C.periods_NamedSpellList)(unsafe.Pointer(&result.anon0))
+	spells := make([]Spell, list.size)
+	for i, spell := range unsafe.Slice(list.data, list.size) {
+		spells[i] = Spell{text(spell.name), times(spell.hours)}
+	}
+	return spells, nil
 }
 
 // DeliveryDay returns the delivery day that t is in. Use it to get a reference date from the time.
@@ -230,6 +261,20 @@ func moment(t time.Time) (C.periods_Moment, error) {
 		return 0, fmt.Errorf("%w: %v", ErrOutsideCalendar, t)
 	}
 	return C.periods_Moment(t.UnixMicro()), nil
+}
+
+func starts(hours []time.Time) ([]C.periods_Moment, error) {
+	moments := make([]C.periods_Moment, len(hours))
+	for i, hour := range hours {
+		var err error
+		if moments[i], err = moment(hour); err != nil {
+			return nil, err
+		}
+		if hour.Nanosecond() != 0 { // The library would see only whole microseconds.
+			return nil, fmt.Errorf("%w: %v isn't the start of an hour", ErrInvalidHour, hour)
+		}
+	}
+	return moments, nil
 }
 
 func times(list C.periods_MomentList) []time.Time {

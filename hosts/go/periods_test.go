@@ -112,6 +112,14 @@ func TestThirtyYearsOfScatteredHours(t *testing.T) {
 	slices.SortFunc(covered, time.Time.Compare)
 	expectHours(t, "covered", covered, given)
 	expectHours(t, "read back", must(market.Resolve(friday, strings.Join(names, " + "))), given)
+
+	names, covered = nil, nil
+	for _, spell := range must(market.Spells(given)) {
+		names = append(names, spell.Name)
+		covered = append(covered, spell.Hours...)
+	}
+	expectHours(t, "spells", covered, given)
+	expectHours(t, "spells read back", must(market.Resolve(friday, strings.Join(names, " + "))), given)
 }
 
 func TestErrors(t *testing.T) {
@@ -127,6 +135,8 @@ func TestErrors(t *testing.T) {
 		{second(market.Describe([]time.Time{time.Date(2027, 1, 1, 0, 30, 0, 0, time.UTC)})), ErrInvalidHour},
 		{second(market.Describe([]time.Time{time.Date(2027, 1, 1, 0, 0, 0, 1, time.UTC)})), ErrInvalidHour},
 		{second(market.Describe([]time.Time{{}})), ErrOutsideCalendar},
+		{second(market.Spells([]time.Time{time.Date(2027, 1, 1, 0, 0, 0, 1, time.UTC)})), ErrInvalidHour},
+		{second(market.Spells([]time.Time{{}})), ErrOutsideCalendar},
 		{second(market.DeliveryDay(time.Time{})), ErrOutsideCalendar},
 		{second(market.DeliveryDay(time.Unix(1<<60, 0))), ErrOutsideCalendar},
 	} {
@@ -152,6 +162,9 @@ func TestGoroutinesShareAMarket(t *testing.T) {
 				expectHours(t, "own", must(sample("german-power").Resolve(friday, "Oct nights")), want)
 				if products := must(market.Describe(want)); products[0].Name != "Oct-27 night" {
 					t.Errorf("got %v", products[0].Name)
+				}
+				if spells := must(market.Spells(want)); len(spells) != 32 {
+					t.Errorf("got %d spells", len(spells))
 				}
 				runtime.GC()
 			}

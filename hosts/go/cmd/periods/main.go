@@ -19,6 +19,8 @@ const usage = `usage: periods [-on YYYY-MM-DD] CALENDAR.json COMMAND
   hours REQUEST      prints the start of each hour in the request, in UTC
   products REQUEST   prints the request as named products
   describe           prints products for the RFC 3339 times on standard input
+  spells REQUEST     prints the request as unbroken spells
+  spells             prints spells for the RFC 3339 times on standard input
 
 -on gives the reference date, which is otherwise the current delivery day.`
 
@@ -55,9 +57,9 @@ func run(args []string, in io.Reader, out io.Writer) error {
 	var hours []time.Time
 	command, request := flags.Arg(1), strings.Join(flags.Args()[2:], " ")
 	switch {
-	case command == "hours" || command == "products":
+	case command == "hours" || command == "products" || command == "spells" && request != "":
 		hours, err = resolve(market, *on, request)
-	case command == "describe" && request == "":
+	case (command == "describe" || command == "spells") && request == "":
 		hours, err = readHours(in)
 	default:
 		err = errUsage
@@ -71,6 +73,14 @@ func run(args []string, in io.Reader, out io.Writer) error {
 			fmt.Fprintln(out, hour.Format(time.RFC3339))
 		}
 		return nil
+	}
+
+	if command == "spells" {
+		spells, err := market.Spells(hours)
+		for _, spell := range spells {
+			fmt.Fprintf(out, "%s (%d h)\n", spell.Name, len(spell.Hours))
+		}
+		return err
 	}
 
 	products, err := market.Describe(hours)

@@ -21,6 +21,11 @@ func TestCommands(t *testing.T) {
 		{"", "products next weekend nights", "WE01-27 night (16 h)\n"},
 		{"", "hours 31 Oct 02:00", "2027-10-31T00:00:00Z\n2027-10-31T01:00:00Z\n"},
 		{"2027-10-31T02:00:00+01:00\n", "describe", "31-Oct-27 02:00B (1 h)\n"},
+		{"", "spells next weekend nights", "09-Jan-27 00:00 to 09-Jan-27 06:00 (6 h)\n" +
+			"09-Jan-27 22:00 to 10-Jan-27 06:00 (8 h)\n10-Jan-27 22:00 to 11-Jan-27 00:00 (2 h)\n"},
+		{"2027-01-08T18:00:00Z\n2027-01-08T17:00:00Z\n2027-01-08T18:00:00Z\n", "spells",
+			"08-Jan-27 18:00 to 08-Jan-27 20:00 (2 h)\n"},
+		{"", "spells", ""},
 	} {
 		if got, err := output(c.input, strings.Fields(c.args)...); got != c.want || err != nil {
 			t.Errorf("%s: got %q and %v, want %q", c.args, got, err, c.want)
@@ -37,6 +42,7 @@ func TestMistakes(t *testing.T) {
 		{"", "describe Q1", errUsage},
 		{"", "hours Q1 peek", periods.ErrInvalidRequest},
 		{"2027-01-08T12:30:00Z", "describe", periods.ErrInvalidHour},
+		{"2027-01-08T17:30:00Z", "spells", periods.ErrInvalidHour},
 	} {
 		if got, err := output(c.input, strings.Fields(c.args)...); got != "" || !errors.Is(err, c.want) {
 			t.Errorf("%s: got %q and %v, want %v", c.args, got, err, c.want)
