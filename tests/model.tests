@@ -14,7 +14,7 @@ pub data Piece { when: When, shape: Shape }
 
 // The first or last day of today's year on which the clocks change. In a year with none, it's
 // today.
-fn change_day(pair: Pair, today: Date, is_first: Bool) -> Date {
+pub fn change_day(pair: Pair, today: Date, is_first: Bool) -> Date {
   days = change_days(pair.hours).filter(day => day.year == today.year)
   (if is_first { days.first() } else { days.last() }) else today
 }
@@ -56,7 +56,7 @@ fn Piece.marks(self, pair: Pair, today: Date, is_excluded: Bool = false) -> List
   marks
 }
 
-fn starts_where(pair: Pair, is_wanted: fn(Int) -> Bool) -> List<Moment> {
+pub fn starts_where(pair: Pair, is_wanted: fn(Int) -> Bool) -> List<Moment> {
   var starts = List<Moment>()
   for at, hour in pair.hours {
     if is_wanted(at) { starts.push(hour.start) }
@@ -239,7 +239,7 @@ const vocabulary: [Str; 40] = [
 
 type Word = Int where 0 <= it < 40
 
-fn expect_resolved_or_refused(market: Market, today: Date, request: Str) {
+pub fn expect_resolved_or_refused(market: Market, today: Date, request: Str) {
   hours = resolve(market, today, request) catch e {
     expect e.kind is :invalid_request | :outside_calendar
     return

@@ -50,8 +50,9 @@ pub fn Place.is_holiday(self, day: Date) -> Bool {
   }
 }
 
-// `is_repeat` is true if the clock showed the same time an hour earlier.
-pub data Hour { start: Moment, day: Date, clock: Int, is_repeat: Bool }
+// `day` is its delivery day, and `date` is the clock's. `is_repeat` is true if the clock showed the
+// same time an hour earlier.
+pub data Hour { start: Moment, day: Date, date: Date, clock: Int, is_repeat: Bool }
 
 pub fn Hour.is_within(self, from: Int, length: Int) -> Bool { (@clock - from + 24) % 24 < length }
 
@@ -94,7 +95,13 @@ pub fn World.hours(self) -> List<Hour> {
 
     if day > @last { return hours }
     if day >= @first {
-      hours.push(Hour { start, day, clock, is_repeat: time_zone.to_local(start - 1h) == wall })
+      hours.push(Hour {
+        start,
+        day,
+        date: wall.date,
+        clock,
+        is_repeat: time_zone.to_local(start - 1h) == wall,
+      })
     }
 
     start += 1h

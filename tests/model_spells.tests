@@ -1,0 +1,269 @@
+// Compares spells and whole nights with the slow model, which walks through the hours to each end.
+
+import time { Date }
+import tzdata
+import ./model { Step, change_day, expect_resolved_or_refused, hours_after, starts_where }
+import ./model_markets { Hour, Pair, Place, Year, shifted }
+import ./model_periods { DayOfYear, Kind, Period, Weekday, day_in }
+import ./model_shapes { Clock24, Filter, Length, Shape }
+import /core/helpers { german_calendar, open }
+import /core/market { Market }
+import /core/problem { Problem }
+import /periods { describe_spells, open_market, resolve }
+
+// Returns the position of the first hour that shows this time or a later one.
+fn position(pair: Pair, date: Date, clock: Int) -> Int {
+  if clock == 24 { return position(pair, shifted(date, 1), 0) }
+  pair.hours.partition_point(hour => hour.date < date or (hour.date == date and hour.clock < clock))
+}
+
+fn is_repeated(pair: Pair, date: Date, clock: Int) -> Bool {
+  next = pair.hours[position(pair, date, clock) + 1]
+  next.is_repeat and next.clock == clock % 24
+}
+
+type DaysOff = Int where -1 <= it <= 1
+type NearMidnight = Int where -2 <= it <= 4
+
+// A time that's at or near a clock change.
+data End { days_off: DaysOff, clock: NearMidnight, is_repeat: Bool }
+
+test "a spell has the hours that the model does, or is refused as it should be" (
+  place: Place,
+  year: Year,
+  is_first: Bool,
+  ends: [End; 2],
+  shape: Shape,
+) {
+  set_time_limit(120s)
+  (pair, today) = (place.around(year), day_in(year, 0))
+  day = change_day(pair, today, is_first)
+  var words = List<Text>(), positions = List<Int>(), is_valid = true
+  for at, end in ends {
+    date = shifted(day, end.days_off)
+    clock = if at == 1 and end.clock == 0 and end.days_off < 1 {
+      24
+    } else {
+      end.clock.floor_mod(24)
+    }
+
+    // Most times aren't repeated, so only one of them is ever given a wrong B.
+    has_b = end.is_repeat and (is_repeated(pair, date, clock) or (at == 1 and clock == 4))
+    if has_b and not is_repeated(pair, date, clock) { is_valid = false }
+    words.push("{date} {clock}:00{if has_b { "B" } else { "" }}")
+    positions.push(position(pair, date, clock) + Int(has_b))
+  }
+
+  (spell, first, end) = (words.join(" to "), positions[0], positions[1])
+  if not is_valid or first >= end {
+    expect resolve(pair.market, today, spell) fails Problem { kind: :invalid_request, .. }
+    return
+  }
+
+  expect resolve(pair.market, today, spell) == starts_where(pair, at => first <= at < end)
+  if not shape.is_known_in(place) { return }
+
+  picked = pair.hours.map(hour => shape.has(place, hour))
+  expect resolve(pair.market, today, "{spell} {shape.words()}")
+    == starts_where(pair, at => first <= at < end and picked[at])
+  expect resolve(pair.market, today, "last year to next year base ex {spell} {shape.words()}")
+    == starts_where(pair, at => not (first <= at < end and picked[at]))
+}
+
+type Clock25 = Int where 0 <= it <= 24
+
+test "a weekly spell has the hours that the model does" (
+  place: Place,
+  year: Year,
+  month: time.Month,
+  from: (Weekday, Clock24),
+  to: (Weekday, Clock25),
+) {
+  set_time_limit(120s)
+  (pair, today) = (place.around(year), day_in(year, 0))
+  spell = "{Kind.weekday(from.0).words()} {from.1}:00 to {Kind.weekday(to.0).words()} {to.1}:00"
+  period = "{time.month_names[month - 1]} {year}"
+  length = (to.0 - from.0).floor_mod(7)
+  if 24 * length + to.1 <= from.1 {
+    expect resolve(pair.market, today, "{period}{each(" ", " ex ")}{spell}") fails Problem {
+      kind: :invalid_request,
+      ..,
+    }
+
+    return
+  }
+
+  var is_marked = List.filled(pair.hours.size, false)
+  for date in shifted(pair.world.first, 30).through(shifted(pair.world.last, -30)) {
+    if date.weekday() != from.0 { continue }
+    for at in position(pair, date, from.1)..position(pair, shifted(date, length), to.1) {
+      is_marked[at] = true
+    }
+  }
+
+  is_in_period = pair.hours.map(hour => (hour.day.year, hour.day.month) == (year, month))
+  expect resolve(pair.market, today, "{period} {spell}")
+    == starts_where(pair, at => is_in_period[at] and is_marked[at])
+  expect resolve(pair.market, today, "{period} ex {spell}")
+    == starts_where(pair, at => is_in_period[at] and not is_marked[at])
+}
+
+// Returns whether each hour is in the night of a wanted date. It counts round the clock from noon.
+fn night_marks(pair: Pair, from: Int, length: Int, is_wanted: fn(Date) -> Bool) -> List<Bool> {
+  var is_marked = List.filled(pair.hours.size, false)
+  for date in shifted(pair.world.first, 30).through(shifted(pair.world.last, -30)) {
+    if not is_wanted(date) { continue }
+    var start = 12
+    while start % 24 != from { start += 1 }
+    (first, end) = (
+      position(pair, shifted(date, start / 24), from),
+      position(pair, shifted(date, (start + length) / 24), (start + length) % 24),
+    )
+    for at in first..end { is_marked[at] = true }
+  }
+
+  is_marked
+}
+
+fn is_picked(place: Place, filter: Filter, date: Date) -> Bool {
+  noon = Hour { start: Moment.epoch(), day: date, date, clock: 12, is_repeat: false }
+  Shape { filter, part: :base }.has(place, noon)
+}
+
+test "whole nights have the hours that the model does" (
+  place: Place,
+  year: Year,
+  day: DayOfYear,
+  night: (Clock24, Length),
+  filter: Filter,
+) {
+  set_time_limit(120s)
+  today = day_in(year, day)
+  pair = place.around(today.year)
+  market = open_market(pair.world.calendar([("night", night.0, night.1)]))
+  for (words, date) in [("tonight", today), ("last night", shifted(today, -1))] {
+    is_marked = night_marks(pair, night.0, night.1, each => each == date)
+    expect resolve(market, today, words) == starts_where(pair, at => is_marked[at])
+  }
+
+  shape = Shape { filter, part: :base }
+  if not shape.is_known_in(place) { return }
+  nights = shape.words().replace("base", "overnight")
+  is_picked_night = night_marks(pair, night.0, night.1, date => is_picked(place, filter, date))
+  is_years_night = night_marks(pair, night.0, night.1, date => date.year == today.year)
+  expect resolve(market, today, "this year {nights}")
+    == starts_where(pair, at => is_years_night[at] and is_picked_night[at])
+  expect resolve(market, today, "this year overnight ex {nights}")
+    == starts_where(pair, at => is_years_night[at] and not is_picked_night[at])
+  expect resolve(market, today, "this year overnight ex {shape.words()}")
+    == starts_where(pair, at => is_years_night[at] and not shape.has(place, pair.hours[at]))
+  expect resolve(market, today, "this year base ex {nights}")
+    == starts_where(pair, at => pair.hours[at].day.year == today.year and not is_picked_night[at])
+}
+
+// Asks the time zone, since the end of the last hour isn't one of the model's hours.
+fn clock_name(place: Place, moment: Moment) -> Text {
+  time_zone = tzdata.load(place.zone_name) else panic("it's a zone")
+  wall = time_zone.to_local(moment)
+  date = wall.date
+  year = if date.year / 100 == 20 { (date.year % 100).zero_pad(2) } else { "{date.year}" }
+  letter = if time_zone.to_local(moment - 1h) == wall {
+    "B"
+  } else if time_zone.to_local(moment + 1h) == wall {
+    "A"
+  } else {
+    ""
+  }
+
+  "{date.day.zero_pad(2)}-{time.month_names[date.month - 1][..3]}-{year} {wall.time.hour.zero_pad(2)}:00{letter}"
+}
+
+test "written spells are the longest runs, are named by the clock, and read back" (
+  place: Place,
+  year: Year,
+  day: DayOfYear,
+  steps: [Step; 5],
+  read_on: Date,
+) {
+  set_time_limit(120s)
+  today = day_in(year, day)
+  pair = place.around(today.year)
+  given = hours_after(pair, today, steps)
+  spells = describe_spells(pair.market, given.reversed() + given.first_items(3))
+  expect spells.flat_map(spell => spell.hours) == given
+  for at, spell in spells {
+    (start, end) = (spell.hours[0], spell.hours[0] + 1h * spell.hours.size)
+    expect spell.hours[spell.hours.size - 1] + 1h == end
+    expect spells.get(at + 1)?.hours[0] != end
+    expect spell.name == "{clock_name(place, start)} to {clock_name(place, end)}"
+    expect resolve(pair.market, read_on, spell.name) == spell.hours
+  }
+
+  if given.is_empty() { return }
+  expect resolve(pair.market, read_on, spells.map(spell => spell.name).join(" + ")) == given
+}
+
+type OneDay = weekday(Weekday) | date(DayOfYear) | dated(DayOfYear) | tomorrow
+type Counting = Int where 0 <= it <= 3
+
+fn OneDay.words(self, today: Date, counting: Counting) -> Text {
+  word = ["", "this ", "next ", "last "][counting]
+  match self {
+    :weekday(n) => word + Kind.weekday(n).words()
+    :date(n) => word + Kind.named(:date(n)).words()
+    :dated(n) => Period.dated(:date(n), 0).words(today)
+    :tomorrow => "tomorrow"
+  }
+}
+
+fn hours_unless_refused(market: Market, today: Date, request: Str) -> List<Moment>? {
+  some(resolve(market, today, request)) catch _ { none }
+}
+
+test "a spell of whole days is the range of those days" (day: DayOfYear, from: OneDay, to: OneDay) {
+  set_time_limit(120s)
+  (market, today) = (open(german_calendar), day_in(2027, day))
+  for one in 0..=3 {
+    for other in 0..=3 {
+      (first, last) = (from.words(today, one), to.words(today, other))
+      expect hours_unless_refused(market, today, "{first} 00:00 to {last} 24:00")
+        == hours_unless_refused(market, today, "{first} to {last}")
+    }
+  }
+}
+
+const vocabulary: [Str; 20] = [
+  "Fri 18:00 to Mon 06:00",
+  "8 Jan 18:00 - Mon 11 Jan 24:00",
+  "Sun 02:00A-Sun 02:00B",
+  "tonight",
+  "last night",
+  "overnight",
+  "Jan",
+  "BOM",
+  "next Fri",
+  "Sat",
+  "holidays",
+  "peak",
+  "nights",
+  "ex",
+  "and",
+  ",",
+  "+",
+  "18:00 to",
+  "06:00",
+  "Fri 8 Jan",
+]
+
+test "any three words for spells and nights are resolved or refused" {
+  set_time_limit(120s)
+  market = Place.germany.in_years(2027, 2027).market()
+  today = helpers.date(each("2027-01-06", "2027-12-31", "0000-01-01", "9999-12-31"))
+  for first in vocabulary {
+    for second in vocabulary {
+      for third in vocabulary {
+        expect_resolved_or_refused(market, today, [first, second, third].join(" "))
+      }
+    }
+  }
+}
