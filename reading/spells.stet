@@ -1,6 +1,6 @@
 // Reads a spell, such as "Fri 18:00 to Mon 06:00", and checks its times once its days are placed.
 
-import ./period_names { read_period_name }
+import ./period_names { month_named, read_period_name }
 import ./shape_names { name_size, read_clock }
 import ./spans { Span, Time, read_span }
 import ./tokens { Tokens }
@@ -19,13 +19,20 @@ pub fn read_span_or_spell(edit tokens: Tokens, blocks: [Block], today: Int) -> S
   span = try read_span(edit tokens, today)
 
   // Most periods can't be a spell's first day, and needn't be read twice.
-  if span.weekdays() is none and not is_time_before_day(tokens) { return span }
+  may_be_label = span.weekdays() is not none and may_begin_date(tokens)
+  if not may_be_label and not is_time_before_day(tokens) { return span }
 
   end = tokens.position
   tokens.position = start
   if read_spell(edit tokens, blocks, today) is some(spell) { return spell }
   tokens.position = end
   span
+}
+
+fn may_begin_date(tokens: Tokens) -> Bool {
+  tokens.peek() == "the"
+    or tokens.number(0, 1, 4) is not none
+    or month_named(tokens.peek()) is not none
 }
 
 // Returns true if "18:00 to" comes next, and doesn't begin a clock range.

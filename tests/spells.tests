@@ -27,6 +27,8 @@ test "a spell's days may be written in any way that names one day" {
     "D+2 18:00 to next Monday 06:00",
     "Fri 8 Jan 18:00 to Mon the 11th Jan 06:00",
     "Fri 8 Jan 18:00 to 11 Jan 06:00",
+    "Fri the 8th Jan 18:00 to Mon 06:00",
+    "Fri Jan 8, 2027 18:00 to Mon 2027-01-11 06:00",
     "8 Jan 18:00A to 11 Jan 06:00A",
   )
 
