@@ -13,7 +13,7 @@ import ./reading/block_names { check_block_names }
 import ./reading/request { read_request }
 import ./writing/cover { are_deliverable, are_longest_first, cover, times_covered }
 import ./writing/product { Product }
-import ./writing/runs { Run, runs_of }
+import ./writing/runs { Run, is_in_runs, runs_of }
 
 // `name` is shorthand that `resolve` turns back into `hours`, which are in order.
 pub data NamedProduct { name: Text, hours: List<Moment> }
@@ -133,9 +133,7 @@ export fn describe_spells(market: Market, hours: [Moment]) -> List<NamedSpell> f
 
   // Each given hour is in a spell, and no other hour is.
   claim if succeeds {
-    every start: Moment {
-      hours.has(start) == any spell in result { spell.hours.has(start) }
-    }
+    every start: Moment { is_in_spells(result, start) == hours.has(start) }
   }
 
   claim if succeeds {
@@ -150,7 +148,48 @@ export fn describe_spells(market: Market, hours: [Moment]) -> List<NamedSpell> f
     }
   }
 
-  runs_of(hours_starting_at(market, hours)).map(run => named_spell(market, run))
+  runs = runs_of(hours_starting_at(market, hours))
+  prove every run in runs {
+    is_in_runs(runs, run.first) and is_in_runs(runs, run.end - 1)
+  }
+
+  prove every run in runs { 0 <= run.first < run.end <= market.timeline.size() }
+  named_spells(market, runs)
+}
+
+fn named_spells(market: Market, runs: [Run]) -> List<NamedSpell> {
+  proved require every run in runs { 0 <= run.first < run.end <= market.timeline.size() }
+  claim result.size == runs.size
+  claim every at, spell in result { spans_run(market, spell.hours, runs[at]) }
+  claim every start: Moment {
+    is_in_spells(result, start)
+      == (market.timeline.is_start(start) and is_in_runs(runs, market.timeline.position(start)))
+  }
+
+  var spells = List<NamedSpell>()
+  for done, run in runs {
+    invariant every start: Moment {
+      is_in_spells(spells, start)
+        == (market.timeline.is_start(start)
+          and is_in_runs(runs[..done], market.timeline.position(start)))
+    }
+
+    spells.push(named_spell(market, run))
+  }
+
+  spells
+}
+
+spec fn is_in_spells(spells: [NamedSpell], start: Moment) -> Bool {
+  any spell in spells { spell.hours.has(start) }
+}
+
+spec fn spans_run(market: Market, starts: [Moment], run: Run) -> Bool {
+  is_unbroken(starts)
+    and market.timeline.is_start(starts[0])
+    and market.timeline.position(starts[0]) == run.first
+    and market.timeline.is_start(starts[starts.size - 1])
+    and market.timeline.position(starts[starts.size - 1]) == run.end - 1
 }
 
 spec fn is_unbroken(starts: [Moment]) -> Bool {
@@ -160,6 +199,15 @@ spec fn is_unbroken(starts: [Moment]) -> Bool {
 }
 
 fn named_spell(market: Market, run: Run) -> NamedSpell {
+  proved require 0 <= run.first < run.end <= market.timeline.size()
+  claim every start: Moment {
+    result.hours.has(start)
+      == (market.timeline.is_start(start)
+        and run.first <= market.timeline.position(start) < run.end)
+  }
+
+  claim spans_run(market, result.hours, run)
+
   hours = List.filled_by(run.end - run.first, at => market.timeline.start_of(run.first + at))
   NamedSpell { name: run.name(market.timeline), hours }
 }

@@ -45,14 +45,23 @@ pub fn Period.overlaps(self, other: Period, day_start: DayStart) -> Bool {
   [one.from, another.from].all(from => from.is_before(one.to) and from.is_before(another.to))
 }
 
+// Counting round the clock from the date's noon to the block's start, and from there to its end.
+pub spec fn is_night_of(date: Int, night: Window, reading: Int) -> Bool {
+  start = 24 * date + 12 + (night.from - 12).floor_mod(24)
+  start <= reading <= start + (night.to - 1 - night.from).floor_mod(24)
+}
+
 // Returns a date's night, which is the whole block from when it first begins at or after noon.
 pub fn night_of(date: Int, night: Window) -> Spell {
-  spec noon = 24 * date + 12
+  claim every reading: Int {
+    result.includes(reading, false) == is_night_of(date, night, reading)
+      and result.includes(reading, true) == is_night_of(date, night, reading)
+  }
 
-  claim noon <= result.from.reading < noon + 24 and (result.from.reading - night.from) % 24 == 0
+  // It's one unbroken pass through the block, so it never has a time twice or one outside the
+  // block.
   claim 1 <= result.to.reading - result.from.reading <= 24
-    and (result.to.reading - night.to) % 24 == 0
-  claim not result.from.is_repeat and not result.to.is_repeat
+  claim (result.from.reading - night.from) % 24 == 0 and (result.to.reading - night.to) % 24 == 0
 
   from = 24 * date + night.from + (if night.from < 12 { 24 } else { 0 })
   length = if night.from < night.to { night.to - night.from } else { 24 + night.to - night.from }

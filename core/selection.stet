@@ -2,7 +2,7 @@
 
 import ./days { Days, WeekdayRun, monday_to_friday, weekday_of }
 import ./market { Market, Window, lists_holiday }
-import ./period { Period, night_of, with_margin }
+import ./period { Period, is_night_of, night_of, with_margin }
 import ./spell { Spell }
 import ./timeline { ClockHour, Timeline }
 
@@ -129,11 +129,14 @@ spec fn is_in_period(market: Market, period: Period, shape: Shape, hour: Int) ->
 
 // A kind of day picks the night's date, and not the hour's delivery day.
 spec fn is_in_nights(market: Market, dates: Days, night: Window, shape: Shape, hour: Int) -> Bool {
-  any date in dates.first..dates.last + 1 {
-    shape.picks_day(market, date)
-      and market.timeline.is_during(night_of(date, night), hour)
-      and Shape { ..shape, days: [] }.picks(market, hour)
-  }
+  any date in dates.first..dates.last + 1 { is_in_night(market, date, night, shape, hour) }
+}
+
+spec fn is_in_night(market: Market, date: Int, night: Window, shape: Shape, hour: Int) -> Bool {
+  shape.picks_day(market, date)
+    and 0 <= hour < market.timeline.size()
+    and is_night_of(date, night, market.timeline.reading(hour))
+    and Shape { ..shape, days: [] }.picks(market, hour)
 }
 
 spec fn Selection.has(self, market: Market, hour: Int) -> Bool {
@@ -229,15 +232,27 @@ fn Shape.hours_in_nights(self, market: Market, dates: Days, night: Window) -> Li
 
   // An exclusion's dates may reach far beyond the calendar.
   near = with_margin(market.timeline.days)
-  on_any_day = Shape { ..self, days: [] }
+  (first, last) = (max(dates.first, near.first), min(dates.last, near.last))
   var hours = List<Int>()
-  for date in max(dates.first, near.first)..min(dates.last, near.last) + 1 {
-    if not @has_day(market, date) { continue }
-    (first, end) = market.timeline.hours_during(night_of(date, night))
-    hours.extend(on_any_day.hours_between(market, first, end))
+  for date in first..last + 1 {
+    invariant every hour: Int {
+      hours.has(hour) == any done in first..date { is_in_night(market, done, night, self, hour) }
+    }
+
+    hours.extend(@hours_in_night(market, date, night))
   }
 
   hours
+}
+
+fn Shape.hours_in_night(self, market: Market, date: Int, night: Window) -> List<Int> {
+  claim every hour: Int {
+    result.has(hour) == is_in_night(market, date, night, self, hour)
+  }
+
+  if not @has_day(market, date) { return [] }
+  (first, end) = market.timeline.hours_during(night_of(date, night))
+  Shape { ..self, days: [] }.hours_between(market, first, end)
 }
 
 fn Shape.hours_between(self, market: Market, first: Int, end: Int) -> List<Int> {

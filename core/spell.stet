@@ -29,9 +29,9 @@ pub Spell is Shown {
 
 // The claims use this in place of `is_before`, so that a slip there can't change a claim too.
 pub spec fn Spell.includes(self, reading: Int, is_repeat: Bool) -> Bool {
-  2 * @from.reading + Int(@from.is_repeat)
-    <= 2 * reading + Int(is_repeat)
-    < 2 * @to.reading + Int(@to.is_repeat)
+  rank(@from.reading, @from.is_repeat)
+    <= rank(reading, is_repeat)
+    < rank(@to.reading, @to.is_repeat)
 }
 
 // Returns true if the spell has this time once it's moved by some number of whole weeks.
@@ -44,6 +44,12 @@ pub fn Spell.has_weekly(self, time: ClockTime) -> Bool {
   ClockTime { ..time, reading: time.reading - 168 * weeks }.is_before(@to)
 }
 
+// Counting round the week from `from`, the time comes before `to` does.
 pub spec fn Spell.includes_weekly(self, reading: Int, is_repeat: Bool) -> Bool {
-  any weeks: Int { @includes(reading - 168 * weeks, is_repeat) }
+  from = rank(@from.reading, @from.is_repeat)
+  (rank(reading, is_repeat) - from).floor_mod(rank(168, false))
+    < rank(@to.reading, @to.is_repeat) - from
 }
+
+// Numbers all times in order, with room for a repeat after each reading.
+spec fn rank(reading: Int, is_repeat: Bool) -> Int { 2 * reading + Int(is_repeat) }

@@ -38,7 +38,9 @@ pub type Timeline {
   }
   claim @reading_before - @day_start < 24 * @days.first
   claim @reading_after - @day_start >= 24 * (@days.last + 1)
-  claim @start_seconds + 3600 * @readings.size <= 576_460_752_303  // Its end is a Moment too.
+
+  // Its end is a Moment too, and so is the hour after that.
+  claim @start_seconds + 3600 * (@readings.size + 1) <= 576_460_752_303
 
 // Readings never go back, and none comes more than twice.
 spec fn are_in_order(readings: [i32]) -> Bool {
@@ -322,6 +324,8 @@ pub fn Timeline.repeats(self, reading: Int) -> Bool {
   second = @hours_until(ClockTime { reading, is_repeat: true })
   second < @size() and @readings[second] == reading
 }
+
+pub spec fn Timeline.reading(self, hour: Int) -> Int { @readings[hour] }
 
 // The hour begins while the clock shows a time in the spell.
 pub spec fn Timeline.is_during(self, spell: Spell, hour: Int) -> Bool {

@@ -22,8 +22,20 @@ pub fn runs_of(hours: Set<Int>) -> List<Run> {
   claim every hour: Int { is_in_runs(result, hour) == hours.has(hour) }
   claim are_apart(result)
 
+  in_order = hours.keys().sorted()
+  prove every hour: Int { in_order.has(hour) == hours.has(hour) }
+  prove every at in 1..in_order.size { in_order[at - 1] < in_order[at] }
+
   var runs = List<Run>()
-  for hour in hours.keys().sorted() {
+  for at, hour in in_order {
+    invariant every each: Int { is_in_runs(runs, each) == in_order[..at].has(each) }
+    invariant are_apart(runs)
+    invariant if at == 0 {
+      runs.size == 0
+    } else {
+      runs.size > 0 and runs[runs.size - 1].end == in_order[at - 1] + 1
+    }
+
     if runs.last() is some(last) and last.end == hour {
       runs[runs.size - 1].end += 1
     } else {
