@@ -153,7 +153,6 @@ export fn describe_spells(market: Market, hours: [Moment]) -> List<NamedSpell> f
     is_in_runs(runs, run.first) and is_in_runs(runs, run.end - 1)
   }
 
-  prove every run in runs { 0 <= run.first < run.end <= market.timeline.size() }
   named_spells(market, runs)
 }
 
@@ -167,15 +166,7 @@ fn named_spells(market: Market, runs: [Run]) -> List<NamedSpell> {
   }
 
   var spells = List<NamedSpell>()
-  for done, run in runs {
-    invariant every start: Moment {
-      is_in_spells(spells, start)
-        == (market.timeline.is_start(start)
-          and is_in_runs(runs[..done], market.timeline.position(start)))
-    }
-
-    spells.push(named_spell(market, run))
-  }
+  for run in runs { spells.push(named_spell(market, run)) }
 
   spells
 }

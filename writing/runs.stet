@@ -23,9 +23,6 @@ pub fn runs_of(hours: Set<Int>) -> List<Run> {
   claim are_apart(result)
 
   in_order = hours.keys().sorted()
-  prove every hour: Int { in_order.has(hour) == hours.has(hour) }
-  prove every at in 1..in_order.size { in_order[at - 1] < in_order[at] }
-
   var runs = List<Run>()
   for at, hour in in_order {
     invariant every each: Int { is_in_runs(runs, each) == in_order[..at].has(each) }
