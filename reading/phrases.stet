@@ -280,7 +280,9 @@ spec fn has_term(groups: [Group], term: Term) -> Bool {
 }
 
 fn Phrase.could_narrow(self, earlier: Phrase) -> Bool {
-  @spans.is_empty()
+  // Without its comma, "Fri 18:00 to Mon 06:00 peak, Feb" would be in every week of February.
+  follows_weekly_spell = not earlier.spans.is_empty() and not earlier.has_period()
+  (@spans.is_empty() or follows_weekly_spell)
     and (@shape.days.is_empty() or earlier.shape.days.is_empty())
     and (@weekly.is_empty()
       or not (earlier.weekly + earlier.spans).any(span => span.is_weekly_spell()))

@@ -36,6 +36,7 @@ test "a weekly spell is listed and narrowed as a weekday is" {
     ("X and 15 Jan peak", "X peak + 15 Jan peak"),
     ("tomorrow, X", "7 Jan + X"),
     ("X peak and nights", "X peak + X nights"),
+    ("X peak, Feb base", "X peak + Feb"),
     ("Wed peak and X", "6 Jan peak + X"),
     ("X peak, Tue 18:00 to Wed 06:00", "X peak + 5 Jan 18:00 to 6 Jan 06:00"),
     ("Feb X and Wed", "Feb X + Feb Wed"),
@@ -60,6 +61,8 @@ test "a weekly spell with two likely meanings is refused, as a weekday is" {
   (request, advice) = each(
     ("Feb, X", "Drop the comma"),
     ("X, Feb", "Drop the comma"),
+    ("X peak, Feb", "Drop the comma"),
+    ("X, peak in Feb", "Drop the comma"),
     ("X, Sat", "Drop the comma"),
     ("Feb Sat, X", "Drop the comma"),
     ("Feb weekdays, X", "Drop the comma"),
