@@ -3,7 +3,7 @@
 ## Open questions
 The dates are for Wednesday 6 January 2027.
 1. Which nights does `Fri 18:00 to Mon 06:00 overnight` mean? Monday is one of its dates, but
-   Monday's night begins after it ends. So `overnight` is refused with any spell, with advice.
+   Monday's night begins after it ends. So `overnight` is refused with a spell between two times.
 2. Should `Feb ex overnight` keep 00:00 to 06:00 on 1 February, which is 31 January's night? An
    exclusion with no period takes out every night, so it doesn't. `Feb base ex Feb overnight` does.
 3. Should an excluded spell be refused if it runs outside the calendar, as in

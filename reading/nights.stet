@@ -55,7 +55,7 @@ pub fn with_whole_nights(take phrases: List<Phrase>) -> List<Phrase> {
     }
 
     // Monday is a date of "Fri 18:00 to Mon 06:00", but its night is far outside it.
-    if not phrase.weekly.is_empty() or phrase.spans.any(span => span.extent != :whole_days) {
+    if not phrase.weekly.is_empty() or phrase.spans.any(span => span.extent is :between(_, _)) {
       fail invalid_request(
         "it's unclear which nights '{phrase.text}' means. Write 'overnight' with whole days, as in "
           + "'Fri-Sun overnight', or write 'nights' to narrow the spell"

@@ -140,6 +140,8 @@ test "a night isn't excluded by a guess about a holiday outside the calendar" {
 }
 
 test "'overnight' with a spell is refused" {
-  period = each("Fri 18:00 to Mon 06:00", "Feb Fri 18:00 to Mon 06:00", "tonight")
+  period = each("Fri 18:00 to Mon 06:00", "Feb Fri 18:00 to Mon 06:00", "8 Jan 18:00 to Mon 06:00")
   expect_refused("{period} overnight", "Write 'overnight' with whole days")
 }
+
+expect hours("tonight and tomorrow overnight") == hours("6-7 Jan overnight")
