@@ -126,7 +126,8 @@ The dates are for Wednesday 6 January 2027.
   the clocks skip all of it, it has no hours in that week.
 - A spell between plain weekdays is listed as a weekday is. `Feb Fri 18:00 to Mon 06:00 and Wed` has
   both in every week, and `Q1 ex 12 Feb and Fri 18:00 to Mon 06:00` is refused. So is a comma between
-  it and a period or a weekday that it shares a weekday with, in either order.
+  it and a period or a weekday that it shares a weekday with, in either order, and the comma of
+  `Fri 18:00 to Mon 06:00 peak, Feb`.
 - `tonight` and `last night` are spells, so a kind of day goes by each hour's delivery day there.
 - A load still goes by each hour with `overnight`, and other times of day in its list still go by the
   delivery day. Its period's days have to be in the calendar, as well as its nights.

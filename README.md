@@ -1,8 +1,9 @@
 # Power delivery periods
 
 A library for Go that turns traders' shorthand, such as `Q1 peak ex Feb`, into exact hours, and
-writes any set of hours back as a short list of named products. It allows for clock changes, and
-for delivery days that don't begin at midnight. It's written in Stet, and called through cgo.
+writes any set of hours back as a short list of named products, or as unbroken spells. It allows for
+clock changes, and for delivery days that don't begin at midnight. It's written in Stet, and called
+through cgo.
 
 ## Try it
 
@@ -18,6 +19,9 @@ $ tmp/periods -on 2027-01-08 calendars/german-power.json hours 31 Oct 02:00
 2027-10-31T01:00:00Z
 $ echo 2027-10-31T02:00:00+01:00 | tmp/periods calendars/german-power.json describe
 31-Oct-27 02:00B (1 h)
+$ tmp/periods -on 2027-01-08 calendars/german-power.json spells next weekend overnight
+09-Jan-27 22:00 to 10-Jan-27 06:00 (8 h)
+10-Jan-27 22:00 to 11-Jan-27 06:00 (8 h)
 ```
 
 ## Call it from Go
@@ -40,6 +44,11 @@ if err != nil {
 	return err
 }
 fmt.Println(products[0].Name, len(products[0].Hours)) // WE01-27 night 16
+spells, err := market.Spells(hours)
+if err != nil {
+	return err
+}
+fmt.Println(spells[1].Name, len(spells[1].Hours)) // 09-Jan-27 22:00 to 10-Jan-27 06:00 8
 ```
 
 Make a `Market` once, and share it between goroutines. Resolving a year takes a few milliseconds,
@@ -56,7 +65,7 @@ A calendar is JSON. Those in calendars/ are samples, and not any exchange's own.
 | `day_start` | The clock hour at which a day begins: 0 by default, 6 for the morning, or -1 for 23:00 the evening before. |
 | `peak` | Optional rules, each like `{"weekdays": ["mon", "tue"], "hours": {"from": 8, "to": 20}, "on_holidays": false}`. |
 | `holidays` | Optional dates, such as `"2027-12-25"`. If there are none, `workdays` and `holidays` are refused, but `weekdays` and the peak rules still work. |
-| `blocks` | Optional parts of the day, each like `{"name": "night", "hours": {"from": 22, "to": 6}}`. |
+| `blocks` | Optional parts of the day, each like `{"name": "night", "hours": {"from": 22, "to": 6}}`. Whole nights need one that's named `night`. |
 
 ## The shorthand
 
@@ -70,9 +79,10 @@ follow narrowing words, as in `Q1 peak hours and Q2 base`, and changes nothing.
 | From the reference date | `today`, `tomorrow`, `DA`, `this week`, `next weekend`, `last Q4`, `month ahead`, `M+2`, `BOM`, `rest of the week` |
 | Ranges | `Nov-Feb`, `tomorrow to Friday` |
 | Ranges of days | `1-15 Feb`, `26 Feb - 3 Mar, 2027`, or month first with a year for each day, as in `Feb 26, 2027 - Mar 3, 2027` |
+| Spells | `Fri 18:00 to Mon 06:00`, `8 Jan 18:00 - 11 Jan 06:00`, `today 22:00 to tomorrow 24:00`, `tonight`, `last night` |
 | Kinds of day | `weekdays`, `weekends`, `workdays` (weekdays but not holidays), `holidays`, `Mondays`, `Mon-Thu` |
 | Loads | `base` (the default), `peak`, `offpeak` |
-| Times of day | a block such as `nights`, `08:00-12:00`, the one hour `18:00`, and `02:00A` or `02:00B` for one of a repeated pair |
+| Times of day | a block such as `nights`, `overnight`, `08:00-12:00`, the one hour `18:00`, and `02:00A` or `02:00B` for one of a repeated pair |
 | Lists | `Jan and Mar peak`, `Jan base, Feb peak`, `Q1 nights and weekends` |
 | Exclusions | `Q1 peak ex Feb and holidays`. They apply as far back as the last `+`. |
 | Sums | `Q1 peak ex Feb + Q3 base` |
@@ -121,11 +131,56 @@ A request with two likely meanings, such as `Q1 ex Feb peak`, is refused with ad
 - A period with `next` that has the same days as the one just before it in a list or a range, as in
   `Friday to next Friday`, or `this weekend and next weekend` on a weekday. Write the dates. Periods
   aren't compared across a `+` or an `ex`, and other repeats, such as `Feb and M+1`, count once.
+- An exclusion that names only days, where `overnight` is included, as in
+  `next week overnight ex Friday`. Write `ex Friday overnight` for the night, or `ex Friday base` for
+  the day.
+- `overnight` with a spell between two times, as in `Fri 18:00 to Mon 06:00 overnight`. Write
+  `Fri-Sun overnight`, or narrow the spell by `nights`.
 
 NOTES.md has the finer rules.
 
 `Describe` takes years first, and then seasons, quarters, months, weeks, weekends and days. Its list
 is short, but not always the shortest. Join the names with ` + ` to get a request for the same hours.
+
+## Spells and whole nights
+
+A block or a clock range picks hours out of each delivery day, so it's cut where that day ends. A
+spell or a whole night runs on. On Wednesday 6 January 2027, with the German sample:
+
+| Request | Its hours | How many |
+|-|-|-|
+| `Fri 18:00 to 06:00` | Friday's 00:00-06:00 and 18:00-24:00 | 12 |
+| `Fri to Mon 06:00` | 06:00-07:00 on each of four days | 4 |
+| `Fri 18:00 to Mon 06:00` | Friday 18:00 until Monday 06:00 | 60 |
+| `Friday night` | Friday's 00:00-06:00 and 22:00-24:00 | 8 |
+| `Friday overnight` | Friday 22:00 until Saturday 06:00 | 8 |
+| `next weekend nights` | both ends of Saturday, and both ends of Sunday | 16 |
+| `next weekend overnight` | Saturday 22:00 until Sunday 06:00, and Sunday 22:00 until Monday 06:00 | 16 |
+
+**A spell** is a day and a time, `to` or a dash, and another day and time. It has every hour from the
+first time until just before the second, which may be `24:00`.
+- Each day is any name for one day, and the two are placed as a range of them is. They're the clock's
+  dates, even where delivery days don't begin at midnight.
+- A repeated time is the first of its pair, unless it has `B`. A skipped time is the moment when the
+  clocks jump.
+- It's refused if it doesn't end after it begins, has `B` on a time that isn't repeated, or is
+  included and has an hour outside the calendar.
+- It's a period, so it can be narrowed, listed, added and excluded. Kinds of day go by each hour's
+  delivery day.
+- Between two plain weekdays, it comes round every week if it narrows another period or follows `ex`,
+  and is cut to that period. So `Feb Fri 18:00 to Mon 06:00` has the early hours of Monday 1 February,
+  and none in March.
+
+**A date's night** is the calendar's `night` block, unbroken, from the first time that it begins at
+or after noon on that date. `tonight` is the reference date's, and `last night` is the one before.
+`overnight` gives the night of each of a period's days, even past the period's end, and a kind of day
+picks the dates, as in `Q1 Fridays overnight`. All three are refused if the calendar has no such
+block, or a night that's included leaves the calendar. A block that's named `overnight` or `tonight`
+is read as that block instead.
+
+**`Spells`** takes hours as `Describe` does, and returns each longest unbroken run, in order of time.
+A name is like `08-Jan-27 18:00 to 11-Jan-27 06:00`. Each end is what the clock shows then, with `A`
+or `B` just when that's repeated. The names read back on any date, alone or joined by ` + `.
 
 ## What's proved, and what's tested
 
@@ -140,18 +195,24 @@ Proved, for every call that returns:
 - **Peak and holidays.** An hour is peak just when one of the calendar's rules says so, and off-peak
   otherwise. A day is a holiday just when the calendar lists it.
 - **No guesses.** A request is only answered if the calendar has every day of the periods that it
-  includes. One that runs outside is refused, and never cut down to fit. No answer uses peak or
-  off-peak unless the calendar has peak rules, and none uses workdays or holidays unless it lists a
-  holiday. The same goes for each product that `Describe` chooses.
+  includes, and all of each spell or night that it includes. One that runs outside is refused, and
+  never cut down to fit. No answer uses peak or off-peak unless the calendar has peak rules, and none
+  uses workdays or holidays unless it lists a holiday. The same goes for each product that `Describe`
+  chooses.
 - **`Resolve`.** Once a request has been read into periods and shapes, it gives exactly the hours that
   they include and don't exclude, once each and in order. That takes in which hours a kind of day, a
-  load, a clock range or an A or B picks.
+  load, a clock range or an A or B picks, and which are in a spell, a weekly spell or a date's night.
+  A spell or a night has just the hours that begin while the clock is between its ends, and those
+  never have a gap.
 - **`Describe`.** The hours of its products are exactly the given hours, each in one product, once.
   It refuses only when a time isn't the start of one of the market's hours. No product is empty, so
   there are never more products than hours. They're listed from years down to days.
+- **`Spells`.** The hours of its spells are exactly the given hours. Each spell is unbroken, they're in
+  order of time, and no two touch or overlap. It refuses the same times that `Describe` does. The two
+  clock times that a name is made from give just that spell's hours again.
 
-The proofs begin once the calendar's JSON and the shorthand have been read, and end before a product
-is given its name. They take the built-in time zones as right.
+The proofs begin once the calendar's JSON and the shorthand have been read, and end before a product's
+or a spell's name is spelled out. They take the built-in time zones as right.
 
 Only tested, by examples and against a slow model or Go's own clock:
 - Reading the shorthand and the calendar's JSON, which dates a name stands for, and which clock range
@@ -173,6 +234,11 @@ Only tested, by examples and against a slow model or Go's own clock:
   after narrowing words changes nothing.
 - That a product's name reads back, alone or joined to others, in years from 1 to 9999 and with
   drawn names for blocks.
+- That a spell's name shows the clock's times, with the right A or B, and reads back.
+- Reading spells and whole nights: that a spell's days are placed as their range is, which block is
+  the night, and what's refused apart from hours outside the calendar.
+- Which spells and nights an exclusion stands for, and that it doesn't guess whether a date outside
+  the calendar is a holiday.
 - That long periods are chosen, so a whole quarter isn't written as three months.
 - That lists are short:
   - A list has at most one product for each unbroken stretch of a day, and one for each lone A or B
@@ -189,5 +255,5 @@ Indexes and arithmetic are checked at run time. A fault there comes back to Go a
 ## Where things are
 
 periods.stet has the exports, core/ has the calendar and its hours, reading/ parses shorthand, and
-writing/ chooses and names products. hosts/go has the Go package and the small caller. The slow
-model is in tests/model_*.tests, and proofs/ has proofs that `stet prove` saved.
+writing/ chooses and names products and spells. hosts/go has the Go package and the small caller. The
+slow model is in tests/model_*.tests, and proofs/ has proofs that `stet prove` saved.
