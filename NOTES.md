@@ -94,8 +94,8 @@ The dates are for Wednesday 6 January 2027.
 - After `and`, words with no period share the one before, as in `Q1 nights and weekends`. If it's
   unclear how much they share, as in `Q1 weekday peak and nights`, the request is refused.
 - A list that's refused for the narrowing words after it is refused with a period between them too,
-  as in `weekends and weekday Q1 nights`. Commas with no space don't excuse a list of loads, as
-  in `Q1 peak,offpeak weekends`.
+  as in `weekends and weekday Q1 nights`. Commas with no space don't excuse a list of loads,
+  as in `Q1 peak,offpeak weekends`.
 - A comma between periods and a weekday is refused if those periods have such a day, as in
   `next week, Mon-Fri`. Otherwise the weekday is the list's next period, as in `next Wed, Thu`. One
   that only repeats its period, as in `12 Feb, Friday`, adds nothing and is allowed.

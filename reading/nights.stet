@@ -109,8 +109,8 @@ pub fn check_dates_known(market: Market, exclusion: Selection, included: [Period
       for date in max(first, dates.first)..min(end, dates.last + 1) {
         if included.any(each => each.overlaps(:spell(night_of(date, night)), day_start)) {
           fail outside_calendar(
-            "the night of {day_text(date)} runs into the period, but the calendar doesn't say whether "
-              + "that date is a holiday. Give the exclusion a period within {known}"
+            "the night of {day_text(date)} runs into the period, but the calendar doesn't say "
+              + "whether that date is a holiday. Give the exclusion a period within {known}"
           )
         }
       }

@@ -58,7 +58,7 @@ fn read_spell(edit tokens: Tokens, blocks: [Block], today: Int) -> Span? {
   }
 
   to = read_time(edit tokens, blocks, last.label, 24)
-    else fail tokens.expected("a time such as 06:00 to end the spell")
+    else fail tokens.expected("a time such as 06:00 after '{last.text}'")
 
   var range = Tokens("{first.text} to {last.text}")
   days = read_span(edit range, today) else panic("each end has been read as a period")
@@ -100,8 +100,8 @@ pub fn check_times(market: Market, span: Span, dates: Days, is_weekly: Bool = fa
   for (time, date) in [(from, dates.first), (to, dates.last)] {
     if time.label is some(label) and label != weekday_of(date) {
       fail invalid_request(
-        "the weekday in '{span.text}' isn't that of {day_text(date)}. Correct it, or put it after the "
-          + "spell to narrow that"
+        "the weekday in '{span.text}' isn't that of {day_text(date)}. Correct it, or put it after "
+          + "the spell to narrow that"
       )
     }
   }

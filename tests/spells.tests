@@ -58,7 +58,7 @@ test "a clock range and a range of days mean what they did" {
 
 test "a spell that's refused says what to put right" {
   (request, advice) = each(
-    ("Fri 18:00 to Mon", "expected a time such as 06:00 to end the spell"),
+    ("Fri 18:00 to Mon", "expected a time such as 06:00 after 'Mon'"),
     ("Fri 18:00 to Fri 06:00", "Give it a later date or time"),
     ("Fri 18:00 to Fri 18:00", "Give it a later date or time"),
     ("Jan ex 8 Jan 18:00 to 8 Jan 06:00", "Give it a later date or time"),
