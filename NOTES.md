@@ -1,13 +1,7 @@
 # Notes
 
 ## Open questions
-The dates are for Wednesday 6 January 2027.
-1. Which nights does `Fri 18:00 to Mon 06:00 overnight` mean? Monday is one of its dates, but
-   Monday's night begins after it ends. So `overnight` is refused with a spell between two times.
-2. Should `Feb ex overnight` keep 00:00 to 06:00 on 1 February, which is 31 January's night? An
-   exclusion with no period takes out every night, so it doesn't. `Feb base ex Feb overnight` does.
-3. Should an excluded spell be refused if it runs outside the calendar, as in
-   `Dec-28 ex 31 Dec 18:00 to 1 Jan 06:00`? It's answered, as any other excluded period is.
+None.
 
 ## Rules that must always hold
 1. Written products cover exactly the hours that I gave: none is missing, added or in two products.
@@ -133,6 +127,8 @@ The dates are for Wednesday 6 January 2027.
   delivery day. Its period's days have to be in the calendar, as well as its nights.
 - An exclusion with no period applies to all that's included. `next week overnight ex Monday base`
   loses the early hours of the Monday after, and `weekend base ex Friday overnight` those of Saturday.
+  `Feb ex overnight` loses those of 1 February, which `Feb base ex Feb overnight` keeps.
+- An excluded spell may run outside the calendar, as in `Dec-28 ex 31 Dec 18:00 to 1 Jan 06:00`.
 - An excluded period has to touch the included one by the clock, and with `overnight` that goes by
   the nights. So `Jan overnight ex 1 Feb base` is answered, and `Jan overnight ex 1 Feb overnight`
   is refused. An excluded weekly spell needn't touch it.
