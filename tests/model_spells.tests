@@ -12,7 +12,7 @@ import /core/problem { Problem }
 import /periods { describe_spells, open_market, resolve }
 
 // Returns the position of the first hour that shows this time or a later one.
-fn position(pair: Pair, date: Date, clock: Int) -> Int {
+pub fn position(pair: Pair, date: Date, clock: Int) -> Int {
   if clock == 24 { return position(pair, shifted(date, 1), 0) }
   pair.hours.partition_point(hour => hour.date < date or (hour.date == date and hour.clock < clock))
 }
@@ -72,6 +72,28 @@ test "a spell has the hours that the model does, or is refused as it should be" 
 
 type Clock25 = Int where 0 <= it <= 24
 
+pub fn weekly_words(from: (Weekday, Clock24), to: (Weekday, Clock25)) -> Text {
+  "{Kind.weekday(from.0).words()} {from.1}:00 to {Kind.weekday(to.0).words()} {to.1}:00"
+}
+
+// Returns the positions of the spell's first hour, and of the one after its last, in each week.
+fn each_week(pair: Pair, from: (Weekday, Clock24), to: (Weekday, Clock25)) -> List<(Int, Int)> {
+  length = (to.0 - from.0).floor_mod(7)
+  shifted(pair.world.first, 30)
+    .through(shifted(pair.world.last, -30))
+    .filter(date => date.weekday() == from.0)
+    .map(date => (position(pair, date, from.1), position(pair, shifted(date, length), to.1)))
+}
+
+pub fn weekly_marks(pair: Pair, from: (Weekday, Clock24), to: (Weekday, Clock25)) -> List<Bool> {
+  var is_marked = List.filled(pair.hours.size, false)
+  for (first, end) in each_week(pair, from, to) {
+    for at in first..end { is_marked[at] = true }
+  }
+
+  is_marked
+}
+
 test "a weekly spell has the hours that the model does" (
   place: Place,
   year: Year,
@@ -81,7 +103,7 @@ test "a weekly spell has the hours that the model does" (
 ) {
   set_time_limit(120s)
   (pair, today) = (place.around(year), day_in(year, 0))
-  spell = "{Kind.weekday(from.0).words()} {from.1}:00 to {Kind.weekday(to.0).words()} {to.1}:00"
+  spell = weekly_words(from, to)
   period = "{time.month_names[month - 1]} {year}"
   length = (to.0 - from.0).floor_mod(7)
   if 24 * length + to.1 <= from.1 {
@@ -93,14 +115,7 @@ test "a weekly spell has the hours that the model does" (
     return
   }
 
-  var is_marked = List.filled(pair.hours.size, false)
-  for date in shifted(pair.world.first, 30).through(shifted(pair.world.last, -30)) {
-    if date.weekday() != from.0 { continue }
-    for at in position(pair, date, from.1)..position(pair, shifted(date, length), to.1) {
-      is_marked[at] = true
-    }
-  }
-
+  is_marked = weekly_marks(pair, from, to)
   is_in_period = pair.hours.map(hour => (hour.day.year, hour.day.month) == (year, month))
   expect resolve(pair.market, today, "{period} {spell}")
     == starts_where(pair, at => is_in_period[at] and is_marked[at])
@@ -109,7 +124,7 @@ test "a weekly spell has the hours that the model does" (
 }
 
 // Returns whether each hour is in the night of a wanted date. It counts round the clock from noon.
-fn night_marks(pair: Pair, from: Int, length: Int, is_wanted: fn(Date) -> Bool) -> List<Bool> {
+pub fn night_marks(pair: Pair, from: Int, length: Int, is_wanted: fn(Date) -> Bool) -> List<Bool> {
   var is_marked = List.filled(pair.hours.size, false)
   for date in shifted(pair.world.first, 30).through(shifted(pair.world.last, -30)) {
     if not is_wanted(date) { continue }

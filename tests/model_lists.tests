@@ -1,0 +1,184 @@
+// Compares lists of spells and whole days with the slow model, with narrowing words on either side.
+
+import time { Date }
+import ./model { change_day, starts_where }
+import ./model_markets { Pair, Place, Year, shifted }
+import ./model_periods { Kind, Weekday, day_in }
+import ./model_shapes { Clock24, Shape }
+import ./model_spells { night_marks, position, weekly_marks, weekly_words }
+import /periods { resolve }
+
+// `marks` says whether it has each of the market's hours.
+data Member { words: Text, is_spell: Bool, marks: List<Bool> }
+
+// Words that come before or after a list.
+data Narrowing { words: Text, shape: Shape, is_before: Bool }
+
+// Each of the shape's two parts goes on its own side of the list.
+fn narrowings(shape: Shape, is_filter_before: Bool, is_part_before: Bool) -> List<Narrowing> {
+  part = Shape { ..shape, filter: :every_day }
+  var found: List<Narrowing> = [
+    Narrowing { words: part.words(), shape: part, is_before: is_part_before },
+  ]
+  if shape.filter != :every_day {
+    filter = Shape { ..shape, part: :base }
+    found.push(Narrowing { words: shape.terms()[0], shape: filter, is_before: is_filter_before })
+  }
+
+  found
+}
+
+fn Narrowing.neighbor(self, list: [Member]) -> Int {
+  if @is_before { 0 } else { list.size - 1 }
+}
+
+// Returns true if the member is whole days, and no spell stands between it and the words.
+fn Narrowing.is_beside_days(self, list: [Member], at: Int) -> Bool {
+  neighbor = @neighbor(list)
+  list[min(at, neighbor)..max(at, neighbor) + 1].all(member => not member.is_spell)
+}
+
+fn Narrowing.narrows(self, list: [Member], at: Int) -> Bool {
+  list[@neighbor(list)].is_spell or @is_beside_days(list, at)
+}
+
+fn is_unclear(list: [Member], words: [Narrowing]) -> Bool {
+  if words.all(each => list[each.neighbor(list)].is_spell) { return false }
+  for at, member in list {
+    if not member.is_spell and not words.any(each => each.is_beside_days(list, at)) { return true }
+  }
+
+  false
+}
+
+fn list_words(list: [Member], words: [Narrowing]) -> Text {
+  before = words.filter(each => each.is_before).map(each => each.words)
+  after = words.filter(each => not each.is_before).map(each => each.words)
+  (before + [list.map(member => member.words).join(" and ")] + after).join(" ")
+}
+
+fn list_marks(pair: Pair, list: [Member], words: [Narrowing]) -> List<Bool> {
+  var marks = List.filled(pair.hours.size, false)
+  for at, member in list {
+    shapes = words.filter(each => each.narrows(list, at)).map(each => each.shape)
+    for hour, is_marked in member.marks {
+      if is_marked and shapes.all(shape => shape.has(pair.world.place, pair.hours[hour])) {
+        marks[hour] = true
+      }
+    }
+  }
+
+  marks
+}
+
+fn expect_advised_to_add(pair: Pair, today: Date, request: Str) {
+  found = resolve(pair.market, today, request) catch e {
+    expect e.kind == :invalid_request and e.message.contains("'+'")
+    return
+  }
+
+  panic("'{request}' gave {found.size} hours")
+}
+
+type Ahead = Int where 1 <= it <= 8
+type Few = Int where 1 <= it <= 3
+type Listed = days(Ahead, Few) | spell(Ahead, Few, Clock24, Clock24) | tonight | last_night
+
+fn Listed.member(self, pair: Pair, today: Date) -> Member {
+  (words, marks) = match self {
+    :days(ahead, count) => {
+      (first, last) = (shifted(today, ahead), shifted(today, ahead + count - 1))
+      ("D+{ahead} to D+{ahead + count - 1}", pair.hours.map(hour => first <= hour.day <= last))
+    }
+    :spell(ahead, count, from, to) => {
+      first = position(pair, shifted(today, ahead), from)
+      end = position(pair, shifted(today, ahead + count), to)
+      (
+        "D+{ahead} {from}:00 to D+{ahead + count} {to}:00",
+        List.filled_by(pair.hours.size, at => first <= at < end),
+      )
+    }
+    :tonight => (copy "tonight", night_marks(pair, 22, 8, date => date == today))
+    :last_night => (copy "last night", night_marks(pair, 22, 8, date => date == shifted(today, -1)))
+  }
+
+  Member { words, is_spell: self is not :days(_, _), marks }
+}
+
+test "words narrow just the members of a list of periods that the model says" (
+  place: Place,
+  year: Year,
+  is_first: Bool,
+  listed: [Listed; 4],
+  shape: Shape,
+) {
+  set_time_limit(120s)
+  if not shape.is_known_in(place) { return }
+  pair = place.in_years(year, year).pair()
+  today = shifted(change_day(pair, day_in(year, 0), is_first), -2)
+  members = listed.map(each => each.member(pair, today))
+  (list, whole) = (members[..each(2..5)], "last month to next month")
+  words = narrowings(shape, each(false, true), each(false, true))
+  request = list_words(list, words)
+  if is_unclear(list, words) {
+    expect_advised_to_add(pair, today, request)
+    expect_advised_to_add(pair, today, "{whole} base ex {request}")
+    return
+  }
+
+  marks = list_marks(pair, list, words)
+  expect resolve(pair.market, today, request) == starts_where(pair, at => marks[at])
+  expect resolve(pair.market, today, "{whole} base ex {request}") == starts_where(
+    pair,
+    at => (pair.hours[at].day.month - today.month).abs() <= 1 and not marks[at],
+  )
+}
+
+type Weekly = weekday(Weekday) | spell(Weekday, Few, Clock24, Clock24)
+
+fn Weekly.member(self, pair: Pair) -> Member {
+  match self {
+    :weekday(n) => Member {
+      words: Kind.weekday(n).words(),
+      is_spell: false,
+      marks: pair.hours.map(hour => hour.day.weekday() == n),
+    }
+    :spell(n, count, begins, ends) => {
+      from: (Weekday, Clock24) = (n, begins)
+      to: (Weekday, Clock24) = ((n + count - 1) % 7 + 1, ends)
+      Member { words: weekly_words(from, to), is_spell: true, marks: weekly_marks(pair, from, to) }
+    }
+  }
+}
+
+test "words narrow just the members of a weekly list that the model says" (
+  place: Place,
+  year: Year,
+  is_first: Bool,
+  listed: [Weekly; 4],
+  shape: Shape,
+) {
+  set_time_limit(120s)
+  if not shape.is_known_in(place) { return }
+  pair = place.in_years(year, year).pair()
+  today = change_day(pair, day_in(year, 0), is_first)
+  members = listed.map(each => each.member(pair))
+  list = members[..each(2..5)]
+
+  // Weekdays alone are a kind of day, and a kind of day before listed weekdays is refused.
+  if not list.any(member => member.is_spell) { return }
+  words = narrowings(shape, false, each(false, true))
+  request = list_words(list, words)
+  marks = list_marks(pair, list, words)
+  for link in ["this month", "this month base ex", "this month base ex this year"] {
+    if is_unclear(list, words) {
+      expect_advised_to_add(pair, today, "{link} {request}")
+    } else {
+      is_kept = not link.contains("ex")
+      expect resolve(pair.market, today, "{link} {request}") == starts_where(
+        pair,
+        at => pair.hours[at].day.month == today.month and marks[at] == is_kept,
+      )
+    }
+  }
+}
