@@ -1,7 +1,10 @@
 # Notes
 
 ## Open questions
-None.
+1. Should `peak Feb Fri 18:00 to Mon 06:00 and Wed` leave the spell whole? `peak` is beside February,
+   but February isn't in the spell's list. Words with only the period between them and a weekly list
+   count as beside that end of the list. So this narrows the spell, and
+   `Fri 18:00 to Mon 06:00 and Wed in Feb peak` doesn't.
 
 ## Rules that must always hold
 1. Written products cover exactly the hours that I gave: none is missing, added or in two products.
@@ -24,6 +27,7 @@ None.
     Their names read back as those hours on any date, alone or joined by ` + `.
 13. Unless I narrow it or exclude from it, a spell or a whole night has every real hour between its
     ends, once, whatever the clocks do.
+14. A spell in a list never loses an hour to narrowing words that I wrote beside whole days.
 
 ## Other rules that a user would notice
 - A block picks hours from each delivery day, and never reaches outside the period. With midnight
@@ -122,6 +126,13 @@ None.
   both in every week, and `Q1 ex 12 Feb and Fri 18:00 to Mon 06:00` is refused. So is a comma between
   it and a period or a weekday that it shares a weekday with, in either order, and the comma of
   `Fri 18:00 to Mon 06:00 peak, Feb`.
+- Each end of a list may have its own words, so `peak today, tonight and tomorrow morning` is today's
+  peak, all of tonight and tomorrow's morning. Words that share a list after `and` go with those before
+  them, so only February is narrowed in `tonight and Feb nights and weekends`.
+- `base`, `overnight` and a weekly spell count as narrowing words beside a list's days. So
+  `8 Jan 18:00 to 11 Jan 06:00 and 12 Jan overnight` is the spell and one night, and
+  `today, tonight and tomorrow base` is refused.
+- A weekday before a list's first date drops no spell, so `Fri 8 Jan and tonight` isn't refused.
 - `tonight` and `last night` are spells, so a kind of day goes by each hour's delivery day there.
 - A load still goes by each hour with `overnight`, and other times of day in its list still go by the
   delivery day. Its period's days have to be in the calendar, as well as its nights.

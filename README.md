@@ -134,8 +134,10 @@ A request with two likely meanings, such as `Q1 ex Feb peak`, is refused with ad
 - An exclusion that names only days, where `overnight` is included, as in
   `next week overnight ex Friday`. Write `ex Friday overnight` for the night, or `ex Friday base` for
   the day.
-- `overnight` with a spell between two times, as in `Fri 18:00 to Mon 06:00 overnight`. Write
+- `overnight` that narrows a spell between two times, as in `Fri 18:00 to Mon 06:00 overnight`. Write
   `Fri-Sun overnight`, or narrow the spell by `nights`.
+- Narrowing words beside whole days, where a spell stands between those and other whole days with no
+  narrowing words of their own, as in `today, tonight and tomorrow morning`. Join the parts with `+`.
 
 NOTES.md has the finer rules.
 
@@ -177,6 +179,15 @@ or after noon on that date. `tonight` is the reference date's, and `last night` 
 picks the dates, as in `Q1 Fridays overnight`. All three are refused if the calendar has no such
 block, or a night that's included leaves the calendar. A block that's named `overnight` or `tonight`
 is read as that block instead.
+
+**In a list,** a spell has times of its own. That goes for `tonight`, `last night` and a spell that
+comes round every week too, and after `ex` as well as before it.
+- Narrowing words that are written beside whole days, before or after them, narrow those days and
+  leave the list's spells whole. So `tonight and tomorrow morning` runs from 22:00 until 10:00, and
+  `Feb Fri 18:00 to Mon 06:00 and Wed evening` only has Wednesdays narrowed to the evening.
+- Words that are written beside a spell narrow all of its list, as in `today and tonight peak`.
+- Its dates are placed as any list's are, so `Fri 18:00 to Mon 06:00 and Thu peak` has the Thursday
+  after the spell.
 
 **`Spells`** takes hours as `Describe` does, and returns each longest unbroken run, in order of time.
 A name is like `08-Jan-27 18:00 to 11-Jan-27 06:00`. Each end is what the clock shows then, with `A`
@@ -237,6 +248,7 @@ Only tested, by examples and against a slow model or Go's own clock:
 - That a spell's name shows the clock's times, with the right A or B, and reads back.
 - Reading spells and whole nights: that a spell's days are placed as their range is, which block is
   the night, and what's refused apart from hours outside the calendar.
+- That words beside whole days leave a list's spells whole, and which such lists are refused.
 - Which spells and nights an exclusion stands for, and that it doesn't guess whether a date outside
   the calendar is a holiday.
 - That long periods are chosen, so a whole quarter isn't written as three months.

@@ -35,17 +35,25 @@ pub data Phrase {
 
   // Its spans were written in an earlier phrase, as in "Q1 nights and weekends".
   shares_spans: Bool = false,
+
+  // The kinds of its words, as they were written. Weekly spells that are its spans count as
+  // periods.
+  order: List<Kind> = [],
+
+  // The rest of its spans' list, if it's only a part of what was written. These help to place them.
+  listed_before: List<Span> = [],
+  listed_after: List<Span> = [],
 }
 
 type Term = span(Span) | days(DayKind) | load(Load) | times(Times) | overnight(Window)
 
-table Kind | noun: Str {
-  period   | "period"
-  weekday  | "kind of day"
-  days     | "kind of day"
-  weekly   | "spell"
-  load     | "load"
-  times    | "time of day"
+pub table Kind | noun: Str {
+  period       | "period"
+  weekday      | "kind of day"
+  days         | "kind of day"
+  weekly       | "spell"
+  load         | "load"
+  times        | "time of day"
 }
 
 // Alternatives of one kind, such as "Jan and Feb". `start` and `end` are positions of tokens.
@@ -232,6 +240,7 @@ fn phrase_of(
       )
     }
 
+    phrase.order.push(group.kind)
     for item in group.items { phrase.add(item.term, group.kind) }
     if group.kind == :period and not (phrase.shape.days.is_empty() and phrase.weekly.is_empty()) {
       check_no_weekday_listed(phrase.spans)
@@ -268,7 +277,11 @@ fn phrase_of(
   }
 
   // With no period to narrow, weekly spells are the periods.
-  if phrase.spans.is_empty() { swap(edit phrase.spans, edit phrase.weekly) }
+  if phrase.spans.is_empty() and phrase.order.find(:weekly) is some(at) {
+    swap(edit phrase.spans, edit phrase.weekly)
+    phrase.order[at] = :period
+  }
+
   check_narrowed_lists(tokens, groups)
   phrase
 }
@@ -377,17 +390,23 @@ fn check_listed_spells(items: [Item], spans: [Span], today: Int, day_start: DayS
   }
 }
 
+// Returns how many members of its list, from the first, are narrowed by what may be a label.
+pub fn Phrase.labeled(self) -> Int {
+  if not @may_be_label or not @listed_before.is_empty() { return 0 }
+  @spans.size + (if @spans[0].is_spell() { @listed_after.size } else { 0 })
+}
+
 // Fails if the phrase's weekdays would drop days that a label leaves in, as they would in
-// "Mon 11 Jan - 15 Jan" or "Mon to Fri 15 Jan". `periods` has the days of its spans.
+// "Mon 11 Jan - 15 Jan" or "Mon to Fri 15 Jan". `periods` has the days of the labeled spans.
 pub fn Phrase.check_label(self, periods: [Days]) {
-  if not @may_be_label { return }
+  if periods.is_empty() { return }
   runs = @bare_weekdays.filter_map(span => span.weekly_days())
   ends = [runs[0].first, runs[runs.size - 1].last]
   weekday = weekday_of(periods[0].first)
   if not ends.has(weekday) { return }
 
   is_one_weekday = ends[0] == ends[1]
-  is_one_date = @spans.size == 1 and @spans[0].from == @spans[0].to
+  is_one_date = @spans.size + @listed_after.size == 1 and @spans[0].from == @spans[0].to
   has_other_days = periods.any(days => days.last > days.first or weekday_of(days.first) != weekday)
   drops_days = if is_one_date { not is_one_weekday } else { is_one_weekday and has_other_days }
   if drops_days {
@@ -419,6 +438,14 @@ fn Phrase.add(edit self, term: Term, kind: Kind) {
     :times(times) => @shape.times.push(times)
     :overnight(night) => @overnight = night
   }
+}
+
+// Returns the whole list that its spans were written in.
+pub fn Phrase.list(self) -> List<Span> { @listed_before + @spans + @listed_after }
+
+// Returns where its spans begin and end in that list.
+pub fn Phrase.bounds(self) -> (Int, Int) {
+  (@listed_before.size, @listed_before.size + @spans.size)
 }
 
 // Returns true if the phrase has a period that isn't only weekdays or a spell between them.

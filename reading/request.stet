@@ -1,5 +1,6 @@
 // Reads a whole request, and fixes each of its periods on the market's calendar.
 
+import ./lists { with_whole_spells }
 import ./month_first { check_month_first }
 import ./nights { check_dates_known, check_not_only_days, with_whole_nights }
 import ./phrases { Phrase, read_phrases }
@@ -65,25 +66,31 @@ fn check_not_excludable(clause: Str, periods: Str, market: Market, today: Int) {
 fn read_clause(edit tokens: Tokens, market: Market, today: Int) -> Clause {
   claim if succeeds { knows_clause(market, result) }
 
-  phrases = with_whole_nights(read_phrases(edit tokens, market, today))
+  phrases = read_parts(edit tokens, market, today, are_excluded: false)
   check_bare_years(phrases)
   has_period = phrases.any(phrase => phrase.has_period())
   included = phrases.map(phrase => inclusion(market, today, phrase, has_period))
-  check_repeats(phrases, spans => place(spans, today).map(days => [days]))
+  check_repeats(phrases, phrase => place(phrase.list(), today).map(days => [days]))
 
   var excluded = List<Selection>()
   while tokens.accept(excluding_words) {
     tokens.accept(["."])
-    exclusions = with_whole_nights(read_phrases(edit tokens, market, today, are_excluded: true))
+    exclusions = read_parts(edit tokens, market, today, are_excluded: true)
     check_bare_years(exclusions)
     for phrase in exclusions { excluded.push(exclusion(market, today, phrase, included)) }
-    check_repeats(
-      exclusions,
-      spans => place_exclusions(spans, today, periods_of(included), market.timeline.day_start),
-    )
+    check_repeats(exclusions, phrase => place_excluded(market, today, phrase, periods_of(included)))
   }
 
   Clause { included, excluded }
+}
+
+// Reads phrases, and splits them until each has one shape for all of its spans.
+fn read_parts(edit tokens: Tokens, market: Market, today: Int, are_excluded: Bool) -> List<Phrase> {
+  claim if succeeds {
+    every part in result { knows_shape(market, part.shape) }
+  }
+
+  with_whole_nights(with_whole_spells(read_phrases(edit tokens, market, today, are_excluded)))
 }
 
 // The 2028 of "Q1 2027 and 2028" or "Q1 peak, 2028" may only be there to place Q1.
@@ -103,14 +110,18 @@ fn has_only_whole_years(phrase: Phrase) -> Bool {
 }
 
 // On a Wednesday, "this weekend and next weekend" would be one weekend. `placed` gives the days of
-// each of a phrase's spans.
-fn check_repeats(list: [Phrase], placed: fn([Span]) -> List<List<Days>> fails Problem) {
+// each span in a phrase's list.
+fn check_repeats(list: [Phrase], placed: fn(Phrase) -> List<List<Days>> fails Problem) {
   // Most lists have no "next", and needn't be placed again.
   if not list.any(phrase => phrase.spans.any(span => span.begins_with_next)) { return }
 
   written = list.filter(phrase => not phrase.shares_spans and not phrase.spans.is_empty())
   spans = written.flat_map(phrase => phrase.spans)
-  found = written.flat_map(phrase => placed(phrase.spans))
+  found = written.flat_map(phrase => {
+    (first, end) = phrase.bounds()
+    copy placed(phrase)[first..end]
+  })
+
   for at in 1..spans.size { spans[at].check_follows(spans[at - 1], found[at - 1]) }
 }
 
@@ -125,8 +136,11 @@ fn inclusion(market: Market, today: Int, phrase: Phrase, clause_has_period: Bool
     phrase.bare_weekdays
   }
 
-  claim if succeeds and place(named, today) returns placed {
-    are_placed(named, placed, result.periods)
+  spec skipped = phrase.listed_before.size
+
+  claim if succeeds
+      and place(phrase.listed_before + named + phrase.listed_after, today) returns all {
+    are_placed(named, all[skipped..skipped + named.size], result.periods)
   }
 
   claim if succeeds { result.shape == phrase.shape }
@@ -141,10 +155,12 @@ fn inclusion(market: Market, today: Int, phrase: Phrase, clause_has_period: Bool
     fail invalid_request("'{phrase.text}' needs a period, such as 'Q1' or 'next week'")
   }
 
-  placed = place(spans, today)
+  listed = place(phrase.listed_before + spans + phrase.listed_after, today)
+  first = phrase.listed_before.size
+  placed = listed[first..first + spans.size]
   periods = periods_in_calendar(market, spans, placed, phrase.shape)
   for at, span in spans { check_times(market, span, placed[at]) }
-  phrase.check_label(placed)
+  phrase.check_label(listed[..phrase.labeled()])
   weekly = weekly_spells(market, phrase.weekly, periods)
   Selection { periods, shape: phrase.shape, weekly }
 }
@@ -258,15 +274,19 @@ fn everywhere_in(period: Period, overnight: Window?, day_start: DayStart) -> Per
 }
 
 fn excluded_periods(market: Market, today: Int, phrase: Phrase, whole: [Period]) -> List<Period> {
-  found = place_exclusions(phrase.spans, today, whole, market.timeline.day_start)
+  found = place_excluded(market, today, phrase, whole)
   var periods = List<Period>()
   for at, span in phrase.spans {
-    for days in found[at] {
+    for days in found[phrase.listed_before.size + at] {
       check_times(market, span, days, span.is_weekly_spell())
       periods.push(span.period(days))
     }
   }
 
-  phrase.check_label(found.flat_map(each => each))
+  phrase.check_label(found[..phrase.labeled()].flat_map(each => each))
   periods
+}
+
+fn place_excluded(market: Market, today: Int, phrase: Phrase, whole: [Period]) -> List<List<Days>> {
+  place_exclusions(phrase.list(), phrase.bounds(), today, whole, market.timeline.day_start)
 }

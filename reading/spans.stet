@@ -93,6 +93,8 @@ pub fn Span.weekdays(self) -> WeekdayRun? {
   if @extent == :whole_days { @weekly_days() } else { none }
 }
 
+pub fn Span.is_spell(self) -> Bool { @extent is :between(_, _) | :night(_) }
+
 pub fn Span.is_weekly_spell(self) -> Bool {
   @extent is :between(_, _) and @weekly_days() is not none
 }
@@ -246,9 +248,11 @@ pub fn place(spans: [Span], today: Int) -> List<Days> {
 
 // Returns the days that each span in a list of exclusions takes out of `periods`. If the list has
 // no year, a span is taken out each time that it comes round, so "Cal-27 to Cal-28 ex Aug" has no
-// August. So is a weekday in any list, since no year says which one is meant.
+// August. So is a weekday in any list, since no year says which one is meant. The spans outside
+// `bounds` have other narrowing words, which may decide whether they're in `periods`.
 pub fn place_exclusions(
   spans: [Span],
+  bounds: (Int, Int),
   today: Int,
   periods: [Period],
   day_start: DayStart,
@@ -267,7 +271,8 @@ pub fn place_exclusions(
     }
 
     // The writer meant something else, as in "Q1 peak ex Feb, Q2 base".
-    if not span.is_weekly_spell()
+    if bounds.0 <= at < bounds.1
+        and not span.is_weekly_spell()
         and not found.any(
           days => periods.any(period => span.period(days).overlaps(period, day_start))
         ) {

@@ -59,3 +59,62 @@ test "words beside a spell narrow its whole list, as do words in a list with no 
 
   expect hours(spelled_out(request)).size == count
 }
+
+test "each word of a list narrows just the members that it reaches" {
+  (request, meaning) = each(
+    ("peak today, tonight and tomorrow morning", "today peak + tonight + tomorrow morning"),
+    ("peak today and tonight evening", "today peak evening"),
+    ("offpeak tonight and tomorrow morning", "tonight + tomorrow offpeak morning"),
+    ("tonight and Feb X", "tonight + Feb X"),
+    ("tonight and Feb X and Wed evening", "tonight + Feb X + Feb Wed evening"),
+    ("Feb evening Wed and X", "Feb Wed evening + Feb X"),
+    ("evening Feb Wed and X", "Feb Wed evening + Feb X"),
+    ("X and Wed in Feb evening", "Feb Wed evening + Feb X"),
+    ("evening Feb X and Wed", "Feb X evening + Feb Wed evening"),
+    ("Mar X and Wed workdays", "Mar X + Mar Wed"),
+    ("evening 1 Feb 12:00 to 1 Mar 12:00 Wed and X", "Feb Wed evening + Feb X evening"),
+    ("tonight and Feb nights and weekends", "tonight + Feb nights + Feb weekends"),
+    ("Y and Feb weekends and overnight", "Y + Feb weekends + Feb overnight"),
+    ("peak Feb and tonight and weekends", "Feb peak + tonight + Feb weekends"),
+    ("Y and 12 Jan overnight", "Y + 12 Jan overnight"),
+    ("Y and 12 Jan overnight and evening", "Y + 12 Jan overnight + 12 Jan evening"),
+    ("Feb X and Wed overnight", "Feb X + Feb Wed overnight"),
+    ("tonight and Feb Fridays overnight", "tonight + Feb Fridays overnight"),
+    ("Fri 8 Jan and tonight", "8 Jan + tonight"),
+    ("Mon-Fri 15 Jan and tonight", "15 Jan + tonight"),
+    ("X and Wed Mon-Fri 1-28 Feb", "Feb X + Feb Wed"),
+    ("Y and 12 Jan 28 peak", "8 Jan 28 18:00 to 11 Jan 06:00 + 12 Jan 28 peak"),
+    ("Y and 5 Jan peak", "Y + 5 Jan 28 peak"),
+    (
+      "2027-2028 base ex Y and 12 Jan 28 peak",
+      "2027-2028 base ex 8 Jan 28 18:00 to 11 Jan 06:00 ex 12 Jan 28 peak",
+    ),
+    ("Jan base ex tonight and 31 Dec overnight", "Jan base ex tonight ex 31 Dec overnight"),
+    ("Jan overnight ex tonight and 15 Jan base", "Jan overnight ex tonight ex 15 Jan base"),
+  )
+
+  expect hours(spelled_out(request)) == hours(spelled_out(meaning))
+}
+
+test "a list with a whole spell is still checked as one list" {
+  (request, advice) = each(
+    ("peak today, tonight and tomorrow", "'+'"),
+    ("today, tonight and tomorrow base", "'+'"),
+    ("today, tonight and tomorrow overnight", "'+'"),
+    ("tonight and tomorrow and Y and 12 Jan peak", "'+'"),
+    ("Feb Wed and X and Thu evening", "'+'"),
+    ("Jan base ex today, tonight and tomorrow morning", "an 'ex' to take it out"),
+    ("tonight, Thu peak", "Drop the comma"),
+    ("tonight and this weekend and next weekend peak", "only repeats days"),
+    ("tomorrow 06:00 to tomorrow 08:00 and next Thu peak", "only repeats days"),
+    ("Mon 11 Jan - 15 Jan and tonight", "only says what day"),
+    ("Sat on 9 Jan 06:00 to 9 Jan 18:00 and 12 Jan peak", "only says what day"),
+    ("this week ex tonight and tomorrow morning", "write 'base' before 'ex'"),
+    ("Jan base ex tonight and Thu peak", "once or in every week"),
+    ("Jan base ex tonight and 1 Feb peak", "isn't in the period"),
+    ("Feb base ex tonight and 1 Feb peak", "isn't in the period"),
+    ("12 Jan and Y overnight", "Write 'overnight' with whole days"),
+  )
+
+  expect_refused(spelled_out(request), advice)
+}

@@ -33,7 +33,7 @@ test "a weekly spell is listed and narrowed as a weekday is" {
     ("X and Wed", "X + 13 Jan"),
     ("X, Wed", "X + 13 Jan"),
     ("Sat and Thu 18:00 to Fri 06:00", "9 Jan + 14 Jan 18:00 to 15 Jan 06:00"),
-    ("X and 15 Jan peak", "X peak + 15 Jan peak"),
+    ("X and 15 Jan peak", "X + 15 Jan peak"),
     ("tomorrow, X", "7 Jan + X"),
     ("X peak and nights", "X peak + X nights"),
     ("X peak, Feb base", "X peak + Feb"),
