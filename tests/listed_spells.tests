@@ -2,7 +2,8 @@
 
 import ./spells { expect_refused, hours, run }
 
-fn spelled_out(request: Str) -> Text {
+// X is a weekly spell, and Y is the same one with its dates.
+pub fn spelled_out(request: Str) -> Text {
   request.replace("X", "Fri 18:00 to Mon 06:00").replace("Y", "8 Jan 18:00 to 11 Jan 06:00")
 }
 
