@@ -51,5 +51,10 @@ pub spec fn Spell.includes_weekly(self, reading: Int, is_repeat: Bool) -> Bool {
     < rank(@to.reading, @to.is_repeat) - from
 }
 
+// The same as `includes`, once the spell is moved by this many weeks.
+pub spec fn Spell.includes_in_week(self, weeks: Int, reading: Int, is_repeat: Bool) -> Bool {
+  @includes(reading - 168 * weeks, is_repeat)
+}
+
 // Numbers all times in order, with room for a repeat after each reading.
 spec fn rank(reading: Int, is_repeat: Bool) -> Int { 2 * reading + Int(is_repeat) }

@@ -336,6 +336,23 @@ pub spec fn Timeline.is_during_weekly(self, spell: Spell, hour: Int) -> Bool {
   0 <= hour < @size() and spell.includes_weekly(@readings[hour], @is_repeat(hour))
 }
 
+// In each week, `period` has all of the weekly spell's hours or none of them.
+pub spec fn Timeline.keeps_whole(self, period: Spell, weekly: Spell) -> Bool {
+  every weeks: Int {
+    every one in 0..@size() {
+      every other in 0..@size() {
+        if @is_during_week(weekly, weeks, one) and @is_during_week(weekly, weeks, other) {
+          @is_during(period, one) == @is_during(period, other)
+        }
+      }
+    }
+  }
+}
+
+spec fn Timeline.is_during_week(self, weekly: Spell, weeks: Int, hour: Int) -> Bool {
+  weekly.includes_in_week(weeks, @readings[hour], @is_repeat(hour))
+}
+
 // Returns a spell's first hour, and the one after its last. Times outside the timeline have no
 // hours.
 pub fn Timeline.hours_during(self, spell: Spell) -> (Int, Int) {

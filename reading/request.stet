@@ -5,7 +5,7 @@ import ./month_first { check_month_first }
 import ./nights { check_dates_known, check_not_only_days, with_whole_nights }
 import ./phrases { Phrase, read_phrases }
 import ./spans { Span, place, place_exclusions }
-import ./spells { check_times, weekly_spells }
+import ./spells { are_uncut, check_times, weekly_spells }
 import ./tokens { Tokens }
 import /core/days { Days }
 import /core/market { Market, Window }
@@ -144,6 +144,7 @@ fn inclusion(market: Market, today: Int, phrase: Phrase, clause_has_period: Bool
   }
 
   claim if succeeds { result.shape == phrase.shape }
+  claim if succeeds { are_uncut(market, phrase.weekly, result.weekly, result.periods) }
   claim if succeeds {
     every period in result.periods { knows_period(market, period, phrase.shape) }
   }
@@ -235,6 +236,7 @@ fn check_spell_covered(market: Market, words: Str, spell: Spell) {
 
 fn exclusion(market: Market, today: Int, phrase: Phrase, included: [Selection]) -> Selection {
   claim if succeeds { result.shape == phrase.shape }
+  claim if succeeds { are_uncut(market, phrase.weekly, result.weekly, result.periods) }
 
   whole = periods_of(included)
   has_nights = whole.any(period => period is :nights(_, _))

@@ -119,8 +119,23 @@ pub fn check_times(market: Market, span: Span, dates: Days, is_weekly: Bool = fa
   if first == end and not is_weekly and timeline.covers(spell) { fail span.ends_too_soon(spell) }
 }
 
+// No period of seven days or fewer has only some of a spell's hours. `weekly` has one week's spell
+// for each of the spans.
+pub spec fn are_uncut(market: Market, spans: [Span], weekly: [Spell], periods: [Period]) -> Bool {
+  weekly.size == spans.size and every at, span in spans {
+    every period in periods {
+      ends = period.on_clock(market.timeline.day_start)
+      if span.extent is :between(_, _) and ends.to.reading - ends.from.reading <= 168 {
+        market.timeline.keeps_whole(ends, weekly[at])
+      }
+    }
+  }
+}
+
 // Returns one week's spell for each of the spans, which narrow `periods` in every week.
 pub fn weekly_spells(market: Market, spans: [Span], periods: [Period]) -> List<Spell> {
+  claim if succeeds { are_uncut(market, spans, result, periods) }
+
   day_start = market.timeline.day_start
   spans.map(span => {
     // Only a B can be right in one week and wrong in another.

@@ -5,7 +5,7 @@ import ./model { change_day, starts_where }
 import ./model_markets { Pair, Place, Year, shifted }
 import ./model_periods { Kind, Weekday, day_in }
 import ./model_shapes { Clock24, Shape }
-import ./model_spells { night_marks, position, weekly_marks, weekly_words }
+import ./model_spells { expect_advised, night_marks, position, weekly_marks, weekly_words }
 import /periods { resolve }
 
 // `marks` says whether it has each of the market's hours.
@@ -71,15 +71,6 @@ fn list_marks(pair: Pair, list: [Member], words: [Narrowing]) -> List<Bool> {
   marks
 }
 
-fn expect_advised_to_add(pair: Pair, today: Date, request: Str) {
-  found = resolve(pair.market, today, request) catch e {
-    expect e.kind == :invalid_request and e.message.contains("'+'")
-    return
-  }
-
-  panic("'{request}' gave {found.size} hours")
-}
-
 type Ahead = Int where 1 <= it <= 8
 type Few = Int where 1 <= it <= 3
 type Listed = days(Ahead, Few) | spell(Ahead, Few, Clock24, Clock24) | tonight | last_night
@@ -121,8 +112,8 @@ test "words narrow just the members of a list of periods that the model says" (
   words = narrowings(shape, each(false, true), each(false, true))
   request = list_words(list, words)
   if is_unclear(list, words) {
-    expect_advised_to_add(pair, today, request)
-    expect_advised_to_add(pair, today, "{whole} base ex {request}")
+    expect_advised(pair.market, today, request, "'+'")
+    expect_advised(pair.market, today, "{whole} base ex {request}", "'+'")
     return
   }
 
@@ -172,7 +163,7 @@ test "words narrow just the members of a weekly list that the model says" (
   marks = list_marks(pair, list, words)
   for link in ["this month", "this month base ex", "this month base ex this year"] {
     if is_unclear(list, words) {
-      expect_advised_to_add(pair, today, "{link} {request}")
+      expect_advised(pair.market, today, "{link} {request}", "'+'")
     } else {
       is_kept = not link.contains("ex")
       expect resolve(pair.market, today, "{link} {request}") == starts_where(

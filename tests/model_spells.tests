@@ -123,6 +123,81 @@ test "a weekly spell has the hours that the model does" (
     == starts_where(pair, at => is_in_period[at] and not is_marked[at])
 }
 
+type FewDays = Int where 1 <= it <= 9
+
+// A short period is whole days, or a spell between these two times.
+type Short = days(FewDays) | spell(FewDays, NearMidnight, NearMidnight)
+
+// Returns its words, the positions of its first hour and the one after its last, and its length by
+// the clock.
+fn Short.beginning_on(self, pair: Pair, date: Date) -> (Text, Int, Int, Int) {
+  match self {
+    :days(count) => (
+      "{date} to {shifted(date, count - 1)}",
+      pair.hours.partition_point(hour => hour.day < date),
+      pair.hours.partition_point(hour => hour.day < shifted(date, count)),
+      24 * count,
+    )
+    :spell(count, begins, ends) => {
+      (from, to, last) = (begins.floor_mod(24), ends.floor_mod(24), shifted(date, count))
+      (
+        "{date} {from}:00 to {last} {to}:00",
+        position(pair, date, from),
+        position(pair, last, to),
+        24 * count + to - from,
+      )
+    }
+  }
+}
+
+test "a weekly spell is refused just when a period of seven days or fewer would cut it" (
+  place: Place,
+  year: Year,
+  is_first: Bool,
+  short: Short,
+  begins: (Weekday, NearMidnight),
+  ends: (Weekday, NearMidnight),
+) {
+  set_time_limit(120s)
+  pair = place.in_years(year, year).pair()
+  today = change_day(pair, day_in(year, 0), is_first)
+
+  // Its times are near the start of a delivery day, where the period may or may not cut it.
+  from: (Weekday, Clock24) = (begins.0, (place.day_start + begins.1).floor_mod(24))
+  to: (Weekday, Clock25) = (ends.0, (place.day_start + ends.1).floor_mod(24))
+  if from.0 == to.0 and to.1 <= from.1 { return }
+
+  (spell, weeks) = (weekly_words(from, to), each_week(pair, from, to))
+  for days_off in -9..=1 {
+    (period, first, end, length) = short.beginning_on(pair, shifted(today, days_off))
+    touched = weeks.filter(week => max(week.0, first) < min(week.1, end))
+    is_cut = touched.any(week => week.0 < first or week.1 > end)
+    (included, excluded) = ("{period} {spell}", "last month to next month base ex {period} {spell}")
+    if is_cut and length <= 7 * 24 {
+      expect_advised(pair.market, today, included, "with its dates")
+      expect_advised(pair.market, today, excluded, "with its dates")
+      continue
+    }
+
+    expected = touched.flat_map(week => {
+      pair.hours[max(week.0, first)..min(week.1, end)].map(hour => hour.start)
+    })
+
+    expect resolve(pair.market, today, included) == expected
+    expect resolve(pair.market, today, "{period} base ex {period} {spell}")
+      == pair.hours[first..end].map(hour => hour.start).filter(start => not expected.has(start))
+  }
+}
+
+pub fn expect_advised(market: Market, today: Date, request: Str, advice: Str) {
+  found = resolve(market, today, request) catch e {
+    expect e.kind == :invalid_request and e.message.contains(advice)
+    return
+  }
+
+  panic("'{request}' gave {found.size} hours")
+}
+
 // Returns whether each hour is in the night of a wanted date. It counts round the clock from noon.
 pub fn night_marks(pair: Pair, from: Int, length: Int, is_wanted: fn(Date) -> Bool) -> List<Bool> {
   var is_marked = List.filled(pair.hours.size, false)
