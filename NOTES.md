@@ -5,6 +5,9 @@
    but February isn't in the spell's list. Words with only the period between them and a weekly list
    count as beside that end of the list. So this narrows the spell, and
    `Fri 18:00 to Mon 06:00 and Wed in Feb peak` doesn't.
+2. Should `weekend Fri 18:00 to Mon 06:00` be refused, as it is with `this weekend`? A plain `weekend`
+   or `Sat` is a kind of day that narrows the spell, and isn't its period. So it gives Saturday and
+   Sunday.
 
 ## Rules that must always hold
 1. Written products cover exactly the hours that I gave: none is missing, added or in two products.
@@ -28,6 +31,8 @@
 13. Unless I narrow it or exclude from it, a spell or a whole night has every real hour between its
     ends, once, whatever the clocks do.
 14. A spell in a list never loses an hour to narrowing words that I wrote beside whole days.
+15. A spell that narrows a period of seven days or fewer is never cut by that period's start or end.
+    It's whole there, or I'm told.
 
 ## Other rules that a user would notice
 - A block picks hours from each delivery day, and never reaches outside the period. With midnight
@@ -122,6 +127,9 @@
   an `A` or a `B` that begins a block's name is that block.
 - A weekly spell is refused if it has a `B` that isn't repeated in every week that it's used for. If
   the clocks skip all of it, it has no hours in that week.
+- A period's seven days are counted by the clock, so a week with a repeated hour is short enough to
+  refuse a cut, and so is the spell `9 Jan 12:00 to 16 Jan 12:00`. An hour that the clocks skip isn't
+  cut off, but one that other words would drop anyway is, as in `next week Fri 18:00 to Mon 06:00 peak`.
 - A spell between plain weekdays is listed as a weekday is. `Feb Fri 18:00 to Mon 06:00 and Wed` has
   both in every week, and `Q1 ex 12 Feb and Fri 18:00 to Mon 06:00` is refused. So is a comma between
   it and a period or a weekday that it shares a weekday with, in either order, and the comma of

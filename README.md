@@ -172,6 +172,10 @@ first time until just before the second, which may be `24:00`.
 - Between two plain weekdays, it comes round every week if it narrows another period or follows `ex`,
   and is cut to that period. So `Feb Fri 18:00 to Mon 06:00` has the early hours of Monday 1 February,
   and none in March.
+- But if it narrows a period of seven days or fewer, and that period's start or end would cut it, it's
+  refused, as `next week Fri 18:00 to Mon 06:00` is. Write the spell with its dates. This goes for each
+  period of a list, and for an excluded period. One that follows `ex` with no period of its own, as in
+  `next week ex Fri 18:00 to Mon 06:00`, isn't refused.
 
 **A date's night** is the calendar's `night` block, unbroken, from the first time that it begins at
 or after noon on that date. `tonight` is the reference date's, and `last night` is the one before.
@@ -215,6 +219,9 @@ Proved, for every call that returns:
   load, a clock range or an A or B picks, and which are in a spell, a weekly spell or a date's night.
   A spell or a night has just the hours that begin while the clock is between its ends, and those
   never have a gap.
+- **Short periods.** Once a request has been read into periods and the weekly spells that narrow them,
+  it's only answered if each period of seven days or fewer, included or excluded, has all or none of
+  the calendar's hours of each week's spell.
 - **`Describe`.** The hours of its products are exactly the given hours, each in one product, once.
   It refuses only when a time isn't the start of one of the market's hours. No product is empty, so
   there are never more products than hours. They're listed from years down to days.
@@ -249,6 +256,8 @@ Only tested, by examples and against a slow model or Go's own clock:
 - Reading spells and whole nights: that a spell's days are placed as their range is, which block is
   the night, and what's refused apart from hours outside the calendar.
 - That words beside whole days leave a list's spells whole, and which such lists are refused.
+- That a short period is only refused if it does cut a weekly spell, and that it's refused even if the
+  hours that it cuts off are outside the calendar.
 - Which spells and nights an exclusion stands for, and that it doesn't guess whether a date outside
   the calendar is a holiday.
 - That long periods are chosen, so a whole quarter isn't written as three months.

@@ -51,6 +51,21 @@ pub spec fn Spell.includes_weekly(self, reading: Int, is_repeat: Bool) -> Bool {
     < rank(@to.reading, @to.is_repeat) - from
 }
 
+pub fn Spell.plus_weeks(self, weeks: Int) -> Spell {
+  Spell {
+    from: ClockTime { ..@from, reading: @from.reading + 168 * weeks },
+    to: ClockTime { ..@to, reading: @to.reading + 168 * weeks },
+  }
+}
+
+// Returns the times that both spells have. If there are none, it doesn't end after it begins.
+pub fn Spell.shared_with(self, other: Spell) -> Spell {
+  Spell {
+    from: if @from.is_before(other.from) { other.from } else { @from },
+    to: if @to.is_before(other.to) { @to } else { other.to },
+  }
+}
+
 // The same as `includes`, once the spell is moved by this many weeks.
 pub spec fn Spell.includes_in_week(self, weeks: Int, reading: Int, is_repeat: Bool) -> Bool {
   @includes(reading - 168 * weeks, is_repeat)

@@ -379,6 +379,30 @@ pub fn Timeline.covers(self, spell: Spell) -> Bool {
   spell.from.reading > @reading_before and not @time_at(@size()).is_before(spell.to)
 }
 
+// Returns true if, in some week, the weekly spell has hours both inside `period` and outside it.
+pub fn Timeline.cuts(self, period: Spell, weekly: Spell) -> Bool {
+  claim result or @keeps_whole(period, weekly)
+
+  first = (period.from.reading - weekly.to.reading).floor_div(168)
+  last = (period.to.reading - weekly.from.reading).floor_div(168)
+  for weeks in first..last + 1 {
+    spell = weekly.plus_weeks(weeks)
+    runs_over = @may_have_hours(Spell { ..spell, to: period.from })
+      or @may_have_hours(Spell { ..spell, from: period.to })
+    if runs_over and @may_have_hours(spell.shared_with(period)) { return true }
+  }
+
+  false
+}
+
+// The clocks may skip all of a spell. Beyond the timeline, they're taken not to.
+fn Timeline.may_have_hours(self, spell: Spell) -> Bool {
+  claim result or every hour in 0..@size() { not @is_during(spell, hour) }
+
+  (first, end) = @hours_during(spell)
+  spell.from.is_before(spell.to) and (first < end or not @covers(spell))
+}
+
 // Whatever the clocks do, a spell that has two hours has every real hour between them.
 pub proof fn spells_are_unbroken(timeline: Timeline, spell: Spell, first: Int, last: Int) {
   require timeline.is_during(spell, first), timeline.is_during(spell, last)

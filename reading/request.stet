@@ -144,7 +144,10 @@ fn inclusion(market: Market, today: Int, phrase: Phrase, clause_has_period: Bool
   }
 
   claim if succeeds { result.shape == phrase.shape }
-  claim if succeeds { are_uncut(market, phrase.weekly, result.weekly, result.periods) }
+  claim if succeeds {
+    are_uncut(market, phrase.weekly, result.weekly, result.periods)
+  }
+
   claim if succeeds {
     every period in result.periods { knows_period(market, period, phrase.shape) }
   }
@@ -236,7 +239,9 @@ fn check_spell_covered(market: Market, words: Str, spell: Spell) {
 
 fn exclusion(market: Market, today: Int, phrase: Phrase, included: [Selection]) -> Selection {
   claim if succeeds { result.shape == phrase.shape }
-  claim if succeeds { are_uncut(market, phrase.weekly, result.weekly, result.periods) }
+  claim if succeeds {
+    are_uncut(market, phrase.weekly, result.weekly, result.periods)
+  }
 
   whole = periods_of(included)
   has_nights = whole.any(period => period is :nights(_, _))

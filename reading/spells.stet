@@ -9,6 +9,7 @@ import /core/market { Block, Market }
 import /core/period { Period }
 import /core/problem { invalid_request }
 import /core/spell { Spell }
+import /core/timeline { Timeline }
 
 // `label` is the Friday of "Fri 8 Jan", which `text` leaves out.
 data Day { text: Text, is_one_day: Bool, label: Weekday? }
@@ -119,16 +120,18 @@ pub fn check_times(market: Market, span: Span, dates: Days, is_weekly: Bool = fa
   if first == end and not is_weekly and timeline.covers(spell) { fail span.ends_too_soon(spell) }
 }
 
-// No period of seven days or fewer has only some of a spell's hours. `weekly` has one week's spell
-// for each of the spans.
+// `weekly` has one week's spell for each of the spans, some of which may be whole weekdays.
 pub spec fn are_uncut(market: Market, spans: [Span], weekly: [Spell], periods: [Period]) -> Bool {
   weekly.size == spans.size and every at, span in spans {
-    every period in periods {
-      ends = period.on_clock(market.timeline.day_start)
-      if span.extent is :between(_, _) and ends.to.reading - ends.from.reading <= 168 {
-        market.timeline.keeps_whole(ends, weekly[at])
-      }
-    }
+    if span.extent is :between(_, _) { is_uncut(market.timeline, weekly[at], periods) }
+  }
+}
+
+// No period of seven days or fewer has only some of a week's spell.
+spec fn is_uncut(timeline: Timeline, weekly: Spell, periods: [Period]) -> Bool {
+  every period in periods {
+    ends = period.on_clock(timeline.day_start)
+    if ends.to.reading - ends.from.reading <= 168 { timeline.keeps_whole(ends, weekly) }
   }
 }
 
@@ -136,16 +139,39 @@ pub spec fn are_uncut(market: Market, spans: [Span], weekly: [Spell], periods: [
 pub fn weekly_spells(market: Market, spans: [Span], periods: [Period]) -> List<Spell> {
   claim if succeeds { are_uncut(market, spans, result, periods) }
 
-  day_start = market.timeline.day_start
-  spans.map(span => {
-    // Only a B can be right in one week and wrong in another.
-    if span.extent is :between(from, to) and (from.is_repeat or to.is_repeat) {
-      for dates in periods.flat_map(period => span.occurrences_in(period, day_start)) {
-        check_times(market, span, dates, is_weekly: true)
-      }
-    }
+  spans.map(span => weekly_spell(market, span, periods))
+}
 
-    run = span.weekly_days() else panic("only weekdays narrow a period")
-    span.period(run.first_from(market.timeline.days.first)).on_clock(day_start)
-  })
+fn weekly_spell(market: Market, span: Span, periods: [Period]) -> Spell {
+  claim if succeeds and span.extent is :between(_, _) { is_uncut(market.timeline, result, periods) }
+
+  // Only a B can be right in one week and wrong in another.
+  day_start = market.timeline.day_start
+  if span.extent is :between(from, to) and (from.is_repeat or to.is_repeat) {
+    for dates in periods.flat_map(period => span.occurrences_in(period, day_start)) {
+      check_times(market, span, dates, is_weekly: true)
+    }
+  }
+
+  run = span.weekly_days() else panic("only weekdays narrow a period")
+  weekly = span.period(run.first_from(market.timeline.days.first)).on_clock(day_start)
+  if span.is_spell() { check_uncut(market.timeline, span.text, weekly, periods) }
+  weekly
+}
+
+const short_period_hours = 7 * 24
+
+// Cut to its week, "next week Fri 18:00 to Mon 06:00" would have the Monday before its Friday.
+fn check_uncut(timeline: Timeline, words: Str, weekly: Spell, periods: [Period]) {
+  claim if succeeds { is_uncut(timeline, weekly, periods) }
+
+  for period in periods {
+    ends = period.on_clock(timeline.day_start)
+    if ends.to.reading - ends.from.reading <= short_period_hours and timeline.cuts(ends, weekly) {
+      fail invalid_request(
+        "'{words}' would be cut by its period, which only runs from {ends}. Write the spell with "
+          + "its dates"
+      )
+    }
+  }
 }

@@ -1,7 +1,7 @@
 // Examples of weekly spells that narrow seven days or fewer, on Wednesday 6 January 2027.
 
 import ./listed_spells { spelled_out }
-import ./spells { expect_refused, hours, morning, run }
+import ./spells { expect_refused, german, hours, morning, run }
 
 const advice: Str = "Write the spell with its dates"
 
@@ -28,4 +28,47 @@ test "a spell is answered if it isn't cut, has a longer period, or is excluded w
 test "a short period begins and ends with its delivery days" {
   expect hours(spelled_out("next week X"), morning) == run("2027-01-15T18:00:00+01:00", 60)
   expect_refused("next week Mon 00:00 to Fri 18:00", advice, morning)
+}
+
+test "every short period that a spell narrows is checked, however it's written" {
+  request = each(
+    "Feb and W03 X",
+    "9 Jan and 10 Jan Sat 18:00 to Sun 06:00",
+    "9 Jan X",
+    "BOW X",
+    "9 Jan 12:00 to 16 Jan 12:00 X",
+    "tonight Wed 18:00 to Thu 03:00",
+    "25-31 Oct X",
+    "next week X peak",
+    "next week X and Wed evening",
+    "next week Wednesdays and X",
+    "Cal-27 base ex 12 Feb X",
+    "Q1 base ex Feb and weekend X",
+    "1 Jan 26 Wed 18:00 to Thu 06:00",
+  )
+
+  expect_refused(spelled_out(request), advice)
+}
+
+test "only a spell is checked, and only against the periods that it narrows" {
+  (request, meaning) = each(
+    ("W02-W03 X", "11-24 Jan X"),
+    ("tomorrow and Feb X", "Feb X"),
+    ("next week Sun-Mon and Tue 18:00 to Wed 06:00", "11 Jan + 12 Jan 18:00 to Wed 06:00 + 17 Jan"),
+    ("tonight and Feb Wed 18:00 to Thu 03:00", "tonight + Feb Wed 18:00 to Thu 03:00"),
+    (
+      "tonight and Feb Mondays and Wed 18:00 to Thu 03:00",
+      "tonight + Feb Mon and Wed 18:00 to Thu 03:00",
+    ),
+    ("next week base ex Jan X", "next week ex X"),
+    ("weekend X", "9-10 Jan"),
+  )
+
+  expect hours(spelled_out(request)) == hours(spelled_out(meaning))
+}
+
+test "an hour that the clocks skip isn't cut off a spell" {
+  chile = german.replace("Europe/Berlin", "America/Santiago")
+  expect hours("4 Sep Sat 18:00 to Sun 01:00", chile) == run("2027-09-04T18:00:00-04:00", 6)
+  expect_refused("11 Sep Sat 18:00 to Sun 01:00", advice, chile)
 }

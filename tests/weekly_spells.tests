@@ -18,13 +18,16 @@ test "a weekly spell is cut to the period that it narrows" {
 }
 
 test "a weekly spell goes by the clock, and its period by delivery days" {
-  expect hours("8 Jan Sat 00:00 to Sat 12:00", morning) == run("2027-01-09T00:00:00+01:00", 6)
+  expect hours("1-8 Jan Sat 00:00 to Sat 12:00", morning)
+    == run("2027-01-02T00:00:00+01:00", 12) + run("2027-01-09T00:00:00+01:00", 6)
+  expect_refused("8 Jan Sat 00:00 to Sat 12:00", "with its dates", morning)
   expect hours("8 Jan ex Sat 00:00 to Sat 12:00", morning) == run("2027-01-08T06:00:00+01:00", 18)
 }
 
 test "a weekly spell may run past the calendar, outside its period" {
   calendar = german.replace("2026-01-01", "9999-01-01").replace("2028-12-31", "9999-12-31")
-  expect hours("31 Dec 9999 {long_weekend}", calendar).size == 6
+  expect hours("24-31 Dec 9999 {long_weekend}", calendar).size == 66
+  expect_refused("31 Dec 9999 {long_weekend}", "with its dates", calendar)
   expect hours("31 Dec 9999 ex {long_weekend}", calendar).size == 18
 }
 
@@ -46,7 +49,7 @@ test "a weekly spell is listed and narrowed as a weekday is" {
     ("Mar X and holidays", "Mar X + Mar holidays"),
     ("Mar holidays and X", "Mar X + Mar holidays"),
     ("Feb X workdays", "Feb Fri 18:00-24:00 + Feb Mon 00:00-06:00"),
-    ("9 Jan 12:00 to 16 Jan 12:00 X", "9 Jan 12:00 to Mon 06:00 + 15 Jan 18:00 to Sat 12:00"),
+    ("9 Jan 12:00 to 16 Jan 13:00 X", "9 Jan 12:00 to Mon 06:00 + 15 Jan 18:00 to Sat 13:00"),
     ("Q1 ex Feb-27 and X", "Jan and Mar ex X"),
     ("Q1 ex X and Feb", "Jan and Mar ex X"),
     ("Q1 ex X and Wed", "Q1 Thu-Tue ex X"),
