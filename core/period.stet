@@ -3,7 +3,7 @@
 import ./days { Days }
 import ./market { Window }
 import ./spell { ClockTime, Spell }
-import ./timeline { DayStart }
+import ./timeline { DayStart, Timeline }
 
 // `nights` has the night of each of its dates, even where that runs past the last of them.
 pub type Period = days(Days) | spell(Spell) | nights(Days, Window)
@@ -28,6 +28,18 @@ pub fn Period.on_clock(self, day_start: DayStart) -> Spell {
       to: night_of(dates.last, night).to,
     }
   }
+}
+
+// On the clock, whole days have just their own hours and 24 readings each, and a spell is itself.
+pub proof fn periods_keep_their_ends(timeline: Timeline, days: Days, spell: Spell, hour: Int) {
+  require 0 <= hour < timeline.size()
+
+  claim if Period.days(days).on_clock(timeline.day_start) returns ends {
+    timeline.is_during(ends, hour) == (days.first <= timeline.day(hour) <= days.last)
+      and ends.to.reading - ends.from.reading == 24 * (days.last - days.first + 1)
+  }
+
+  claim Period.spell(spell).on_clock(timeline.day_start) == spell
 }
 
 // Returns the delivery days that the period begins and ends in.
