@@ -399,8 +399,9 @@ pub fn Timeline.cuts(self, period: Spell, weekly: Spell) -> Bool {
 fn Timeline.may_have_hours(self, spell: Spell) -> Bool {
   claim result or every hour in 0..@size() { not @is_during(spell, hour) }
 
+  if not spell.from.is_before(spell.to) { return false }
   (first, end) = @hours_during(spell)
-  spell.from.is_before(spell.to) and (first < end or not @covers(spell))
+  first < end or not @covers(spell)
 }
 
 // Whatever the clocks do, a spell that has two hours has every real hour between them.

@@ -20,22 +20,24 @@ pub fn with_whole_spells(take phrases: List<Phrase>) -> List<Phrase> {
     }
   }
 
+  // Most requests have no spell, and needn't be copied.
+  if not phrases.any(has_spell) { return phrases }
+
   var parts = List<Phrase>()
   for written in take phrases {
     phrase = sharing_only_days(written, parts.last())
-    if phrase.weekly.is_empty() and not phrase.spans.any(span => span.is_spell()) {
-      parts.push(phrase)
-      continue
-    }
-
     for part in split_periods(phrase) { parts.extend(split_weekly(part)) }
   }
 
   parts
 }
 
+fn has_spell(phrase: Phrase) -> Bool {
+  not phrase.weekly.is_empty() or phrase.spans.any(span => span.is_spell())
+}
+
 // The part has no load, and no kind of day but plain weekdays, that the whole doesn't have.
-pub spec fn adds_no_words(part: Shape, whole: Shape) -> Bool {
+spec fn adds_no_words(part: Shape, whole: Shape) -> Bool {
   (every load in part.loads { whole.loads.has(load) })
     and every kind in part.days { kind is :weekdays(_) or whole.days.has(kind) }
 }
