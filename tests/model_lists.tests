@@ -1,7 +1,7 @@
 // Compares lists of spells and whole days with the slow model, with narrowing words on either side.
 
 import time { Date }
-import ./model { change_day, starts_where }
+import ./model { change_day, expect_resolved_or_refused, starts_where }
 import ./model_markets { Pair, Place, Year, shifted }
 import ./model_periods { Kind, Weekday, day_in }
 import ./model_shapes { Clock24, Shape }
@@ -171,5 +171,34 @@ test "words narrow just the members of a weekly list that the model says" (
         at => pair.hours[at].day.month == today.month and marks[at] == is_kept,
       )
     }
+  }
+}
+
+const terms: [Str; 9] = [
+  "tonight",
+  "Fri 18:00 to Mon 06:00",
+  "9 Jan 06:00 to 9 Jan 18:00",
+  "1-15 Jan",
+  "next Fri",
+  "Fri",
+  "weekends",
+  "peak",
+  "overnight",
+]
+
+type TermIndex = Int where 0 <= it < terms.size
+
+test "any five terms, listed or side by side, are resolved or refused" (drawn: [TermIndex; 5]) {
+  set_time_limit(120s)
+  (market, today) = (Place.germany.in_years(2027, 2027).market(), day_in(2027, -54))
+  for joins in 0..16 {
+    var request = copy terms[drawn[0]]
+    for at in 0..4 {
+      request.add(if (joins >> at) % 2 == 1 { " and " } else { " " })
+      request.add(terms[drawn[at + 1]])
+    }
+
+    expect_resolved_or_refused(market, today, request)
+    expect_resolved_or_refused(market, today, "Jan base ex {request}")
   }
 }
