@@ -1,13 +1,11 @@
 # Notes
 
 ## Open questions
-1. Should `peak Feb Fri 18:00 to Mon 06:00 and Wed` leave the spell whole? `peak` is beside February,
-   but February isn't in the spell's list. Words with only the period between them and a weekly list
-   count as beside that end of the list. So this narrows the spell, and
-   `Fri 18:00 to Mon 06:00 and Wed in Feb peak` doesn't.
-2. Should `weekend Fri 18:00 to Mon 06:00` be refused, as it is with `this weekend`? A plain `weekend`
-   or `Sat` is a kind of day that narrows the spell, and isn't its period. So it gives Saturday and
-   Sunday.
+1. Should a balance or a range that comes to one day count as a name for one day? It does, so on a
+   Saturday `BOW night` is all of Sunday's night, and on a Friday `today to Friday night` is all of
+   Friday's. On other days, both pick the block out of each day.
+2. Should `weekend Fri 18:00 to Mon 06:00 and Feb` be refused? Its list has another period, so
+   `weekend` still narrows all of it, and the spell only keeps Saturday and Sunday.
 
 ## Rules that must always hold
 1. Written products cover exactly the hours that I gave: none is missing, added or in two products.
@@ -33,6 +31,8 @@
 14. A spell in a list never loses an hour to narrowing words that I wrote beside whole days.
 15. A spell that narrows a period of seven days or fewer is never cut by that period's start or end.
     It's whole there, or I'm told.
+16. `night` with one day gives that date's unbroken night, whatever the clocks do and wherever my
+    market's day begins.
 
 ## Other rules that a user would notice
 - A block picks hours from each delivery day, and never reaches outside the period. With midnight
@@ -130,6 +130,11 @@
 - A period's seven days are counted by the clock, so a week with a repeated hour is short enough to
   refuse a cut, and so is the spell `9 Jan 12:00 to 16 Jan 12:00`. An hour that the clocks skip isn't
   cut off, but one that other words would drop anyway is, as in `next week Fri 18:00 to Mon 06:00 peak`.
+- Only `weekend`, `wknd` or `WE` is a plain weekend, so `weekends`, `Sat-Sun` or `Sat` may still cut a
+  spell. In a list of kinds of day, it's checked where `this weekend` would be the spell's period, as
+  in `weekend and Mon Fri 18:00 to Mon 06:00`, but not in `Fri 18:00 to Mon 06:00 Mon and weekend`.
+- A plain `weekend` that isn't refused is still a kind of day. So on a Sunday,
+  `weekend Sat 06:00 to Sat 18:00` is next Saturday's, and is refused if the calendar doesn't have it.
 - A spell between plain weekdays is listed as a weekday is. `Feb Fri 18:00 to Mon 06:00 and Wed` has
   both in every week, and `Q1 ex 12 Feb and Fri 18:00 to Mon 06:00` is refused. So is a comma between
   it and a period or a weekday that it shares a weekday with, in either order, and the comma of
@@ -140,8 +145,19 @@
 - `base`, `overnight` and a weekly spell count as narrowing words beside a list's days. So
   `8 Jan 18:00 to 11 Jan 06:00 and 12 Jan overnight` is the spell and one night, and
   `today, tonight and tomorrow base` is refused.
+- Words with only the period between them and a weekly list are beside that end of the list. So
+  `peak Feb Fri 18:00 to Mon 06:00 and Wed` narrows the spell, and
+  `Fri 18:00 to Mon 06:00 and Wed in Feb peak` doesn't.
 - A weekday before a list's first date drops no spell, so `Fri 8 Jan and tonight` isn't refused.
 - `tonight` and `last night` are spells, so a kind of day goes by each hour's delivery day there.
+- `night` is a whole night if either its periods or its kinds of day are all single days, as in
+  `8 Jan workday night` or `Feb and 8 Mar Monday night`. A range counts if it comes to one day, as
+  `8-8 Jan` does, unless that depends on its year, as with `8 Jan to Fri`.
+- A spell isn't a name for one day, so `night` is still the block for all of
+  `tomorrow and tonight night`. With one weekday it means `overnight`, so
+  `Fri 18:00 to Mon 06:00 Saturday night` is refused.
+- `night` goes by the calendar's `night` block even if another is named `overnight`. A longer name,
+  such as `night owl`, is only a block.
 - A load still goes by each hour with `overnight`, and other times of day in its list still go by the
   delivery day. Its period's days have to be in the calendar, as well as its nights.
 - An exclusion with no period applies to all that's included. `next week overnight ex Monday base`
@@ -159,6 +175,8 @@
 - Only whole hours are known. `Describe` refuses any other time, and counts a duplicate once.
 - `Describe` passes over a long product that would leave more pieces than it removes, such as a
   year's peak when the whole year but one hour was given. Days in a row are written as one range.
+- A product's name says `nights` just where `night` would be read as other hours, as in
+  `08-Jan-27 nights` or `Q1-27 Tue nights`. Where days begin at 06:00, it's still `08-Jan-27 night`.
 - A clock range that passes the day's end may be written in parts, so `Q1 20:00-08:00` comes back as
   three products.
 - Hours that are the same in every week of a month or a longer period are written for that whole
