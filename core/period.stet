@@ -79,3 +79,9 @@ pub fn night_of(date: Int, night: Window) -> Spell {
   length = if night.from < night.to { night.to - night.from } else { 24 + night.to - night.from }
   Spell { from: ClockTime { reading: from }, to: ClockTime { reading: from + length } }
 }
+
+// Returns true if a date's night is just what the block picks out of that delivery day, as
+// 22:00-06:00 is where days begin at 06:00.
+pub fn is_within_its_day(night: Window, day_start: DayStart) -> Bool {
+  Period.spell(night_of(0, night)).delivery_days(day_start) == Days { first: 0, last: 0 }
+}

@@ -66,6 +66,11 @@ pub fn Shape.has_day(self, market: Market, day: Int) -> Bool {
   @days.is_empty() or @days.any(kind => kind.has(market, day))
 }
 
+// Returns true if its kinds of day are like "Fridays" or "Mon,Wed", and there's at least one.
+pub fn Shape.has_only_single_weekdays(self) -> Bool {
+  not @days.is_empty() and @days.all(kind => kind is :weekdays(run) and run.first == run.last)
+}
+
 // What each word means. The claims use this in place of the `has` methods above, so that a slip in
 // one of those can't change a claim too. Each function that it calls has a claim of its own.
 pub spec fn Shape.picks(self, market: Market, hour: Int) -> Bool {

@@ -4,7 +4,7 @@ import ./phrases { Phrase }
 import ./spans { Extent, Span }
 import ./tokens { Tokens }
 import /core/days { Days, day_text }
-import /core/market { Market, Window }
+import /core/market { Block, Market, Window }
 import /core/period { Period, night_of, with_margin }
 import /core/problem { invalid_request, outside_calendar }
 import /core/selection { Selection, Shape }
@@ -27,12 +27,13 @@ pub fn read_overnight(edit tokens: Tokens, market: Market) -> Window? {
   if tokens.accept(["overnight"]) { night_block(market, "overnight") } else { none }
 }
 
+pub fn is_night_block(block: Block) -> Bool { Tokens(block.name).texts() == ["night"] }
+
 fn night_block(market: Market, words: Str) -> Window {
-  block = market.calendar.blocks.first_where(each => Tokens(each.name).texts() == ["night"])
-    else fail invalid_request(
-      "the market's calendar has no block named 'night', so '{words}' isn't known. Add that block, "
-        + "or write a spell such as 'today 22:00 to tomorrow 06:00'"
-    )
+  block = market.calendar.blocks.first_where(is_night_block) else fail invalid_request(
+    "the market's calendar has no block named 'night', so '{words}' isn't known. Add that block, "
+      + "or write a spell such as 'today 22:00 to tomorrow 06:00'"
+  )
   block.hours
 }
 

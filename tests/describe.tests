@@ -59,6 +59,27 @@ test "a product comes back under its own name" {
   expect rewritten(calendar, name) == name
 }
 
+test "the night block is 'nights' just where 'night' would be a whole night with other hours" {
+  late = german_calendar.replace(`"from": 22, "to": 6`, `"from": 20, "to": 24`)
+  early = german_calendar.replace(`"from": 22, "to": 6`, `"from": 0, "to": 6`)
+  (calendar, name) = each(
+    (german_calendar, "08-Jan-27 nights"),
+    (german_calendar, "Q1-27 Fri nights"),
+    (german_calendar, "Q1-27 Mon,Wed nights"),
+    (german_calendar, "Q1-27 Mon,Wed-Fri night"),
+    (german_calendar, "12-Jan-27 to 14-Jan-27 night"),
+    (german_calendar, "08-Jan-27 morning"),
+    (german_calendar.replace(`"night"`, `"NIGHT "`), "08-Jan-27 nights"),
+    (german_calendar.replace("night", "night owl"), "08-Jan-27 night owl"),
+    (early, "08-Jan-27 nights"),
+    (late, "08-Jan-27 night"),
+    (morning_calendar, "08-Jan-27 night"),
+    (morning_calendar, "Q1-27 Fri night"),
+  )
+
+  expect rewritten(calendar, name) == name
+}
+
 test "shapes are written over long periods too" {
   (request, names) = each(
     ("Q1 peak ex Feb", "Jan-27 peak + Mar-27 peak"),
@@ -73,7 +94,7 @@ test "shapes are written over long periods too" {
 
 test "a weekly pattern is written once" {
   (request, names) = each(
-    ("Q1 Mon peak and Tue nights", "Q1-27 Tue night + Q1-27 Mon peak"),
+    ("Q1 Mon peak and Tue nights", "Q1-27 Tue nights + Q1-27 Mon peak"),
     ("Q1 base ex Mon peak", "Q1-27 Tue-Sun base + Q1-27 Mon offpeak"),
     ("Q1 peak and weekends", "Q1-27 peak + Q1-27 weekends base"),
   )

@@ -6,7 +6,9 @@ import time { Date }
 import /core/cycle { Cycle }
 import /core/days { Days, Weekday, date_of }
 import /core/market { Market }
+import /core/period { is_within_its_day }
 import /core/selection { DayKind, Shape, Times, is_in, knows_days, knows_shape }
+import /reading/nights { is_night_block }
 
 // The lengths of period that have names, longest first.
 pub table Tenor | cycle: Cycle {
@@ -36,11 +38,12 @@ pub fn Product.hours(self, market: Market) -> List<Int> { @shape.hours_in(market
 pub fn Product.name(self, market: Market) -> Text {
   shape = @shape
   is_base = shape.loads.is_empty() and shape.times.is_empty()
+  names_each_day = @days.first == @days.last or shape.has_only_single_weekdays()
   words = [
     period_name(@tenor, @days),
     shape.days.map(day_kind_name).join(","),
     if is_base { "base" } else { shape.loads.map(load => load.name).join(",") },
-    shape.times.map(times => times_name(market, times)).join(","),
+    shape.times.map(times => times_name(market, times, names_each_day)).join(","),
   ]
 
   words.filter(word => not word.is_empty()).join(" ")
@@ -91,11 +94,17 @@ fn day_kind_name(kind: DayKind) -> Text {
 
 fn weekday_name(weekday: Weekday) -> Text { "{weekday.name[..1].upper_ascii()}{weekday.name[1..]}" }
 
-fn times_name(market: Market, times: Times) -> Text {
+fn times_name(market: Market, times: Times, names_each_day: Bool) -> Text {
   match times {
     :window(window) => {
       block = market.calendar.blocks.first_where(each => each.hours == window)
-      block?.name else "{window.from.zero_pad(2)}:00-{window.to.zero_pad(2)}:00"
+        else return "{window.from.zero_pad(2)}:00-{window.to.zero_pad(2)}:00"
+
+      // "08-Jan-27 night" is that date's whole night, which may not be its delivery day's block.
+      needs_plural = names_each_day
+        and is_night_block(block)
+        and not is_within_its_day(window, market.timeline.day_start)
+      if needs_plural { "nights" } else { block.name }
     }
     :one_hour(clock, is_repeat) => "{clock.zero_pad(2)}:00{if is_repeat { "B" } else { "A" }}"
   }
