@@ -82,7 +82,7 @@ follow narrowing words, as in `Q1 peak hours and Q2 base`, and changes nothing.
 | Spells | `Fri 18:00 to Mon 06:00`, `8 Jan 18:00 - 11 Jan 06:00`, `today 22:00 to tomorrow 24:00`, `tonight`, `last night` |
 | Kinds of day | `weekdays`, `weekends`, `workdays` (weekdays but not holidays), `holidays`, `Mondays`, `Mon-Thu` |
 | Loads | `base` (the default), `peak`, `offpeak` |
-| Times of day | a block such as `nights`, `overnight`, `08:00-12:00`, the one hour `18:00`, and `02:00A` or `02:00B` for one of a repeated pair |
+| Times of day | a block such as `nights`, the whole `night` of a day, `overnight`, `08:00-12:00`, the one hour `18:00`, and `02:00A` or `02:00B` for one of a repeated pair |
 | Lists | `Jan and Mar peak`, `Jan base, Feb peak`, `Q1 nights and weekends` |
 | Exclusions | `Q1 peak ex Feb and holidays`. They apply as far back as the last `+`. |
 | Sums | `Q1 peak ex Feb + Q3 base` |
@@ -154,9 +154,9 @@ spell or a whole night runs on. On Wednesday 6 January 2027, with the German sam
 | `Fri 18:00 to 06:00` | Friday's 00:00-06:00 and 18:00-24:00 | 12 |
 | `Fri to Mon 06:00` | 06:00-07:00 on each of four days | 4 |
 | `Fri 18:00 to Mon 06:00` | Friday 18:00 until Monday 06:00 | 60 |
-| `Friday night` | Friday's 00:00-06:00 and 22:00-24:00 | 8 |
-| `Friday overnight` | Friday 22:00 until Saturday 06:00 | 8 |
-| `next weekend nights` | both ends of Saturday, and both ends of Sunday | 16 |
+| `Friday nights` | Friday's 00:00-06:00 and 22:00-24:00 | 8 |
+| `Friday night` or `Friday overnight` | Friday 22:00 until Saturday 06:00 | 8 |
+| `next weekend nights` or `next weekend night` | both ends of Saturday, and both ends of Sunday | 16 |
 | `next weekend overnight` | Saturday 22:00 until Sunday 06:00, and Sunday 22:00 until Monday 06:00 | 16 |
 
 **A spell** is a day and a time, `to` or a dash, and another day and time. It has every hour from the
@@ -183,6 +183,19 @@ or after noon on that date. `tonight` is the reference date's, and `last night` 
 picks the dates, as in `Q1 Fridays overnight`. All three are refused if the calendar has no such
 block, or a night that's included leaves the calendar. A block that's named `overnight` or `tonight`
 is read as that block instead.
+
+**The singular `night`** means what `overnight` would in its place, and is refused wherever that would
+be, if the days that it narrows are named one at a time. That holds in any order of words, when it
+shares its days after `and`, and after `ex`. The days are either of these:
+- Any name for one day, or a list of only such days, as in `tomorrow night` or
+  `Friday and Saturday night`.
+- One weekday, or a list of single weekdays, within a longer period, as in `next week Friday night`.
+  `Fridays` counts as one weekday.
+
+With any other days, as in `Feb night`, `weekend night` or `Fri-Sun night`, or a list that has such
+days, it picks the block out of each delivery day. The plural always does. **To ask for one day's
+block, write `Friday nights`,** or its times, as in `Friday 22:00-06:00`. `Describe` writes the plural
+where it's needed, as in `08-Jan-27 nights`.
 
 **In a list,** a spell has times of its own. That goes for `tonight`, `last night` and a spell that
 comes round every week too, and after `ex` as well as before it.

@@ -142,6 +142,7 @@ fn without(phrase: Phrase, kinds: [Kind]) -> Phrase {
       :times => {
         rest.shape.times = []
         rest.overnight = none
+        rest.night = none
       }
     }
   }

@@ -1,4 +1,5 @@
-// Reads the words for whole nights, and applies "overnight" to the periods beside it.
+// Reads the words for whole nights, decides when "night" is one, and applies "overnight" to the
+// periods beside it.
 
 import ./phrases { Phrase }
 import ./spans { Extent, Span }
@@ -35,6 +36,36 @@ fn night_block(market: Market, words: Str) -> Window {
       + "or write a spell such as 'today 22:00 to tomorrow 06:00'"
   )
   block.hours
+}
+
+// Turns each singular "night" into "overnight" if the days that it narrows are named one at a time,
+// and otherwise into the block. One word may narrow several parts of a list, and is the same in
+// all.
+pub fn with_night_decided(take parts: List<Phrase>, today: Int) -> List<Phrase> {
+  with_other_days = Set.of(parts.filter_map(part => {
+    if part.night is none or names_each_day(part, today) { none } else { part.start }
+  }))
+
+  for edit part in parts {
+    night = part.night.take() else continue
+    if with_other_days.has(part.start) {
+      part.shape.times.push(:window(night))
+    } else {
+      part.overnight = night
+    }
+  }
+
+  parts
+}
+
+fn names_each_day(phrase: Phrase, today: Int) -> Bool {
+  phrase.shape.has_only_single_weekdays()
+    or are_single_days(phrase.spans, today)
+    or are_single_days(phrase.weekly, today)
+}
+
+fn are_single_days(spans: [Span], today: Int) -> Bool {
+  not spans.is_empty() and spans.all(span => span.is_one_day(today))
 }
 
 // Makes each span stand for its nights, in a phrase with "overnight". Any other times of day there,

@@ -17,11 +17,15 @@ import /core/timeline { DayStart }
 
 pub data Phrase {
   text: Text = "",
+  start: Int = 0,  // The position of its first token, which any parts that it's split into share.
   spans: List<Span> = [],
   shape: Shape = Shape {},
 
   // The calendar's night, if one of its times of day is "overnight".
   overnight: Window? = none,
+
+  // The same for the singular "night", until its days show whether it's "overnight" or "nights".
+  night: Window? = none,
 
   // "Friday" and "weekend" narrow a period if there is one, and otherwise are the period.
   bare_weekdays: List<Span> = [],
@@ -45,7 +49,13 @@ pub data Phrase {
   listed_after: List<Span> = [],
 }
 
-type Term = span(Span) | days(DayKind) | load(Load) | times(Times) | overnight(Window)
+type Term =
+  | span(Span)
+  | days(DayKind)
+  | load(Load)
+  | times(Times)
+  | overnight(Window)
+  | night(Window)
 
 pub table Kind | noun: Str {
   period       | "period"
@@ -76,7 +86,7 @@ fn Term.kind(self) -> Kind {
     :span(span) => if span.weekdays() is none { :period } else { :weekday }
     :days(_) => :days
     :load(_) => :load
-    :times(_) | :overnight(_) => :times
+    :times(_) | :overnight(_) | :night(_) => :times
   }
 }
 
@@ -84,7 +94,7 @@ spec fn knows_term(market: Market, term: Term) -> Bool {
   match term {
     :days(kind) => knows_day_kind(market, kind)
     :load(load) => knows_load(market, load)
-    :span(_) | :times(_) | :overnight(_) => true
+    :span(_) | :times(_) | :overnight(_) | :night(_) => true
   }
 }
 
@@ -185,8 +195,11 @@ fn read_term(edit tokens: Tokens, market: Market, today: Int) -> Term? {
   }
 
   if read_reserved_term(edit tokens, market, today) is some(term) { return term }
+
+  start = tokens.position
   if read_block(edit tokens, market.calendar.blocks) is some(window) {
-    return :times(:window(window))
+    is_night = tokens.position == start + 1 and tokens.peek(-1) == "night"
+    return if is_night { :night(window) } else { :times(:window(window)) }
   }
 
   // A calendar may have blocks with these names, which come first.
@@ -230,7 +243,8 @@ fn phrase_of(
     every kind in result.shape.days { kind is :weekdays(_) or has_term(groups, :days(kind)) }
   }
 
-  var phrase = Phrase { text: tokens.text_between(groups[0].start, groups[groups.size - 1].end) }
+  start = groups[0].start
+  var phrase = Phrase { text: tokens.text_between(start, groups[groups.size - 1].end), start }
   for at, group in groups {
     if groups[..at].first_where(other => other.kind.noun == group.kind.noun) is some(other) {
       first = tokens.text_between(other.start, other.end)
@@ -437,6 +451,7 @@ fn Phrase.add(edit self, term: Term, kind: Kind) {
     :load(load) => @shape.loads.push(load)
     :times(times) => @shape.times.push(times)
     :overnight(night) => @overnight = night
+    :night(night) => @night = night
   }
 }
 
@@ -456,7 +471,9 @@ pub fn Phrase.narrowings(self) -> Int {
   [@shape.days.size, @weekly.size, @shape.loads.size].count(size => size > 0) + Int(@has_times())
 }
 
-fn Phrase.has_times(self) -> Bool { not @shape.times.is_empty() or @overnight is not none }
+fn Phrase.has_times(self) -> Bool {
+  not @shape.times.is_empty() or @overnight is not none or @night is not none
+}
 
 pub fn Phrase.has_load_or_times(self) -> Bool { not @shape.loads.is_empty() or @has_times() }
 

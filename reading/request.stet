@@ -2,7 +2,7 @@
 
 import ./lists { with_whole_spells }
 import ./month_first { check_month_first }
-import ./nights { check_dates_known, check_not_only_days, with_whole_nights }
+import ./nights { check_dates_known, check_not_only_days, with_night_decided, with_whole_nights }
 import ./phrases { Phrase, read_phrases }
 import ./spans { Span, place, place_exclusions }
 import ./spells { are_uncut, check_times, weekly_spells }
@@ -90,7 +90,8 @@ fn read_parts(edit tokens: Tokens, market: Market, today: Int, are_excluded: Boo
     every part in result { knows_shape(market, part.shape) }
   }
 
-  with_whole_nights(with_whole_spells(read_phrases(edit tokens, market, today, are_excluded)))
+  parts = with_whole_spells(read_phrases(edit tokens, market, today, are_excluded))
+  with_whole_nights(with_night_decided(parts, today))
 }
 
 // The 2028 of "Q1 2027 and 2028" or "Q1 peak, 2028" may only be there to place Q1.

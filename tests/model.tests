@@ -1,9 +1,9 @@
 // Compares requests and descriptions with the slow model, which the model_ files hold.
 
 import time { Date }
-import ./model_markets { Pair, Place, Year, change_days }
+import ./model_markets { Pair, Place, World, Year, change_days }
 import ./model_periods { Dates, DayOfYear, Period, Quarter, Week, day_in }
-import ./model_shapes { Shape }
+import ./model_shapes { Shape, singular_night }
 import /core/helpers { date }
 import /core/market { Market }
 import /core/problem { Problem, ProblemKind }
@@ -39,21 +39,34 @@ fn Piece.terms(self, pair: Pair, today: Date) -> List<Text> {
   terms
 }
 
-// Returns whether each of the market's hours is in the piece's period. An exclusion with no year is
-// taken out each time that it comes round.
-fn When.marks(self, pair: Pair, today: Date, is_excluded: Bool = false) -> List<Bool> {
-  if is_excluded and self is :period(:floating(named)) {
-    return pair.hours.map(hour => named.year_of(hour.day) is not none)
-  }
+fn Piece.is_whole_night(self, pair: Pair, today: Date) -> Bool {
+  @shape.part == singular_night
+    and @when.dates(pair, today) is some(dates)
+    and dates.first == dates.last
+}
 
-  dates = @dates(pair, today)
-  pair.hours.map(hour => dates?.has(hour.day) == true)
+// Returns, for each of the market's hours, the day of the piece's period that it belongs to. An
+// exclusion with no year is taken out each time that it comes round.
+fn Piece.days(self, pair: Pair, today: Date, is_excluded: Bool = false) -> List<Date?> {
+  (dates, is_whole_night) = (@when.dates(pair, today), @is_whole_night(pair, today))
+  pair.hours.map(hour => {
+    day = if is_whole_night { try hour.night_date() } else { hour.day }
+    is_in_period = if is_excluded and @when is :period(:floating(named)) {
+      named.year_of(day) is not none
+    } else {
+      dates?.has(day) == true
+    }
+
+    if is_in_period { day } else { none }
+  })
 }
 
 fn Piece.marks(self, pair: Pair, today: Date, is_excluded: Bool = false) -> List<Bool> {
-  var marks = @when.marks(pair, today, is_excluded)
-  for at, hour in pair.hours { marks[at] = marks[at] and @shape.has(pair.world.place, hour) }
-  marks
+  (place, days) = (pair.world.place, @days(pair, today, is_excluded))
+  any_day = Shape { ..@shape, filter: :every_day }
+  List.filled_by(days.size, at => {
+    days[at] is some(day) and @shape.has_date(place, day) and any_day.has(place, pair.hours[at])
+  })
 }
 
 pub fn starts_where(pair: Pair, is_wanted: fn(Int) -> Bool) -> List<Moment> {
@@ -66,17 +79,21 @@ pub fn starts_where(pair: Pair, is_wanted: fn(Int) -> Bool) -> List<Moment> {
 }
 
 fn refusal(pair: Pair, today: Date, kept: Shape, cut: Piece, added: Piece) -> ProblemKind? {
-  if not [kept, cut.shape, added.shape].all(shape => shape.is_known_in(pair.world.place)) {
-    return :invalid_request
-  }
+  World { place, first, last } = pair.world
+  if not [kept, cut.shape].all(shape => shape.is_known_in(place)) { return :invalid_request }
 
-  if not cut.when.marks(pair, today, is_excluded: true).has(true) { return :invalid_request }
+  // The night before the calendar may run into it, and nobody knows if its date is a holiday.
+  earliest = cut.days(pair, today, is_excluded: true).filter_map(day => day).first()
+    else return :invalid_request
+  if earliest < first and cut.shape.filter is :workdays | :holidays { return :outside_calendar }
+
+  if not added.shape.is_known_in(place) { return :invalid_request }
   dates = added.when.dates(pair, today) else return :invalid_request
-  if dates.first < pair.world.first or dates.last > pair.world.last {
-    :outside_calendar
-  } else {
-    none
-  }
+  ends_too_late = added.is_whole_night(pair, today)
+    and dates.last == last
+    and added.shape.has_date(place, last)
+    and place.day_start < 6
+  if dates.first < first or dates.last > last or ends_too_late { :outside_calendar } else { none }
 }
 
 fn expect_request_agrees(pair: Pair, today: Date, kept: Shape, cut: Piece, added: Piece) {

@@ -4,12 +4,13 @@ import time { Date }
 import ./model { change_day, expect_resolved_or_refused, starts_where }
 import ./model_markets { Pair, Place, Year, shifted }
 import ./model_periods { Kind, Weekday, day_in }
-import ./model_shapes { Clock24, Shape }
+import ./model_shapes { Clock24, Shape, singular_night }
 import ./model_spells { expect_advised, night_marks, position, weekly_marks, weekly_words }
 import /periods { resolve }
 
-// `marks` says whether it has each of the market's hours.
-data Member { words: Text, is_spell: Bool, marks: List<Bool> }
+// `marks` says whether it has each of the market's hours. `dates` are those that it names, if it
+// names one day or one weekday.
+data Member { words: Text, is_spell: Bool, marks: List<Bool>, dates: List<Date> = [] }
 
 // Words that come before or after a list.
 data Narrowing { words: Text, shape: Shape, is_before: Bool }
@@ -57,14 +58,39 @@ fn list_words(list: [Member], words: [Narrowing]) -> Text {
   (before + [list.map(member => member.words).join(" and ")] + after).join(" ")
 }
 
-fn list_marks(pair: Pair, list: [Member], words: [Narrowing]) -> List<Bool> {
+fn Narrowing.is_whole_night(self, list: [Member]) -> Bool {
+  for at, member in list {
+    if @narrows(list, at) and member.dates.is_empty() { return false }
+  }
+
+  @shape.part == singular_night
+}
+
+// Returns the hours of the list's days that `is_in_period` allows, or of those days' whole nights.
+fn list_marks(
+  pair: Pair,
+  list: [Member],
+  words: [Narrowing],
+  is_in_period: fn(Date) -> Bool,
+) -> List<Bool> {
+  place = pair.world.place
   var marks = List.filled(pair.hours.size, false)
   for at, member in list {
-    shapes = words.filter(each => each.narrows(list, at)).map(each => each.shape)
-    for hour, is_marked in member.marks {
-      if is_marked and shapes.all(shape => shape.has(pair.world.place, pair.hours[hour])) {
-        marks[hour] = true
+    reaching = words.filter(each => each.narrows(list, at))
+    is_whole_night = reaching.any(each => each.is_whole_night(list))
+    for index, hour in pair.hours {
+      is_marked = if is_whole_night {
+        hour.night_date() is some(date)
+          and is_in_period(date)
+          and member.dates.has(date)
+          and reaching.all(each => each.shape.has_date(place, date))
+      } else {
+        member.marks[index]
+          and is_in_period(hour.day)
+          and reaching.all(each => each.shape.has(place, hour))
       }
+
+      if is_marked { marks[index] = true }
     }
   }
 
@@ -93,7 +119,8 @@ fn Listed.member(self, pair: Pair, today: Date) -> Member {
     :last_night => (copy "last night", night_marks(pair, 22, 8, date => date == shifted(today, -1)))
   }
 
-  Member { words, is_spell: self is not :days(_, _), marks }
+  dates: List<Date> = if self is :days(ahead, 1) { [shifted(today, ahead)] } else { [] }
+  Member { words, is_spell: self is not :days(_, _), marks, dates }
 }
 
 test "words narrow just the members of a list of periods that the model says" (
@@ -117,7 +144,7 @@ test "words narrow just the members of a list of periods that the model says" (
     return
   }
 
-  marks = list_marks(pair, list, words)
+  marks = list_marks(pair, list, words, _ => true)
   expect resolve(pair.market, today, request) == starts_where(pair, at => marks[at])
   expect resolve(pair.market, today, "{whole} base ex {request}") == starts_where(
     pair,
@@ -133,6 +160,7 @@ fn Weekly.member(self, pair: Pair) -> Member {
       words: Kind.weekday(n).words(),
       is_spell: false,
       marks: pair.hours.map(hour => hour.day.weekday() == n),
+      dates: pair.world.first.through(pair.world.last).filter(date => date.weekday() == n),
     }
     :spell(n, count, begins, ends) => {
       from: (Weekday, Clock24) = (n, begins)
@@ -160,16 +188,23 @@ test "words narrow just the members of a weekly list that the model says" (
   if not list.any(member => member.is_spell) { return }
   words = narrowings(shape, false, each(false, true))
   request = list_words(list, words)
-  marks = list_marks(pair, list, words)
+
+  // "overnight" is refused for a listed weekday that a kind of day narrows too, unless the list has
+  // no period and so is one itself.
+  is_night_refused = words.size > 1
+    and words[0].is_whole_night(list)
+    and List.filled_by(list.size, at => at).any(at => words.all(each => each.narrows(list, at)))
   for link in ["this month", "this month base ex", "this month base ex this year"] {
     if is_unclear(list, words) {
       expect_advised(pair.market, today, "{link} {request}", "'+'")
+    } else if is_night_refused and not link.ends_with("ex") {
+      expect_advised(pair.market, today, "{link} {request}", "with whole days")
     } else {
       is_kept = not link.contains("ex")
-      expect resolve(pair.market, today, "{link} {request}") == starts_where(
-        pair,
-        at => pair.hours[at].day.month == today.month and marks[at] == is_kept,
-      )
+      marks = list_marks(pair, list, words, date => not is_kept or date.month == today.month)
+      expect resolve(pair.market, today, "{link} {request}") == starts_where(pair, at => {
+        if is_kept { marks[at] } else { pair.hours[at].day.month == today.month and not marks[at] }
+      })
     }
   }
 }

@@ -56,6 +56,11 @@ pub data Hour { start: Moment, day: Date, date: Date, clock: Int, is_repeat: Boo
 
 pub fn Hour.is_within(self, from: Int, length: Int) -> Bool { (@clock - from + 24) % 24 < length }
 
+// Returns the date whose night of 22:00-06:00 the hour is in.
+pub fn Hour.night_date(self) -> Date? {
+  if @clock >= 22 { @date } else if @clock < 6 { shifted(@date, -1) } else { none }
+}
+
 pub fn Place.is_peak(self, hour: Hour) -> Bool {
   @peaks().any(peak => {
     hour.day.weekday() <= peak.last_weekday

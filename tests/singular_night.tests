@@ -1,0 +1,167 @@
+// Examples of the singular "night", on Wednesday 6 January 2027.
+
+import ./listed_spells { spelled_out }
+import ./spells { expect_refused, german, hours, morning, run }
+import /core/problem { Problem }
+
+test "'night' with any name for one day is the night that begins on it" {
+  request = each(
+    "Friday night",
+    "8 Jan night",
+    "Fri 8 Jan night",
+    "night on Friday",
+    "08-Jan-27 NIGHT",
+    "2027-01-08 night hours",
+    "Jan 8, 2027 night",
+    "next Friday night",
+    "D+2 night",
+    "8-8 Jan 27 night",
+    "8 Jan weekday night",
+  )
+
+  expect hours(request, each(german, morning)) == run("2027-01-08T22:00:00+01:00", 8)
+}
+
+expect hours("tomorrow night") == run("2027-01-07T22:00:00+01:00", 8)
+expect hours("yesterday night") == hours("last night")
+
+test "'night' is whole for a list of single days, and beside other times of day" {
+  (request, first, second) =
+    each(("tonight and tomorrow night", "06", "07"), ("Friday and Saturday night", "08", "09"))
+
+  expect hours(request)
+    == run("2027-01-{first}T22:00:00+01:00", 8) + run("2027-01-{second}T22:00:00+01:00", 8)
+}
+
+expect hours("Friday evening and night") == run("2027-01-08T18:00:00+01:00", 12)
+expect hours("Friday night and Saturday morning") == run("2027-01-08T22:00:00+01:00", 12)
+
+test "'night' with single weekdays is whole, even past their period's end" {
+  request = each("next week Friday night", "Friday night next week", "night next week Fridays")
+  expect hours(request) == run("2027-01-15T22:00:00+01:00", 8)
+
+  sundays = hours("Feb Sunday night")
+  expect sundays.size == 32 and sundays.last_items(8) == run("2027-02-28T22:00:00+01:00", 8)
+}
+
+test "'night' follows the clocks, and has to be in the calendar" {
+  expect hours("27 Mar night") == run("2027-03-27T22:00:00+01:00", 7)
+  expect hours("30 Oct night") == run("2027-10-30T22:00:00+02:00", 9)
+  expect hours("31 Dec 2028 night") fails Problem { kind: :outside_calendar, .. }
+}
+
+test "'night' is excluded whole" {
+  expect hours("next week base ex Friday night")
+    == run("2027-01-11T00:00:00+01:00", 118) + run("2027-01-16T06:00:00+01:00", 42)
+
+  rest = hours("next week overnight ex Friday night")
+  expect rest.size == 48 and rest == hours("11-14 Jan and 16-17 Jan overnight")
+}
+
+test "'nights', a clock range, and 'night' with other days pick from each delivery day" {
+  expect hours(each("Friday nights", "Friday 22:00-06:00"))
+    == run("2027-01-08T00:00:00+01:00", 6) + run("2027-01-08T22:00:00+01:00", 2)
+
+  (days, first, last, count) = each(
+    ("weekend", "01-09", "01-10", 16),
+    ("Fri-Sun", "01-08", "01-10", 24),
+    ("Feb", "02-01", "02-28", 224),
+    ("Feb and 8 Mar", "02-01", "03-08", 232),
+  )
+
+  found = hours("{days} night")
+  expect found.size == count and found == hours("{days} nights")
+  expect found[..6] == run("2027-{first}T00:00:00+01:00", 6)
+  expect found.last_items(1) == run("2027-{last}T23:00:00+01:00", 1)
+}
+
+test "'night' goes by the date where days begin the evening before" {
+  london = `
+    {
+      "time_zone": "Europe/London", "first_day": "2026-01-01", "last_day": "2028-12-31",
+      "day_start": -1, "blocks": [{"name": "night", "hours": {"from": 23, "to": 7}}]
+    }
+    `
+
+  expect hours("Friday night", london) == run("2027-01-08T23:00:00Z", 8)
+  expect hours("Friday nights", london) == run("2027-01-07T23:00:00Z", 8)
+}
+
+// N stands for the word that's tried.
+fn hours_with(word: Str, request: Str) -> List<Moment> {
+  hours(spelled_out(request).replace("N", word))
+}
+
+test "'night' is 'overnight' wherever its days are named one at a time" {
+  request = each(
+    "tomorrow peak and N",
+    "tomorrow nights and N",
+    "tomorrow N and 22:00-06:00",
+    "next week Mon peak and Tue N",
+    "8 Jan and Sunday N",
+    "Feb Mon,Wed N",
+    "Feb Fri and Mondays N",
+    "Feb and 8 Mar Monday N",
+    "N today and tonight",
+    "Y and 12 Jan N",
+    "X and Wed N",
+    "Feb X and Wed N",
+    "peak Feb, tonight and tomorrow N",
+    "tonight and tomorrow peak and N",
+    "weekend base ex Friday N",
+    "Q1 base ex 12 Feb and 14 Feb N",
+    "Feb base ex X and Wed N",
+    "Feb Sunday N ex 14 Feb N",
+  )
+
+  expect hours_with("night", request) == hours_with("overnight", request)
+  expect hours_with("night", request) != hours_with("nights", request)
+}
+
+test "'night' is 'nights' with any other days" {
+  request = each(
+    "8-9 Jan N",
+    "8 Jan and weekend N",
+    "next week and Saturday N",
+    "next week Friday and N",
+    "Feb Fri and weekends N",
+    "Mar holidays N",
+    "X N",
+    "Feb Wed and X N",
+    "8 Jan 03:00 to 8 Jan 23:00 N",
+    "tomorrow and tonight N",
+    "offpeak tomorrow and tonight N",
+    "N Y and 12 Jan offpeak",
+    "Feb ex N",
+    "Q1 base ex Feb and Friday N",
+    "Cal-28 base ex 8 Jan to Fri N",
+    "Friday overnight + weekend N",
+  )
+
+  expect hours_with("night", request) == hours_with("nights", request)
+}
+
+test "each 'night' of a request goes by its own days" {
+  expect hours("Feb night, 8 Mar night") == hours("Feb nights + 8 Mar overnight")
+}
+
+test "'night' is refused wherever 'overnight' would be" {
+  (request, advice) = each(
+    ("Feb Sunday N ex 14 Feb", "means nights or days"),
+    ("next week ex Friday N", "write 'base' before 'ex'"),
+    ("Jan base ex 1 Feb N", "isn't in the period"),
+    ("Y Saturday N", "write 'nights' to narrow the spell"),
+    ("Feb X and Wed workdays N", "write 'nights' to narrow the spell"),
+    ("today, tonight and tomorrow N", "'+'"),
+    ("Friday, N", "Drop the comma"),
+  )
+
+  expect_refused(spelled_out(request).replace("N", each("night", "overnight")), advice)
+}
+
+test "other blocks' names don't change 'night', and aren't changed by it" {
+  expect hours("Friday night", german.replace("evening", "overnight")) == hours("Friday overnight")
+
+  name = each("night owl", "early night", "night hours")
+  expect hours("Friday {name}", german.replace("evening", name)) == hours("Friday evening")
+}
