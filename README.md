@@ -268,6 +268,7 @@ Only tested, by examples and against a slow model or Go's own clock:
 - That a spell's name shows the clock's times, with the right A or B, and reads back.
 - Reading spells and whole nights: that a spell's days are placed as their range is, which block is
   the night, and what's refused apart from hours outside the calendar.
+- When the singular `night` is a whole night, with drawn night blocks and near clock changes.
 - That words beside whole days leave a list's spells whole, and which such lists are refused.
 - That a short period is only refused if it does cut a weekly spell, and that it's refused even if the
   hours that it cuts off are outside the calendar.

@@ -209,7 +209,7 @@ test "words narrow just the members of a weekly list that the model says" (
   }
 }
 
-const terms: [Str; 9] = [
+const terms: [Str; 10] = [
   "tonight",
   "Fri 18:00 to Mon 06:00",
   "9 Jan 06:00 to 9 Jan 18:00",
@@ -219,6 +219,7 @@ const terms: [Str; 9] = [
   "weekends",
   "peak",
   "overnight",
+  "night",
 ]
 
 type TermIndex = Int where 0 <= it < terms.size

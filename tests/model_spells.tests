@@ -322,7 +322,7 @@ test "a spell of whole days is the range of those days" (day: DayOfYear, from: O
   }
 }
 
-const vocabulary: [Str; 20] = [
+const vocabulary: [Str; 21] = [
   "Fri 18:00 to Mon 06:00",
   "8 Jan 18:00 - Mon 11 Jan 24:00",
   "Sun 02:00A-Sun 02:00B",
@@ -336,6 +336,7 @@ const vocabulary: [Str; 20] = [
   "holidays",
   "peak",
   "nights",
+  "night",
   "ex",
   "and",
   ",",
