@@ -176,6 +176,9 @@ first time until just before the second, which may be `24:00`.
   refused, as `next week Fri 18:00 to Mon 06:00` is. Write the spell with its dates. This goes for each
   period of a list, and for an excluded period. One that follows `ex` with no period of its own, as in
   `next week ex Fri 18:00 to Mon 06:00`, isn't refused.
+- Before any `ex`, a plain `weekend` that narrows such a spell, with no other period, is refused when
+  `this weekend` would be. So `weekend Fri 18:00 to Mon 06:00` is refused, and
+  `weekend Sat 06:00 to Sun 18:00` isn't.
 
 **A date's night** is the calendar's `night` block, unbroken, from the first time that it begins at
 or after noon on that date. `tonight` is the reference date's, and `last night` is the one before.
@@ -272,6 +275,7 @@ Only tested, by examples and against a slow model or Go's own clock:
 - That words beside whole days leave a list's spells whole, and which such lists are refused.
 - That a short period is only refused if it does cut a weekly spell, and that it's refused even if the
   hours that it cuts off are outside the calendar.
+- That a plain `weekend` is refused for cutting a spell just when `this weekend` is.
 - Which spells and nights an exclusion stands for, and that it doesn't guess whether a date outside
   the calendar is a holiday.
 - That long periods are chosen, so a whole quarter isn't written as three months.

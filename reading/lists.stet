@@ -135,6 +135,7 @@ fn without(phrase: Phrase, kinds: [Kind]) -> Phrase {
       :weekday | :days => {
         rest.shape.days = []
         rest.bare_weekdays = []
+        rest.plain_weekend = none
         rest.may_be_label = false
       }
       :weekly => rest.weekly = []

@@ -33,6 +33,9 @@ pub data Phrase {
   // Spells such as "Fri 18:00 to Mon 06:00" that narrow its spans, and weekdays listed with them.
   weekly: List<Span> = [],
 
+  // A plain "weekend" that narrows weekly spells with no period, and may have been meant as theirs.
+  plain_weekend: Span? = none,
+
   // Its bare weekdays come straight before a date, as in "Fri 12 Feb", and so may only say what day
   // it is.
   may_be_label: Bool = false,
@@ -294,10 +297,25 @@ fn phrase_of(
   if phrase.spans.is_empty() and phrase.order.find(:weekly) is some(at) {
     swap(edit phrase.spans, edit phrase.weekly)
     phrase.order[at] = :period
+    phrase.plain_weekend = plain_weekend(groups, at)
   }
 
   check_narrowed_lists(tokens, groups)
   phrase
+}
+
+// Returns a plain "weekend" that "this" would make the period of the spells in `groups[spells_at]`.
+// It would begin a list of periods then, which only plain weekdays can continue.
+fn plain_weekend(groups: [Group], spells_at: Int) -> Span? {
+  at = try groups.find_where(group => group.kind is :weekday | :days)
+  items = groups[at].items
+  outward = if at > spells_at { copy items[..1] } else { items.reversed() }
+  for item in outward {
+    :span(span) = item.term else break
+    if span.is_plain_weekend() { return span }
+  }
+
+  none
 }
 
 spec fn has_term(groups: [Group], term: Term) -> Bool {

@@ -68,6 +68,7 @@ fn read_clause(edit tokens: Tokens, market: Market, today: Int) -> Clause {
 
   phrases = read_parts(edit tokens, market, today, are_excluded: false)
   check_bare_years(phrases)
+  for phrase in phrases { check_as_this_weekend(market, today, phrase) }
   has_period = phrases.any(phrase => phrase.has_period())
   included = phrases.map(phrase => inclusion(market, today, phrase, has_period))
   check_repeats(phrases, phrase => place(phrase.list(), today).map(days => [days]))
@@ -108,6 +109,15 @@ fn check_bare_years(list: [Phrase]) {
 
 fn has_only_whole_years(phrase: Phrase) -> Bool {
   not phrase.spans.is_empty() and phrase.spans.all(span => span.is_whole_years())
+}
+
+// "weekend Fri 18:00 to Mon 06:00" would lose its Friday and its Monday, so it's refused where
+// "this weekend" would be.
+fn check_as_this_weekend(market: Market, today: Int, phrase: Phrase) {
+  weekend = phrase.plain_weekend else return
+  if not phrase.spans.any(span => span.is_spell()) { return }
+  as_period = Phrase { spans: [weekend], weekly: phrase.spans }
+  _ = inclusion(market, today, as_period, clause_has_period: true)
 }
 
 // On a Wednesday, "this weekend and next weekend" would be one weekend. `placed` gives the days of

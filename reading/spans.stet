@@ -2,6 +2,7 @@
 
 import ./period_names { PeriodName, date_at, read_counted_range, read_period_name }
 import ./tokens { Tokens }
+import /core/cycle
 import /core/days { Days, Weekday, WeekdayRun }
 import /core/market { Window }
 import /core/period { Period, night_of, with_margin }
@@ -92,6 +93,8 @@ fn read_day_without_month(edit tokens: Tokens) -> PeriodName? {
 pub fn Span.weekdays(self) -> WeekdayRun? {
   if @extent == :whole_days { @weekly_days() } else { none }
 }
+
+pub fn Span.is_plain_weekend(self) -> Bool { @from == :floating(cycle.weekends) and @to == @from }
 
 pub fn Span.is_spell(self) -> Bool { @extent is :between(_, _) | :night(_) }
 

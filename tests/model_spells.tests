@@ -189,6 +189,42 @@ test "a weekly spell is refused just when a period of seven days or fewer would 
   }
 }
 
+fn refusal(market: Market, today: Date, request: Str) -> Problem? {
+  _ = resolve(market, today, request) catch e { return e }
+  none
+}
+
+type WeekendEdge = Weekday where it is 1 | 5 | 6 | 7
+
+test "a plain weekend is refused just when 'this weekend' is, and otherwise narrows its spell" (
+  place: Place,
+  year: Year,
+  is_first: Bool,
+  begins: (WeekendEdge, NearMidnight),
+  ends: (WeekendEdge, NearMidnight),
+) {
+  set_time_limit(120s)
+  pair = place.in_years(year, year).pair()
+  spell = weekly_words(
+    (begins.0, (place.day_start + begins.1).floor_mod(24)),
+    (ends.0, (place.day_start + ends.1).floor_mod(24)),
+  )
+
+  for days_off in -2..=1 {
+    today = shifted(change_day(pair, day_in(year, 0), is_first), days_off)
+    for request in ["weekend {spell}", "{spell} weekend"] {
+      // A spell that the clocks skip all of has no hours to narrow, and is refused by itself.
+      expected = refusal(pair.market, today, request.replace("weekend", "this weekend"))
+        else refusal(pair.market, today, spell)
+      expect refusal(pair.market, today, request) == expected
+      if expected is none {
+        expect resolve(pair.market, today, request)
+          == resolve(pair.market, today, "{spell} Sat-Sun")
+      }
+    }
+  }
+}
+
 pub fn expect_advised(market: Market, today: Date, request: Str, advice: Str) {
   found = resolve(market, today, request) catch e {
     expect e.kind == :invalid_request and e.message.contains(advice)

@@ -2,6 +2,7 @@
 
 import ./listed_spells { spelled_out }
 import ./spells { expect_refused, german, hours, morning, run }
+import /core/problem { Problem }
 
 const advice: Str = "Write the spell with its dates"
 
@@ -61,7 +62,6 @@ test "only a spell is checked, and only against the periods that it narrows" {
       "tonight + Feb Mon and Wed 18:00 to Thu 03:00",
     ),
     ("next week base ex Jan X", "next week ex X"),
-    ("weekend X", "9-10 Jan"),
   )
 
   expect hours(spelled_out(request)) == hours(spelled_out(meaning))
@@ -71,4 +71,56 @@ test "an hour that the clocks skip isn't cut off a spell" {
   chile = german.replace("Europe/Berlin", "America/Santiago")
   expect hours("4 Sep Sat 18:00 to Sun 01:00", chile) == run("2027-09-04T18:00:00-04:00", 6)
   expect_refused("11 Sep Sat 18:00 to Sun 01:00", advice, chile)
+}
+
+test "a plain weekend that would cut a spell is refused, as 'this weekend' is" {
+  request = spelled_out(
+    each(
+      "weekend X",
+      "X weekend",
+      "X on the weekend",
+      "peak weekend hours X",
+      "weekend X nights",
+      "weekend Sat 06:00 to Sat 18:00 and X",
+      "Wed and X weekend",
+      "weekend and Mon X",
+      "X weekend and holidays",
+      "weekend X peak and Feb base",
+      "weekend X ex Sat",
+      "Q1 ex Feb + weekend X",
+    )
+  )
+
+  expect_refused(request.replace("weekend", each("weekend", "wknd", "this weekend")), advice)
+}
+
+test "a plain weekend still narrows a spell that it doesn't cut, or that has another period" {
+  expect hours("weekend Sat 06:00 to Sun 18:00") == run("2027-01-09T06:00:00+01:00", 36)
+  expect hours(spelled_out("Feb weekend X")).size == 192
+}
+
+test "only a plain weekend that could be a weekly spell's period is refused" {
+  (request, meaning) = each(
+    ("weekends X", "9-10 Jan"),
+    ("Sat-Sun X", "9-10 Jan"),
+    ("Sat X", "9 Jan"),
+    ("Y weekend", "9-10 Jan"),
+    ("weekend X and Feb", "9-10 Jan + Feb weekends"),
+    ("X and Sat weekend", "X"),
+    ("X Mon and weekend", "9 Jan 00:00 to 11 Jan 06:00"),
+    ("weekend and holidays X", "9-10 Jan"),
+    ("X Fri peak and weekend base", "8 Jan 18:00-20:00 + 9-10 Jan"),
+    ("Jan base ex weekend X", "Jan weekdays"),
+  )
+
+  expect hours(spelled_out(request)) == hours(spelled_out(meaning))
+}
+
+test "a plain weekend is checked by its delivery days, and has to be in the calendar" {
+  expect hours("weekend Sat 06:00 to Mon 06:00", morning).size == 48
+  expect_refused("weekend Sat 00:00 to Sun 18:00", advice, morning)
+  expect hours(
+    "weekend Sat 06:00 to Sat 18:00",
+    german.replace("2028-12-31", "2027-01-09"),
+  ) fails Problem { kind: :outside_calendar, .. }
 }
