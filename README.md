@@ -241,6 +241,9 @@ Proved, for every call that returns:
 - **`Describe`.** The hours of its products are exactly the given hours, each in one product, once.
   It refuses only when a time isn't the start of one of the market's hours. No product is empty, so
   there are never more products than hours. They're listed from years down to days.
+- **Nights in names.** If a market's night is found to lie within its delivery day, a date's whole
+  night has the same hours as that day's block. That a product's name says `nights` for single days
+  in any other market is only tested.
 - **`Spells`.** The hours of its spells are exactly the given hours. Each spell is unbroken, they're in
   order of time, and no two touch or overlap. It refuses the same times that `Describe` does. The two
   clock times that a name is made from give just that spell's hours again.

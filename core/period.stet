@@ -85,3 +85,19 @@ pub fn night_of(date: Int, night: Window) -> Spell {
 pub fn is_within_its_day(night: Window, day_start: DayStart) -> Bool {
   Period.spell(night_of(0, night)).delivery_days(day_start) == Days { first: 0, last: 0 }
 }
+
+// So a product that's named like "08-Jan-27 night" has the same hours when it's read as a whole
+// night.
+pub proof fn a_night_within_its_day_is_the_block(
+  timeline: Timeline,
+  date: Int,
+  night: Window,
+  hour: Int,
+) {
+  require 0 <= hour < timeline.size()
+
+  claim if is_within_its_day(night, timeline.day_start) {
+    is_night_of(date, night, timeline.reading(hour))
+      == (timeline.day(hour) == date and night.has(timeline.clock(hour)))
+  }
+}
