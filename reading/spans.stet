@@ -100,9 +100,9 @@ pub fn Span.is_spell(self) -> Bool { @extent is :between(_, _) | :night(_) }
 
 // A range counts if it comes to one day, unless that depends on its year, as with "8 Jan to Fri".
 pub fn Span.is_one_day(self, today: Int) -> Bool {
-  if @extent != :whole_days or not @from.is_one_day() { return false }
-  @from == @to
-    or (not @is_floating() and @first_from(today) is some(days) and days.first == days.last)
+  if @extent != :whole_days { return false }
+  if @from == @to { return @from.is_one_day() }
+  not @is_floating() and @first_from(today) is some(days) and days.first == days.last
 }
 
 pub fn Span.is_weekly_spell(self) -> Bool {

@@ -2,7 +2,9 @@
 
 import ./listed_spells { spelled_out }
 import ./spells { expect_refused, german, hours, morning, run }
+import /core/helpers { date }
 import /core/problem { Problem }
+import /periods { open_market, resolve }
 
 test "'night' with any name for one day is the night that begins on it" {
   request = each(
@@ -24,6 +26,20 @@ test "'night' with any name for one day is the night that begins on it" {
 
 expect hours("tomorrow night") == run("2027-01-07T22:00:00+01:00", 8)
 expect hours("yesterday night") == hours("last night")
+
+test "a balance or a range is one day just when it comes to one" {
+  (days, on_one, on_two) = each(
+    ("BOW", "2027-01-09", "2027-01-08"),
+    ("today to Sunday", "2027-01-10", "2027-01-09"),
+    ("BOW to Sunday", "2027-01-09", "2027-01-08"),
+  )
+
+  market = open_market(german)
+  expect resolve(market, date(on_one), "{days} night") == hours("10 Jan overnight")
+  expect resolve(market, date(on_two), "{days} night") == hours("9-10 Jan nights")
+}
+
+expect hours("next week to Monday night") == hours("11 Jan overnight")
 
 test "'night' is whole for a list of single days, and beside other times of day" {
   (request, first, second) =
