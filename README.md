@@ -215,6 +215,12 @@ or `B` just when that's repeated. The names read back on any date, alone or join
 
 ## What's proved, and what's tested
 
+The proofs begin once the calendar's JSON and the shorthand have been read, and end before a product's
+or a spell's name is spelled out. So it isn't proved that a request is understood as you meant it:
+which dates a name stands for, which periods a word narrows or is excluded from, and when `night` is
+a whole night. Nor is it proved that a valid request is answered, or an unclear one refused. The
+proofs take the built-in time zones as right.
+
 Proved, for every call that returns:
 - **A market's hours.** Counting whole hours from its first, a market has every hour that begins in
   one of its calendar's days, and no other. Each has the delivery day and the clock time that the
@@ -230,26 +236,24 @@ Proved, for every call that returns:
   never cut down to fit. No answer uses peak or off-peak unless the calendar has peak rules, and none
   uses workdays or holidays unless it lists a holiday. The same goes for each product that `Describe`
   chooses.
-- **`Resolve`.** Once a request has been read into periods and shapes, it gives exactly the hours that
-  they include and don't exclude, once each and in order. That takes in which hours a kind of day, a
-  load, a clock range or an A or B picks, and which are in a spell, a weekly spell or a date's night.
+- **`Resolve`.** It gives exactly the hours that the request, as it was read, includes and doesn't
+  exclude, once each and in order. That takes in which hours a kind of day, a load, a clock range or
+  an A or B picks, and which are in a spell, a weekly spell or a date's night.
   A spell or a night has just the hours that begin while the clock is between its ends, and those
   never have a gap.
-- **Short periods.** Once a request has been read into periods and the weekly spells that narrow them,
-  it's only answered if each period of seven days or fewer, included or excluded, has all or none of
-  the calendar's hours of each week's spell.
+- **Short periods.** If a weekly spell narrows an included or excluded period of seven days or fewer,
+  no answer has the spell cut by that period's start or end. This counts only hours in the calendar.
+  It doesn't cover a spell that follows `ex` with no period of its own, or one that's narrowed by a
+  kind of day, such as a plain `weekend`.
 - **`Describe`.** The hours of its products are exactly the given hours, each in one product, once.
   It refuses only when a time isn't the start of one of the market's hours. No product is empty, so
   there are never more products than hours. They're listed from years down to days.
-- **Nights in names.** If a market's night is found to lie within its delivery day, a date's whole
-  night has the same hours as that day's block. That a product's name says `nights` for single days
-  in any other market is only tested.
+- **Nights in names.** `Describe` checks whether the night lies within one delivery day, as 22:00-06:00
+  does where days begin at 06:00. If that check passes, a date's whole night and that day's block are
+  the same hours. That it writes `nights` for single days when the check fails is only tested.
 - **`Spells`.** The hours of its spells are exactly the given hours. Each spell is unbroken, they're in
   order of time, and no two touch or overlap. It refuses the same times that `Describe` does. The two
   clock times that a name is made from give just that spell's hours again.
-
-The proofs begin once the calendar's JSON and the shorthand have been read, and end before a product's
-or a spell's name is spelled out. They take the built-in time zones as right.
 
 Only tested, by examples and against a slow model or Go's own clock:
 - Reading the shorthand and the calendar's JSON, which dates a name stands for, and which clock range
