@@ -74,3 +74,104 @@ All of it went through the Go package, on a release build.
 - 16 goroutines shared one market, with the same answers and steady memory.
 - Calendars that were cut short, doubled or mistyped were refused. Piping `hours` into `describe` and
   `spells` worked, and input that was cut short was refused.
+
+## 9 January 2027, second review, at 8b7c128
+
+The code is the same as in the review above, so its two bugs are still there. This one looked at dates
+written with their weekday, at years in lists, and at how well `Describe` chooses. The calendar and
+the reference date are as above.
+
+### Bugs, worst first
+
+**1. In a list with a date that has its weekday, the other member is dropped, and nothing says so.**
+- Input: `Cal-27 peak ex holidays and Fri 24 Dec`, or `Cal-27 peak ex Fri 24 Dec and holidays`.
+- Right answer: 3,060 hours, as each gives without `Fri`, or else a refusal with advice. 24 December
+  is a Friday, so the word only says what day it is. Rule 5 in NOTES.md says that a request gives
+  every hour that it names, and none that it excludes.
+- What it did: 3,120 hours and no error, with all 60 peak hours of the holidays still in. Unlike bug 1
+  of the first review, it happens with a whole date, and in both orders.
+- `Q1 base ex weekends and Fri 12 Feb` keeps every weekend, and `Q1 base ex Fri 12 Feb and nights`
+  keeps the other days' nights. Each has 2,135 hours. Without `Fri`, they have 1,512 and 1,424.
+
+**2. After part of a date that has its weekday, part of another weekday is dropped.**
+- Input: `Friday 8 Jan night and Saturday morning`.
+- Right answer: the 12 hours from 22:00 on 8 January to 10:00 on the 9th, as for
+  `Friday night and Saturday morning` (rule 5), or else the refusal that
+  `8 Jan night and Saturday morning` gets.
+- What it did: only Friday's night (8 hours), with no error.
+- `Fri 8 Jan night and Sat night` is one night too, and
+  `next week base ex Tue 12 Jan evening and Wed morning` keeps Wednesday morning (164 hours, not 160).
+
+**3. Giving a later member of a list its year moves a plain weekday by weeks, or loses it.**
+- Input: `today, Friday and 12 Feb 2027`.
+- Right answer: 6 January, 8 January and 12 February (72 hours), as it gives without `2027`. NOTES.md
+  lets one year place a list, but this is the year that the list had anyway, and no year says which
+  Friday is meant.
+- What it did: 6 January and 12 February (48 hours), with no error.
+- `next Wed, Thu and Feb-27` has Thursday 28 January, and should have the 14th, as it does with `Feb`.
+  `tomorrow and weekend and Feb-27` has 30 and 31 January for the 9th and 10th, and
+  `tomorrow and Fri 18:00 to Mon 06:00 and Feb-27` moves its spell to 29 January.
+
+**4. A year in words after a comma brings in that whole year.**
+- Input: `Q3, this year`.
+- Right answer: Q3 of 2027 (2,208 hours), as `Q3, 2027` gives, or else a refusal with advice. By rule 7
+  a year that places a period never brings in the rest of that year, and by rule 8 a comma that could
+  narrow or widen is refused. Nobody lists a quarter beside the year that it's in.
+- What it did: all of 2027 (8,760 hours), with no error.
+- `Q3, year 2027` is all of 2027 and Q3 of 2026. `12 February, next year` is 12 February 2027 and all
+  of 2028. `Q1 next year` is refused, but its advice, to join them with `and`, leads to all of 2028 too.
+
+**5. `Describe` writes a whole quarter's product as three months.** The hours are right.
+- Input: the hours of `Q2 Sat + May peak`, as with the command `products`.
+- Right answer: `Q2-27 Sat base` and `May-27 peak`. Rule 6 says that large periods are written first,
+  so that a whole quarter isn't written as three months.
+- What it did: `Apr-27 Sat base`, `May-27 peak`, `May-27 Sat base` and `Jun-27 Sat base`.
+  `Cal-27 Sat + May-27 peak` takes seven products, of which six are `Sat base`.
+
+**6. `Describe` splits the holidays off a period that has the same hours every week.** The hours are
+right here too.
+- Input: the hours of `Q2 base, Q3 peak`.
+- Right answer: `Sum-27 peak` and `Q2-27 offpeak`, or `Q2-27 base` and `Q3-27 peak`. Every hour of Q2
+  is given, and NOTES.md says that such hours are never written with a shape that treats one of the
+  period's holidays differently.
+- What it did: `Sum-27 workdays peak`, `Q2-27 offpeak`, `06-May-27 peak` and `17-May-27 peak`.
+  `Q2 peak + May` splits off the same two days.
+
+### For the owner to decide
+
+These follow README.md, NOTES.md or a test, but could mislead an analyst. None gives a warning.
+1. **Two products can come back as 87.** Take `pacific_calendar` from core/helpers.tests, whose peak
+   stops on holidays, and add a `night` of 22 to 6. `Cal-27 peak and nights` is then 87 products, none
+   longer than a month, though `Cal-27 peak` and `Cal-27 night` would do. Is that a short list?
+2. **A range from a plain weekday begins as late as it can.** `Friday to 31 Jan` is 29 to 31 January,
+   and `Friday 18:00 to 20 Jan 06:00` begins on the 15th. An analyst probably means the 8th.
+3. **A range that ends in a period around its start begins a year early.** `12 Jan to next week`,
+   `15 Jan to BOM` and `15 Feb to next month` each begin in 2026, and have about 9,000 hours.
+4. **Times with no colon are years.** `next week ex 1800-2200` takes out the years 1800 to 2200, and
+   gives no hours.
+5. **Narrowing words stop at a `+`, but reach over `and`.** `Q1+Q2 peak` is Q1's base and Q2's peak, and
+   `Jan+Feb 28` has January 2027. `tomorrow and next week Friday` is only 15 January, as tomorrow isn't
+   a Friday.
+6. **A weekday that's listed after a longer period falls inside it, and adds nothing.**
+   `this week and Monday` doesn't have 11 January.
+7. **`last Fri 18:00 to Mon 06:00` on a Monday isn't the one just gone.** On 11 January it's 1 to
+   4 January, while `last weekend` is the 9th and 10th.
+8. **A date with the wrong weekday excludes nothing.** `Q1 peak ex Thu 12 Feb` is all of Q1's peak. A
+   spell with the wrong weekday is refused.
+
+### What was tried, with nothing else found
+
+All of it went through the Go package, on a release build, with the two samples and three other
+calendars: a British one whose days begin at 23:00, and two American ones.
+- About 170 requests by hand. Every pair from 35 phrases was joined by `and`, before and after `ex`,
+  and compared with its parts, to find a part that had no effect.
+- 9,000 sums of two products were described, and their names read back. README.md's bounds held for
+  7,500 unbroken runs (21 products at most) and for 3,100 usual shapes in a named period (one each).
+- Weekday hours for 2020 to 2024 matched Go's clock in 593 zones. The other five names, which are Lord
+  Howe Island's two, Troll, Casey and Vostok, were refused.
+- Eight goroutines opened 12,000 markets between them, and wiped each calendar's bytes afterwards,
+  with the same answers every time.
+- Scattered hours over 39 years, with 27 blocks, took at most 8 s to describe, and 80,000 joined names
+  read back in 0.5 s. Lists of 1,600 dates took under 50 ms.
+- Empty and zero arguments, a NUL, a field given twice, and JSON a million levels deep each got an
+  error or an empty list.
