@@ -1,11 +1,7 @@
 # Notes
 
 ## Open questions
-1. Should a balance or a range that comes to one day count as a name for one day? It does, so on a
-   Saturday `BOW night` is all of Sunday's night, and on a Friday `today to Friday night` is all of
-   Friday's. On other days, both pick the block out of each day.
-2. Should `weekend Fri 18:00 to Mon 06:00 and Feb` be refused? Its list has another period, so
-   `weekend` still narrows all of it, and the spell only keeps Saturday and Sunday.
+None.
 
 ## Rules that must always hold
 1. Written products cover exactly the hours that I gave: none is missing, added or in two products.
@@ -135,6 +131,8 @@
   in `weekend and Mon Fri 18:00 to Mon 06:00`, but not in `Fri 18:00 to Mon 06:00 Mon and weekend`.
 - A plain `weekend` that isn't refused is still a kind of day. So on a Sunday,
   `weekend Sat 06:00 to Sat 18:00` is next Saturday's, and is refused if the calendar doesn't have it.
+  With another period in its list, as in `weekend Fri 18:00 to Mon 06:00 and Feb`, it narrows all of
+  that list, and the spell only keeps Saturday and Sunday.
 - A spell between plain weekdays is listed as a weekday is. `Feb Fri 18:00 to Mon 06:00 and Wed` has
   both in every week, and `Q1 ex 12 Feb and Fri 18:00 to Mon 06:00` is refused. So is a comma between
   it and a period or a weekday that it shares a weekday with, in either order, and the comma of
@@ -152,7 +150,8 @@
 - `tonight` and `last night` are spells, so a kind of day goes by each hour's delivery day there.
 - `night` is a whole night if either its periods or its kinds of day are all single days, as in
   `8 Jan workday night` or `Feb and 8 Mar Monday night`. A range counts if it comes to one day, as
-  `8-8 Jan` does, unless that depends on its year, as with `8 Jan to Fri`.
+  `8-8 Jan` does, unless that depends on its year, as with `8 Jan to Fri`. So does a balance, so on a
+  Saturday `BOW night` is all of Sunday's night.
 - A spell isn't a name for one day, so `night` is still the block for all of
   `tomorrow and tonight night`. With one weekday it means `overnight`, so
   `Fri 18:00 to Mon 06:00 Saturday night` is refused.
