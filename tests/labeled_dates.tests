@@ -1,6 +1,12 @@
 // Dates that are written with their weekday, on Wednesday 6 January 2027.
 
-import ./spells { expect_refused, hours }
+import time { Date }
+import ./model_markets { shifted }
+import ./model_periods { Kind, Weekday }
+import ./spells { expect_refused, german, hours }
+import /core/helpers { date }
+import /core/market { Market }
+import /periods { delivery_day, open_market, resolve }
 
 test "a date's weekday leaves the other exclusions as they are" {
   (request, meaning, count) = each(
@@ -45,4 +51,90 @@ test "the weekday of a range's first date doesn't join the kinds of day before i
   )
 
   expect_refused(request, "only says what day")
+}
+
+const members: [Str; 14] = [
+  "holidays",
+  "weekends",
+  "Mondays",
+  "Sat",
+  "Tue-Thu",
+  "nights",
+  "peak",
+  "Wed morning",
+  "20 Jan",
+  "1-15 Mar",
+  "Feb",
+  "Feb evening",
+  "tonight",
+  "Fri 18:00 to Mon 06:00",
+]
+
+type Member = Int where 0 <= it < members.size
+type Ahead = Int where 1 <= it <= 80
+
+table Link | text: Str {
+  word     | " and "
+  comma    | ", "
+}
+
+// DATE stands for the date, with or without a weekday.
+table Dated | text: Str {
+  whole     | "DATE"
+  night     | "DATE night"
+  peak      | "peak DATE"
+  evening   | "DATE 18:00-22:00"
+}
+
+// Returns the hours on every day but `day` and the next, which has the end of its night.
+fn apart_from(market: Market, starts: [Moment], day: Date) -> List<Moment> {
+  starts.filter(start => not (day <= delivery_day(market, start) <= shifted(day, 1)))
+}
+
+fn expect_same_members(market: Market, list: Str, day: Date, weekday: Weekday) {
+  today = date("2027-01-06")
+  name = "{day.day} {time.month_names[day.month - 1]}"
+  request = list.replace("DATE", "{Kind.weekday(weekday).words()} {name}")
+  plain = resolve(market, today, list.replace("DATE", name)) catch _ {
+    expect resolve(market, today, request) fails _
+    return
+  }
+
+  // These weekdays may have been meant together, as in "Sat and Sun 10 Jan".
+  found = resolve(market, today, request) catch e {
+    expect e.message.contains("only says what day") or e.message.contains("second kind of day")
+    return
+  }
+
+  is_same = if weekday == day.weekday() {
+    found == plain
+  } else {
+    apart_from(market, found, day) == apart_from(market, plain, day)
+  }
+
+  if not is_same {
+    panic("'{request}' gave {found.size} hours, and {plain.size} with no weekday")
+  }
+}
+
+test "a weekday before a date never changes what the list's other members give or take out" (
+  ahead: Ahead,
+  other_weekday: Weekday,
+  dated: Dated,
+  listed: [Member; 2],
+  link: Link,
+) {
+  set_time_limit(120s)
+  (market, day) = (open_market(german), shifted(date("2027-01-06"), ahead))
+  for size in 1..=2 {
+    for at in 0..=size {
+      var words = listed[..size].map(member => members[member])
+      words.insert(at, dated.text)
+      for start in ["", "Q1 base ex "] {
+        for weekday in [day.weekday(), other_weekday] {
+          expect_same_members(market, start + words.join(link.text), day, weekday)
+        }
+      }
+    }
+  }
 }
