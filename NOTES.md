@@ -29,6 +29,8 @@ None.
     It's whole there, or I'm told.
 16. `night` with one day gives that date's unbroken night, whatever the clocks do and wherever my
     market's day begins.
+17. Writing a date's weekday before it never changes which hours the list's other members give or take
+    out. At worst, I'm refused.
 
 ## Other rules that a user would notice
 - A block picks hours from each delivery day, and never reaches outside the period. With midnight
@@ -87,9 +89,13 @@ None.
 - No range passes over a year to find a 29 February or a week 53. `29 Feb - 3 Mar` is only in leap
   years, and `29 Feb - 3 Mar 2029` is refused.
 - `Friday` or `weekend` narrows a period if there is one, and otherwise is the first that hasn't ended.
-- A weekday before a date that isn't such a day narrows, as in `Sat 1-15 Feb`. So does a run of them
-  before several dates, as in `Mon-Fri 1-15 Jan`. A run before one date is refused if that date falls
-  on its first or last day, as in `Mon-Fri 15 Jan`.
+- Several weekdays narrow a range of dates, as in `Mon-Fri 1-15 Jan` or `Mon and Fri 1-15 Jan`. Before
+  one date, they're refused if it falls on their first or last day, as in `Mon-Fri 15 Jan` or
+  `Q1 ex Sat and Sun 10 Jan`. After other kinds of day, a weekday is refused before a range that begins
+  on it, as in `ex holidays and Mon 27-31 Dec`.
+- Words such as `the` or `on` may come between a date and its weekday. No other kind of day may narrow
+  such a date, as in `Sat Sun 10 Jan`. As an exclusion with no year, it's taken out in each year that
+  it falls on that weekday.
 - After `and`, words with no period share the one before, as in `Q1 nights and weekends`. If it's
   unclear how much they share, as in `Q1 weekday peak and nights`, the request is refused.
 - A list that's refused for the narrowing words after it is refused with a period between them too,
@@ -111,7 +117,8 @@ None.
   period of less than a week is refused, unless it only comes once, as it does in
   `next week ex 13 Jan and Thu`.
 - `plus` and `;` are read as `+` is, so `Cal-27 ex Jul plus Aug` is refused too. A plain `Sun` is a
-  period there, as in `Q1 ex Sat + Sun`. A part with an `ex` of its own isn't only periods.
+  period there, as in `Q1 ex Sat + Sun`. A part with an `ex` of its own isn't only periods, and nor is
+  one date with its weekday, so `Q1 ex Feb + Fri 12 Feb` adds that day.
 - `Q1 ex next Wed + Thu` and `Q1 ex this weekend + next weekend` add their last part, since `and`
   would be refused there.
 - An exclusion with two parts, such as `ex Feb peak`, needs a load or a time of day before `ex`.
@@ -146,7 +153,6 @@ None.
 - Words with only the period between them and a weekly list are beside that end of the list. So
   `peak Feb Fri 18:00 to Mon 06:00 and Wed` narrows the spell, and
   `Fri 18:00 to Mon 06:00 and Wed in Feb peak` doesn't.
-- A weekday before a list's first date drops no spell, so `Fri 8 Jan and tonight` isn't refused.
 - `tonight` and `last night` are spells, so a kind of day goes by each hour's delivery day there.
 - `night` is a whole night if either its periods or its kinds of day are all single days, as in
   `8 Jan workday night` or `Feb and 8 Mar Monday night`. A range counts if it comes to one day, as

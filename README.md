@@ -97,6 +97,11 @@ A range from a date with no year to a plain weekday ends on `this` weekday, if t
 days before the reference date. So on 6 January, `28 Dec to Friday` is the days under way, but
 `5 Dec to Friday` is next December's.
 
+A weekday straight before a single date belongs to that date alone, as in
+`Cal-27 peak ex holidays and Fri 24 Dec`. The list's other members are read as they are without that
+word, and are refused where they would be. If it's the wrong weekday, the date has no hours to give or
+take out. Before a range of dates, a weekday narrows instead, so `Sat 1-15 Feb` is two Saturdays.
+
 A request with two likely meanings, such as `Q1 ex Feb peak`, is refused with advice. That includes:
 - A bare year in a list or a range with anything but whole years, as in `Q1 2027 and 2028`. Write
   `Cal-28`, or give each period its own year. A `+` or an `ex` begins a new list.
@@ -112,8 +117,9 @@ A request with two likely meanings, such as `Q1 ex Feb peak`, is refused with ad
   the week's number with no space, like `W16` or `WE16`.
 - `week`, `wk` or `weekend`, a space, a number, a dash and a larger two-digit number up to 53, as in
   `week 26-27`. Write `W26-W27` for a range, or `W26-27` for the year. `week 30-27` is in 2027.
-- A weekday straight before a date that falls on it, where narrowing would drop other days, as in
-  `Mon 11 Jan - 15 Jan` or `Mon to Fri 15 Jan`. Write just the dates, or put the weekday after them.
+- A weekday straight before a range that begins on it, or several before one date, where narrowing
+  would drop other days, as in `Mon 11 Jan - 15 Jan` or `Mon to Fri 15 Jan`. Write just the dates, or
+  put the weekday after them.
 - A period between a kind of day and a weekday, as in `weekdays next week and Saturday`. Put the
   period first, or write the weekday's date.
 - An excluded weekday that's listed after a period of less than a week, as in
@@ -267,6 +273,8 @@ Only tested, by examples and against a slow model or Go's own clock:
 - That a dash with a space beside it makes a range, however its ends are written.
 - That the unclear weekdays and week numbers listed above are refused, and that a year doesn't change
   which weekdays are excluded.
+- That a date's weekday changes nothing for the other members of its list, and that a date with the
+  wrong one is dropped.
 - That a list of kinds of day or of loads is narrowed as a whole, or refused as above.
 - That a part that's only periods is refused after an exclusion's `+` just when `and` could
   exclude it.

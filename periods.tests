@@ -441,7 +441,6 @@ test "a weekday that only says what day a date is doesn't drop the other days" {
     "Mon 11 Jan - 15 Jan",
     "Mon 11 Jan to Fri",
     "Fri 12-14 Feb",
-    "Sat 9 Jan and 10 Jan",
     "Monday to Friday 15 Jan",
     "Sat and Sun 10 Jan",
     "Q1-28 peak ex Mon 10 Jan - 14 Jan",

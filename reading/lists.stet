@@ -136,7 +136,7 @@ fn without(phrase: Phrase, kinds: [Kind]) -> Phrase {
         rest.shape.days = []
         rest.bare_weekdays = []
         rest.plain_weekend = none
-        rest.may_be_label = false
+        rest.possible_label = none
       }
       :weekly => rest.weekly = []
       :load => rest.shape.loads = []

@@ -9,8 +9,8 @@ import ./shape_names { read_block, read_clock_times, read_day_kind, read_load }
 import ./spans { Span, place }
 import ./spells { read_span_or_spell }
 import ./tokens { Tokens }
-import /core/days { Days, Weekday, weekday_of }
-import /core/market { Market, Window }
+import /core/days { Days, Weekday, WeekdayRun, weekday_of }
+import /core/market { Block, Market, Window }
 import /core/problem { Problem, invalid_request }
 import /core/selection { DayKind, Load, Shape, Times, knows_day_kind, knows_load, knows_shape }
 import /core/timeline { DayStart }
@@ -36,9 +36,7 @@ pub data Phrase {
   // A plain "weekend" that narrows weekly spells with no period, and may have been meant as theirs.
   plain_weekend: Span? = none,
 
-  // Its bare weekdays come straight before a date, as in "Fri 12 Feb", and so may only say what day
-  // it is.
-  may_be_label: Bool = false,
+  possible_label: PossibleLabel? = none,
 
   // Its spans were written in an earlier phrase, as in "Q1 nights and weekends".
   shares_spans: Bool = false,
@@ -51,6 +49,10 @@ pub data Phrase {
   listed_before: List<Span> = [],
   listed_after: List<Span> = [],
 }
+
+// Weekdays that come straight before a phrase's first date, and may only say which days are meant,
+// as in "Mon 11-15 Jan" or "Sat and Sun 10 Jan". `text` runs from them to the end of the periods.
+pub data PossibleLabel { text: Text, weekdays: WeekdayRun }
 
 type Term =
   | span(Span)
@@ -214,13 +216,30 @@ fn read_term(edit tokens: Tokens, market: Market, today: Int) -> Term? {
 fn read_reserved_term(edit tokens: Tokens, market: Market, today: Int) -> Term? {
   claim if succeeds and result is some(term) { knows_term(market, term) }
 
-  if read_span_or_spell(edit tokens, market.calendar.blocks, today) is some(span) {
-    return :span(span)
+  blocks = market.calendar.blocks
+  if read_span_or_spell(edit tokens, blocks, today) is some(span) {
+    return :span(read_labeled_date(edit tokens, span, blocks, today) else span)
   }
 
   if read_day_kind(edit tokens, market) is some(kind) { return :days(kind) }
   if read_load(edit tokens, market) is some(load) { return :load(load) }
   :times(try read_clock_times(edit tokens))
+}
+
+// Reads the date of "Fri 12 Feb", if `before` is one weekday and a single date comes next. The two
+// are one term, so the weekday can't join or narrow anything else.
+fn read_labeled_date(edit tokens: Tokens, before: Span, blocks: [Block], today: Int) -> Span? {
+  weekday = try before.one_weekday()
+  start = tokens.position
+  while tokens.accept(fillers) {}
+  if read_span_or_spell(edit tokens, blocks, today) is some(date)
+      and date.from.is_date()
+      and date.is_one_day(today) {
+    return Span { ..date, label: weekday }
+  }
+
+  tokens.position = start
+  none
 }
 
 // Returns true if `text` begins as a period or a kind of hour does in any market.
@@ -261,7 +280,9 @@ fn phrase_of(
     for item in group.items { phrase.add(item.term, group.kind) }
     if group.kind == :period and not (phrase.shape.days.is_empty() and phrase.weekly.is_empty()) {
       check_no_weekday_listed(phrase.spans)
-      phrase.may_be_label = groups[at - 1].kind == :weekday and phrase.spans[0].from.is_date()
+      if phrase.spans[0].from.is_date() {
+        phrase.possible_label = groups[at - 1].as_label(tokens, group.end)
+      }
     }
 
     if group.kind == :weekly
@@ -279,6 +300,7 @@ fn phrase_of(
     }
   }
 
+  check_labels_alone(tokens, groups, phrase.spans)
   if phrase.shape.days.is_empty()
       and groups.first_where(group => group.kind == :period) is some(periods) {
     check_listed_weekdays(periods.items, phrase.spans, today, day_start)
@@ -289,6 +311,7 @@ fn phrase_of(
       fail unclear_comma(earlier.text, phrase.text)
     }
 
+    if earlier.label_with(tokens, groups[0]) is some(label) { phrase.possible_label = label }
     phrase.shares_spans = phrase.shares_period_of(earlier)
     if phrase.shares_spans { phrase.spans = earlier.spans }
   }
@@ -422,9 +445,43 @@ fn check_listed_spells(items: [Item], spans: [Span], today: Int, day_start: DayS
   }
 }
 
+// The Saturday of "Sat Sun 10 Jan" would narrow that date to nothing.
+fn check_labels_alone(tokens: Tokens, groups: [Group], spans: [Span]) {
+  date = spans.first_where(span => span.label is not none) else return
+  days = groups.first_where(group => group.kind is :weekday | :days) else return
+  fail invalid_request(
+    "'{tokens.text_between(days.start, days.end)}' is a second kind of day beside the weekday of "
+      + "'{date.text}'. Join them with 'and'"
+  )
+}
+
+// The group comes straight before periods that begin with a date, and end at the position `end`.
+// After other kinds of day, as in "holidays and Mon 27-31 Dec", only its last weekday counts.
+fn Group.as_label(self, tokens: Tokens, end: Int) -> PossibleLabel? {
+  :span(last) = @items[@items.size - 1].term else return none
+  weekdays = if @kind == :weekday and @items[0].term is :span(first) {
+    WeekdayRun { first: (try first.weekdays()).first, last: (try last.weekdays()).last }
+  } else {
+    weekday = try last.one_weekday()
+    WeekdayRun { first: weekday, last: weekday }
+  }
+
+  PossibleLabel { text: tokens.text_between(@start, end), weekdays }
+}
+
+// The Saturday of "Sat and Sun 10 Jan" is a phrase by itself, but may go with the `later` date's
+// own weekday.
+fn Phrase.label_with(self, tokens: Tokens, later: Group) -> PossibleLabel? {
+  :span(date) = later.items[0].term else return none
+  last = try date.label
+  if not @spans.is_empty() or @order.last() != :weekday { return none }
+  weekdays = WeekdayRun { first: (try @bare_weekdays[0].weekdays()).first, last }
+  PossibleLabel { text: tokens.text_between(@start, later.end), weekdays }
+}
+
 // Returns how many members of its list, from the first, are narrowed by what may be a label.
 pub fn Phrase.labeled(self) -> Int {
-  if not @may_be_label or not @listed_before.is_empty() { return 0 }
+  if @possible_label is none or not @listed_before.is_empty() { return 0 }
   @spans.size + (if @spans[0].is_spell() { @listed_after.size } else { 0 })
 }
 
@@ -432,8 +489,8 @@ pub fn Phrase.labeled(self) -> Int {
 // "Mon 11 Jan - 15 Jan" or "Mon to Fri 15 Jan". `periods` has the days of the labeled spans.
 pub fn Phrase.check_label(self, periods: [Days]) {
   if periods.is_empty() { return }
-  runs = @bare_weekdays.filter_map(span => span.weekly_days())
-  ends = [runs[0].first, runs[runs.size - 1].last]
+  label = @possible_label else return
+  ends = [label.weekdays.first, label.weekdays.last]
   weekday = weekday_of(periods[0].first)
   if not ends.has(weekday) { return }
 
@@ -443,8 +500,8 @@ pub fn Phrase.check_label(self, periods: [Days]) {
   drops_days = if is_one_date { not is_one_weekday } else { is_one_weekday and has_other_days }
   if drops_days {
     fail invalid_request(
-      "it's unclear whether the weekday in '{@text}' narrows it or only says what day a date is. "
-        + "Write just the dates to have them all, or put the weekday after them to narrow"
+      "it's unclear whether the weekday in '{label.text}' narrows it or only says what day a date "
+        + "is. Write just the dates to have them all, or put the weekday after them to narrow"
     )
   }
 }

@@ -7,7 +7,7 @@ import ./phrases { Phrase, read_phrases }
 import ./spans { Span, place, place_exclusions }
 import ./spells { are_uncut, check_times, weekly_spells }
 import ./tokens { Tokens }
-import /core/days { Days }
+import /core/days { Days, Weekday, weekday_of }
 import /core/market { Market, Window }
 import /core/period { Period, night_of, with_margin }
 import /core/problem { Problem, invalid_request, outside_calendar }
@@ -49,6 +49,9 @@ fn peek_only_periods(edit tokens: Tokens, market: Market, today: Int) -> Text? {
   is_whole_clause = tokens.is_done() or adding_words.has(tokens.peek())
   words = tokens.text_since(start)
   tokens.position = start
+
+  // A date that's written with its weekday is added, if it's by itself.
+  if phrases is [only] and only.spans is [date] and date.label is not none { return none }
   if is_whole_clause and phrases.all(phrase => phrase.is_only_periods()) { words } else { none }
 }
 
@@ -68,7 +71,13 @@ fn read_clause(edit tokens: Tokens, market: Market, today: Int) -> Clause {
 
   phrases = read_parts(edit tokens, market, today, are_excluded: false)
   check_bare_years(phrases)
-  for phrase in phrases { check_as_this_weekend(market, today, phrase) }
+  for phrase in phrases {
+    check_as_this_weekend(market, today, phrase)
+    if phrase.labeled() > 0 {
+      phrase.check_label(place(phrase.list(), today)[..phrase.labeled()])
+    }
+  }
+
   has_period = phrases.any(phrase => phrase.has_period())
   included = phrases.map(phrase => inclusion(market, today, phrase, has_period))
   check_repeats(phrases, phrase => place(phrase.list(), today).map(days => [days]))
@@ -82,7 +91,26 @@ fn read_clause(edit tokens: Tokens, market: Market, today: Int) -> Clause {
     check_repeats(exclusions, phrase => place_excluded(market, today, phrase, periods_of(included)))
   }
 
-  Clause { included, excluded }
+  kept = List.filled_by(
+    included.size,
+    at => without_mislabeled(included[at], phrases[at].spans.map(span => span.label)),
+  )
+  Clause { included: kept, excluded }
+}
+
+// Drops a date such as "Thu 12 Feb" if it isn't a Thursday. This comes after every check, so that
+// the rest is read as it is without that weekday. `labels` go with the periods, if there are any.
+fn without_mislabeled(take selection: Selection, labels: [Weekday?]) -> Selection {
+  claim result.shape == (old selection).shape and result.weekly == (old selection).weekly
+  claim every period in result.periods { (old selection).periods.has(period) }
+
+  for at, label in reverse labels {
+    weekday = label else continue
+    :days(date) | :nights(date, _) = selection.periods[at] else panic("only a date has a label")
+    if weekday_of(date.first) != weekday { _ = selection.periods.remove(at) }
+  }
+
+  selection
 }
 
 // Reads phrases, and splits them until each has one shape for all of its spans.
@@ -175,7 +203,6 @@ fn inclusion(market: Market, today: Int, phrase: Phrase, clause_has_period: Bool
   placed = listed[first..first + spans.size]
   periods = periods_in_calendar(market, spans, placed, phrase.shape)
   for at, span in spans { check_times(market, span, placed[at]) }
-  phrase.check_label(listed[..phrase.labeled()])
   weekly = weekly_spells(market, phrase.weekly, periods)
   Selection { periods, shape: phrase.shape, weekly }
 }
@@ -269,8 +296,8 @@ fn exclusion(market: Market, today: Int, phrase: Phrase, included: [Selection]) 
     )
   }
 
-  periods = if phrase.spans.is_empty() {
-    whole.map(period => everywhere_in(period, phrase.overnight, market.timeline.day_start))
+  (periods, labels): (List<Period>, List<Weekday?>) = if phrase.spans.is_empty() {
+    (whole.map(period => everywhere_in(period, phrase.overnight, market.timeline.day_start)), [])
   } else {
     excluded_periods(market, today, phrase, whole)
   }
@@ -278,7 +305,7 @@ fn exclusion(market: Market, today: Int, phrase: Phrase, included: [Selection]) 
   weekly = weekly_spells(market, phrase.weekly, periods)
   selection = Selection { periods, shape: phrase.shape, weekly }
   check_dates_known(market, selection, whole)
-  selection
+  without_mislabeled(selection, labels)
 }
 
 // An exclusion with no period applies to every hour that's included, even in a night that runs past
@@ -291,18 +318,25 @@ fn everywhere_in(period: Period, overnight: Window?, day_start: DayStart) -> Per
   if period is :nights(_, _) { :spell(period.on_clock(day_start)) } else { period }
 }
 
-fn excluded_periods(market: Market, today: Int, phrase: Phrase, whole: [Period]) -> List<Period> {
+// Returns the periods, and for each of them any weekday that was written before its date.
+fn excluded_periods(
+  market: Market,
+  today: Int,
+  phrase: Phrase,
+  whole: [Period],
+) -> (List<Period>, List<Weekday?>) {
   found = place_excluded(market, today, phrase, whole)
-  var periods = List<Period>()
+  var periods = List<Period>(), labels = List<Weekday?>()
   for at, span in phrase.spans {
     for days in found[phrase.listed_before.size + at] {
       check_times(market, span, days, span.is_weekly_spell())
       periods.push(span.period(days))
+      labels.push(span.label)
     }
   }
 
   phrase.check_label(found[..phrase.labeled()].flat_map(each => each))
-  periods
+  (periods, labels)
 }
 
 fn place_excluded(market: Market, today: Int, phrase: Phrase, whole: [Period]) -> List<List<Days>> {

@@ -17,6 +17,7 @@ pub data Span {
   to: PeriodName,
   begins_with_next: Bool,
   extent: Extent = :whole_days,
+  label: Weekday? = none,  // It was written before the span's one date, as in "Fri 12 Feb".
 }
 
 // A spell runs from a time on its span's first date until a time on its last. A night is that of
@@ -92,6 +93,12 @@ fn read_day_without_month(edit tokens: Tokens) -> PeriodName? {
 // Returns the weekdays of a span that's only weekdays, such as "Sat", "Mon-Fri" or "weekend".
 pub fn Span.weekdays(self) -> WeekdayRun? {
   if @extent == :whole_days { @weekly_days() } else { none }
+}
+
+// Returns the weekday of a span such as "Sat".
+pub fn Span.one_weekday(self) -> Weekday? {
+  run = try @weekdays()
+  if run.first == run.last { run.first } else { none }
 }
 
 pub fn Span.is_plain_weekend(self) -> Bool { @from == :floating(cycle.weekends) and @to == @from }

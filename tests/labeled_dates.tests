@@ -53,6 +53,35 @@ test "the weekday of a range's first date doesn't join the kinds of day before i
   expect_refused(request, "only says what day")
 }
 
+test "each date of a list goes by its own weekday, and has no hours if that's wrong" {
+  (request, meaning) = each(
+    ("Sat 9 Jan and 10 Jan", "9-10 Jan"),
+    ("Fri 12 Feb and Saturday the 13th Feb", "12-13 Feb"),
+    ("Thu 12 Feb and 19 Feb", "19 Feb"),
+    ("12 Feb and Thu 19 Feb night", "12 Feb night"),
+    ("Thu 12 Feb and 19 Feb ex 12 Feb", "19 Feb"),
+    ("Q1 ex Mon and Thu 12 Feb", "Q1 ex Mon"),
+    ("Q1 ex holidays and Fri 12 Feb and 15 Feb", "Q1 ex holidays ex 12 Feb ex 15 Feb"),
+    ("2027-2028 base ex Fri 12 Feb", "2027-2028 ex 12 Feb 27"),
+    ("Q1 ex Feb + Fri 12 Feb", "Jan + 12 Feb + Mar"),
+  )
+
+  expect hours(request) == hours(meaning)
+}
+
+test "a date's weekday doesn't hide what's unclear beside it" {
+  (request, advice) = each(
+    ("Q1 base ex Sat and Sun 10 Jan", "the weekday in 'Sat and Sun 10 Jan'"),
+    ("Sat Sun 10 Jan", "second kind of day"),
+    ("Fri 12 Feb and Mar weekends", "second kind of day"),
+    ("Cal-27 ex Jul + Aug and Fri 24 Dec", "excluded or added"),
+    ("Q1 base ex Fri 12 Feb + Mar", "excluded or added"),
+    ("Q1 base ex Sat 8 Jan Fri 18:00 to Mon 06:00", "would be cut"),
+  )
+
+  expect_refused(request, advice)
+}
+
 const members: [Str; 14] = [
   "holidays",
   "weekends",
@@ -86,35 +115,42 @@ table Dated | text: Str {
   evening   | "DATE 18:00-22:00"
 }
 
-// Returns the hours on every day but `day` and the next, which has the end of its night.
+// Returns the hours on every date but that of `day` and the next, which has the end of its night.
 fn apart_from(market: Market, starts: [Moment], day: Date) -> List<Moment> {
-  starts.filter(start => not (day <= delivery_day(market, start) <= shifted(day, 1)))
+  starts.filter(start => {
+    own = delivery_day(market, start)
+    [own, shifted(own, -1)].all(each => (each.month, each.day) != (day.month, day.day))
+  })
 }
 
-fn expect_same_members(market: Market, list: Str, day: Date, weekday: Weekday) {
+fn expect_same_members(market: Market, list: Str, day: Date, other_weekday: Weekday) {
   today = date("2027-01-06")
   name = "{day.day} {time.month_names[day.month - 1]}"
-  request = list.replace("DATE", "{Kind.weekday(weekday).words()} {name}")
-  plain = resolve(market, today, list.replace("DATE", name)) catch _ {
-    expect resolve(market, today, request) fails _
-    return
+  plain: List<Moment>? = resolve(market, today, list.replace("DATE", name)) catch _ { none }
+
+  // A list is in order of time, so the date may be next year's.
+  own_weekdays = [day.weekday(), Date { ..day, year: 2028 }.weekday()]
+  var has_date = plain is none
+  for weekday in [own_weekdays[0], own_weekdays[1], other_weekday] {
+    request = list.replace("DATE", "{Kind.weekday(weekday).words()} {name}")
+    found = resolve(market, today, request) catch e {
+      // Two weekdays may have been meant together, as in "Sat and Sun 10 Jan".
+      expect plain is none
+        or e.message.contains("only says what day")
+        or e.message.contains("second kind of day")
+      has_date = true
+      continue
+    }
+
+    expected = plain else panic("'{request}' is only refused with no weekday")
+    if apart_from(market, found, day) != apart_from(market, expected, day) {
+      panic("'{request}' gave {found.size} hours, and {expected.size} with no weekday")
+    }
+
+    if own_weekdays.has(weekday) and found == expected { has_date = true }
   }
 
-  // These weekdays may have been meant together, as in "Sat and Sun 10 Jan".
-  found = resolve(market, today, request) catch e {
-    expect e.message.contains("only says what day") or e.message.contains("second kind of day")
-    return
-  }
-
-  is_same = if weekday == day.weekday() {
-    found == plain
-  } else {
-    apart_from(market, found, day) == apart_from(market, plain, day)
-  }
-
-  if not is_same {
-    panic("'{request}' gave {found.size} hours, and {plain.size} with no weekday")
-  }
+  expect has_date
 }
 
 test "a weekday before a date never changes what the list's other members give or take out" (
@@ -131,9 +167,7 @@ test "a weekday before a date never changes what the list's other members give o
       var words = listed[..size].map(member => members[member])
       words.insert(at, dated.text)
       for start in ["", "Q1 base ex "] {
-        for weekday in [day.weekday(), other_weekday] {
-          expect_same_members(market, start + words.join(link.text), day, weekday)
-        }
+        expect_same_members(market, start + words.join(link.text), day, other_weekday)
       }
     }
   }
