@@ -98,6 +98,10 @@ None.
   it falls on that weekday.
 - After `and`, words with no period share the one before, as in `Q1 nights and weekends`. If it's
   unclear how much they share, as in `Q1 weekday peak and nights`, the request is refused.
+- A kind of day is refused for sharing short periods whichever side of them the load or the time of
+  day is on, and even if both parts have their own words, as in `night tomorrow and Saturdays` or
+  `next weekend Sat morning and Sun evening`. A spell's week is counted by the clock, and a balance
+  goes by the days that it has left.
 - A list that's refused for the narrowing words after it is refused with a period between them too,
   as in `weekends and weekday Q1 nights`. Commas with no space don't excuse a list of loads,
   as in `Q1 peak,offpeak weekends`.

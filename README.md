@@ -124,6 +124,10 @@ A request with two likely meanings, such as `Q1 ex Feb peak`, is refused with ad
   period first, or write the weekday's date.
 - An excluded weekday that's listed after a period of less than a week, as in
   `Q1 ex next Wed and Thu`. Write its date to take it out once, or give it its own `ex` for every week.
+- A kind of day that's listed after a load or a time of day, and would share its periods, if those are
+  each less than a week, as in `tomorrow night and Saturdays`. After `ex`, `holidays` is refused there
+  however long they are, as in `Q1 base ex Feb nights and holidays`. Give it its own period, or its own
+  `ex`. With a week or more, as in `next week nights and weekends`, it shares them.
 - A list of kinds of day that has a plural and ends in one that isn't, with a load or a time of day
   after it, as in `Q1 weekends and weekday nights`. End the list with a plural to narrow it all, or
   write `Q1 weekends + Q1 weekday nights`. A list that only has commas with no space, as in the
@@ -275,6 +279,7 @@ Only tested, by examples and against a slow model or Go's own clock:
   which weekdays are excluded.
 - That a date's weekday changes nothing for the other members of its list, and that a date with the
   wrong one is dropped.
+- That a kind of day after a load or a time of day shares its periods, or is refused as above.
 - That a list of kinds of day or of loads is narrowed as a whole, or refused as above.
 - That a part that's only periods is refused after an exclusion's `+` just when `and` could
   exclude it.

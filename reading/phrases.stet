@@ -41,6 +41,9 @@ pub data Phrase {
   // Its spans were written in an earlier phrase, as in "Q1 nights and weekends".
   shares_spans: Bool = false,
 
+  // It's listed after a load or a time of day that has those same spans.
+  follows_load_or_times: Bool = false,
+
   // The kinds of its words, as they were written. Weekly spells that are its spans count as
   // periods.
   order: List<Kind> = [],
@@ -313,7 +316,10 @@ fn phrase_of(
 
     if earlier.label_with(tokens, groups[0]) is some(label) { phrase.possible_label = label }
     phrase.shares_spans = phrase.shares_period_of(earlier)
-    if phrase.shares_spans { phrase.spans = earlier.spans }
+    if phrase.shares_spans {
+      phrase.spans = earlier.spans
+      phrase.follows_load_or_times = earlier.has_load_or_times() or earlier.follows_load_or_times
+    }
   }
 
   // With no period to narrow, weekly spells are the periods.

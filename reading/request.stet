@@ -204,7 +204,28 @@ fn inclusion(market: Market, today: Int, phrase: Phrase, clause_has_period: Bool
   periods = periods_in_calendar(market, spans, placed, phrase.shape)
   for at, span in spans { check_times(market, span, placed[at]) }
   weekly = weekly_spells(market, phrase.weekly, periods)
+  check_shared_periods(phrase, periods, is_excluded: false)
   Selection { periods, shape: phrase.shape, weekly }
+}
+
+// Nobody means the Saturdays of tomorrow by "tomorrow night and Saturdays", or only February's
+// holidays by "ex Feb nights and holidays".
+fn check_shared_periods(phrase: Phrase, periods: [Period], is_excluded: Bool) {
+  if not phrase.follows_load_or_times or phrase.shape.days.is_empty() { return }
+  if periods.all(is_less_than_a_week) or (is_excluded and phrase.shape.days.has(:holidays)) {
+    shared = phrase.spans.map(span => span.text).join(" and ")
+    fail invalid_request(
+      "it's unclear whether '{phrase.text}' is only meant within '{shared}'. Give it its own period, "
+        + "or its own 'ex'"
+    )
+  }
+}
+
+fn is_less_than_a_week(period: Period) -> Bool {
+  match period {
+    :days(days) | :nights(days, _) => days.last - days.first + 1 < 7
+    :spell(spell) => spell.to.reading - spell.from.reading < 7 * 24
+  }
 }
 
 spec fn are_placed(spans: [Span], placed: [Days], periods: [Period]) -> Bool {
@@ -303,6 +324,7 @@ fn exclusion(market: Market, today: Int, phrase: Phrase, included: [Selection]) 
   }
 
   weekly = weekly_spells(market, phrase.weekly, periods)
+  check_shared_periods(phrase, periods, is_excluded: true)
   selection = Selection { periods, shape: phrase.shape, weekly }
   check_dates_known(market, selection, whole)
   without_mislabeled(selection, labels)

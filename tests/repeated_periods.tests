@@ -19,7 +19,7 @@ const lists: [Str; 6] = [
   "ONE and TWO",
   "12:00 ONE, TWO",
   "ONE 12:00 and TWO 13:00",
-  "ONE nights and Mondays and TWO 14:00",
+  "ONE Mondays and nights and TWO 14:00",
   "2026-2029 12:00 ex ONE & TWO",
   "2026-2029 12:00 ex ONE, holidays, TWO",
 ]

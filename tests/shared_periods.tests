@@ -19,7 +19,8 @@ test "a kind of day isn't lost in the short period before it" {
     "night tomorrow and Saturdays",
     "Fri 8 Jan night and Saturdays",
     "8 Jan Friday night and Saturday morning",
-    "peak Feb, tonight and tomorrow morning and weekends",
+    "Fri 18:00 to Mon 06:00 Fri peak and weekend base",
+    "peak Feb, tonight and tomorrow morning and weekends base",
     "Q1 base ex Feb nights and Mondays and Fri 18:00 to Mon 06:00 and holidays",
   )
 

@@ -109,7 +109,7 @@ test "only a plain weekend that could be a weekly spell's period is refused" {
     ("X and Sat weekend", "X"),
     ("X Mon and weekend", "9 Jan 00:00 to 11 Jan 06:00"),
     ("weekend and holidays X", "9-10 Jan"),
-    ("X Fri peak and weekend base", "8 Jan 18:00-20:00 + 9-10 Jan"),
+    ("X Fri and base weekend", "8 Jan 18:00-24:00 + 9-10 Jan"),
     ("Jan base ex weekend X", "Jan weekdays"),
   )
 
