@@ -1,7 +1,10 @@
 // Sums whose narrowing words may have been meant for both parts, on Wednesday 6 January 2027.
 
 import ./listed_spells { spelled_out }
-import ./spells { expect_refused, hours }
+import ./model_spells { expect_advised }
+import ./spells { expect_refused, german, hours }
+import /core/helpers { date }
+import /periods { open_market, resolve }
 
 test "a '+' between two periods is refused where just one side is narrowed" {
   request = each(
@@ -39,4 +42,74 @@ test "any other '+' adds its parts as they're written" {
   )
 
   expect hours(request).size == count
+}
+
+// Each says whether its first and its last words are whole days, and whether it narrows itself.
+table Core      | text: Str                | begins: Bool | ends: Bool | narrows: Bool {
+  month         | "Jul"                    | true         | true       | false
+  list          | "next week and 1-15 Feb" | true         | true       | false
+  dated         | "Fri 12 Feb"             | true         | true       | false
+  weekday       | "Friday"                 | true         | true       | false
+  weekend       | "weekend"                | true         | true       | false
+  spell         | "X"                      | false        | false      | false
+  spell_first   | "tonight and tomorrow"   | false        | true       | false
+  spell_last    | "today and Y"            | true         | false      | false
+  weekday_first | "Sat in Feb"             | true         | true       | true
+  weekday_last  | "next week Mon-Wed"      | true         | true       | true
+  kind_of_day   | "Mar holidays"           | true         | false      | true
+  weekly        | "Feb X"                  | true         | false      | true
+}
+
+table Word | text: Str     | narrows: Bool {
+  base     | "base"        | false
+  peak     | "peak"        | true
+  block    | "nights"      | true
+  range    | "08:00-12:00" | true
+}
+
+type Extra = bare | before(Word) | after(Word)
+data Part { core: Core, extra: Extra }
+
+fn Part.text(self) -> Text {
+  spelled_out(match @extra {
+    :bare => "{@core.text}"
+    :before(word) => "{word.text} {@core.text}"
+    :after(word) => "{@core.text} {word.text}"
+  })
+}
+
+fn Part.is_only_periods(self) -> Bool { not @core.narrows and @extra == :bare }
+
+fn Part.is_narrowed(self) -> Bool {
+  @core.narrows or (@extra is :before(word) | :after(word) and word.narrows)
+}
+
+test "a sum has the hours of both parts, or is refused where one may be narrowed by the other" (
+  left: Part,
+  right: Part,
+) {
+  set_time_limit(120s)
+  (market, today) = (open_market(german), date("2027-01-06"))
+  is_between_days = left.core.ends
+    and left.extra is not :after(_)
+    and right.core.begins
+    and right.extra is not :before(_)
+  for has_ex in [false, true] {
+    later = right.text() + (if has_ex { " ex 03:00" } else { "" })
+    both = resolve(market, today, left.text()) + resolve(market, today, later)
+    is_one_sided = if left.is_only_periods() {
+      right.is_narrowed() or has_ex
+    } else {
+      left.is_narrowed() and right.is_only_periods() and not has_ex
+    }
+
+    for sign in ["+", " + ", " plus ", "; ", " + in the "] {
+      request = "{left.text()}{sign}{later}"
+      if is_between_days and is_one_sided {
+        expect_advised(market, today, request, "to narrow both")
+      } else {
+        expect resolve(market, today, request) == Set.of(both).keys().sorted()
+      }
+    }
+  }
 }
