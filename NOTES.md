@@ -123,6 +123,9 @@ None.
 - `plus` and `;` are read as `+` is, so `Cal-27 ex Jul plus Aug` is refused too. A plain `Sun` is a
   period there, as in `Q1 ex Sat + Sun`. A part with an `ex` of its own isn't only periods, and nor is
   one date with its weekday, so `Q1 ex Feb + Fri 12 Feb` adds that day.
+- A `+` is still straight beside a period or a weekday if only words such as `the` or `hours` come
+  between. `weekend` and `Mon-Fri` count as weekdays there, but plurals such as `Mondays` don't. A
+  date's own weekday isn't a narrowing word, so `12 Feb + Sat 13 Feb` is both days.
 - `Q1 ex next Wed + Thu` and `Q1 ex this weekend + next weekend` add their last part, since `and`
   would be refused there.
 - An exclusion with two parts, such as `ex Feb peak`, needs a load or a time of day before `ex`.

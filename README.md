@@ -138,6 +138,10 @@ A request with two likely meanings, such as `Q1 ex Feb peak`, is refused with ad
 - A `+` that ends an exclusion, before a part that's only periods which `and` could have excluded, as
   in `Cal-27 ex Jul+Aug`. Write `and` to exclude them, or give them a load, as in `+ Aug base`, to add
   them. Periods that `and` would be refused for are added, as in `Q1 ex Feb + Q3`.
+- A `+` straight between two periods or weekdays, where the part on one side is only periods, and the
+  other has an `ex` or narrowing words other than `base`, as in `Jul+Aug peak` or `next week Sat + Sun`.
+  Write `and` to narrow both, or `base` for the part that's meant whole. This doesn't go for a `+` that
+  ends an exclusion or has a spell straight beside it, or for that of `Jul peak + Aug`.
 - A period with `next` that has the same days as the one just before it in a list or a range, as in
   `Friday to next Friday`, or `this weekend and next weekend` on a weekday. Write the dates. Periods
   aren't compared across a `+` or an `ex`, and other repeats, such as `Feb and M+1`, count once.
@@ -283,6 +287,7 @@ Only tested, by examples and against a slow model or Go's own clock:
 - That a list of kinds of day or of loads is narrowed as a whole, or refused as above.
 - That a part that's only periods is refused after an exclusion's `+` just when `and` could
   exclude it.
+- That any other sum has the hours of its parts, or is refused as above if only one is narrowed.
 - That a period with `next` is refused just when it repeats the one before it.
 - That a request never has words like `Feb 26` as both a day and a whole month, and that `hours`
   after narrowing words changes nothing.

@@ -53,7 +53,7 @@ test "requests that mean the same" {
   (one, other) = each(
     ("Q1", "Jan, Feb and Mar"),
     ("Q1", "Q1 peak + Q1 off-peak"),
-    ("Q1", "Feb + Q1 + Jan peak"),
+    ("Q1", "Feb + Q1 base + Jan peak"),
     ("Q2 peak", "Q2 Mon-Fri 08:00-20:00"),
     ("Q2 weekend", "Q2 Saturdays and Sundays"),
     ("Fri peak and Sat nights", "today peak + tomorrow 22:00-06:00"),
@@ -91,9 +91,9 @@ test "an exclusion is found inside the period that it's taken from" {
     ("next week ex Sat", "next week Sun-Fri"),
     ("Q1 ex Feb, weekends and holidays", "Jan and Mar workdays"),
     ("Q1 ex peak ex Jan", "Feb-Mar offpeak"),
-    ("Q1 base ex Feb peak", "Jan + Feb offpeak + Mar"),
+    ("Q1 base ex Feb peak", "Jan base + Feb offpeak + Mar"),
     ("Jan base, Feb peak ex Mondays", "Jan Tue-Sun + Feb Tue-Fri peak"),
-    ("Q1 ex Feb + Feb peak", "Jan + Feb peak + Mar"),
+    ("Q1 ex Feb + Feb peak", "Jan base + Feb peak + Mar"),
   )
 
   expect hours(german, one) == hours(german, other)

@@ -44,6 +44,10 @@ pub data Phrase {
   // It's listed after a load or a time of day that has those same spans.
   follows_load_or_times: Bool = false,
 
+  // Its first or its last words, as they were written, are a period or a weekday, but not a spell.
+  begins_with_days: Bool = false,
+  ends_with_days: Bool = false,
+
   // The kinds of its words, as they were written. Weekly spells that are its spans count as
   // periods.
   order: List<Kind> = [],
@@ -97,6 +101,8 @@ fn Term.kind(self) -> Kind {
     :times(_) | :overnight(_) | :night(_) => :times
   }
 }
+
+fn Term.is_whole_days(self) -> Bool { self is :span(span) and not span.is_spell() }
 
 spec fn knows_term(market: Market, term: Term) -> Bool {
   match term {
@@ -269,7 +275,14 @@ fn phrase_of(
   }
 
   start = groups[0].start
-  var phrase = Phrase { text: tokens.text_between(start, groups[groups.size - 1].end), start }
+  last = groups[groups.size - 1]
+  var phrase = Phrase {
+    text: tokens.text_between(start, last.end),
+    start,
+    begins_with_days: groups[0].items[0].term.is_whole_days(),
+    ends_with_days: last.items[last.items.size - 1].term.is_whole_days(),
+  }
+
   for at, group in groups {
     if groups[..at].first_where(other => other.kind.noun == group.kind.noun) is some(other) {
       first = tokens.text_between(other.start, other.end)
@@ -559,8 +572,16 @@ fn Phrase.has_times(self) -> Bool {
 pub fn Phrase.has_load_or_times(self) -> Bool { not @shape.loads.is_empty() or @has_times() }
 
 // Returns true if nothing narrows the phrase. Where it has no other period, "Friday" is one.
-pub fn Phrase.is_only_periods(self) -> Bool {
-  @narrowings() == Int(@spans.is_empty() and not @bare_weekdays.is_empty())
+pub fn Phrase.is_only_periods(self) -> Bool { @narrowings() == Int(@has_weekdays_as_period()) }
+
+// Returns true if it has narrowing words other than "base".
+pub fn Phrase.is_narrowed(self) -> Bool {
+  has_only_base = not @shape.loads.is_empty() and @shape.loads.all(load => load == :base)
+  @narrowings() > Int(@has_weekdays_as_period()) + Int(has_only_base)
+}
+
+fn Phrase.has_weekdays_as_period(self) -> Bool {
+  @spans.is_empty() and not @bare_weekdays.is_empty()
 }
 
 // The weekends of "Q1 nights and weekends" are in Q1. Fails where more or less might carry over, as

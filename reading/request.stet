@@ -6,6 +6,7 @@ import ./nights { check_dates_known, check_not_only_days, with_night_decided, wi
 import ./phrases { Phrase, read_phrases }
 import ./spans { Span, place, place_exclusions }
 import ./spells { are_uncut, check_times, weekly_spells }
+import ./sums { Side, check_sum }
 import ./tokens { Tokens }
 import /core/days { Days, Weekday, weekday_of }
 import /core/market { Market, Window }
@@ -25,11 +26,13 @@ pub fn read_request(market: Market, today: Int, text: Str) -> List<Clause> {
     every clause in result { knows_clause(market, clause) }
   }
 
-  var tokens = Tokens(text), clauses = List<Clause>()
+  var tokens = Tokens(text), clauses = List<Clause>(), previous: Side? = none
   check_month_first(tokens, market, today)
   loop {
     start = tokens.position
-    clause = read_clause(edit tokens, market, today)
+    (clause, side) = read_clause(edit tokens, market, today)
+    if previous is some(left) { check_sum(left, side) }
+    previous = side
     has_exclusion = not clause.excluded.is_empty()
     clauses.push(clause)
     if tokens.is_done() { return clauses }
@@ -66,9 +69,10 @@ fn check_not_excludable(clause: Str, periods: Str, market: Market, today: Int) {
   )
 }
 
-fn read_clause(edit tokens: Tokens, market: Market, today: Int) -> Clause {
-  claim if succeeds { knows_clause(market, result) }
+fn read_clause(edit tokens: Tokens, market: Market, today: Int) -> (Clause, Side) {
+  claim if succeeds { knows_clause(market, result.0) }
 
+  start = tokens.position
   phrases = read_parts(edit tokens, market, today, are_excluded: false)
   check_bare_years(phrases)
   for phrase in phrases {
@@ -95,7 +99,8 @@ fn read_clause(edit tokens: Tokens, market: Market, today: Int) -> Clause {
     included.size,
     at => without_mislabeled(included[at], phrases[at].spans.map(span => span.label)),
   )
-  Clause { included: kept, excluded }
+  side = Side(tokens.text_since(start), phrases, has_exclusion: not excluded.is_empty())
+  (Clause { included: kept, excluded }, side)
 }
 
 // Drops a date such as "Thu 12 Feb" if it isn't a Thursday. This comes after every check, so that

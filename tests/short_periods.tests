@@ -105,7 +105,7 @@ test "only a plain weekend that could be a weekly spell's period is refused" {
     ("Sat-Sun X", "9-10 Jan"),
     ("Sat X", "9 Jan"),
     ("Y weekend", "9-10 Jan"),
-    ("weekend X and Feb", "9-10 Jan + Feb weekends"),
+    ("weekend X and Feb", "9-10 Jan base + Feb weekends"),
     ("X and Sat weekend", "X"),
     ("X Mon and weekend", "9 Jan 00:00 to 11 Jan 06:00"),
     ("weekend and holidays X", "9-10 Jan"),

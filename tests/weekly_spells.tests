@@ -53,7 +53,7 @@ test "a weekly spell is listed and narrowed as a weekday is" {
     ("Q1 ex Feb-27 and X", "Jan and Mar ex X"),
     ("Q1 ex X and Feb", "Jan and Mar ex X"),
     ("Q1 ex X and Wed", "Q1 Thu-Tue ex X"),
-    ("Q1 base ex Feb X", "Jan + Mar + Feb ex X"),
+    ("Q1 base ex Feb X", "Jan + Mar base + Feb ex X"),
     ("tomorrow ex X", "tomorrow"),
   )
 
