@@ -1,6 +1,10 @@
 // A year that's written with the word "year" beside a shorter period, on Wednesday 6 January 2027.
 
+import ./model_periods { DayOfYear, Period, day_in }
+import ./model_spells { expect_advised }
 import ./spells { expect_refused, hours }
+import /core/helpers { german_calendar, open }
+import /periods { resolve }
 
 const advice: Str = "write the year's number, as in 'Q3 2027', and if not, write 'and'"
 
@@ -35,4 +39,42 @@ test "a year is clear as a number, after 'and', or beside a period that's placed
   )
 
   expect hours(request).size == count
+}
+
+table Year | text: Str    | has_word: Bool {
+  this     | "this year"  | true
+  next     | "Next Year"  | true
+  last     | "last year"  | true
+  front    | "front year" | true
+  ahead    | "year-ahead" | true
+  counted  | "year+1"     | true
+  numbered | "year 2028"  | true
+  calendar | "Cal-28"     | false
+  short    | "Y+1"        | false
+  balance  | "BOY"        | false
+}
+
+test "a comma never adds a year in words to a period that it could place" (
+  day: DayOfYear,
+  period: Period,
+  year: Year,
+) {
+  set_time_limit(120s)
+  (market, today) = (open(german_calendar), day_in(2027, day))
+  name = period.words(today)
+  if resolve(market, today, name) fails _ { return }
+  for (first, second) in [(name[..], year.text), (year.text, name[..])] {
+    for start in ["12:00 ", "2026-2029 12:00 ex "] {
+      for comma in [", ", ",", ", in the "] {
+        request = "{start}{first}{comma}{second}"
+        if year.has_word and period is :floating(_) {
+          expect_advised(market, today, request, advice)
+          expect_advised(market, today, "{start}{first} {second}", advice)
+        } else {
+          both = resolve(market, today, "{start}{first} and {second}") catch _ { continue }
+          expect resolve(market, today, request) == both
+        }
+      }
+    }
+  }
 }
