@@ -78,6 +78,9 @@ None.
 - The whole years that a bare year may share a list with are those like `2027`, `Cal-27` and
   `next year`, and ranges of them. `Jan-Dec 27` and `next Jan-Dec` aren't, and nor is the `holidays`
   of `ex holidays, 2027`.
+- The comma of `Q3, this year` is refused after `ex` too, and so is one with `year ahead` or `year+1`,
+  but not `Y+1` or `rest of the year`. A range goes by the end that's beside the comma, so
+  `1-15 Feb, next year` is refused.
 - A range with no year is the first that hasn't ended, so `Jan-Mar` always equals `Q1`.
 - A range with no year ends as soon as it can, so `15 Feb to Friday` is a week at most. But if the
   coming end is inside the first period, that's the end, so during Q1, `Q1 to Friday` runs to the

@@ -105,9 +105,14 @@ take out. Before a range of dates, a weekday narrows instead, so `Sat 1-15 Feb` 
 A request with two likely meanings, such as `Q1 ex Feb peak`, is refused with advice. That includes:
 - A bare year in a list or a range with anything but whole years, as in `Q1 2027 and 2028`. Write
   `Cal-28`, or give each period its own year. A `+` or an `ex` begins a new list.
+- A whole year that's written with the word `year`, where only a comma joins it to a quarter, season,
+  month, numbered week or date, in either order, as in `Q3, this year`. Write the year's number, as in
+  `Q3 2027`, or `and` to have both. `Q1 next year` gets the same advice. This doesn't apply if the
+  shorter period has its own year, or `this`, `next` or `last`, as in `Q4-27, next year`.
 - A comma before words that have no period, and repeat no kind (kind of day, load or time of day) of
   the words before it, as in `Q1 weekdays, peak` or `next week, Mon-Fri`. Drop the comma to narrow,
-  or write `and` to have both. A comma between words of one kind, or after `ex`, makes a list.
+  or write `and` to have both. This rule isn't for a comma between words of one kind, or after `ex`,
+  which makes a list.
 - A month, a space and a number from 1 to 31 with no four-digit year of its own, anywhere in a
   request that has a month-first day, as in `Feb 26 - Mar 3, 2027`. Give the day its own year, or
   write the month like `Feb-26`. `Feb26`, `Feb '26`, `Feb 2026` and a day-first date such as
@@ -274,7 +279,8 @@ Only tested, by examples and against a slow model or Go's own clock:
   a block's name stands for. The model draws the reference date, a year from 1998 to 2101, and one of
   nine markets. Some begin their days the evening before, or just as the clocks change, and one has
   no holidays.
-- That a year which places a period adds no other hours, and that an unclear comma is refused.
+- That a year which places a period adds no other hours, and that an unclear comma is refused, as the
+  one of `Q3, this year` is.
 - That `this`, `next` and `last` count whole ranges, and so treat `Oct-Mar` as `winter`, `Jan-Mar` as
   `Q1` and `Sat-Sun` as `weekend`.
 - That a range from a recent date to a weekday is the one under way.

@@ -6,7 +6,7 @@
 
 import ./nights { read_night, read_overnight }
 import ./shape_names { read_block, read_clock_times, read_day_kind, read_load }
-import ./spans { Span, place }
+import ./spans { Span, check_year_beside, place }
 import ./spells { read_span_or_spell }
 import ./tokens { Tokens }
 import /core/days { Days, Weekday, WeekdayRun, weekday_of }
@@ -92,6 +92,8 @@ type Item {
   follows_tight_comma: Bool,
 }
 
+fn Group.last_term(self) -> read Term { @items[@items.size - 1].term }
+
 fn Term.kind(self) -> Kind {
   match self {
     :span(span) if span.is_weekly_spell() => :weekly
@@ -171,6 +173,8 @@ pub fn read_phrases(
     if term.kind() != :period {
       while tokens.accept(["hours"]) {}
     }
+
+    if is_joined and not has_and { groups[groups.size - 1].check_year_before(term) }
 
     var group = Group { kind: term.kind(), items: [], start, end }
     if is_joined {
@@ -280,11 +284,12 @@ fn phrase_of(
     text: tokens.text_between(start, last.end),
     start,
     begins_with_days: groups[0].items[0].term.is_whole_days(),
-    ends_with_days: last.items[last.items.size - 1].term.is_whole_days(),
+    ends_with_days: last.last_term().is_whole_days(),
   }
 
   for at, group in groups {
     if groups[..at].first_where(other => other.kind.noun == group.kind.noun) is some(other) {
+      other.check_year_before(group.items[0].term)
       first = tokens.text_between(other.start, other.end)
       second = tokens.text_between(group.start, group.end)
       fail invalid_request(
@@ -344,6 +349,10 @@ fn phrase_of(
 
   check_narrowed_lists(tokens, groups)
   phrase
+}
+
+fn Group.check_year_before(self, term: Term) {
+  if (@last_term(), term) is (:span(earlier), :span(later)) { check_year_beside(earlier, later) }
 }
 
 // Returns a plain "weekend" that "this" would make the period of the spells in `groups[spells_at]`.
@@ -477,7 +486,7 @@ fn check_labels_alone(tokens: Tokens, groups: [Group], spans: [Span]) {
 // The group comes straight before periods that begin with a date, and end at the position `end`.
 // After other kinds of day, as in "holidays and Mon 27-31 Dec", only its last weekday counts.
 fn Group.as_label(self, tokens: Tokens, end: Int) -> PossibleLabel? {
-  :span(last) = @items[@items.size - 1].term else return none
+  :span(last) = @last_term() else return none
   weekdays = if @kind == :weekday and @items[0].term is :span(first) {
     WeekdayRun { first: (try first.weekdays()).first, last: (try last.weekdays()).last }
   } else {

@@ -18,6 +18,10 @@ pub data Span {
   begins_with_next: Bool,
   extent: Extent = :whole_days,
   label: Weekday? = none,  // It was written before the span's one date, as in "Fri 12 Feb".
+
+  // Its first or its last end is a whole year that's written with the word "year".
+  begins_with_year: Bool = false,
+  ends_with_year: Bool = false,
 }
 
 // A spell runs from a time on its span's first date until a time on its last. A night is that of
@@ -38,7 +42,8 @@ pub fn read_span(edit tokens: Tokens, today: Int) -> Span? {
   }
 
   from = try (read_day_without_month(edit tokens) else read_period_name(edit tokens, today))
-  var to = from
+  begins_with_year = tokens.has_since(start, "year") and from.is_whole_year()
+  var to = from, ends_with_year = begins_with_year
   if tokens.accept(range_words) {
     (end, ends_with_next) = (tokens.position, tokens.peek() == "next")
     to = read_period_name(edit tokens, today) else fail tokens.expected("a period")
@@ -46,10 +51,18 @@ pub fn read_span(edit tokens: Tokens, today: Int) -> Span? {
       fail unclear_next(tokens.text_since(end), tokens.text_between(start, end - 1))
     }
 
+    ends_with_year = tokens.has_since(end, "year") and to.is_whole_year()
     to = end_under_way(from, to, today) else to
   }
 
-  Span { text: tokens.text_since(start), from, to, begins_with_next }
+  Span {
+    text: tokens.text_since(start),
+    from,
+    to,
+    begins_with_next,
+    begins_with_year,
+    ends_with_year,
+  }
 }
 
 const recent_days = 31
@@ -79,6 +92,28 @@ fn unclear_next(later: Str, earlier: Str) -> Problem {
     "it's unclear which days '{later}' means, since 'next' only repeats days of '{earlier}' here. "
       + "Write the dates that you mean, or name the period only once"
   )
+}
+
+// The year of "Q3, this year" or "next year Q1" may only be there to place the quarter. The two
+// spans were written in this order, with no "and" between them.
+pub fn check_year_beside(earlier: Span, later: Span) {
+  (year, period) = if earlier.ends_with_year and later.lacks_year(later.from) {
+    (earlier.text, later.text)
+  } else if later.begins_with_year and earlier.lacks_year(earlier.to) {
+    (later.text, earlier.text)
+  } else {
+    return
+  }
+
+  fail invalid_request(
+    "it's unclear whether '{year}' only says which year '{period}' is in. If so, write the year's "
+      + "number, as in 'Q3 2027', and if not, write 'and' to have both"
+  )
+}
+
+// Returns true if that end of the span is like "Q3" or "12 Feb", and the other gives it no year.
+fn Span.lacks_year(self, end: PeriodName) -> Bool {
+  end is :floating(named) and named is not :weekdays(_) and not @has_year() and not @is_spell()
 }
 
 // Reads the 1 of "1-15 Feb". "28-3 Feb" isn't read, since it doesn't begin in February.

@@ -93,6 +93,10 @@ pub fn Tokens.text_between(self, from: Int, end: Int) -> Text {
 
 pub fn Tokens.text_since(self, from: Int) -> Text { @text_between(from, @position) }
 
+pub fn Tokens.has_since(self, from: Int, word: Str) -> Bool {
+  @tokens[from..@position].any(token => token.text == word)
+}
+
 // Returns the problem that `wanted` doesn't come next.
 pub fn Tokens.expected(self, wanted: Str) -> Problem {
   token = @tokens.get(@position) else return invalid_request("expected {wanted} at the end")
