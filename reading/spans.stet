@@ -285,6 +285,17 @@ pub fn Span.ends_too_soon(self, spell: Spell) -> Problem {
 // Returns the days of each span in a list, which is taken to be in order of time. So a year that's
 // given once places them all, as in "Jan and Mar 28". With no year, the list begins from `today`.
 pub fn place(spans: [Span], today: Int) -> List<Days> {
+  claim if succeeds { result.size == spans.size }
+
+  // A plain weekday is the first that hasn't ended when the member before it begins.
+  claim if succeeds {
+    every at in 1..spans.size {
+      if spans[at].weekly_days() is not none {
+        spans[at].first_from(result[at - 1].first) == result[at]
+      }
+    }
+  }
+
   anchor = spans.find_where(span => span.has_year()) else 0
   var placed = List<Days>()
   for span in spans[anchor..] {

@@ -1,7 +1,12 @@
 // Plain weekdays in a list whose year comes later, on Wednesday 6 January 2027.
 
+import time { Date }
 import ./listed_spells { spelled_out }
+import ./model_markets { shifted }
+import ./model_periods { DayOfYear, Kind, Weekday, day_in }
 import ./spells { hours }
+import /core/helpers { german_calendar, open }
+import /periods { resolve }
 
 test "a later year leaves a plain weekday with the member before it" {
   (request, meaning, count) = each(
@@ -25,4 +30,60 @@ test "a later year still places the list's dates, and a spell that begins it" {
   )
 
   expect hours(spelled_out(request)) == hours(meaning)
+}
+
+type Plain = weekday(Weekday) | weekend | spell(Weekday)
+
+// Returns its words, and then its first day and its dates the first time that it hasn't ended
+// before `from`.
+fn Plain.placed(self, from: Date) -> (Text, Date, Text) {
+  match self {
+    :weekday(n) => {
+      day = Kind.weekday(n).find(from, 1).first
+      (Kind.weekday(n).words(), day, "{day}")
+    }
+    :weekend => {
+      days = Kind.unit(:weekend).find(from, 1)
+      ("weekend", days.first, "{days.first} to {days.last}")
+    }
+    :spell(n) => {
+      (begins, ends) = (Kind.weekday(n), Kind.weekday(n % 7 + 1))
+      last = ends.find(from, 1).first
+      first = shifted(last, -1)
+      ("{begins.words()} 18:00 to {ends.words()} 06:00", first, "{first} 18:00 to {last} 06:00")
+    }
+  }
+}
+
+type Ahead = Int where 1 <= it <= 9
+type Gap = Int where 30 <= it <= 300
+
+test "a plain weekday is placed from the member before it, whatever year comes later" (
+  day: DayOfYear,
+  ahead: Ahead,
+  listed: [Plain; 3],
+  gap: Gap,
+) {
+  set_time_limit(120s)
+  (market, today) = (open(german_calendar), day_in(2027, day))
+  first = shifted(today, ahead)
+  next_year = shifted(first, 366)
+
+  // A date with no year is in the year that the last member gives it.
+  date = "{first.day} {time.month_names[first.month - 1]}"
+  for (start, last) in [
+    ("D+{ahead}", shifted(first, gap)),
+    ("D+{ahead}", next_year),
+    ("D+{ahead}", shifted(first, -gap)),
+    (date, shifted(first, gap)),
+  ] {
+    var words = copy start, meaning = "{first} + {last}", before = first
+    for member in listed {
+      (text, begins, dates) = member.placed(before)
+      words += " and {text}"
+      meaning += " + {dates}"
+      before = begins
+      expect resolve(market, today, "{words} and {last}") == resolve(market, today, meaning)
+    }
+  }
 }
