@@ -31,6 +31,7 @@ None.
     market's day begins.
 17. Writing a date's weekday before it never changes which hours the list's other members give or take
     out. At worst, I'm refused.
+18. A plain weekday in a list is placed from the member before it, whatever year I write on a later one.
 
 ## Other rules that a user would notice
 - A block picks hours from each delivery day, and never reaches outside the period. With midnight
@@ -75,6 +76,9 @@ None.
 - A list is read in order of time, so `Q4 and Q1` has the following Q1. A year that's given once
   places the whole list or range, as in `Jan and Mar 28`. Parts that are joined by `+`, or that each
   have their own shape, as in `Q4 base, Q1 peak`, are placed separately.
+- A later year places the members before it backward, leaving room for any plain weekdays between them.
+  So `10 Feb, Friday and 11 Feb 2027` begins in 2026. A weekly spell that begins a list is placed that
+  way too, so `Fri 18:00 to Mon 06:00 and Feb-27` begins on 29 January.
 - The whole years that a bare year may share a list with are those like `2027`, `Cal-27` and
   `next year`, and ranges of them. `Jan-Dec 27` and `next Jan-Dec` aren't, and nor is the `holidays`
   of `ex holidays, 2027`.

@@ -97,6 +97,11 @@ A range from a date with no year to a plain weekday ends on `this` weekday, if t
 days before the reference date. So on 6 January, `28 Dec to Friday` is the days under way, but
 `5 Dec to Friday` is next December's.
 
+In a list of periods, a plain weekday, a plain `weekend` or a spell between plain weekdays is placed
+from the member before it, whatever year a later member has. So `today, Friday and Feb-28` has this
+Friday. That year still places the list's dates and months, so `10 Feb, Friday and 15 Feb 2028` is all
+in 2028.
+
 A weekday straight before a single date belongs to that date alone, as in
 `Cal-27 peak ex holidays and Fri 24 Dec`. The list's other members are read as they are without that
 word, and are refused where they would be. If it's the wrong weekday, the date has no hours to give or

@@ -306,6 +306,13 @@ pub fn place(spans: [Span], today: Int) -> List<Days> {
     placed.insert(0, span.checked(span.last_until(placed[0].first)))
   }
 
+  // No year says which Friday is meant, so that goes by the member before it.
+  for at in 1..anchor {
+    span = spans[at]
+    if span.weekly_days() is none { continue }
+    placed[at] = span.checked(span.first_from(placed[at - 1].first))
+  }
+
   placed
 }
 
