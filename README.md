@@ -269,6 +269,9 @@ Proved, for every call that returns:
   no answer has the spell cut by that period's start or end. This counts only hours in the calendar.
   It doesn't cover a spell that follows `ex` with no period of its own, or one that's narrowed by a
   kind of day, such as a plain `weekend`.
+- **Listed weekdays.** When a list of periods is placed, the search for a plain weekday, weekend or
+  weekly spell starts where the member before it begins, whatever years the list has. That it finds the
+  first such day is only tested, and so is which words make up the list.
 - **`Describe`.** The hours of its products are exactly the given hours, each in one product, once.
   It refuses only when a time isn't the start of one of the market's hours. No product is empty, so
   there are never more products than hours. They're listed from years down to days.

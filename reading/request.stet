@@ -95,10 +95,11 @@ fn read_clause(edit tokens: Tokens, market: Market, today: Int) -> (Clause, Side
     check_repeats(exclusions, phrase => place_excluded(market, today, phrase, periods_of(included)))
   }
 
-  kept = List.filled_by(
-    included.size,
-    at => without_mislabeled(included[at], phrases[at].spans.map(span => span.label)),
-  )
+  var kept = List<Selection>()
+  for at, selection in take included {
+    kept.push(without_mislabeled(selection, phrases[at].spans.map(span => span.label)))
+  }
+
   side = Side(tokens.text_since(start), phrases, has_exclusion: not excluded.is_empty())
   (Clause { included: kept, excluded }, side)
 }

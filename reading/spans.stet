@@ -297,23 +297,38 @@ pub fn place(spans: [Span], today: Int) -> List<Days> {
   }
 
   anchor = spans.find_where(span => span.has_year()) else 0
+  by_year = if anchor > 0 { place_backward(spans[..anchor + 1], today) } else { [] }
   var placed = List<Days>()
-  for span in spans[anchor..] {
-    placed.push(span.checked(span.first_from(placed.last()?.first else today)))
-  }
+  for at, span in spans {
+    invariant every done in 1..at {
+      if spans[done].weekly_days() is not none {
+        spans[done].first_from(placed[done - 1].first) == placed[done]
+      }
+    }
 
-  for span in reverse spans[..anchor] {
-    placed.insert(0, span.checked(span.last_until(placed[0].first)))
-  }
-
-  // No year says which Friday is meant, so that goes by the member before it.
-  for at in 1..anchor {
-    span = spans[at]
-    if span.weekly_days() is none { continue }
-    placed[at] = span.checked(span.first_from(placed[at - 1].first))
+    // No year says which Friday is meant.
+    follows_member = at > 0 and span.weekly_days() is not none
+    placed.push(
+      if at < by_year.size and not follows_member {
+        by_year[at]
+      } else {
+        span.checked(span.first_from(placed.last()?.first else today))
+      }
+    )
   }
 
   placed
+}
+
+// Places the last span, which has a year, and then each of the others from the one after it.
+fn place_backward(spans: [Span], today: Int) -> List<Days> {
+  last = spans[spans.size - 1]
+  var placed: List<Days> = [last.checked(last.first_from(today))]
+  for span in reverse spans[..spans.size - 1] {
+    placed.push(span.checked(span.last_until(placed[placed.size - 1].first)))
+  }
+
+  placed.reversed()
 }
 
 // Returns the days that each span in a list of exclusions takes out of `periods`. If the list has
