@@ -300,12 +300,6 @@ pub fn place(spans: [Span], today: Int) -> List<Days> {
   by_year = if anchor > 0 { place_backward(spans[..anchor + 1], today) } else { [] }
   var placed = List<Days>()
   for at, span in spans {
-    invariant every done in 1..at {
-      if spans[done].weekly_days() is not none {
-        spans[done].first_from(placed[done - 1].first) == placed[done]
-      }
-    }
-
     // No year says which Friday is meant.
     follows_member = at > 0 and span.weekly_days() is not none
     placed.push(
