@@ -105,7 +105,8 @@ in 2028.
 A weekday straight before a single date belongs to that date alone, as in
 `Cal-27 peak ex holidays and Fri 24 Dec`. The list's other members are read as they are without that
 word, and are refused where they would be. If it's the wrong weekday, the date has no hours to give or
-take out. Before a range of dates, a weekday narrows instead, so `Sat 1-15 Feb` is two Saturdays.
+take out, or is refused if it follows another period, as in `12 Feb and Thu 19 Feb`. Before a range of
+dates, a weekday narrows instead, so `Sat 1-15 Feb` is two Saturdays.
 
 A request with two likely meanings, such as `Q1 ex Feb peak`, is refused with advice. That includes:
 - A bare year in a list or a range with anything but whole years, as in `Q1 2027 and 2028`. Write
@@ -296,7 +297,7 @@ Only tested, by examples and against a slow model or Go's own clock:
 - That the unclear weekdays and week numbers listed above are refused, and that a year doesn't change
   which weekdays are excluded.
 - That a date's weekday changes nothing for the other members of its list, and that a date with the
-  wrong one is dropped.
+  wrong one is dropped or refused.
 - That a kind of day after a load or a time of day shares its periods, or is refused as above.
 - That a list of kinds of day or of loads is narrowed as a whole, or refused as above.
 - That a part that's only periods is refused after an exclusion's `+` just when `and` could

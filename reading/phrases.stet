@@ -9,7 +9,7 @@ import ./shape_names { read_block, read_clock_times, read_day_kind, read_load }
 import ./spans { Span, check_year_beside, place }
 import ./spells { read_span_or_spell }
 import ./tokens { Tokens }
-import /core/days { Days, Weekday, WeekdayRun, weekday_of }
+import /core/days { Days, Weekday, WeekdayRun, day_text, weekday_of }
 import /core/market { Block, Market, Window }
 import /core/problem { Problem, invalid_request }
 import /core/selection { DayKind, Load, Shape, Times, knows_day_kind, knows_load, knows_shape }
@@ -532,6 +532,19 @@ pub fn Phrase.check_label(self, periods: [Days]) {
         + "is. Write just the dates to have them all, or put the weekday after them to narrow"
     )
   }
+}
+
+// Fails if a date that follows another period has the wrong weekday, as when its list's order puts
+// it in the next year. `found` has each place where the span at `at` was found.
+pub fn Phrase.check_listed_label(self, at: Int, found: [Days]) {
+  span = @spans[at]
+  weekday = span.label else return
+  if found.any(days => weekday_of(days.first) == weekday) { return }
+  if (@listed_before + @spans[..at]).all(each => each.weekly_days() is not none) { return }
+  fail invalid_request(
+    "the weekday before '{span.text}' isn't that of {day_text(found[0].first)}. Correct it, or give "
+      + "the date its year"
+  )
 }
 
 fn unclear_comma(earlier: Str, later: Str) -> Problem {

@@ -209,6 +209,7 @@ fn inclusion(market: Market, today: Int, phrase: Phrase, clause_has_period: Bool
   placed = listed[first..first + spans.size]
   periods = periods_in_calendar(market, spans, placed, phrase.shape)
   for at, span in spans { check_times(market, span, placed[at]) }
+  for at in 0..phrase.spans.size { phrase.check_listed_label(at, [placed[at]]) }
   weekly = weekly_spells(market, phrase.weekly, periods)
   check_shared_periods(phrase, periods, is_excluded: false)
   Selection { periods, shape: phrase.shape, weekly }
@@ -356,7 +357,9 @@ fn excluded_periods(
   found = place_excluded(market, today, phrase, whole)
   var periods = List<Period>(), labels = List<Weekday?>()
   for at, span in phrase.spans {
-    for days in found[phrase.listed_before.size + at] {
+    own = found[phrase.listed_before.size + at]
+    phrase.check_listed_label(at, own)
+    for days in own {
       check_times(market, span, days, span.is_weekly_spell())
       periods.push(span.period(days))
       labels.push(span.label)

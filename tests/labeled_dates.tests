@@ -58,7 +58,8 @@ test "each date of a list goes by its own weekday, and has no hours if that's wr
     ("Sat 9 Jan and 10 Jan", "9-10 Jan"),
     ("Fri 12 Feb and Saturday the 13th Feb", "12-13 Feb"),
     ("Thu 12 Feb and 19 Feb", "19 Feb"),
-    ("12 Feb and Thu 19 Feb night", "12 Feb night"),
+    ("Thu 12 Feb and 19 Feb night", "19 Feb night"),
+    ("2027-2028 ex 1 Feb and Fri 12 Feb", "2027-2028 ex 1 Feb ex 12 Feb 27"),
     ("Thu 12 Feb and 19 Feb ex 12 Feb", "19 Feb"),
     ("Q1 ex Mon and Thu 12 Feb", "Q1 ex Mon"),
     ("Q1 ex holidays and Fri 12 Feb and 15 Feb", "Q1 ex holidays ex 12 Feb ex 15 Feb"),
@@ -67,6 +68,17 @@ test "each date of a list goes by its own weekday, and has no hours if that's wr
   )
 
   expect hours(request) == hours(meaning)
+}
+
+test "a wrong weekday is refused on a date that follows another period" {
+  (request, day) = each(
+    ("12 Feb and Thu 19 Feb night", "2027-02-19"),
+    ("Sat 13 Feb and Fri 12 Feb", "2028-02-12"),
+    ("tonight and Thu 12 Feb peak", "2027-02-12"),
+    ("Q1 ex 1 Feb and Thu 12 Feb", "2027-02-12"),
+  )
+
+  expect_refused(request, "isn't that of {day}")
 }
 
 test "a date's weekday doesn't hide what's unclear beside it" {
@@ -134,6 +146,9 @@ fn expect_same_members(market: Market, list: Str, day: Date, other_weekday: Week
   for weekday in [own_weekdays[0], own_weekdays[1], other_weekday] {
     request = list.replace("DATE", "{Kind.weekday(weekday).words()} {name}")
     found = resolve(market, today, request) catch e {
+      // One of its own weekdays still has to give the date.
+      if e.message.contains("the weekday before '{name}' isn't") { continue }
+
       // Two weekdays may have been meant together, as in "Sat and Sun 10 Jan".
       expect plain is none
         or e.message.contains("only says what day")
