@@ -7,7 +7,7 @@
 import ./nights { read_night, read_overnight }
 import ./shape_names { read_block, read_clock_times, read_day_kind, read_load }
 import ./spans { Span, check_year_beside, place }
-import ./spells { read_span_or_spell }
+import ./spells { may_begin_date, read_span_or_spell }
 import ./tokens { Tokens }
 import /core/days { Days, Weekday, WeekdayRun, day_text, weekday_of }
 import /core/market { Block, Market, Window }
@@ -245,7 +245,8 @@ fn read_labeled_date(edit tokens: Tokens, before: Span, blocks: [Block], today: 
   weekday = try before.one_weekday()
   start = tokens.position
   while tokens.accept(fillers) {}
-  if read_span_or_spell(edit tokens, blocks, today) is some(date)
+  if may_begin_date(tokens)
+      and read_span_or_spell(edit tokens, blocks, today) is some(date)
       and date.from.is_date()
       and date.is_one_day(today) {
     return Span { ..date, label: weekday }

@@ -30,7 +30,7 @@ pub fn read_span_or_spell(edit tokens: Tokens, blocks: [Block], today: Int) -> S
   span
 }
 
-fn may_begin_date(tokens: Tokens) -> Bool {
+pub fn may_begin_date(tokens: Tokens) -> Bool {
   tokens.peek() == "the"
     or tokens.number(0, 1, 4) is not none
     or month_named(tokens.peek()) is not none
