@@ -97,10 +97,10 @@ A range from a date with no year to a plain weekday ends on `this` weekday, if t
 days before the reference date. So on 6 January, `28 Dec to Friday` is the days under way, but
 `5 Dec to Friday` is next December's.
 
-In a list of periods, a plain weekday, a plain `weekend` or a spell between plain weekdays is placed
-from the member before it, whatever year a later member has. So `today, Friday and Feb-28` has this
-Friday. That year still places the list's dates and months, so `10 Feb, Friday and 15 Feb 2028` is all
-in 2028.
+In a list of periods before any `ex`, a plain weekday, a plain `weekend` or a spell between plain
+weekdays is placed from the member before it, whatever year a later member has. So
+`today, Friday and Feb-28` has this Friday. That year still places the list's dates and months, so
+`10 Feb, Friday and 15 Feb 2028` is all in 2028.
 
 A weekday straight before a single date belongs to that date alone, as in
 `Cal-27 peak ex holidays and Fri 24 Dec`. The list's other members are read as they are without that
@@ -270,9 +270,9 @@ Proved, for every call that returns:
   no answer has the spell cut by that period's start or end. This counts only hours in the calendar.
   It doesn't cover a spell that follows `ex` with no period of its own, or one that's narrowed by a
   kind of day, such as a plain `weekend`.
-- **Listed weekdays.** When a list of periods is placed, the search for a plain weekday, weekend or
-  weekly spell starts where the member before it begins, whatever years the list has. That it finds the
-  first such day is only tested, and so is which words make up the list.
+- **Listed weekdays.** In a list of included periods, the search for a plain weekday, weekend or weekly
+  spell starts where the member before it begins, whatever years the list has. That it finds the first
+  one that hasn't ended is only tested, and so is which words make up the list.
 - **`Describe`.** The hours of its products are exactly the given hours, each in one product, once.
   It refuses only when a time isn't the start of one of the market's hours. No product is empty, so
   there are never more products than hours. They're listed from years down to days.
