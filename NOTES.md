@@ -1,14 +1,5 @@
 # Notes
 
-## Open questions
-1. Should a date with the wrong weekday always be refused, as it is in a spell or after another period?
-   `Q1 base ex weekends and Thu 12 Feb` keeps 12 February, as the owner asked, and nothing says so.
-2. Should `Q3 peak, this year` be refused, as `Q3, this year` is? More than a comma is between the two,
-   so it's still Q3's peak and all of 2027, though rule 7 is against that. The same goes for a year in
-   words after a spell.
-3. Should `next weekend Sat morning and Sun evening` be answered? It's refused, since `Sun` is a kind of
-   day that would share a short period with a time of day, although it has only one likely meaning.
-
 ## Rules that must always hold
 1. Written products cover exactly the hours that I gave: none is missing, added or in two products.
 2. A product's name, read back on any date, gives that product's hours. A description's names,

@@ -238,6 +238,36 @@ comes round every week too, and after `ex` as well as before it.
 A name is like `08-Jan-27 18:00 to 11-Jan-27 06:00`. Each end is what the clock shows then, with `A`
 or `B` just when that's repeated. The names read back on any date, alone or joined by ` + `.
 
+## Known limits
+
+The rules in this file and in NOTES.md hold apart from these cases. The examples use the German
+sample on Wednesday 6 January 2027.
+
+- **`Describe` can split a product where another lies in its period.** `Q2 Sat + May peak` has its
+  Saturdays as three months, and `Q2 base, Q3 peak` has two holidays split off. The hours are right,
+  but such a list can be far longer than it need be.
+- **A calendar's holidays are taken as complete for all of its days.** If it runs to 2028 and only
+  lists those of 2026, `Dec-28 workdays` has Christmas.
+- **One piece of advice can be wrong.** With a block named `overnight`, `Feb Friday night ex 12 Feb` is
+  refused with advice to write `ex 12 Feb overnight`, which leaves the night in. Write
+  `ex 12 Feb night`.
+- **A date with the wrong weekday isn't always refused.** `Q1 base ex weekends and Thu 12 Feb` keeps
+  12 February, which is a Friday, and nothing says so.
+- **A year in words is only refused straight beside the period that it could place.**
+  `Q3 peak, this year` is Q3's peak and all of 2027. A year in words after a spell is added whole too.
+- **Some clear requests are refused.** `next weekend Sat morning and Sun evening` is one. Write
+  `next weekend Sat morning + next weekend Sun evening`.
+- **Some requests are answered in a way that may surprise,** with no warning:
+  - `Friday to 31 Jan` begins on the 29th, and `12 Jan to next week` begins in 2026.
+  - `next week base ex Friday peak and night` loses every night of the week.
+  - One year places a whole list, so `Q2 and Cal-27` has Q2 of 2026.
+  - A weekday that's listed after a longer period falls inside it, so `this week and Monday` doesn't
+    have 11 January.
+  - `weekend` cuts a spell that has dates, so `weekend Fri 8 Jan 18:00 to Mon 11 Jan 06:00` is only
+    Saturday and Sunday.
+  - Words that contradict each other give no hours, as in `next weekend Friday night`.
+  - A time with no colon is a year, so `next week ex 1800-2200` has no hours.
+
 ## What's proved, and what's tested
 
 The proofs begin once the calendar's JSON and the shorthand have been read, and end before a product's
