@@ -1,6 +1,5 @@
 // Lists a weekday after an excluded period, and compares what's left with the slow model.
 
-import time { Date }
 import ./model_markets { Place }
 import ./model_periods { DayOfYear, Kind, Period, Weekday, day_in }
 import /periods { resolve }

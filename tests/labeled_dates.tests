@@ -1,12 +1,10 @@
-// Dates that are written with their weekday, on Wednesday 6 January 2027.
+// Dates that are written with their weekday.
 
 import time { Date }
 import ./model_markets { shifted }
 import ./model_periods { Kind, Weekday }
-import ./spells { expect_refused, german, hours }
-import /core/helpers { date }
-import /core/market { Market }
-import /periods { delivery_day, open_market, resolve }
+import ./request_helpers { expect_refused, german, hours, wednesday }
+import /periods { delivery_day }
 
 test "a date's weekday leaves the other exclusions as they are" {
   (request, meaning, count) = each(
@@ -128,24 +126,23 @@ table Dated | text: Str {
 }
 
 // Returns the hours on every date but that of `day` and the next, which has the end of its night.
-fn apart_from(market: Market, starts: [Moment], day: Date) -> List<Moment> {
+fn apart_from(starts: [Moment], day: Date) -> List<Moment> {
   starts.filter(start => {
-    own = delivery_day(market, start)
+    own = delivery_day(german, start)
     [own, shifted(own, -1)].all(each => (each.month, each.day) != (day.month, day.day))
   })
 }
 
-fn expect_same_members(market: Market, list: Str, day: Date, other_weekday: Weekday) {
-  today = date("2027-01-06")
+fn expect_same_members(list: Str, day: Date, other_weekday: Weekday) {
   name = "{day.day} {time.month_names[day.month - 1]}"
-  plain: List<Moment>? = resolve(market, today, list.replace("DATE", name)) catch _ { none }
+  plain: List<Moment>? = hours(list.replace("DATE", name)) catch _ { none }
 
   // A list is in order of time, so the date may be next year's.
   own_weekdays = [day.weekday(), Date { ..day, year: 2028 }.weekday()]
   var has_date = plain is none
   for weekday in [own_weekdays[0], own_weekdays[1], other_weekday] {
     request = list.replace("DATE", "{Kind.weekday(weekday).words()} {name}")
-    found = resolve(market, today, request) catch e {
+    found = hours(request) catch e {
       // One of its own weekdays still has to give the date.
       if e.message.contains("the weekday before '{name}' isn't") { continue }
 
@@ -158,7 +155,7 @@ fn expect_same_members(market: Market, list: Str, day: Date, other_weekday: Week
     }
 
     expected = plain else panic("'{request}' is only refused with no weekday")
-    if apart_from(market, found, day) != apart_from(market, expected, day) {
+    if apart_from(found, day) != apart_from(expected, day) {
       panic("'{request}' gave {found.size} hours, and {expected.size} with no weekday")
     }
 
@@ -171,18 +168,18 @@ fn expect_same_members(market: Market, list: Str, day: Date, other_weekday: Week
 test "a weekday before a date never changes what the list's other members give or take out" (
   ahead: Ahead,
   other_weekday: Weekday,
-  dated: Dated,
+  wording: Dated,
   listed: [Member; 2],
   link: Link,
 ) {
   set_time_limit(120s)
-  (market, day) = (open_market(german), shifted(date("2027-01-06"), ahead))
+  day = shifted(wednesday, ahead)
   for size in 1..=2 {
     for at in 0..=size {
       var words = listed[..size].map(member => members[member])
-      words.insert(at, dated.text)
+      words.insert(at, wording.text)
       for start in ["", "Q1 base ex "] {
-        expect_same_members(market, start + words.join(link.text), day, other_weekday)
+        expect_same_members(start + words.join(link.text), day, other_weekday)
       }
     }
   }

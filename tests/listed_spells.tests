@@ -1,11 +1,6 @@
-// Examples of spells in lists that have narrowing words, on Wednesday 6 January 2027.
+// Examples of spells in lists that have narrowing words.
 
-import ./spells { expect_refused, hours, run }
-
-// X is a weekly spell, and Y is the same one with its dates.
-pub fn spelled_out(request: Str) -> Text {
-  request.replace("X", "Fri 18:00 to Mon 06:00").replace("Y", "8 Jan 18:00 to 11 Jan 06:00")
-}
+import ./request_helpers { dated, expect_refused, hours, run, weekly }
 
 test "tonight and tomorrow morning has all of tonight" {
   request = each(
@@ -24,17 +19,17 @@ test "words beside whole days leave the list's spells whole" {
     ("peak today and tonight", 20),
     ("tonight and Thu and Fri peak", 32),
     ("today peak, tonight and tomorrow morning", 24),
-    ("Y and 12 Jan peak", 72),
-    ("Y and Feb weekends", 252),
-    ("Feb X and Wed evening", 256),
-    ("Feb base ex X and Wed evening", 416),
+    ("{dated} and 12 Jan peak", 72),
+    ("{dated} and Feb weekends", 252),
+    ("Feb {weekly} and Wed evening", 256),
+    ("Feb base ex {weekly} and Wed evening", 416),
   )
 
-  expect hours(spelled_out(request)).size == count
+  expect hours(request).size == count
 }
 
 test "a list with a whole spell is still placed as one list" {
-  expect hours(spelled_out("X and Thu peak"))
+  expect hours("{weekly} and Thu peak")
     == run("2027-01-08T18:00:00+01:00", 60) + run("2027-01-14T08:00:00+01:00", 12)
 }
 
@@ -52,13 +47,13 @@ test "words that might reach past a spell to other days are refused" {
 test "words beside a spell narrow its whole list, as do words in a list with no spell" {
   (request, count) = each(
     ("last night and tonight 00:00-03:00", 6),
-    ("Y and 15 Jan 18:00 to 18 Jan 06:00 peak", 4),
+    ("{dated} and 15 Jan 18:00 to 18 Jan 06:00 peak", 4),
     ("today and tonight peak", 12),
     ("tonight and tomorrow overnight", 16),
     ("today and tomorrow morning", 8),
   )
 
-  expect hours(spelled_out(request)).size == count
+  expect hours(request).size == count
 }
 
 test "each word of a list narrows just the members that it reaches" {
@@ -66,35 +61,38 @@ test "each word of a list narrows just the members that it reaches" {
     ("peak today, tonight and tomorrow morning", "today peak + tonight + tomorrow morning"),
     ("peak today and tonight evening", "today peak evening"),
     ("offpeak tonight and tomorrow morning", "tonight + tomorrow offpeak morning"),
-    ("tonight and Feb X", "tonight + Feb X"),
-    ("tonight and Feb X and Wed evening", "tonight + Feb X + Feb Wed evening"),
-    ("Feb evening Wed and X", "Feb Wed evening + Feb X"),
-    ("evening Feb Wed and X", "Feb Wed evening + Feb X"),
-    ("X and Wed in Feb evening", "Feb Wed evening + Feb X"),
-    ("evening Feb X and Wed", "Feb X evening + Feb Wed evening"),
-    ("Mar X and Wed workdays", "Mar X + Mar Wed"),
-    ("evening 1 Feb 12:00 to 1 Mar 12:00 Wed and X", "Feb Wed evening + Feb X evening"),
+    ("tonight and Feb {weekly}", "tonight + Feb {weekly}"),
+    ("tonight and Feb {weekly} and Wed evening", "tonight + Feb {weekly} + Feb Wed evening"),
+    ("Feb evening Wed and {weekly}", "Feb Wed evening + Feb {weekly}"),
+    ("evening Feb Wed and {weekly}", "Feb Wed evening + Feb {weekly}"),
+    ("{weekly} and Wed in Feb evening", "Feb Wed evening + Feb {weekly}"),
+    ("evening Feb {weekly} and Wed", "Feb {weekly} evening + Feb Wed evening"),
+    ("Mar {weekly} and Wed workdays", "Mar {weekly} + Mar Wed"),
+    (
+      "evening 1 Feb 12:00 to 1 Mar 12:00 Wed and {weekly}",
+      "Feb Wed evening + Feb {weekly} evening",
+    ),
     ("tonight and Feb nights and weekends", "tonight + Feb nights + Feb weekends"),
-    ("Y and Feb weekends and overnight", "Y + Feb weekends + Feb overnight"),
+    ("{dated} and Feb weekends and overnight", "{dated} + Feb weekends + Feb overnight"),
     ("peak Feb and tonight and weekends", "Feb peak + tonight + Feb weekends"),
-    ("Y and 12 Jan overnight", "Y + 12 Jan overnight"),
-    ("Y and 12 Jan overnight and evening", "Y + 12 Jan overnight + 12 Jan evening"),
-    ("Feb X and Wed overnight", "Feb X + Feb Wed overnight"),
+    ("{dated} and 12 Jan overnight", "{dated} + 12 Jan overnight"),
+    ("{dated} and 12 Jan overnight and evening", "{dated} + 12 Jan overnight + 12 Jan evening"),
+    ("Feb {weekly} and Wed overnight", "Feb {weekly} + Feb Wed overnight"),
     ("tonight and Feb Fridays overnight", "tonight + Feb Fridays overnight"),
     ("Fri 8 Jan and tonight", "8 Jan + tonight"),
     ("Mon-Fri 15 Jan and tonight", "15 Jan + tonight"),
-    ("X and Wed Mon-Fri 1-28 Feb", "Feb X + Feb Wed"),
-    ("Y and 12 Jan 28 peak", "8 Jan 28 18:00 to 11 Jan 06:00 + 12 Jan 28 peak"),
-    ("Y and 5 Jan peak", "Y + 5 Jan 28 peak"),
+    ("{weekly} and Wed Mon-Fri 1-28 Feb", "Feb {weekly} + Feb Wed"),
+    ("{dated} and 12 Jan 28 peak", "8 Jan 28 18:00 to 11 Jan 06:00 + 12 Jan 28 peak"),
+    ("{dated} and 5 Jan peak", "{dated} + 5 Jan 28 peak"),
     (
-      "2027-2028 base ex Y and 12 Jan 28 peak",
+      "2027-2028 base ex {dated} and 12 Jan 28 peak",
       "2027-2028 base ex 8 Jan 28 18:00 to 11 Jan 06:00 ex 12 Jan 28 peak",
     ),
     ("Jan base ex tonight and 31 Dec overnight", "Jan base ex tonight ex 31 Dec overnight"),
     ("Jan overnight ex tonight and 15 Jan base", "Jan overnight ex tonight ex 15 Jan base"),
   )
 
-  expect hours(spelled_out(request)) == hours(spelled_out(meaning))
+  expect hours(request) == hours(meaning)
 }
 
 test "a list with a whole spell is still checked as one list" {
@@ -102,8 +100,8 @@ test "a list with a whole spell is still checked as one list" {
     ("peak today, tonight and tomorrow", "'+'"),
     ("today, tonight and tomorrow base", "'+'"),
     ("today, tonight and tomorrow overnight", "'+'"),
-    ("tonight and tomorrow and Y and 12 Jan peak", "'+'"),
-    ("Feb Wed and X and Thu evening", "'+'"),
+    ("tonight and tomorrow and {dated} and 12 Jan peak", "'+'"),
+    ("Feb Wed and {weekly} and Thu evening", "'+'"),
     ("Jan base ex today, tonight and tomorrow morning", "an 'ex' to take it out"),
     ("tonight, Thu peak", "Drop the comma"),
     ("tonight and this weekend and next weekend peak", "only repeats days"),
@@ -114,8 +112,8 @@ test "a list with a whole spell is still checked as one list" {
     ("Jan base ex tonight and Thu peak", "once or in every week"),
     ("Jan base ex tonight and 1 Feb peak", "isn't in the period"),
     ("Feb base ex tonight and 1 Feb peak", "isn't in the period"),
-    ("12 Jan and Y overnight", "Write 'overnight' with whole days"),
+    ("12 Jan and {dated} overnight", "Write 'overnight' with whole days"),
   )
 
-  expect_refused(spelled_out(request), advice)
+  expect_refused(request, advice)
 }

@@ -5,7 +5,8 @@ import ./model { change_day, expect_resolved_or_refused, starts_where }
 import ./model_markets { Pair, Place, Year, shifted }
 import ./model_periods { Kind, Weekday, day_in }
 import ./model_shapes { Clock24, Shape, singular_night }
-import ./model_spells { expect_advised, night_marks, position, weekly_marks, weekly_words }
+import ./model_spells { night_marks, position, weekly_marks, weekly_words }
+import ./request_helpers { expect_refused }
 import /periods { resolve }
 
 // `marks` says whether it has each of the market's hours. `dates` are those that it names, if it
@@ -139,8 +140,8 @@ test "words narrow just the members of a list of periods that the model says" (
   words = narrowings(shape, each(false, true), each(false, true))
   request = list_words(list, words)
   if is_unclear(list, words) {
-    expect_advised(pair.market, today, request, "'+'")
-    expect_advised(pair.market, today, "{whole} base ex {request}", "'+'")
+    expect_refused(request, "'+'", pair.market, today)
+    expect_refused("{whole} base ex {request}", "'+'", pair.market, today)
     return
   }
 
@@ -196,9 +197,9 @@ test "words narrow just the members of a weekly list that the model says" (
     and List.filled_by(list.size, at => at).any(at => words.all(each => each.narrows(list, at)))
   for link in ["this month", "this month base ex", "this month base ex this year"] {
     if is_unclear(list, words) {
-      expect_advised(pair.market, today, "{link} {request}", "'+'")
+      expect_refused("{link} {request}", "'+'", pair.market, today)
     } else if is_night_refused and not link.ends_with("ex") {
-      expect_advised(pair.market, today, "{link} {request}", "with whole days")
+      expect_refused("{link} {request}", "with whole days", pair.market, today)
     } else {
       is_kept = not link.contains("ex")
       marks = list_marks(pair, list, words, date => not is_kept or date.month == today.month)

@@ -6,6 +6,7 @@ import ./model { Step, change_day, expect_resolved_or_refused, hours_after, star
 import ./model_markets { Hour, Pair, Place, Year, shifted }
 import ./model_periods { DayOfYear, Kind, Period, Weekday, day_in }
 import ./model_shapes { Clock24, Filter, Length, Shape }
+import ./request_helpers { dated, expect_refused, refusal }
 import /core/helpers { german_calendar, open }
 import /core/market { Market }
 import /core/problem { Problem }
@@ -174,8 +175,8 @@ test "a weekly spell is refused just when a period of seven days or fewer would 
     is_cut = touched.any(week => week.0 < first or week.1 > end)
     (included, excluded) = ("{period} {spell}", "last month to next month base ex {period} {spell}")
     if is_cut and length <= 7 * 24 {
-      expect_advised(pair.market, today, included, "with its dates")
-      expect_advised(pair.market, today, excluded, "with its dates")
+      expect_refused(included, "with its dates", pair.market, today)
+      expect_refused(excluded, "with its dates", pair.market, today)
       continue
     }
 
@@ -187,11 +188,6 @@ test "a weekly spell is refused just when a period of seven days or fewer would 
     expect resolve(pair.market, today, "{period} base ex {period} {spell}")
       == pair.hours[first..end].map(hour => hour.start).filter(start => not expected.has(start))
   }
-}
-
-fn refusal(market: Market, today: Date, request: Str) -> Problem? {
-  _ = resolve(market, today, request) catch e { return e }
-  none
 }
 
 type WeekendEdge = Weekday where it is 1 | 5 | 6 | 7
@@ -214,24 +210,15 @@ test "a plain weekend is refused just when 'this weekend' is, and otherwise narr
     today = shifted(change_day(pair, day_in(year, 0), is_first), days_off)
     for request in ["weekend {spell}", "{spell} weekend"] {
       // A spell that the clocks skip all of has no hours to narrow, and is refused by itself.
-      expected = refusal(pair.market, today, request.replace("weekend", "this weekend"))
-        else refusal(pair.market, today, spell)
-      expect refusal(pair.market, today, request) == expected
+      expected = refusal(request.replace("weekend", "this weekend"), pair.market, today)
+        else refusal(spell, pair.market, today)
+      expect refusal(request, pair.market, today) == expected
       if expected is none {
         expect resolve(pair.market, today, request)
           == resolve(pair.market, today, "{spell} Sat-Sun")
       }
     }
   }
-}
-
-pub fn expect_advised(market: Market, today: Date, request: Str, advice: Str) {
-  found = resolve(market, today, request) catch e {
-    expect e.kind == :invalid_request and e.message.contains(advice)
-    return
-  }
-
-  panic("'{request}' gave {found.size} hours")
 }
 
 // Returns whether each hour is in the night of a wanted date. It counts round the clock from noon.

@@ -5,7 +5,6 @@ import ./model_markets { Place }
 import /core/days { Days, WeekdayRun }
 import /core/helpers { date, day }
 import /core/market { Market }
-import /core/problem { Problem }
 import /core/selection { Clause, DayKind, Selection, Shape }
 import /periods { describe, open_market, resolve }
 import /reading/request { read_request }

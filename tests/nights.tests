@@ -1,18 +1,19 @@
-// Examples of whole nights, on Wednesday 6 January 2027.
+// Examples of whole nights.
 
-import ./spells { expect_refused, german, hours, morning, run }
+import ./request_helpers { expect_refused, german, german_json, hours, morning, morning_json, run }
 import /core/helpers { date }
+import /core/market { Market }
 import /core/problem { Problem }
-import /periods { open_market, resolve }
+import /periods { open_market }
 
-fn with_night(from: Int, to: Int) -> Text {
-  german.replace(`"from": 22, "to": 6`, "\"from\": {from}, \"to\": {to}")
+fn with_night(from: Int, to: Int) -> Market {
+  open_market(german_json.replace(`"from": 22, "to": 6`, "\"from\": {from}, \"to\": {to}"))
 }
 
 test "tonight is the reference date's night, and last night is the one before" {
-  calendar = each(german, morning)
-  expect hours("tonight", calendar) == run("2027-01-06T22:00:00+01:00", 8)
-  expect hours("Last Night", calendar) == run("2027-01-05T22:00:00+01:00", 8)
+  market = each(german, morning)
+  expect hours("tonight", market) == run("2027-01-06T22:00:00+01:00", 8)
+  expect hours("Last Night", market) == run("2027-01-05T22:00:00+01:00", 8)
 }
 
 test "a night begins at or after noon on its date" {
@@ -42,34 +43,33 @@ test "a comma before a weekday that tonight runs into is refused" {
 
 test "a night that leaves the calendar is refused" {
   (today, request) = each(("2028-12-31", "tonight"), ("2026-01-01", "last night"))
-  expect resolve(open_market(german), date(today), request) fails Problem {
-    kind: :outside_calendar,
-    ..,
-  }
+  expect hours(request, german, date(today)) fails Problem { kind: :outside_calendar, .. }
 }
 
 test "whole nights need a block named 'night'" {
-  no_blocks = morning.replace(`[{"name": "night", "hours": {"from": 22, "to": 6}}]`, "[]")
-  calendar = each(no_blocks, german.replace("night", "night owl"))
+  no_blocks = morning_json.replace(`[{"name": "night", "hours": {"from": 22, "to": 6}}]`, "[]")
+  market = open_market(each(no_blocks, german_json.replace("night", "night owl")))
   expect_refused(
     each("tonight", "last night", "Q1 overnight", "Q1 ex overnight"),
     "Add that block",
-    calendar,
+    market,
   )
-  expect hours("tonight", german.replace("night", "NIGHT")).size == 8
+  expect hours("tonight", open_market(german_json.replace("night", "NIGHT"))).size == 8
 }
 
 test "a block named 'tonight' keeps its meaning" {
-  expect hours("Friday tonight", german.replace("evening", "tonight")) == hours("Friday evening")
-  expect hours("tonight", german.replace("evening", "tonight show")) == hours("tonight")
+  expect hours("Friday tonight", open_market(german_json.replace("evening", "tonight")))
+    == hours("Friday evening")
+  expect hours("tonight", open_market(german_json.replace("evening", "tonight show")))
+    == hours("tonight")
 }
 
 test "a block named 'overnight' keeps its meaning" {
   block = `{"name": "overnight", "hours": {"from": 20, "to": 8}}, `
-  calendar = german.replace(`{"name": "night"`, block + `{"name": "night"`)
-  expect hours("Friday overnight", calendar)
+  market = open_market(german_json.replace(`{"name": "night"`, block + `{"name": "night"`))
+  expect hours("Friday overnight", market)
     == run("2027-01-08T00:00:00+01:00", 8) + run("2027-01-08T20:00:00+01:00", 4)
-  expect hours("next week overnight ex Friday", calendar).size == 6 * 12
+  expect hours("next week overnight ex Friday", market).size == 6 * 12
 }
 
 test "'overnight' gives the night of each of the period's days" {

@@ -1,11 +1,7 @@
-// Kinds of day that are listed after a load or a time of day, on Wednesday 6 January 2027.
+// Kinds of day that are listed after a load or a time of day.
 
-import time { Date }
 import ./model_markets { shifted }
-import ./model_spells { expect_advised }
-import ./spells { expect_refused, german, hours }
-import /core/helpers { date }
-import /periods { open_market, resolve }
+import ./request_helpers { expect_refused, hours, wednesday }
 
 const advice: Str = "Give it its own period, or its own 'ex'"
 
@@ -47,8 +43,8 @@ type Length = Int where 1 <= it <= 9
 // It's `length` days long, and runs from noon to noon if it's a spell.
 data Stretch { ahead: Ahead, length: Length, is_spell: Bool }
 
-fn Stretch.words(self, today: Date) -> Text {
-  first = shifted(today, @ahead)
+fn Stretch.words(self) -> Text {
+  first = shifted(wednesday, @ahead)
   if @is_spell {
     "{first} 12:00 to {shifted(first, @length)} 12:00"
   } else {
@@ -77,21 +73,20 @@ test "a listed kind of day has its days in a week or more that it shares, or is 
   kind: Kind,
 ) {
   set_time_limit(120s)
-  (market, today) = (open_market(german), date("2027-01-06"))
   for size in 1..=2 {
     // Words that are beside days don't reach a listed spell.
     listed = stretches[..size].map(each => Stretch { ..each, is_spell: stretches[0].is_spell })
-    periods = listed.map(each => each.words(today)).join(" and ")
+    periods = listed.map(each => each.words()).join(" and ")
     are_short = listed.all(each => each.length < 7)
     for (start, link) in [("", "+"), ("Jan-May base ex ", "ex")] {
       is_unclear = are_short or (link == "ex" and kind.text.contains("holiday"))
       for first in ["{periods} {part.text}", "{part.text} {periods}"] {
         request = "{start}{first} and {kind.text}"
         if is_unclear {
-          expect_advised(market, today, request, advice)
+          expect_refused(request, advice)
         } else {
           meaning = "{start}{first} {link} {periods} {kind.text}"
-          expect resolve(market, today, request) == resolve(market, today, meaning)
+          expect hours(request) == hours(meaning)
         }
       }
     }

@@ -1,10 +1,9 @@
-// Examples of the singular "night", on Wednesday 6 January 2027.
+// Examples of the singular "night".
 
-import ./listed_spells { spelled_out }
-import ./spells { expect_refused, german, hours, morning, run }
+import ./request_helpers { dated, expect_refused, german, german_json, hours, morning, run, weekly }
 import /core/helpers { date }
 import /core/problem { Problem }
-import /periods { open_market, resolve }
+import /periods { open_market }
 
 test "'night' with any name for one day is the night that begins on it" {
   request = each(
@@ -34,9 +33,8 @@ test "a balance or a range is one day just when it comes to one" {
     ("BOW to Sunday", "2027-01-09", "2027-01-08"),
   )
 
-  market = open_market(german)
-  expect resolve(market, date(on_one), "{days} night") == hours("10 Jan overnight")
-  expect resolve(market, date(on_two), "{days} night") == hours("9-10 Jan nights")
+  expect hours("{days} night", german, date(on_one)) == hours("10 Jan overnight")
+  expect hours("{days} night", german, date(on_two)) == hours("9-10 Jan nights")
 }
 
 expect hours("next week to Monday night") == hours("11 Jan overnight")
@@ -92,42 +90,40 @@ test "'nights', a clock range, and 'night' with other days pick from each delive
 }
 
 test "'night' goes by the date where days begin the evening before" {
-  london = `
+  london = open_market(`
     {
       "time_zone": "Europe/London", "first_day": "2026-01-01", "last_day": "2028-12-31",
       "day_start": -1, "blocks": [{"name": "night", "hours": {"from": 23, "to": 7}}]
     }
-    `
+    `)
 
   expect hours("Friday night", london) == run("2027-01-08T23:00:00Z", 8)
   expect hours("Friday nights", london) == run("2027-01-07T23:00:00Z", 8)
 }
 
-// N stands for the word that's tried.
-fn hours_with(word: Str, request: Str) -> List<Moment> {
-  hours(spelled_out(request).replace("N", word))
-}
+// WORD stands for the word that's tried.
+fn hours_with(word: Str, request: Str) -> List<Moment> { hours(request.replace("WORD", word)) }
 
 test "'night' is 'overnight' wherever its days are named one at a time" {
   request = each(
-    "tomorrow peak and N",
-    "tomorrow nights and N",
-    "tomorrow N and 22:00-06:00",
-    "next week Mon peak and Tue N",
-    "8 Jan and Sunday N",
-    "Feb Mon,Wed N",
-    "Feb Fri and Mondays N",
-    "Feb and 8 Mar Monday N",
-    "N today and tonight",
-    "Y and 12 Jan N",
-    "X and Wed N",
-    "Feb X and Wed N",
-    "peak Feb, tonight and tomorrow N",
-    "tonight and tomorrow peak and N",
-    "weekend base ex Friday N",
-    "Q1 base ex 12 Feb and 14 Feb N",
-    "Feb base ex X and Wed N",
-    "Feb Sunday N ex 14 Feb N",
+    "tomorrow peak and WORD",
+    "tomorrow nights and WORD",
+    "tomorrow WORD and 22:00-06:00",
+    "next week Mon peak and Tue WORD",
+    "8 Jan and Sunday WORD",
+    "Feb Mon,Wed WORD",
+    "Feb Fri and Mondays WORD",
+    "Feb and 8 Mar Monday WORD",
+    "WORD today and tonight",
+    "{dated} and 12 Jan WORD",
+    "{weekly} and Wed WORD",
+    "Feb {weekly} and Wed WORD",
+    "peak Feb, tonight and tomorrow WORD",
+    "tonight and tomorrow peak and WORD",
+    "weekend base ex Friday WORD",
+    "Q1 base ex 12 Feb and 14 Feb WORD",
+    "Feb base ex {weekly} and Wed WORD",
+    "Feb Sunday WORD ex 14 Feb WORD",
   )
 
   expect hours_with("night", request) == hours_with("overnight", request)
@@ -136,22 +132,22 @@ test "'night' is 'overnight' wherever its days are named one at a time" {
 
 test "'night' is 'nights' with any other days" {
   request = each(
-    "8-9 Jan N",
-    "8 Jan and weekend N",
-    "next week and Saturday N",
-    "next week Friday and N",
-    "Feb Fri and weekends N",
-    "Mar holidays N",
-    "X N",
-    "Feb Wed and X N",
-    "8 Jan 03:00 to 8 Jan 23:00 N",
-    "tomorrow and tonight N",
-    "offpeak tomorrow and tonight N",
-    "N Y and 12 Jan offpeak",
-    "Feb ex N",
-    "Q1 base ex Feb and Friday N",
-    "Cal-28 base ex 8 Jan to Fri N",
-    "Friday overnight + weekend N",
+    "8-9 Jan WORD",
+    "8 Jan and weekend WORD",
+    "next week and Saturday WORD",
+    "next week Friday and WORD",
+    "Feb Fri and weekends WORD",
+    "Mar holidays WORD",
+    "{weekly} WORD",
+    "Feb Wed and {weekly} WORD",
+    "8 Jan 03:00 to 8 Jan 23:00 WORD",
+    "tomorrow and tonight WORD",
+    "offpeak tomorrow and tonight WORD",
+    "WORD {dated} and 12 Jan offpeak",
+    "Feb ex WORD",
+    "Q1 base ex Feb and Friday WORD",
+    "Cal-28 base ex 8 Jan to Fri WORD",
+    "Friday overnight + weekend WORD",
   )
 
   expect hours_with("night", request) == hours_with("nights", request)
@@ -163,21 +159,23 @@ test "each 'night' of a request goes by its own days" {
 
 test "'night' is refused wherever 'overnight' would be" {
   (request, advice) = each(
-    ("Feb Sunday N ex 14 Feb", "means nights or days"),
-    ("next week ex Friday N", "write 'base' before 'ex'"),
-    ("Jan base ex 1 Feb N", "isn't in the period"),
-    ("Y Saturday N", "write 'nights' to narrow the spell"),
-    ("Feb X and Wed workdays N", "write 'nights' to narrow the spell"),
-    ("today, tonight and tomorrow N", "'+'"),
-    ("Friday, N", "Drop the comma"),
+    ("Feb Sunday WORD ex 14 Feb", "means nights or days"),
+    ("next week ex Friday WORD", "write 'base' before 'ex'"),
+    ("Jan base ex 1 Feb WORD", "isn't in the period"),
+    ("{dated} Saturday WORD", "write 'nights' to narrow the spell"),
+    ("Feb {weekly} and Wed workdays WORD", "write 'nights' to narrow the spell"),
+    ("today, tonight and tomorrow WORD", "'+'"),
+    ("Friday, WORD", "Drop the comma"),
   )
 
-  expect_refused(spelled_out(request).replace("N", each("night", "overnight")), advice)
+  expect_refused(request.replace("WORD", each("night", "overnight")), advice)
 }
 
 test "other blocks' names don't change 'night', and aren't changed by it" {
-  expect hours("Friday night", german.replace("evening", "overnight")) == hours("Friday overnight")
+  expect hours("Friday night", open_market(german_json.replace("evening", "overnight")))
+    == hours("Friday overnight")
 
   name = each("night owl", "early night", "night hours")
-  expect hours("Friday {name}", german.replace("evening", name)) == hours("Friday evening")
+  expect hours("Friday {name}", open_market(german_json.replace("evening", name)))
+    == hours("Friday evening")
 }

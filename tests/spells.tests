@@ -1,20 +1,8 @@
-// Examples of spells, on Wednesday 6 January 2027 in the sample markets.
+// Examples of spells.
 
-import /core/helpers { date, moment }
+import ./request_helpers { expect_refused, german_json, hours, morning, run }
 import /core/problem { Problem, outside_calendar }
-import /periods { open_market, resolve }
-
-pub const german: Str = embed "../calendars/german-power.json"
-pub const morning: Str = embed "../calendars/morning-start.json"
-
-pub fn hours(request: Str, calendar: Str = german) -> List<Moment> {
-  resolve(open_market(calendar), date("2027-01-06"), request)
-}
-
-// Returns `count` hours in a row.
-pub fn run(start: Str, count: Size) -> List<Moment> {
-  List.filled_by(count, i => moment(start) + 1h * i)
-}
+import /periods { open_market }
 
 test "a spell's days may be written in any way that names one day" {
   request = each(
@@ -81,15 +69,6 @@ test "a spell that's refused says what to put right" {
   expect_refused(request, advice)
 }
 
-pub fn expect_refused(request: Str, advice: Str, calendar: Str = german) {
-  found = hours(request, calendar) catch e {
-    expect e.kind == :invalid_request and e.message.contains(advice)
-    return
-  }
-
-  panic("'{request}' gave {found.size} hours")
-}
-
 test "a spell has every real hour, whatever the clocks do" {
   (request, start, count) = each(
     ("30 Oct 22:00 to 31 Oct 06:00", "2027-10-30T22:00:00+02:00", 9),
@@ -144,7 +123,7 @@ test "an excluded spell is found by the clock" {
 
 test "a block whose name begins with A or B narrows a spell" {
   letter = each("A", "B")
-  calendar = german.replace("morning", letter)
-  expect hours("Fri 18:00 to Mon 06:00 {letter}", calendar).size == 8
-  expect hours("30 Oct 22:00 to 31 Oct 02:00B", calendar).size == 5
+  market = open_market(german_json.replace("morning", letter))
+  expect hours("Fri 18:00 to Mon 06:00 {letter}", market).size == 8
+  expect hours("30 Oct 22:00 to 31 Oct 02:00B", market).size == 5
 }

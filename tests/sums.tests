@@ -1,10 +1,6 @@
-// Sums whose narrowing words may have been meant for both parts, on Wednesday 6 January 2027.
+// Sums whose narrowing words may have been meant for both parts.
 
-import ./listed_spells { spelled_out }
-import ./model_spells { expect_advised }
-import ./spells { expect_refused, german, hours }
-import /core/helpers { date }
-import /periods { open_market, resolve }
+import ./request_helpers { dated, expect_refused, hours, weekly }
 
 test "a '+' between two periods is refused where just one side is narrowed" {
   request = each(
@@ -18,13 +14,13 @@ test "a '+' between two periods is refused where just one side is narrowed" {
     "next week Sat+Sun",
     "next week Sat hours + Sun",
     "Feb holidays and Sat + Sun",
-    "Feb X and Wed + Thu",
+    "Feb {weekly} and Wed + Thu",
     "Fri 12 Feb + Sat 13 Feb peak",
     "Jul + Aug base, Sep peak",
     "Q1 ex Feb + Jul + Aug peak",
   )
 
-  expect_refused(spelled_out(request), each("'and'", " base'"))
+  expect_refused(request, each("'and'", " base'"))
 }
 
 test "any other '+' adds its parts as they're written" {
@@ -51,13 +47,13 @@ table Core      | text: Str                | begins: Bool | ends: Bool | narrows
   dated         | "Fri 12 Feb"             | true         | true       | false
   weekday       | "Friday"                 | true         | true       | false
   weekend       | "weekend"                | true         | true       | false
-  spell         | "X"                      | false        | false      | false
+  spell         | "{weekly}"               | false        | false      | false
   spell_first   | "tonight and tomorrow"   | false        | true       | false
-  spell_last    | "today and Y"            | true         | false      | false
+  spell_last    | "today and {dated}"      | true         | false      | false
   weekday_first | "Sat in Feb"             | true         | true       | true
   weekday_last  | "next week Mon-Wed"      | true         | true       | true
   kind_of_day   | "Mar holidays"           | true         | false      | true
-  weekly        | "Feb X"                  | true         | false      | true
+  weekly        | "Feb {weekly}"           | true         | false      | true
 }
 
 table Word | text: Str     | narrows: Bool {
@@ -71,11 +67,11 @@ type Extra = bare | before(Word) | after(Word)
 data Part { core: Core, extra: Extra }
 
 fn Part.text(self) -> Text {
-  spelled_out(match @extra {
+  match @extra {
     :bare => "{@core.text}"
     :before(word) => "{word.text} {@core.text}"
     :after(word) => "{@core.text} {word.text}"
-  })
+  }
 }
 
 fn Part.is_only_periods(self) -> Bool { not @core.narrows and @extra == :bare }
@@ -89,14 +85,13 @@ test "a sum has the hours of both parts, or is refused where one may be narrowed
   right: Part,
 ) {
   set_time_limit(120s)
-  (market, today) = (open_market(german), date("2027-01-06"))
   is_between_days = left.core.ends
     and left.extra is not :after(_)
     and right.core.begins
     and right.extra is not :before(_)
   for has_ex in [false, true] {
     later = right.text() + (if has_ex { " ex 03:00" } else { "" })
-    both = resolve(market, today, left.text()) + resolve(market, today, later)
+    both = hours(left.text()) + hours(later)
     is_one_sided = if left.is_only_periods() {
       right.is_narrowed() or has_ex
     } else {
@@ -106,9 +101,9 @@ test "a sum has the hours of both parts, or is refused where one may be narrowed
     for sign in ["+", " + ", " plus ", "; ", " + in the "] {
       request = "{left.text()}{sign}{later}"
       if is_between_days and is_one_sided {
-        expect_advised(market, today, request, "to narrow both")
+        expect_refused(request, "to narrow both")
       } else {
-        expect resolve(market, today, request) == Set.of(both).keys().sorted()
+        expect hours(request) == Set.of(both).keys().sorted()
       }
     }
   }

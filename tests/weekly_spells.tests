@@ -1,11 +1,10 @@
-// Examples of spells between two plain weekdays, on Wednesday 6 January 2027.
+// Examples of spells between two plain weekdays.
 
-import ./spells { expect_refused, german, hours, morning, run }
-
-const long_weekend: Str = "Fri 18:00 to Mon 06:00"
+import ./request_helpers { expect_refused, german_json, hours, morning, run, weekly }
+import /periods { open_market }
 
 test "a weekly spell is cut to the period that it narrows" {
-  found = hours(each("Feb {long_weekend}", "{long_weekend} in Feb"))
+  found = hours(each("Feb {weekly}", "{weekly} in Feb"))
   expect found
     == run("2027-02-01T00:00:00+01:00", 6)
       + run("2027-02-05T18:00:00+01:00", 60)
@@ -13,7 +12,7 @@ test "a weekly spell is cut to the period that it narrows" {
       + run("2027-02-19T18:00:00+01:00", 60)
       + run("2027-02-26T18:00:00+01:00", 54)
 
-  rest = hours("Feb ex {long_weekend}")
+  rest = hours("Feb ex {weekly}")
   expect rest.size == 432 and (found + rest).sorted() == hours("Feb")
 }
 
@@ -25,62 +24,69 @@ test "a weekly spell goes by the clock, and its period by delivery days" {
 }
 
 test "a weekly spell may run past the calendar, outside its period" {
-  calendar = german.replace("2026-01-01", "9999-01-01").replace("2028-12-31", "9999-12-31")
-  expect hours("24-31 Dec 9999 {long_weekend}", calendar).size == 66
-  expect_refused("31 Dec 9999 {long_weekend}", "with its dates", calendar)
-  expect hours("31 Dec 9999 ex {long_weekend}", calendar).size == 18
+  market =
+    open_market(german_json.replace("2026-01-01", "9999-01-01").replace("2028-12-31", "9999-12-31"))
+  expect hours("24-31 Dec 9999 {weekly}", market).size == 66
+  expect_refused("31 Dec 9999 {weekly}", "with its dates", market)
+  expect hours("31 Dec 9999 ex {weekly}", market).size == 18
 }
 
 test "a weekly spell is listed and narrowed as a weekday is" {
   (request, meaning) = each(
-    ("X and Wed", "X + 13 Jan"),
-    ("X, Wed", "X + 13 Jan"),
+    ("{weekly} and Wed", "{weekly} + 13 Jan"),
+    ("{weekly}, Wed", "{weekly} + 13 Jan"),
     ("Sat and Thu 18:00 to Fri 06:00", "9 Jan + 14 Jan 18:00 to 15 Jan 06:00"),
-    ("X and 15 Jan peak", "X + 15 Jan peak"),
-    ("tomorrow, X", "7 Jan + X"),
-    ("X peak and nights", "X peak + X nights"),
-    ("X peak, Feb base", "X peak + Feb"),
-    ("Wed peak and X", "6 Jan peak + X"),
-    ("X peak, Tue 18:00 to Wed 06:00", "X peak + 5 Jan 18:00 to 6 Jan 06:00"),
-    ("Feb X and Wed", "Feb X + Feb Wed"),
-    ("Feb Wed and X peak", "Feb X peak + Feb Wed peak"),
-    ("Feb X, Tue 18:00 to Wed 06:00", "Feb X + Feb Tue 18:00-24:00 + Feb Wed 00:00-06:00"),
-    ("Feb X and Mar X", "Feb and Mar X"),
-    ("Mar X and holidays", "Mar X + Mar holidays"),
-    ("Mar holidays and X", "Mar X + Mar holidays"),
-    ("Feb X workdays", "Feb Fri 18:00-24:00 + Feb Mon 00:00-06:00"),
-    ("9 Jan 12:00 to 16 Jan 13:00 X", "9 Jan 12:00 to Mon 06:00 + 15 Jan 18:00 to Sat 13:00"),
-    ("Q1 ex Feb-27 and X", "Jan and Mar ex X"),
-    ("Q1 ex X and Feb", "Jan and Mar ex X"),
-    ("Q1 ex X and Wed", "Q1 Thu-Tue ex X"),
-    ("Q1 base ex Feb X", "Jan + Mar base + Feb ex X"),
-    ("tomorrow ex X", "tomorrow"),
+    ("{weekly} and 15 Jan peak", "{weekly} + 15 Jan peak"),
+    ("tomorrow, {weekly}", "7 Jan + {weekly}"),
+    ("{weekly} peak and nights", "{weekly} peak + {weekly} nights"),
+    ("{weekly} peak, Feb base", "{weekly} peak + Feb"),
+    ("Wed peak and {weekly}", "6 Jan peak + {weekly}"),
+    ("{weekly} peak, Tue 18:00 to Wed 06:00", "{weekly} peak + 5 Jan 18:00 to 6 Jan 06:00"),
+    ("Feb {weekly} and Wed", "Feb {weekly} + Feb Wed"),
+    ("Feb Wed and {weekly} peak", "Feb {weekly} peak + Feb Wed peak"),
+    (
+      "Feb {weekly}, Tue 18:00 to Wed 06:00",
+      "Feb {weekly} + Feb Tue 18:00-24:00 + Feb Wed 00:00-06:00",
+    ),
+    ("Feb {weekly} and Mar {weekly}", "Feb and Mar {weekly}"),
+    ("Mar {weekly} and holidays", "Mar {weekly} + Mar holidays"),
+    ("Mar holidays and {weekly}", "Mar {weekly} + Mar holidays"),
+    ("Feb {weekly} workdays", "Feb Fri 18:00-24:00 + Feb Mon 00:00-06:00"),
+    (
+      "9 Jan 12:00 to 16 Jan 13:00 {weekly}",
+      "9 Jan 12:00 to Mon 06:00 + 15 Jan 18:00 to Sat 13:00",
+    ),
+    ("Q1 ex Feb-27 and {weekly}", "Jan and Mar ex {weekly}"),
+    ("Q1 ex {weekly} and Feb", "Jan and Mar ex {weekly}"),
+    ("Q1 ex {weekly} and Wed", "Q1 Thu-Tue ex {weekly}"),
+    ("Q1 base ex Feb {weekly}", "Jan + Mar base + Feb ex {weekly}"),
+    ("tomorrow ex {weekly}", "tomorrow"),
   )
 
-  expect hours(request.replace("X", long_weekend)) == hours(meaning.replace("X", long_weekend))
+  expect hours(request) == hours(meaning)
 }
 
 test "a weekly spell with two likely meanings is refused, as a weekday is" {
   (request, advice) = each(
-    ("Feb, X", "Drop the comma"),
-    ("X, Feb", "Drop the comma"),
-    ("X peak, Feb", "Drop the comma"),
-    ("X, peak in Feb", "Drop the comma"),
-    ("X, Sat", "Drop the comma"),
-    ("Feb Sat, X", "Drop the comma"),
-    ("Feb weekdays, X", "Drop the comma"),
-    ("Feb X, peak", "Drop the comma"),
-    ("Feb peak and X", "Give it its own period"),
-    ("X in Feb and Wed", "another period or another kind of day"),
-    ("Feb weekends X and Wed", "another period or another kind of day"),
+    ("Feb, {weekly}", "Drop the comma"),
+    ("{weekly}, Feb", "Drop the comma"),
+    ("{weekly} peak, Feb", "Drop the comma"),
+    ("{weekly}, peak in Feb", "Drop the comma"),
+    ("{weekly}, Sat", "Drop the comma"),
+    ("Feb Sat, {weekly}", "Drop the comma"),
+    ("Feb weekdays, {weekly}", "Drop the comma"),
+    ("Feb {weekly}, peak", "Drop the comma"),
+    ("Feb peak and {weekly}", "Give it its own period"),
+    ("{weekly} in Feb and Wed", "another period or another kind of day"),
+    ("Feb weekends {weekly} and Wed", "another period or another kind of day"),
     ("8 Jan 06:00 to 8 Jan 18:00, Fri", "Drop the comma"),
-    ("Mondays in Feb and X", "another period or another kind of day"),
-    ("Q1 ex Feb X", "write 'base' before 'ex'"),
-    ("Q1 ex 12 Feb and X", "once or in every week"),
-    ("Q1 ex Feb + X", "excluded or added"),
+    ("Mondays in Feb and {weekly}", "another period or another kind of day"),
+    ("Q1 ex Feb {weekly}", "write 'base' before 'ex'"),
+    ("Q1 ex 12 Feb and {weekly}", "once or in every week"),
+    ("Q1 ex Feb + {weekly}", "excluded or added"),
   )
 
-  expect_refused(request.replace("X", long_weekend), advice)
+  expect_refused(request, advice)
 }
 
 test "a weekly spell's times are checked in each week" {

@@ -1,14 +1,14 @@
 // Examples of hours that are written as spells.
 
-import ./spells { german, hours, morning }
+import ./request_helpers { german, hours, morning, morning_json }
 import /core/helpers { date, moment }
+import /core/market { Market }
 import /core/problem { Problem }
 import /periods { describe_spells, open_market, resolve }
 
 // Each name also has to read back.
-fn names(request: Str, calendar: Str = german) -> List<Text> {
-  market = open_market(calendar)
-  spells = describe_spells(market, hours(request, calendar))
+fn names(request: Str, market: Market = german) -> List<Text> {
+  spells = describe_spells(market, hours(request, market))
   for spell in spells {
     expect resolve(market, date("1999-07-01"), spell.name) == spell.hours
   }
@@ -45,8 +45,9 @@ test "a spell may end with the calendar, even as the clocks change" {
     ("2027-10-30", "30-Oct-27 02:00 to 31-Oct-27 02:00A"),
   )
 
-  calendar = morning.replace("2028-12-31", last_day).replace(`"day_start": 6`, `"day_start": 2`)
-  expect names(last_day, calendar) == [name]
+  calendar =
+    morning_json.replace("2028-12-31", last_day).replace(`"day_start": 6`, `"day_start": 2`)
+  expect names(last_day, open_market(calendar)) == [name]
 }
 
 test "a spell may begin or end with the first or last day that a calendar can have" {
@@ -59,17 +60,16 @@ test "a spell may begin or end with the first or last day that a calendar can ha
   calendar = `{"time_zone": "UTC", "first_day": "DAY", "last_day": "DAY", "day_start": START}`
     .replace("DAY", day)
     .replace("START", "{day_start}")
-  expect names(day, calendar) == [name]
-  expect names("{day} 02:00", calendar).size == 1
+  expect names(day, open_market(calendar)) == [name]
+  expect names("{day} 02:00", open_market(calendar)).size == 1
 }
 
 test "hours are taken as they are for products" {
-  market = open_market(german)
   (first, second) = (moment("2027-01-08T17:00:00Z"), moment("2027-01-08T18:00:00Z"))
-  [spell] = describe_spells(market, [second, first, second]) else panic("they make one spell")
+  [spell] = describe_spells(german, [second, first, second]) else panic("they make one spell")
   expect spell.name == "08-Jan-27 18:00 to 08-Jan-27 20:00" and spell.hours == [first, second]
-  expect describe_spells(market, [first + 30m]) fails Problem { kind: :invalid_hour, .. }
-  expect describe_spells(market, [moment("2030-01-01T00:00:00Z")]) fails Problem {
+  expect describe_spells(german, [first + 30m]) fails Problem { kind: :invalid_hour, .. }
+  expect describe_spells(german, [moment("2030-01-01T00:00:00Z")]) fails Problem {
     kind: :outside_calendar,
     ..,
   }

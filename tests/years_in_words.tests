@@ -1,8 +1,7 @@
-// A year that's written with the word "year" beside a shorter period, on Wednesday 6 January 2027.
+// A year that's written with the word "year" beside a shorter period.
 
 import ./model_periods { DayOfYear, Period, day_in }
-import ./model_spells { expect_advised }
-import ./spells { expect_refused, hours }
+import ./request_helpers { expect_refused, hours }
 import /core/helpers { german_calendar, open }
 import /periods { resolve }
 
@@ -68,8 +67,8 @@ test "a comma never adds a year in words to a period that it could place" (
       for comma in [", ", ",", ", in the "] {
         request = "{start}{first}{comma}{second}"
         if year.has_word and period is :floating(_) {
-          expect_advised(market, today, request, advice)
-          expect_advised(market, today, "{start}{first} {second}", advice)
+          expect_refused(request, advice, market, today)
+          expect_refused("{start}{first} {second}", advice, market, today)
         } else {
           both = resolve(market, today, "{start}{first} and {second}") catch _ { continue }
           expect resolve(market, today, request) == both
