@@ -3,6 +3,7 @@
 
 import time { Date }
 import ./model_periods { DayOfYear, Kind, Period, Weekday, day_in }
+import ./request_helpers { expect_refused }
 import /core/helpers { german_calendar, open }
 import /periods { resolve }
 
@@ -38,14 +39,12 @@ test "periods after an exclusion are added only if 'and' couldn't exclude them" 
     both = Set.of(kept + more).keys().sorted()
     expect resolve(market, today, "{start}{sign.text}{periods} base") == both
 
-    could_be_excluded = resolve(market, today, "{start} and {periods}") succeeds
     request = "{start}{sign.text}{periods}"
-    found = resolve(market, today, request) catch e {
-      expect could_be_excluded and e.kind == :invalid_request
-      expect e.message.contains("'and'") and e.message.contains("'{periods} base'")
-      continue
+    if resolve(market, today, "{start} and {periods}") succeeds {
+      expect_refused(request, "'and'", market, today)
+      expect_refused(request, "'{periods} base'", market, today)
+    } else {
+      expect (request, resolve(market, today, request)) == (request, both)
     }
-
-    if could_be_excluded or found != both { panic("'{request}' gave {found.size} hours") }
   }
 }

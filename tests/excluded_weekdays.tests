@@ -1,7 +1,8 @@
 // Lists a weekday after an excluded period, and compares what's left with the slow model.
 
 import ./model_markets { Place }
-import ./model_periods { DayOfYear, Kind, Period, Weekday, day_in }
+import ./model_periods { DayOfYear, Period, Weekday, day_in }
+import ./request_helpers { expect_refused }
 import /periods { resolve }
 
 const weekday_names: [Str; 7] = ["Mon", "Tue", "Wed", "Thu", "Friday", "Sat", "Sunday"]
@@ -25,12 +26,8 @@ test "an excluded weekday comes out of every week, or is refused where it could 
   weekdays = if length == 1 { last } else { "{weekday_names[first - 1]}-{last}" }
   request = "{alone}{if has_comma { "," } else { " and" }} {weekdays}"
   if dates.last.day_number() - dates.first.day_number() < 6 {
-    found = resolve(pair.market, today, request) catch e {
-      expect e.kind == :invalid_request and e.message.contains("whether '{weekdays}' is")
-      return
-    }
-
-    panic("'{request}' gave {found.size} hours")
+    expect_refused(request, "whether '{weekdays}' is", pair.market, today)
+    return
   }
 
   is_kept = Set.of(kept)

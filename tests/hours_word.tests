@@ -1,9 +1,9 @@
 // Writes a request with and without "hours" after its narrowing words. Both have to end alike.
 
-import /core/helpers { date, german_calendar, open }
+import ./request_helpers { hours }
+import /core/helpers { german_calendar, open }
 import /core/market { Market }
 import /core/problem { Problem }
-import /periods { resolve }
 
 table Word    | text: Str     | narrows: Bool {
   peak        | "peak"        | true
@@ -34,7 +34,7 @@ data Step { gap: Gap, word: Word, has_hours: Bool }
 type Outcome = hours(List<Moment>) | refused(Problem)
 
 fn outcome(market: Market, request: Str) -> Outcome {
-  found = resolve(market, date("2027-01-08"), request) catch e {
+  found = hours(request, market) catch e {
     // A message may quote the request.
     return :refused(Problem { ..e, message: e.message.replace(" hours", "") })
   }

@@ -4,9 +4,10 @@ import time { Date }
 import ./model_markets { Pair, Place, World, Year, change_days }
 import ./model_periods { Dates, DayOfYear, Period, Quarter, Week, day_in }
 import ./model_shapes { Shape, singular_night }
+import ./request_helpers { refusal }
 import /core/helpers { date }
 import /core/market { Market }
-import /core/problem { Problem, ProblemKind }
+import /core/problem { ProblemKind }
 import /periods { describe, resolve }
 
 pub type When = period(Period) | clock_change(is_first: Bool)
@@ -78,7 +79,13 @@ pub fn starts_where(pair: Pair, is_wanted: fn(Int) -> Bool) -> List<Moment> {
   starts
 }
 
-fn refusal(pair: Pair, today: Date, kept: Shape, cut: Piece, added: Piece) -> ProblemKind? {
+fn expected_refusal(
+  pair: Pair,
+  today: Date,
+  kept: Shape,
+  cut: Piece,
+  added: Piece,
+) -> ProblemKind? {
   World { place, first, last } = pair.world
   if not [kept, cut.shape].all(shape => shape.is_known_in(place)) { return :invalid_request }
 
@@ -99,13 +106,9 @@ fn refusal(pair: Pair, today: Date, kept: Shape, cut: Piece, added: Piece) -> Pr
 fn expect_request_agrees(pair: Pair, today: Date, kept: Shape, cut: Piece, added: Piece) {
   (cut_words, added_words) = (cut.terms(pair, today).join(" "), added.terms(pair, today).join(" "))
   request = "last year to next year {kept.words()} ex {cut_words} + {added_words}"
-  if refusal(pair, today, kept, cut, added) is some(expected) {
-    found = resolve(pair.market, today, request) catch e {
-      expect e.kind == expected
-      return
-    }
-
-    panic("'{request}' gave {found.size} hours")
+  if expected_refusal(pair, today, kept, cut, added) is some(expected) {
+    expect (request, refusal(request, pair.market, today)?.kind) == (request, expected)
+    return
   }
 
   (is_cut, is_added) = (cut.marks(pair, today, is_excluded: true), added.marks(pair, today))

@@ -6,9 +6,8 @@ import ./model { Step, change_day, expect_resolved_or_refused, hours_after, star
 import ./model_markets { Hour, Pair, Place, Year, shifted }
 import ./model_periods { DayOfYear, Kind, Period, Weekday, day_in }
 import ./model_shapes { Clock24, Filter, Length, Shape }
-import ./request_helpers { dated, expect_refused, refusal }
-import /core/helpers { german_calendar, open }
-import /core/market { Market }
+import ./request_helpers { dated, expect_refused, hours_unless_refused, refusal }
+import /core/helpers { date, german_calendar, open }
 import /core/problem { Problem }
 import /periods { describe_spells, open_market, resolve }
 
@@ -329,18 +328,14 @@ fn OneDay.words(self, today: Date, counting: Counting) -> Text {
   }
 }
 
-fn hours_unless_refused(market: Market, today: Date, request: Str) -> List<Moment>? {
-  some(resolve(market, today, request)) catch _ { none }
-}
-
 test "a spell of whole days is the range of those days" (day: DayOfYear, from: OneDay, to: OneDay) {
   set_time_limit(120s)
   (market, today) = (open(german_calendar), day_in(2027, day))
   for one in 0..=3 {
     for other in 0..=3 {
       (first, last) = (from.words(today, one), to.words(today, other))
-      expect hours_unless_refused(market, today, "{first} 00:00 to {last} 24:00")
-        == hours_unless_refused(market, today, "{first} to {last}")
+      expect hours_unless_refused("{first} 00:00 to {last} 24:00", market, today)
+        == hours_unless_refused("{first} to {last}", market, today)
     }
   }
 }

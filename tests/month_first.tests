@@ -1,14 +1,10 @@
 // "Feb 26" can be a day or a whole month. No request may have it as both.
 
 import time { Date, Month }
+import ./request_helpers { expect_refused, hours, hours_unless_refused }
 import /core/helpers { date, german_calendar, open }
 import /core/market { Market }
 import /core/problem { Problem }
-import /periods { resolve }
-
-fn hours(market: Market, request: Str) -> List<Moment> {
-  resolve(market, date("2027-01-08"), request)
-}
 
 fn month_first(day: Date) -> Text { "{time.month_names[day.month - 1]} {day.day}" }
 
@@ -18,11 +14,11 @@ test "a range of days that's written month first gives just those days, or is re
   for first in date("2027-01-01").through(date("2027-12-31")) {
     last = first.plus_days(5) else panic("it's a date")
     (from, to) = (month_first(first), month_first(last))
-    expect hours(market, "{from}, {first.year} - {to}, {last.year}")
-      == hours(market, "{first} to {last}")
+    expect hours("{from}, {first.year} - {to}, {last.year}", market)
+      == hours("{first} to {last}", market)
 
     for request in ["{from} - {to}, {last.year}", "{from}, {first.year} - {to}"] {
-      expect hours(market, request) fails Problem { kind: :invalid_request, .. }
+      expect hours(request, market) fails Problem { kind: :invalid_request, .. }
     }
   }
 }
@@ -115,18 +111,12 @@ fn expect_one_reading(market: Market, first: Period, rest: [(Link, Period)]) {
 
   if periods.any(period => period is :month_first(_, _, _))
       and periods.first_where(period => period is :spaced(_, _) | :low_day(_, _)) is some(unclear) {
-    found = hours(market, request) catch e {
-      expect e.kind == :invalid_request and e.message.contains("'{unclear.words()}'")
-      expect e.message.contains("its own year") and e.message.contains("like 'Feb-26'")
-      return
+    for advice in ["'{unclear.words()}'", "its own year", "like 'Feb-26'"] {
+      expect_refused(request, advice, market)
     }
 
-    panic("'{request}' gave {found.size} hours")
+    return
   }
 
-  expect hours_unless_refused(market, request) == hours_unless_refused(market, plain)
-}
-
-fn hours_unless_refused(market: Market, request: Str) -> List<Moment>? {
-  some(hours(market, request)) catch _ { none }
+  expect hours_unless_refused(request, market) == hours_unless_refused(plain, market)
 }

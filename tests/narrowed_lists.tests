@@ -1,9 +1,7 @@
 // Lists kinds of day or loads, and narrows the list by the words after it. It has to give each
 // item's narrowed hours, or be refused if the first items may have been meant whole.
 
-import /core/helpers { date, german_calendar, open }
-import /core/market { Market }
-import /periods { resolve }
+import ./request_helpers { expect_refused, hours }
 
 table Day  | text: Str  | is_plural: Bool {
   weekdays | "weekdays" | true
@@ -29,12 +27,7 @@ table Link    | text: Str {
 
 type Load = base | peak | offpeak
 
-fn hours(market: Market, request: Str) -> List<Moment> {
-  resolve(market, date("2027-01-06"), request)
-}
-
 fn expect_narrowed(items: [Str], links: [Link], after: Str, is_unclear: Bool) {
-  market = open(german_calendar)
   var list: Text = items[0]
   for at, item in items[1..] { list += "{links[at].text}{item}" }
 
@@ -47,14 +40,10 @@ fn expect_narrowed(items: [Str], links: [Link], after: Str, is_unclear: Bool) {
   ]
 
   for (request, meaning) in requests {
-    found = hours(market, request) catch e {
-      expect is_unclear and e.kind == :invalid_request
-      expect e.message.contains("whether '{after}' narrows all of '{list}'")
-      continue
-    }
-
-    if is_unclear or found != hours(market, meaning) {
-      panic("'{request}' gave {found.size} hours")
+    if is_unclear {
+      expect_refused(request, "whether '{after}' narrows all of '{list}'")
+    } else {
+      expect (request, hours(request)) == (request, hours(meaning))
     }
   }
 }

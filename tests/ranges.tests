@@ -2,10 +2,9 @@
 
 import time { Date }
 import ./model_periods { DayOfYear, Named, day_in }
-import /core/helpers { date, german_calendar, open }
+import ./request_helpers { meaning }
+import /core/helpers { german_calendar, open }
 import /core/market { Market }
-import /core/selection { Clause }
-import /reading/request { read_request }
 
 // Returns the ways to write a period's name with a year.
 fn spellings(named: Named, name: Str, year: Int) -> List<Text> {
@@ -58,19 +57,15 @@ fn ends(day: DayOfYear, year: time.Year) -> List<End> {
   all
 }
 
-fn meaning(market: Market, request: Str) -> List<Clause>? {
-  some(read_request(market, date("2027-01-08").day_number(), request)) catch _ { none }
-}
-
 fn expect_dash_makes_range(market: Market, from: End, to: End) {
   expected = if (from.dates, to.dates) is (some((start, _)), some((_, end))) {
-    meaning(market, "{start} to {end}")
+    meaning("{start} to {end}", market)
   } else {
-    meaning(market, "{from.words} to {to.words}")
+    meaning("{from.words} to {to.words}", market)
   }
 
   requests = [" - ", " -", "- "].map(dash => "{from.words}{dash}{to.words}")
-  expect requests.filter(request => meaning(market, request) != expected) == []
+  expect requests.filter(request => meaning(request, market) != expected) == []
 }
 
 test "a spaced dash makes a range, whatever its ends are" (

@@ -3,14 +3,9 @@
 import time { Date }
 import ./model_markets { shifted }
 import ./model_periods { DayOfYear, Kind, Weekday, day_in }
+import ./request_helpers { meaning }
 import /core/helpers { german_calendar, open }
-import /core/market { Market }
-import /core/selection { Clause }
 import /reading/request { read_request }
-
-fn meaning(market: Market, today: Date, request: Str) -> List<Clause>? {
-  some(read_request(market, today.day_number(), request)) catch _ { none }
-}
 
 test "a range from a date in the last 31 days runs to this weekday, and any other to its first" (
   day: DayOfYear,
@@ -24,10 +19,10 @@ test "a range from a date in the last 31 days runs to this weekday, and any othe
     request = "{from} to {end.words()}"
     if 1 <= days_ago <= 31 {
       expected = read_request(market, 0, "{start} to {end.find(today, 1).last}")
-      expect (request, meaning(market, today, request)) == (request, expected)
+      expect (request, meaning(request, market, today)) == (request, expected)
       for before in ["Jun and ", "Jun-29 and ", "2027-2029 ex ", "Cal-29 ex "] {
-        expect meaning(market, today, before + request)
-          == meaning(market, today, "{before}{from} to this {end.words()}")
+        expect meaning(before + request, market, today)
+          == meaning("{before}{from} to this {end.words()}", market, today)
       }
     } else {
       // The calendar has no 29 February after this one.
@@ -36,7 +31,7 @@ test "a range from a date in the last 31 days runs to this weekday, and any othe
         read_request(market, 0, "{first} to {end.find(first, 1).last}")
       })
 
-      expect (request, meaning(market, today, request)) == (request, expected)
+      expect (request, meaning(request, market, today)) == (request, expected)
     }
   }
 }

@@ -3,14 +3,9 @@
 
 import time { Date }
 import ./model_periods { Dates, DayOfYear, Kind, Period, day_in }
+import ./request_helpers { expect_refused, hours }
 import /core/helpers { german_calendar, open }
 import /core/market { Market }
-import /core/selection { requested_hours }
-import /reading/request { read_request }
-
-fn hours(market: Market, today: Date, request: Str) -> List<Int> {
-  requested_hours(market, read_request(market, today.day_number(), request))
-}
 
 fn written(dates: Dates) -> Text { "{dates.first} to {dates.last}" }
 
@@ -25,13 +20,9 @@ const lists: [Str; 6] = [
 ]
 
 fn expect_unclear(market: Market, today: Date, request: Str, culprit: Str) {
-  found = hours(market, today, request) catch e {
-    expect e.kind == :invalid_request
-    expect e.message.contains("which days '{culprit}' means") and e.message.contains("dates")
-    return
+  for advice in ["which days '{culprit}' means", "dates"] {
+    expect_refused(request, advice, market, today)
   }
-
-  panic("'{request}' gave {found.size} hours")
 }
 
 test "a period with 'next' has other days than the one before it, or is refused" (
@@ -54,7 +45,7 @@ test "a period with 'next' has other days than the one before it, or is refused"
         expect_unclear(market, today, request, two)
       } else {
         meaning = list.replace("ONE", written(first)).replace("TWO", written(second))
-        expect hours(market, today, request) == hours(market, today, meaning)
+        expect hours(request, market, today) == hours(meaning, market, today)
       }
     }
 
@@ -62,8 +53,8 @@ test "a period with 'next' has other days than the one before it, or is refused"
       expect_unclear(market, today, "{one} to {two}", two)
       expect_unclear(market, today, "{written(first)} and {two}", two)
     } else if first.first <= second.last {
-      expect hours(market, today, "{one} to {two}")
-        == hours(market, today, "{first.first} to {second.last}")
+      expect hours("{one} to {two}", market, today)
+        == hours("{first.first} to {second.last}", market, today)
     }
   }
 

@@ -5,7 +5,9 @@ import time { Date }
 import /core/helpers { moment }
 import /core/market { Market }
 import /core/problem { Problem }
+import /core/selection { Clause }
 import /periods { open_market, resolve }
+import /reading/request { read_request }
 
 pub const german_json: Str = embed "../calendars/german-power.json"
 pub const morning_json: Str = embed "../calendars/morning-start.json"
@@ -21,6 +23,19 @@ pub const dated: Str = "8 Jan 18:00 to 11 Jan 06:00"
 
 pub fn hours(request: Str, market: Market = german, today: Date = wednesday) -> List<Moment> {
   resolve(market, today, request)
+}
+
+pub fn hours_unless_refused(
+  request: Str,
+  market: Market = german,
+  today: Date = wednesday,
+) -> List<Moment>? {
+  some(hours(request, market, today)) catch _ { none }
+}
+
+// Returns what the request is read as, or none if it's refused. It's far quicker than its hours.
+pub fn meaning(request: Str, market: Market = german, today: Date = wednesday) -> List<Clause>? {
+  some(read_request(market, today.day_number(), request)) catch _ { none }
 }
 
 // Returns none if the request is answered.

@@ -3,14 +3,10 @@
 
 import time
 import ./model_periods { Named }
-import /core/helpers { day, open }
+import ./request_helpers { expect_refused, meaning }
+import /core/helpers { open }
 import /core/market { Market }
 import /core/selection { Clause }
-import /reading/request { read_request }
-
-fn meaning(market: Market, request: Str) -> List<Clause>? {
-  some(read_request(market, day("2027-01-06"), request)) catch _ { none }
-}
 
 test "two digits after a week's number are its year, or are refused if they could end a range" {
   set_time_limit(120s)
@@ -21,21 +17,16 @@ test "two digits after a week's number are its year, or are refused if they coul
     for number in 1..=56 {
       (first, second) = ("{short}{week.zero_pad(2)}", number.zero_pad(2))
       in_year = in_model(market, named, 2000 + number)
-      expect meaning(market, "{first}-{second}") == in_year
+      expect meaning("{first}-{second}", market) == in_year
       for dash in ["-", " - ", "– "] {
         request = "{word} {week}{dash}{second}"
         if not (week < number <= 53) {
-          expect (request, meaning(market, request)) == (request, in_year)
+          expect (request, meaning(request, market)) == (request, in_year)
           continue
         }
 
-        _ = read_request(market, day("2027-01-06"), request) catch e {
-          expect e.kind == :invalid_request and e.message.contains("'{first}-{short}{second}")
-          expect e.message.contains("'{first}-{second}' for the year")
-          continue
-        }
-
-        panic("'{request}' wasn't refused")
+        expect_refused(request, "'{first}-{short}{second}", market)
+        expect_refused(request, "'{first}-{second}' for the year", market)
       }
     }
   }
@@ -44,5 +35,5 @@ test "two digits after a week's number are its year, or are refused if they coul
 // Returns the slow model's days for that year's week, or none if it has no such week.
 fn in_model(market: Market, named: Named, year: time.Year) -> List<Clause>? {
   dates = try named.in_year(year)
-  meaning(market, "{dates.first} to {dates.last}")
+  meaning("{dates.first} to {dates.last}", market)
 }

@@ -2,6 +2,7 @@
 
 import time { Date }
 import ./model_periods { DayOfYear, Period, day_in }
+import ./request_helpers { refusal }
 import /core/helpers { german_calendar, open }
 import /core/market { Market }
 import /core/problem { Problem }
@@ -14,12 +15,9 @@ fn expect_as_without_monday(market: Market, today: Date, date: Str, rest: Str) {
   request = "Mon in {date}{rest}"
   plain = resolve(market, today, "{date}{rest}") catch e {
     // A message may quote the request.
-    found = resolve(market, today, request) catch other {
-      expect Problem { ..other, message: other.message.replace("Mon in ", "") } == e
-      return
-    }
-
-    panic("'{request}' gave {found.size} hours")
+    other = refusal(request, market, today) else panic("'{request}' wasn't refused")
+    expect Problem { ..other, message: other.message.replace("Mon in ", "") } == e
+    return
   }
 
   // A date that's no Monday has no hours, unless the rest of the list has that day too.
