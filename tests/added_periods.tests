@@ -2,7 +2,7 @@
 // been meant as more exclusions.
 
 import time { Date }
-import ./model_periods { DayOfYear, Kind, Period, Weekday, day_in }
+import ./model/dates { DayOfYear, Kind, Period, Weekday, day_in }
 import ./request_helpers { expect_refused }
 import /core/helpers { german_calendar, open }
 import /periods { resolve }

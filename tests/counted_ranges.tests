@@ -1,8 +1,8 @@
 // Writes "this", "next" or "last" before a range of two weekdays, months or quarters.
 
 import time { Date, Month }
-import ./model_markets { Place, Year, shifted }
-import ./model_periods { Dates, DayOfYear, Kind, Quarter, Weekday, day_in }
+import ./model/dates { Dates, DayOfYear, Kind, Quarter, Weekday, day_in }
+import ./model/markets { Place, Year, shifted }
 import /core/helpers { date, german_calendar, open }
 import /core/market { Market }
 import /core/problem { ProblemKind }

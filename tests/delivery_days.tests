@@ -1,6 +1,6 @@
 // Compares each market's days with the slow model's.
 
-import ./model_markets { Place, Year, World }
+import ./model/markets { Place, World, Year, change_days, shifted }
 import /core/problem { Problem }
 import /periods { delivery_day, resolve }
 
@@ -27,11 +27,11 @@ test "a market has the model's hours, each in the model's day" (place: Place, ye
 
 test "a calendar may begin or end on a day when the clocks change, or beside one" {
   place = each(Place.all)
-  changes = model_markets.change_days(place.in_years(2028, 2028).hours())
+  changes = change_days(place.in_years(2028, 2028).hours())
   expect changes.size == 2
   for change in changes {
     for offset in -1..=1 {
-      day = model_markets.shifted(change, offset)
+      day = shifted(change, offset)
       expect_days_agree(World { place, first: day, last: day })
     }
   }

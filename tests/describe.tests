@@ -1,3 +1,9 @@
+// Hours that are written as products.
+
+import time { Date }
+import ./model/dates { DayOfYear, day_in }
+import ./model/markets { Place, Year }
+import ./model/requests { Step, hours_after }
 import /core/helpers { date, german_calendar, moment, morning_calendar, open, pacific_calendar }
 import /core/market { Market }
 import /core/problem { Problem }
@@ -163,4 +169,48 @@ test "a moment that isn't one of the market's hours is refused" {
   first = moment("2026-01-01T00:00:00-08:00")
   expect describe(market, [first + each(1us, 30m)]) fails Problem { kind: :invalid_hour, .. }
   expect describe(market, [first, first - 1h]) fails Problem { kind: :outside_calendar, .. }
+}
+
+test "products cover exactly the given hours, and read back" (
+  place: Place,
+  year: Year,
+  day: DayOfYear,
+  steps: [Step; 5],
+  read_on: Date,
+) {
+  set_time_limit(120s)
+  today = day_in(year, day)
+  pair = place.around(today.year)
+  given = hours_after(pair, today, steps)
+  products = describe(pair.market, given)
+  expect products.flat_map(product => product.hours).sorted() == given
+  for product in products {
+    expect not product.hours.is_empty()
+    expect resolve(pair.market, read_on, product.name) == product.hours
+  }
+
+  if given.is_empty() { return }
+  expect resolve(pair.market, read_on, products.map(product => product.name).join(" + ")) == given
+}
+
+test "whole months are written as the longest periods that they make up" (
+  place: Place,
+  year: Year,
+  has_month: [Bool; 12],
+) {
+  set_time_limit(120s)
+  year_name = if year / 100 == 20 { (year % 100).zero_pad(2) } else { "{year}" }
+  var left = has_month, expected = List<Text>()
+  periods = [("Cal", 1, 12), ("Sum", 4, 6), ("Q1", 1, 3), ("Q2", 4, 3), ("Q3", 7, 3), ("Q4", 10, 3)]
+  months = List.filled_by(12, i => (time.month_names[i][..3], i + 1, 1))
+  for (name, first, count) in periods + months {
+    if not left[first - 1..first - 1 + count].all(is_left => is_left) { continue }
+    for edit is_left in left[first - 1..first - 1 + count] { is_left = false }
+    expected.push("{name}-{year_name} base")
+  }
+
+  pair = place.in_years(year, year).pair()
+  given = pair.hours.filter(hour => has_month[hour.day.month - 1])
+  products = describe(pair.market, given.map(hour => hour.start))
+  expect products.map(product => product.name) == expected
 }

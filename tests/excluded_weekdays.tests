@@ -1,7 +1,7 @@
 // Lists a weekday after an excluded period, and compares what's left with the slow model.
 
-import ./model_markets { Place }
-import ./model_periods { DayOfYear, Period, Weekday, day_in }
+import ./model/dates { DayOfYear, Period, Weekday, day_in }
+import ./model/markets { Place }
 import ./request_helpers { expect_refused }
 import /periods { resolve }
 

@@ -2,8 +2,8 @@
 // Such a request has to give just those days, or else be refused with advice.
 
 import time { Date }
-import ./model_markets { shifted }
-import ./model_periods { DayOfYear, day_in }
+import ./model/dates { DayOfYear, day_in }
+import ./model/markets { shifted }
 import /core/helpers { date, german_calendar, open }
 import /core/market { Market }
 import /periods { resolve }

@@ -1,8 +1,8 @@
 // Dates that are written with their weekday.
 
 import time { Date }
-import ./model_markets { shifted }
-import ./model_periods { Kind, Weekday }
+import ./model/dates { Kind, Weekday }
+import ./model/markets { shifted }
 import ./request_helpers { expect_refused, german, hours, wednesday }
 import /periods { delivery_day }
 

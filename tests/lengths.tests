@@ -2,10 +2,10 @@
 
 import random
 import time { Date }
-import ./model { Step, hours_after }
-import ./model_markets { Hour, Pair, Place, Year }
-import ./model_periods { DayOfYear, Kind, Unit, Weekday, day_in }
-import ./model_shapes { Clock24, Length, Shape }
+import ./model/dates { DayOfYear, Kind, Unit, Weekday, day_in }
+import ./model/markets { Hour, Pair, Place, Year }
+import ./model/requests { Step, hours_after }
+import ./model/shapes { Clock24, Length, Shape }
 import /periods { describe }
 
 fn names_of(pair: Pair, given: [Moment]) -> List<Text> {

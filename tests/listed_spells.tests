@@ -1,6 +1,12 @@
-// Examples of spells in lists that have narrowing words.
+// Spells in lists that have narrowing words.
 
+import ./model/dates { day_in }
+import ./model/lists { Listed, Weekly, is_unclear, list_marks, list_words, narrowings }
+import ./model/markets { Place, Year, shifted }
+import ./model/requests { change_day, starts_where }
+import ./model/shapes { Shape }
 import ./request_helpers { dated, expect_refused, hours, run, weekly }
+import /periods { resolve }
 
 test "tonight and tomorrow morning has all of tonight" {
   request = each(
@@ -116,4 +122,72 @@ test "a list with a whole spell is still checked as one list" {
   )
 
   expect_refused(request, advice)
+}
+
+test "words narrow just the members of a list of periods that the model says" (
+  place: Place,
+  year: Year,
+  is_first: Bool,
+  listed: [Listed; 4],
+  shape: Shape,
+) {
+  set_time_limit(120s)
+  if not shape.is_known_in(place) { return }
+  pair = place.in_years(year, year).pair()
+  today = shifted(change_day(pair, day_in(year, 0), is_first), -2)
+  members = listed.map(each => each.member(pair, today))
+  (list, whole) = (members[..each(2..5)], "last month to next month")
+  words = narrowings(shape, each(false, true), each(false, true))
+  request = list_words(list, words)
+  if is_unclear(list, words) {
+    expect_refused(request, "'+'", pair.market, today)
+    expect_refused("{whole} base ex {request}", "'+'", pair.market, today)
+    return
+  }
+
+  marks = list_marks(pair, list, words, _ => true)
+  expect resolve(pair.market, today, request) == starts_where(pair, at => marks[at])
+  expect resolve(pair.market, today, "{whole} base ex {request}") == starts_where(
+    pair,
+    at => (pair.hours[at].day.month - today.month).abs() <= 1 and not marks[at],
+  )
+}
+
+test "words narrow just the members of a weekly list that the model says" (
+  place: Place,
+  year: Year,
+  is_first: Bool,
+  listed: [Weekly; 4],
+  shape: Shape,
+) {
+  set_time_limit(120s)
+  if not shape.is_known_in(place) { return }
+  pair = place.in_years(year, year).pair()
+  today = change_day(pair, day_in(year, 0), is_first)
+  members = listed.map(each => each.member(pair))
+  list = members[..each(2..5)]
+
+  // Weekdays alone are a kind of day, and a kind of day before listed weekdays is refused.
+  if not list.any(member => member.is_spell) { return }
+  words = narrowings(shape, false, each(false, true))
+  request = list_words(list, words)
+
+  // "overnight" is refused for a listed weekday that a kind of day narrows too, unless the list has
+  // no period and so is one itself.
+  is_night_refused = words.size > 1
+    and words[0].is_whole_night(list)
+    and List.filled_by(list.size, at => at).any(at => words.all(each => each.narrows(list, at)))
+  for link in ["this month", "this month base ex", "this month base ex this year"] {
+    if is_unclear(list, words) {
+      expect_refused("{link} {request}", "'+'", pair.market, today)
+    } else if is_night_refused and not link.ends_with("ex") {
+      expect_refused("{link} {request}", "with whole days", pair.market, today)
+    } else {
+      is_kept = not link.contains("ex")
+      marks = list_marks(pair, list, words, date => not is_kept or date.month == today.month)
+      expect resolve(pair.market, today, "{link} {request}") == starts_where(pair, at => {
+        if is_kept { marks[at] } else { pair.hours[at].day.month == today.month and not marks[at] }
+      })
+    }
+  }
 }

@@ -1,8 +1,8 @@
 // Plain weekdays in a list whose year comes later.
 
 import time { Date }
-import ./model_markets { shifted }
-import ./model_periods { DayOfYear, Kind, Weekday, day_in }
+import ./model/dates { DayOfYear, Kind, Weekday, day_in }
+import ./model/markets { shifted }
 import ./request_helpers { dated, hours, weekly }
 import /core/helpers { german_calendar, open }
 import /periods { resolve }

@@ -1,7 +1,7 @@
 // A product's name reads back as that product, in any year and with any blocks.
 
 import time { Date }
-import ./model_markets { Place }
+import ./model/markets { World }
 import /core/days { Days, WeekdayRun }
 import /core/helpers { date, day }
 import /core/market { Market }
@@ -85,11 +85,7 @@ const words: [Str; 56] = [
 // Returns none if the calendar is refused for its blocks.
 fn market_with(names: [Text]) -> Market? {
   blocks = List.filled_by(names.size, at => (names[at][..], 18 + at, 7))
-  world = model_markets.World {
-    place: :germany,
-    first: date("2027-01-01"),
-    last: date("2028-03-31"),
-  }
+  world = World { place: :germany, first: date("2027-01-01"), last: date("2028-03-31") }
 
   some(open_market(world.calendar(blocks))) catch e {
     expect e.kind == :invalid_calendar and e.message.starts_with("block")

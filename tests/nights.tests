@@ -1,10 +1,15 @@
-// Examples of whole nights.
+// Whole nights: "tonight", "last night" and "overnight".
 
+import ./model/dates { DayOfYear, day_in }
+import ./model/markets { Place, Year, shifted }
+import ./model/nights { is_picked, night_marks }
+import ./model/requests { starts_where }
+import ./model/shapes { Clock24, Filter, Length, Shape }
 import ./request_helpers { expect_refused, german, german_json, hours, morning, morning_json, run }
 import /core/helpers { date }
 import /core/market { Market }
 import /core/problem { Problem }
-import /periods { open_market }
+import /periods { open_market, resolve }
 
 fn with_night(from: Int, to: Int) -> Market {
   open_market(german_json.replace(`"from": 22, "to": 6`, "\"from\": {from}, \"to\": {to}"))
@@ -145,3 +150,34 @@ test "'overnight' with a spell is refused" {
 }
 
 expect hours("tonight and tomorrow overnight") == hours("6-7 Jan overnight")
+
+test "whole nights have the hours that the model does" (
+  place: Place,
+  year: Year,
+  day: DayOfYear,
+  night: (Clock24, Length),
+  filter: Filter,
+) {
+  set_time_limit(120s)
+  today = day_in(year, day)
+  pair = place.around(today.year)
+  market = open_market(pair.world.calendar([("night", night.0, night.1)]))
+  for (words, date) in [("tonight", today), ("last night", shifted(today, -1))] {
+    is_marked = night_marks(pair, night.0, night.1, each => each == date)
+    expect resolve(market, today, words) == starts_where(pair, at => is_marked[at])
+  }
+
+  shape = Shape { filter, part: :base }
+  if not shape.is_known_in(place) { return }
+  nights = shape.words().replace("base", "overnight")
+  is_picked_night = night_marks(pair, night.0, night.1, date => is_picked(place, filter, date))
+  is_years_night = night_marks(pair, night.0, night.1, date => date.year == today.year)
+  expect resolve(market, today, "this year {nights}")
+    == starts_where(pair, at => is_years_night[at] and is_picked_night[at])
+  expect resolve(market, today, "this year overnight ex {nights}")
+    == starts_where(pair, at => is_years_night[at] and not is_picked_night[at])
+  expect resolve(market, today, "this year overnight ex {shape.words()}")
+    == starts_where(pair, at => is_years_night[at] and not shape.has(place, pair.hours[at]))
+  expect resolve(market, today, "this year base ex {nights}")
+    == starts_where(pair, at => pair.hours[at].day.year == today.year and not is_picked_night[at])
+}

@@ -1,7 +1,7 @@
 // Writes both ends of a range in many ways. A dash with a space beside it has to mean "to".
 
 import time { Date }
-import ./model_periods { DayOfYear, Named, day_in }
+import ./model/dates { DayOfYear, Named, day_in }
 import ./request_helpers { meaning }
 import /core/helpers { german_calendar, open }
 import /core/market { Market }

@@ -1,8 +1,8 @@
 // Writes a range from a date with no year to a weekday, for each date around the reference date.
 
 import time { Date }
-import ./model_markets { shifted }
-import ./model_periods { DayOfYear, Kind, Weekday, day_in }
+import ./model/dates { DayOfYear, Kind, Weekday, day_in }
+import ./model/markets { shifted }
 import ./request_helpers { meaning }
 import /core/helpers { german_calendar, open }
 import /reading/request { read_request }

@@ -1,8 +1,8 @@
 // Compares the days that a period stands for with the slow model's, on any reference date.
 
 import time { Date }
-import ./model_markets { Pair, Place, Year, shifted }
-import ./model_periods { Abbreviation, Dates, DayOfYear, Named, Period, Range, Unit, day_in }
+import ./model/dates { Abbreviation, Dates, DayOfYear, Named, Period, Range, Unit, day_in }
+import ./model/markets { Pair, Place, Year, shifted }
 import /core/helpers { date }
 import /core/problem { Problem }
 import /periods { resolve }

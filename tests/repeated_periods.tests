@@ -2,7 +2,7 @@
 // request has to be refused just when the slow model finds that they are.
 
 import time { Date }
-import ./model_periods { Dates, DayOfYear, Kind, Period, day_in }
+import ./model/dates { Dates, DayOfYear, Kind, Period, day_in }
 import ./request_helpers { expect_refused, hours }
 import /core/helpers { german_calendar, open }
 import /core/market { Market }

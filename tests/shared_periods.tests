@@ -1,6 +1,6 @@
 // Kinds of day that are listed after a load or a time of day.
 
-import ./model_markets { shifted }
+import ./model/markets { shifted }
 import ./request_helpers { expect_refused, hours, wednesday }
 
 const advice: Str = "Give it its own period, or its own 'ex'"

@@ -1,8 +1,16 @@
-// Examples of weekly spells that narrow seven days or fewer.
+// Weekly spells that narrow seven days or fewer.
 
-import ./request_helpers { dated, expect_refused, german_json, hours, morning, run, weekly }
+import time { Date }
+import ./model/dates { Weekday, day_in }
+import ./model/markets { Pair, Place, Year, shifted }
+import ./model/requests { change_day }
+import ./model/shapes { Clock24 }
+import ./model/spells { Clock25, NearMidnight, each_week, position, weekly_words }
+import ./request_helpers {
+  dated, expect_refused, german_json, hours, morning, refusal, run, weekly,
+}
 import /core/problem { Problem }
-import /periods { open_market }
+import /periods { open_market, resolve }
 
 const advice: Str = "Write the spell with its dates"
 
@@ -126,4 +134,101 @@ test "a plain weekend is checked by its delivery days, and has to be in the cale
     "weekend Sat 06:00 to Sat 18:00",
     open_market(german_json.replace("2028-12-31", "2027-01-09")),
   ) fails Problem { kind: :outside_calendar, .. }
+}
+
+type FewDays = Int where 1 <= it <= 9
+
+// A short period is whole days, or a spell between these two times.
+type Short = days(FewDays) | spell(FewDays, NearMidnight, NearMidnight)
+
+// Returns its words, the positions of its first hour and the one after its last, and its length by
+// the clock.
+fn Short.beginning_on(self, pair: Pair, date: Date) -> (Text, Int, Int, Int) {
+  match self {
+    :days(count) => (
+      "{date} to {shifted(date, count - 1)}",
+      pair.hours.partition_point(hour => hour.day < date),
+      pair.hours.partition_point(hour => hour.day < shifted(date, count)),
+      24 * count,
+    )
+    :spell(count, begins, ends) => {
+      (from, to, last) = (begins.floor_mod(24), ends.floor_mod(24), shifted(date, count))
+      (
+        "{date} {from}:00 to {last} {to}:00",
+        position(pair, date, from),
+        position(pair, last, to),
+        24 * count + to - from,
+      )
+    }
+  }
+}
+
+test "a weekly spell is refused just when a period of seven days or fewer would cut it" (
+  place: Place,
+  year: Year,
+  is_first: Bool,
+  short: Short,
+  begins: (Weekday, NearMidnight),
+  ends: (Weekday, NearMidnight),
+) {
+  set_time_limit(120s)
+  pair = place.in_years(year, year).pair()
+  today = change_day(pair, day_in(year, 0), is_first)
+
+  // Its times are near the start of a delivery day, where the period may or may not cut it.
+  from: (Weekday, Clock24) = (begins.0, (place.day_start + begins.1).floor_mod(24))
+  to: (Weekday, Clock25) = (ends.0, (place.day_start + ends.1).floor_mod(24))
+  if from.0 == to.0 and to.1 <= from.1 { return }
+
+  (spell, weeks) = (weekly_words(from, to), each_week(pair, from, to))
+  for days_off in -9..=1 {
+    (period, first, end, length) = short.beginning_on(pair, shifted(today, days_off))
+    touched = weeks.filter(week => max(week.0, first) < min(week.1, end))
+    is_cut = touched.any(week => week.0 < first or week.1 > end)
+    (included, excluded) = ("{period} {spell}", "last month to next month base ex {period} {spell}")
+    if is_cut and length <= 7 * 24 {
+      expect_refused(included, "with its dates", pair.market, today)
+      expect_refused(excluded, "with its dates", pair.market, today)
+      continue
+    }
+
+    expected = touched.flat_map(week => {
+      pair.hours[max(week.0, first)..min(week.1, end)].map(hour => hour.start)
+    })
+
+    expect resolve(pair.market, today, included) == expected
+    expect resolve(pair.market, today, "{period} base ex {period} {spell}")
+      == pair.hours[first..end].map(hour => hour.start).filter(start => not expected.has(start))
+  }
+}
+
+type WeekendEdge = Weekday where it is 1 | 5 | 6 | 7
+
+test "a plain weekend is refused just when 'this weekend' is, and otherwise narrows its spell" (
+  place: Place,
+  year: Year,
+  is_first: Bool,
+  begins: (WeekendEdge, NearMidnight),
+  ends: (WeekendEdge, NearMidnight),
+) {
+  set_time_limit(120s)
+  pair = place.in_years(year, year).pair()
+  spell = weekly_words(
+    (begins.0, (place.day_start + begins.1).floor_mod(24)),
+    (ends.0, (place.day_start + ends.1).floor_mod(24)),
+  )
+
+  for days_off in -2..=1 {
+    today = shifted(change_day(pair, day_in(year, 0), is_first), days_off)
+    for request in ["weekend {spell}", "{spell} weekend"] {
+      // A spell that the clocks skip all of has no hours to narrow, and is refused by itself.
+      expected = refusal(request.replace("weekend", "this weekend"), pair.market, today)
+        else refusal(spell, pair.market, today)
+      expect refusal(request, pair.market, today) == expected
+      if expected is none {
+        expect resolve(pair.market, today, request)
+          == resolve(pair.market, today, "{spell} Sat-Sun")
+      }
+    }
+  }
 }

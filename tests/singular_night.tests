@@ -1,9 +1,12 @@
-// Examples of the singular "night".
+// The singular "night", which is a whole night or a block, depending on its days.
 
+import ./model/dates { Kind }
+import ./model/markets { shifted }
+import ./model/nights { Setting }
 import ./request_helpers { dated, expect_refused, german, german_json, hours, morning, run, weekly }
 import /core/helpers { date }
 import /core/problem { Problem }
-import /periods { open_market }
+import /periods { describe, open_market, resolve }
 
 test "'night' with any name for one day is the night that begins on it" {
   request = each(
@@ -178,4 +181,51 @@ test "other blocks' names don't change 'night', and aren't changed by it" {
   name = each("night owl", "early night", "night hours")
   expect hours("Friday {name}", open_market(german_json.replace("evening", name)))
     == hours("Friday evening")
+}
+
+test "'night' with one day is that date's unbroken night, and 'nights' is its block" (
+  setting: Setting,
+) {
+  set_time_limit(120s)
+  (pair, date) = setting.open()
+  (today, weekday) = (shifted(date, -1), Kind.weekday(date.weekday()).words())
+  (night, block) =
+    (setting.nights(pair, day => day == date), setting.blocks(pair, day => day == date))
+  for at in 1..night.size { expect night[at] == night[at - 1] + 1h }
+
+  around = resolve(pair.market, today, "last week to W+2")
+  for name in ["{date}", "tomorrow", weekday, "next {weekday}", "{weekday} {date}"] {
+    expect resolve(pair.market, today, "{name} night") == night
+    expect resolve(pair.market, today, "night on {name}") == night
+    expect resolve(pair.market, today, "{name} nights") == block
+  }
+
+  expect resolve(pair.market, today, "last week to W+2 base ex tomorrow night")
+    == around.filter(start => not night.has(start))
+}
+
+test "'night' with a weekday is each of its whole nights, and with a range is the block" (
+  setting: Setting,
+) {
+  set_time_limit(120s)
+  (pair, date) = setting.open()
+  (weekday, next) = (date.weekday(), shifted(date, 1).weekday())
+  (one, other) = (Kind.weekday(weekday).words(), Kind.weekday(next).words())
+  expect resolve(pair.market, date, "this month {one} and {other} night")
+    == setting.nights(pair, day => day.month == date.month and [weekday, next].has(day.weekday()))
+  expect resolve(pair.market, date, "this month {one}-{other} night")
+    == setting.blocks(pair, day => day.month == date.month and [weekday, next].has(day.weekday()))
+}
+
+test "the block on one day or one weekday is written so that it reads back" (setting: Setting) {
+  set_time_limit(120s)
+  (pair, date) = setting.open()
+  is_weekly = each(false, true)
+  given = setting.blocks(pair, day => {
+    day == date or (is_weekly and day.month == date.month and day.weekday() == date.weekday())
+  })
+
+  for product in describe(pair.market, given) {
+    expect resolve(pair.market, date, product.name) == product.hours
+  }
 }

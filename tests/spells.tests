@@ -1,8 +1,15 @@
-// Examples of spells.
+// Spells, such as "Fri 18:00 to Mon 06:00".
 
-import ./request_helpers { expect_refused, german_json, hours, morning, run }
+import time { Date }
+import ./model/dates { DayOfYear, Kind, Period, Weekday, day_in }
+import ./model/markets { Place, Year, shifted }
+import ./model/requests { change_day, starts_where }
+import ./model/shapes { Shape }
+import ./model/spells { NearMidnight, is_repeated, position }
+import ./request_helpers { expect_refused, german_json, hours, hours_unless_refused, morning, run }
+import /core/helpers { german_calendar, open }
 import /core/problem { Problem, outside_calendar }
-import /periods { open_market }
+import /periods { open_market, resolve }
 
 test "a spell's days may be written in any way that names one day" {
   request = each(
@@ -126,4 +133,76 @@ test "a block whose name begins with A or B narrows a spell" {
   market = open_market(german_json.replace("morning", letter))
   expect hours("Fri 18:00 to Mon 06:00 {letter}", market).size == 8
   expect hours("30 Oct 22:00 to 31 Oct 02:00B", market).size == 5
+}
+
+type DaysOff = Int where -1 <= it <= 1
+
+// A time that's at or near a clock change.
+data End { days_off: DaysOff, clock: NearMidnight, is_repeat: Bool }
+
+test "a spell has the hours that the model does, or is refused as it should be" (
+  place: Place,
+  year: Year,
+  is_first: Bool,
+  ends: [End; 2],
+  shape: Shape,
+) {
+  set_time_limit(120s)
+  (pair, today) = (place.around(year), day_in(year, 0))
+  day = change_day(pair, today, is_first)
+  var words = List<Text>(), positions = List<Int>(), is_valid = true
+  for at, end in ends {
+    date = shifted(day, end.days_off)
+    clock = if at == 1 and end.clock == 0 and end.days_off < 1 {
+      24
+    } else {
+      end.clock.floor_mod(24)
+    }
+
+    // Most times aren't repeated, so only one of them is ever given a wrong B.
+    has_b = end.is_repeat and (is_repeated(pair, date, clock) or (at == 1 and clock == 4))
+    if has_b and not is_repeated(pair, date, clock) { is_valid = false }
+    words.push("{date} {clock}:00{if has_b { "B" } else { "" }}")
+    positions.push(position(pair, date, clock) + Int(has_b))
+  }
+
+  (spell, first, end) = (words.join(" to "), positions[0], positions[1])
+  if not is_valid or first >= end {
+    expect resolve(pair.market, today, spell) fails Problem { kind: :invalid_request, .. }
+    return
+  }
+
+  expect resolve(pair.market, today, spell) == starts_where(pair, at => first <= at < end)
+  if not shape.is_known_in(place) { return }
+
+  picked = pair.hours.map(hour => shape.has(place, hour))
+  expect resolve(pair.market, today, "{spell} {shape.words()}")
+    == starts_where(pair, at => first <= at < end and picked[at])
+  expect resolve(pair.market, today, "last year to next year base ex {spell} {shape.words()}")
+    == starts_where(pair, at => not (first <= at < end and picked[at]))
+}
+
+type OneDay = weekday(Weekday) | date(DayOfYear) | dated(DayOfYear) | tomorrow
+type Counting = Int where 0 <= it <= 3
+
+fn OneDay.words(self, today: Date, counting: Counting) -> Text {
+  word = ["", "this ", "next ", "last "][counting]
+  match self {
+    :weekday(n) => word + Kind.weekday(n).words()
+    :date(n) => word + Kind.named(:date(n)).words()
+    :dated(n) => Period.dated(:date(n), 0).words(today)
+    :tomorrow => "tomorrow"
+  }
+}
+
+test "a spell of whole days is the range of those days" (day: DayOfYear, from: OneDay, to: OneDay) {
+  set_time_limit(120s)
+  (market, today) = (open(german_calendar), day_in(2027, day))
+  for one in 0..=3 {
+    for other in 0..=3 {
+      (first, last) = (from.words(today, one), to.words(today, other))
+      expect hours_unless_refused("{first} 00:00 to {last} 24:00", market, today)
+        == hours_unless_refused("{first} to {last}", market, today)
+    }
+  }
 }

@@ -2,7 +2,7 @@
 // week.
 
 import time
-import ./model_periods { Named }
+import ./model/dates { Named }
 import ./request_helpers { expect_refused, meaning }
 import /core/helpers { open }
 import /core/market { Market }

@@ -1,7 +1,14 @@
-// Examples of spells between two plain weekdays.
+// Spells between two plain weekdays, which may come round every week.
 
+import time
+import ./model/dates { Weekday, day_in }
+import ./model/markets { Place, Year }
+import ./model/requests { starts_where }
+import ./model/shapes { Clock24 }
+import ./model/spells { Clock25, weekly_marks, weekly_words }
 import ./request_helpers { expect_refused, german_json, hours, morning, run, weekly }
-import /periods { open_market }
+import /core/problem { Problem }
+import /periods { open_market, resolve }
 
 test "a weekly spell is cut to the period that it narrows" {
   found = hours(each("Feb {weekly}", "{weekly} in Feb"))
@@ -95,4 +102,33 @@ test "a weekly spell's times are checked in each week" {
   expect_refused("Oct{link}Sat 22:00 to Sun 02:00B", "Drop the B")
   expect hours("30-31 Oct{link}Sat 22:00 to Sun 02:00B").size == if link == " " { 5 } else { 44 }
   expect hours("Mar{link}Sun 02:00 to Sun 03:00").size == if link == " " { 3 } else { 740 }
+}
+
+test "a weekly spell has the hours that the model does" (
+  place: Place,
+  year: Year,
+  month: time.Month,
+  from: (Weekday, Clock24),
+  to: (Weekday, Clock25),
+) {
+  set_time_limit(120s)
+  (pair, today) = (place.around(year), day_in(year, 0))
+  spell = weekly_words(from, to)
+  period = "{time.month_names[month - 1]} {year}"
+  length = (to.0 - from.0).floor_mod(7)
+  if 24 * length + to.1 <= from.1 {
+    expect resolve(pair.market, today, "{period}{each(" ", " ex ")}{spell}") fails Problem {
+      kind: :invalid_request,
+      ..,
+    }
+
+    return
+  }
+
+  is_marked = weekly_marks(pair, from, to)
+  is_in_period = pair.hours.map(hour => (hour.day.year, hour.day.month) == (year, month))
+  expect resolve(pair.market, today, "{period} {spell}")
+    == starts_where(pair, at => is_in_period[at] and is_marked[at])
+  expect resolve(pair.market, today, "{period} ex {spell}")
+    == starts_where(pair, at => is_in_period[at] and not is_marked[at])
 }

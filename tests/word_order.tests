@@ -1,7 +1,7 @@
 // Moves a period among the kinds of day that narrow it.
 
 import time { Date }
-import ./model_periods { DayOfYear, Period, day_in }
+import ./model/dates { DayOfYear, Period, day_in }
 import ./request_helpers { refusal }
 import /core/helpers { german_calendar, open }
 import /core/market { Market }

@@ -1,5 +1,10 @@
-// Examples of hours that are written as spells.
+// Hours that are written as spells.
 
+import time { Date }
+import ./model/dates { DayOfYear, day_in }
+import ./model/markets { Place, Year }
+import ./model/requests { Step, hours_after }
+import ./model/spells { clock_name }
 import ./request_helpers { german, hours, morning, morning_json }
 import /core/helpers { date, moment }
 import /core/market { Market }
@@ -73,4 +78,29 @@ test "hours are taken as they are for products" {
     kind: :outside_calendar,
     ..,
   }
+}
+
+test "written spells are the longest runs, are named by the clock, and read back" (
+  place: Place,
+  year: Year,
+  day: DayOfYear,
+  steps: [Step; 5],
+  read_on: Date,
+) {
+  set_time_limit(120s)
+  today = day_in(year, day)
+  pair = place.around(today.year)
+  given = hours_after(pair, today, steps)
+  spells = describe_spells(pair.market, given.reversed() + given.first_items(3))
+  expect spells.flat_map(spell => spell.hours) == given
+  for at, spell in spells {
+    (start, end) = (spell.hours[0], spell.hours[0] + 1h * spell.hours.size)
+    expect spell.hours[spell.hours.size - 1] + 1h == end
+    expect spells.get(at + 1)?.hours[0] != end
+    expect spell.name == "{clock_name(place, start)} to {clock_name(place, end)}"
+    expect resolve(pair.market, read_on, spell.name) == spell.hours
+  }
+
+  if given.is_empty() { return }
+  expect resolve(pair.market, read_on, spells.map(spell => spell.name).join(" + ")) == given
 }

@@ -1,6 +1,6 @@
 // A year that's written with the word "year" beside a shorter period.
 
-import ./model_periods { DayOfYear, Period, day_in }
+import ./model/dates { DayOfYear, Period, day_in }
 import ./request_helpers { expect_refused, hours }
 import /core/helpers { german_calendar, open }
 import /periods { resolve }

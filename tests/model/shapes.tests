@@ -1,7 +1,7 @@
 // The slow model's words that pick hours out of a period.
 
 import time { Date }
-import ./model_markets { Hour, Place, blocks }
+import ./markets { Hour, Place, blocks }
 
 pub type Clock24 = Int where 0 <= it <= 23
 pub type Length = Int where 1 <= it <= 23

@@ -2,7 +2,7 @@
 // library's code.
 
 import time { Date, Month }
-import ./model_markets { shifted }
+import ./markets { shifted }
 
 pub type Quarter = Int where 1 <= it <= 4
 pub type Week = Int where 1 <= it <= 53
