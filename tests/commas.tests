@@ -5,8 +5,44 @@ import ./model/dates { Quarter, Week }
 import ./model/markets { Place }
 import ./model/requests { Piece, When, starts_where }
 import ./model/shapes { Shape }
+import ./request_helpers { hours }
 import /core/helpers { date }
+import /core/problem { invalid_request }
 import /periods { resolve }
+
+test "a comma that could narrow or add is refused, with both ways out" {
+  (earlier, later, narrowed, both) = each(
+    ("next week Mon-Fri", "08:00-20:00", 60, 144),
+    ("Q1 weekdays", "peak", 768, 1536),
+    ("Q1 nights", "weekends", 207, 1135),
+    ("next week", "Mon-Fri", 120, 168),
+    ("next weekend", "Sat", 24, 48),
+  )
+
+  expect hours("{earlier}, {later}") fails invalid_request(
+    "it's unclear whether '{later}' narrows '{earlier}'. Drop the comma to narrow, or write 'and' "
+      + "to have both"
+  )
+
+  expect hours("{earlier} {later}").size == narrowed
+  expect hours("{earlier}{each(" and", ", and", ", &")} {later}").size == both
+}
+
+test "any other comma makes a list" {
+  (request, count) = each(
+    ("Q1 Mon peak, Tue nights", 260),
+    ("Q1 Mon,Wed-Fri peak", 612),
+    ("Q1 peak ex Feb, holidays", 492),
+    ("next week ex weekends, nights", 80),
+    ("Jan-Feb ex Feb, Mon-Fri", 240),
+    ("next week weekends, peak Feb", 48 + 240),
+    ("next Wed, Thu", 48),
+    ("next weekend, Monday", 72),
+    ("12 Feb, Friday", 24),
+  )
+
+  expect hours(request).size == count
+}
 
 // A weekday after a comma can't continue any of these as a list, since each has such a day.
 type Narrowed =

@@ -1,13 +1,49 @@
-// Writes "this", "next" or "last" before a range of two weekdays, months or quarters.
+// "this", "next" or "last" goes with the whole of a range of two weekdays, months or quarters.
 
 import time { Date, Month }
 import ./model/dates { Dates, DayOfYear, Kind, Quarter, Weekday, day_in }
 import ./model/markets { Place, Year, shifted }
+import ./request_helpers { german, hours }
 import /core/helpers { date, german_calendar, open }
 import /core/market { Market }
-import /core/problem { ProblemKind }
+import /core/problem { Problem, ProblemKind }
 import /core/selection { Clause }
 import /reading/request { read_request }
+
+test "'this', 'next' and 'last' go with a whole range of weekdays, months or quarters" {
+  (today, request, meaning, count) = each(
+    ("2027-01-06", "this Oct-Mar", "2026-10-01 to 2027-03-31", 4368),
+    ("2027-01-06", "next Oct-Mar", "2027-10-01 to 2028-03-31", 4392),
+    ("2027-01-06", "this Q4 to Q1", "2026-10-01 to 2027-03-31", 4368),
+    ("2027-01-06", "this Mon-Fri", "2027-01-04 to 2027-01-08", 120),
+    ("2027-01-06", "next Mon-Fri", "2027-01-11 to 2027-01-15", 120),
+    ("2027-01-06", "last Mon-Fri", "2026-12-28 to 2027-01-01", 120),
+    ("2027-01-09", "this Mon-Fri", "2027-01-11 to 2027-01-15", 120),
+    ("2027-01-09", "last Mon-Fri", "2027-01-04 to 2027-01-08", 120),
+    ("2027-01-06", "Jan ex this Mon-Fri", "1-3 Jan 27, 9-31 Jan", 624),
+  )
+
+  expect hours(request, german, date(today)).size == count
+  expect hours(request, german, date(today)) == hours(meaning)
+}
+
+test "before any other range, the word goes with the first end" {
+  (request, meaning) = each(
+    ("this Oct to Q1", "Win-27"),
+    ("this Oct-Mar 28", "Win-27"),
+    ("last Mon to this Fri", "2027-01-04 to 2027-01-08"),
+    ("last Mon to weekend", "2027-01-04 to 2027-01-10"),
+    ("this month to Mar", "Q1-27"),
+    ("rest of Jan-Mar", "2027-01-07 to 2027-03-31"),
+  )
+
+  expect hours(request) == hours(meaning)
+}
+
+test "a range after 'next' is still no whole year, and no end of another range" {
+  request = each("next Jan-Dec and 2029", "next Mon-Wed-Fri")
+  expect hours(request) fails Problem { kind: :invalid_request, .. }
+}
 
 type Ends = weekdays(Weekday, Weekday) | months(Month, Month) | quarters(Quarter, Quarter)
 

@@ -1,8 +1,19 @@
-// Compares each market's days with the slow model's.
+// Each of a market's hours is in one delivery day.
 
 import ./model/markets { Place, World, Year, change_days, shifted }
+import /core/helpers { date, moment, morning_calendar, open }
 import /core/problem { Problem }
 import /periods { delivery_day, resolve }
+
+test "the early morning belongs to the day before" {
+  market = open(morning_calendar)
+  expect delivery_day(market, moment("2027-01-08T05:59:59+01:00")) == date("2027-01-07")
+  expect delivery_day(market, moment("2027-01-08T06:00:00+01:00")) == date("2027-01-08")
+  expect delivery_day(market, moment("2026-01-01T05:00:00+01:00")) fails Problem {
+    kind: :outside_calendar,
+    ..,
+  }
+}
 
 fn expect_days_agree(world: World) {
   (market, hours) = (world.market(), world.hours())

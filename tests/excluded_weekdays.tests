@@ -1,9 +1,43 @@
-// Lists a weekday after an excluded period, and compares what's left with the slow model.
+// A weekday that's listed after an excluded period comes out of every week, or is refused.
 
 import ./model/dates { DayOfYear, Period, Weekday, day_in }
 import ./model/markets { Place }
-import ./request_helpers { expect_refused }
+import ./request_helpers { expect_refused, hours }
+import /core/problem { Problem }
 import /periods { resolve }
+
+test "an excluded weekday comes out of every week, whatever year is listed before it" {
+  (request, meaning) = each(
+    ("Q1 ex Feb-27 and weekend", "Jan and Mar weekdays"),
+    ("Q1 ex Feb 2027, Sat-Sun", "Jan and Mar weekdays"),
+    ("Q1 peak ex W05-27 and Fri", "Q1 Mon-Thu peak ex W05"),
+  )
+
+  expect hours(request).size == hours(meaning).size
+  expect hours(request) == hours(meaning)
+}
+
+test "an excluded weekday that could be one day or all of them is refused" {
+  request = each(
+    "Q1 ex next Wed and Thu",
+    "Q1 ex next weekend and Monday",
+    "Q1 ex 12 Feb, Friday",
+    "Q1 ex 12 Feb 27 and weekend",
+  )
+
+  expect hours(request) fails Problem { kind: :invalid_request, .. }
+}
+
+test "an excluded weekday is clear if it has its own 'ex', comes first or only comes once" {
+  (request, meaning) = each(
+    ("Q1 ex next Wed ex Thu", "Q1 Fri-Wed ex 13 Jan"),
+    ("Q1 ex Thu and next Wed", "Q1 Fri-Wed ex 13 Jan"),
+    ("next week ex 13 Jan and Thu", "11-12 Jan, 15-17 Jan"),
+    ("next week peak and nights ex 13 Jan 27, Thu", "11-12 Jan, 15-17 Jan peak and nights"),
+  )
+
+  expect hours(request) == hours(meaning)
+}
 
 const weekday_names: [Str; 7] = ["Mon", "Tue", "Wed", "Thu", "Friday", "Sat", "Sunday"]
 type Length = Int where 1 <= it <= 3

@@ -1,10 +1,69 @@
 // "Feb 26" can be a day or a whole month. No request may have it as both.
 
 import time { Date, Month }
-import ./request_helpers { expect_refused, hours, hours_unless_refused }
+import ./request_helpers { expect_refused, hours, hours_unless_refused, run }
 import /core/helpers { date, german_calendar, open }
 import /core/market { Market }
-import /core/problem { Problem }
+import /core/problem { Problem, invalid_request }
+
+test "a month and a number beside a month-first day are refused, with both ways out" {
+  (request, culprit) = each(
+    ("Feb 26 - Mar 3, 2027", "Feb 26"),
+    ("Dec 27 - Jan 2, 2028", "Dec 27"),
+    ("March 27 and March 28, 2027", "March 27"),
+    ("Feb 26, 2027 - Mar 28", "Mar 28"),
+    ("Q1 ex Jan 27 - Feb 2, 2027", "Jan 27"),
+    ("March 27 ex March 28, 2027", "March 27"),
+    ("Feb 26, 2027 + Mar 28", "Mar 28"),
+    ("Feb 12 to Feb 14, 2027", "Feb 12"),
+    ("Feb 3 - Feb 9, 2027", "Feb 3"),
+    ("Feb 3rd and Feb 9 2027", "Feb 3"),
+    ("Jan 1 2027 - Jan 31", "Jan 31"),
+    ("Cal-40 + 30 Feb + Feb 26 - Mar 3, 2027", "Feb 26"),
+    // The number before the month isn't its day, and the one after the comma isn't its year.
+    ("Jan-27 - Feb 27 + Mar 3, 2027", "Feb 27"),
+    ("18:00 Feb 27 + 18:00 Mar 3, 2027", "Feb 27"),
+    ("Feb 28, 2027-03-05 + Mar 3, 2027", "Feb 28"),
+  )
+
+  expect hours(request) fails invalid_request(
+    "it's unclear whether '{culprit}' is a day or a whole month. Either give the day its own year, "
+      + "or write the month like 'Feb-26'"
+  )
+}
+
+test "a clear month or day may be beside a month-first day" {
+  (request, count) = each(
+    ("Feb 26, 2027 - Mar 3, 2027", 144),
+    ("26 Feb - 3 Mar, 2027", 144),
+    ("Jan-27 to Feb 2, 2027", 792),
+    ("Jan27 to Feb 2, 2027", 792),
+    ("Jan '27 to Feb 2, 2027", 792),
+    ("Jan 2027 to Feb 2, 2027", 792),
+    ("12 Feb 27 and March 28, 2027", 47),
+    ("1-15 Feb 27 and March 28, 2027", 383),
+    ("Q1 28 and March 28, 2027", 2206),
+    ("Feb 18:00 + March 28, 2027", 28 + 23),
+  )
+
+  expect hours(request).size == count
+}
+
+test "with no month-first day, a month and a number are a whole month" {
+  expect hours("Jan 27 - Mar 27") == run("2027-01-01T00:00:00+01:00", 2159)
+  expect hours("Q1 ex Feb 27").size == 1487
+}
+
+test "a number that can't be a day is a year, even beside a month-first day" {
+  market = open(german_calendar.replace("2029", "2032"))
+  expect hours("Mar 3, 2027 + Feb 32", market) == hours("2027-03-03 + Feb-32", market)
+}
+
+test "a month in a block's name is neither a day nor a month" {
+  market = open(german_calendar.replace("morning", "tariff May 1"))
+  expect hours("Mar 3, 2027 tariff May 1", market).size == 4
+  expect hours("Feb 28 + tariff May 1 2027", market).size == 696 + 365 * 4
+}
 
 fn month_first(day: Date) -> Text { "{time.month_names[day.month - 1]} {day.day}" }
 

@@ -1,7 +1,45 @@
-// Lists kinds of day or loads, and narrows the list by the words after it. It has to give each
-// item's narrowed hours, or be refused if the first items may have been meant whole.
+// Words after a list of kinds of day or of loads narrow each of its items. It's refused if the
+// first items may have been meant whole.
 
 import ./request_helpers { expect_refused, hours }
+import /core/problem { Problem }
+
+test "a list that may be narrowed only in its last part is refused" {
+  request = each(
+    "Q1 weekends and weekday nights",
+    "Q1 weekdays, weekend nights",
+    "Q1 weekends & Mon-Fri nights",
+    "Q1 weekends and Mon,Tue nights",
+    "Q1 holidays,Sat and Sun peak",
+    "weekends and weekday Q1 nights",
+    "Q1 base ex weekends and weekday nights",
+    "Q1 peak and offpeak weekends",
+    "Q1 peak,offpeak nights",
+    "Q1 base ex peak and offpeak weekends",
+  )
+
+  expect hours(request) fails Problem { kind: :invalid_request, .. }
+}
+
+test "a list is clear if it's narrowed as a whole, or not at all" {
+  (request, count) = each(
+    ("Q1 weekends + Q1 weekday nights", 1135),
+    ("Q1 weekday and weekend nights", 719),
+    ("Q1 Sat and Sun nights", 207),
+    ("Q1 Tues and Thurs nights", 200),
+    ("Q1 weekends and holidays nights", 231),
+    ("Q1 Mon-Fri and weekends nights", 719),
+    ("Q1-27 weekdays,Sun night", 615),
+    ("Q1 nights on weekdays and Sun", 615),
+    ("Q1 weekends and Mon", 935),
+    ("Q1 peak and offpeak", 2159),
+    ("Q1 weekends peak and offpeak", 623),
+    ("Q1 offpeak and off-peak weekends", 623),
+    ("peak and offpeak in Q1", 2159),
+  )
+
+  expect hours(request).size == count
+}
 
 table Day  | text: Str  | is_plural: Bool {
   weekdays | "weekdays" | true

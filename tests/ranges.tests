@@ -1,10 +1,21 @@
-// Writes both ends of a range in many ways. A dash with a space beside it has to mean "to".
+// A dash with a space beside it means "to", however the ends of its range are written.
 
 import time { Date }
 import ./model/dates { DayOfYear, Named, day_in }
-import ./request_helpers { meaning }
+import ./request_helpers { hours, meaning }
 import /core/helpers { german_calendar, open }
 import /core/market { Market }
+
+test "a date keeps its year before a spaced dash and a month" {
+  (request, meaning) = each(
+    ("15-Feb-27 - Dec-28", "2027-02-15 to 2028-12-31"),
+    ("15-Feb-27 – Jun 2027", "2027-02-15 to 2027-06-30"),
+    ("Cal-27 ex 15-Feb-27 - Mar-27", "Cal-27 ex 2027-02-15 to 2027-03-31"),
+  )
+
+  expect hours(request).size == hours(meaning).size
+  expect hours(request) == hours(meaning)
+}
 
 // Returns the ways to write a period's name with a year.
 fn spellings(named: Named, name: Str, year: Int) -> List<Text> {

@@ -1,11 +1,16 @@
-// Compares the days that a period stands for with the slow model's, on any reference date.
+// Which days a period stands for, on any reference date.
 
 import time { Date }
 import ./model/dates { Abbreviation, Dates, DayOfYear, Named, Period, Range, Unit, day_in }
 import ./model/markets { Pair, Place, Year, shifted }
+import ./request_helpers { german, hours }
 import /core/helpers { date }
 import /core/problem { Problem }
 import /periods { resolve }
+
+test "a balance has no hours on the period's last day" {
+  expect hours("BOM", german, date("2027-01-31")) == []
+}
 
 // Expects the hours of these periods, or a refusal if one doesn't exist or isn't in the calendar.
 fn Pair.expect_gives(self, today: Date, request: Str, periods: [Dates?]) {

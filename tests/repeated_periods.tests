@@ -1,11 +1,49 @@
-// Writes a period with "next" after another period. Nobody means the same days twice, so the
-// request has to be refused just when the slow model finds that they are.
+// Nobody means the same days twice, so a period with "next" is refused just when it repeats the one
+// before it.
 
 import time { Date }
 import ./model/dates { Dates, DayOfYear, Kind, Period, day_in }
-import ./request_helpers { expect_refused, hours }
-import /core/helpers { german_calendar, open }
+import ./request_helpers { expect_refused, german, hours }
+import /core/helpers { date, german_calendar, open }
 import /core/market { Market }
+import /core/problem { Problem }
+
+test "a period with 'next' that only repeats the one before it is refused" {
+  request = each(
+    "this weekend and next weekend",
+    "weekend to next weekend",
+    "Friday to next Friday",
+    "Q1 to next Q1",
+    "Feb, next month",
+    "this Sat-Sun and next Sat-Sun",
+    "today to Friday and next Friday",
+    "9-10 Jan and next weekend to Tue",
+    "this weekend nights and next weekend nights",
+    "Q1 ex this weekend and next weekend",
+    "Q1 ex Feb, holidays and next Feb",
+    "Q1 ex Friday to next Friday",
+  )
+
+  expect hours(request) fails Problem { kind: :invalid_request, .. }
+}
+
+test "'next' is clear where it brings other days, or begins a list" {
+  (request, meaning) = each(
+    ("Thursday to next Friday", "7-8 Jan"),
+    ("this week and next week", "4-17 Jan"),
+    ("Q1 and next Q1", "Q1-27 and Q1-28"),
+    ("next weekend and this weekend", "9-10 Jan"),
+    ("this weekend + next weekend", "9-10 Jan"),
+    ("Thursday to tomorrow", "7 Jan"),
+    ("next week peak and nights", "11-17 Jan peak and nights"),
+    ("Q1 ex weekend and next weekend", "Q1 weekdays"),
+    ("2026-2027 ex Feb and next Feb", "2026-2027 ex Feb"),
+  )
+
+  expect hours(request) == hours(meaning)
+  expect hours("this weekend and next weekend", german, date("2027-01-09"))
+    == hours("9-10 Jan, 16-17 Jan")
+}
 
 fn written(dates: Dates) -> Text { "{dates.first} to {dates.last}" }
 

@@ -1,12 +1,23 @@
-// Moves a period among the kinds of day that narrow it.
+// A period may come anywhere among the kinds of day that narrow it.
 
 import time { Date }
 import ./model/dates { DayOfYear, Period, day_in }
-import ./request_helpers { refusal }
+import ./request_helpers { hours, refusal }
 import /core/helpers { german_calendar, open }
 import /core/market { Market }
 import /core/problem { Problem }
 import /periods { resolve }
+
+test "a weekday after 'and' isn't lost to the kind of day before its period" {
+  request = each(
+    "weekdays next week and Saturday",
+    "Mon next week and Fri",
+    "workdays in Feb, weekend",
+    "Q1 base ex Mondays in Feb and Fri",
+  )
+
+  expect hours(request) fails Problem { kind: :invalid_request, .. }
+}
 
 const kinds: [Str; 7] = ["weekdays", "workdays", "holidays", "Sundays", "Mon", "Tue-Thu", "weekend"]
 type Kind = Int where 0 <= it < kinds.size

@@ -1,9 +1,78 @@
-// Writes a period and its year in many ways. Each has to give just that period, or be refused.
+// However a period and its year are written, they give just that period, or are refused.
 
 import time { Date, Month, YearMonth }
+import ./request_helpers { hours }
 import /core/helpers { date, german_calendar, open }
-import /core/problem { Problem }
+import /core/problem { Problem, invalid_request }
 import /periods { resolve }
+
+test "a year places its period, as it's written in emails" {
+  (request, meaning, count) = each(
+    ("Winter 2026-2027", "Win-26", 4368),
+    ("Winter 2026-27", "Win-26", 4368),
+    ("Win 26-27", "Win-26", 4368),
+    ("12 February, 2027", "2027-02-12", 24),
+    ("February 12, 2027", "2027-02-12", 24),
+    ("Feb 12 2027", "2027-02-12", 24),
+    ("March 28, 2027", "2027-03-28", 23),
+    ("Feb 28", "Feb-28", 696),
+    ("Q1, 2028 peak", "Q1-28 peak", 780),
+    ("week 5, 2027", "1-7 Feb 27", 168),
+    ("Cal-27 peak ex Feb, 2027", "Cal-27 peak ex Feb-27", 2892),
+    ("2027-Q2 peak", "Q2-27 peak", 780),
+    ("2027-W05", "1-7 Feb 27", 168),
+    ("2026-W53", "2026-12-28 to 2027-01-03", 168),
+  )
+
+  expect hours(request).size == count
+  expect hours(request) == hours(meaning)
+}
+
+test "a period that its year doesn't have is refused" {
+  (request, reason) = each(
+    ("Winter 2026-2028", "a winter ends in the year after it begins, as in 'Win 27/28'"),
+    ("February 30, 2027", "there's no such period as 'February 30, 2027'"),
+    ("2027-W53", "there's no such period as '2027-W53'"),
+  )
+
+  expect hours(request) fails invalid_request(reason)
+}
+
+test "a bare year beside anything but whole years is refused" {
+  (request, culprit) = each(
+    ("Q1 2027 and 2028", "2028"),
+    ("Q1 2027-2028", "Q1 2027-2028"),
+    ("Q1 peak, 2028", "2028"),
+    ("Jan 2026, 2027, 2028", "2027"),
+    ("2027-Feb", "2027-Feb"),
+    ("2027-Q2 2028", "2027-Q2 2028"),
+    ("Q1 2027 and 2040", "2040"),
+    ("next Q1, 2028", "2028"),
+    ("2027-2028 ex Q1 2027 and 2028", "2028"),
+    ("2027-2028 ex holidays, 2027", "2027"),
+  )
+
+  expect hours(request) fails invalid_request(
+    "it's unclear whether '{culprit}' names a whole year. If so, write that year like 'Cal-28', "
+      + "and if not, give each period its own year"
+  )
+}
+
+test "a bare year is whole beside other whole years, or in a list of its own" {
+  (request, count) = each(
+    ("2027 and 2028", 17_544),
+    ("2026-2028", 26_304),
+    ("Cal-27 to 2028", 17_544),
+    ("this year, 2028", 17_544),
+    ("Q1-27 and Cal-28", 10_943),
+    ("Q1-27 + 2028", 10_943),
+    ("2027 ex Aug", 8016),
+    ("Win-27 ex 2028", 2209),
+    ("2027 Mon peak and Tue nights", 52 * (12 + 8)),
+  )
+
+  expect hours(request).size == count
+}
 
 type Year = Int where 2027 <= it <= 2028
 type Quarter = Int where 1 <= it <= 4
