@@ -63,6 +63,17 @@ test "Q1 peak ex Feb" {
   expect found.last_items(12) == run("2027-03-31T08:00:00+02:00", 12)
 }
 
+test "loads, exclusions and ranges have other spellings" {
+  (request, count) = each(
+    ("Q1 pk without Feb", 528),
+    ("Q1 peakload except Feb", 528),
+    ("Q1 op excluding Feb", 959),
+    ("Jan thru Mar BL", 2159),
+  )
+
+  expect hours(request).size == count
+}
+
 test "a request that can't be read says why" {
   (request, reason) = each(
     ("", "expected a period or a kind of hour at the end"),

@@ -39,6 +39,11 @@ test "an excluded weekday is clear if it has its own 'ex', comes first or only c
   expect hours(request) == hours(meaning)
 }
 
+test "an excluded weekday is unclear after six days, and clear after seven" {
+  expect_refused("Q1 ex 11-16 Jan and Mon", "once or in every week")
+  expect hours("Q1 ex 11-17 Jan and Mon").size == 1703
+}
+
 const weekday_names: [Str; 7] = ["Mon", "Tue", "Wed", "Thu", "Friday", "Sat", "Sunday"]
 type Length = Int where 1 <= it <= 3
 

@@ -3,7 +3,9 @@
 import time { Date }
 import ./model/dates { Kind, Weekday }
 import ./model/markets { shifted }
-import ./request_helpers { expect_refused, german, hours, wednesday }
+import ./request_helpers {
+  dated, expect_refused, german, hours, morning, run, spell_names, wednesday,
+}
 import /periods { delivery_day }
 
 test "a date's weekday leaves the other exclusions as they are" {
@@ -66,6 +68,28 @@ test "each date of a list goes by its own weekday, and has no hours if that's wr
   )
 
   expect hours(request) == hours(meaning)
+}
+
+test "every date of a list may have its weekday" {
+  expect hours("Fri 12 Feb, Sat 13 Feb and Sun 14 Feb").size == 72
+  expect hours("Q1 peak ex Fri 12 Feb and Mon 15 Feb").size == 744
+  expect spell_names("Sat 27 Mar and Sun 28 Mar", morning) == ["27-Mar-27 06:00 to 29-Mar-27 06:00"]
+  expect hours("Sat 27 Mar and Sun 28 Mar", morning).size == 47
+}
+
+test "a date's night runs into the next date's morning as the clocks change" {
+  (request, name, count) = each(
+    ("Sat 30 Oct night and Sun 31 Oct morning", "30-Oct-27 22:00 to 31-Oct-27 10:00", 13),
+    ("Sat 27 Mar night and Sun 28 Mar morning", "27-Mar-27 22:00 to 28-Mar-27 10:00", 11),
+  )
+
+  expect spell_names(request) == [name]
+  expect hours(request).size == count
+}
+
+test "'on' may come between a weekday and its date, but not a spell's" {
+  expect hours("Fri on 12 Feb") == run("2027-02-12T00:00:00+01:00", 24)
+  expect_refused("Fri on {dated}", "narrows it or only says what day a date is")
 }
 
 test "a wrong weekday is refused on a date that follows another period" {

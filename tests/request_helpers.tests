@@ -2,11 +2,11 @@
 // in the German sample on Wednesday 6 January 2027, as README.md's examples are.
 
 import time { Date }
-import /core/helpers { moment }
+import /core/helpers { date, moment }
 import /core/market { Market }
 import /core/problem { Problem }
 import /core/selection { Clause }
-import /periods { open_market, resolve }
+import /periods { describe_spells, open_market, resolve }
 import /reading/request { read_request }
 
 pub const german_json: Str = embed "../calendars/german-power.json"
@@ -48,6 +48,16 @@ pub fn refusal(request: Str, market: Market = german, today: Date = wednesday) -
 pub fn expect_refused(request: Str, advice: Str, market: Market = german, today: Date = wednesday) {
   problem = refusal(request, market, today) else panic("'{request}' wasn't refused")
   expect problem.kind == :invalid_request and problem.message.contains(advice)
+}
+
+// Returns the names of the request's spells, having checked that each reads back.
+pub fn spell_names(request: Str, market: Market = german) -> List<Text> {
+  spells = describe_spells(market, hours(request, market))
+  for spell in spells {
+    expect resolve(market, date("1999-07-01"), spell.name) == spell.hours
+  }
+
+  spells.map(spell => spell.name)
 }
 
 // Returns `count` hours in a row.

@@ -1,7 +1,7 @@
 // Kinds of day that are listed after a load or a time of day.
 
 import ./model/markets { shifted }
-import ./request_helpers { expect_refused, hours, wednesday }
+import ./request_helpers { expect_refused, hours, run, wednesday }
 
 const advice: Str = "Give it its own period, or its own 'ex'"
 
@@ -35,6 +35,17 @@ test "a kind of day is clear by itself, or with a week or more to share" {
   )
 
   expect hours(request).size == count
+}
+
+test "six days are too few to share, and seven are enough" {
+  expect_refused("11-16 Jan nights and weekends", advice)
+  expect hours("11-17 Jan nights and weekends").size == 88
+}
+
+test "a weekend's days each need their own period" {
+  expect_refused("next weekend Sat morning and Sun evening", each("'Sun evening'", advice))
+  expect hours("next weekend Sat morning + next weekend Sun evening")
+    == run("2027-01-09T06:00:00+01:00", 4) + run("2027-01-10T18:00:00+01:00", 4)
 }
 
 type Ahead = Int where 0 <= it <= 100

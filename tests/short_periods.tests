@@ -19,6 +19,7 @@ test "a spell that a short period would cut is refused" {
     "next week {weekly}",
     "{weekly} next week",
     "this weekend {weekly}",
+    "11-17 Jan {weekly}",
     "W02 and W03 {weekly}",
     "Jan base ex next week {weekly}",
   )

@@ -1,6 +1,6 @@
 // Sums whose narrowing words may have been meant for both parts.
 
-import ./request_helpers { dated, expect_refused, hours, weekly }
+import ./request_helpers { dated, expect_refused, hours, refusal, weekly }
 
 test "a '+' between two periods is refused where just one side is narrowed" {
   request = each(
@@ -38,6 +38,11 @@ test "any other '+' adds its parts as they're written" {
   )
 
   expect hours(request).size == count
+}
+
+test "a '+' is checked once the parts on both sides of it have been read, and before the next" {
+  expect_refused("Jul+Aug peak + Jan-30", "whether 'Jul' is whole")
+  expect refusal(each("Jan-30 + Jul+Aug peak", "Jul+Aug-30 peak"))?.kind == :outside_calendar
 }
 
 // Each says whether its first and its last words are whole days, and whether it narrows itself.

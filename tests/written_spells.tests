@@ -5,32 +5,21 @@ import ./model/dates { DayOfYear, day_in }
 import ./model/markets { Place, Year }
 import ./model/requests { Step, hours_after }
 import ./model/spells { clock_name }
-import ./request_helpers { german, hours, morning, morning_json }
-import /core/helpers { date, moment }
-import /core/market { Market }
+import ./request_helpers { german, morning, morning_json, spell_names }
+import /core/helpers { moment }
 import /core/problem { Problem }
 import /periods { describe_spells, open_market, resolve }
 
-// Each name also has to read back.
-fn names(request: Str, market: Market = german) -> List<Text> {
-  spells = describe_spells(market, hours(request, market))
-  for spell in spells {
-    expect resolve(market, date("1999-07-01"), spell.name) == spell.hours
-  }
-
-  spells.map(spell => spell.name)
-}
-
 test "each longest run is a spell, in order of time" {
-  expect names("next weekend nights") == [
+  expect spell_names("next weekend nights") == [
     "09-Jan-27 00:00 to 09-Jan-27 06:00",
     "09-Jan-27 22:00 to 10-Jan-27 06:00",
     "10-Jan-27 22:00 to 11-Jan-27 00:00",
   ]
 
-  expect names("Cal-27") == ["01-Jan-27 00:00 to 01-Jan-28 00:00"]
-  expect names("Jan", morning) == ["01-Jan-27 06:00 to 01-Feb-27 06:00"]
-  expect names("Sun peak") == []
+  expect spell_names("Cal-27") == ["01-Jan-27 00:00 to 01-Jan-28 00:00"]
+  expect spell_names("Jan", morning) == ["01-Jan-27 06:00 to 01-Feb-27 06:00"]
+  expect spell_names("Sun peak") == []
 }
 
 test "each end is what the clock shows, with A or B just when that's repeated" {
@@ -41,7 +30,7 @@ test "each end is what the clock shows, with A or B just when that's repeated" {
     ("28 Mar 01:00", "28-Mar-27 01:00 to 28-Mar-27 03:00"),
   )
 
-  expect names(request) == [name]
+  expect spell_names(request) == [name]
 }
 
 test "a spell may end with the calendar, even as the clocks change" {
@@ -52,7 +41,7 @@ test "a spell may end with the calendar, even as the clocks change" {
 
   calendar =
     morning_json.replace("2028-12-31", last_day).replace(`"day_start": 6`, `"day_start": 2`)
-  expect names(last_day, open_market(calendar)) == [name]
+  expect spell_names(last_day, open_market(calendar)) == [name]
 }
 
 test "a spell may begin or end with the first or last day that a calendar can have" {
@@ -65,8 +54,8 @@ test "a spell may begin or end with the first or last day that a calendar can ha
   calendar = `{"time_zone": "UTC", "first_day": "DAY", "last_day": "DAY", "day_start": START}`
     .replace("DAY", day)
     .replace("START", "{day_start}")
-  expect names(day, open_market(calendar)) == [name]
-  expect names("{day} 02:00", open_market(calendar)).size == 1
+  expect spell_names(day, open_market(calendar)) == [name]
+  expect spell_names("{day} 02:00", open_market(calendar)).size == 1
 }
 
 test "hours are taken as they are for products" {
