@@ -33,6 +33,8 @@ pub fn day_text(day: Int) -> Text {
 
 pub fn Days.has(self, day: Int) -> Bool { @first <= day <= @last }
 
+pub fn Days.is_less_than_a_week(self) -> Bool { @last - @first + 1 < 7 }
+
 pub fn Days.overlaps(self, other: Days) -> Bool {
   max(@first, other.first) <= min(@last, other.last)
 }

@@ -2,7 +2,7 @@
 
 import ./days { Days }
 import ./market { Window }
-import ./spell { ClockTime, Spell }
+import ./spell { ClockTime, Spell, hours_per_week }
 import ./timeline { DayStart, Timeline }
 
 // `nights` has the night of each of its dates, even where that runs past the last of them.
@@ -49,6 +49,14 @@ pub fn Period.delivery_days(self, day_start: DayStart) -> Days {
   Days {
     first: (from.reading - day_start).floor_div(24),
     last: (last_reading - day_start).floor_div(24),
+  }
+}
+
+// A spell's week is counted by the clock.
+pub fn Period.is_less_than_a_week(self) -> Bool {
+  match self {
+    :days(days) | :nights(days, _) => days.is_less_than_a_week()
+    :spell(spell) => spell.clock_hours() < hours_per_week
   }
 }
 

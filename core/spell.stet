@@ -2,6 +2,12 @@
 
 import ./days { day_text }
 
+// A week has this many readings of the clock, even if it has a real hour more or less.
+pub const hours_per_week = 7 * 24
+
+// The claims use this in place of `hours_per_week`, so that a slip there can't change a claim too.
+pub spec fn readings_in_weeks(weeks: Int) -> Int { 24 * 7 * weeks }
+
 // `reading` counts hours since the clock showed the start of 1970. `is_repeat` is true for the
 // second of a repeated pair. A time that the clocks skip falls between two hours, as the jump does.
 pub data ClockTime { reading: Int, is_repeat: Bool = false }
@@ -27,6 +33,9 @@ pub Spell is Shown {
   fn text(self) -> Text { "{@from} to {@to}" }
 }
 
+// Returns how far the clock moves from the spell's start to its end.
+pub fn Spell.clock_hours(self) -> Int { @to.reading - @from.reading }
+
 // The claims use this in place of `is_before`, so that a slip there can't change a claim too.
 pub spec fn Spell.includes(self, reading: Int, is_repeat: Bool) -> Bool {
   rank(@from.reading, @from.is_repeat)
@@ -40,21 +49,21 @@ pub fn Spell.has_weekly(self, time: ClockTime) -> Bool {
 
   // Only the latest week in which the spell has begun by then needs to be tried.
   begins_after_its_reading = @from.is_repeat and not time.is_repeat
-  weeks = (time.reading - @from.reading - Int(begins_after_its_reading)).floor_div(168)
-  ClockTime { ..time, reading: time.reading - 168 * weeks }.is_before(@to)
+  weeks = (time.reading - @from.reading - Int(begins_after_its_reading)).floor_div(hours_per_week)
+  ClockTime { ..time, reading: time.reading - hours_per_week * weeks }.is_before(@to)
 }
 
 // Counting round the week from `from`, the time comes before `to` does.
 pub spec fn Spell.includes_weekly(self, reading: Int, is_repeat: Bool) -> Bool {
   from = rank(@from.reading, @from.is_repeat)
-  (rank(reading, is_repeat) - from).floor_mod(rank(168, false))
+  (rank(reading, is_repeat) - from).floor_mod(rank(readings_in_weeks(1), false))
     < rank(@to.reading, @to.is_repeat) - from
 }
 
 pub fn Spell.plus_weeks(self, weeks: Int) -> Spell {
   Spell {
-    from: ClockTime { ..@from, reading: @from.reading + 168 * weeks },
-    to: ClockTime { ..@to, reading: @to.reading + 168 * weeks },
+    from: ClockTime { ..@from, reading: @from.reading + hours_per_week * weeks },
+    to: ClockTime { ..@to, reading: @to.reading + hours_per_week * weeks },
   }
 }
 
@@ -68,7 +77,7 @@ pub fn Spell.shared_with(self, other: Spell) -> Spell {
 
 // The same as `includes`, once the spell is moved by this many weeks.
 pub spec fn Spell.includes_in_week(self, weeks: Int, reading: Int, is_repeat: Bool) -> Bool {
-  @includes(reading - 168 * weeks, is_repeat)
+  @includes(reading - readings_in_weeks(weeks), is_repeat)
 }
 
 // Numbers all times in order, with room for a repeat after each reading.

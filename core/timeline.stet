@@ -6,7 +6,7 @@
 import zone { Zone }
 import ./days { Days }
 import ./problem { Problem, invalid_calendar }
-import ./spell { ClockTime, Spell }
+import ./spell { ClockTime, Spell, hours_per_week }
 
 pub type ClockHour = Int where 0 <= it <= 23
 
@@ -383,8 +383,8 @@ pub fn Timeline.covers(self, spell: Spell) -> Bool {
 pub fn Timeline.cuts(self, period: Spell, weekly: Spell) -> Bool {
   claim result or @keeps_whole(period, weekly)
 
-  first = (period.from.reading - weekly.to.reading).floor_div(168)
-  last = (period.to.reading - weekly.from.reading).floor_div(168)
+  first = (period.from.reading - weekly.to.reading).floor_div(hours_per_week)
+  last = (period.to.reading - weekly.from.reading).floor_div(hours_per_week)
   for weeks in first..last + 1 {
     spell = weekly.plus_weeks(weeks)
     runs_over = @may_have_hours(Spell { ..spell, to: period.from })

@@ -83,7 +83,8 @@ fn split_weekly(phrase: Phrase) -> List<Phrase> {
 
     // By themselves, weekdays are a kind of day, and so can pick the dates for "overnight".
     if part.shape.days.is_empty() and not part.weekly.any(span => span.is_spell()) {
-      part.shape.days = part.weekly.filter_map(span => span.weekdays()).map(run => :weekdays(run))
+      part.shape.days =
+        part.weekly.filter_map(span => span.whole_weekdays()).map(run => :weekdays(run))
       part.weekly = []
     }
 
@@ -143,7 +144,7 @@ fn without(phrase: Phrase, kinds: [Kind]) -> Phrase {
       :times => {
         rest.shape.times = []
         rest.overnight = none
-        rest.night = none
+        rest.undecided_night = none
       }
     }
   }

@@ -10,8 +10,8 @@ import /core/period { Period, night_of, with_margin }
 import /core/problem { invalid_request, outside_calendar }
 import /core/selection { Selection, Shape }
 
-// Reads a night's name, such as "last night", if those words come next.
-pub fn read_night(edit tokens: Tokens, market: Market, words: [Str], date: Int) -> Span? {
+// Reads "tonight" or "last night" as the night of `date`, if those `words` come next.
+pub fn read_relative_night(edit tokens: Tokens, market: Market, words: [Str], date: Int) -> Span? {
   start = tokens.position
   for at, word in words {
     if tokens.peek(at) != word { return none }
@@ -20,7 +20,7 @@ pub fn read_night(edit tokens: Tokens, market: Market, words: [Str], date: Int) 
   tokens.skip(words.size)
   text = tokens.text_since(start)
   day = Days { first: date, last: date }
-  extent = Extent.night(night_block(market, text))
+  extent = Extent.whole_night(night_block(market, text))
   Span { text, from: :relative(day), to: :relative(day), begins_with_next: false, extent }
 }
 
@@ -43,11 +43,11 @@ fn night_block(market: Market, words: Str) -> Window {
 // all.
 pub fn with_night_decided(take parts: List<Phrase>, today: Int) -> List<Phrase> {
   with_other_days = Set.of(parts.filter_map(part => {
-    if part.night is none or names_each_day(part, today) { none } else { part.start }
+    if part.undecided_night is none or names_each_day(part, today) { none } else { part.start }
   }))
 
   for edit part in parts {
-    night = part.night.take() else continue
+    night = part.undecided_night.take() else continue
     if with_other_days.has(part.start) {
       part.shape.times.push(:window(night))
     } else {

@@ -4,7 +4,7 @@
 // alternatives, and between words of different kinds it begins another phrase. A comma that might
 // have been meant to narrow is refused.
 
-import ./nights { read_night, read_overnight }
+import ./nights { read_relative_night, read_overnight }
 import ./shape_names { read_block, read_clock_times, read_day_kind, read_load }
 import ./spans { Span, check_year_beside, place }
 import ./spells { may_begin_date, read_span_or_spell }
@@ -25,7 +25,7 @@ pub data Phrase {
   overnight: Window? = none,
 
   // The same for the singular "night", until its days show whether it's "overnight" or "nights".
-  night: Window? = none,
+  undecided_night: Window? = none,
 
   // "Friday" and "weekend" narrow a period if there is one, and otherwise are the period.
   bare_weekdays: List<Span> = [],
@@ -67,7 +67,7 @@ type Term =
   | load(Load)
   | times(Times)
   | overnight(Window)
-  | night(Window)
+  | undecided_night(Window)
 
 pub table Kind | noun: Str {
   period       | "period"
@@ -97,10 +97,10 @@ fn Group.last_term(self) -> read Term { @items[@items.size - 1].term }
 fn Term.kind(self) -> Kind {
   match self {
     :span(span) if span.is_weekly_spell() => :weekly
-    :span(span) => if span.weekdays() is none { :period } else { :weekday }
+    :span(span) => if span.whole_weekdays() is none { :period } else { :weekday }
     :days(_) => :days
     :load(_) => :load
-    :times(_) | :overnight(_) | :night(_) => :times
+    :times(_) | :overnight(_) | :undecided_night(_) => :times
   }
 }
 
@@ -110,7 +110,7 @@ spec fn knows_term(market: Market, term: Term) -> Bool {
   match term {
     :days(kind) => knows_day_kind(market, kind)
     :load(load) => knows_load(market, load)
-    :span(_) | :times(_) | :overnight(_) | :night(_) => true
+    :span(_) | :times(_) | :overnight(_) | :undecided_night(_) => true
   }
 }
 
@@ -208,7 +208,7 @@ pub fn read_phrases(
 fn read_term(edit tokens: Tokens, market: Market, today: Int) -> Term? {
   claim if succeeds and result is some(term) { knows_term(market, term) }
 
-  if read_night(edit tokens, market, ["last", "night"], today - 1) is some(span) {
+  if read_relative_night(edit tokens, market, ["last", "night"], today - 1) is some(span) {
     return :span(span)
   }
 
@@ -217,12 +217,12 @@ fn read_term(edit tokens: Tokens, market: Market, today: Int) -> Term? {
   start = tokens.position
   if read_block(edit tokens, market.calendar.blocks) is some(window) {
     is_night = tokens.position == start + 1 and tokens.peek(-1) == "night"
-    return if is_night { :night(window) } else { :times(:window(window)) }
+    return if is_night { :undecided_night(window) } else { :times(:window(window)) }
   }
 
   // A calendar may have blocks with these names, which come first.
   if read_overnight(edit tokens, market) is some(night) { return :overnight(night) }
-  :span(try read_night(edit tokens, market, ["tonight"], today))
+  :span(try read_relative_night(edit tokens, market, ["tonight"], today))
 }
 
 // Reads a term that no block's name may begin with.
@@ -416,7 +416,7 @@ fn Group.advice_if_unclear(self) -> Str? {
 // These periods follow a kind of day or a weekly spell. As one of them, the Saturday of "weekdays
 // next week and Saturday" would be narrowed to nothing.
 fn check_no_weekday_listed(spans: [Span]) {
-  span = spans[1..].first_where(each => each.weekly_days() is not none) else return
+  span = spans[1..].first_where(each => each.weekdays_spanned() is not none) else return
   fail invalid_request(
     "it's unclear whether '{span.text}' is another period or another kind of day. Write its date "
       + "to add it, or put '{spans[0].text}' first to narrow that by both"
@@ -428,12 +428,12 @@ fn check_no_weekday_listed(spans: [Span]) {
 fn check_listed_weekdays(items: [Item], spans: [Span], today: Int, day_start: DayStart) {
   require items.size == spans.size
 
-  if spans.all(span => span.weekdays() is none) { return }
+  if spans.all(span => span.whole_weekdays() is none) { return }
   placed = place(spans, today)
   periods = List.filled_by(spans.size, at => spans[at].period(placed[at]))
   var period_with = Map<Weekday, Int>(), is_after_comma = false
   for at, period in periods {
-    run = spans[at].weekdays() else {
+    run = spans[at].whole_weekdays() else {
       days = period.delivery_days(day_start)
       for day in days.first..=min(days.last, days.first + 6) { period_with[weekday_of(day)] = at }
       is_after_comma = items.get(at + 1)?.follows_lone_comma == true
@@ -489,7 +489,7 @@ fn check_labels_alone(tokens: Tokens, groups: [Group], spans: [Span]) {
 fn Group.as_label(self, tokens: Tokens, end: Int) -> PossibleLabel? {
   :span(last) = @last_term() else return none
   weekdays = if @kind == :weekday and @items[0].term is :span(first) {
-    WeekdayRun { first: (try first.weekdays()).first, last: (try last.weekdays()).last }
+    WeekdayRun { first: (try first.whole_weekdays()).first, last: (try last.whole_weekdays()).last }
   } else {
     weekday = try last.one_weekday()
     WeekdayRun { first: weekday, last: weekday }
@@ -504,7 +504,7 @@ fn Phrase.label_with(self, tokens: Tokens, later: Group) -> PossibleLabel? {
   :span(date) = later.items[0].term else return none
   last = try date.label
   if not @spans.is_empty() or @order.last() != :weekday { return none }
-  weekdays = WeekdayRun { first: (try @bare_weekdays[0].weekdays()).first, last }
+  weekdays = WeekdayRun { first: (try @bare_weekdays[0].whole_weekdays()).first, last }
   PossibleLabel { text: tokens.text_between(@start, later.end), weekdays }
 }
 
@@ -541,7 +541,7 @@ pub fn Phrase.check_listed_label(self, at: Int, found: [Days]) {
   span = @spans[at]
   weekday = span.label else return
   if found.any(days => weekday_of(days.first) == weekday) { return }
-  if (@listed_before + @spans[..at]).all(each => each.weekly_days() is not none) { return }
+  if (@listed_before + @spans[..at]).all(each => each.weekdays_spanned() is not none) { return }
   fail invalid_request(
     "the weekday before '{span.text}' isn't that of {day_text(found[0].first)}. Correct it, or give "
       + "the date its year"
@@ -558,7 +558,7 @@ fn unclear_comma(earlier: Str, later: Str) -> Problem {
 fn Phrase.add(edit self, term: Term, kind: Kind) {
   match term {
     :span(span) if kind == :weekly => @weekly.push(span)
-    :span(span) => if kind != :period and span.weekdays() is some(run) {
+    :span(span) => if kind != :period and span.whole_weekdays() is some(run) {
       @shape.days.push(:weekdays(run))
       if kind == :weekday { @bare_weekdays.push(span) }
     } else {
@@ -568,7 +568,7 @@ fn Phrase.add(edit self, term: Term, kind: Kind) {
     :load(load) => @shape.loads.push(load)
     :times(times) => @shape.times.push(times)
     :overnight(night) => @overnight = night
-    :night(night) => @night = night
+    :undecided_night(night) => @undecided_night = night
   }
 }
 
@@ -581,7 +581,7 @@ pub fn Phrase.bounds(self) -> (Int, Int) {
 }
 
 // Returns true if the phrase has a period that isn't only weekdays or a spell between them.
-pub fn Phrase.has_period(self) -> Bool { @spans.any(span => span.weekly_days() is none) }
+pub fn Phrase.has_period(self) -> Bool { @spans.any(span => span.weekdays_spanned() is none) }
 
 // Returns how many of a kind of day, a weekly spell, a load and a time of day the phrase gives.
 pub fn Phrase.narrowings(self) -> Int {
@@ -589,7 +589,7 @@ pub fn Phrase.narrowings(self) -> Int {
 }
 
 fn Phrase.has_times(self) -> Bool {
-  not @shape.times.is_empty() or @overnight is not none or @night is not none
+  not @shape.times.is_empty() or @overnight is not none or @undecided_night is not none
 }
 
 pub fn Phrase.has_load_or_times(self) -> Bool { not @shape.loads.is_empty() or @has_times() }

@@ -219,19 +219,13 @@ fn inclusion(market: Market, today: Int, phrase: Phrase, clause_has_period: Bool
 // holidays by "ex Feb nights and holidays".
 fn check_shared_periods(phrase: Phrase, periods: [Period], is_excluded: Bool) {
   if not phrase.follows_load_or_times or phrase.shape.days.is_empty() { return }
-  if periods.all(is_less_than_a_week) or (is_excluded and phrase.shape.days.has(:holidays)) {
+  if periods.all(period => period.is_less_than_a_week())
+      or (is_excluded and phrase.shape.days.has(:holidays)) {
     shared = phrase.spans.map(span => span.text).join(" and ")
     fail invalid_request(
       "it's unclear whether '{phrase.text}' is only meant within '{shared}'. Give it its own period, "
         + "or its own 'ex'"
     )
-  }
-}
-
-fn is_less_than_a_week(period: Period) -> Bool {
-  match period {
-    :days(days) | :nights(days, _) => days.last - days.first + 1 < 7
-    :spell(spell) => spell.to.reading - spell.from.reading < 7 * 24
   }
 }
 

@@ -24,9 +24,12 @@ pub data Span {
   ends_with_year: Bool = false,
 }
 
-// A spell runs from a time on its span's first date until a time on its last. A night is that of
-// its span's one date, and "overnight" gives those of all its dates.
-pub type Extent = whole_days | between(Time, Time) | night(Window) | overnight(Window)
+// Which hours a span has, once its dates are known.
+pub type Extent =
+  | whole_days
+  | between(Time, Time)  // From a time on its first date until a time on its last.
+  | whole_night(Window)  // Its one date's night, as a spell, which "tonight" is.
+  | overnight(Window)    // The night of each of its dates.
 
 // `label` is a weekday that was written before the time's date, as in "Fri 8 Jan 18:00".
 pub data Time { clock: Int, is_repeat: Bool, label: Weekday? }
@@ -125,20 +128,27 @@ fn read_day_without_month(edit tokens: Tokens) -> PeriodName? {
   :floating(:date(month, first))
 }
 
-// Returns the weekdays of a span that's only weekdays, such as "Sat", "Mon-Fri" or "weekend".
-pub fn Span.weekdays(self) -> WeekdayRun? {
-  if @extent == :whole_days { @weekly_days() } else { none }
+// Returns the weekdays that a span runs over, if both of its ends are plain weekdays. It may be
+// whole days, such as "Sat", "Mon-Fri" or "weekend", or a spell, such as "Fri 18:00 to Mon 06:00".
+pub fn Span.weekdays_spanned(self) -> WeekdayRun? {
+  (:floating(:weekdays(from)), :floating(:weekdays(to))) = (@from, @to) else return none
+  WeekdayRun { first: from.first, last: to.last }
+}
+
+// Returns those weekdays only if the span has the whole of each, and so could be a kind of day.
+pub fn Span.whole_weekdays(self) -> WeekdayRun? {
+  if @extent == :whole_days { @weekdays_spanned() } else { none }
 }
 
 // Returns the weekday of a span such as "Sat".
 pub fn Span.one_weekday(self) -> Weekday? {
-  run = try @weekdays()
+  run = try @whole_weekdays()
   if run.first == run.last { run.first } else { none }
 }
 
 pub fn Span.is_plain_weekend(self) -> Bool { @from == :floating(cycle.weekends) and @to == @from }
 
-pub fn Span.is_spell(self) -> Bool { @extent is :between(_, _) | :night(_) }
+pub fn Span.is_spell(self) -> Bool { @extent is :between(_, _) | :whole_night(_) }
 
 // A range counts if it comes to one day, unless that depends on its year, as with "8 Jan to Fri".
 pub fn Span.is_one_day(self, today: Int) -> Bool {
@@ -148,13 +158,7 @@ pub fn Span.is_one_day(self, today: Int) -> Bool {
 }
 
 pub fn Span.is_weekly_spell(self) -> Bool {
-  @extent is :between(_, _) and @weekly_days() is not none
-}
-
-// The same, for a span that may also be a spell between two weekdays.
-pub fn Span.weekly_days(self) -> WeekdayRun? {
-  (:floating(:weekdays(from)), :floating(:weekdays(to))) = (@from, @to) else return none
-  WeekdayRun { first: from.first, last: to.last }
+  @extent is :between(_, _) and @weekdays_spanned() is not none
 }
 
 fn Span.is_floating(self) -> Bool { @from is :floating(_) and @to is :floating(_) }
@@ -248,7 +252,7 @@ pub spec fn Span.stands_for(self, days: Days, period: Period) -> Bool {
   match @extent {
     :whole_days => period == :days(days)
     :overnight(night) => period == :nights(days, night)
-    :night(night) => period == :spell(night_of(days.first, night))
+    :whole_night(night) => period == :spell(night_of(days.first, night))
     :between(from, to) => period is :spell(spell)
       and spell.from.reading == 24 * days.first + from.clock
       and spell.to.reading == 24 * days.last + to.clock
@@ -263,7 +267,7 @@ pub fn Span.period(self, days: Days) -> Period {
   match @extent {
     :whole_days => :days(days)
     :overnight(night) => :nights(days, night)
-    :night(night) => :spell(night_of(days.first, night))
+    :whole_night(night) => :spell(night_of(days.first, night))
     :between(from, to) => {
       spell = Spell { from: from.on(days.first), to: to.on(days.last) }
       if not spell.from.is_before(spell.to) { fail @ends_too_soon(spell) }
@@ -283,14 +287,15 @@ pub fn Span.ends_too_soon(self, spell: Spell) -> Problem {
 }
 
 // Returns the days of each span in a list, which is taken to be in order of time. So a year that's
-// given once places them all, as in "Jan and Mar 28". With no year, the list begins from `today`.
+// given once places its other dates and months too, as in "Jan and Mar 28". With no year, the list
+// begins from `today`. Whatever the year, a plain weekday is placed from any member before it.
 pub fn place(spans: [Span], today: Int) -> List<Days> {
   claim if succeeds { result.size == spans.size }
 
   // A plain weekday is the first that hasn't ended when the member before it begins.
   claim if succeeds {
     every at in 1..spans.size {
-      if spans[at].weekly_days() is not none {
+      if spans[at].weekdays_spanned() is not none {
         spans[at].first_from(result[at - 1].first) == result[at]
       }
     }
@@ -301,7 +306,7 @@ pub fn place(spans: [Span], today: Int) -> List<Days> {
   var placed = List<Days>()
   for at, span in spans {
     // No year says which Friday is meant.
-    follows_member = at > 0 and span.weekly_days() is not none
+    follows_member = at > 0 and span.weekdays_spanned() is not none
     placed.push(
       if at < by_year.size and not follows_member {
         by_year[at]
@@ -338,9 +343,9 @@ pub fn place_exclusions(
 ) -> List<List<Days>> {
   has_year = spans.any(span => span.has_year())
   dated = if has_year { place(spans, today) } else { [] }
-  var excluded = List<List<Days>>(), follows_short_period = false
+  var excluded = List<List<Days>>(), follows_less_than_a_week = false
   for at, span in spans {
-    is_weekday = span.weekly_days() is not none
+    is_weekday = span.weekdays_spanned() is not none
     found: List<Days> = if has_year and not is_weekday {
       [dated[at]]
     } else if span.is_floating() {
@@ -360,8 +365,8 @@ pub fn place_exclusions(
 
     // The Thursday of "Q1 ex next Wed and Thu" may be just the next day.
     if not is_weekday {
-      follows_short_period = found.any(days => days.last - days.first < 6)
-    } else if follows_short_period and found.any(days => days != found[0]) {
+      follows_less_than_a_week = found.any(days => days.is_less_than_a_week())
+    } else if follows_less_than_a_week and found.any(days => days != found[0]) {
       fail invalid_request(
         "it's unclear whether '{span.text}' is excluded once or in every week. Either write its date, "
           + "or give it an 'ex' of its own"
@@ -389,5 +394,5 @@ pub fn Span.occurrences_in(self, period: Period, day_start: DayStart) -> List<Da
 
 // A weekly spell needs no dates, so it's found even where it runs past the year 9999.
 fn Span.occurrence_from(self, day: Int) -> Days? {
-  if @is_weekly_spell() { @weekly_days()?.first_from(day) } else { @first_from(day) }
+  if @is_weekly_spell() { @weekdays_spanned()?.first_from(day) } else { @first_from(day) }
 }

@@ -8,7 +8,7 @@ import /core/days { Days, Weekday, day_text, weekday_of }
 import /core/market { Block, Market }
 import /core/period { Period }
 import /core/problem { invalid_request }
-import /core/spell { Spell }
+import /core/spell { Spell, hours_per_week, readings_in_weeks }
 import /core/timeline { Timeline }
 
 // `label` is the Friday of "Fri 8 Jan", which `text` leaves out.
@@ -20,7 +20,7 @@ pub fn read_span_or_spell(edit tokens: Tokens, blocks: [Block], today: Int) -> S
   span = try read_span(edit tokens, today)
 
   // Most periods can't be a spell's first day, and needn't be read twice.
-  may_be_label = span.weekdays() is not none and may_begin_date(tokens)
+  may_be_label = span.whole_weekdays() is not none and may_begin_date(tokens)
   if not may_be_label and not is_time_before_day(tokens) { return span }
 
   end = tokens.position
@@ -131,7 +131,9 @@ pub spec fn are_uncut(market: Market, spans: [Span], weekly: [Spell], periods: [
 spec fn is_uncut(timeline: Timeline, weekly: Spell, periods: [Period]) -> Bool {
   every period in periods {
     ends = period.on_clock(timeline.day_start)
-    if ends.to.reading - ends.from.reading <= 168 { timeline.keeps_whole(ends, weekly) }
+    if ends.to.reading - ends.from.reading <= readings_in_weeks(1) {
+      timeline.keeps_whole(ends, weekly)
+    }
   }
 }
 
@@ -153,21 +155,20 @@ fn weekly_spell(market: Market, span: Span, periods: [Period]) -> Spell {
     }
   }
 
-  run = span.weekly_days() else panic("only weekdays narrow a period")
+  run = span.weekdays_spanned() else panic("only weekdays narrow a period")
   weekly = span.period(run.first_from(market.timeline.days.first)).on_clock(day_start)
   if span.is_spell() { check_uncut(market.timeline, span.text, weekly, periods) }
   weekly
 }
 
-const short_period_hours = 7 * 24
-
-// Cut to its week, "next week Fri 18:00 to Mon 06:00" would have the Monday before its Friday.
+// Cut to its week, "next week Fri 18:00 to Mon 06:00" would have the Monday before its Friday. So
+// a period of exactly a week counts here, as well as a shorter one.
 fn check_uncut(timeline: Timeline, words: Str, weekly: Spell, periods: [Period]) {
   claim if succeeds { is_uncut(timeline, weekly, periods) }
 
   for period in periods {
     ends = period.on_clock(timeline.day_start)
-    if ends.to.reading - ends.from.reading <= short_period_hours and timeline.cuts(ends, weekly) {
+    if ends.clock_hours() <= hours_per_week and timeline.cuts(ends, weekly) {
       fail invalid_request(
         "'{words}' would be cut by its period, which only runs from {ends}. Write the spell with "
           + "its dates"
