@@ -3,9 +3,10 @@
 import unicode
 import ./period_names { date_at }
 import ./phrases { begins_with_term, fillers, joiners }
-import ./request { adding_words, excluding_words }
+import ./request { excluding_words }
 import ./shape_names { name_size }
 import ./spans { range_words }
+import ./sums { adding_words }
 import ./tokens { Tokens }
 import /core/market { Market }
 import /core/problem { invalid_calendar }

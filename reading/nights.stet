@@ -4,11 +4,10 @@
 import ./phrases { Phrase }
 import ./spans { Extent, Span }
 import ./tokens { Tokens }
-import /core/days { Days, day_text }
+import /core/days { Days }
 import /core/market { Block, Market, Window }
-import /core/period { Period, night_of, with_margin }
-import /core/problem { invalid_request, outside_calendar }
-import /core/selection { Selection, Shape }
+import /core/problem { invalid_request }
+import /core/selection { Shape }
 
 // Reads "tonight" or "last night" as the night of `date`, if those `words` come next.
 pub fn read_relative_night(edit tokens: Tokens, market: Market, words: [Str], date: Int) -> Span? {
@@ -126,26 +125,4 @@ pub fn check_not_only_days(exclusion: Phrase) {
     "it's unclear whether 'ex {days}' means nights or days. Write 'ex {days} overnight' to take out "
       + "the night, or 'ex {days} base' for the day"
   )
-}
-
-// Fails if holidays decide whether a night is taken out of `included`, and the calendar doesn't
-// have that night's date.
-pub fn check_dates_known(market: Market, exclusion: Selection, included: [Period]) {
-  if exclusion.shape.days.all(kind => kind is :weekdays(_)) { return }
-
-  (known, day_start) = (market.timeline.days, market.timeline.day_start)
-  near = with_margin(known)
-  for period in exclusion.periods {
-    :nights(dates, night) = period else continue
-    for (first, end) in [(near.first, known.first), (known.last + 1, near.last + 1)] {
-      for date in max(first, dates.first)..min(end, dates.last + 1) {
-        if included.any(each => each.overlaps(:spell(night_of(date, night)), day_start)) {
-          fail outside_calendar(
-            "the night of {day_text(date)} runs into the period, but the calendar doesn't say "
-              + "whether that date is a holiday. Give the exclusion a period within {known}"
-          )
-        }
-      }
-    }
-  }
 }

@@ -4,11 +4,13 @@
 // alternatives, and between words of different kinds it begins another phrase. A comma that might
 // have been meant to narrow is refused.
 
-import ./nights { read_relative_night, read_overnight }
+import ./nights { read_overnight, read_relative_night }
 import ./shape_names { read_block, read_clock_times, read_day_kind, read_load }
-import ./spans { Span, check_year_beside, place }
+import ./sharing { shares_period_of }
+import ./spans { Span, place }
 import ./spells { may_begin_date, read_span_or_spell }
 import ./tokens { Tokens }
+import ./years { check_year_beside }
 import /core/days { Days, Weekday, WeekdayRun, day_text, weekday_of }
 import /core/market { Block, Market, Window }
 import /core/problem { Problem, invalid_request }
@@ -334,7 +336,7 @@ fn phrase_of(
     }
 
     if earlier.label_with(tokens, groups[0]) is some(label) { phrase.possible_label = label }
-    phrase.shares_spans = phrase.shares_period_of(earlier)
+    phrase.shares_spans = shares_period_of(phrase, earlier)
     if phrase.shares_spans {
       phrase.spans = earlier.spans
       phrase.follows_load_or_times = earlier.has_load_or_times() or earlier.follows_load_or_times
@@ -605,22 +607,4 @@ pub fn Phrase.is_narrowed(self) -> Bool {
 
 fn Phrase.has_weekdays_as_period(self) -> Bool {
   @spans.is_empty() and not @bare_weekdays.is_empty()
-}
-
-// The weekends of "Q1 nights and weekends" are in Q1. Fails where more or less might carry over, as
-// in "Q1 weekday peak and nights" or "tomorrow peak and Friday".
-fn Phrase.shares_period_of(self, earlier: Phrase) -> Bool {
-  if not @spans.is_empty() or earlier.spans.is_empty() or earlier.narrowings() == 0 { return false }
-  if not @weekly.is_empty() and not earlier.has_period() { return false }
-
-  may_be_a_period = not (@bare_weekdays.is_empty() and @weekly.is_empty())
-    and earlier.shape.days.is_empty()
-    and earlier.weekly.is_empty()
-  if may_be_a_period or @narrowings() < earlier.narrowings() {
-    fail invalid_request(
-      "it's unclear how much of '{earlier.text}' applies to '{@text}'. Give it its own period"
-    )
-  }
-
-  true
 }

@@ -1,6 +1,7 @@
 // Reads ranges of periods, such as "Nov-Feb", and decides which year is meant where none is given.
 
 import ./period_names { PeriodName, date_at, read_counted_range, read_period_name }
+import ./repeats { unclear_next }
 import ./tokens { Tokens }
 import /core/cycle
 import /core/days { Days, Weekday, WeekdayRun }
@@ -80,45 +81,6 @@ fn end_under_way(from: PeriodName, to: PeriodName, today: Int) -> PeriodName? {
   :relative(try weekdays.at_or_after(today))
 }
 
-// Fails if the span's "next" only repeats `earlier`, or the end of that range. `found` has each
-// place where `earlier` was found, which is just one unless it's excluded.
-pub fn Span.check_follows(self, earlier: Span, found: [Days]) {
-  if not @begins_with_next or found.is_empty() { return }
-  :relative(next) | :counted(next) = @from else return
-  if found.all(days => days == next or at_or_before(earlier.to, days.last) == next) {
-    fail unclear_next(@text, earlier.text)
-  }
-}
-
-fn unclear_next(later: Str, earlier: Str) -> Problem {
-  invalid_request(
-    "it's unclear which days '{later}' means, since 'next' only repeats days of '{earlier}' here. "
-      + "Write the dates that you mean, or name the period only once"
-  )
-}
-
-// The year of "Q3, this year" or "next year Q1" may only be there to place the quarter. The two
-// spans were written in this order, with no "and" between them.
-pub fn check_year_beside(earlier: Span, later: Span) {
-  (year, period) = if earlier.ends_with_year and later.lacks_year(later.from) {
-    (earlier.text, later.text)
-  } else if later.begins_with_year and earlier.lacks_year(earlier.to) {
-    (later.text, earlier.text)
-  } else {
-    return
-  }
-
-  fail invalid_request(
-    "it's unclear whether '{year}' only says which year '{period}' is in. If so, write the year's "
-      + "number, as in 'Q3 2027', and if not, write 'and' to have both"
-  )
-}
-
-// Returns true if that end of the span is like "Q3" or "12 Feb", and the other gives it no year.
-fn Span.lacks_year(self, end: PeriodName) -> Bool {
-  end is :floating(named) and named is not :weekdays(_) and not @has_year() and not @is_spell()
-}
-
 // Reads the 1 of "1-15 Feb". "28-3 Feb" isn't read, since it doesn't begin in February.
 fn read_day_without_month(edit tokens: Tokens) -> PeriodName? {
   first = try tokens.number(0, 1, 2)
@@ -161,9 +123,9 @@ pub fn Span.is_weekly_spell(self) -> Bool {
   @extent is :between(_, _) and @weekdays_spanned() is not none
 }
 
-fn Span.is_floating(self) -> Bool { @from is :floating(_) and @to is :floating(_) }
+pub fn Span.is_floating(self) -> Bool { @from is :floating(_) and @to is :floating(_) }
 
-fn Span.has_year(self) -> Bool { @from is :dated(_) or @to is :dated(_) or @has_bare_year() }
+pub fn Span.has_year(self) -> Bool { @from is :dated(_) or @to is :dated(_) or @has_bare_year() }
 
 pub fn Span.has_bare_year(self) -> Bool { @from is :bare_year(_) or @to is :bare_year(_) }
 
@@ -176,7 +138,7 @@ fn at_or_after(name: PeriodName, day: Int) -> Days? {
   }
 }
 
-fn at_or_before(name: PeriodName, day: Int) -> Days? {
+pub fn at_or_before(name: PeriodName, day: Int) -> Days? {
   match name {
     :dated(days) | :bare_year(days) | :relative(days) | :counted(days) => days
     :floating(cycle) => cycle.at_or_before(day)
@@ -328,55 +290,6 @@ fn place_backward(spans: [Span], today: Int) -> List<Days> {
   }
 
   placed.reversed()
-}
-
-// Returns the days that each span in a list of exclusions takes out of `periods`. If the list has
-// no year, a span is taken out each time that it comes round, so "Cal-27 to Cal-28 ex Aug" has no
-// August. So is a weekday in any list, since no year says which one is meant. The spans outside
-// `bounds` have other narrowing words, which may decide whether they're in `periods`.
-pub fn place_exclusions(
-  spans: [Span],
-  bounds: (Int, Int),
-  today: Int,
-  periods: [Period],
-  day_start: DayStart,
-) -> List<List<Days>> {
-  has_year = spans.any(span => span.has_year())
-  dated = if has_year { place(spans, today) } else { [] }
-  var excluded = List<List<Days>>(), follows_less_than_a_week = false
-  for at, span in spans {
-    is_weekday = span.weekdays_spanned() is not none
-    found: List<Days> = if has_year and not is_weekday {
-      [dated[at]]
-    } else if span.is_floating() {
-      periods.flat_map(period => span.occurrences_in(period, day_start))
-    } else {
-      place([span], today)
-    }
-
-    // The writer meant something else, as in "Q1 peak ex Feb, Q2 base".
-    if bounds.0 <= at < bounds.1
-        and not span.is_weekly_spell()
-        and not found.any(
-          days => periods.any(period => span.period(days).overlaps(period, day_start))
-        ) {
-      fail invalid_request("'{span.text}' isn't in the period that it's excluded from")
-    }
-
-    // The Thursday of "Q1 ex next Wed and Thu" may be just the next day.
-    if not is_weekday {
-      follows_less_than_a_week = found.any(days => days.is_less_than_a_week())
-    } else if follows_less_than_a_week and found.any(days => days != found[0]) {
-      fail invalid_request(
-        "it's unclear whether '{span.text}' is excluded once or in every week. Either write its date, "
-          + "or give it an 'ex' of its own"
-      )
-    }
-
-    excluded.push(found)
-  }
-
-  excluded
 }
 
 pub fn Span.occurrences_in(self, period: Period, day_start: DayStart) -> List<Days> {
