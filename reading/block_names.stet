@@ -2,11 +2,12 @@
 
 import unicode
 import ./period_names { date_at }
-import ./phrases { begins_with_term, fillers, joiners }
+import ./phrases { joiners }
 import ./request { excluding_words }
 import ./shape_names { name_size }
 import ./spans { range_words }
 import ./sums { adding_words }
+import ./terms { begins_with_term, fillers }
 import ./tokens { Tokens }
 import /core/market { Market }
 import /core/problem { invalid_calendar }

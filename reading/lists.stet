@@ -3,8 +3,9 @@
 // A spell has times of its own, so words beside whole days leave it whole. Words beside a spell
 // narrow all of its list.
 
-import ./phrases { Kind, Phrase }
+import ./phrases { Phrase }
 import ./spans { Span }
+import ./terms { Kind }
 import /core/problem { invalid_request }
 import /core/selection { Shape }
 

@@ -4,17 +4,16 @@
 // alternatives, and between words of different kinds it begins another phrase. A comma that might
 // have been meant to narrow is refused.
 
-import ./nights { read_overnight, read_relative_night }
-import ./shape_names { read_block, read_clock_times, read_day_kind, read_load }
-import ./sharing { shares_period_of }
-import ./spans { Span, place }
-import ./spells { may_begin_date, read_span_or_spell }
+import ./commas { check_comma_between }
+import ./groups { Group, Item, check_groups, check_narrowed_lists, has_term, joined, knows_group }
+import ./sharing { sharing_period_of }
+import ./spans { Span }
+import ./terms { Kind, Term, fillers, read_term }
 import ./tokens { Tokens }
-import ./years { check_year_beside }
-import /core/days { Days, Weekday, WeekdayRun, day_text, weekday_of }
-import /core/market { Block, Market, Window }
-import /core/problem { Problem, invalid_request }
-import /core/selection { DayKind, Load, Shape, Times, knows_day_kind, knows_load, knows_shape }
+import /core/days { Days, WeekdayRun, day_text, weekday_of }
+import /core/market { Market, Window }
+import /core/problem { invalid_request }
+import /core/selection { Shape, knows_shape }
 import /core/timeline { DayStart }
 
 pub data Phrase {
@@ -63,76 +62,6 @@ pub data Phrase {
 // as in "Mon 11-15 Jan" or "Sat and Sun 10 Jan". `text` runs from them to the end of the periods.
 pub data PossibleLabel { text: Text, weekdays: WeekdayRun }
 
-type Term =
-  | span(Span)
-  | days(DayKind)
-  | load(Load)
-  | times(Times)
-  | overnight(Window)
-  | undecided_night(Window)
-
-pub table Kind | noun: Str {
-  period       | "period"
-  weekday      | "kind of day"
-  days         | "kind of day"
-  weekly       | "spell"
-  load         | "load"
-  times        | "time of day"
-}
-
-// Alternatives of one kind, such as "Jan and Feb". `start` and `end` are positions of tokens.
-type Group { kind: Kind, items: List<Item>, start: Int, end: Int }
-
-type Item {
-  term: Term,
-  is_plural: Bool,  // It's a kind of day such as "weekends" or "Mondays", but not "Thurs".
-
-  // A lone comma has no "and" or "&" beside it, and isn't among exclusions.
-  follows_lone_comma: Bool,
-
-  // A tight comma has no space beside it either, as in a product's name, and may be anywhere.
-  follows_tight_comma: Bool,
-}
-
-fn Group.last_term(self) -> read Term { @items[@items.size - 1].term }
-
-fn Term.kind(self) -> Kind {
-  match self {
-    :span(span) if span.is_weekly_spell() => :weekly
-    :span(span) => if span.whole_weekdays() is none { :period } else { :weekday }
-    :days(_) => :days
-    :load(_) => :load
-    :times(_) | :overnight(_) | :undecided_night(_) => :times
-  }
-}
-
-fn Term.is_whole_days(self) -> Bool { self is :span(span) and not span.is_spell() }
-
-spec fn knows_term(market: Market, term: Term) -> Bool {
-  match term {
-    :days(kind) => knows_day_kind(market, kind)
-    :load(load) => knows_load(market, load)
-    :span(_) | :times(_) | :overnight(_) | :undecided_night(_) => true
-  }
-}
-
-spec fn knows_group(market: Market, group: Group) -> Bool {
-  every item in group.items { knows_term(market, item.term) }
-}
-
-// Returns a group's kind once a term has joined it, or none if the term can't.
-table joined(group: Kind, term: Kind) -> Kind? {
-  :period             | :period or :weekday or :weekly => :period
-  :weekly             | :period                        => :period
-  :weekday            | :weekday                       => :weekday
-  :weekday or :weekly | :weekday or :weekly            => :weekly
-  :weekday or :days   | :weekday or :days              => :days
-  :load               | :load                          => :load
-  :times              | :times                         => :times
-  _                   | _                              => none
-}
-
-pub const fillers: [Str; 6] = ["the", "in", "on", "for", "during", "hours"]
 pub const joiners: [Str; 3] = [",", "and", "&"]
 
 // Reads one phrase or more, and stops at the first token that can't continue them.
@@ -188,7 +117,9 @@ pub fn read_phrases(
       if not narrows_period and joined(last, term.kind()) is some(kind) {
         group = Group { ..groups.remove(groups.size - 1), kind }
       } else {
-        phrases.push(phrase_of(tokens, replace(edit groups, []), phrases.last(), today, day_start))
+        phrases.push(
+          checked_phrase(tokens, replace(edit groups, []), phrases.last(), today, day_start)
+        )
       }
     }
 
@@ -203,70 +134,12 @@ pub fn read_phrases(
     groups.push(group)
   }
 
-  phrases.push(phrase_of(tokens, groups, phrases.last(), today, day_start))
+  phrases.push(checked_phrase(tokens, groups, phrases.last(), today, day_start))
   phrases
 }
 
-fn read_term(edit tokens: Tokens, market: Market, today: Int) -> Term? {
-  claim if succeeds and result is some(term) { knows_term(market, term) }
-
-  if read_relative_night(edit tokens, market, ["last", "night"], today - 1) is some(span) {
-    return :span(span)
-  }
-
-  if read_reserved_term(edit tokens, market, today) is some(term) { return term }
-
-  start = tokens.position
-  if read_block(edit tokens, market.calendar.blocks) is some(window) {
-    is_night = tokens.position == start + 1 and tokens.peek(-1) == "night"
-    return if is_night { :undecided_night(window) } else { :times(:window(window)) }
-  }
-
-  // A calendar may have blocks with these names, which come first.
-  if read_overnight(edit tokens, market) is some(night) { return :overnight(night) }
-  :span(try read_relative_night(edit tokens, market, ["tonight"], today))
-}
-
-// Reads a term that no block's name may begin with.
-fn read_reserved_term(edit tokens: Tokens, market: Market, today: Int) -> Term? {
-  claim if succeeds and result is some(term) { knows_term(market, term) }
-
-  blocks = market.calendar.blocks
-  if read_span_or_spell(edit tokens, blocks, today) is some(span) {
-    return :span(read_labeled_date(edit tokens, span, blocks, today) else span)
-  }
-
-  if read_day_kind(edit tokens, market) is some(kind) { return :days(kind) }
-  if read_load(edit tokens, market) is some(load) { return :load(load) }
-  :times(try read_clock_times(edit tokens))
-}
-
-// Reads the date of "Fri 12 Feb", if `before` is one weekday and a single date comes next. The two
-// are one term, so the weekday can't join or narrow anything else.
-fn read_labeled_date(edit tokens: Tokens, before: Span, blocks: [Block], today: Int) -> Span? {
-  weekday = try before.one_weekday()
-  start = tokens.position
-  while tokens.accept(fillers) {}
-  if may_begin_date(tokens)
-      and read_span_or_spell(edit tokens, blocks, today) is some(date)
-      and date.from.is_date()
-      and date.is_one_day(today) {
-    return Span { ..date, label: weekday }
-  }
-
-  tokens.position = start
-  none
-}
-
-// Returns true if `text` begins as a period or a kind of hour does in any market.
-pub fn begins_with_term(text: Str, market: Market) -> Bool {
-  var tokens = Tokens(text)
-
-  // A failure means that a term began and then went wrong, as in "next best".
-  (read_reserved_term(edit tokens, market, market.timeline.days.first) is not none) catch _ { true }
-}
-
-fn phrase_of(
+// Returns the phrase that the groups make after `previous`, unless it's unclear.
+fn checked_phrase(
   tokens: Tokens,
   groups: [Group],
   previous: Phrase?,
@@ -281,87 +154,53 @@ fn phrase_of(
     every kind in result.shape.days { kind is :weekdays(_) or has_term(groups, :days(kind)) }
   }
 
-  start = groups[0].start
+  check_groups(tokens, groups, today, day_start)
+  var phrase = as_written(tokens, groups)
+  if previous is some(earlier) {
+    if groups[0].items[0].follows_lone_comma { check_comma_between(earlier, phrase) }
+    if earlier.label_with(tokens, groups[0]) is some(label) { phrase.possible_label = label }
+    phrase = sharing_period_of(earlier, phrase)
+  }
+
+  check_narrowed_lists(tokens, groups)
+  with_weekly_as_periods(phrase, groups)
+}
+
+fn as_written(tokens: Tokens, groups: [Group]) -> Phrase {
   last = groups[groups.size - 1]
   var phrase = Phrase {
-    text: tokens.text_between(start, last.end),
-    start,
+    text: tokens.text_between(groups[0].start, last.end),
+    start: groups[0].start,
     begins_with_days: groups[0].items[0].term.is_whole_days(),
     ends_with_days: last.last_term().is_whole_days(),
   }
 
   for at, group in groups {
-    if groups[..at].first_where(other => other.kind.noun == group.kind.noun) is some(other) {
-      other.check_year_before(group.items[0].term)
-      first = tokens.text_between(other.start, other.end)
-      second = tokens.text_between(group.start, group.end)
-      fail invalid_request(
-        "'{second}' is a second {group.kind.noun} after '{first}'. Join them with 'and'"
-      )
-    }
-
     phrase.order.push(group.kind)
     for item in group.items { phrase.add(item.term, group.kind) }
-    if group.kind == :period and not (phrase.shape.days.is_empty() and phrase.weekly.is_empty()) {
-      check_no_weekday_listed(phrase.spans)
-      if phrase.spans[0].from.is_date() {
-        phrase.possible_label = groups[at - 1].as_label(tokens, group.end)
-      }
-    }
-
-    if group.kind == :weekly
-        and not phrase.shape.days.is_empty()
-        and not phrase.weekly.all(span => span.is_weekly_spell()) {
-      check_no_weekday_listed(phrase.weekly)
-    }
-
-    if group.kind == :period {
-      check_listed_spells(group.items, phrase.spans, today, day_start)
-    }
-
-    if group.kind == :weekly {
-      check_listed_spells(group.items, phrase.weekly, today, day_start)
+    if at > 0 and group.kind == :period and phrase.spans[0].from.is_date() {
+      phrase.possible_label = as_label(groups[at - 1], tokens, group.end)
     }
   }
 
-  check_labels_alone(tokens, groups, phrase.spans)
-  if phrase.shape.days.is_empty()
-      and groups.first_where(group => group.kind == :period) is some(periods) {
-    check_listed_weekdays(periods.items, phrase.spans, today, day_start)
-  }
+  phrase
+}
 
-  if previous is some(earlier) {
-    if groups[0].items[0].follows_lone_comma and phrase.could_narrow(earlier) {
-      fail unclear_comma(earlier.text, phrase.text)
-    }
-
-    if earlier.label_with(tokens, groups[0]) is some(label) { phrase.possible_label = label }
-    phrase.shares_spans = shares_period_of(phrase, earlier)
-    if phrase.shares_spans {
-      phrase.spans = earlier.spans
-      phrase.follows_load_or_times = earlier.has_load_or_times() or earlier.follows_load_or_times
-    }
-  }
-
-  // With no period to narrow, weekly spells are the periods.
+// With no period to narrow, weekly spells are the periods.
+fn with_weekly_as_periods(take phrase: Phrase, groups: [Group]) -> Phrase {
   if phrase.spans.is_empty() and phrase.order.find(:weekly) is some(at) {
     swap(edit phrase.spans, edit phrase.weekly)
     phrase.order[at] = :period
     phrase.plain_weekend = plain_weekend(groups, at)
   }
 
-  check_narrowed_lists(tokens, groups)
   phrase
-}
-
-fn Group.check_year_before(self, term: Term) {
-  if (@last_term(), term) is (:span(earlier), :span(later)) { check_year_beside(earlier, later) }
 }
 
 // Returns a plain "weekend" that "this" would make the period of the spells in `groups[spells_at]`.
 // It would begin a list of periods then, which only plain weekdays can continue.
 fn plain_weekend(groups: [Group], spells_at: Int) -> Span? {
-  at = try groups.find_where(group => group.kind is :weekday | :days)
+  at = try groups.find_where(group => group.is_kind_of_day())
   items = groups[at].items
   outward = if at > spells_at { copy items[..1] } else { items.reversed() }
   for item in outward {
@@ -372,132 +211,18 @@ fn plain_weekend(groups: [Group], spells_at: Int) -> Span? {
   none
 }
 
-spec fn has_term(groups: [Group], term: Term) -> Bool {
-  any group in groups {
-    any item in group.items { item.term == term }
-  }
-}
-
-fn Phrase.could_narrow(self, earlier: Phrase) -> Bool {
-  // Without its comma, "Fri 18:00 to Mon 06:00 peak, Feb" would be in every week of February.
-  follows_weekly_spell = not earlier.spans.is_empty() and not earlier.has_period()
-  (@spans.is_empty() or follows_weekly_spell)
-    and (@shape.days.is_empty() or earlier.shape.days.is_empty())
-    and (@weekly.is_empty()
-      or not (earlier.weekly + earlier.spans).any(span => span.is_weekly_spell()))
-    and (@shape.loads.is_empty() or earlier.shape.loads.is_empty())
-    and not (@has_times() and earlier.has_times())
-}
-
-// The last words of "weekends and weekday nights" or "peak and offpeak weekends" may have been
-// meant to narrow only the list's last item.
-fn check_narrowed_lists(tokens: Tokens, groups: [Group]) {
-  for at, group in groups {
-    advice = group.advice_if_unclear() else continue
-    later = groups[at + 1..].first_where(each => each.kind != :period) else continue
-    fail invalid_request(
-      "it's unclear whether '{tokens.text_between(later.start, later.end)}' narrows all of "
-        + "'{tokens.text_between(group.start, group.end)}'. If so, {advice}, and if not, write each "
-        + "part by itself, after a '+' to add it or an 'ex' to take it out"
-    )
-  }
-}
-
-// Returns how to have the whole list narrowed, or none if words after it can only do that.
-fn Group.advice_if_unclear(self) -> Str? {
-  match @kind {
-    :days
-      if @items.any(item => item.is_plural)
-        and not @items[@items.size - 1].is_plural
-        and not @items[1..].all(item => item.follows_tight_comma) => "end the list with a plural"
-    :load if @items.any(item => item.term != @items[0].term) => "put the loads last"
-    else => none
-  }
-}
-
-// These periods follow a kind of day or a weekly spell. As one of them, the Saturday of "weekdays
-// next week and Saturday" would be narrowed to nothing.
-fn check_no_weekday_listed(spans: [Span]) {
-  span = spans[1..].first_where(each => each.weekdays_spanned() is not none) else return
-  fail invalid_request(
-    "it's unclear whether '{span.text}' is another period or another kind of day. Write its date "
-      + "to add it, or put '{spans[0].text}' first to narrow that by both"
-  )
-}
-
-// A weekday can continue a list of periods, as in "next Wed, Thu". Fails if the periods before its
-// comma have such a day, as in "next week, Mon-Fri", since it could narrow them instead.
-fn check_listed_weekdays(items: [Item], spans: [Span], today: Int, day_start: DayStart) {
-  require items.size == spans.size
-
-  if spans.all(span => span.whole_weekdays() is none) { return }
-  placed = place(spans, today)
-  periods = List.filled_by(spans.size, at => spans[at].period(placed[at]))
-  var period_with = Map<Weekday, Int>(), is_after_comma = false
-  for at, period in periods {
-    run = spans[at].whole_weekdays() else {
-      days = period.delivery_days(day_start)
-      for day in days.first..=min(days.last, days.first + 6) { period_with[weekday_of(day)] = at }
-      is_after_comma = items.get(at + 1)?.follows_lone_comma == true
-      continue
-    }
-
-    // Both readings of "12 Feb, Friday" give the same day.
-    if not is_after_comma or period == periods[at - 1] { continue }
-    for weekday, earlier in period_with {
-      if run.has(weekday) { fail unclear_comma(spans[earlier].text, spans[at].text) }
-    }
-  }
-}
-
-// Fails if a comma is between a weekly spell and something else that has one of its weekdays, as in
-// "Feb, Fri 18:00 to Mon 06:00" or "Fri 18:00 to Mon 06:00, Sat", since one could narrow the other.
-fn check_listed_spells(items: [Item], spans: [Span], today: Int, day_start: DayStart) {
-  require items.size == spans.size
-
-  if not spans.any(span => span.is_weekly_spell()) { return }
-
-  // It has the latest weekly spell on each weekday, and the latest of the other spans.
-  var latest = Map<(Bool, Weekday), Int>(), is_after_comma = false
-  for at, placed in place(spans, today) {
-    is_spell = spans[at].is_weekly_spell()
-    if at > 0 and is_spell != spans[at - 1].is_weekly_spell() {
-      is_after_comma = items[at].follows_lone_comma
-    }
-
-    days = spans[at].period(placed).delivery_days(day_start)
-    for day in days.first..=min(days.last, days.first + 6) {
-      if is_after_comma and latest.get((not is_spell, weekday_of(day))) is some(earlier) {
-        fail unclear_comma(spans[earlier].text, spans[at].text)
-      }
-
-      latest[(is_spell, weekday_of(day))] = at
-    }
-  }
-}
-
-// The Saturday of "Sat Sun 10 Jan" would narrow that date to nothing.
-fn check_labels_alone(tokens: Tokens, groups: [Group], spans: [Span]) {
-  date = spans.first_where(span => span.label is not none) else return
-  days = groups.first_where(group => group.kind is :weekday | :days) else return
-  fail invalid_request(
-    "'{tokens.text_between(days.start, days.end)}' is a second kind of day beside the weekday of "
-      + "'{date.text}'. Join them with 'and'"
-  )
-}
-
 // The group comes straight before periods that begin with a date, and end at the position `end`.
 // After other kinds of day, as in "holidays and Mon 27-31 Dec", only its last weekday counts.
-fn Group.as_label(self, tokens: Tokens, end: Int) -> PossibleLabel? {
-  :span(last) = @last_term() else return none
-  weekdays = if @kind == :weekday and @items[0].term is :span(first) {
+fn as_label(group: Group, tokens: Tokens, end: Int) -> PossibleLabel? {
+  :span(last) = group.last_term() else return none
+  weekdays = if group.kind == :weekday and group.items[0].term is :span(first) {
     WeekdayRun { first: (try first.whole_weekdays()).first, last: (try last.whole_weekdays()).last }
   } else {
     weekday = try last.one_weekday()
     WeekdayRun { first: weekday, last: weekday }
   }
 
-  PossibleLabel { text: tokens.text_between(@start, end), weekdays }
+  PossibleLabel { text: tokens.text_between(group.start, end), weekdays }
 }
 
 // The Saturday of "Sat and Sun 10 Jan" is a phrase by itself, but may go with the `later` date's
@@ -550,13 +275,6 @@ pub fn Phrase.check_listed_label(self, at: Int, found: [Days]) {
   )
 }
 
-fn unclear_comma(earlier: Str, later: Str) -> Problem {
-  invalid_request(
-    "it's unclear whether '{later}' narrows '{earlier}'. Drop the comma to narrow, or write 'and' "
-      + "to have both"
-  )
-}
-
 fn Phrase.add(edit self, term: Term, kind: Kind) {
   match term {
     :span(span) if kind == :weekly => @weekly.push(span)
@@ -590,7 +308,7 @@ pub fn Phrase.narrowings(self) -> Int {
   [@shape.days.size, @weekly.size, @shape.loads.size].count(size => size > 0) + Int(@has_times())
 }
 
-fn Phrase.has_times(self) -> Bool {
+pub fn Phrase.has_times(self) -> Bool {
   not @shape.times.is_empty() or @overnight is not none or @undecided_night is not none
 }
 

@@ -4,9 +4,19 @@ import ./phrases { Phrase }
 import /core/period { Period }
 import /core/problem { invalid_request }
 
+pub fn sharing_period_of(earlier: Phrase, take phrase: Phrase) -> Phrase {
+  if not shares_period_of(phrase, earlier) { return phrase }
+  Phrase {
+    ..phrase,
+    spans: earlier.spans,
+    shares_spans: true,
+    follows_load_or_times: earlier.has_load_or_times() or earlier.follows_load_or_times,
+  }
+}
+
 // The weekends of "Q1 nights and weekends" are in Q1. Fails where more or less might carry over, as
 // in "Q1 weekday peak and nights" or "tomorrow peak and Friday".
-pub fn shares_period_of(phrase: Phrase, earlier: Phrase) -> Bool {
+fn shares_period_of(phrase: Phrase, earlier: Phrase) -> Bool {
   if not phrase.spans.is_empty() or earlier.spans.is_empty() or earlier.narrowings() == 0 {
     return false
   }

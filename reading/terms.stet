@@ -1,0 +1,107 @@
+// Reads one term, such as "Feb", "weekends", "peak" or "08:00-12:00".
+
+import ./nights { read_overnight, read_relative_night }
+import ./shape_names { read_block, read_clock_times, read_day_kind, read_load }
+import ./spans { Span }
+import ./spells { may_begin_date, read_span_or_spell }
+import ./tokens { Tokens }
+import /core/market { Block, Market, Window }
+import /core/selection { DayKind, Load, Times, knows_day_kind, knows_load }
+
+pub type Term =
+  | span(Span)
+  | days(DayKind)
+  | load(Load)
+  | times(Times)
+  | overnight(Window)
+  | undecided_night(Window)
+
+pub table Kind | noun: Str {
+  period       | "period"
+  weekday      | "kind of day"
+  days         | "kind of day"
+  weekly       | "spell"
+  load         | "load"
+  times        | "time of day"
+}
+
+pub fn Term.kind(self) -> Kind {
+  match self {
+    :span(span) if span.is_weekly_spell() => :weekly
+    :span(span) => if span.whole_weekdays() is none { :period } else { :weekday }
+    :days(_) => :days
+    :load(_) => :load
+    :times(_) | :overnight(_) | :undecided_night(_) => :times
+  }
+}
+
+pub fn Term.is_whole_days(self) -> Bool { self is :span(span) and not span.is_spell() }
+
+pub spec fn knows_term(market: Market, term: Term) -> Bool {
+  match term {
+    :days(kind) => knows_day_kind(market, kind)
+    :load(load) => knows_load(market, load)
+    :span(_) | :times(_) | :overnight(_) | :undecided_night(_) => true
+  }
+}
+
+pub const fillers: [Str; 6] = ["the", "in", "on", "for", "during", "hours"]
+
+pub fn read_term(edit tokens: Tokens, market: Market, today: Int) -> Term? {
+  claim if succeeds and result is some(term) { knows_term(market, term) }
+
+  if read_relative_night(edit tokens, market, ["last", "night"], today - 1) is some(span) {
+    return :span(span)
+  }
+
+  if read_reserved_term(edit tokens, market, today) is some(term) { return term }
+
+  start = tokens.position
+  if read_block(edit tokens, market.calendar.blocks) is some(window) {
+    is_night = tokens.position == start + 1 and tokens.peek(-1) == "night"
+    return if is_night { :undecided_night(window) } else { :times(:window(window)) }
+  }
+
+  // A calendar may have blocks with these names, which come first.
+  if read_overnight(edit tokens, market) is some(night) { return :overnight(night) }
+  :span(try read_relative_night(edit tokens, market, ["tonight"], today))
+}
+
+// Reads a term that no block's name may begin with.
+fn read_reserved_term(edit tokens: Tokens, market: Market, today: Int) -> Term? {
+  claim if succeeds and result is some(term) { knows_term(market, term) }
+
+  blocks = market.calendar.blocks
+  if read_span_or_spell(edit tokens, blocks, today) is some(span) {
+    return :span(read_labeled_date(edit tokens, span, blocks, today) else span)
+  }
+
+  if read_day_kind(edit tokens, market) is some(kind) { return :days(kind) }
+  if read_load(edit tokens, market) is some(load) { return :load(load) }
+  :times(try read_clock_times(edit tokens))
+}
+
+// Reads the date of "Fri 12 Feb", if `before` is one weekday and a single date comes next. The two
+// are one term, so the weekday can't join or narrow anything else.
+fn read_labeled_date(edit tokens: Tokens, before: Span, blocks: [Block], today: Int) -> Span? {
+  weekday = try before.one_weekday()
+  start = tokens.position
+  while tokens.accept(fillers) {}
+  if may_begin_date(tokens)
+      and read_span_or_spell(edit tokens, blocks, today) is some(date)
+      and date.from.is_date()
+      and date.is_one_day(today) {
+    return Span { ..date, label: weekday }
+  }
+
+  tokens.position = start
+  none
+}
+
+// Returns true if `text` begins as a period or a kind of hour does in any market.
+pub fn begins_with_term(text: Str, market: Market) -> Bool {
+  var tokens = Tokens(text)
+
+  // A failure means that a term began and then went wrong, as in "next best".
+  (read_reserved_term(edit tokens, market, market.timeline.days.first) is not none) catch _ { true }
+}
