@@ -10,14 +10,15 @@ import /core/timeline { DayStart }
 // Fails if the words after a comma could narrow the phrase before it, as in "Q1 weekdays, peak".
 pub fn check_comma_between(earlier: Phrase, later: Phrase) {
   // Without its comma, "Fri 18:00 to Mon 06:00 peak, Feb" would be in every week of February.
-  follows_weekly_spell = not earlier.spans.is_empty() and not earlier.has_period()
-  could_narrow = (later.spans.is_empty() or follows_weekly_spell)
-    and (later.shape.days.is_empty() or earlier.shape.days.is_empty())
-    and (later.weekly.is_empty()
-      or not (earlier.weekly + earlier.spans).any(span => span.is_weekly_spell()))
-    and (later.shape.loads.is_empty() or earlier.shape.loads.is_empty())
-    and not (later.has_times() and earlier.has_times())
-  if could_narrow { fail unclear_comma(earlier.text, later.text) }
+  follows_weekly_spell = not earlier.periods.is_empty() and not earlier.has_period()
+  if not (later.periods.is_empty() or follows_weekly_spell) { return }
+
+  (before, after) = (earlier.narrowing, later.narrowing)
+  repeats_a_kind = (after.has_days() and before.has_days())
+    or (after.weekly.size > 0 and (before.weekly + earlier.periods).any(Span.is_weekly_spell))
+    or (after.loads.size > 0 and before.loads.size > 0)
+    or (after.times.size > 0 and before.times.size > 0)
+  if not repeats_a_kind { fail unclear_comma(earlier.text, later.text) }
 }
 
 // A weekday can continue a list of periods, as in "next Wed, Thu". Fails if the periods before its

@@ -1,7 +1,8 @@
-// Places the phrases that come after "ex", within the periods that are included.
+// Places the parts that come after "ex", within the periods that are included.
 
+import ./labels { check_label, check_listed_label, labeled_count }
 import ./nights { check_not_only_days }
-import ./phrases { Phrase }
+import ./parts { Part }
 import ./reach { check_dates_known }
 import ./request { without_mislabeled }
 import ./sharing { check_shared_periods }
@@ -14,36 +15,41 @@ import /core/problem { invalid_request }
 import /core/selection { Selection }
 import /core/timeline { DayStart }
 
-pub fn exclusion(market: Market, today: Int, phrase: Phrase, included: [Selection]) -> Selection {
-  claim if succeeds { result.shape == phrase.shape }
+pub fn exclusion(market: Market, today: Int, part: Part, included: [Selection]) -> Selection {
+  claim if succeeds { result.shape == part.narrowing.shape() }
   claim if succeeds {
-    are_uncut(market, phrase.weekly, result.weekly, result.periods)
+    are_uncut(market, part.narrowing.weekly, result.weekly, result.periods)
   }
 
   whole = periods_of(included)
   has_nights = whole.any(period => period is :nights(_, _))
-  if has_nights { check_not_only_days(phrase) }
+  if has_nights { check_not_only_days(part) }
 
   // "Q1 ex Feb peak" may be the peak of January and March, or all of Q1 but February's peak.
-  group_count = phrase.narrowings() + Int(not phrase.spans.is_empty())
+  group_count = part.narrowing.kind_count() + Int(not part.members.is_empty())
   names_hours =
     has_nights or included.any(each => each.shape.loads.size + each.shape.times.size > 0)
   if group_count > 1 and not names_hours {
     fail invalid_request(
-      "it's unclear whether all of '{phrase.text}' is excluded. If so, write 'base' before 'ex', "
+      "it's unclear whether all of '{part.text}' is excluded. If so, write 'base' before 'ex', "
         + "and if not, move the rest there"
     )
   }
 
-  (periods, labels): (List<Period>, List<Weekday?>) = if phrase.spans.is_empty() {
-    (whole.map(period => everywhere_in(period, phrase.overnight, market.timeline.day_start)), [])
+  (periods, labels): (List<Period>, List<Weekday?>) = if part.members.is_empty() {
+    (
+      whole.map(
+        period => everywhere_in(period, part.narrowing.overnight(), market.timeline.day_start)
+      ),
+      [],
+    )
   } else {
-    excluded_periods(market, today, phrase, whole)
+    excluded_periods(market, today, part, whole)
   }
 
-  weekly = weekly_spells(market, phrase.weekly, periods)
-  check_shared_periods(phrase, periods, is_excluded: true)
-  selection = Selection { periods, shape: phrase.shape, weekly }
+  weekly = weekly_spells(market, part.narrowing.weekly, periods)
+  check_shared_periods(part, periods, is_excluded: true)
+  selection = Selection { periods, shape: part.narrowing.shape(), weekly }
   check_dates_known(market, selection, whole)
   without_mislabeled(selection, labels)
 }
@@ -66,14 +72,14 @@ fn everywhere_in(period: Period, overnight: Window?, day_start: DayStart) -> Per
 fn excluded_periods(
   market: Market,
   today: Int,
-  phrase: Phrase,
+  part: Part,
   whole: [Period],
 ) -> (List<Period>, List<Weekday?>) {
-  found = place_excluded(market, today, phrase, whole)
+  found = place_excluded(market, today, part, whole)
   var periods = List<Period>(), labels = List<Weekday?>()
-  for at, span in phrase.spans {
-    own = found[phrase.listed_before.size + at]
-    phrase.check_listed_label(at, own)
+  for at, span in part.members.own() {
+    own = found[part.members.first + at]
+    check_listed_label(part.members, at, own)
     for days in own {
       check_times(market, span, days, span.is_weekly_spell())
       periods.push(span.period(days))
@@ -81,17 +87,18 @@ fn excluded_periods(
     }
   }
 
-  phrase.check_label(found[..phrase.labeled()].flat_map(each => each))
+  check_label(part, found[..labeled_count(part)].flat_map(each => each))
   (periods, labels)
 }
 
-pub fn place_excluded(
-  market: Market,
-  today: Int,
-  phrase: Phrase,
-  whole: [Period],
-) -> List<List<Days>> {
-  place_exclusions(phrase.list(), phrase.bounds(), today, whole, market.timeline.day_start)
+pub fn place_excluded(market: Market, today: Int, part: Part, whole: [Period]) -> List<List<Days>> {
+  place_exclusions(
+    part.members.list,
+    (part.members.first, part.members.end),
+    today,
+    whole,
+    market.timeline.day_start,
+  )
 }
 
 // Returns the days that each span in a list of exclusions takes out of `periods`. If the list has

@@ -3,93 +3,76 @@
 // A spell has times of its own, so words beside whole days leave it whole. Words beside a spell
 // narrow all of its list.
 
+import ./narrowing { adds_no_words }
+import ./parts { Members, Part }
 import ./phrases { Phrase }
 import ./spans { Span }
 import ./terms { Kind }
 import /core/problem { invalid_request }
-import /core/selection { Shape }
+import /core/selection { DayKind }
 
 // The members of a list from `first` until `end`, and the kinds of words that don't reach them.
 data Stretch { first: Int, end: Int, out_of_reach: List<Kind> }
 
-// Splits phrases into parts whose words each narrow all of the part. So "tonight and tomorrow
-// morning" becomes "tonight" and "tomorrow morning".
-pub fn with_whole_spells(take phrases: List<Phrase>) -> List<Phrase> {
+// Splits a phrase into parts whose words each narrow all of the part. So "tonight and tomorrow
+// morning" becomes "tonight" and "tomorrow morning". `previous` is the last part before the phrase.
+pub fn with_whole_spells(phrase: Phrase, previous: Part?) -> List<Part> {
   claim if succeeds {
-    every part in result {
-      any phrase in old phrases { adds_no_words(part.shape, phrase.shape) }
-    }
+    every part in result { adds_no_words(part.narrowing, phrase.narrowing) }
   }
 
-  // Most requests have no spell, and needn't be copied.
-  if not phrases.any(has_spell) { return phrases }
+  Phrase { text, periods, narrowing, sharing, order, .. } = phrase
+  whole = Part { text, members: Members.all(periods), narrowing, sharing }
+  if not has_spell(phrase) { return [whole] }
 
-  var parts = List<Phrase>()
-  for written in take phrases {
-    phrase = sharing_only_days(written, parts.last())
-    for part in split_periods(phrase) { parts.extend(split_weekly(part)) }
+  // Words that share their periods aren't beside any one of them.
+  at = order.find(:period) else return split_weekly(sharing_only_days(whole, previous), order)
+
+  var parts = List<Part>()
+  for stretch in stretches(periods, order[..at], order[at + 1..]) {
+    members = Members { list: periods, first: stretch.first, end: stretch.end }
+    part = Part { text, members, narrowing: narrowing.without(stretch.out_of_reach), sharing }
+    parts.append(split_weekly(part, order.filter(kind => not stretch.out_of_reach.has(kind))))
   }
 
   parts
 }
 
 fn has_spell(phrase: Phrase) -> Bool {
-  not phrase.weekly.is_empty() or phrase.spans.any(span => span.is_spell())
-}
-
-// The part has no load, and no kind of day but plain weekdays, that the whole doesn't have.
-spec fn adds_no_words(part: Shape, whole: Shape) -> Bool {
-  (every load in part.loads { whole.loads.has(load) })
-    and every kind in part.days { kind is :weekdays(_) or whole.days.has(kind) }
+  not phrase.narrowing.weekly.is_empty() or phrase.periods.any(span => span.is_spell())
 }
 
 // The weekends of "tonight and Feb nights and weekends" are beside February, as its nights are.
-fn sharing_only_days(take phrase: Phrase, previous: Phrase?) -> Phrase {
-  earlier = previous else return phrase
-  if not phrase.shares_spans or earlier.listed_before.is_empty() or earlier.spans[0].is_spell() {
-    return phrase
-  }
-
-  Phrase { ..phrase, spans: earlier.spans, listed_before: earlier.listed_before }
+fn sharing_only_days(take part: Part, previous: Part?) -> Part {
+  earlier = previous else return part
+  are_days_after_spell = earlier.members.first > 0 and not earlier.members.own()[0].is_spell()
+  if part.sharing != :own and are_days_after_spell { part.members = earlier.members }
+  part
 }
 
-fn split_periods(phrase: Phrase) -> List<Phrase> {
+// `order` has the kinds of the part's words, as they were written.
+fn split_weekly(take whole: Part, order: [Kind]) -> List<Part> {
   claim if succeeds {
-    every part in result { adds_no_words(part.shape, phrase.shape) }
+    every part in result { adds_no_words(part.narrowing, (old whole).narrowing) }
   }
 
-  at = phrase.order.find(:period) else return [phrase]
-  spans = phrase.spans
-  stretches(spans, phrase.order[..at], phrase.order[at + 1..]).map(stretch => Phrase {
-    ..without(phrase, stretch.out_of_reach),
-    spans: spans[stretch.first..stretch.end],
-    listed_before: spans[..stretch.first],
-    listed_after: spans[stretch.end..],
-  })
-}
-
-fn split_weekly(phrase: Phrase) -> List<Phrase> {
-  claim if succeeds {
-    every part in result { adds_no_words(part.shape, phrase.shape) }
-  }
-
-  at = phrase.order.find(:weekly) else return [phrase]
-  periods = phrase.list()
-  before = words_beside(phrase.order[..at].reversed(), periods[0])
-  after = words_beside(phrase.order[at + 1..], periods[periods.size - 1])
-  stretches(phrase.weekly, before, after).map(stretch => {
-    var part = without(phrase, stretch.out_of_reach)
-    part.weekly = phrase.weekly[stretch.first..stretch.end]
-    if stretch.first > 0 { part.shares_spans = true }
-
-    // By themselves, weekdays are a kind of day, and so can pick the dates for "overnight".
-    if part.shape.days.is_empty() and not part.weekly.any(span => span.is_spell()) {
-      part.shape.days =
-        part.weekly.filter_map(span => span.whole_weekdays()).map(run => :weekdays(run))
-      part.weekly = []
+  at = order.find(:weekly) else return [whole]
+  (periods, weekly) = (whole.members.list, whole.narrowing.weekly)
+  before = words_beside(order[..at].reversed(), periods[0])
+  after = words_beside(order[at + 1..], periods[periods.size - 1])
+  stretches(weekly, before, after).map(stretch => {
+    var narrowing = whole.narrowing.without(stretch.out_of_reach)
+    own = weekly[stretch.first..stretch.end]
+    if narrowing.has_days() or own.any(span => span.is_spell()) {
+      narrowing.weekly = own
+    } else {
+      // By themselves, weekdays are a kind of day, and so can pick the dates for "overnight".
+      narrowing.days.kinds = own.filter_map(span => span.whole_weekdays()).map(DayKind.weekdays)
+      narrowing.weekly = []
     }
 
-    part
+    sharing = if stretch.first > 0 { whole.sharing.again() } else { whole.sharing }
+    Part { text: whole.text, members: whole.members, narrowing, sharing }
   })
 }
 
@@ -124,31 +107,4 @@ fn stretches(list: [Span], before: [Kind], after: [Kind]) -> List<Stretch> {
     Stretch { first, end, out_of_reach: leading + trailing },
     Stretch { first: end, end: list.size, out_of_reach: leading },
   ].filter(stretch => stretch.first < stretch.end)
-}
-
-fn without(phrase: Phrase, kinds: [Kind]) -> Phrase {
-  claim adds_no_words(result.shape, phrase.shape)
-
-  var rest = copy phrase
-  rest.order.retain(kind => not kinds.has(kind))
-  for kind in kinds {
-    match kind {
-      :period => panic("a period isn't a narrowing word")
-      :weekday | :days => {
-        rest.shape.days = []
-        rest.bare_weekdays = []
-        rest.plain_weekend = none
-        rest.possible_label = none
-      }
-      :weekly => rest.weekly = []
-      :load => rest.shape.loads = []
-      :times => {
-        rest.shape.times = []
-        rest.overnight = none
-        rest.undecided_night = none
-      }
-    }
-  }
-
-  rest
 }

@@ -1,13 +1,13 @@
 // Reads the words for whole nights, decides when "night" is one, and applies "overnight" to the
 // periods beside it.
 
-import ./phrases { Phrase }
+import ./narrowing { Narrowing }
+import ./parts { Members, Part }
 import ./spans { Extent, Span }
 import ./tokens { Tokens }
 import /core/days { Days }
 import /core/market { Block, Market, Window }
 import /core/problem { invalid_request }
-import /core/selection { Shape }
 
 // Reads "tonight" or "last night" as the night of `date`, if those `words` come next.
 pub fn read_relative_night(edit tokens: Tokens, market: Market, words: [Str], date: Int) -> Span? {
@@ -37,88 +37,90 @@ fn night_block(market: Market, words: Str) -> Window {
   block.hours
 }
 
-// Turns each singular "night" into "overnight" if the days that it narrows are named one at a time,
-// and otherwise into the block. One word may narrow several parts of a list, and is the same in
-// all.
-pub fn with_night_decided(take parts: List<Phrase>, today: Int) -> List<Phrase> {
-  with_other_days = Set.of(parts.filter_map(part => {
-    if part.undecided_night is none or names_each_day(part, today) { none } else { part.start }
-  }))
+// Turns the singular "night" into "overnight" if the days that it narrows are named one at a time,
+// and otherwise into the block. The parts are those of one phrase, and it's the same in all of
+// them.
+pub fn with_night_decided(take parts: List<Part>, today: Int) -> List<Part> {
+  is_whole = parts.all(part => {
+    not part.narrowing.times.any(time => time is :undecided_night(_)) or names_each_day(part, today)
+  })
 
   for edit part in parts {
-    night = part.undecided_night.take() else continue
-    if with_other_days.has(part.start) {
-      part.shape.times.push(:window(night))
-    } else {
-      part.overnight = night
+    for edit time in part.narrowing.times {
+      if time is :undecided_night(night) {
+        time = if is_whole { :overnight(night) } else { :each_day(:window(night)) }
+      }
     }
   }
 
   parts
 }
 
-fn names_each_day(phrase: Phrase, today: Int) -> Bool {
-  phrase.shape.has_only_single_weekdays()
-    or are_single_days(phrase.spans, today)
-    or are_single_days(phrase.weekly, today)
+fn names_each_day(part: Part, today: Int) -> Bool {
+  part.narrowing.shape().has_only_single_weekdays()
+    or are_single_days(part.members.own(), today)
+    or are_single_days(part.narrowing.weekly, today)
 }
 
 fn are_single_days(spans: [Span], today: Int) -> Bool {
   not spans.is_empty() and spans.all(span => span.is_one_day(today))
 }
 
-// Makes each span stand for its nights, in a phrase with "overnight". Any other times of day there,
-// as in "Q1 overnight and mornings", become a phrase of their own.
-pub fn with_whole_nights(take phrases: List<Phrase>) -> List<Phrase> {
+// Makes each span stand for its nights, in a part with "overnight". Any other times of day there,
+// as in "Q1 overnight and mornings", become a part of their own.
+pub fn with_whole_nights(take parts: List<Part>) -> List<Part> {
   claim if succeeds {
-    every part in result {
-      any phrase in old phrases {
-        part.shape.days == phrase.shape.days and part.shape.loads == phrase.shape.loads
+    every each in result {
+      any part in old parts {
+        each.narrowing.days.kinds == part.narrowing.days.kinds
+          and each.narrowing.loads == part.narrowing.loads
       }
     }
   }
 
-  var parts = List<Phrase>()
-  for phrase in take phrases {
-    night = phrase.overnight else {
-      parts.push(phrase)
+  var all = List<Part>()
+  for part in take parts {
+    night = part.narrowing.overnight() else {
+      all.push(part)
       continue
     }
 
-    // Monday is a date of "Fri 18:00 to Mon 06:00", but its night is far outside it.
-    if not phrase.weekly.is_empty() or phrase.spans.any(span => span.extent is :between(_, _)) {
-      fail invalid_request(
-        "it's unclear which nights '{phrase.text}' means. Write 'overnight' with whole days, as in "
-          + "'Fri-Sun overnight', or write 'nights' to narrow the spell"
-      )
-    }
-
-    parts.push(Phrase {
-      ..phrase,
-      spans: nights_of(phrase.spans, night),
-      bare_weekdays: nights_of(phrase.bare_weekdays, night),
-      shape: Shape { ..phrase.shape, times: [] },
-    })
-
-    if not phrase.shape.times.is_empty() {
-      parts.push(Phrase { ..phrase, overnight: none, shares_spans: true })
+    all.push(as_nights(part, night))
+    times = part.narrowing.times.filter(time => time is :each_day(_))
+    if not times.is_empty() {
+      narrowing = Narrowing { ..part.narrowing, times }
+      all.push(Part { ..part, narrowing, sharing: part.sharing.again() })
     }
   }
 
-  parts
+  all
 }
 
-fn nights_of(spans: [Span], night: Window) -> List<Span> {
-  spans.map(span => Span { ..span, extent: :overnight(night) })
+fn as_nights(take part: Part, night: Window) -> Part {
+  // Monday is a date of "Fri 18:00 to Mon 06:00", but its night is far outside it.
+  if not part.narrowing.weekly.is_empty()
+      or part.members.own().any(span => span.extent is :between(_, _)) {
+    fail invalid_request(
+      "it's unclear which nights '{part.text}' means. Write 'overnight' with whole days, as in "
+        + "'Fri-Sun overnight', or write 'nights' to narrow the spell"
+    )
+  }
+
+  Members { first, end, .. } = part.members
+  for edit span in part.members.list[first..end] { span.extent = :overnight(night) }
+  for edit span in part.narrowing.days.plain_weekdays { span.extent = :overnight(night) }
+  part.narrowing.times = [:overnight(night)]
+  part
 }
 
 // Beside whole nights, an excluded "Friday" could be that night or that day.
-pub fn check_not_only_days(exclusion: Phrase) {
-  if exclusion.has_load_or_times() or not exclusion.weekly.is_empty() { return }
-  days = if exclusion.spans.all(span => span.extent == :whole_days) {
+pub fn check_not_only_days(exclusion: Part) {
+  if exclusion.narrowing.has_load_or_times() or not exclusion.narrowing.weekly.is_empty() { return }
+  spans = exclusion.members.own()
+  days = if spans.all(span => span.extent == :whole_days) {
     exclusion.text
   } else {
-    exclusion.spans.first_where(span => span.extent == :whole_days)?.text else return
+    spans.first_where(span => span.extent == :whole_days)?.text else return
   }
 
   fail invalid_request(

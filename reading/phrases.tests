@@ -1,4 +1,5 @@
 import /core/helpers { day, german_calendar, open }
+import /core/problem { invalid_request }
 
 // Returns each phrase's periods, and its number of kinds of day, loads and times.
 fn outline(text: Str) -> Text {
@@ -7,8 +8,8 @@ fn outline(text: Str) -> Text {
   expect tokens.is_done()
   phrases
     .map(phrase => {
-      shape = phrase.shape
-      periods = phrase.spans.map(span => span.text).join("|")
+      shape = phrase.narrowing.shape()
+      periods = phrase.periods.map(span => span.text).join("|")
       "{periods}:{shape.days.size}{shape.loads.size}{shape.times.size}"
     })
     .join(" ")

@@ -1,22 +1,19 @@
 // Refuses a period with "next" that only repeats the one before it.
 
-import ./phrases { Phrase }
+import ./parts { Part }
 import ./spans { Span, at_or_before }
 import /core/days { Days }
 import /core/problem { Problem, invalid_request }
 
 // On a Wednesday, "this weekend and next weekend" would be one weekend. `placed` gives the days of
-// each span in a phrase's list.
-pub fn check_repeats(list: [Phrase], placed: fn(Phrase) -> List<List<Days>> fails Problem) {
+// each span in a part's list.
+pub fn check_repeats(list: [Part], placed: fn(Part) -> List<List<Days>> fails Problem) {
   // Most lists have no "next", and needn't be placed again.
-  if not list.any(phrase => phrase.spans.any(span => span.begins_with_next)) { return }
+  if not list.any(part => part.members.own().any(span => span.begins_with_next)) { return }
 
-  written = list.filter(phrase => not phrase.shares_spans and not phrase.spans.is_empty())
-  spans = written.flat_map(phrase => phrase.spans)
-  found = written.flat_map(phrase => {
-    (first, end) = phrase.bounds()
-    copy placed(phrase)[first..end]
-  })
+  written = list.filter(part => part.sharing == :own and not part.members.is_empty())
+  spans = written.flat_map(part => copy part.members.own())
+  found = written.flat_map(part => { copy placed(part)[part.members.first..part.members.end] })
 
   for at in 1..spans.size { check_follows(spans[at], spans[at - 1], found[at - 1]) }
 }

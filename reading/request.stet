@@ -5,10 +5,10 @@
 
 import ./exclusions { exclusion, periods_of, place_excluded }
 import ./inclusions { check_as_this_weekend, inclusion }
-import ./lists { with_whole_spells }
+import ./labels { check_label, labeled_count }
 import ./month_first { check_month_first }
-import ./nights { with_night_decided, with_whole_nights }
-import ./phrases { Phrase, read_phrases }
+import ./parts { parts_of }
+import ./phrases { read_phrases }
 import ./repeats { check_repeats }
 import ./spans { place }
 import ./sums { Side, adding_words, check_narrowed_alike, check_not_excludable }
@@ -16,7 +16,7 @@ import ./tokens { Tokens }
 import ./years { check_bare_years }
 import /core/days { Weekday, weekday_of }
 import /core/market { Market }
-import /core/selection { Clause, Selection, knows_clause, knows_shape }
+import /core/selection { Clause, Selection, knows_clause }
 
 pub const excluding_words: [Str; 5] = ["ex", "excl", "excluding", "except", "without"]
 
@@ -43,31 +43,33 @@ pub fn read_clause(edit tokens: Tokens, market: Market, today: Int) -> (Clause, 
   claim if succeeds { knows_clause(market, result.0) }
 
   start = tokens.position
-  phrases = read_parts(edit tokens, market, today, are_excluded: false)
+  phrases = read_phrases(edit tokens, market, today)
+  parts = parts_of(phrases, today)
   check_bare_years(phrases)
-  for phrase in phrases {
-    check_as_this_weekend(market, today, phrase)
-    if phrase.labeled() > 0 {
-      phrase.check_label(place(phrase.list(), today)[..phrase.labeled()])
+  for part in parts {
+    check_as_this_weekend(market, today, part)
+    if labeled_count(part) > 0 {
+      check_label(part, place(part.members.list, today)[..labeled_count(part)])
     }
   }
 
   has_period = phrases.any(phrase => phrase.has_period())
-  included = phrases.map(phrase => inclusion(market, today, phrase, has_period))
-  check_repeats(phrases, phrase => place(phrase.list(), today).map(days => [days]))
+  included = parts.map(part => inclusion(market, today, part, has_period))
+  check_repeats(parts, part => place(part.members.list, today).map(days => [days]))
 
   var excluded = List<Selection>()
   while tokens.accept(excluding_words) {
     tokens.accept(["."])
-    exclusions = read_parts(edit tokens, market, today, are_excluded: true)
-    check_bare_years(exclusions)
-    for phrase in exclusions { excluded.push(exclusion(market, today, phrase, included)) }
-    check_repeats(exclusions, phrase => place_excluded(market, today, phrase, periods_of(included)))
+    written = read_phrases(edit tokens, market, today, are_excluded: true)
+    exclusions = parts_of(written, today)
+    check_bare_years(written)
+    for part in exclusions { excluded.push(exclusion(market, today, part, included)) }
+    check_repeats(exclusions, part => place_excluded(market, today, part, periods_of(included)))
   }
 
   var kept = List<Selection>()
   for at, selection in take included {
-    kept.push(without_mislabeled(selection, phrases[at].spans.map(span => span.label)))
+    kept.push(without_mislabeled(selection, parts[at].members.own().map(span => span.label)))
   }
 
   side = Side(tokens.text_since(start), phrases, has_exclusion: not excluded.is_empty())
@@ -87,14 +89,4 @@ pub fn without_mislabeled(take selection: Selection, labels: [Weekday?]) -> Sele
   }
 
   selection
-}
-
-// Reads phrases, and splits them until each has one shape for all of its spans.
-fn read_parts(edit tokens: Tokens, market: Market, today: Int, are_excluded: Bool) -> List<Phrase> {
-  claim if succeeds {
-    every part in result { knows_shape(market, part.shape) }
-  }
-
-  parts = with_whole_spells(read_phrases(edit tokens, market, today, are_excluded))
-  with_whole_nights(with_night_decided(parts, today))
 }

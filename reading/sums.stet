@@ -76,5 +76,5 @@ fn peek_only_periods(edit tokens: Tokens, market: Market, today: Int) -> Text? {
 // "Q1 ex Feb + Fri 12 Feb" adds that day, while "Q1 ex Feb + 12 Feb" is refused. In a list, the
 // weekday belongs to its date alone, and so says nothing about the other members.
 fn is_one_labeled_date(phrases: [Phrase]) -> Bool {
-  phrases is [only] and only.spans is [date] and date.label is not none
+  phrases is [only] and only.periods is [date] and date.label is not none
 }

@@ -1,20 +1,15 @@
 // Reads one term, such as "Feb", "weekends", "peak" or "08:00-12:00".
 
+import ./narrowing { TimeOfDay }
 import ./nights { read_overnight, read_relative_night }
 import ./shape_names { read_block, read_clock_times, read_day_kind, read_load }
 import ./spans { Span }
 import ./spells { may_begin_date, read_span_or_spell }
 import ./tokens { Tokens }
-import /core/market { Block, Market, Window }
-import /core/selection { DayKind, Load, Times, knows_day_kind, knows_load }
+import /core/market { Block, Market }
+import /core/selection { DayKind, Load, knows_day_kind, knows_load }
 
-pub type Term =
-  | span(Span)
-  | days(DayKind)
-  | load(Load)
-  | times(Times)
-  | overnight(Window)
-  | undecided_night(Window)
+pub type Term = span(Span) | days(DayKind) | load(Load) | time(TimeOfDay)
 
 pub table Kind | noun: Str {
   period       | "period"
@@ -31,7 +26,7 @@ pub fn Term.kind(self) -> Kind {
     :span(span) => if span.whole_weekdays() is none { :period } else { :weekday }
     :days(_) => :days
     :load(_) => :load
-    :times(_) | :overnight(_) | :undecided_night(_) => :times
+    :time(_) => :times
   }
 }
 
@@ -41,7 +36,7 @@ pub spec fn knows_term(market: Market, term: Term) -> Bool {
   match term {
     :days(kind) => knows_day_kind(market, kind)
     :load(load) => knows_load(market, load)
-    :span(_) | :times(_) | :overnight(_) | :undecided_night(_) => true
+    :span(_) | :time(_) => true
   }
 }
 
@@ -59,11 +54,11 @@ pub fn read_term(edit tokens: Tokens, market: Market, today: Int) -> Term? {
   start = tokens.position
   if read_block(edit tokens, market.calendar.blocks) is some(window) {
     is_night = tokens.position == start + 1 and tokens.peek(-1) == "night"
-    return if is_night { :undecided_night(window) } else { :times(:window(window)) }
+    return :time(if is_night { :undecided_night(window) } else { :each_day(:window(window)) })
   }
 
   // A calendar may have blocks with these names, which come first.
-  if read_overnight(edit tokens, market) is some(night) { return :overnight(night) }
+  if read_overnight(edit tokens, market) is some(night) { return :time(:overnight(night)) }
   :span(try read_relative_night(edit tokens, market, ["tonight"], today))
 }
 
@@ -78,7 +73,7 @@ fn read_reserved_term(edit tokens: Tokens, market: Market, today: Int) -> Term? 
 
   if read_day_kind(edit tokens, market) is some(kind) { return :days(kind) }
   if read_load(edit tokens, market) is some(load) { return :load(load) }
-  :times(try read_clock_times(edit tokens))
+  :time(:each_day(try read_clock_times(edit tokens)))
 }
 
 // Reads the date of "Fri 12 Feb", if `before` is one weekday and a single date comes next. The two

@@ -9,7 +9,7 @@ import /core/problem { invalid_request }
 pub fn check_bare_years(list: [Phrase]) {
   if list.all(has_only_whole_years) { return }
   for phrase in list {
-    span = phrase.spans.first_where(each => each.has_bare_year()) else continue
+    span = phrase.periods.first_where(each => each.has_bare_year()) else continue
     fail invalid_request(
       "it's unclear whether '{span.text}' names a whole year. If so, write that year like 'Cal-28', "
         + "and if not, give each period its own year"
@@ -18,7 +18,7 @@ pub fn check_bare_years(list: [Phrase]) {
 }
 
 fn has_only_whole_years(phrase: Phrase) -> Bool {
-  not phrase.spans.is_empty() and phrase.spans.all(span => span.is_whole_years())
+  not phrase.periods.is_empty() and phrase.periods.all(span => span.is_whole_years())
 }
 
 // The year of "Q3, this year" or "next year Q1" may only be there to place the quarter. The two

@@ -1,0 +1,44 @@
+// Splits phrases into parts, each of which is one selection of hours once it has been placed.
+
+import ./lists { with_whole_spells }
+import ./narrowing { Narrowing, adds_no_words }
+import ./nights { with_night_decided, with_whole_nights }
+import ./phrases { Phrase }
+import ./sharing { Sharing }
+import ./spans { Span }
+
+// Some of a phrase's periods, with just the words that narrow them all. It has no undecided
+// "night", and "overnight" is never beside another time of day.
+pub data Part {
+  text: Text,  // The whole phrase's, for messages.
+  members: Members,
+  narrowing: Narrowing,
+  sharing: Sharing,
+}
+
+// The members of a list from `first` until `end`. The rest of the list helps to place them.
+pub data Members { list: List<Span>, first: Int, end: Int }
+
+pub fn Members.all(take list: List<Span>) -> Members {
+  end = list.size
+  Members { list, first: 0, end }
+}
+
+pub fn Members.own(self) -> [Span] { @list[@first..@end] }
+
+pub fn Members.is_empty(self) -> Bool { @first == @end }
+
+pub fn parts_of(phrases: [Phrase], today: Int) -> List<Part> {
+  claim if succeeds {
+    every part in result {
+      any phrase in phrases { adds_no_words(part.narrowing, phrase.narrowing) }
+    }
+  }
+
+  var parts = List<Part>()
+  for phrase in phrases {
+    parts.append(with_night_decided(with_whole_spells(phrase, parts.last()), today))
+  }
+
+  with_whole_nights(parts)
+}
