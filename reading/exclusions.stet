@@ -1,61 +1,96 @@
 // Places the parts that come after "ex", within the periods that are included.
 
-import ./labels { check_label, check_listed_label, labeled_count }
+import ./labels { check_listed_label, check_possible_label, has_possible_label, without_mislabeled }
 import ./nights { check_not_only_days }
-import ./parts { Part }
+import ./parts { Members, Part, parts_of }
+import ./phrases { Phrase }
+import ./placed { Occurrence, Placed, PlacedPart, periods_of }
 import ./reach { check_dates_known }
-import ./request { without_mislabeled }
+import ./repeats { check_repeats }
 import ./sharing { check_shared_periods }
-import ./spans { Span, place }
+import ./spans { place }
 import ./spells { are_uncut, check_times, weekly_spells }
-import /core/days { Days, Weekday }
+import ./years { check_bare_years }
+import /core/days { Days }
 import /core/market { Market, Window }
 import /core/period { Period, with_margin }
 import /core/problem { invalid_request }
 import /core/selection { Selection }
 import /core/timeline { DayStart }
 
-pub fn exclusion(market: Market, today: Int, part: Part, included: [Selection]) -> Selection {
-  claim if succeeds { result.shape == part.narrowing.shape() }
+// What a clause includes, as its exclusions see it.
+type Whole { periods: List<Period>, has_nights: Bool, has_load_or_times: Bool }
+
+fn Whole.new(included: [PlacedPart]) -> Whole {
+  periods = included.flat_map(part => periods_of(part.members))
+  has_nights = periods.any(period => period is :nights(_, _))
+  has_load_or_times = has_nights
+    or included.any(part => part.selection.shape.loads.size + part.selection.shape.times.size > 0)
+  Whole { periods, has_nights, has_load_or_times }
+}
+
+// `phrases` are those of one "ex".
+pub fn place_excluded(
+  market: Market,
+  today: Int,
+  phrases: [Phrase],
+  included: [PlacedPart],
+) -> List<PlacedPart> {
+  parts = parts_of(phrases, today)
+  check_bare_years(phrases)
+  whole = Whole(included)
+  placed = parts.map(part => exclusion(market, today, part, whole))
+  check_repeats(placed)
+  placed
+}
+
+fn exclusion(market: Market, today: Int, part: Part, whole: Whole) -> PlacedPart {
+  claim if succeeds { result.selection.shape == part.narrowing.shape() }
   claim if succeeds {
-    are_uncut(market, part.narrowing.weekly, result.weekly, result.periods)
+    are_uncut(market, part.narrowing.weekly, result.selection.weekly, result.selection.periods)
   }
 
-  whole = periods_of(included)
-  has_nights = whole.any(period => period is :nights(_, _))
-  if has_nights { check_not_only_days(part) }
+  if whole.has_nights { check_not_only_days(part) }
 
   // "Q1 ex Feb peak" may be the peak of January and March, or all of Q1 but February's peak.
   group_count = part.narrowing.kind_count() + Int(not part.members.is_empty())
-  names_hours =
-    has_nights or included.any(each => each.shape.loads.size + each.shape.times.size > 0)
-  if group_count > 1 and not names_hours {
+  if group_count > 1 and not whole.has_load_or_times {
     fail invalid_request(
       "it's unclear whether all of '{part.text}' is excluded. If so, write 'base' before 'ex', "
         + "and if not, move the rest there"
     )
   }
 
-  (periods, labels): (List<Period>, List<Weekday?>) = if part.members.is_empty() {
-    (
-      whole.map(
-        period => everywhere_in(period, part.narrowing.overnight(), market.timeline.day_start)
-      ),
-      [],
-    )
+  members = excluded_members(market, today, part, whole.periods)
+  periods = if members.is_empty() {
+    overnight = part.narrowing.overnight()
+    whole.periods.map(period => everywhere_in(period, overnight, market.timeline.day_start))
   } else {
-    excluded_periods(market, today, part, whole)
+    periods_of(members)
   }
 
   weekly = weekly_spells(market, part.narrowing.weekly, periods)
   check_shared_periods(part, periods, is_excluded: true)
-  selection = Selection { periods, shape: part.narrowing.shape(), weekly }
-  check_dates_known(market, selection, whole)
-  without_mislabeled(selection, labels)
+  var selection = Selection { periods, shape: part.narrowing.shape(), weekly }
+  check_dates_known(market, selection, whole.periods)
+  if not members.is_empty() { selection.periods = without_mislabeled(members) }
+  PlacedPart { sharing: part.sharing, members, selection }
 }
 
-pub fn periods_of(selections: [Selection]) -> List<Period> {
-  selections.flat_map(selection => selection.periods)
+fn excluded_members(market: Market, today: Int, part: Part, whole: [Period]) -> List<Placed> {
+  listed = part.members
+  all = find_excluded(listed, today, whole, market.timeline.day_start)
+  var members = List<Placed>()
+  for at, span in listed.own() {
+    found = listed.own_of(all)[at].map(days => Occurrence { days, period: span.period(days) })
+    member = Placed { span, found }
+    check_listed_label(member, listed.before(at))
+    for each in member.found { check_times(market, span, each.days, span.is_weekly_spell()) }
+    members.push(member)
+  }
+
+  if has_possible_label(part) { check_possible_label(part, all) }
+  members
 }
 
 // An exclusion with no period applies to every hour that's included, even in a night that runs past
@@ -68,50 +103,17 @@ fn everywhere_in(period: Period, overnight: Window?, day_start: DayStart) -> Per
   if period is :nights(_, _) { :spell(period.on_clock(day_start)) } else { period }
 }
 
-// Returns the periods, and for each of them any weekday that was written before its date.
-fn excluded_periods(
-  market: Market,
-  today: Int,
-  part: Part,
-  whole: [Period],
-) -> (List<Period>, List<Weekday?>) {
-  found = place_excluded(market, today, part, whole)
-  var periods = List<Period>(), labels = List<Weekday?>()
-  for at, span in part.members.own() {
-    own = found[part.members.first + at]
-    check_listed_label(part.members, at, own)
-    for days in own {
-      check_times(market, span, days, span.is_weekly_spell())
-      periods.push(span.period(days))
-      labels.push(span.label)
-    }
-  }
-
-  check_label(part, found[..labeled_count(part)].flat_map(each => each))
-  (periods, labels)
-}
-
-pub fn place_excluded(market: Market, today: Int, part: Part, whole: [Period]) -> List<List<Days>> {
-  place_exclusions(
-    part.members.list,
-    (part.members.first, part.members.end),
-    today,
-    whole,
-    market.timeline.day_start,
-  )
-}
-
 // Returns the days that each span in a list of exclusions takes out of `periods`. If the list has
 // no year, a span is taken out each time that it comes round, so "Cal-27 to Cal-28 ex Aug" has no
-// August. So is a weekday in any list, since no year says which one is meant. The spans outside
-// `bounds` have other narrowing words, which may decide whether they're in `periods`.
-fn place_exclusions(
-  spans: [Span],
-  bounds: (Int, Int),
+// August. So is a weekday in any list, since no year says which one is meant. The rest of the
+// members' list has other narrowing words, which may decide whether it's in `periods`.
+fn find_excluded(
+  members: Members,
   today: Int,
   periods: [Period],
   day_start: DayStart,
 ) -> List<List<Days>> {
+  spans = members.list
   has_year = spans.any(span => span.has_year())
   dated = if has_year { place(spans, today) } else { [] }
   var excluded = List<List<Days>>(), follows_less_than_a_week = false
@@ -126,7 +128,7 @@ fn place_exclusions(
     }
 
     // The writer meant something else, as in "Q1 peak ex Feb, Q2 base".
-    if bounds.0 <= at < bounds.1
+    if members.first <= at < members.end
         and not span.is_weekly_spell()
         and not found.any(
           days => periods.any(period => span.period(days).overlaps(period, day_start))

@@ -1,61 +1,90 @@
 // Places the parts that come before any "ex".
 
-import ./labels { check_listed_label }
+import ./labels { check_listed_label, check_possible_label, has_possible_label, without_mislabeled }
 import ./narrowing { Narrowing }
-import ./parts { Members, Part }
-import ./reach { are_placed, periods_in_calendar }
+import ./parts { Members, Part, parts_of }
+import ./phrases { Phrase }
+import ./placed { PlacedPart, is_found_in, periods_of }
+import ./reach { are_placed, in_calendar, knows_members }
+import ./repeats { check_repeats }
 import ./sharing { check_shared_periods }
 import ./spans { place }
 import ./spells { are_uncut, check_times, weekly_spells }
+import ./years { check_bare_years }
 import /core/market { Market }
 import /core/problem { invalid_request }
-import /core/selection { Selection, knows_period }
+import /core/selection { Selection }
 
-pub fn inclusion(market: Market, today: Int, part: Part, clause_has_period: Bool) -> Selection {
-  spec named = if clause_has_period or part.members.first != part.members.end {
-    part.members
-  } else {
-    Members {
-      list: part.narrowing.days.plain_weekdays,
-      first: 0,
-      end: part.narrowing.days.plain_weekdays.size,
+pub fn place_included(market: Market, today: Int, phrases: [Phrase]) -> List<PlacedPart> {
+  parts = parts_of(phrases, today)
+  check_bare_years(phrases)
+
+  // Unclear words in any part are reported before a mistake in an earlier part's periods. So these
+  // checks can't wait for the placing below, and place the few lists that they're about.
+  for part in parts {
+    check_as_this_weekend(market, today, part)
+    if has_possible_label(part) {
+      check_possible_label(part, place(part.members.list, today).map(days => [days]))
     }
   }
 
+  clause_has_period = phrases.any(phrase => phrase.has_period())
+  placed = parts.map(part => inclusion(market, today, part, clause_has_period))
+  check_repeats(placed)
+  placed
+}
+
+fn inclusion(market: Market, today: Int, part: Part, clause_has_period: Bool) -> PlacedPart {
+  spec weekdays = part.narrowing.days.plain_weekdays
+  spec named = if clause_has_period or part.members.first != part.members.end {
+    part.members
+  } else {
+    Members { list: weekdays, first: 0, end: weekdays.size }
+  }
+
   claim if succeeds and place(named.list, today) returns all {
-    are_placed(named.list[named.first..named.end], all[named.first..named.end], result.periods)
-  }
-
-  claim if succeeds { result.shape == part.narrowing.shape() }
-  claim if succeeds {
-    are_uncut(market, part.narrowing.weekly, result.weekly, result.periods)
+    are_placed(named.list[named.first..named.end], all[named.first..named.end], result.members)
   }
 
   claim if succeeds {
-    every period in result.periods { knows_period(market, period, result.shape) }
+    every period in result.selection.periods { is_found_in(result.members, period) }
+  }
+
+  claim if succeeds { result.selection.shape == part.narrowing.shape() }
+  claim if succeeds and periods_of(result.members) returns all {
+    are_uncut(market, part.narrowing.weekly, result.selection.weekly, all)
+  }
+
+  claim if succeeds {
+    are_uncut(market, part.narrowing.weekly, result.selection.weekly, result.selection.periods)
+  }
+
+  claim if succeeds {
+    knows_members(market, result.members, result.selection.shape)
   }
 
   // Beside another period, a weekday may only be a label, as it is in "Fri, 12 Feb".
   is_bare = part.members.is_empty() and not clause_has_period
-  members = if is_bare { Members.all(part.narrowing.days.plain_weekdays) } else { part.members }
-  if members.is_empty() {
+  listed = if is_bare { Members.all(part.narrowing.days.plain_weekdays) } else { part.members }
+  if listed.is_empty() {
     fail invalid_request("'{part.text}' needs a period, such as 'Q1' or 'next week'")
   }
 
-  (spans, shape) = (members.own(), part.narrowing.shape())
-  listed = place(members.list, today)
-  placed = listed[members.first..members.end]
-  periods = periods_in_calendar(market, spans, placed, shape)
-  for at, span in spans { check_times(market, span, placed[at]) }
-  for at in 0..spans.size { check_listed_label(members, at, [placed[at]]) }
+  shape = part.narrowing.shape()
+  members = in_calendar(market, listed.own(), listed.own_of(place(listed.list, today)), shape)
+  for member in members { check_times(market, member.span, member.found[0].days) }
+  for at, member in members { check_listed_label(member, listed.before(at)) }
+
+  periods = periods_of(members)
   weekly = weekly_spells(market, part.narrowing.weekly, periods)
   check_shared_periods(part, periods, is_excluded: false)
-  Selection { periods, shape, weekly }
+  selection = Selection { periods: without_mislabeled(members), shape, weekly }
+  PlacedPart { sharing: part.sharing, members, selection }
 }
 
 // "weekend Fri 18:00 to Mon 06:00" would lose its Friday and its Monday, so it's refused where
 // "this weekend" would be.
-pub fn check_as_this_weekend(market: Market, today: Int, part: Part) {
+fn check_as_this_weekend(market: Market, today: Int, part: Part) {
   weekend = part.narrowing.days.plain_weekend else return
   weekly = part.members.own()
   if not weekly.any(span => span.is_spell()) { return }

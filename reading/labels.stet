@@ -1,10 +1,13 @@
 // The weekday that's written before a date, as in "Fri 12 Feb", which is called its label.
 
 import ./groups { Group }
-import ./parts { Members, Part }
+import ./parts { Part }
 import ./phrases { Phrase }
+import ./placed { Placed, is_found_in }
+import ./spans { Span }
 import ./tokens { Tokens }
 import /core/days { Days, WeekdayRun, day_text, weekday_of }
+import /core/period { Period }
 import /core/problem { invalid_request }
 
 // Weekdays that come straight before a phrase's first date, and may only say which days are meant,
@@ -42,16 +45,17 @@ fn closing_weekdays(group: Group) -> WeekdayRun? {
   }
 }
 
-// Returns how many members of the part's list, from the first, are narrowed by what may be a label.
-pub fn labeled_count(part: Part) -> Int {
-  members = part.members
-  if part.narrowing.days.possible_label is none or members.first > 0 { return 0 }
-  if members.list[0].is_spell() { members.list.size } else { members.end }
+// Returns true if the part has the first date of a list, and is narrowed by what may be its label.
+pub fn has_possible_label(part: Part) -> Bool {
+  part.narrowing.days.possible_label is not none and part.members.first == 0
 }
 
 // Fails if the part's weekdays would drop days that a label leaves in, as they would in
-// "Mon 11 Jan - 15 Jan" or "Mon to Fri 15 Jan". `periods` has the days of the labeled members.
-pub fn check_label(part: Part, periods: [Days]) {
+// "Mon 11 Jan - 15 Jan" or "Mon to Fri 15 Jan". `found` has the days of each member of its list.
+pub fn check_possible_label(part: Part, found: [List<Days>]) {
+  // Words beside a spell narrow all of its list.
+  narrowed = if part.members.list[0].is_spell() { found } else { part.members.own_of(found) }
+  periods = narrowed.flat_map(each => each)
   if periods.is_empty() { return }
   label = part.narrowing.days.possible_label else return
   ends = [label.weekdays.first, label.weekdays.last]
@@ -71,14 +75,29 @@ pub fn check_label(part: Part, periods: [Days]) {
 }
 
 // Fails if a date that follows another period has the wrong weekday, as when its list's order puts
-// it in the next year. `found` has each place where the list's own member `at` was found.
-pub fn check_listed_label(members: Members, at: Int, found: [Days]) {
-  span = members.own()[at]
-  weekday = span.label else return
-  if found.any(days => weekday_of(days.first) == weekday) { return }
-  if members.list[..members.first + at].all(each => each.weekdays_spanned() is not none) { return }
+// it in the next year.
+pub fn check_listed_label(member: Placed, listed_before: [Span]) {
+  weekday = member.span.label else return
+  if member.found.any(each => weekday_of(each.days.first) == weekday) { return }
+  if listed_before.all(span => span.weekdays_spanned() is not none) { return }
   fail invalid_request(
-    "the weekday before '{span.text}' isn't that of {day_text(found[0].first)}. Correct it, or give "
-      + "the date its year"
+    "the weekday before '{member.span.text}' isn't that of {day_text(member.found[0].days.first)}. "
+      + "Correct it, or give the date its year"
   )
+}
+
+// Returns the members' periods, but not a date such as "Thu 12 Feb" if it isn't a Thursday. The
+// checks still see that date, so that the rest is read as it is without its weekday.
+pub fn without_mislabeled(members: [Placed]) -> List<Period> {
+  claim every period in result { is_found_in(members, period) }
+
+  var periods = List<Period>()
+  for member in members {
+    for each in member.found {
+      is_wrong = member.span.label is some(weekday) and weekday_of(each.days.first) != weekday
+      if not is_wrong { periods.push(each.period) }
+    }
+  }
+
+  periods
 }

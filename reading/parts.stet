@@ -24,7 +24,13 @@ pub fn Members.all(take list: List<Span>) -> Members {
   Members { list, first: 0, end }
 }
 
-pub fn Members.own(self) -> [Span] { @list[@first..@end] }
+pub fn Members.own(self) -> [Span] { @own_of(@list) }
+
+// Returns these members' items, from a list that has one for every member.
+pub fn Members.own_of<T>(self, all: [T]) -> [T] { all[@first..@end] }
+
+// Returns all that's listed before the one of these members that's at `at`.
+pub fn Members.before(self, at: Int) -> [Span] { @list[..@first + at] }
 
 pub fn Members.is_empty(self) -> Bool { @first == @end }
 

@@ -1,5 +1,6 @@
 // Refuses a request that needs days or hours which the calendar doesn't reach.
 
+import ./placed { Occurrence, Placed }
 import ./spans { Span }
 import /core/days { Days, day_text }
 import /core/market { Market }
@@ -8,22 +9,27 @@ import /core/problem { Problem, outside_calendar }
 import /core/selection { Selection, Shape, knows_period }
 import /core/spell { Spell }
 
-pub spec fn are_placed(spans: [Span], placed: [Days], periods: [Period]) -> Bool {
-  periods.size == placed.size
-    and every at, period in periods { spans[at].stands_for(placed[at], period) }
+// Each span is found just once, as what it stands for on its days.
+pub spec fn are_placed(spans: [Span], placed: [Days], members: [Placed]) -> Bool {
+  members.size == placed.size and every at, member in members {
+    member.span == spans[at]
+      and member.found is [only]
+      and only.days == placed[at]
+      and spans[at].stands_for(placed[at], only.period)
+  }
+}
+
+pub spec fn knows_members(market: Market, members: [Placed], shape: Shape) -> Bool {
+  every member in members {
+    every each in member.found { knows_period(market, each.period, shape) }
+  }
 }
 
 // A period that the calendar has only part of is refused, and never cut down to fit.
-pub fn periods_in_calendar(
-  market: Market,
-  spans: [Span],
-  placed: [Days],
-  shape: Shape,
-) -> List<Period> {
+pub fn in_calendar(market: Market, spans: [Span], placed: [Days], shape: Shape) -> List<Placed> {
   require spans.size == placed.size
   claim if succeeds {
-    are_placed(spans, placed, result)
-      and every period in result { knows_period(market, period, shape) }
+    are_placed(spans, placed, result) and knows_members(market, result, shape)
   }
 
   // Nothing else is refused, apart from a spell that doesn't end after it begins.
@@ -35,14 +41,14 @@ pub fn periods_in_calendar(
     }
   }
 
-  var periods = List<Period>()
+  var members = List<Placed>()
   for at, span in spans {
     period = span.period(placed[at])
     check_covered(market, span.text, period, shape)
-    periods.push(period)
+    members.push(Placed { span, found: [Occurrence { days: placed[at], period }] })
   }
 
-  periods
+  members
 }
 
 fn check_covered(market: Market, words: Str, period: Period, shape: Shape) {

@@ -1,31 +1,27 @@
 // Refuses a period with "next" that only repeats the one before it.
 
-import ./parts { Part }
+import ./placed { Placed, PlacedPart }
 import ./spans { Span, at_or_before }
-import /core/days { Days }
 import /core/problem { Problem, invalid_request }
 
-// On a Wednesday, "this weekend and next weekend" would be one weekend. `placed` gives the days of
-// each span in a part's list.
-pub fn check_repeats(list: [Part], placed: fn(Part) -> List<List<Days>> fails Problem) {
-  // Most lists have no "next", and needn't be placed again.
-  if not list.any(part => part.members.own().any(span => span.begins_with_next)) { return }
+// On a Wednesday, "this weekend and next weekend" would be one weekend.
+pub fn check_repeats(list: [PlacedPart]) {
+  // Most lists have no "next", and needn't be copied.
+  if not list.any(part => part.members.any(member => member.span.begins_with_next)) { return }
 
-  written = list.filter(part => part.sharing == :own and not part.members.is_empty())
-  spans = written.flat_map(part => copy part.members.own())
-  found = written.flat_map(part => { copy placed(part)[part.members.first..part.members.end] })
-
-  for at in 1..spans.size { check_follows(spans[at], spans[at - 1], found[at - 1]) }
+  written = list.filter(part => part.sharing == :own).flat_map(part => part.members)
+  for at in 1..written.size { check_follows(written[at].span, written[at - 1]) }
 }
 
-// Fails if the span's "next" only repeats `earlier`, or the end of that range. `found` has each
-// place where `earlier` was found, which is just one unless it's excluded.
-fn check_follows(span: Span, earlier: Span, found: [Days]) {
-  if not span.begins_with_next or found.is_empty() { return }
+// Fails if the span's "next" only repeats `earlier`, or the end of that range, wherever it's found.
+fn check_follows(span: Span, earlier: Placed) {
+  if not span.begins_with_next or earlier.found.is_empty() { return }
   :relative(next) | :counted(next) = span.from else return
-  if found.all(days => days == next or at_or_before(earlier.to, days.last) == next) {
-    fail unclear_next(span.text, earlier.text)
-  }
+  is_repeat = earlier.found.all(each => {
+    each.days == next or at_or_before(earlier.span.to, each.days.last) == next
+  })
+
+  if is_repeat { fail unclear_next(span.text, earlier.span.text) }
 }
 
 pub fn unclear_next(later: Str, earlier: Str) -> Problem {
