@@ -1,6 +1,7 @@
 // A phrase's terms as they were written, and the refusals that only depend on those.
 
 import ./commas { check_spell_commas, check_weekday_commas }
+import ./labels { check_label_alone }
 import ./spans { Span }
 import ./terms { Kind, Term, knows_term }
 import ./tokens { Tokens }
@@ -81,7 +82,7 @@ pub fn check_groups(tokens: Tokens, groups: [Group], today: Int, day_start: DayS
 
   periods = groups.first_where(group => group.kind == :period) else return
   if groups.first_where(group => group.is_kind_of_day()) is some(days) {
-    check_labels_alone(tokens, periods, days)
+    check_label_alone(tokens, periods, days)
   } else {
     check_weekday_commas(periods, today, day_start)
   }
@@ -94,18 +95,6 @@ fn check_first_of_its_kind(tokens: Tokens, group: Group, earlier: [Group]) {
     "'{group.text(tokens)}' is a second {group.kind.noun} after '{first.text(tokens)}'. Join them "
       + "with 'and'"
   )
-}
-
-// The Saturday of "Sat Sun 10 Jan" would narrow that date to nothing.
-fn check_labels_alone(tokens: Tokens, periods: Group, days: Group) {
-  for item in periods.items {
-    if item.term is :span(date) and date.label is not none {
-      fail invalid_request(
-        "'{days.text(tokens)}' is a second kind of day beside the weekday of '{date.text}'. Join "
-          + "them with 'and'"
-      )
-    }
-  }
 }
 
 // These periods follow a kind of day or a weekly spell. As one of them, the Saturday of "weekdays

@@ -1,5 +1,6 @@
 // Reads ranges of periods, such as "Nov-Feb", and decides which year is meant where none is given.
 
+import ./labels { Labels }
 import ./period_names { PeriodName, date_at, read_counted_range, read_period_name }
 import ./repeats { unclear_next }
 import ./tokens { Tokens }
@@ -18,7 +19,7 @@ pub data Span {
   to: PeriodName,
   begins_with_next: Bool,
   extent: Extent = :whole_days,
-  label: Weekday? = none,  // It was written before the span's one date, as in "Fri 12 Feb".
+  labels: Labels = Labels {},
 
   // Its first or its last end is a whole year that's written with the word "year".
   begins_with_year: Bool = false,
@@ -32,8 +33,7 @@ pub type Extent =
   | whole_night(Window)  // Its one date's night, as a spell, which "tonight" is.
   | overnight(Window)    // The night of each of its dates.
 
-// `label` is a weekday that was written before the time's date, as in "Fri 8 Jan 18:00".
-pub data Time { clock: Int, is_repeat: Bool, label: Weekday? }
+pub data Time { clock: Int, is_repeat: Bool }
 
 pub const range_words: [Str; 4] = ["-", "to", "through", "thru"]
 

@@ -1,18 +1,16 @@
 // Reads a spell, such as "Fri 18:00 to Mon 06:00", and checks its times once its days are placed.
 
+import ./labels { Labels, check_spell_labels, date_label, read_labeled_date }
 import ./period_names { month_named, read_period_name }
 import ./shape_names { name_size, read_clock }
 import ./spans { Span, Time, read_span }
 import ./tokens { Tokens }
-import /core/days { Days, Weekday, day_text, weekday_of }
+import /core/days { Days }
 import /core/market { Block, Market }
 import /core/period { Period }
 import /core/problem { invalid_request }
 import /core/spell { Spell, hours_per_week, readings_in_weeks }
 import /core/timeline { Timeline }
-
-// `label` is the Friday of "Fri 8 Jan", which `text` leaves out.
-data Day { text: Text, is_one_day: Bool, label: Weekday? }
 
 // Reads a range of periods, or a spell. Returns none, and reads nothing, if neither comes next.
 pub fn read_span_or_spell(edit tokens: Tokens, blocks: [Block], today: Int) -> Span? {
@@ -48,42 +46,44 @@ fn read_spell(edit tokens: Tokens, blocks: [Block], today: Int) -> Span? {
   // A name that goes wrong here isn't a spell's, and is reported when it's read by itself.
   first = try (read_day(edit tokens, today) catch _ { none })
   if not is_time_before_day(tokens) { return none }
-  from = try read_time(edit tokens, [], first.label, 23)
+  from = try read_time(edit tokens, [], 23)
   tokens.skip()
 
   last = try read_day(edit tokens, today)
-  if [first, last].first_where(day => not day.is_one_day) is some(day) {
+  if [first, last].first_where(day => not day.is_one_day(today)) is some(day) {
     fail invalid_request(
       "'{day.text}' isn't one day, so it can't begin or end a spell. Write a date, such as '8 Jan'"
     )
   }
 
-  to = read_time(edit tokens, blocks, last.label, 24)
+  to = read_time(edit tokens, blocks, 24)
     else fail tokens.expected("a time such as 06:00 after '{last.text}'")
 
   var range = Tokens("{first.text} to {last.text}")
   days = read_span(edit range, today) else panic("each end has been read as a period")
-  Span { ..days, text: tokens.text_since(start), extent: :between(from, to) }
+  labels = Labels { first: date_label(first), last: date_label(last) }
+  Span { ..days, text: tokens.text_since(start), extent: :between(from, to), labels }
 }
 
-fn read_day(edit tokens: Tokens, today: Int) -> Day? {
-  start = tokens.position
+// Reads one end of a spell, which is a single name with any label. Only "the" may come between the
+// two, so the weekday of "Fri on 8 Jan 18:00 to 11 Jan 06:00" isn't a label.
+fn read_day(edit tokens: Tokens, today: Int) -> Span? {
+  day = try read_single_period(edit tokens, today)
+  labeled = read_labeled_date(edit tokens, day, today, rest => {
+    rest.accept(["the"])
+    read_single_period(edit rest, today)
+  })
+
+  labeled else day
+}
+
+fn read_single_period(edit tokens: Tokens, today: Int) -> Span? {
+  (start, begins_with_next) = (tokens.position, tokens.peek() == "next")
   name = try read_period_name(edit tokens, today)
-  if name is :floating(:weekdays(run)) and name.is_one_day() {
-    end = tokens.position
-    tokens.accept(["the"])
-    date_start = tokens.position
-    if read_period_name(edit tokens, today) is some(date) and date.is_date() {
-      return Day { text: tokens.text_since(date_start), is_one_day: true, label: run.first }
-    }
-
-    tokens.position = end
-  }
-
-  Day { text: tokens.text_since(start), is_one_day: name.is_one_day(), label: none }
+  Span { text: tokens.text_since(start), from: name, to: name, begins_with_next }
 }
 
-fn read_time(edit tokens: Tokens, blocks: [Block], label: Weekday?, latest: Int) -> Time? {
+fn read_time(edit tokens: Tokens, blocks: [Block], latest: Int) -> Time? {
   clock = try read_clock(edit tokens, latest)
 
   // The B of "06:00 B shift" is a block's.
@@ -91,21 +91,14 @@ fn read_time(edit tokens: Tokens, blocks: [Block], label: Weekday?, latest: Int)
     not tokens.is_attached(0) and blocks.any(block => name_size(tokens, block.name) is not none)
   is_repeat = not is_block and tokens.peek() == "b"
   if not is_block { tokens.accept(["a", "b"]) }
-  Time { clock, is_repeat, label }
+  Time { clock, is_repeat }
 }
 
-// Fails if the span is a spell that the market's clocks don't have on these dates. One that
-// comes round every week may have a week in which the clocks skip all of it.
+// Fails if the span is a spell that can't be on these dates, by its labels or the market's clocks.
+// One that comes round every week may have a week in which the clocks skip all of it.
 pub fn check_times(market: Market, span: Span, dates: Days, is_weekly: Bool = false) {
-  (:between(from, to), :spell(spell)) = (span.extent, span.period(dates)) else return
-  for (time, date) in [(from, dates.first), (to, dates.last)] {
-    if time.label is some(label) and label != weekday_of(date) {
-      fail invalid_request(
-        "the weekday in '{span.text}' isn't that of {day_text(date)}. Correct it, or put it after "
-          + "the spell to narrow that"
-      )
-    }
-  }
+  (:between(_, _), :spell(spell)) = (span.extent, span.period(dates)) else return
+  check_spell_labels(span, dates)
 
   timeline = market.timeline
   for time in [spell.from, spell.to] {

@@ -1,6 +1,7 @@
 // The rules for a "+" between two clauses. It's refused where words on one side may have been meant
 // for the other too, as the peak of "Jul+Aug peak" or the "ex" of "Cal-27 ex Jul+Aug" may.
 
+import ./labels { date_label }
 import ./phrases { Phrase, read_phrases }
 import ./request { read_clause }
 import ./tokens { Tokens }
@@ -76,5 +77,5 @@ fn peek_only_periods(edit tokens: Tokens, market: Market, today: Int) -> Text? {
 // "Q1 ex Feb + Fri 12 Feb" adds that day, while "Q1 ex Feb + 12 Feb" is refused. In a list, the
 // weekday belongs to its date alone, and so says nothing about the other members.
 fn is_one_labeled_date(phrases: [Phrase]) -> Bool {
-  phrases is [only] and only.periods is [date] and date.label is not none
+  phrases is [only] and only.periods is [date] and date_label(date) is not none
 }

@@ -1,5 +1,6 @@
 // Reads one term, such as "Feb", "weekends", "peak" or "08:00-12:00".
 
+import ./labels { read_labeled_date }
 import ./narrowing { TimeOfDay }
 import ./nights { read_overnight, read_relative_night }
 import ./shape_names { read_block, read_clock_times, read_day_kind, read_load }
@@ -66,31 +67,21 @@ pub fn read_term(edit tokens: Tokens, market: Market, today: Int) -> Term? {
 fn read_reserved_term(edit tokens: Tokens, market: Market, today: Int) -> Term? {
   claim if succeeds and result is some(term) { knows_term(market, term) }
 
-  blocks = market.calendar.blocks
-  if read_span_or_spell(edit tokens, blocks, today) is some(span) {
-    return :span(read_labeled_date(edit tokens, span, blocks, today) else span)
-  }
-
+  if read_period(edit tokens, market.calendar.blocks, today) is some(span) { return :span(span) }
   if read_day_kind(edit tokens, market) is some(kind) { return :days(kind) }
   if read_load(edit tokens, market) is some(load) { return :load(load) }
   :time(:each_day(try read_clock_times(edit tokens)))
 }
 
-// Reads the date of "Fri 12 Feb", if `before` is one weekday and a single date comes next. The two
-// are one term, so the weekday can't join or narrow anything else.
-fn read_labeled_date(edit tokens: Tokens, before: Span, blocks: [Block], today: Int) -> Span? {
-  weekday = try before.one_weekday()
-  start = tokens.position
-  while tokens.accept(fillers) {}
-  if may_begin_date(tokens)
-      and read_span_or_spell(edit tokens, blocks, today) is some(date)
-      and date.from.is_date()
-      and date.is_one_day(today) {
-    return Span { ..date, label: weekday }
-  }
+// A date and its label are one term, so the weekday can't join or narrow anything else.
+fn read_period(edit tokens: Tokens, blocks: [Block], today: Int) -> Span? {
+  span = try read_span_or_spell(edit tokens, blocks, today)
+  labeled = read_labeled_date(edit tokens, span, today, rest => {
+    while rest.accept(fillers) {}
+    if may_begin_date(rest) { read_span_or_spell(edit rest, blocks, today) } else { none }
+  })
 
-  tokens.position = start
-  none
+  labeled else span
 }
 
 // Returns true if `text` begins as a period or a kind of hour does in any market.
