@@ -2,7 +2,7 @@
 
 import ./groups { Group }
 import ./phrases { Phrase }
-import ./spans { Span, place }
+import ./spans { Span, has_period, place }
 import /core/days { Days, Weekday, weekday_of }
 import /core/problem { Problem, invalid_request }
 import /core/timeline { DayStart }
@@ -10,7 +10,7 @@ import /core/timeline { DayStart }
 // Fails if the words after a comma could narrow the phrase before it, as in "Q1 weekdays, peak".
 pub fn check_comma_between(earlier: Phrase, later: Phrase) {
   // Without its comma, "Fri 18:00 to Mon 06:00 peak, Feb" would be in every week of February.
-  follows_weekly_spell = not earlier.periods.is_empty() and not earlier.has_period()
+  follows_weekly_spell = not earlier.periods.is_empty() and not has_period(earlier.periods)
   if not (later.periods.is_empty() or follows_weekly_spell) { return }
 
   (before, after) = (earlier.narrowing, later.narrowing)

@@ -33,13 +33,14 @@ fn Whole.new(included: [PlacedPart]) -> Whole {
 pub fn place_excluded(
   market: Market,
   today: Int,
-  phrases: [Phrase],
+  take phrases: List<Phrase>,
   included: [PlacedPart],
 ) -> List<PlacedPart> {
   parts = parts_of(phrases, today)
-  check_bare_years(phrases)
+  check_bare_years(parts)
   whole = Whole(included)
-  placed = parts.map(part => exclusion(market, today, part, whole))
+  var placed = List<PlacedPart>()
+  for part in take parts { placed.push(exclusion(market, today, part, whole)) }
   check_repeats(placed)
   placed
 }
@@ -71,9 +72,9 @@ fn exclusion(market: Market, today: Int, part: Part, whole: Whole) -> PlacedPart
 
   weekly = weekly_spells(market, part.narrowing.weekly, periods)
   check_shared_periods(part, periods, is_excluded: true)
-  var selection = Selection { periods, shape: part.narrowing.shape(), weekly }
-  check_dates_known(market, selection, whole.periods)
-  if not members.is_empty() { selection.periods = without_mislabeled(members) }
+  named = Selection { periods, shape: part.narrowing.shape(), weekly }
+  check_dates_known(market, named, whole.periods)
+  selection = without_mislabeled(named, members)
   PlacedPart { sharing: part.sharing, members, selection }
 }
 
@@ -81,6 +82,7 @@ fn excluded_members(market: Market, today: Int, part: Part, whole: [Period]) -> 
   listed = part.members
   all = find_excluded(listed, today, whole, market.timeline.day_start)
   var members = List<Placed>()
+  members.reserve(listed.own().size)
   for at, span in listed.own() {
     found = listed.own_of(all)[at].map(days => Occurrence { days, period: span.period(days) })
     member = Placed { span, found }

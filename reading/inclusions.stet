@@ -8,16 +8,16 @@ import ./placed { PlacedPart, is_found_in, periods_of }
 import ./reach { are_placed, in_calendar, knows_members }
 import ./repeats { check_repeats }
 import ./sharing { check_shared_periods }
-import ./spans { place }
+import ./spans { has_period, place }
 import ./spells { are_uncut, check_times, weekly_spells }
 import ./years { check_bare_years }
 import /core/market { Market }
 import /core/problem { invalid_request }
 import /core/selection { Selection }
 
-pub fn place_included(market: Market, today: Int, phrases: [Phrase]) -> List<PlacedPart> {
+pub fn place_included(market: Market, today: Int, take phrases: List<Phrase>) -> List<PlacedPart> {
   parts = parts_of(phrases, today)
-  check_bare_years(phrases)
+  check_bare_years(parts)
 
   // Unclear words in any part are reported before a mistake in an earlier part's periods. So these
   // checks can't wait for the placing below, and place the few lists that they're about.
@@ -28,8 +28,13 @@ pub fn place_included(market: Market, today: Int, phrases: [Phrase]) -> List<Pla
     }
   }
 
-  clause_has_period = phrases.any(phrase => phrase.has_period())
-  placed = parts.map(part => inclusion(market, today, part, clause_has_period))
+  clause_has_period = parts.any(part => has_period(part.members.own()))
+  var placed = List<PlacedPart>()
+  placed.reserve(parts.size)
+  for part in take parts {
+    placed.push(inclusion(market, today, part, clause_has_period))
+  }
+
   check_repeats(placed)
   placed
 }
@@ -78,7 +83,7 @@ fn inclusion(market: Market, today: Int, part: Part, clause_has_period: Bool) ->
   periods = periods_of(members)
   weekly = weekly_spells(market, part.narrowing.weekly, periods)
   check_shared_periods(part, periods, is_excluded: false)
-  selection = Selection { periods: without_mislabeled(members), shape, weekly }
+  selection = without_mislabeled(Selection { periods, shape, weekly }, members)
   PlacedPart { sharing: part.sharing, members, selection }
 }
 

@@ -12,12 +12,13 @@
 import ./groups { Group }
 import ./parts { Part }
 import ./phrases { Phrase }
-import ./placed { Placed, is_found_in }
-import ./spans { Span }
+import ./placed { Placed }
+import ./spans { Span, has_period }
 import ./tokens { Tokens }
 import /core/days { Days, Weekday, day_text, weekday_of }
 import /core/period { Period }
 import /core/problem { Problem, invalid_request }
+import /core/selection { Selection }
 
 // The weekdays that were written for the first and the last date of a span. A single date only has
 // the first.
@@ -71,18 +72,24 @@ pub fn check_listed_label(member: Placed, listed_before: [Span]) {
   Placed { span, found } = member
   if date_label(span) is none { return }
   if found.any(each => span.labels.wrong_end(each.days) is none) { return }
-  if listed_before.all(each => each.weekdays_spanned() is not none) { return }
+  if not has_period(listed_before) { return }
   fail invalid_request(
     "the weekday before '{span.text}' isn't that of {day_text(found[0].days.first)}. Correct it, "
       + "or give the date its year"
   )
 }
 
-// Returns the members' periods, but not a date such as "Thu 12 Feb" if it isn't a Thursday. The
-// checks still see that date, so that the rest is read as it is without its label.
-pub fn without_mislabeled(members: [Placed]) -> List<Period> {
-  claim every period in result { is_found_in(members, period) }
+// Drops a date such as "Thu 12 Feb" from the members' selection if it isn't a Thursday. The checks
+// still see that date among the members, so that the rest is read as it is without its label.
+pub fn without_mislabeled(take selection: Selection, members: [Placed]) -> Selection {
+  proved require every member in members {
+    every each in member.found { selection.periods.has(each.period) }
+  }
 
+  claim result.shape == (old selection).shape and result.weekly == (old selection).weekly
+  claim every period in result.periods { (old selection).periods.has(period) }
+
+  if members.all(member => date_label(member.span) is none) { return selection }
   var periods = List<Period>()
   for member in members {
     for each in member.found {
@@ -90,7 +97,7 @@ pub fn without_mislabeled(members: [Placed]) -> List<Period> {
     }
   }
 
-  periods
+  Selection { ..selection, periods }
 }
 
 // The Saturday of "Sat Sun 10 Jan" would narrow that date to nothing.
@@ -106,7 +113,7 @@ pub fn check_label_alone(tokens: Tokens, periods: Group, days: Group) {
 }
 
 // `previous` is the phrase before the one that these groups make.
-pub fn possible_label(tokens: Tokens, groups: [Group], previous: Phrase?) -> PossibleLabel? {
+pub fn possible_label(tokens: Tokens, groups: [Group], previous: read Phrase?) -> PossibleLabel? {
   at = try groups.find_where(group => group.kind == :period)
   :span(date) = groups[at].items[0].term else return none
   if not date.from.is_date() { return none }

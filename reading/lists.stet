@@ -16,34 +16,39 @@ data Stretch { first: Int, end: Int, out_of_reach: List<Kind> }
 
 // Splits a phrase into parts whose words each narrow all of the part. So "tonight and tomorrow
 // morning" becomes "tonight" and "tomorrow morning". `previous` is the last part before the phrase.
-pub fn with_whole_spells(phrase: Phrase, previous: Part?) -> List<Part> {
+pub fn with_whole_spells(take phrase: Phrase, previous: read Part?) -> List<Part> {
   claim if succeeds {
-    every part in result { adds_no_words(part.narrowing, phrase.narrowing) }
+    every part in result { adds_no_words(part.narrowing, (old phrase).narrowing) }
   }
 
-  Phrase { text, periods, narrowing, sharing, order, .. } = phrase
+  Phrase { text, periods, narrowing, sharing, order, .. } = take phrase
   whole = Part { text, members: Members.all(periods), narrowing, sharing }
-  if not has_spell(phrase) { return [whole] }
+  if not has_spell(whole) { return [whole] }
 
   // Words that share their periods aren't beside any one of them.
   at = order.find(:period) else return split_weekly(sharing_only_days(whole, previous), order)
 
   var parts = List<Part>()
-  for stretch in stretches(periods, order[..at], order[at + 1..]) {
-    members = Members { list: periods, first: stretch.first, end: stretch.end }
-    part = Part { text, members, narrowing: narrowing.without(stretch.out_of_reach), sharing }
+  for stretch in stretches(whole.members.list, order[..at], order[at + 1..]) {
+    part = Part {
+      text: whole.text,
+      members: Members { list: whole.members.list, first: stretch.first, end: stretch.end },
+      narrowing: whole.narrowing.without(stretch.out_of_reach),
+      sharing: whole.sharing,
+    }
+
     parts.append(split_weekly(part, order.filter(kind => not stretch.out_of_reach.has(kind))))
   }
 
   parts
 }
 
-fn has_spell(phrase: Phrase) -> Bool {
-  not phrase.narrowing.weekly.is_empty() or phrase.periods.any(span => span.is_spell())
+fn has_spell(part: Part) -> Bool {
+  not part.narrowing.weekly.is_empty() or part.members.list.any(span => span.is_spell())
 }
 
 // The weekends of "tonight and Feb nights and weekends" are beside February, as its nights are.
-fn sharing_only_days(take part: Part, previous: Part?) -> Part {
+fn sharing_only_days(take part: Part, previous: read Part?) -> Part {
   earlier = previous else return part
   are_days_after_spell = earlier.members.first > 0 and not earlier.members.own()[0].is_spell()
   if part.sharing != :own and are_days_after_spell { part.members = earlier.members }

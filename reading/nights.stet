@@ -78,6 +78,9 @@ pub fn with_whole_nights(take parts: List<Part>) -> List<Part> {
     }
   }
 
+  // Most requests have no whole nights, and needn't be listed again.
+  if parts.all(part => part.narrowing.overnight() is none) { return parts }
+
   var all = List<Part>()
   for part in take parts {
     night = part.narrowing.overnight() else {

@@ -34,15 +34,16 @@ pub fn Members.before(self, at: Int) -> [Span] { @list[..@first + at] }
 
 pub fn Members.is_empty(self) -> Bool { @first == @end }
 
-pub fn parts_of(phrases: [Phrase], today: Int) -> List<Part> {
+pub fn parts_of(take phrases: List<Phrase>, today: Int) -> List<Part> {
   claim if succeeds {
     every part in result {
-      any phrase in phrases { adds_no_words(part.narrowing, phrase.narrowing) }
+      any phrase in old phrases { adds_no_words(part.narrowing, phrase.narrowing) }
     }
   }
 
   var parts = List<Part>()
-  for phrase in phrases {
+  parts.reserve(phrases.size)
+  for phrase in take phrases {
     parts.append(with_night_decided(with_whole_spells(phrase, parts.last()), today))
   }
 

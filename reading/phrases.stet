@@ -9,7 +9,7 @@ import ./groups { Group, Item, check_groups, check_narrowed_lists, has_term, joi
 import ./labels { possible_label }
 import ./narrowing { Narrowing, knows_words }
 import ./sharing { Sharing, sharing_period_of }
-import ./spans { Span }
+import ./spans { Span, has_period }
 import ./terms { Kind, fillers, read_term }
 import ./tokens { Tokens }
 import /core/market { Market }
@@ -82,7 +82,8 @@ pub fn read_phrases(
       last = groups[groups.size - 1].kind
       narrows_period = last == :weekly
         and term.kind() == :period
-        and (groups.any(each => each.kind == :period) or phrases.last()?.has_period() == true)
+        and (groups.any(each => each.kind == :period)
+          or (phrases.last() is some(earlier) and has_period(earlier.periods)))
       if not narrows_period and joined(last, term.kind()) is some(kind) {
         group = Group { ..groups.remove(groups.size - 1), kind }
       } else {
@@ -111,7 +112,7 @@ pub fn read_phrases(
 fn checked_phrase(
   tokens: Tokens,
   groups: [Group],
-  previous: Phrase?,
+  previous: read Phrase?,
   today: Int,
   day_start: DayStart,
 ) -> Phrase {
@@ -193,9 +194,6 @@ fn plain_weekend(groups: [Group], spells_at: Int) -> Span? {
 
   none
 }
-
-// Returns true if the phrase has a period that isn't only weekdays or a spell between them.
-pub fn Phrase.has_period(self) -> Bool { @periods.any(span => span.weekdays_spanned() is none) }
 
 // Returns true if nothing narrows the phrase. Where it has no other period, "Friday" is one.
 pub fn Phrase.is_only_periods(self) -> Bool {

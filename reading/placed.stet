@@ -21,13 +21,23 @@ pub data Placed { span: Span, found: List<Occurrence> }
 pub data Occurrence { days: Days, period: Period }
 
 pub fn selections_of(take parts: List<PlacedPart>) -> List<Selection> {
+  claim result.size == (old parts).size
+  claim every at, selection in result { selection == (old parts)[at].selection }
+
   var selections = List<Selection>()
+  selections.reserve(parts.size)
   for part in take parts { selections.push(take part.selection) }
   selections
 }
 
 pub fn periods_of(members: [Placed]) -> List<Period> {
+  claim every period in result { is_found_in(members, period) }
+  claim every member in members {
+    every each in member.found { result.has(each.period) }
+  }
+
   var periods = List<Period>()
+  periods.reserve(members.size)
   for member in members {
     for each in member.found { periods.push(each.period) }
   }

@@ -42,6 +42,7 @@ pub fn in_calendar(market: Market, spans: [Span], placed: [Days], shape: Shape) 
   }
 
   var members = List<Placed>()
+  members.reserve(spans.size)
   for at, span in spans {
     period = span.period(placed[at])
     check_covered(market, span.text, period, shape)

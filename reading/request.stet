@@ -8,7 +8,7 @@ import ./inclusions { place_included }
 import ./month_first { check_month_first }
 import ./phrases { read_phrases }
 import ./placed { selections_of }
-import ./sums { Side, adding_words, check_narrowed_alike, check_not_excludable }
+import ./sums { Outline, Side, adding_words, check_narrowed_alike, check_not_excludable }
 import ./tokens { Tokens }
 import /core/market { Market }
 import /core/selection { Clause, Selection, knows_clause }
@@ -39,6 +39,7 @@ pub fn read_clause(edit tokens: Tokens, market: Market, today: Int) -> (Clause, 
 
   start = tokens.position
   phrases = read_phrases(edit tokens, market, today)
+  outline = Outline(phrases)
   included = place_included(market, today, phrases)
   var excluded = List<Selection>()
   while tokens.accept(excluding_words) {
@@ -47,6 +48,7 @@ pub fn read_clause(edit tokens: Tokens, market: Market, today: Int) -> (Clause, 
     excluded.append(selections_of(place_excluded(market, today, exclusions, included)))
   }
 
-  side = Side(tokens.text_since(start), phrases, has_exclusion: not excluded.is_empty())
+  has_exclusion = not excluded.is_empty()
+  side = Side { text: tokens.text_since(start), included: outline, has_exclusion }
   (Clause { included: selections_of(included), excluded }, side)
 }

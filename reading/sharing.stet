@@ -2,6 +2,7 @@
 
 import ./parts { Part }
 import ./phrases { Phrase }
+import ./spans { has_period }
 import /core/period { Period }
 import /core/problem { invalid_request }
 
@@ -29,7 +30,7 @@ fn shares_period_of(earlier: Phrase, phrase: Phrase) -> Bool {
   (before, own) = (earlier.narrowing, phrase.narrowing)
   if not phrase.periods.is_empty() or earlier.periods.is_empty() { return false }
   if before.kind_count() == 0 { return false }
-  if not own.weekly.is_empty() and not earlier.has_period() { return false }
+  if not own.weekly.is_empty() and not has_period(earlier.periods) { return false }
 
   may_be_a_period = not (own.days.plain_weekdays.is_empty() and own.weekly.is_empty())
     and not before.has_days()

@@ -131,6 +131,9 @@ pub fn Span.has_bare_year(self) -> Bool { @from is :bare_year(_) or @to is :bare
 
 pub fn Span.is_whole_years(self) -> Bool { @from.is_whole_year() and @to.is_whole_year() }
 
+// Returns true if one of the spans isn't only weekdays or a spell between them.
+pub fn has_period(spans: [Span]) -> Bool { spans.any(span => span.weekdays_spanned() is none) }
+
 fn at_or_after(name: PeriodName, day: Int) -> Days? {
   match name {
     :dated(days) | :bare_year(days) | :relative(days) | :counted(days) => days

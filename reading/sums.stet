@@ -10,37 +10,38 @@ import /core/problem { invalid_request }
 
 pub const adding_words: [Str; 3] = ["+", "plus", ";"]
 
-// A clause, as a + beside it sees it. It begins or ends with days if its first or its last words
-// are a period or a weekday, but not a spell or an exclusion.
-pub type Side {
-  text: Text,
-  has_exclusion: Bool,
+// A clause, as a + beside it sees it.
+pub data Side { text: Text, included: Outline, has_exclusion: Bool }
+
+// The words before a clause's "ex". They begin or end with days if their first or their last are a
+// period or a weekday, but not a spell.
+pub type Outline {
   begins_with_days: Bool,
   ends_with_days: Bool,
   is_only_periods: Bool,
   is_narrowed: Bool,
 }
 
-pub fn Side.new(take text: Text, included: [Phrase], has_exclusion: Bool) -> Side {
-  Side {
-    text,
-    has_exclusion,
-    begins_with_days: included[0].begins_with_days,
-    ends_with_days: not has_exclusion and included[included.size - 1].ends_with_days,
-    is_only_periods: not has_exclusion and included.all(phrase => phrase.is_only_periods()),
-    is_narrowed: has_exclusion or included.any(phrase => phrase.is_narrowed()),
+pub fn Outline.new(phrases: [Phrase]) -> Outline {
+  Outline {
+    begins_with_days: phrases[0].begins_with_days,
+    ends_with_days: phrases[phrases.size - 1].ends_with_days,
+    is_only_periods: phrases.all(phrase => phrase.is_only_periods()),
+    is_narrowed: phrases.any(phrase => phrase.is_narrowed()),
   }
 }
 
 // Fails if the + is straight between two periods, and only one of its sides is narrowed.
 pub fn check_narrowed_alike(left: Side, right: Side) {
-  if not (left.ends_with_days and right.begins_with_days) { return }
+  if left.has_exclusion { return }
+  if not (left.included.ends_with_days and right.included.begins_with_days) { return }
   check_not_narrowed_by(left, right)
   check_not_narrowed_by(right, left)
 }
 
 fn check_not_narrowed_by(side: Side, other: Side) {
-  if not (side.is_only_periods and other.is_narrowed) { return }
+  if side.has_exclusion or not side.included.is_only_periods { return }
+  if not (other.has_exclusion or other.included.is_narrowed) { return }
   fail invalid_request(
     "it's unclear whether '{side.text}' is whole, or narrowed as '{other.text}' is. Join them with "
       + "'and' to narrow both, or write '{side.text} base' to have it whole"

@@ -46,6 +46,9 @@ pub const fillers: [Str; 6] = ["the", "in", "on", "for", "during", "hours"]
 pub fn read_term(edit tokens: Tokens, market: Market, today: Int) -> Term? {
   claim if succeeds and result is some(term) { knows_term(market, term) }
 
+  // Most clauses end in one of these ways, which is quicker to see than that no name fits.
+  if tokens.is_done() or tokens.peek() == "+" { return none }
+
   if read_relative_night(edit tokens, market, ["last", "night"], today - 1) is some(span) {
     return :span(span)
   }

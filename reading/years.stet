@@ -1,15 +1,15 @@
 // Refuses a whole year that may only be there to place another period.
 
+import ./parts { Part }
 import ./period_names { PeriodName }
-import ./phrases { Phrase }
 import ./spans { Span }
 import /core/problem { invalid_request }
 
 // The 2028 of "Q1 2027 and 2028" or "Q1 peak, 2028" may only be there to place Q1.
-pub fn check_bare_years(list: [Phrase]) {
+pub fn check_bare_years(list: [Part]) {
   if list.all(has_only_whole_years) { return }
-  for phrase in list {
-    span = phrase.periods.first_where(each => each.has_bare_year()) else continue
+  for part in list {
+    span = part.members.own().first_where(each => each.has_bare_year()) else continue
     fail invalid_request(
       "it's unclear whether '{span.text}' names a whole year. If so, write that year like 'Cal-28', "
         + "and if not, give each period its own year"
@@ -17,8 +17,8 @@ pub fn check_bare_years(list: [Phrase]) {
   }
 }
 
-fn has_only_whole_years(phrase: Phrase) -> Bool {
-  not phrase.periods.is_empty() and phrase.periods.all(span => span.is_whole_years())
+fn has_only_whole_years(part: Part) -> Bool {
+  not part.members.is_empty() and part.members.own().all(span => span.is_whole_years())
 }
 
 // The year of "Q3, this year" or "next year Q1" may only be there to place the quarter. The two
