@@ -1,6 +1,7 @@
 // Places the parts that come after "ex", within the periods that are included.
 
 import ./labels { check_listed_label, check_possible_label, has_possible_label, without_mislabeled }
+import ./narrowing { knows_words }
 import ./nights { check_not_only_days }
 import ./parts { Members, Part, parts_of }
 import ./phrases { Phrase }
@@ -15,7 +16,7 @@ import /core/days { Days }
 import /core/market { Market, Window }
 import /core/period { Period, with_margin }
 import /core/problem { invalid_request }
-import /core/selection { Selection }
+import /core/selection { Selection, knows_shape }
 import /core/timeline { DayStart }
 
 // What a clause includes, as its exclusions see it.
@@ -36,6 +37,10 @@ pub fn place_excluded(
   take phrases: List<Phrase>,
   included: [PlacedPart],
 ) -> List<PlacedPart> {
+  claim if succeeds and every phrase in old phrases { knows_words(market, phrase.narrowing) } {
+    every part in result { knows_shape(market, part.selection.shape) }
+  }
+
   parts = parts_of(phrases, today)
   check_bare_years(parts)
   whole = Whole(included)

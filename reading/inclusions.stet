@@ -1,7 +1,7 @@
 // Places the parts that come before any "ex".
 
 import ./labels { check_listed_label, check_possible_label, has_possible_label, without_mislabeled }
-import ./narrowing { Narrowing }
+import ./narrowing { Narrowing, knows_words }
 import ./parts { Members, Part, parts_of }
 import ./phrases { Phrase }
 import ./placed { PlacedPart, is_found_in, periods_of }
@@ -13,9 +13,13 @@ import ./spells { are_uncut, check_times, weekly_spells }
 import ./years { check_bare_years }
 import /core/market { Market }
 import /core/problem { invalid_request }
-import /core/selection { Selection }
+import /core/selection { Selection, knows_selection }
 
 pub fn place_included(market: Market, today: Int, take phrases: List<Phrase>) -> List<PlacedPart> {
+  claim if succeeds and every phrase in old phrases { knows_words(market, phrase.narrowing) } {
+    every part in result { knows_selection(market, part.selection) }
+  }
+
   parts = parts_of(phrases, today)
   check_bare_years(parts)
 

@@ -83,6 +83,7 @@ pub fn Narrowing.overnight(self) -> Window? {
 // whole nights, which run on past its end.
 pub fn Narrowing.shape(self) -> Shape {
   claim result.days == @days.kinds and result.loads == @loads
+  claim every each: Times { result.times.has(each) == @times.has(:each_day(each)) }
 
   times = @times.filter_map(time => if time is :each_day(times) { times } else { none })
   Shape { days: @days.kinds, loads: @loads, times }

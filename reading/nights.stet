@@ -1,7 +1,7 @@
 // Reads the words for whole nights, decides when "night" is one, and applies "overnight" to the
 // periods beside it.
 
-import ./narrowing { Narrowing }
+import ./narrowing { Narrowing, adds_no_words }
 import ./parts { Members, Part }
 import ./spans { Extent, Span }
 import ./tokens { Tokens }
@@ -38,9 +38,11 @@ fn night_block(market: Market, words: Str) -> Window {
 }
 
 // Turns the singular "night" into "overnight" if the days that it narrows are named one at a time,
-// and otherwise into the block. The parts are those of one phrase, and it's the same in all of
-// them.
+// and otherwise into the block. The parts are one phrase's, so it means the same in all of them.
 pub fn with_night_decided(take parts: List<Part>, today: Int) -> List<Part> {
+  claim result.size == (old parts).size
+  claim every at, part in result { adds_no_words(part.narrowing, (old parts)[at].narrowing) }
+
   is_whole = parts.all(part => {
     not part.narrowing.times.any(time => time is :undecided_night(_)) or names_each_day(part, today)
   })

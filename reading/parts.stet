@@ -7,8 +7,8 @@ import ./phrases { Phrase }
 import ./sharing { Sharing }
 import ./spans { Span }
 
-// Some of a phrase's periods, with just the words that narrow them all. It has no undecided
-// "night", and "overnight" is never beside another time of day.
+// Some of a phrase's periods, with just the words that narrow them all. Those that `parts_of`
+// returns have no undecided "night", and never have "overnight" beside another time of day.
 pub data Part {
   text: Text,  // The whole phrase's, for messages.
   members: Members,

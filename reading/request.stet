@@ -11,7 +11,7 @@ import ./placed { selections_of }
 import ./sums { Outline, Side, adding_words, check_narrowed_alike, check_not_excludable }
 import ./tokens { Tokens }
 import /core/market { Market }
-import /core/selection { Clause, Selection, knows_clause }
+import /core/selection { Clause, Selection, knows_clause, knows_shape }
 
 pub const excluding_words: [Str; 5] = ["ex", "excl", "excluding", "except", "without"]
 
@@ -43,6 +43,8 @@ pub fn read_clause(edit tokens: Tokens, market: Market, today: Int) -> (Clause, 
   included = place_included(market, today, phrases)
   var excluded = List<Selection>()
   while tokens.accept(excluding_words) {
+    invariant every selection in excluded { knows_shape(market, selection.shape) }
+
     tokens.accept(["."])
     exclusions = read_phrases(edit tokens, market, today, are_excluded: true)
     excluded.append(selections_of(place_excluded(market, today, exclusions, included)))
