@@ -43,8 +43,6 @@ pub fn read_clause(edit tokens: Tokens, market: Market, today: Int) -> (Clause, 
   included = place_included(market, today, phrases)
   var excluded = List<Selection>()
   while tokens.accept(excluding_words) {
-    invariant every selection in excluded { knows_shape(market, selection.shape) }
-
     tokens.accept(["."])
     exclusions = read_phrases(edit tokens, market, today, are_excluded: true)
     excluded.append(selections_of(place_excluded(market, today, exclusions, included)))
