@@ -257,8 +257,8 @@ The rules in this file and in NOTES.md hold apart from these cases.
   `ex 12 Feb night`.
 - **A date with the wrong weekday isn't always refused.** `Q1 base ex weekends and Thu 12 Feb` keeps
   12 February, which is a Friday, and nothing says so.
-- **A year in words is only refused straight beside the period that it could place.**
-  `Q3 peak, this year` is Q3's peak and all of 2027. A year in words after a spell is added whole too.
+- **A year in words can bring in that whole year.** `Q3, this year` is refused, but `Q3 peak, this year`
+  is Q3's peak and all of 2027. A year in words after a spell and a comma is added whole too.
 - **Some clear requests are refused.** `next weekend Sat morning and Sun evening` is one. Write
   `next weekend Sat morning + next weekend Sun evening`.
 - **Some requests are answered in a way that may surprise,** with no warning:
@@ -448,6 +448,20 @@ days the evening before, or just as the clocks change, and one has no holidays.
 
 ## Where things are
 
-periods.stet has the exports, core/ has the calendar and its hours, reading/ parses shorthand, and
-writing/ chooses and names products and spells. hosts/go has the Go package and the small caller. The
-slow model is in tests/model_*.tests, and proofs/ has proofs that `stet prove` saved.
+periods.stet has the exports, core/ has the calendar and its hours, and writing/ chooses and names
+products and spells. hosts/go has the Go package and the small caller, and proofs/ has proofs that
+`stet prove` saved.
+
+reading/ turns shorthand into selections of hours. Begin at request.stet, which takes each clause
+through these stages:
+1. Its tokens are read as terms, such as `Feb` or `peak`, and those make groups, such as `Jan and Feb`.
+2. Groups that narrow one another make a `Phrase`, which is a list of periods and its narrowing words.
+3. A phrase is split into `Part`s, until the words of each narrow all of its periods.
+4. inclusions.stet and exclusions.stet place each part on the calendar, as a `PlacedPart`.
+
+A rule that reaches across those stages has a file of its own, such as labels.stet for a date's
+weekday, or sums.stet for `+`.
+
+Each file in tests/ has the examples and the drawn tests of one rule. What they share is in
+tests/request_helpers.tests, and the slow model is in tests/model/. To check a change, run
+`stet prove --thorough` and then `stet test --thorough --scripts`.
